@@ -1,11 +1,15 @@
-// Joining and logging in.
-import server/http { Anyone, NoLimit, Request, Response, SignedIn }
+// Joining, logging in and appointing staff.
+import error
+import json { Json }
+import server/http { Anyone, NoLimit, Request, Response, SignedIn, Staff }
 import server/members
 import server/verbs { Verbs }
+import /src/access { Role }
 import /src/state { database }
 
 pub fn add_routes(edit router: http.Router<Text>) {
   router.write("POST /logout", log_out)
+  router.write("PUT /members/:name/role", appoint)
 
   // These hash a password, so they get a longer time limit.
   router.with(members.slow, group => {
@@ -25,4 +29,16 @@ fn log_in(_: Anyone<NoLimit>, request: Request) -> Response {
 
 fn log_out(caller: SignedIn<Text>, request: Request) -> Response {
   members.log_out(request, caller, database)
+}
+
+data RoleForm is Json { role: Role }
+
+// Only an admin is `Staff` to the library.
+fn appoint(admin: Staff<Text>, request: Request, name: Str, form: RoleForm) -> Response {
+  database.write(request, admin, (_, tx) => {
+    member = error.found(tx.members.by_name(name))
+    members.set_role(edit tx, member.id, form.role.rank, members.as_staff(admin), database)
+    tx.withhold_stored_responses(member.id)
+    http.empty(204)
+  })
 }
