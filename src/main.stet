@@ -12,11 +12,14 @@ import server/saved_state
 import ./access { Role }
 import ./api/accounts
 import ./api/tracts
+import ./api/roads
+import ./calendar
 import ./state { database }
 
 fn add_routes(edit router: http.Router<Text>) {
   accounts.add_routes(edit router)
   tracts.add_routes(edit router)
+  roads.add_routes(edit router)
   router.health("/healthz", () => true)
 }
 
@@ -36,7 +39,8 @@ pub fn main() {
 
   // Check the settings first, since opening the data may upgrade it, and that can't be undone.
   http_config.validate(host)
-  with saved_state.Store = database.open() {
+  time_zone = calendar.zone_from_settings()
+  with settings.Given = settings.give(time_zone), saved_state.Store = database.open() {
     members.add_admin_from_env("ADMIN_NAME", "ADMIN_PASSWORD", database, Role.admin.rank)
     cores.each(config.core_count(port), _ => {
       http.serve(

@@ -1,5 +1,6 @@
 // These tests break each rule in `State.rules` on purpose. The routes never do, so nothing else
 // would notice if a rule were weakened or removed.
+import ./road { Revision, Survey }
 
 // Returns the name of the rule that stops `user` from making this edit, or "" if none does.
 fn broken_rule(before: State, user: Str, role: Role, make_edit: fn(edit State)) -> Text {
@@ -13,5 +14,30 @@ test "only the office records tracts" {
   tract = Tract { soil: :clay, landing: "camp" }
   expect broken_rule(State {}, "olga", :office, state => state.tracts.put("north", tract)) == ""
   expect broken_rule(State {}, "fred", :forester, state => state.tracts.put("north", tract))
-    == "only the office records tracts"
+    == "only the office records tracts and roads"
+}
+
+fn revision(serial: Serial) -> Revision {
+  survey = Survey { meters: 100, max_kg: none, is_single_operator: true }
+  Revision { serial, since: 0, survey }
+}
+
+fn forest_with_road() -> State {
+  var state = State {}
+  state.roads.put(0, Road { name: "ridge", from: "camp", to: "highway", revisions: [revision(1)] })
+  state
+}
+
+test "only the office revises a road, and only by adding to its history" {
+  (before, rule) = (forest_with_road(), "a road's past is never rewritten")
+  revised = Road { ..before.road(0), revisions: [revision(1), revision(2)] }
+  expect broken_rule(before, "olga", :office, state => state.roads.put(0, revised)) == ""
+  expect broken_rule(before, "fred", :forester, state => state.roads.put(0, revised))
+    == "only the office records tracts and roads"
+
+  for bad in [Road { ..revised, revisions: [revision(2)] }, Road { ..revised, from: "ford" }] {
+    expect broken_rule(before, "olga", :office, state => state.roads.put(0, bad)) == rule
+  }
+
+  expect broken_rule(before, "olga", :office, state => state.roads.remove(0)) == rule
 }

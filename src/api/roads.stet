@@ -1,0 +1,108 @@
+// The routes for roads.
+import error
+import json { Json }
+import server/http { Request, Response, SignedIn }
+import server/verbs { Verbs }
+import /src/access { Office }
+import /src/calendar { Day }
+import /src/forest { Name }
+import /src/road { Kg, Meters, Revision, Road, RoadId, Survey }
+import /src/state { database, State }
+import ./pages { Page, Paging }
+
+const max_roads = 5_000
+
+pub fn add_routes(edit router: http.Router<Text>) {
+  router.read("GET /roads", list)
+  router.read("GET /roads/:name", show)
+  router.write("PUT /roads/:name", record)
+  router.write("DELETE /roads/:name", retire)
+}
+
+data RoadForm is Json {
+  from: Name,
+  to: Name,
+  meters: Meters,
+  max_kg: Kg?,
+  single_operator: Bool = false,
+}
+
+data RoadReply {
+  name: Text,
+  from: Text,
+  to: Text,
+  meters: Int,
+  max_kg: Int?,
+  single_operator: Bool,
+}
+
+RoadReply is Json { writes_null = true }
+
+fn reply(found: Road) -> RoadReply {
+  Survey { meters, max_kg, is_single_operator } =
+    found.last_survey() else panic("a retired road can't be found by its name")
+  RoadReply {
+    name: found.name,
+    from: found.from,
+    to: found.to,
+    meters,
+    max_kg,
+    single_operator: is_single_operator,
+  }
+}
+
+fn list(_: SignedIn<Text>, request: Request, paging: Paging) -> Page<RoadReply> {
+  database.read(request, state => {
+    rows = state.roads.all_by(it => it.name)
+    pages.of(rows.page(paging.from, paging.limit, (_, found) => reply(found)))
+  })
+}
+
+fn show(_: SignedIn<Text>, name: Name) -> RoadReply {
+  reply(error.found(database.state().road_named(name)).1)
+}
+
+fn record(office: Office, request: Request, name: Name, form: RoadForm) -> Response {
+  error.check(form.from != form.to, "a road joins two different junctions")
+  database.write(request, office.caller, (state, tx) => {
+    (id, found) = state.road_named(name) else add(edit state, name, form)
+    if (found.from, found.to) != (form.from, form.to) {
+      fail error.conflict("to move a road, retire it and record it again", code: "ends_differ")
+    }
+
+    survey = Survey {
+      meters: form.meters,
+      max_kg: form.max_kg,
+      is_single_operator: form.single_operator,
+    }
+
+    revise(edit state, id, survey, calendar.day_at(tx.now))
+    http.json_of(200, reply(state.road(id)))
+  })
+}
+
+fn add(edit state: State, name: Name, form: RoadForm) -> (RoadId, Road) {
+  id = state.roads.size()
+  if id >= max_roads {
+    fail error.conflict("there are too many roads", code: "too_many_roads")
+  }
+
+  added = Road { name, from: form.from, to: form.to, revisions: [] }
+  state.roads.insert(id, added)
+  (id, added)
+}
+
+fn retire(office: Office, request: Request, name: Name) -> Response {
+  database.write(request, office.caller, (state, tx) => {
+    (id, _) = error.found(state.road_named(name))
+    revise(edit state, id, none, calendar.day_at(tx.now))
+    http.empty(204)
+  })
+}
+
+fn revise(edit state: State, id: RoadId, survey: Survey?, today: Day) {
+  var revised = state.road(id)
+  if revised.last_survey() == survey { return }
+  revised.revisions.push(Revision { serial: state.next_serial(), since: today, survey })
+  state.roads.put(id, revised)
+}

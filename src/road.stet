@@ -1,0 +1,38 @@
+// A forest road, with each survey that it has ever had. Nothing is overwritten, because extensions
+// are worked out from the roads as they were on each day, and as they were known at each sale.
+import ./calendar { Day }
+import ./forest { Name }
+
+// The junction that stands for every public road. A haul ends when it gets there.
+pub const highway: Str = "highway"
+
+// Roads are numbered from 0 as they're recorded, and never removed.
+pub type RoadId = Size
+
+pub type Kg = Int where 1 <= it <= 1_000_000
+pub type Meters = Int where 1 <= it <= 1_000_000
+
+// Numbers everything that's recorded, in order, so that no two things happen at the same time.
+pub type Serial = Int
+
+// The forest on `day`, going by what had been recorded up to serial number `known`.
+pub data View { day: Day, known: Serial }
+
+// The forest on `day`, going by everything that has been recorded.
+pub fn View.latest(day: Day) -> View { View { day, known: Int.max_value() } }
+
+// `max_kg` is the limit of the road's weakest bridge, if it has one.
+pub data Survey { meters: Meters, max_kg: Kg?, is_single_operator: Bool }
+
+// A revision with no survey retires the road.
+pub data Revision { serial: Serial, since: Day, survey: Survey? }
+
+// A road can be driven both ways.
+pub data Road { name: Name, from: Name, to: Name, revisions: List<Revision> }
+
+// Returns none if the road hadn't been recorded yet, or had been retired.
+pub fn survey_in(revisions: [Revision], view: View) -> Survey? {
+  revisions.last_where(it => it.serial <= view.known and it.since <= view.day)?.survey
+}
+
+pub fn Road.last_survey(self) -> Survey? { @revisions.last()?.survey }
