@@ -1,0 +1,52 @@
+// A closure of a road, a tract or every tract on one soil.
+import json { Json }
+import ./calendar { Day }
+import ./forest { Name, Soil }
+import ./road { Kg, RoadId, Serial, View }
+import ./season { Season }
+
+// Hauling is with a truck of this loaded weight.
+pub type Work = cutting | hauling(Kg)
+
+pub type Place = road(RoadId) | tract(Name) | soil(Soil)
+
+pub type Reason = wet | wildlife | soil | repairs
+pub Reason is Json
+
+pub type Stops = everything | cutting | hauling | trucks_over(Kg)
+pub Stops is Json
+
+fn Stops.includes(self, work: Work) -> Bool {
+  match self {
+    :everything => true
+    :cutting => work is :cutting
+    :hauling => work is :hauling(_)
+    :trucks_over(limit) => work is :hauling(truck) and truck > limit
+  }
+}
+
+// The closure no longer applies on `from`, or after it.
+pub data Lift { serial: Serial, from: Day }
+
+// A closure applies from `first` through `last`, and if it has a season, only in that season. It's
+// never edited, except to add a lift, so that we can tell what was known at each sale.
+pub data Closure {
+  place: Place,
+  reason: Reason,
+  stops: Stops,
+  first: Day,
+  last: Day,
+  season: Season?,
+  posted: Serial,
+  lifts: List<Lift> = [],
+}
+
+pub fn Closure.forbids(self, work: Work, view: View) -> Bool {
+  @first <= view.day <= @last
+    and @posted <= view.known
+    and @stops.includes(work)
+    and not @lifts.any(lift => lift.serial <= view.known and lift.from <= view.day)
+    and (@season is none or @season?.has(view.day) == true)
+}
+
+pub fn Closure.lifted_from(self) -> Day? { @lifts.map(lift => lift.from).min() }

@@ -1,0 +1,30 @@
+// A stretch of the calendar that comes round every year.
+import json { Json }
+import time { Date }
+import ./calendar { Day }
+
+// A day of any year, written as 03-15.
+pub data MonthDay { month: time.Month, day: time.Day }
+pub MonthDay is Ordered
+
+pub MonthDay is Shown {
+  fn text(self) -> Text { "{@month.zero_pad(2)}-{@day.zero_pad(2)}" }
+}
+
+pub MonthDay is FromText {
+  misfit = "must be a month and a day, such as 03-15"
+
+  // 2000 was a leap year, so 02-29 can be read.
+  fn read(text: Str) -> MonthDay? { month_day(try Date.parse("2000-{text}")) }
+}
+
+fn month_day(date: Date) -> MonthDay { MonthDay { month: date.month, day: date.day } }
+
+// Both ends are included. If `through` is earlier than `from`, the season spans the new year.
+pub data Season { from: MonthDay, through: MonthDay }
+pub Season is Json
+
+pub fn Season.has(self, day: Day) -> Bool {
+  at = month_day(calendar.date(day))
+  if @from <= @through { @from <= at <= @through } else { @from <= at or at <= @through }
+}
