@@ -12,6 +12,7 @@ import server/saved_state
 import ./access { Role }
 import ./api/accounts
 import ./api/tracts
+import ./api/closures
 import ./api/roads
 import ./calendar
 import ./state { database }
@@ -20,6 +21,7 @@ fn add_routes(edit router: http.Router<Text>) {
   accounts.add_routes(edit router)
   tracts.add_routes(edit router)
   roads.add_routes(edit router)
+  closures.add_routes(edit router)
   router.health("/healthz", () => true)
 }
 

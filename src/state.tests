@@ -1,5 +1,6 @@
 // These tests break each rule in `State.rules` on purpose. The routes never do, so nothing else
 // would notice if a rule were weakened or removed.
+import ./closure { Lift }
 import ./road { Revision, Survey }
 
 // Returns the name of the rule that stops `user` from making this edit, or "" if none does.
@@ -29,7 +30,7 @@ fn forest_with_road() -> State {
 }
 
 test "only the office revises a road, and only by adding to its history" {
-  (before, rule) = (forest_with_road(), "a road's past is never rewritten")
+  (before, rule) = (forest_with_road(), "the forest's past is never rewritten")
   revised = Road { ..before.road(0), revisions: [revision(1), revision(2)] }
   expect broken_rule(before, "olga", :office, state => state.roads.put(0, revised)) == ""
   expect broken_rule(before, "fred", :forester, state => state.roads.put(0, revised))
@@ -40,4 +41,33 @@ test "only the office revises a road, and only by adding to its history" {
   }
 
   expect broken_rule(before, "olga", :office, state => state.roads.remove(0)) == rule
+}
+
+const wet = Closure {
+  place: :road(0),
+  reason: :wet,
+  stops: :everything,
+  first: 10,
+  last: 20,
+  season: none,
+  posted: 2,
+}
+
+test "only staff post closures, and a forester only for a wet road" {
+  (before, rule) = (forest_with_road(), "only staff post and lift closures")
+  nest = Closure { ..wet, reason: :wildlife }
+  expect broken_rule(before, "fred", :forester, state => state.closures.put("c", wet)) == ""
+  expect broken_rule(before, "ann", :buyer, state => state.closures.put("c", wet)) == rule
+  expect broken_rule(before, "fred", :forester, state => state.closures.put("c", nest)) == rule
+}
+
+test "a closure can be lifted, but not edited or removed" {
+  var before = forest_with_road()
+  before.closures.put("c", wet)
+  rule = "the forest's past is never rewritten"
+  (lifted, shortened) =
+    (Closure { ..wet, lifts: [Lift { serial: 3, from: 12 }] }, Closure { ..wet, last: 11 })
+  expect broken_rule(before, "olga", :office, state => state.closures.put("c", lifted)) == ""
+  expect broken_rule(before, "olga", :office, state => state.closures.put("c", shortened)) == rule
+  expect broken_rule(before, "olga", :office, state => state.closures.remove("c")) == rule
 }
