@@ -1,7 +1,7 @@
 // A closure of a road, a tract or every tract on one soil.
 import json { Json }
 import ./calendar { Day }
-import ./forest { Name, Soil }
+import ./land { Name, Soil }
 import ./road { Kg, RoadId, Serial, View }
 import ./season { Season }
 

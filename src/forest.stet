@@ -1,15 +1,76 @@
-// What the sales office records about the forest.
-import json { Json }
+// The roads, tracts and closures, arranged to answer what's open on a day.
+import ./closure { Closure, Work }
+import ./land { Soil, Tract }
+import ./road { Kg, Revision, Road, RoadId, View }
 
-// The name of a tract, a road or a junction. It's safe in a path, and has only one spelling.
-pub type Name = Text where is_name(it), "must be 1 to 40 lower-case letters, digits and hyphens"
+pub type Junction = Size
 
-fn is_name(text: Str) -> Bool {
-  1 <= text.size <= 40 and text.bytes.all(byte => byte is 'a'..='z' | '0'..='9' | '-')
+// The junction named "highway" stands for every public road, so a haul ends when it gets there.
+pub const highway: Junction = 0
+
+// A road and its closures.
+pub data Link { from: Junction, to: Junction, revisions: List<Revision>, closures: List<Closure> }
+
+// A tract and its own closures.
+pub data Site { landing: Junction, soil: Soil, closures: List<Closure> }
+
+pub type Forest {
+  pub readonly links: List<Link> = [],               // by RoadId
+  pub readonly roads_at: List<List<RoadId>> = [[]],  // by Junction
+  pub readonly sites: Map<Text, Site> = Map(),
+  pub readonly soil_closures: Map<Soil, List<Closure>> = Map(),
+  junctions: Map<Text, Junction> = Map.of_pairs([("highway", highway)]),
 }
 
-pub type Soil = rock | gravel | sand | loam | clay | peat
-pub Soil is Json
+pub fn Forest.new() -> Forest { Forest {} }
 
-// `landing` is the junction where the tract's timber is loaded.
-pub data Tract { soil: Soil, landing: Name }
+fn Forest.junction(edit self, name: Str) -> Junction {
+  if @junctions.get(name) is some(known) { return known }
+  added = @roads_at.size
+  @junctions[name] = added
+  @roads_at.push([])
+  added
+}
+
+pub fn Forest.add_road(edit self, id: RoadId, added: Road) {
+  require id == @links.size
+
+  (from, to) = (@junction(added.from), @junction(added.to))
+  @links.push(Link { from, to, revisions: added.revisions, closures: [] })
+  @roads_at[from].push(id)
+  @roads_at[to].push(id)
+}
+
+pub fn Forest.add_tract(edit self, name: Str, tract: Tract) {
+  landing = @junction(tract.landing)
+  @sites[name] = Site { landing, soil: tract.soil, closures: [] }
+}
+
+// Its road or its tract has to be added first.
+pub fn Forest.add_closure(edit self, added: Closure) {
+  match added.place {
+    :road(id) => @links[id].closures.push(added)
+    :tract(name) => @sites[name].closures.push(added)
+    :soil(soil) => @soil_closures.get_or_insert(soil, []).push(added)
+  }
+}
+
+// Whether the road exists, bears the truck and isn't closed to it.
+pub fn Forest.admits(self, id: RoadId, truck: Kg, view: View) -> Bool {
+  link = @links.get(id) else return false
+  survey = road.survey_in(link.revisions, view) else return false
+  if survey.max_kg is some(limit) and truck > limit { return false }
+  not link.closures.any(it => it.forbids(:hauling(truck), view))
+}
+
+pub fn Forest.is_single_operator(self, id: RoadId, view: View) -> Bool {
+  link = @links.get(id) else return false
+  road.survey_in(link.revisions, view)?.is_single_operator == true
+}
+
+// Whether neither the tract nor its soil is closed to this work.
+pub fn Forest.is_open(self, site: Site, work: Work, view: View) -> Bool {
+  if site.closures.any(it => it.forbids(work, view)) { return false }
+  on_soil = @soil_closures.get(site.soil) else return true
+  not on_soil.any(it => it.forbids(work, view))
+}

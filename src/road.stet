@@ -1,10 +1,7 @@
 // A forest road, with each survey that it has ever had. Nothing is overwritten, because extensions
 // are worked out from the roads as they were on each day, and as they were known at each sale.
 import ./calendar { Day }
-import ./forest { Name }
-
-// The junction that stands for every public road. A haul ends when it gets there.
-pub const highway: Str = "highway"
+import ./land { Name }
 
 // Roads are numbered from 0 as they're recorded, and never removed.
 pub type RoadId = Size

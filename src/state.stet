@@ -4,7 +4,7 @@ import server/store
 import ./access { Role }
 import ./calendar { Day }
 import ./closure { Closure }
-import ./forest { Tract }
+import ./land { Tract }
 import ./road { Road, RoadId, Serial }
 
 pub data RoadIndexes { name: store.Index<Text> }

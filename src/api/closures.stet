@@ -7,7 +7,7 @@ import server/verbs { Verbs }
 import /src/access { Forester }
 import /src/calendar
 import /src/closure { Closure, Lift, Place, Reason, Stops }
-import /src/forest { Name, Soil }
+import /src/land { Name, Soil }
 import /src/season { Season }
 import /src/state { database, State }
 import ./dates

@@ -5,7 +5,7 @@ import server/http { Request, Response, SignedIn }
 import server/verbs { Verbs }
 import /src/access { Office }
 import /src/calendar { Day }
-import /src/forest { Name }
+import /src/land { Name }
 import /src/road { Kg, Meters, Revision, Road, RoadId, Survey }
 import /src/state { database, State }
 import ./pages { Page, Paging }

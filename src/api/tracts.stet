@@ -4,7 +4,7 @@ import json { Json }
 import server/http { Request, Response, SignedIn }
 import server/verbs { Verbs }
 import /src/access { Office }
-import /src/forest { Name, Soil, Tract }
+import /src/land { Name, Soil, Tract }
 import /src/state { database }
 import ./pages { Page, Paging }
 
