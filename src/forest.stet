@@ -68,6 +68,10 @@ pub fn Forest.is_single_operator(self, id: RoadId, view: View) -> Bool {
   road.survey_in(link.revisions, view)?.is_single_operator == true
 }
 
+pub fn Forest.meters(self, id: RoadId, view: View) -> road.Meters {
+  road.survey_in(@links[id].revisions, view)?.meters else panic("the road exists on that day")
+}
+
 // Whether neither the tract nor its soil is closed to this work.
 pub fn Forest.is_open(self, site: Site, work: Work, view: View) -> Bool {
   if site.closures.any(it => it.forbids(work, view)) { return false }

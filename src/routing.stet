@@ -1,0 +1,198 @@
+// Finds the way from a landing to the highway.
+//
+// The search isn't trusted. It comes back with evidence, which is either a route or a barrier that
+// shuts the landing in, and a proved check decides. The same evidence usually holds for the next
+// day too, so most days need no search.
+import graph
+import ./forest { Forest, Junction, highway }
+import ./road { Kg, RoadId, View }
+
+// The roads from a landing to the highway, in the order that they're driven.
+pub type Route = List<RoadId>
+
+pub data Trip { landing: Junction, truck: Kg, view: View }
+
+// Whether each road starts where the one before it ends, and the last ends at the highway.
+pub spec fn connects(woods: Forest, route: [RoadId], from: Junction) -> Bool {
+  id = route.first() else return from == highway
+  link = woods.links.get(id) else return false
+  (link.from == from or link.to == from)
+    and connects(woods, route[1..], if link.from == from { link.to } else { link.from })
+}
+
+// Whether the truck can drive this route all the way out.
+pub spec fn leads_out(woods: Forest, route: [RoadId], trip: Trip) -> Bool {
+  connects(woods, route, trip.landing)
+    and every id in route { woods.admits(id, trip.truck, trip.view) }
+}
+
+pub fn is_way_out(woods: Forest, route: [RoadId], trip: Trip) -> Bool {
+  claim result == leads_out(woods, route, trip)
+
+  if not route.all(id => woods.admits(id, trip.truck, trip.view)) { return false }
+  var at = trip.landing
+  for driven, id in route {
+    invariant connects(woods, route, trip.landing) == connects(woods, route[driven..], at)
+
+    link = woods.links[id]
+    if link.from != at and link.to != at { return false }
+    at = if link.from == at { link.to } else { link.from }
+  }
+
+  at == highway
+}
+
+// The single-operator roads that buyers hold on one day.
+pub type Holds = Map<RoadId, Text>
+
+// The roads that one buyer has to keep off, because others hold them.
+pub data Traffic { holds: read Holds, buyer: Str }
+
+pub fn Traffic.bars(self, id: RoadId) -> Bool {
+  @holds.get(id) is some(holder) and holder != @buyer
+}
+
+pub spec fn can_drive(woods: Forest, route: [RoadId], trip: Trip, traffic: Traffic) -> Bool {
+  leads_out(woods, route, trip) and every id in route { not traffic.bars(id) }
+}
+
+pub fn is_drivable(woods: Forest, route: [RoadId], trip: Trip, traffic: Traffic) -> Bool {
+  claim result == can_drive(woods, route, trip, traffic)
+
+  route.all(id => not traffic.bars(id)) and is_way_out(woods, route, trip)
+}
+
+fn is_passable(woods: Forest, id: RoadId, trip: Trip, traffic: Traffic) -> Bool {
+  woods.admits(id, trip.truck, trip.view) and not traffic.bars(id)
+}
+
+// A set of junctions, which shuts a truck in if it can't use any road that leaves the set.
+data Barrier { is_inside: List<Bool> }
+
+fn Barrier.has(self, junction: Junction) -> Bool { @is_inside.get(junction) == true }
+
+spec fn Barrier.is_sealed(self, woods: Forest, trip: Trip, traffic: Traffic) -> Bool {
+  not @has(highway) and every id, link in woods.links {
+    @has(link.from) == @has(link.to) or not is_passable(woods, id, trip, traffic)
+  }
+}
+
+proof fn no_escape(
+  barrier: Barrier,
+  woods: Forest,
+  route: [RoadId],
+  from: Junction,
+  trip: Trip,
+  traffic: Traffic,
+) {
+  require barrier.is_sealed(woods, trip, traffic) and barrier.has(from)
+  claim not (connects(woods, route, from)
+    and every id in route { is_passable(woods, id, trip, traffic) })
+  decreases route.size
+
+  if route.first() is some(id) and woods.links.get(id) is some(link) {
+    next = if link.from == from { link.to } else { link.from }
+    if barrier.has(next) { no_escape(barrier, woods, route[1..], next, trip, traffic) }
+  }
+}
+
+fn Barrier.shuts_in(self, woods: Forest, trip: Trip, traffic: Traffic) -> Bool {
+  claim if result {
+    every route: [RoadId] { not can_drive(woods, route, trip, traffic) }
+  }
+
+  if @has(highway) or not @has(trip.landing) { return false }
+  for id, link in woods.links {
+    if @has(link.from) != @has(link.to) and is_passable(woods, id, trip, traffic) { return false }
+  }
+
+  prove every route: [RoadId] { not can_drive(woods, route, trip, traffic) } by {
+    no_escape(self, woods, route, trip.landing, trip, traffic)
+  }
+
+  true
+}
+
+type Evidence = route(Route) | barrier(Barrier)
+
+// Dijkstra's algorithm, by meters.
+fn search(woods: Forest, trip: Trip, traffic: Traffic) -> Evidence {
+  require trip.landing < woods.roads_at.size
+
+  var frontier = graph.Search.new(woods.roads_at.size)
+  var is_reached = List.filled(woods.roads_at.size, false)
+  frontier.start([graph.Step { to: trip.landing, cost: 0 }])
+  while frontier.next() is some((at, _)) {
+    if at == highway {
+      path = frontier.paths.path(highway) else panic("the highway has been reached")
+      return :route(path.edges.map(id => RoadId(id)))
+    }
+
+    is_reached[at] = true
+    for id in woods.roads_at[at] {
+      link = woods.links[id]
+      to = if link.from == at { link.to } else { link.from }
+      if is_reached[to] or not is_passable(woods, id, trip, traffic) { continue }
+      _ = frontier.relax(graph.Step { to, cost: u32(woods.meters(id, trip.view)), edge: u32(id) })
+    }
+  }
+
+  :barrier(Barrier { is_inside: is_reached })
+}
+
+// What the last searches from each landing found. It's checked before it's used, so it can't go
+// stale.
+pub type Finder { routes: Map<Junction, Route> = Map(), barriers: Map<Junction, Barrier> = Map() }
+
+pub fn Finder.new() -> Finder { Finder {} }
+
+pub fn Finder.shortest_route(edit self, woods: Forest, trip: Trip, traffic: Traffic) -> Route? {
+  claim if result is some(route) { can_drive(woods, route, trip, traffic) }
+  claim if result is none {
+    every route: [RoadId] { not can_drive(woods, route, trip, traffic) }
+  }
+
+  if @barriers.get(trip.landing) is some(known) and known.shuts_in(woods, trip, traffic) {
+    return none
+  }
+
+  match search(woods, trip, traffic) {
+    :route(route) => {
+      if not is_drivable(woods, route, trip, traffic) { panic("the search found a bad route") }
+      @routes[trip.landing] = route
+      route
+    }
+    :barrier(barrier) => {
+      if not barrier.shuts_in(woods, trip, traffic) { panic("the search missed a road") }
+      @barriers[trip.landing] = barrier
+      none
+    }
+  }
+}
+
+// Keeps to the last route from this landing while it can be driven, and otherwise finds the
+// shortest.
+pub fn Finder.any_route(edit self, woods: Forest, trip: Trip, traffic: Traffic) -> Route? {
+  claim if result is some(route) { can_drive(woods, route, trip, traffic) }
+  claim if result is none {
+    every route: [RoadId] { not can_drive(woods, route, trip, traffic) }
+  }
+
+  if @routes.get(trip.landing) is some(known) and is_drivable(woods, known, trip, traffic) {
+    return known
+  }
+
+  @shortest_route(woods, trip, traffic)
+}
+
+// Whether the truck could get out if it had the roads to itself.
+pub spec fn has_way_out(woods: Forest, trip: Trip) -> Bool {
+  any route: [RoadId] { leads_out(woods, route, trip) }
+}
+
+pub fn Finder.can_get_out(edit self, woods: Forest, trip: Trip) -> Bool {
+  claim result == has_way_out(woods, trip)
+
+  no_holds = Holds()
+  @any_route(woods, trip, Traffic { holds: no_holds, buyer: "" }) is not none
+}

@@ -1,0 +1,72 @@
+import ./land { Tract }
+import ./sample { closed, creek, forest_with, gorge, link, main_road, ridge, spur }
+
+fn north(woods: Forest, truck: Kg, day: Int = 5) -> Trip {
+  Trip { landing: woods.sites["north"].landing, truck, view: View.latest(day) }
+}
+
+fn shortest(woods: Forest, trip: Trip, holds: Holds = Map()) -> Route? {
+  var finder = Finder()
+  finder.shortest_route(woods, trip, Traffic { holds, buyer: "ann" })
+}
+
+test "the shortest open route that bears the truck is found" {
+  woods = forest_with([closed(:road(ridge), 5, 5)])
+  expect shortest(woods, north(woods, 40_000, day: 4)) == [ridge, main_road]
+  expect shortest(woods, north(woods, 30_000)) == [creek, gorge]
+  expect shortest(woods, north(woods, 30_001)) is none
+}
+
+test "a route keeps off the roads that others hold" {
+  woods = forest_with([closed(:road(ridge), 5, 5)])
+  trip = north(woods, 30_000)
+  expect shortest(woods, trip, Map.of_pairs([(gorge, "ann")])) == [creek, gorge]
+  expect shortest(woods, trip, Map.of_pairs([(gorge, "bo")])) == [creek, link, spur, main_road]
+}
+
+test "a way out starts at the landing, has no gaps, and ends at the highway" {
+  woods = forest_with([])
+  expect is_way_out(woods, [ridge, main_road], north(woods, 1))
+  for route in [List<RoadId>(), [ridge], [main_road], [ridge, gorge], [main_road, ridge], [99]] {
+    expect not is_way_out(woods, route, north(woods, 1))
+  }
+}
+
+type Spot = highway | a | b | c | d
+type Tonnes = Int where 1 <= it <= 3
+type Kilometers = Int where 1 <= it <= 4
+data Drawn { from: Spot, to: Spot, length: Kilometers, limit: Tonnes }
+
+// The length of the shortest way from `a` to the highway, by Bellman and Ford's method.
+fn plain_distance(drawn: [Drawn], truck: Tonnes) -> Int? {
+  var distances = Map.of_pairs([(Spot.a, 0)])
+  for _ in Spot.all {
+    for each_road in drawn.filter(it => it.limit >= truck) {
+      for (from, to) in [(each_road.from, each_road.to), (each_road.to, each_road.from)] {
+        by_this = (distances.get(from) else continue) + each_road.length
+        distances[to] = min(by_this, distances.get(to) else by_this)
+      }
+    }
+  }
+
+  distances.get(Spot.highway)
+}
+
+test "a finder agrees with a plain search, whatever it found before" (
+  drawn: List<Drawn>,
+  trucks: List<Tonnes>,
+) {
+  var woods = Forest(), finder = Finder()
+  for id, it in drawn {
+    woods.add_road(id, sample.new_road("r", it.from.name, it.to.name, it.length, it.limit))
+  }
+
+  woods.add_tract("north", Tract { soil: :clay, landing: "a" })
+  no_holds = Holds()
+  for truck in trucks {
+    (trip, expected) = (north(woods, truck), plain_distance(drawn, truck))
+    expect finder.can_get_out(woods, trip) == (expected is not none)
+    route = finder.shortest_route(woods, trip, Traffic { holds: no_holds, buyer: "" })
+    expect route.map(ids => ids.sum(id => Int(drawn[id].length))) == expected
+  }
+}
