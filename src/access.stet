@@ -1,9 +1,13 @@
 // Who may do what. Handlers don't test the caller themselves.
 import error
 import json { Json }
+import server/http { SignedIn }
 import server/saved_state { Tx }
+import server/store
 import server/verbs
 import ./closure { Closure }
+import ./contract { Contract }
+import ./state { State }
 
 // A higher rank may do all that a lower one may. Everyone joins as a buyer.
 pub table Role | rank: Int {
@@ -28,4 +32,30 @@ pub fn permit_closure(tx: Tx, managed: Closure) {
   if not may_manage(tx.role, managed) {
     fail error.forbidden("foresters only close wet roads", code: "office_only")
   }
+}
+
+fn is_staff(caller: SignedIn<Text>) -> Bool { caller.role >= Role.forester.rank }
+
+// Someone else's contract gets 404, as if it didn't exist.
+pub fn visible_contract(state: State, caller: SignedIn<Text>, id: Str) -> Contract {
+  claim if succeeds { result.buyer == caller.id or caller.role > Role.buyer.rank }
+
+  row = error.found(state.contracts.get(id))
+  if row.buyer != caller.id and not is_staff(caller) { fail error.not_found() }
+  row
+}
+
+pub fn visible_contracts(
+  state: State,
+  caller: SignedIn<Text>,
+  cursor: Str,
+  limit: Int,
+) -> store.Page<(Text, Contract)> {
+  if is_staff(caller) {
+    return state.contracts.all().page(cursor, limit, (id, row) => (id, row))
+  }
+
+  state.contracts
+    .all_with_key(it => it.buyer, caller.id)
+    .page(cursor, limit, (id, row) => (id, row))
 }

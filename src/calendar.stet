@@ -6,6 +6,8 @@ import zone { Zone }
 
 pub type Day = time.DayNumber
 
+pub const last_day: Day = 2_932_896  // 9999-12-31
+
 pub fn date(day: Day) -> Date { Date.from_day_number(day) }
 
 pub fn zone_from_settings() -> Zone {

@@ -13,6 +13,7 @@ import ./access { Role }
 import ./api/accounts
 import ./api/tracts
 import ./api/closures
+import ./api/contracts
 import ./api/roads
 import ./calendar
 import ./state { database }
@@ -22,6 +23,7 @@ fn add_routes(edit router: http.Router<Text>) {
   tracts.add_routes(edit router)
   roads.add_routes(edit router)
   closures.add_routes(edit router)
+  contracts.add_routes(edit router)
   router.health("/healthz", () => true)
 }
 

@@ -15,7 +15,7 @@ test "only the office records tracts" {
   tract = Tract { soil: :clay, landing: "camp" }
   expect broken_rule(State {}, "olga", :office, state => state.tracts.put("north", tract)) == ""
   expect broken_rule(State {}, "fred", :forester, state => state.tracts.put("north", tract))
-    == "only the office records tracts and roads"
+    == "only the office records tracts, roads and sales"
 }
 
 fn revision(serial: Serial) -> Revision {
@@ -34,7 +34,7 @@ test "only the office revises a road, and only by adding to its history" {
   revised = Road { ..before.road(0), revisions: [revision(1), revision(2)] }
   expect broken_rule(before, "olga", :office, state => state.roads.put(0, revised)) == ""
   expect broken_rule(before, "fred", :forester, state => state.roads.put(0, revised))
-    == "only the office records tracts and roads"
+    == "only the office records tracts, roads and sales"
 
   for bad in [Road { ..revised, revisions: [revision(2)] }, Road { ..revised, from: "ford" }] {
     expect broken_rule(before, "olga", :office, state => state.roads.put(0, bad)) == rule
@@ -70,4 +70,19 @@ test "a closure can be lifted, but not edited or removed" {
   expect broken_rule(before, "olga", :office, state => state.closures.put("c", lifted)) == ""
   expect broken_rule(before, "olga", :office, state => state.closures.put("c", shortened)) == rule
   expect broken_rule(before, "olga", :office, state => state.closures.remove("c")) == rule
+}
+
+const sale = Contract { buyer: "ann", tract: "north", truck: 20_000, first: 10, last: 20, sold: 2 }
+
+test "only the office sells, and a sale can only be closed out" {
+  var before = forest_with_road()
+  expect broken_rule(before, "ann", :buyer, state => state.contracts.put("s", sale))
+    == "only the office records tracts, roads and sales"
+
+  before.contracts.put("s", sale)
+  (closed, longer) = (Contract { ..sale, closed_on: 12 }, Contract { ..sale, last: 21 })
+  rule = "a contract's terms never change"
+  expect broken_rule(before, "olga", :office, state => state.contracts.put("s", closed)) == ""
+  expect broken_rule(before, "olga", :office, state => state.contracts.put("s", longer)) == rule
+  expect broken_rule(before, "olga", :office, state => state.contracts.remove("s")) == rule
 }

@@ -77,7 +77,7 @@ fn record(office: Office, request: Request, name: Name, form: RoadForm) -> Respo
     }
 
     revise(edit state, id, survey, calendar.day_at(tx.now))
-    http.json_of(200, reply(state.road(id)))
+    refusal_if_stranded(state) else http.json_of(200, reply(state.road(id)))
   })
 }
 
@@ -96,7 +96,7 @@ fn retire(office: Office, request: Request, name: Name) -> Response {
   database.write(request, office.caller, (state, tx) => {
     (id, _) = error.found(state.road_named(name))
     revise(edit state, id, none, calendar.day_at(tx.now))
-    http.empty(204)
+    refusal_if_stranded(state) else http.empty(204)
   })
 }
 
@@ -105,4 +105,14 @@ fn revise(edit state: State, id: RoadId, survey: Survey?, today: Day) {
   if revised.last_survey() == survey { return }
   revised.revisions.push(Revision { serial: state.next_serial(), since: today, survey })
   state.roads.put(id, revised)
+}
+
+data Stranded is Json { error: Text, message: Text, contract: Text }
+
+// Responding with this discards the change.
+fn refusal_if_stranded(state: State) -> Response? {
+  contract = try state.first_stranded(state.open_contracts())
+  message =
+    "that leaves an open contract with no way out: post a closure, or close out the contract"
+  http.json(409, json.encode(Stranded { error: "strands_contract", message, contract }))
 }
