@@ -1,0 +1,142 @@
+// Shares the roads among one day's jobs.
+import ./closure { Work }
+import ./forest { Forest }
+import ./job { Job, Obstacle }
+import ./road { RoadId, Serial, View }
+import ./routing { Finder, Holds, Route, Traffic, Trip }
+
+// The tract is open to this work, and a truck can get all the way out by this route.
+spec fn is_safe_by(woods: Forest, view: View, tract: Str, work: Work, route: [RoadId]) -> Bool {
+  site = woods.sites.get(tract) else return false
+  woods.is_open(site, work, view) and match work {
+    :cutting => true
+    :hauling(truck) => routing.leads_out(woods, route, Trip { landing: site.landing, truck, view })
+  }
+}
+
+spec fn is_safe(woods: Forest, view: View, planned: Job) -> Bool {
+  not planned.goes_ahead() or is_safe_by(woods, view, planned.tract, planned.work, planned.route())
+}
+
+// Two operators would meet on a single-operator road.
+spec fn clash(woods: Forest, view: View, a: Job, b: Job) -> Bool {
+  a.buyer != b.buyer
+    and any id in a.route() { woods.is_single_operator(id, view) and b.route().has(id) }
+}
+
+pub spec fn is_sound(woods: Forest, view: View, jobs: [Job]) -> Bool {
+  (every a in jobs { is_safe(woods, view, a) }) and every a in jobs {
+    every b in jobs { not clash(woods, view, a, b) }
+  }
+}
+
+spec fn is_held(woods: Forest, view: View, holds: Holds, planned: Job) -> Bool {
+  every id in planned.route() {
+    if woods.is_single_operator(id, view) { holds.get(id) == planned.buyer }
+  }
+}
+
+spec fn keeps(later: Holds, earlier: Holds) -> Bool {
+  every id: RoadId {
+    if earlier.has(id) { later.get(id) == earlier.get(id) }
+  }
+}
+
+spec fn is_clear(holds: Holds, buyer: Str, route: [RoadId]) -> Bool {
+  every id in route { not Traffic { holds, buyer }.bars(id) }
+}
+
+fn hold(edit holds: Holds, woods: Forest, view: View, planned: Job) {
+  proved require is_clear(holds, planned.buyer, planned.route())
+  claim is_held(woods, view, holds, planned) and keeps(holds, old holds)
+
+  for id in planned.route() {
+    if woods.is_single_operator(id, view) { holds[id] = planned.buyer }
+  }
+}
+
+// Whether the job could go ahead by this route.
+fn can_take(woods: Forest, view: View, holds: Holds, planned: Job, route: [RoadId]) -> Bool {
+  claim result
+    == (is_safe_by(woods, view, planned.tract, planned.work, route)
+      and is_clear(holds, planned.buyer, route))
+
+  site = woods.sites.get(planned.tract) else return false
+  traffic = Traffic { holds, buyer: planned.buyer }
+  woods.is_open(site, planned.work, view) and match planned.work {
+    :cutting => route.all(id => not traffic.bars(id))
+    :hauling(truck) =>
+      routing.is_drivable(woods, route, Trip { landing: site.landing, truck, view }, traffic)
+  }
+}
+
+// Returns the roads that these jobs hold, or none if one of them is unsafe or two of them clash.
+pub fn checked_holds(woods: Forest, view: View, jobs: [Job]) -> Holds? {
+  claim if result is some(holds) {
+    is_sound(woods, view, jobs) and every planned in jobs { is_held(woods, view, holds, planned) }
+  }
+
+  var holds = Holds()
+  for done, planned in jobs {
+    invariant every earlier in jobs[..done] {
+      is_safe(woods, view, earlier) and is_held(woods, view, holds, earlier)
+    }
+
+    if not planned.goes_ahead() { continue }
+    if not can_take(woods, view, holds, planned, planned.route()) { return none }
+    hold(edit holds, woods, view, planned)
+  }
+
+  holds
+}
+
+type Choice = shortest | same_as_last
+
+// Returns a route for the work, or fails with what's in its way.
+fn find_way(
+  woods: Forest,
+  view: View,
+  tract: Str,
+  work: Work,
+  traffic: Traffic,
+  choice: Choice,
+  edit finder: Finder,
+) -> Route {
+  claim if succeeds {
+    is_safe_by(woods, view, tract, work, result) and is_clear(traffic.holds, traffic.buyer, result)
+  }
+
+  claim if fails {
+    every route: [RoadId] {
+      not (is_safe_by(woods, view, tract, work, route)
+        and is_clear(traffic.holds, traffic.buyer, route))
+    }
+  }
+
+  site = woods.sites[tract]
+  if not woods.is_open(site, work, view) { fail Obstacle.tract_closed }
+  :hauling(truck) = work else return []
+  trip = Trip { landing: site.landing, truck, view }
+  found = match choice {
+    :shortest => finder.shortest_route(woods, trip, traffic)
+    :same_as_last => finder.any_route(woods, trip, traffic)
+  }
+
+  found
+    else fail if finder.can_get_out(woods, trip) { Obstacle.road_taken } else { Obstacle.no_route }
+}
+
+pub data Wish { buyer: Text, tract: Text, work: Work, serial: Serial }
+
+// Returns a job that fits among those that are booked, or fails with what's in its way.
+pub fn fit(woods: Forest, view: View, booked: [Job], wish: Wish, edit finder: Finder) -> Job {
+  claim if succeeds {
+    result.goes_ahead() and result.work == wish.work and is_sound(woods, view, booked + [result])
+  }
+
+  Wish { buyer, tract, work, serial } = wish
+  holds = checked_holds(woods, view, booked) else panic("only sound plans are saved")
+  booked_route =
+    find_way(woods, view, tract, work, Traffic { holds, buyer }, :shortest, edit finder)
+  Job { buyer, tract, work, serial, booked_route }
+}

@@ -1,0 +1,33 @@
+// One day's cutting or hauling under one contract.
+import json { Json }
+import ./closure { Work }
+import ./road { RoadId, Serial }
+import ./routing { Route }
+
+// Why work can't be done on a day. With `road_taken` there is an open route, but another operator
+// has a single-operator road on it.
+pub type Obstacle = tract_closed | no_route | road_taken | outside_contract
+pub Obstacle is Json
+
+pub type Status = booked | rerouted(Route) | suspended(Obstacle)
+
+// Jobs with lower serial numbers were booked first. Cutting has an empty route.
+pub data Job {
+  buyer: Text,
+  tract: Text,
+  work: Work,
+  serial: Serial,
+  booked_route: Route,
+  status: Status = :booked,
+}
+
+// The roads that the job uses as things stand.
+pub fn Job.route(self) -> [RoadId] {
+  match @status {
+    :booked => @booked_route
+    :rerouted(detour) => detour
+    :suspended(_) => []
+  }
+}
+
+pub fn Job.goes_ahead(self) -> Bool { @status is not :suspended(_) }
