@@ -1,7 +1,7 @@
 // Shares the roads among one day's jobs.
 import ./closure { Work }
 import ./forest { Forest }
-import ./job { Job, Obstacle }
+import ./job { Job, Obstacle, Status }
 import ./road { RoadId, Serial, View }
 import ./routing { Finder, Holds, Route, Traffic, Trip }
 
@@ -139,4 +139,123 @@ pub fn fit(woods: Forest, view: View, booked: [Job], wish: Wish, edit finder: Fi
   booked_route =
     find_way(woods, view, tract, work, Traffic { holds, buyer }, :shortest, edit finder)
   Job { buyer, tract, work, serial, booked_route }
+}
+
+// Only the status differs.
+spec fn is_same_job(a: Job, b: Job) -> Bool { a == Job { ..b, status: a.status } }
+
+// Reroutes or suspends the jobs that can't go ahead as they are, and restores those that can. A job
+// keeps its roads while it can use them, and what's left goes to the others in the order given.
+pub fn replan(woods: Forest, view: View, edit jobs: [Job], edit finder: Finder) {
+  claim is_sound(woods, view, jobs)
+  claim every at, planned in jobs { is_same_job(planned, (old jobs)[at]) }
+
+  loop {
+    invariant every at, planned in jobs { is_same_job(planned, (old jobs)[at]) }
+
+    holds = suspend_blocked(woods, view, edit jobs)
+
+    // A job that leaves its detour may free a road that an earlier one is waiting for.
+    has_left_detour = improve(woods, view, holds, edit jobs, edit finder)
+    if not has_left_detour { return }
+  }
+}
+
+// Returns the roads that the rest of the jobs hold.
+fn suspend_blocked(woods: Forest, view: View, edit jobs: [Job]) -> Holds {
+  claim every planned in jobs {
+    is_safe(woods, view, planned) and is_held(woods, view, result, planned)
+  }
+
+  claim every at, planned in jobs { is_same_job(planned, (old jobs)[at]) }
+
+  var holds = Holds()
+  for done in 0..jobs.size {
+    invariant every earlier in jobs[..done] {
+      is_safe(woods, view, earlier) and is_held(woods, view, holds, earlier)
+    }
+
+    invariant every at, planned in jobs { is_same_job(planned, (old jobs)[at]) }
+
+    if not jobs[done].goes_ahead() { continue }
+    if can_take(woods, view, holds, jobs[done], jobs[done].route()) {
+      hold(edit holds, woods, view, jobs[done])
+    } else {
+      jobs[done].status = :suspended(:no_route)  // `improve` finds the real reason, or a detour.
+    }
+  }
+
+  holds
+}
+
+// Returns whether any job went back from a detour to its booked route.
+fn improve(
+  woods: Forest,
+  view: View,
+  take holds: Holds,
+  edit jobs: [Job],
+  edit finder: Finder,
+) -> Bool {
+  proved require every planned in jobs {
+    is_safe(woods, view, planned) and is_held(woods, view, holds, planned)
+  }
+
+  claim is_sound(woods, view, jobs)
+  claim every at, planned in jobs { is_same_job(planned, (old jobs)[at]) }
+
+  var held = holds, has_left_detour = false
+  for next in 0..jobs.size {
+    invariant every planned in jobs {
+      is_safe(woods, view, planned) and is_held(woods, view, held, planned)
+    }
+
+    invariant every at, planned in jobs { is_same_job(planned, (old jobs)[at]) }
+
+    status = better_status(woods, view, held, jobs[next], edit finder) else continue
+    if jobs[next].status is :rerouted(_) { has_left_detour = true }
+    jobs[next].status = status
+    hold(edit held, woods, view, jobs[next])
+  }
+
+  has_left_detour
+}
+
+// Returns none if the job should stay as it is.
+fn better_status(
+  woods: Forest,
+  view: View,
+  holds: Holds,
+  planned: Job,
+  edit finder: Finder,
+) -> Status? {
+  claim if result is some(status) {
+    is_safe(woods, view, Job { ..planned, status })
+      and is_clear(holds, planned.buyer, Job { ..planned, status }.route())
+  }
+
+  claim if result is some(:suspended(_)) {
+    every route: [RoadId] {
+      not (is_safe_by(woods, view, planned.tract, planned.work, route)
+        and is_clear(holds, planned.buyer, route))
+    }
+  }
+
+  if planned.status is :booked | :suspended(:outside_contract) { return none }
+  if can_take(woods, view, holds, planned, planned.booked_route) { return :booked }
+  if planned.status is :rerouted(_) { return none }
+
+  traffic = Traffic { holds, buyer: planned.buyer }
+  detour = find_way(
+    woods,
+    view,
+    planned.tract,
+    planned.work,
+    traffic,
+    :same_as_last,
+    edit finder,
+  ) catch obstacle {
+    return :suspended(obstacle)
+  }
+
+  :rerouted(detour)
 }

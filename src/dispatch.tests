@@ -43,3 +43,42 @@ test "the check refuses a closed road, a gap and a clash, and ignores a suspende
   expect checked_holds(woods, view, [ann, Job { ..bo, status: :suspended(:road_taken) }])
     == Map.of_pairs([(gorge, "ann")])
 }
+
+fn replanned(closures: [Closure], jobs: [Job]) -> List<Status> {
+  var finder = Finder(), changed = copy jobs
+  replan(forest_with(closures), view, edit changed, edit finder)
+  changed.map(it => it.status)
+}
+
+test "the only detour goes to whoever booked first" {
+  (ann, bo) = (haul("ann", "north", [ridge, main_road]), haul("bo", "south", [spur, main_road]))
+  main_closed = [closed(:road(main_road), 5, 5)]
+  expect replanned([], [ann, bo]) == [:booked, :booked]
+  expect replanned(main_closed, [ann, bo]) == [:rerouted([creek, gorge]), :suspended(:road_taken)]
+  expect replanned(main_closed, [bo, ann]) == [:rerouted([link, gorge]), :suspended(:road_taken)]
+}
+
+test "a detour never takes a road from someone who has it" {
+  (ann, bo) = (haul("ann", "north", [ridge, main_road]), haul("bo", "south", [link, gorge]))
+  expect replanned([closed(:road(main_road), 5, 5)], [ann, bo])
+    == [:suspended(:road_taken), :booked]
+}
+
+test "a job that leaves its detour frees it for an earlier one" {
+  ann = Job { ..haul("ann", "north", [ridge, main_road]), status: :suspended(:road_taken) }
+  bo = Job {
+    ..haul("bo", "south", [spur, main_road]),
+    work: :hauling(9000),
+    status: :rerouted([link, gorge]),
+  }
+
+  // These leave the gorge as Ann's only way out.
+  closures = [closed(:road(ridge), 5, 5), closed(:road(link), 5, 5, stops: :trucks_over(9000))]
+  expect replanned(closures, [ann, bo]) == [:rerouted([creek, gorge]), :booked]
+}
+
+test "a job outside its contract stays suspended, and takes no road" {
+  ann = Job { ..haul("ann", "north", [creek, gorge]), status: :suspended(:outside_contract) }
+  bo = Job { ..haul("bo", "south", [link, gorge]), status: :suspended(:road_taken) }
+  expect replanned([], [ann, bo]) == [:suspended(:outside_contract), :booked]
+}
