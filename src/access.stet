@@ -59,3 +59,12 @@ pub fn visible_contracts(
     .all_with_key(it => it.buyer, caller.id)
     .page(cursor, limit, (id, row) => (id, row))
 }
+
+// Returns a contract for its buyer to book under.
+pub fn own_contract(state: State, tx: Tx, id: Str) -> Contract {
+  claim if succeeds { result.buyer == tx.user_id }
+
+  row = error.found(state.contracts.get(id))
+  if row.buyer != tx.user_id { fail error.not_found() }
+  row
+}

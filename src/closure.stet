@@ -8,6 +8,13 @@ import ./season { Season }
 // Hauling is with a truck of this loaded weight.
 pub type Work = cutting | hauling(Kg)
 
+pub type WorkKind = cutting | hauling
+pub WorkKind is Json
+
+pub fn Work.kind(self) -> WorkKind {
+  if self is :cutting { :cutting } else { :hauling }
+}
+
 pub type Place = road(RoadId) | tract(Name) | soil(Soil)
 
 pub type Reason = wet | wildlife | soil | repairs

@@ -14,3 +14,5 @@ pub data Contract {
   sold: Serial,
   closed_on: Day? = none,  // The office closed it out, and no later day belongs to it.
 } where first <= last
+
+pub fn Contract.is_closed_by(self, day: Day) -> Bool { @closed_on is some(closed) and closed < day }

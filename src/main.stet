@@ -12,6 +12,7 @@ import server/saved_state
 import ./access { Role }
 import ./api/accounts
 import ./api/tracts
+import ./api/bookings
 import ./api/closures
 import ./api/contracts
 import ./api/roads
@@ -24,6 +25,7 @@ fn add_routes(edit router: http.Router<Text>) {
   roads.add_routes(edit router)
   closures.add_routes(edit router)
   contracts.add_routes(edit router)
+  bookings.add_routes(edit router)
   router.health("/healthz", () => true)
 }
 

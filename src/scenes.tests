@@ -1,7 +1,7 @@
 // Helpers for tests that run the real server on a simulated network, disk and clock. Each scene
 // begins on Monday 2027-03-01, just after 09:00 UTC.
-import json
-import server/scenarios { TestClient, anonymous, as_user }
+import json { Json }
+import server/scenarios { Reply, TestClient, anonymous, as_user }
 import ./main
 
 pub fn with_server(scene: fn()) {
@@ -59,3 +59,40 @@ pub fn close_road(by: TestClient, name: Str, first: Str, last: Str) -> Text {
   body = json.object().object("place", json.object().put("road", name)).put("reason", "wet")
   by.post("/closures", body.put("first", first).put("last", last).finish()).text_at("id")
 }
+
+// A buyer, and the path of their contract.
+pub data Sale { client: TestClient, path: Text }
+
+// Sells the tract for March 2027.
+pub fn sell(staff: Crew, buyer: TestClient, tract: Str, truck_kg: Int = 30_000) -> Sale {
+  body = json.object().put("buyer", buyer.name).put("tract", tract).put("truck_kg", truck_kg)
+  sold = staff.office.post(
+    "/contracts",
+    body.put("first", "2027-03-01").put("last", "2027-03-31").finish(),
+  )
+  Sale { client: buyer, path: "/contracts/{sold.text_at("id")}" }
+}
+
+pub fn Sale.cut(self, first: Str, last: Str) -> Reply {
+  body = json.object().put("work", "cutting").put("first", first).put("last", last)
+  @client.post("{@path}/bookings", body.finish())
+}
+
+pub fn Sale.haul(self, truck_kg: Int, first: Str, last: Str) -> Reply {
+  body = json.object().put("work", "hauling").put("first", first).put("last", last)
+  @client.post("{@path}/bookings", body.put("truck_kg", truck_kg).finish())
+}
+
+data ListedDay is Json { day: Text, status: Text?, route: List<Text> = [], reason: Text? }
+
+// Describes each day, as in "03-02 rerouted creek gorge" or "03-03 suspended no_route".
+fn describe(days: Str) -> List<Text> {
+  json.decode<List<ListedDay>>(days).map(it => {
+    words = [it.status, it.reason].filter_map(word => word) + it.route
+    "{it.day[5..]} {words.join(" ")}"
+  })
+}
+
+pub fn Sale.days(self) -> List<Text> { describe(@client.get("{@path}/bookings").json_at("items")) }
+
+pub fn skipped(booking: Reply) -> List<Text> { describe(booking.json_at("skipped")) }

@@ -5,7 +5,9 @@ import ./access { Role }
 import ./calendar { Day }
 import ./closure { Closure }
 import ./contract { Contract }
+import ./dispatch
 import ./forest { Forest }
+import ./job { Job }
 import ./land { Tract }
 import ./road { Road, RoadId, Serial, View }
 import ./routing { Finder, Trip }
@@ -40,11 +42,21 @@ pub ContractIndexes is store.Indexes<Text, Contract> {
   }
 }
 
+// A job's contract, its day, and the name of its kind of work.
+pub type JobKey = (Text, Day, Text)
+
+pub data JobIndexes { in_order: store.Index<(Day, Serial)> }
+
+pub JobIndexes is store.Indexes<JobKey, Job> {
+  fn add_keys(edit self, key: JobKey, row: Job) { @in_order.add((key.1, row.serial)) }
+}
+
 pub type State {
   pub tracts: store.Table<Text, Tract> = store.Table(),
   pub roads: store.Table<RoadId, Road, store.InMemory, RoadIndexes> = store.Table(),
   pub closures: store.Table<Text, Closure, store.InMemory, ClosureIndexes> = store.Table(),
   pub contracts: store.Table<Text, Contract, store.InMemory, ContractIndexes> = store.Table(),
+  pub jobs: store.Table<JobKey, Job, store.InMemory, JobIndexes> = store.Table(),
   last_serial: Serial = 0,
 }
 
@@ -59,10 +71,26 @@ pub fn State.road_named(self, name: Str) -> (RoadId, Road)? { @roads.find(it => 
 
 pub fn State.road(self, id: RoadId) -> Road { @roads.get(id) else panic("no road is ever removed") }
 
+pub fn State.road_name(self, id: RoadId) -> Text {
+  @roads.read(id, row => copy row.name) else panic("no road is ever removed")
+}
+
+// Returns the day's jobs in the order that they were booked.
+pub fn State.jobs_on(self, day: Day) -> List<Job> {
+  @jobs.all_by(it => it.in_order).under(day).values()
+}
+
 fn State.forest_without_closures(self) -> Forest {
   var built = Forest()
   for row in @roads.all() { built.add_road(row.key(), row.value()) }
   for row in @tracts.all() { built.add_tract(row.key(), row.value()) }
+  built
+}
+
+// Returns the forest for questions about `since` and later days. Earlier closures are left out.
+pub fn State.forest_from(self, since: Day) -> Forest {
+  var built = @forest_without_closures()
+  for row in @closures.all_by(it => it.last).from(since) { built.add_closure(row.value()) }
   built
 }
 
@@ -91,7 +119,7 @@ pub State is saved_state.Stored {
 
   fn rules(before: State, after: State, edit tx: Tx) {
     // A new table won't compile until it's listed here.
-    State { tracts, roads, closures, contracts, last_serial: _ } = after
+    State { tracts, roads, closures, contracts, jobs, last_serial: _ } = after
 
     is_office = tx.role >= Role.office.rank
     office_records = tracts.all_changes(before.tracts, (_, _, _) => is_office)
@@ -122,6 +150,15 @@ pub State is saved_state.Stored {
     keeps_history = roads.all_changes(before.roads, (_, was, now) => only_adds_revisions(was, now))
       and closures.all_changes(before.closures, (_, was, now) => only_adds_lifts(was, now))
     tx.guard_rule("the forest's past is never rewritten", keeps_history)
+
+    buyers_book = jobs.all_changes(before.jobs, ((id, _, _), _, now) => {
+      sale = contracts.get(id) else return false
+      if now is some(row) and (row.buyer, row.tract) != (sale.buyer, sale.tract) { return false }
+      sale.buyer == tx.user_id
+    })
+
+    tx.guard_rule("only a contract's buyer books and cancels its days", buyers_book)
+    tx.guard_rule("booked work is safe", are_sound(after, affected_days(before, after)))
   }
 }
 
@@ -141,4 +178,20 @@ fn only_closes_out(before: Contract?, after: Contract?) -> Bool {
   was = before else return true
   now = after else return false
   was == Contract { ..now, closed_on: none }
+}
+
+// The days whose jobs this change could have made unsafe.
+fn affected_days(before: State, after: State) -> List<Day> {
+  var days = Set<Day>()
+  _ = after.jobs.all_changes(before.jobs, ((_, day, _), _, _) => {
+    days.add(day)
+    true
+  })
+
+  days.keys()
+}
+
+fn are_sound(state: State, days: [Day]) -> Bool {
+  woods = state.forest_from(days.min() else return true)
+  days.all(day => dispatch.checked_holds(woods, View.latest(day), state.jobs_on(day)) is not none)
 }

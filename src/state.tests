@@ -86,3 +86,43 @@ test "only the office sells, and a sale can only be closed out" {
   expect broken_rule(before, "olga", :office, state => state.contracts.put("s", longer)) == rule
   expect broken_rule(before, "olga", :office, state => state.contracts.remove("s")) == rule
 }
+
+const haul = Job {
+  buyer: "ann",
+  tract: "north",
+  work: :hauling(20_000),
+  serial: 3,
+  booked_route: [0],
+}
+
+// Ann and Bo have each bought north, whose only road is for a single operator. Ann hauls on day 15.
+fn forest_with_haul() -> State {
+  var state = forest_with_road()
+  state.tracts.put("north", Tract { soil: :clay, landing: "camp" })
+  state.contracts.put("a", sale)
+  state.contracts.put("b", Contract { ..sale, buyer: "bo" })
+  state.jobs.put(("a", 15, "hauling"), haul)
+  state
+}
+
+test "only a contract's buyer books and cancels its days" {
+  (before, rule) = (forest_with_haul(), "only a contract's buyer books and cancels its days")
+  expect broken_rule(before, "ann", :buyer, state => state.jobs.put(("a", 16, "hauling"), haul))
+    == ""
+  expect broken_rule(before, "bo", :buyer, state => state.jobs.put(("a", 16, "hauling"), haul))
+    == rule
+  expect broken_rule(before, "bo", :buyer, state => state.jobs.put(("b", 16, "hauling"), haul))
+    == rule
+  expect broken_rule(before, "bo", :buyer, state => state.jobs.remove(("a", 15, "hauling"))) == rule
+}
+
+test "a job can't be saved if it's unsafe" {
+  (before, rule) = (forest_with_haul(), "booked work is safe")
+  (by_bo, lost) = (Job { ..haul, buyer: "bo" }, Job { ..haul, booked_route: [] })
+  expect broken_rule(before, "bo", :buyer, state => state.jobs.put(("b", 16, "hauling"), by_bo))
+    == ""
+  expect broken_rule(before, "bo", :buyer, state => state.jobs.put(("b", 15, "hauling"), by_bo))
+    == rule
+  expect broken_rule(before, "ann", :buyer, state => state.jobs.put(("a", 16, "hauling"), lost))
+    == rule
+}

@@ -45,7 +45,7 @@ fn reply(state: State, id: Str, row: Closure) -> ClosureReply {
   ClosureReply {
     id,
     place: match row.place {
-      :road(road_id) => :road(state.road(road_id).name)
+      :road(road_id) => :road(state.road_name(road_id))
       :tract(name) => :tract(name)
       :soil(soil) => :soil(soil)
     },

@@ -7,15 +7,15 @@ import /src/calendar { Day }
 const max_days_ahead = 11_000
 
 // Returns the day for a date that may not be in the past, since the past has been settled.
-pub fn upcoming(field: Str, date: Date, today: Day) -> Day {
-  claim if succeeds { today <= result <= today + max_days_ahead }
+pub fn upcoming(field: Str, date: Date, today: Day, max_ahead: Int = max_days_ahead) -> Day {
+  claim if succeeds { today <= result <= today + max_ahead }
 
   day = date.day_number()
   if day < today {
     fail error.with_field(error.bad_request("is in the past", code: "in_the_past"), field)
   }
 
-  if day > today + max_days_ahead {
+  if day - today > max_ahead {
     fail error.with_field(error.bad_request("is too far ahead", code: "too_far_ahead"), field)
   }
 

@@ -1,0 +1,46 @@
+// Books days in the stored schedule.
+import ./calendar { Day }
+import ./closure { Work }
+import ./contract { Contract }
+import ./dispatch { Wish }
+import ./job { Obstacle }
+import ./road { View }
+import ./routing { Finder }
+import ./state { State }
+
+pub type Outcome = booked | already_booked | blocked(Obstacle)
+
+// Books each day from `first` through `last` that can be worked, and returns what became of each.
+// A day that's suspended is replaced if the new work fits, as it may with a lighter truck.
+pub fn book(
+  edit saved: State,
+  id: Str,
+  sale: Contract,
+  work: Work,
+  first: Day,
+  last: Day,
+) -> List<(Day, Outcome)> {
+  woods = saved.forest_from(first)
+  wish = Wish { buyer: sale.buyer, tract: sale.tract, work, serial: saved.next_serial() }
+  var outcomes = List<(Day, Outcome)>(), finder = Finder()
+  for day in first..=last {
+    key = (id, day, work.kind().name)
+    outcome: Outcome = if saved.jobs.get(key)?.goes_ahead() == true {
+      :already_booked
+    } else if not sale.first <= day <= sale.last or sale.is_closed_by(day) {
+      :blocked(:outside_contract)
+    } else {
+      {
+        booked = saved.jobs_on(day)
+        saved.jobs.put(key, dispatch.fit(woods, View.latest(day), booked, wish, edit finder))
+        :booked
+      } catch obstacle {
+        :blocked(obstacle)
+      }
+    }
+
+    outcomes.push((day, outcome))
+  }
+
+  outcomes
+}
