@@ -96,3 +96,7 @@ fn describe(days: Str) -> List<Text> {
 pub fn Sale.days(self) -> List<Text> { describe(@client.get("{@path}/bookings").json_at("items")) }
 
 pub fn skipped(booking: Reply) -> List<Text> { describe(booking.json_at("skipped")) }
+
+pub fn lift(by: TestClient, id: Str, from: Str) {
+  expect by.post("/closures/{id}/lift", json.object().put("from", from).finish()).status() == 200
+}

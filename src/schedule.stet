@@ -1,8 +1,9 @@
-// Books days in the stored schedule.
+// Books days in the stored schedule, and keeps it right as the forest changes.
 import ./calendar { Day }
 import ./closure { Work }
 import ./contract { Contract }
 import ./dispatch { Wish }
+import ./forest { Forest }
 import ./job { Obstacle }
 import ./road { View }
 import ./routing { Finder }
@@ -43,4 +44,22 @@ pub fn book(
   }
 
   outcomes
+}
+
+// Replans the booked days from `first` through `last`, after what's open on them has changed.
+pub fn settle(edit saved: State, first: Day, last: Day) {
+  woods = saved.forest_from(first)
+  var finder = Finder()
+  for day in saved.booked_days(first, last) { replan_day(edit saved, woods, day, edit finder) }
+}
+
+fn replan_day(edit saved: State, woods: Forest, day: Day, edit finder: Finder) {
+  keys = saved.job_keys_on(day)
+  var jobs = saved.jobs_on(day)
+  dispatch.replan(woods, View.latest(day), edit jobs, edit finder)
+  for at, planned in take jobs {
+    if saved.jobs.read(keys[at], row => row.status != planned.status) == true {
+      saved.jobs.put(keys[at], planned)
+    }
+  }
 }

@@ -80,6 +80,22 @@ pub fn State.jobs_on(self, day: Day) -> List<Job> {
   @jobs.all_by(it => it.in_order).under(day).values()
 }
 
+// The keys of `jobs_on(day)`, in the same order.
+pub fn State.job_keys_on(self, day: Day) -> List<JobKey> {
+  @jobs.all_by(it => it.in_order).under(day).keys()
+}
+
+// Returns the days from `first` through `last` that have any jobs.
+pub fn State.booked_days(self, first: Day, last: Day) -> List<Day> {
+  var days = List<Day>(), next = @jobs.all_by(it => it.in_order).from(first).limit(1).keys()
+  while next is [(_, day, _)] and day <= last {
+    days.push(day)
+    next = @jobs.all_by(it => it.in_order).after(day).limit(1).keys()
+  }
+
+  days
+}
+
 fn State.forest_without_closures(self) -> Forest {
   var built = Forest()
   for row in @roads.all() { built.add_road(row.key(), row.value()) }
@@ -151,10 +167,10 @@ pub State is saved_state.Stored {
       and closures.all_changes(before.closures, (_, was, now) => only_adds_lifts(was, now))
     tx.guard_rule("the forest's past is never rewritten", keeps_history)
 
-    buyers_book = jobs.all_changes(before.jobs, ((id, _, _), _, now) => {
+    buyers_book = jobs.all_changes(before.jobs, ((id, _, _), was, now) => {
       sale = contracts.get(id) else return false
       if now is some(row) and (row.buyer, row.tract) != (sale.buyer, sale.tract) { return false }
-      sale.buyer == tx.user_id
+      sale.buyer == tx.user_id or is_replanned(was, now)
     })
 
     tx.guard_rule("only a contract's buyer books and cancels its days", buyers_book)
@@ -180,11 +196,28 @@ fn only_closes_out(before: Contract?, after: Contract?) -> Bool {
   was == Contract { ..now, closed_on: none }
 }
 
+fn is_replanned(before: Job?, after: Job?) -> Bool {
+  before is some(was) and after is some(now) and was == Job { ..now, status: was.status }
+}
+
 // The days whose jobs this change could have made unsafe.
 fn affected_days(before: State, after: State) -> List<Day> {
   var days = Set<Day>()
   _ = after.jobs.all_changes(before.jobs, ((_, day, _), _, _) => {
     days.add(day)
+    true
+  })
+
+  _ = after.closures.all_changes(before.closures, (_, _, now) => {
+    if now is some(row) { days.extend(after.booked_days(row.first, row.last)) }
+    true
+  })
+
+  _ = after.roads.all_changes(before.roads, (_, _, now) => {
+    if now?.revisions.last() is some(revision) {
+      days.extend(after.booked_days(revision.since, calendar.last_day))
+    }
+
     true
   })
 

@@ -126,3 +126,17 @@ test "a job can't be saved if it's unsafe" {
   expect broken_rule(before, "ann", :buyer, state => state.jobs.put(("a", 16, "hauling"), lost))
     == rule
 }
+
+test "a road can't be closed or retired under a booked truck" {
+  (before, rule) = (forest_with_haul(), "booked work is safe")
+  expect broken_rule(before, "fred", :forester, state => state.closures.put("c", wet)) == rule
+
+  retirement = Revision { serial: 9, since: 15, survey: none }
+  retired = Road { ..before.road(0), revisions: [revision(1), retirement] }
+  expect broken_rule(before, "olga", :office, state => state.roads.put(0, retired)) == rule
+
+  expect broken_rule(before, "fred", :forester, state => {
+    state.closures.put("c", wet)
+    state.jobs.put(("a", 15, "hauling"), Job { ..haul, status: :suspended(:no_route) })
+  }) == ""
+}

@@ -74,3 +74,65 @@ test "of two buyers who ask at once for a single-operator road, just one gets it
     expect replies.flat_map(it => scenes.skipped(it)) == ["03-02 road_taken"]
   })
 }
+
+test "a wet road reroutes or suspends its hauls, and they're restored when it dries" {
+  with_forest(staff => {
+    (ann, bo) = (sell(staff, sign_up("ann"), "north"), sell(staff, sign_up("bo"), "south"))
+    _ = ann.haul(30_000, "2027-03-02", "2027-03-03")
+    _ = ann.haul(40_000, "2027-03-04", "2027-03-05")
+    _ = bo.haul(30_000, "2027-03-03", "2027-03-04")
+    _ = bo.cut("2027-03-03", "2027-03-03")
+
+    wet = close_road(staff.forester, "main", "2027-03-03", "2027-03-04")
+    expect ann.days() == [
+      "03-02 booked ridge main",
+      "03-03 rerouted creek gorge",
+      "03-04 suspended no_route",
+      "03-05 booked ridge main",
+    ]
+    expect bo.days() == ["03-03 booked", "03-03 suspended road_taken", "03-04 rerouted link gorge"]
+
+    scenes.lift(staff.forester, wet, "2027-03-04")
+    expect ann.days()[1..3] == ["03-03 rerouted creek gorge", "03-04 booked ridge main"]
+    expect bo.days()[1..] == ["03-03 suspended road_taken", "03-04 booked spur main"]
+  })
+}
+
+test "a suspended haul can be booked again with a lighter truck" {
+  with_forest(staff => {
+    ann = sell(staff, sign_up("ann"), "north")
+    _ = ann.haul(40_000, "2027-03-01", "2027-03-01")
+    _ = close_road(staff.forester, "ridge", "2027-03-01", "2027-03-01")
+    expect ann.haul(35_000, "2027-03-01", "2027-03-01").status() == 409
+    expect ann.days() == ["03-01 suspended no_route"]
+    expect ann.haul(30_000, "2027-03-01", "2027-03-01").status() == 201
+    expect ann.days() == ["03-01 booked creek gorge"]
+  })
+}
+
+test "a new survey moves the hauls that are still to come, and no others" {
+  with_forest(staff => {
+    (ann, bo) = (sell(staff, sign_up("ann"), "north"), sell(staff, sign_up("bo"), "south"))
+    for sale in [ann, bo] { _ = sale.haul(30_000, "2027-03-01", "2027-03-02") }
+    scenarios.move_clock(24h)
+
+    narrowed = `{"from":"fork","to":"highway","meters":2000,"single_operator":true}`
+    expect staff.office.put("/roads/main", narrowed).status() == 200
+    expect ann.days() == ["03-01 booked ridge main", "03-02 booked ridge main"]
+    expect bo.days() == ["03-01 booked spur main", "03-02 rerouted link gorge"]
+  })
+}
+
+test "a haul that's booked as its road is closed never keeps that road" {
+  with_forest(staff => {
+    ann = sell(staff, sign_up("ann"), "north")
+    _ = simulate(only: [], () => tasks.map_index(2, i => {
+      if i == 0 { _ = ann.haul(30_000, "2027-03-02", "2027-03-02") }
+      if i == 1 {
+        _ = close_road(staff.forester, "ridge", "2027-03-02", "2027-03-02")
+      }
+    }))
+
+    expect ann.days() is ["03-02 booked creek gorge"] | ["03-02 rerouted creek gorge"]
+  })
+}

@@ -8,6 +8,7 @@ import /src/access { Forester }
 import /src/calendar
 import /src/closure { Closure, Lift, Place, Reason, Stops }
 import /src/land { Name, Soil }
+import /src/schedule
 import /src/season { Season }
 import /src/state { database, State }
 import ./dates
@@ -98,6 +99,7 @@ fn post(forester: Forester, request: Request, form: ClosureForm) -> Response {
     access.permit_closure(tx, posted)
     id = tx.new_id()
     state.closures.insert(id, posted)
+    schedule.settle(edit state, posted.first, posted.last)
     http.json_of(201, reply(state, id, posted))
   })
 }
@@ -115,6 +117,7 @@ fn lift(forester: Forester, request: Request, id: Str, form: LiftForm) -> Respon
 
     lifted.lifts.push(Lift { serial: state.next_serial(), from })
     state.closures.put(id, lifted)
+    schedule.settle(edit state, from, lifted.last)
     http.json_of(200, reply(state, id, lifted))
   })
 }

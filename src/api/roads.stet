@@ -7,6 +7,7 @@ import /src/access { Office }
 import /src/calendar { Day }
 import /src/land { Name }
 import /src/road { Kg, Meters, Revision, Road, RoadId, Survey }
+import /src/schedule
 import /src/state { database, State }
 import ./pages { Page, Paging }
 
@@ -77,7 +78,7 @@ fn record(office: Office, request: Request, name: Name, form: RoadForm) -> Respo
     }
 
     revise(edit state, id, survey, calendar.day_at(tx.now))
-    refusal_if_stranded(state) else http.json_of(200, reply(state.road(id)))
+      else http.json_of(200, reply(state.road(id)))
   })
 }
 
@@ -95,23 +96,24 @@ fn add(edit state: State, name: Name, form: RoadForm) -> (RoadId, Road) {
 fn retire(office: Office, request: Request, name: Name) -> Response {
   database.write(request, office.caller, (state, tx) => {
     (id, _) = error.found(state.road_named(name))
-    revise(edit state, id, none, calendar.day_at(tx.now))
-    refusal_if_stranded(state) else http.empty(204)
+    revise(edit state, id, none, calendar.day_at(tx.now)) else http.empty(204)
   })
 }
 
-fn revise(edit state: State, id: RoadId, survey: Survey?, today: Day) {
+// Returns a refusal if the road can't be revised. Responding with it discards the change.
+fn revise(edit state: State, id: RoadId, survey: Survey?, today: Day) -> Response? {
   var revised = state.road(id)
-  if revised.last_survey() == survey { return }
+  if revised.last_survey() == survey { return none }
   revised.revisions.push(Revision { serial: state.next_serial(), since: today, survey })
   state.roads.put(id, revised)
+  if state.first_stranded(state.open_contracts()) is some(contract) { return stranded(contract) }
+  schedule.settle(edit state, today, calendar.last_day)
+  none
 }
 
 data Stranded is Json { error: Text, message: Text, contract: Text }
 
-// Responding with this discards the change.
-fn refusal_if_stranded(state: State) -> Response? {
-  contract = try state.first_stranded(state.open_contracts())
+fn stranded(contract: Str) -> Response {
   message =
     "that leaves an open contract with no way out: post a closure, or close out the contract"
   http.json(409, json.encode(Stranded { error: "strands_contract", message, contract }))
