@@ -100,3 +100,7 @@ pub fn skipped(booking: Reply) -> List<Text> { describe(booking.json_at("skipped
 pub fn lift(by: TestClient, id: Str, from: Str) {
   expect by.post("/closures/{id}/lift", json.object().put("from", from).finish()).status() == 200
 }
+
+pub fn Sale.cancel(self, work: Str, first: Str, last: Str) -> Reply {
+  @client.delete("{@path}/bookings?work={work}&first={first}&last={last}")
+}

@@ -1,6 +1,6 @@
 // Books days in the stored schedule, and keeps it right as the forest changes.
 import ./calendar { Day }
-import ./closure { Work }
+import ./closure { Work, WorkKind }
 import ./contract { Contract }
 import ./dispatch { Wish }
 import ./forest { Forest }
@@ -44,6 +44,16 @@ pub fn book(
   }
 
   outcomes
+}
+
+// Removes a contract's jobs of these kinds from `first` through `last`, and offers their roads to
+// the jobs that are waiting for them.
+pub fn cancel(edit saved: State, id: Str, kinds: [WorkKind], first: Day, last: Day) {
+  for key in saved.jobs.all().from((id, first)).through((id, last)).keys() {
+    if kinds.any(kind => kind.name == key.2) { saved.jobs.remove(key) }
+  }
+
+  settle(edit saved, first, last)
 }
 
 // Replans the booked days from `first` through `last`, after what's open on them has changed.

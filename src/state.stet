@@ -167,10 +167,10 @@ pub State is saved_state.Stored {
       and closures.all_changes(before.closures, (_, was, now) => only_adds_lifts(was, now))
     tx.guard_rule("the forest's past is never rewritten", keeps_history)
 
-    buyers_book = jobs.all_changes(before.jobs, ((id, _, _), was, now) => {
+    buyers_book = jobs.all_changes(before.jobs, ((id, day, _), was, now) => {
       sale = contracts.get(id) else return false
       if now is some(row) and (row.buyer, row.tract) != (sale.buyer, sale.tract) { return false }
-      sale.buyer == tx.user_id or is_replanned(was, now)
+      sale.buyer == tx.user_id or is_replanned(was, now) or (now is none and sale.is_closed_by(day))
     })
 
     tx.guard_rule("only a contract's buyer books and cancels its days", buyers_book)

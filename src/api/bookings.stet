@@ -20,6 +20,7 @@ const max_days_ahead = 365
 pub fn add_routes(edit router: http.Router<Text>) {
   router.read("GET /contracts/:id/bookings", list)
   router.write("POST /contracts/:id/bookings", book)
+  router.write("DELETE /contracts/:id/bookings", cancel)
 }
 
 data JobReply is Json {
@@ -102,4 +103,22 @@ fn respond(state: State, id: Str, kind: WorkKind, outcomes: [(Day, Outcome)]) ->
   if not booked.is_empty() { return http.json_of(201, Booked { booked, skipped }) }
   message = "none of those days can be booked"
   http.json(409, json.encode(NothingBooked { error: "nothing_booked", message, skipped }))
+}
+
+data Unwanted is http.Query { work: WorkKind, first: Date, last: Date }
+
+// Today can't be canceled, since a truck may be on the road, and the day may have been worked.
+fn cancel(caller: SignedIn<Text>, request: Request, id: Str, unwanted: Unwanted) -> Response {
+  database.write(request, caller, (state, tx) => {
+    _ = access.own_contract(state, tx, id)
+    today = calendar.day_at(tx.now)
+    (first, last) = (dates.upcoming("first", unwanted.first, today), unwanted.last.day_number())
+    dates.check_order(first, last)
+    if first == today {
+      fail error.conflict("today has already begun", code: "day_has_begun")
+    }
+
+    schedule.cancel(edit state, id, [unwanted.work], first, last)
+    http.empty(204)
+  })
 }

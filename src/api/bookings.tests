@@ -136,3 +136,35 @@ test "a haul that's booked as its road is closed never keeps that road" {
     expect ann.days() is ["03-02 booked creek gorge"] | ["03-02 rerouted creek gorge"]
   })
 }
+
+test "a buyer cancels later days, and a road that they held goes to whoever waits for it" {
+  with_forest(staff => {
+    (ann, bo) = (sell(staff, sign_up("ann"), "north"), sell(staff, sign_up("bo"), "south"))
+    for sale in [ann, bo] { _ = sale.haul(30_000, "2027-03-02", "2027-03-03") }
+    _ = ann.cut("2027-03-02", "2027-03-02")
+    _ = close_road(staff.forester, "main", "2027-03-02", "2027-03-03")
+
+    expect ann.cancel("hauling", "2027-03-01", "2027-03-02").text_at("error") == "day_has_begun"
+    expect ann.cancel("hauling", "2027-02-28", "2027-03-02").text_at("error") == "in_the_past"
+    expect scenes.Sale { ..ann, client: bo.client }.cancel("hauling", "2027-03-02", "2027-03-02")
+        .status()
+      == 404
+    expect ann.cancel("hauling", "2027-03-02", "2027-03-02").status() == 204
+    expect ann.days() == ["03-02 booked", "03-03 rerouted creek gorge"]
+    expect bo.days() == ["03-02 rerouted link gorge", "03-03 suspended road_taken"]
+  })
+}
+
+test "closing out a contract gives up its later days" {
+  with_forest(staff => {
+    (ann, bo) = (sell(staff, sign_up("ann"), "north"), sell(staff, sign_up("bo"), "south"))
+    for sale in [ann, bo] { _ = sale.haul(30_000, "2027-03-01", "2027-03-02") }
+    _ = ann.cut("2027-03-02", "2027-03-02")
+    _ = close_road(staff.forester, "main", "2027-03-01", "2027-03-02")
+
+    expect staff.office.post("{ann.path}/close", "").status() == 200
+    expect ann.days() == ["03-01 rerouted creek gorge"]
+    expect bo.days() == ["03-01 suspended road_taken", "03-02 rerouted link gorge"]
+    expect scenes.skipped(ann.cut("2027-03-01", "2027-03-02")) == ["03-02 outside_contract"]
+  })
+}

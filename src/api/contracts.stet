@@ -7,9 +7,11 @@ import server/members { Members }
 import server/verbs { Verbs }
 import /src/access { Office }
 import /src/calendar
+import /src/closure { WorkKind }
 import /src/contract { Contract }
 import /src/land { Name }
 import /src/road { Kg }
+import /src/schedule
 import /src/state { database }
 import ./dates
 import ./pages { Page, Paging }
@@ -91,8 +93,10 @@ fn close_out(office: Office, request: Request, id: Str) -> Response {
   database.write(request, office.caller, (state, tx) => {
     var row = error.found(state.contracts.get(id))
     if row.closed_on is not none { fail error.conflict("it's closed already", code: "closed") }
-    row.closed_on = calendar.day_at(tx.now)
+    today = calendar.day_at(tx.now)
+    row.closed_on = today
     state.contracts.put(id, row)
+    schedule.cancel(edit state, id, WorkKind.all, today + 1, calendar.last_day)
     http.json_of(200, reply(tx.members, id, row))
   })
 }
