@@ -1,0 +1,170 @@
+// Counts the days that the forest has taken from a contract.
+//
+// Nothing here is stored. The days are counted afresh from the closures, roads and bookings, whose
+// past never changes, so no count can be out of date or be added to twice.
+import ./calendar { Day }
+import ./closure { Closure, Work }
+import ./contract { Contract }
+import ./forest { Forest, Site }
+import ./road { Kg, View }
+import ./routing { Finder, Trip }
+
+// What became of a day's booked hauling.
+pub type Haul = goes_ahead | suspended(Kg)
+
+// All that a contract's extension depends on.
+pub data Facts {
+  woods: read Forest,
+  sale: read Contract,
+  site: read Site,
+  hauls: read Map<Day, Haul>,
+}
+
+// Whether the work could be done by an operator who had the roads to themselves.
+spec fn is_possible(facts: Facts, work: Work, view: View) -> Bool {
+  facts.woods.is_open(facts.site, work, view) and match work {
+    :cutting => true
+    :hauling(truck) =>
+      routing.has_way_out(facts.woods, Trip { landing: facts.site.landing, truck, view })
+  }
+}
+
+spec fn was_promised(facts: Facts, work: Work, day: Day) -> Bool {
+  is_possible(facts, work, View { day, known: facts.sale.sold })
+}
+
+spec fn is_taken_away(facts: Facts, work: Work, day: Day) -> Bool {
+  was_promised(facts, work, day) and not is_possible(facts, work, View.latest(day))
+}
+
+// A day is lost if it can't be used for cutting, or for hauling, although it could have been as the
+// forest was known at the sale. Hauling isn't lost if the buyer hauls anyway, with a lighter truck.
+spec fn is_lost(facts: Facts, day: Day) -> Bool {
+  is_taken_away(facts, :cutting, day) or match facts.hauls.get(day) {
+    some(:goes_ahead) => false
+    some(:suspended(truck)) => was_promised(facts, :hauling(truck), day)
+      or is_taken_away(facts, :hauling(facts.sale.truck), day)
+    none => is_taken_away(facts, :hauling(facts.sale.truck), day)
+  }
+}
+
+fn can_do(facts: Facts, work: Work, view: View, edit finder: Finder) -> Bool {
+  claim result == is_possible(facts, work, view)
+
+  if not facts.woods.is_open(facts.site, work, view) { return false }
+  :hauling(truck) = work else return true
+  finder.can_get_out(facts.woods, Trip { landing: facts.site.landing, truck, view })
+}
+
+fn loses(facts: Facts, day: Day, edit finder: Finder) -> Bool {
+  claim result == is_lost(facts, day)
+
+  (at_sale, now) = (View { day, known: facts.sale.sold }, View.latest(day))
+  if not can_do(facts, :cutting, now, edit finder)
+      and can_do(facts, :cutting, at_sale, edit finder) {
+    return true
+  }
+
+  match facts.hauls.get(day) {
+    some(:goes_ahead) => return false
+    some(:suspended(truck)) => if can_do(facts, :hauling(truck), at_sale, edit finder) {
+      return true
+    }
+    none => {}
+  }
+
+  as_sold = Work.hauling(facts.sale.truck)
+  not can_do(facts, as_sold, now, edit finder) and can_do(facts, as_sold, at_sale, edit finder)
+}
+
+// A contract's lost days before `next`.
+pub type Ledger { pub readonly next: Day, pub readonly lost: List<Day> = [] }
+  // No day is credited twice.
+  claim every i, day in @lost {
+    day < @next and every earlier in @lost[..i] { earlier < day }
+  }
+
+pub fn Ledger.new(sale: Contract) -> Ledger { Ledger { next: sale.first } }
+
+pub fn Ledger.deadline(self, sale: Contract) -> Int { sale.last + @lost.size }
+
+// Whether `next` is one of the contract's days. That depends only on the days before it.
+pub fn Ledger.is_running(self, sale: Contract) -> Bool {
+  @next <= @deadline(sale) and not sale.is_closed_by(@next)
+}
+
+// Counts the days before `until`, or up to the contract's end if that's sooner. A day of the
+// extension can be lost like any other.
+pub fn Ledger.count_until(edit self, facts: Facts, until: Day, edit finder: Finder) {
+  claim old @next <= @next and (@next >= until or not @is_running(facts.sale))
+  claim every day: Day {
+    @lost.has(day) == ((old @lost).has(day) or (old @next <= day < @next and is_lost(facts, day)))
+  }
+
+  claim if old @next <= (old self).deadline(facts.sale) + 1 { @next <= @deadline(facts.sale) + 1 }
+  claim @next == old @next or not facts.sale.is_closed_by(@next - 1)
+
+  while @next < until and @is_running(facts.sale) {
+    invariant every day: Day {
+      @lost.has(day) == ((old @lost).has(day) or (old @next <= day < @next and is_lost(facts, day)))
+    }
+
+    day = @next
+    @next += 1
+    if loses(facts, day, edit finder) { @lost.push(day) }
+  }
+}
+
+// The deadline is the contract's last day, plus one for each of the lost days.
+pub data Extension { lost: List<Day>, deadline: Day }
+
+pub fn of(facts: Facts) -> Extension {
+  claim result.deadline == facts.sale.last + result.lost.size
+  claim every i, day in result.lost {
+    every earlier in result.lost[..i] { earlier < day }
+  }
+
+  claim every day: Day {
+    result.lost.has(day)
+      == (facts.sale.first <= day <= result.deadline
+        and not facts.sale.is_closed_by(day)
+        and is_lost(facts, day))
+  }
+
+  var ledger = Ledger(facts.sale), finder = Finder()
+  ledger.count_until(facts, calendar.last_day, edit finder)
+  if ledger.is_running(facts.sale) {
+    panic("every closure ends, and an open contract has a way out")
+  }
+
+  Extension { lost: ledger.lost, deadline: ledger.deadline(facts.sale) }
+}
+
+// Each of these closures was posted by the time of the sale, or doesn't reach this day.
+spec fn were_known(closures: [Closure], sale: Contract, day: Day) -> Bool {
+  every it in closures { it.posted <= sale.sold or not it.first <= day <= it.last }
+}
+
+spec fn has_no_news(facts: Facts, day: Day) -> Bool {
+  were_known(facts.site.closures, facts.sale, day)
+    and (every _, closures in facts.woods.soil_closures { were_known(closures, facts.sale, day) })
+    and every link in facts.woods.links {
+      were_known(link.closures, facts.sale, day)
+        and every revision in link.revisions { revision.serial <= facts.sale.sold }
+    }
+}
+
+// However many closures were known at the sale, and whether or not they've been lifted, the state
+// owes nothing for a day unless there's a later closure or survey, or the day's haul is suspended.
+pub proof fn known_closures_earn_nothing(facts: Facts, day: Day) {
+  require has_no_news(facts, day) and facts.hauls.get(day) is not some(:suspended(_))
+  claim not is_lost(facts, day)
+}
+
+// The state owes nothing for a day that was closed to all work at the sale, whatever else closes.
+pub proof fn a_day_sold_as_closed_earns_nothing(facts: Facts, day: Day, known: Closure) {
+  require facts.site.closures.has(known) and known.posted <= facts.sale.sold
+  require known.first <= day <= known.last and known.stops is :everything and known.season is none
+  require every lift in known.lifts { lift.serial > facts.sale.sold }
+  claim not is_lost(facts, day)
+}

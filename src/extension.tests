@@ -1,0 +1,66 @@
+import ./closure { Lift }
+import ./sample { closed, creek, forest_with, main_road, ridge }
+
+// Closures are posted after this sale, unless they say `posted: 1`.
+const sale = Contract { buyer: "ann", tract: "north", truck: 40_000, first: 10, last: 19, sold: 50 }
+
+fn lost(closures: [Closure], booked: [(Day, Haul)] = [], under: Contract = sale) -> List<Day> {
+  (woods, hauls) = (forest_with(closures), Map.of_pairs(booked))
+  found = of(Facts { woods, sale: under, site: woods.sites["north"], hauls })
+  expect found.deadline == 19 + found.lost.size
+  found.lost
+}
+
+test "overlapping closures earn each day once" {
+  closures = [
+    closed(:road(ridge), 11, 13),
+    closed(:road(main_road), 12, 14),
+    closed(:soil(:clay), 13, 13),
+  ]
+  expect lost(closures) == [11, 12, 13, 14]
+  expect lost(closures[..] + closures) == [11, 12, 13, 14]
+}
+
+test "a closure that was known at the sale earns nothing, even under a new one" {
+  known = closed(:road(ridge), 11, 13, posted: 1)
+  expect lost([known]).is_empty()
+  expect lost([known, closed(:road(main_road), 12, 15)]) == [14, 15]
+}
+
+test "a new closure that cuts the detour round a known one earns its days" {
+  closures = [closed(:road(ridge), 11, 13, posted: 1), closed(:road(creek), 13, 15)]
+  expect lost(closures, under: Contract { ..sale, truck: 30_000 }) == [13]
+}
+
+test "a closure earns nothing if there's a detour, or if it's somewhere else" {
+  expect lost([closed(:road(ridge), 11, 13)], under: Contract { ..sale, truck: 30_000 }).is_empty()
+  expect lost([closed(:tract("south"), 11, 13), closed(:soil(:gravel), 11, 13)]).is_empty()
+}
+
+test "only the contract's own days count, including those of its extension" {
+  expect lost([closed(:road(ridge), 1, 10), closed(:road(ridge), 21, 30)]) == [10]
+  expect lost([closed(:road(ridge), 1, 10), closed(:road(ridge), 20, 22)]) == [10, 20, 21, 22]
+  expect lost([closed(:road(ridge), 19, 10_000)]).size == 9_982
+  expect lost([closed(:road(ridge), 11, 30)], under: Contract { ..sale, closed_on: 12 }) == [11, 12]
+}
+
+test "a day that was sold for one kind of work is lost when that's stopped" {
+  nest = closed(:tract("north"), 10, 19, posted: 1, stops: :cutting)
+  expect lost([nest, closed(:road(ridge), 11, 11), closed(:soil(:clay), 12, 12, stops: :cutting)])
+    == [11]
+}
+
+test "a lift gives days back, and those that were sold as open can be lost" {
+  expect lost([Closure { ..closed(:road(ridge), 11, 15), lifts: [Lift { serial: 101, from: 13 }] }])
+    == [11, 12]
+
+  (known, later) = (closed(:road(ridge), 11, 15, posted: 1), closed(:road(main_road), 14, 14))
+  expect lost([Closure { ..known, lifts: [Lift { serial: 49, from: 13 }] }, later]) == [14]
+  expect lost([Closure { ..known, lifts: [Lift { serial: 51, from: 13 }] }, later]).is_empty()
+}
+
+test "a day is lost if its haul is suspended, and not if it goes ahead" {
+  expect lost([], [(12, :suspended(30_000))]) == [12]
+  expect lost([closed(:road(ridge), 11, 12)], [(12, :goes_ahead)]) == [11]
+  expect lost([closed(:road(ridge), 12, 12, posted: 1)], [(12, :suspended(40_000))]).is_empty()
+}
