@@ -104,3 +104,11 @@ pub fn lift(by: TestClient, id: Str, from: Str) {
 pub fn Sale.cancel(self, work: Str, first: Str, last: Str) -> Reply {
   @client.delete("{@path}/bookings?work={work}&first={first}&last={last}")
 }
+
+// Describes the extension, as in "03-02 03-05, until 04-02".
+pub fn Sale.extension(self) -> Text {
+  shown = @client.get(@path)
+  lost = json.decode<List<Text>>(shown.json_at("lost_days")).map(day => copy day[5..])
+  expect shown.int_at("extension_days") == lost.size
+  "{if lost.is_empty() { "none" } else { lost.join(" ") }}, until {shown.text_at("deadline")[5..]}"
+}

@@ -9,10 +9,12 @@ import /src/access { Office }
 import /src/calendar
 import /src/closure { WorkKind }
 import /src/contract { Contract }
+import /src/extension { Extension }
 import /src/land { Name }
 import /src/road { Kg }
 import /src/schedule
-import /src/state { database }
+import /src/state { database, State }
+import /src/terms
 import ./dates
 import ./pages { Page, Paging }
 
@@ -32,14 +34,25 @@ data ContractReply is Json {
   truck_kg: Int,
   first: Date,
   last: Date,
+  extension_days: Int,
+  deadline: Date,
   closed_on: Date?,
+  lost_days: List<Date>?,  // A list of contracts leaves these out.
+}
+
+data Extended { id: Text, row: Contract, granted: Extension }
+
+fn extend(state: State, rows: [(Text, Contract)]) -> List<Extended> {
+  woods = state.forest_from(rows.map(((_, row)) => row.first).min() else return [])
+  rows.map(((id, row)) => Extended { id, row, granted: terms.extension_of(state, woods, id, row) })
 }
 
 pub fn buyer_name(people: Members, id: Str) -> Text {
   people.get(id)?.name else panic("no member is ever removed")
 }
 
-fn reply(people: Members, id: Str, row: Contract) -> ContractReply {
+fn summary(people: Members, extended: Extended) -> ContractReply {
+  Extended { id, row, granted } = extended
   ContractReply {
     id,
     buyer: buyer_name(people, row.buyer),
@@ -47,19 +60,33 @@ fn reply(people: Members, id: Str, row: Contract) -> ContractReply {
     truck_kg: row.truck,
     first: calendar.date(row.first),
     last: calendar.date(row.last),
+    extension_days: granted.lost.size,
+    deadline: calendar.date(granted.deadline),
     closed_on: row.closed_on.map(day => calendar.date(day)),
+    lost_days: none,
   }
 }
 
-fn list(caller: SignedIn<Text>, paging: Paging) -> Page<ContractReply> {
-  page = access.visible_contracts(database.state(), caller, paging.from, paging.limit)
-  people = database.members()
-  Page { items: page.items.map(((id, row)) => reply(people, id, row)), next: page.next }
+fn reply(people: Members, extended: Extended) -> ContractReply {
+  lost_days = extended.granted.lost.map(day => calendar.date(day))
+  ContractReply { ..summary(people, extended), lost_days }
 }
 
-fn show(caller: SignedIn<Text>, id: Str) -> ContractReply {
-  row = access.visible_contract(database.state(), caller, id)
-  reply(database.members(), id, row)
+fn list(caller: SignedIn<Text>, request: Request, paging: Paging) -> Page<ContractReply> {
+  (found, next) = database.read(request, state => {
+    page = access.visible_contracts(state, caller, paging.from, paging.limit)
+    (extend(state, page.items), page.next)
+  })
+
+  people = database.members()
+  Page { items: found.map(extended => summary(people, extended)), next }
+}
+
+fn show(caller: SignedIn<Text>, request: Request, id: Str) -> ContractReply {
+  found = database.read(request, state => extend(state, [
+    (id, access.visible_contract(state, caller, id)),
+  ]))
+  reply(database.members(), found[0])
 }
 
 data SaleForm is Json { buyer: Text, tract: Name, truck_kg: Kg, first: Date, last: Date }
@@ -84,7 +111,7 @@ fn sell(office: Office, request: Request, form: SaleForm) -> Response {
     }
 
     state.contracts.insert(id, row)
-    http.json_of(201, reply(tx.members, id, row))
+    http.json_of(201, reply(tx.members, extend(state, [(id, row)])[0]))
   })
 }
 
@@ -97,6 +124,6 @@ fn close_out(office: Office, request: Request, id: Str) -> Response {
     row.closed_on = today
     state.contracts.put(id, row)
     schedule.cancel(edit state, id, WorkKind.all, today + 1, calendar.last_day)
-    http.json_of(200, reply(tx.members, id, row))
+    http.json_of(200, reply(tx.members, extend(state, [(id, row)])[0]))
   })
 }

@@ -1,5 +1,5 @@
 import server/scenarios
-import /src/scenes { sign_up, with_forest }
+import /src/scenes { close_road, sign_up, with_forest }
 
 with scenarios
 
@@ -63,5 +63,45 @@ test "a tract can be corrected until it's sold" {
     expect staff.office.post("/contracts", sale).status() == 201
     expect staff.office.put("/tracts/north", sand).status() == 200
     expect staff.office.put("/tracts/north", peat).status() == 409
+  })
+}
+
+test "each lost day extends a contract once, unless its closure was known at the sale" {
+  with_forest(staff => {
+    ann = scenes.sell(staff, sign_up("ann"), "north", truck_kg: 40_000)
+    _ = close_road(staff.forester, "main", "2027-03-02", "2027-03-04")
+    bo = scenes.sell(staff, sign_up("bo"), "south", truck_kg: 40_000)
+    expect bo.extension() == "none, until 03-31"
+
+    _ = close_road(staff.forester, "ridge", "2027-03-03", "2027-03-05")
+    _ = close_road(staff.forester, "spur", "2027-03-04", "2027-03-05")
+    expect ann.extension() == "03-02 03-03 03-04 03-05, until 04-04"
+    expect bo.extension() == "03-05, until 04-01"
+    expect ann.client.get("/contracts").text_at("items.0.deadline") == "2027-04-04"
+  })
+}
+
+test "a haul that's suspended for a taken detour is credited, and one that's rerouted isn't" {
+  with_forest(staff => {
+    (ann, bo) =
+      (scenes.sell(staff, sign_up("ann"), "north"), scenes.sell(staff, sign_up("bo"), "south"))
+    for sold in [ann, bo] { _ = sold.haul(30_000, "2027-03-02", "2027-03-02") }
+    _ = close_road(staff.forester, "main", "2027-03-02", "2027-03-03")
+    expect ann.extension() == "none, until 03-31"
+    expect bo.extension() == "03-02, until 04-01"
+  })
+}
+
+test "days that have been lost stay lost after a lift and a stronger bridge" {
+  with_forest(staff => {
+    ann = scenes.sell(staff, sign_up("ann"), "north", truck_kg: 40_000)
+    wet = close_road(staff.forester, "ridge", "2027-03-01", "2027-03-20")
+    scenarios.move_clock(72h)
+    scenes.lift(staff.forester, wet, "2027-03-06")
+    expect ann.extension() == "03-01 03-02 03-03 03-04 03-05, until 04-05"
+
+    expect staff.office.put("/roads/creek", `{"from":"camp","to":"ford","meters":4000}`).status()
+      == 200
+    expect ann.extension() == "03-01 03-02 03-03, until 04-03"
   })
 }
