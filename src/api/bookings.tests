@@ -168,3 +168,42 @@ test "closing out a contract gives up its later days" {
     expect scenes.skipped(ann.cut("2027-03-01", "2027-03-02")) == ["03-02 outside_contract"]
   })
 }
+
+test "days of an extension can be booked, and last as long as it does" {
+  with_forest(staff => {
+    ann = sell(staff, sign_up("ann"), "north", truck_kg: 40_000)
+    wet = close_road(staff.forester, "ridge", "2027-03-02", "2027-03-03")
+    expect scenes.skipped(ann.haul(40_000, "2027-04-01", "2027-04-03"))
+      == ["04-03 outside_contract"]
+
+    scenes.lift(staff.forester, wet, "2027-03-03")
+    expect ann.days() == ["04-01 booked ridge main", "04-02 suspended outside_contract"]
+    _ = close_road(staff.forester, "ridge", "2027-03-10", "2027-03-10")
+    expect ann.days() == ["04-01 booked ridge main", "04-02 booked ridge main"]
+
+    // Hauling with a lighter truck wins that day back.
+    expect ann.haul(30_000, "2027-03-10", "2027-03-10").status() == 201
+    expect ann.extension() == "03-02, until 04-01"
+    expect ann.days().last() == "04-02 suspended outside_contract"
+  })
+}
+
+test "one buyer's shorter extension can shorten another's" {
+  with_forest(staff => {
+    (ann, bo) =
+      (sell(staff, sign_up("ann"), "north", truck_kg: 40_000), sell(staff, sign_up("bo"), "south"))
+    wet = close_road(staff.forester, "ridge", "2027-03-02", "2027-03-02")
+    _ = staff.office.post(
+      "/closures",
+      `{"place":{"tract":"south"},"reason":"wildlife","last":"2027-03-01"}`,
+    )
+    for sale in [ann, bo] { _ = sale.haul(30_000, "2027-04-01", "2027-04-01") }
+    _ = close_road(staff.forester, "main", "2027-04-01", "2027-04-01")
+    _ = bo.cut("2027-04-02", "2027-04-02")
+    expect bo.days() == ["04-01 suspended road_taken", "04-02 booked"]
+
+    scenes.lift(staff.forester, wet, "2027-03-02")
+    expect ann.days() == ["04-01 suspended outside_contract"]
+    expect bo.days() == ["04-01 rerouted link gorge", "04-02 suspended outside_contract"]
+  })
+}
