@@ -4,7 +4,7 @@ import json { Json }
 import time { Date }
 import server/http { Request, Response, SignedIn }
 import server/verbs { Verbs }
-import /src/access
+import /src/access { Forester }
 import /src/calendar { Day }
 import /src/closure { Work, WorkKind }
 import /src/job { Job, Obstacle }
@@ -12,7 +12,7 @@ import /src/road { Kg }
 import /src/schedule { Outcome }
 import /src/state { database, State }
 import ./dates
-import ./pages { Page, PageSize }
+import ./pages { Page, PageSize, Paging }
 
 // This limits how much a closure may have to replan, and how long anyone can tie up a road.
 const max_days_ahead = 365
@@ -21,6 +21,7 @@ pub fn add_routes(edit router: http.Router<Text>) {
   router.read("GET /contracts/:id/bookings", list)
   router.write("POST /contracts/:id/bookings", book)
   router.write("DELETE /contracts/:id/bookings", cancel)
+  router.read("GET /days/:date", list_day)
 }
 
 data JobReply is Json {
@@ -55,6 +56,18 @@ fn list(caller: SignedIn<Text>, request: Request, id: Str, wanted: Wanted) -> Pa
     sale = access.visible_contract(state, caller, id)
     rows = state.jobs.all().under(id).from((id, wanted.since?.day_number() else sale.first))
     pages.of(rows.page(wanted.from, wanted.limit, ((_, day, _), row) => reply(state, day, row)))
+  })
+}
+
+data DayEntry is Json { contract: Text, tract: Text, booking: JobReply }
+
+// Shows staff everyone's work on one day, in the order that it was booked.
+fn list_day(_: Forester, request: Request, date: Date, paging: Paging) -> Page<DayEntry> {
+  database.read(request, state => {
+    rows = state.jobs.all_by(it => it.in_order).under(date.day_number())
+    pages.of(rows.page(paging.from, paging.limit, ((contract, day, _), row) => {
+      DayEntry { contract, tract: row.tract, booking: reply(state, day, row) }
+    }))
   })
 }
 

@@ -207,3 +207,16 @@ test "one buyer's shorter extension can shorten another's" {
     expect bo.days() == ["04-01 rerouted link gorge", "04-02 suspended outside_contract"]
   })
 }
+
+test "staff see a day's work, and buyers don't" {
+  with_forest(staff => {
+    (ann, bo) = (sell(staff, sign_up("ann"), "north"), sell(staff, sign_up("bo"), "south"))
+    _ = bo.haul(30_000, "2027-03-02", "2027-03-03")
+    _ = ann.cut("2027-03-01", "2027-03-02")
+
+    listed = staff.forester.get("/days/2027-03-02")
+    expect listed.int_at("items.size") == 2 and listed.text_at("items.1.tract") == "north"
+    expect listed.json_at("items.0.booking.route") == `["spur","main"]`
+    expect ann.client.get("/days/2027-03-02").status() == 403
+  })
+}

@@ -47,7 +47,7 @@ fn extend(state: State, rows: [(Text, Contract)]) -> List<Extended> {
   rows.map(((id, row)) => Extended { id, row, granted: terms.extension_of(state, woods, id, row) })
 }
 
-pub fn buyer_name(people: Members, id: Str) -> Text {
+fn buyer_name(people: Members, id: Str) -> Text {
   people.get(id)?.name else panic("no member is ever removed")
 }
 
