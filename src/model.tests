@@ -1,0 +1,322 @@
+// Runs random histories on the real server, and checks its replies after each step against a plain
+// model of NOTES.md's rules. The model calls none of the server's code. It copies the forest at
+// each sale, and tries every route. Day 1 is 2027-03-01.
+import json { Json }
+import random { Rng }
+import time { Date }
+import server/scenarios { Reply, TestClient }
+import ./scenes { Crew }
+
+with scenarios
+
+data Road is Json { from: Text, to: Text, meters: Int, max_kg: Int?, single_operator: Bool }
+data Plot { name: Text, soil: Text, landing: Text }
+
+// It stops cutting if `stops_cutting`, and trucks of more than `over` kg if that's given.
+data Ban { id: Text, place: Text, first: Int, last: Int, stops_cutting: Bool, over: Int? }
+data World { roads: Map<Text, Road>, bans: List<Ban> }
+
+data Booking is Json {
+  day: Date,
+  truck_kg: Int?,
+  status: Text,
+  route: List<Text> = [],
+  reason: Text?,
+}
+
+data Deal {
+  client: TestClient,
+  path: Text,
+  plot: Plot,
+  truck: Int,
+  first: Int,
+  last: Int,
+  at_sale: World,
+  closed_on: Int? = none,
+  bookings: List<Booking> = [],  // as the server last listed them
+}
+
+// `past` has the forest as it was on each day before today.
+data Model { past: List<World>, now: World, deals: List<Deal> }
+
+fn date(day: Int) -> Date {
+  Date { year: 2027, month: 2, day: 28 }.plus_days(day) else panic("it's near")
+}
+
+fn Booking.number(self) -> Int { time.days_between(date(0), @day) }
+fn Booking.is_on(self) -> Bool { @status != "suspended" }
+fn Model.today(self) -> Int { @past.size + 1 }
+fn Model.world_on(self, day: Int) -> read World { @past.get(day - 1) else @now }
+
+// A truck of none means cutting.
+fn World.is_banned(self, place: Str, day: Int, truck: Int?) -> Bool {
+  @bans.any(
+    ban => ban.place == place and ban.first <= day <= ban.last and match truck {
+      some(kg) => ban.over is some(limit) and kg > limit
+      none => ban.stops_cutting
+    }
+  )
+}
+
+fn World.routes_from(self, at: Str, day: Int, kg: Int, visited: [Text]) -> List<List<Text>> {
+  if at == "highway" { return [[]] }
+  var found = List<List<Text>>()
+  for name, road in @roads {
+    next = if road.from == at { road.to } else if road.to == at { road.from } else { continue }
+    if visited.has(next) or kg > (road.max_kg else kg) or @is_banned(name, day, kg) { continue }
+    for rest in @routes_from(next, day, kg, visited + [next]) { found.push([name] + rest) }
+  }
+
+  found
+}
+
+fn World.is_shut(self, plot: Plot, day: Int, truck: Int?) -> Bool {
+  @is_banned(plot.name, day, truck) or @is_banned(plot.soil, day, truck)
+}
+
+// Every route by which the work could be done. Cutting has the one empty route.
+fn World.ways(self, plot: Plot, day: Int, truck: Int?) -> List<List<Text>> {
+  if @is_shut(plot, day, truck) { return [] }
+  @routes_from(plot.landing, day, truck else return [[]], [plot.landing])
+}
+
+fn Model.is_lost(self, deal: Deal, day: Int) -> Bool {
+  haul = deal.bookings.first_where(it => it.number() == day and it.truck_kg is not none)
+  for truck in [none, some(deal.truck)] {
+    if truck is not none and haul?.is_on() == true { continue }
+    was_sold = not deal.at_sale.ways(deal.plot, day, truck).is_empty()
+    if was_sold and @world_on(day).ways(deal.plot, day, truck).is_empty() { return true }
+  }
+
+  haul is some(it)
+    and not it.is_on()
+    and not deal.at_sale.ways(deal.plot, day, it.truck_kg).is_empty()
+}
+
+fn Model.lost_days(self, deal: Deal) -> List<Int> {
+  var lost = List<Int>(), day = deal.first, days_owed = deal.last - deal.first + 1
+  while days_owed > 0 and day <= (deal.closed_on else day) {
+    if @is_lost(deal, day) { lost.push(day) } else { days_owed -= 1 }
+    day += 1
+  }
+
+  lost
+}
+
+// The routes that are left once other buyers' trucks have theirs.
+fn Model.free_ways(self, deal: Deal, day: Int, truck: Int?) -> List<List<Text>> {
+  world = @world_on(day)
+  others = @deals.filter(it => it.client.name != deal.client.name).flat_map(it => it.bookings)
+  used = others.filter(it => it.number() == day).flat_map(it => it.route)
+  world.ways(deal.plot, day, truck).filter(route => {
+    route.all(name => not world.roads[name].single_operator or not used.has(name))
+  })
+}
+
+fn Model.obstacle(self, deal: Deal, day: Int, truck: Int?) -> Text? {
+  deadline = deal.last + @lost_days(deal).size
+  if day < deal.first or day > min(deadline, deal.closed_on else deadline) {
+    return "outside_contract"
+  }
+
+  if @world_on(day).is_shut(deal.plot, day, truck) { return "tract_closed" }
+  if @world_on(day).ways(deal.plot, day, truck).is_empty() { return "no_route" }
+  if @free_ways(deal, day, truck).is_empty() { "road_taken" } else { none }
+}
+
+// Reads every contract back, and checks it.
+fn Model.check(edit self) {
+  today = @today()
+  for edit deal in @deals {
+    listed = json.decode<List<Booking>>(deal.client.get("{deal.path}/bookings").json_at("items"))
+    expect listed.map(it => (it.day, it.truck_kg)) == deal.bookings.map(it => (it.day, it.truck_kg))
+    expect listed.filter(it => it.number() < today)
+      == deal.bookings.filter(it => it.number() < today)
+    deal.bookings = listed
+  }
+
+  for deal in @deals {
+    (shown, lost) = (deal.client.get(deal.path), @lost_days(deal))
+    expect shown.json_at("lost_days") == json.encode(lost.map(day => date(day)))
+    expect shown.text_at("deadline") == "{date(deal.last + lost.size)}"
+    for it in deal.bookings {
+      expect it.reason == @obstacle(deal, it.number(), it.truck_kg)
+      if it.is_on() {
+        expect @free_ways(deal, it.number(), it.truck_kg).has(it.route)
+      }
+    }
+  }
+}
+
+fn pick<T: Copy>(edit rng: Rng, choices: [T]) -> T { choices[rng.below(choices.size)] }
+
+const plots = [
+  Plot { name: "north", soil: "clay", landing: "camp" },
+  Plot { name: "south", soil: "gravel", landing: "mill" },
+]
+
+fn Model.sell(edit self, edit rng: Rng, staff: Crew, client: TestClient) {
+  (plot, truck, first) =
+    (pick(edit rng, plots), pick(edit rng, [30_000, 40_000]), @today() + rng.below(2))
+  last = first + 2 + rng.below(4)
+  body = json.object().put("buyer", client.name).put("tract", plot.name).put("truck_kg", truck)
+  sold =
+    staff.office.post("/contracts", body.put("first", date(first)).put("last", date(last)).finish())
+  expect (sold.status() == 201) == has_roads(@now.roads, plot, truck)
+  if sold.status() != 201 { return }
+  @deals.push(Deal {
+    client,
+    path: "/contracts/{sold.text_at("id")}",
+    plot,
+    truck,
+    first,
+    last,
+    at_sale: @now,
+  })
+}
+
+fn has_roads(roads: Map<Text, Road>, plot: Plot, truck: Int) -> Bool {
+  not World { roads, bans: [] }.ways(plot, 1, truck).is_empty()
+}
+
+fn Model.survey(edit self, edit rng: Rng, staff: Crew) {
+  var roads = copy @now.roads
+  name = pick(edit rng, roads.keys())
+  roads[name].max_kg = pick(edit rng, [none, none, some(30_000)])
+  roads[name].single_operator = rng.below(2) == 0
+  is_allowed = @deals.all(it => it.closed_on is not none or has_roads(roads, it.plot, it.truck))
+  expect staff.office.put("/roads/{name}", json.encode(roads[name])).status()
+    == if is_allowed { 200 } else { 409 }
+  if is_allowed { @now.roads = roads }
+}
+
+// A closure's `stops`, and what that means in a Ban. The last isn't for roads.
+const scopes: [(Str, Bool, Int?)] = [
+  (`"everything"`, true, 0),
+  (`"hauling"`, false, 0),
+  (`{"trucks_over":30000}`, false, 30_000),
+  (`"cutting"`, true, none),
+]
+
+fn Model.close(edit self, edit rng: Rng, staff: Crew) {
+  place = pick(edit rng, "main main ridge spur gorge link south clay".words().list())
+  kind = match place {
+    "south" => "tract"
+    "clay" => "soil"
+    else => "road"
+  }
+
+  (stops, stops_cutting, over) =
+    pick(edit rng, scopes.first_items(if kind == "road" { 3 } else { 4 }))
+  first = @today() + rng.below(6)
+  last = first + rng.below(3)
+  fields =
+    "\"reason\":\"wet\",\"stops\":{stops},\"first\":\"{date(first)}\",\"last\":\"{date(last)}\""
+  id = staff.office.post("/closures", "\{\"place\":\{\"{kind}\":\"{place}\"},{fields}}")
+    .text_at("id")
+  @now.bans.push(Ban { id, place, first, last, stops_cutting, over })
+}
+
+fn Model.lift(edit self, edit rng: Rng, staff: Crew) {
+  from = @today() + rng.below(2)
+  liftable = @now.bans.filter(it => it.last >= from)
+  if liftable.is_empty() { return }
+  id = pick(edit rng, liftable).id
+  scenes.lift(staff.office, id, "{date(from)}")
+  for edit ban in @now.bans {
+    if ban.id == id { ban.last = from - 1 }
+  }
+}
+
+data Skipped is Json { day: Date, reason: Text }
+
+fn Model.book(edit self, edit rng: Rng, at: Int) {
+  truck = pick(edit rng, [none, some(30_000), some(30_000), some(40_000)])
+  first = @today() + rng.below(5)
+  last = first + rng.below(7)
+  sale = scenes.Sale { client: @deals[at].client, path: @deals[at].path }
+  (from, through) = ("{date(first)}", "{date(last)}")
+  reply = if truck is some(kg) { sale.haul(kg, from, through) } else { sale.cut(from, through) }
+  booked = if reply.status() == 201 {
+    json.decode<List<Booking>>(reply.json_at("booked"))
+  } else {
+    []
+  }
+
+  var skipped = List<Skipped>()
+  for day in first..=last {
+    same = @deals[at].bookings.find_where(
+      it => it.number() == day and (it.truck_kg is none) == (truck is none)
+    )
+    obstacle = @obstacle(@deals[at], day, truck)
+    is_booked =
+      obstacle != "outside_contract" and same is some(i) and @deals[at].bookings[i].is_on()
+    if (if is_booked { "already_booked" } else { obstacle }) is some(reason) {
+      skipped.push(Skipped { day: date(day), reason })
+      continue
+    }
+
+    added = booked.first_where(it => it.number() == day) else panic("a workable day wasn't booked")
+    lengths =
+      @free_ways(@deals[at], day, truck).map(route => route.sum(name => @now.roads[name].meters))
+    expect added.truck_kg == truck
+      and added.route.sum(name => @now.roads[name].meters) == lengths.min()
+    if same is some(i) { @deals[at].bookings[i] = added } else { @deals[at].bookings.push(added) }
+  }
+
+  expect reply.json_at("skipped") == json.encode(skipped)
+  @deals[at].bookings.sort_by(it => (it.day, it.truck_kg is not none))
+}
+
+fn Model.cancel(edit self, edit rng: Rng, at: Int) {
+  day = @today() + 1 + rng.below(5)
+  edit deal = @deals[at]
+  sale = scenes.Sale { client: deal.client, path: deal.path }
+  expect sale.cancel("hauling", "{date(day)}", "{date(day + 1)}").status() == 204
+  deal.bookings.retain(it => it.truck_kg is none or not day <= it.number() <= day + 1)
+}
+
+fn Model.close_out(edit self, staff: Crew, at: Int) {
+  today = @today()
+  edit deal = @deals[at]
+  if deal.closed_on is not none { return }
+  expect staff.office.post("{deal.path}/close", "").status() == 200
+  deal.closed_on = today
+  deal.bookings.retain(it => it.number() <= today)
+}
+
+fn run_history(seed: Int) {
+  scenes.with_forest(staff => {
+    var rng = random.new(seed), roads = Map<Text, Road>()
+    for name in ["ridge", "main", "spur", "creek", "gorge", "link"] {
+      roads[name] = json.decode<Road>(staff.office.get("/roads/{name}").body)
+    }
+
+    var model = Model { past: [], now: World { roads, bans: [] }, deals: [] }
+    buyers = [scenes.sign_up("ann"), scenes.sign_up("bo")]
+    for buyer in buyers { model.sell(edit rng, staff, buyer) }
+    for _ in 0..50 {
+      at = rng.below(model.deals.size)
+      match rng.below(40) {
+        0..=13 => model.book(edit rng, at)
+        14..=23 => model.close(edit rng, staff)
+        24..=29 => model.lift(edit rng, staff)
+        30..=31 => model.cancel(edit rng, at)
+        32..=33 => model.survey(edit rng, staff)
+        34..=35 => model.sell(edit rng, staff, pick(edit rng, buyers))
+        36 => model.close_out(staff, at)
+        else => {
+          scenarios.move_clock(24h)
+          model.past.push(model.now)
+        }
+      }
+
+      model.check()
+    }
+  })
+}
+
+test "the server agrees with a plain model" {
+  set_time_limit(5m)
+  run_history(each(0..60))
+}
