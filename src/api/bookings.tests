@@ -220,3 +220,15 @@ test "staff see a day's work, and buyers don't" {
     expect ann.client.get("/days/2027-03-02").status() == 403
   })
 }
+
+test "a haul that's resumed by another buyer's cancellation gives its extra day back" {
+  with_forest(staff => {
+    (ann, bo) = (sell(staff, sign_up("ann"), "north"), sell(staff, sign_up("bo"), "south"))
+    for sale in [ann, bo] { _ = sale.haul(30_000, "2027-03-02", "2027-03-02") }
+    _ = close_road(staff.forester, "main", "2027-03-02", "2027-03-02")
+    expect bo.cut("2027-04-01", "2027-04-01").status() == 201
+
+    expect ann.cancel("hauling", "2027-03-02", "2027-03-02").status() == 204
+    expect bo.days() == ["03-02 rerouted link gorge", "04-01 suspended outside_contract"]
+  })
+}

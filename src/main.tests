@@ -1,0 +1,77 @@
+// Tests of the whole server: crashes, and checks that find each route by themselves.
+import tasks
+import server/access_test { Customer }
+import server/request_search
+import server/scenarios { Reply, TestClient }
+import ./scenes { Crew, close_road, log_in, sell, sign_up, with_forest }
+
+with scenarios
+
+fn close_ridge(by: TestClient, i: Int) -> Reply {
+  body = `{"place":{"road":"ridge"},"reason":"wet","first":"2027-03-02","last":"2027-03-03"}`
+  by.with_header("idempotency-key", "key-{i}").post("/closures", body)
+}
+
+test "whatever fails, a closure is saved with its suspensions, and a retry adds nothing" {
+  set_time_limit(5m)
+  with_forest(staff => {
+    ann = sell(staff, sign_up("ann"), "north", truck_kg: 40_000)
+    _ = ann.haul(40_000, "2027-03-02", "2027-03-02")
+    replies = simulate(() => tasks.map_index(2, i => close_ridge(staff.forester, i)))
+
+    saved = ann.client.get("/closures").int_at("items.size")
+    expect saved >= replies.count(it => it.end is :status(201))
+    expect ann.days()
+      == [if saved > 0 { "03-02 suspended no_route" } else { "03-02 booked ridge main" }]
+
+    for i in 0..2 { expect close_ridge(staff.forester, i).status() == 201 }
+    expect ann.client.get("/closures").int_at("items.size") == 2
+    expect ann.extension() == "03-02 03-03, until 04-02"
+  })
+}
+
+fn in_forest(scene: fn()) { with_forest(_ => scene()) }
+
+// A customer is one buyer, who has a contract, some hauling, and a closure that affects it.
+fn set_up_customer(name: Str) -> Customer {
+  staff = Crew { office: log_in("olga"), forester: log_in("fred") }
+  (sale, spare) = (sell(staff, sign_up(name), "north"), log_in(name))
+  _ = sale.haul(30_000, "2027-03-02", "2027-03-05")
+  _ = sale.cancel("hauling", "2027-03-05", "2027-03-05")
+  scenes.lift(
+    staff.forester,
+    close_road(staff.forester, "main", "2027-03-03", "2027-03-09"),
+    "2027-03-04",
+  )
+  nest = `{"place":{"tract":"north"},"reason":"wildlife","stops":"cutting","last":"2040-12-31","season":{"from":"04-01","through":"07-15"}}`
+  _ = staff.office.post("/closures", nest)
+  Customer {
+    people: [sale.client],
+    staff: [log_in("ada"), staff.office, staff.forester],
+    staff_only: [
+      "PUT /members/:name/role",
+      "PUT /tracts/:name",
+      "PUT /roads/:name",
+      "DELETE /roads/:name",
+      "POST /closures",
+      "POST /closures/:id/lift",
+      "POST /contracts",
+      "POST /contracts/:id/close",
+      "GET /days/:date",
+    ],
+    leavers: [(spare, spare.new_request("POST", "/logout", ""))],
+  }
+}
+
+test "each route keeps buyers apart" {
+  set_time_limit(5m)
+
+  // Every member may read the map and the closures.
+  shared = ["GET /tracts/*", "GET /roads/*", "GET /closures"]
+  access_test.run(in_forest, set_up_customer, shared.map(route => :shared(route)))
+}
+
+test "no sequence of requests breaks a rule" (seed: request_search.Seed) {
+  set_time_limit(5m)
+  request_search.run(in_forest, seed, set_up_customer)
+}
