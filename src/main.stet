@@ -22,10 +22,15 @@ import ./state { database }
 fn add_routes(edit router: http.Router<Text>) {
   accounts.add_routes(edit router)
   tracts.add_routes(edit router)
-  roads.add_routes(edit router)
-  closures.add_routes(edit router)
-  contracts.add_routes(edit router)
-  bookings.add_routes(edit router)
+
+  // A closure has to be saved even if it moves every truck for a year, which can take seconds.
+  router.with(http.Options { cpu: 30s, time_limit: 120s }, group => {
+    roads.add_routes(edit group)
+    closures.add_routes(edit group)
+    contracts.add_routes(edit group)
+    bookings.add_routes(edit group)
+  })
+
   router.health("/healthz", () => true)
 }
 

@@ -18,7 +18,7 @@ import /src/terms
 import ./dates
 import ./pages { Page, Paging }
 
-const max_open_contracts = 500
+const max_open_contracts = 200
 
 pub fn add_routes(edit router: http.Router<Text>) {
   router.read("GET /contracts", list)

@@ -1,0 +1,134 @@
+#!/usr/bin/env python3
+"""Runs the built server on the most roads that it allows, with every contract booked for a year.
+
+It then closes everyone's way out, kills the server, and checks what was saved. The first argument
+is the number of contracts. slow/full.sh passes the most that may be open.
+"""
+import datetime
+import http.client
+import json
+import os
+import random
+import subprocess
+import sys
+import time
+
+CONTRACTS = int(sys.argv[1]) if len(sys.argv) > 1 else 10
+SIDE = 50  # A grid of this many junctions each way has 4,900 roads.
+PORT = int(os.environ["PORT"])
+
+# In this zone it's now about noon, so the day won't change during the run.
+UTC_NOW = datetime.datetime.now(datetime.timezone.utc)
+ZONE = f"Etc/GMT{UTC_NOW.hour - 12:+d}"
+TODAY = UTC_NOW.date()
+
+
+def day(offset):
+    return str(TODAY + datetime.timedelta(offset))
+
+
+def start():
+    settings = {"DATA": "data", "ADMIN_NAME": "ada", "ADMIN_PASSWORD": "ada password", "TIME_ZONE": ZONE}
+    with open("server.log", "a") as log:
+        started = subprocess.Popen(
+            [os.environ["PROGRAM"]], env={**os.environ, **settings}, stdout=subprocess.PIPE, stderr=log
+        )
+    assert started.stdout.readline(), "the server didn't start"
+    return started
+
+
+def call(token, method, path, body=None, status=None, timed=None):
+    began = time.monotonic()
+    connection = http.client.HTTPConnection("127.0.0.1", PORT, timeout=150)
+    headers = {"content-type": "application/json"}
+    if token:
+        headers["authorization"] = f"Bearer {token}"
+    connection.request(method, path, body and json.dumps(body), headers)
+    response = connection.getresponse()
+    text = response.read()
+    connection.close()
+    assert response.status == status if status else response.status < 300, (path, response.status, text)
+    if timed:
+        print(f"{time.monotonic() - began:6.2f} s  {timed}", flush=True)
+    return json.loads(text) if text else None
+
+
+def build_roads(admin, rng):
+    def road(name, start, end, meters, status=None):
+        call(admin, "PUT", f"/roads/{name}", {"from": start, "to": end, "meters": meters}, status)
+
+    for x in range(SIDE):
+        for y in range(SIDE - 1):
+            road(f"ns-{x}-{y}", f"j-{x}-{y}", f"j-{x}-{y + 1}", rng.randint(500, 1500))
+            road(f"ew-{y}-{x}", f"j-{y}-{x}", f"j-{y + 1}-{x}", rng.randint(500, 1500))
+    road("front", "j-0-0", "highway", 100)
+    road("back", f"j-{SIDE - 1}-{SIDE - 1}", "highway", 1_000_000)
+    for i in range(98):
+        road(f"spur-{i}", "j-0-0", f"end-{i}", 100)
+    road("one-too-many", "j-0-0", "end", 100, status=409)
+
+
+def close(admin, name, last, timed):
+    closure = {"place": {"road": name}, "reason": "wet", "last": day(last)}
+    return call(admin, "POST", "/closures", closure, timed=timed)["id"]
+
+
+def sell_and_book(admin, rng):
+    """Returns each contract's path and its buyer's token."""
+    sales = []
+    for i in range(CONTRACTS):
+        token = call(None, "POST", "/join", {"name": f"buyer{i}", "password": "a long password"})["token"]
+        landing = f"j-{rng.randrange(SIDE)}-{rng.randrange(SIDE)}"
+        call(admin, "PUT", f"/tracts/t-{i}", {"soil": "clay", "landing": landing})
+        sale = {"buyer": f"buyer{i}", "tract": f"t-{i}", "truck_kg": 40000, "first": day(0), "last": day(355)}
+        sales.append(("/contracts/" + call(admin, "POST", "/contracts", sale)["id"], token))
+
+    # This gives every contract ten days of extension, which it then books too.
+    call(admin, "POST", "/closures", {"place": {"soil": "clay"}, "reason": "soil", "first": day(340), "last": day(349)})
+    for path, token in sales:
+        for work in [{"work": "cutting"}, {"work": "hauling", "truck_kg": 40000}]:
+            timed = f"book a year of {work['work']}" if path == sales[-1][0] else None
+            reply = call(token, "POST", f"{path}/bookings", {**work, "first": day(0), "last": day(365)}, timed=timed)
+            assert len(reply["booked"]) == 356
+    return sales
+
+
+def hauls_on(admin, offset):
+    items = call(admin, "GET", f"/days/{day(offset)}?limit=200")["items"]
+    return {item["booking"]["status"] for item in items if item["booking"]["work"] == "hauling"}
+
+
+server = start()
+try:
+    rng = random.Random(1)
+    admin = call(None, "POST", "/login", {"name": "ada", "password": "ada password"})["token"]
+    build_roads(admin, rng)
+    sales = sell_and_book(admin, rng)
+    path, token = sales[0]
+
+    close(admin, "front", 13, "reroute every truck for two weeks")
+    front = close(admin, "front", 11_000, "reroute every truck for a year")
+    assert hauls_on(admin, 365) == {"rerouted"}
+    back = close(admin, "back", 11_000, "suspend every truck, and close the forest for 30 years")
+
+    server.kill()
+    server.wait()
+    server = start()
+    assert hauls_on(admin, 365) == {"suspended"}
+    assert call(token, "GET", path, timed="show a contract")["extension_days"] == 11_001
+    call(admin, "GET", "/contracts?limit=200", timed="list every contract")
+
+    for closure in [back, front]:
+        call(admin, "POST", f"/closures/{closure}/lift", {"from": day(0)}, timed="lift a closure")
+    assert hauls_on(admin, 365) == {"booked"}
+    assert call(token, "GET", path)["extension_days"] == 10
+
+    call(token, "DELETE", f"{path}/bookings?work=hauling&first={day(1)}&last={day(365)}", timed="cancel a year")
+    call(admin, "POST", f"{path}/close", timed="close out a contract")
+    narrowed = {"from": "j-0-0", "to": "highway", "meters": 100, "single_operator": True}
+    call(admin, "PUT", "/roads/front", narrowed, timed="make the main road single-operator")
+
+    server.terminate()
+    assert server.wait(30) == 0, "the server didn't stop cleanly"
+finally:
+    server.kill()
