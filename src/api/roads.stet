@@ -66,7 +66,8 @@ fn show(_: SignedIn<Text>, name: Name) -> RoadReply {
 fn record(office: Office, request: Request, name: Name, form: RoadForm) -> Response {
   error.check(form.from != form.to, "a road joins two different junctions")
   database.write(request, office.caller, (state, tx) => {
-    (id, found) = state.road_named(name) else add(edit state, name, form)
+    today = calendar.day_at(tx.now)
+    (id, found) = state.road_named(name) else add(edit state, name, form, today)
     if (found.from, found.to) != (form.from, form.to) {
       fail error.conflict("to move a road, retire it and record it again", code: "ends_differ")
     }
@@ -77,12 +78,16 @@ fn record(office: Office, request: Request, name: Name, form: RoadForm) -> Respo
       is_single_operator: form.single_operator,
     }
 
-    revise(edit state, id, survey, calendar.day_at(tx.now))
-      else http.json_of(200, reply(state.road(id)))
+    revise(edit state, id, survey, today) else http.json_of(200, reply(state.road(id)))
   })
 }
 
-fn add(edit state: State, name: Name, form: RoadForm) -> (RoadId, Road) {
+fn add(edit state: State, name: Name, form: RoadForm, today: Day) -> (RoadId, Road) {
+  // A retired road's closures don't pass to a new one, which would look closed and not be.
+  if is_name_closed(state, name, today) {
+    fail error.conflict("a retired road of that name has a closure to lift", code: "name_is_closed")
+  }
+
   id = state.roads.size()
   if id >= max_roads {
     fail error.conflict("there are too many roads", code: "too_many_roads")
@@ -91,6 +96,13 @@ fn add(edit state: State, name: Name, form: RoadForm) -> (RoadId, Road) {
   added = Road { name, from: form.from, to: form.to, revisions: [] }
   state.roads.insert(id, added)
   (id, added)
+}
+
+fn is_name_closed(state: State, name: Str, today: Day) -> Bool {
+  state.closures.all_by(it => it.last).from(today).values().any(it => {
+    is_over = it.lifted_from() is some(lifted) and lifted <= max(today, it.first)
+    not is_over and it.place is :road(id) and state.road_name(id) == name
+  })
 }
 
 fn retire(office: Office, request: Request, name: Name) -> Response {

@@ -35,3 +35,16 @@ test "a road is moved by retiring it and recording it again" {
     expect office.put("/roads/ridge", moved).text_at("from") == "ford"
   })
 }
+
+test "recording a road again can't quietly open it" {
+  with_server(() => {
+    office = appoint("olga", "office")
+    expect office.put("/roads/ridge", ridge).status() == 200
+    wet = scenes.close_road(office, "ridge", "2027-03-01", "2027-03-09")
+    expect office.delete("/roads/ridge").status() == 204
+    expect office.put("/roads/ridge", ridge).text_at("error") == "name_is_closed"
+
+    scenes.lift(office, wet, "2027-03-01")
+    expect office.put("/roads/ridge", ridge).status() == 200
+  })
+}
