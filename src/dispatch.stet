@@ -36,6 +36,16 @@ spec fn is_held(woods: Forest, view: View, holds: Holds, planned: Job) -> Bool {
   }
 }
 
+// Each hold is on a single-operator road that one of the holder's jobs uses.
+spec fn are_in_use(woods: Forest, view: View, holds: Holds, jobs: [Job]) -> Bool {
+  every id: RoadId {
+    if holds.get(id) is some(holder) {
+      woods.is_single_operator(id, view)
+        and any user in jobs { user.buyer == holder and user.route().has(id) }
+    }
+  }
+}
+
 spec fn keeps(later: Holds, earlier: Holds) -> Bool {
   every id: RoadId {
     if earlier.has(id) { later.get(id) == earlier.get(id) }
@@ -49,6 +59,12 @@ spec fn is_clear(holds: Holds, buyer: Str, route: [RoadId]) -> Bool {
 fn hold(edit holds: Holds, woods: Forest, view: View, planned: Job) {
   proved require is_clear(holds, planned.buyer, planned.route())
   claim is_held(woods, view, holds, planned) and keeps(holds, old holds)
+  claim every id: RoadId {
+    holds.get(id) == (old holds).get(id)
+      or (holds.get(id) == planned.buyer
+        and woods.is_single_operator(id, view)
+        and planned.route().has(id))
+  }
 
   for id in planned.route() {
     if woods.is_single_operator(id, view) { holds[id] = planned.buyer }
@@ -76,8 +92,11 @@ pub fn checked_holds(woods: Forest, view: View, jobs: [Job]) -> Holds? {
     is_sound(woods, view, jobs) and every planned in jobs { is_held(woods, view, holds, planned) }
   }
 
+  claim if result is some(holds) { are_in_use(woods, view, holds, jobs) }
+
   var holds = Holds()
   for done, planned in jobs {
+    invariant are_in_use(woods, view, holds, jobs)
     invariant every earlier in jobs[..done] {
       is_safe(woods, view, earlier) and is_held(woods, view, holds, earlier)
     }
@@ -132,6 +151,16 @@ pub data Wish { buyer: Text, tract: Text, work: Work, serial: Serial }
 pub fn fit(woods: Forest, view: View, booked: [Job], wish: Wish, edit finder: Finder) -> Job {
   claim if succeeds {
     result.goes_ahead() and result.work == wish.work and is_sound(woods, view, booked + [result])
+  }
+
+  // Work is only refused if every route would be unsafe, or would meet another operator.
+  claim if fails {
+    every route: [RoadId] {
+      not is_safe_by(woods, view, wish.tract, wish.work, route) or any other in booked {
+        other.buyer != wish.buyer
+          and any id in route { woods.is_single_operator(id, view) and other.route().has(id) }
+      }
+    }
   }
 
   Wish { buyer, tract, work, serial } = wish
