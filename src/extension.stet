@@ -163,8 +163,9 @@ pub proof fn known_closures_earn_nothing(facts: Facts, day: Day) {
 
 // The state owes nothing for a day that was closed to all work at the sale, whatever else closes.
 pub proof fn a_day_sold_as_closed_earns_nothing(facts: Facts, day: Day, known: Closure) {
-  require facts.site.closures.has(known) and known.posted <= facts.sale.sold
-  require known.first <= day <= known.last and known.stops is :everything and known.season is none
-  require every lift in known.lifts { lift.serial > facts.sale.sold }
+  require facts.site.closures.has(known)
+    or (facts.woods.soil_closures.get(facts.site.soil) is some(on_soil) and on_soil.has(known))
+  require known.stops is :everything
+    and known.forbids(:cutting, View { day, known: facts.sale.sold })
   claim not is_lost(facts, day)
 }
