@@ -14,3 +14,22 @@
 5. Each day that the forest takes from me extends my contract by exactly one day, however many closures overlap.
 6. Closures that were known at the sale earn no extension.
 7. No other buyer can see or change my contracts and bookings.
+
+## Other rules
+- A sale happens when the office records it, and whatever had been recorded by then was known. Sales, closures and lifts can't be backdated.
+- A day that was sold as closed earns nothing, even if that closure is lifted and another takes its place.
+- A closure that starts today takes the whole of today, and a lift from today gives all of it back.
+- Every closure has a last day. For "until it dries", give a late one and lift it.
+- Days to come are credited as soon as their closure is posted, so a lift can shorten an extension. Days that have passed keep their credit.
+- A day of an extension can be booked, and can itself be lost. If the extension shrinks, work past the new deadline is suspended, and it's restored if the extension grows again.
+- Hauling isn't lost on a day when the buyer's booked haul goes ahead, as it may with a lighter truck than the contract's.
+- A day that's refused because another buyer has the road earns nothing. One that was booked and is then suspended for that reason does, unless the buyer cancels it.
+- Every day of the week is a working day.
+- A new booking gets the shortest route that's free. Nobody is moved off a road that they can still use to make room for someone else.
+- Detours go to displaced hauls in the order that they were booked. A haul may keep to an earlier day's detour even if there's a shorter one, and goes back to its booked route once that's free.
+- Booking a suspended day again replaces it, if the new work fits. A day that's going ahead has to be canceled first, and today can't be canceled.
+- A new survey of a road applies from today. A road's ends can't change, so retire it and record it again, after lifting its closures.
+- A sale is refused if no roads bear its truck, and so is a survey or a retirement that would leave an open contract like that. For a bridge that has weakened, post a closure with `trucks_over`.
+- A tract's soil and landing can't change once it's sold. It may be sold more than once, even for the same days.
+- A contract counts as open, even after its deadline, until the office closes it out.
+- Accounts can't be deleted or renamed, and there's no way to change a password.

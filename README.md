@@ -1,3 +1,86 @@
 # Logging Seasons and Forest Roads
 
 An HTTP service that books timber buyers' cutting and hauling around seasonal closures and shared forest roads, and credits the contract days that the forest takes away.
+
+## Running it
+
+    stet build
+    ADMIN_NAME=ada ADMIN_PASSWORD='a long password' TIME_ZONE=America/Denver tmp/main
+
+It listens on `HOST` and `PORT` (127.0.0.1:8080), and keeps its data in the folder `DATA` (data/). `TIME_ZONE` (UTC) decides when a day begins. Behind a public name, list that name in `HOSTS`.
+
+This sells a tract, books a week's hauling, and closes its road for two of those days. It needs curl and GNU date.
+
+```sh
+call() { curl -s -X "$2" "127.0.0.1:8080$3" -H "Authorization: Bearer $1" -H 'Content-Type: application/json' -d "$4"; echo; }
+field() { sed -E "s/.*\"$1\":\"([^\"]*)\".*/\1/"; }
+day() { date -d "+$1 days" +%F; }
+
+ada=$(curl -s 127.0.0.1:8080/login -d 'name=ada&password=a long password' | field token)
+ann=$(curl -s 127.0.0.1:8080/join -d 'name=ann&password=another password' | field token)
+
+call $ada PUT /roads/ridge '{"from":"camp","to":"highway","meters":3000}'
+call $ada PUT /roads/creek '{"from":"camp","to":"highway","meters":8000,"max_kg":30000,"single_operator":true}'
+call $ada PUT /tracts/north '{"soil":"clay","landing":"camp"}'
+id=$(call $ada POST /contracts '{"buyer":"ann","tract":"north","truck_kg":40000,"first":"'$(day 1)'","last":"'$(day 90)'"}' | field id)
+
+call $ann POST /contracts/$id/bookings '{"work":"hauling","truck_kg":40000,"first":"'$(day 1)'","last":"'$(day 7)'"}'
+call $ada POST /closures '{"place":{"road":"ridge"},"reason":"wet","first":"'$(day 2)'","last":"'$(day 3)'"}'
+call $ann GET /contracts/$id/bookings   # Two days are suspended, since the creek's bridge is too weak.
+call $ann GET /contracts/$id            # "extension_days":2
+```
+
+## The API
+Anyone may join, as a `buyer`. The `admin` appoints each `forester` and each member of the `office`, and each role may do what the ones before it may, except to book for someone else.
+
+| Request | Who | Body or query |
+|-|-|-|
+| `POST /join`, `/login`, `/logout` | anyone | `name`, `password`. Send the reply's `token` as a bearer token |
+| `PUT /members/:name/role` | admin | `role` |
+| `PUT /roads/:name` | office | `from`, `to`, `meters`, and optionally `max_kg` and `single_operator` |
+| `DELETE /roads/:name` | office | Retires the road |
+| `PUT /tracts/:name` | office | `soil` (rock, gravel, sand, loam, clay or peat), `landing` |
+| `POST /closures` | forester for a wet road, otherwise office | See below |
+| `POST /closures/:id/lift` | the same | `from`, the first day that it no longer applies |
+| `GET /roads`, `/roads/:name`, `/tracts`, `/tracts/:name`, `/closures` | any member | `/closures` takes `since`, which is today by default |
+| `POST /contracts` | office | `buyer`, `tract`, `truck_kg`, `first`, `last` |
+| `POST /contracts/:id/close` | office | Ends the contract tonight, and cancels its later days |
+| `GET /contracts`, `/contracts/:id` | its buyer, or staff | Shows `extension_days` and `deadline`, and for one contract `lost_days` |
+| `POST /contracts/:id/bookings` | its buyer | `work` (cutting or hauling), `first`, `last`, and for hauling `truck_kg` |
+| `DELETE /contracts/:id/bookings` | its buyer | `?work=…&first=…&last=…` |
+| `GET /contracts/:id/bookings` | its buyer, or staff | Optionally `?since=…` |
+| `GET /days/:date` | staff | Everyone's work that day |
+
+Dates are written 2027-03-01, and a period includes both ends. Names have up to 40 lower-case letters, digits and hyphens. A list has `items` and `next`, which is the following page's `?from=`, and takes `limit`. Send an `idempotency-key` header to make a write safe to retry.
+
+**Roads** run both ways between named junctions. A tract's access roads are those that meet at its `landing`, and a haul ends at the junction named `highway`. Weights are of the loaded truck.
+
+**A closure** has a `place`, which is `{"road":…}`, `{"tract":…}` or `{"soil":…}`, a `reason` (wet, wildlife, soil or repairs) and a `last` day. It may have a `first` day, a yearly `season`, and `stops`, which is `"everything"`, `"cutting"`, `"hauling"` or `{"trucks_over":20000}`. This closes all clay each spring:
+
+    {"place":{"soil":"clay"},"reason":"soil","season":{"from":"03-15","through":"05-15"},"last":"2045-12-31"}
+
+**A booking** takes every day of its period that can be worked. The reply lists those as `booked`, with their routes, and the rest as `skipped`, with a reason. It's a 409 if none can be booked. Later, a day is `booked`, `rerouted` or `suspended`. The reasons are `tract_closed`, `no_route`, `road_taken`, `outside_contract` and `already_booked`.
+
+**A day is lost** if cutting, or hauling with the contract's truck, was possible on it as the forest was known at the sale, and now isn't. Hauling doesn't count if the buyer hauls anyway, with a lighter truck. A day is also lost if its booked haul is suspended, and would have been possible at the sale. Each lost day moves the deadline by one day. NOTES.md has the finer points.
+
+**Limits:** 5,000 roads, 200 contracts that haven't been closed out, bookings up to 365 days ahead, and other dates up to 11,000 days ahead. With all of that in use, a year's booking took 0.6 s, and a closure that moved every truck for a year took 3 s.
+
+## What's proved, and what's tested
+The proofs take one thing as given: whether a particular road or tract is open to some work on some day, going by its surveys, closures, lifts and seasons. That's only tested, as are loading the stored rows and writing the replies.
+
+Proved:
+- When a day is booked or replanned, each job that goes ahead is on an open tract. Each haul has an unbroken route from its landing to the highway, on roads that are open and bear its truck. No two buyers share a single-operator road.
+- The planner only refuses to book a day if the tract is closed, or every route is unusable or has another buyer on a single-operator road.
+- The deadline is the contract's last day plus the number of lost days. Those are exactly the days of the extended term that are lost, as defined above, and none is counted twice.
+- A day earns nothing if its haul isn't suspended, no road has been recorded or changed since the sale, and all of the day's closures were known at the sale. Nor does a day on which the tract was sold as closed to all work, whatever else closes.
+
+Checked as it runs:
+- Each answer of the route search, whether that's a route or that there is none. The proofs above rest on this check, and not on the search.
+- Before a change is saved, that each day it affects is still safe, as in the first proved point, that only staff change the forest, and that only its buyer books under a contract.
+
+Only tested, mostly by comparing random histories with a plain model:
+- Work stays within its contract's term as extensions grow and shrink.
+- Replanning suspends no more than it has to, and a new booking gets the shortest route.
+- Buyers can't see each other's contracts, two requests at once can't both get a road, and a crash can't save a closure without its suspensions.
+
+test/largest.py runs the built server on the largest forest, and slow/full.sh does so with 200 contracts.
