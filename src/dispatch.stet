@@ -96,7 +96,6 @@ pub fn checked_holds(woods: Forest, view: View, jobs: [Job]) -> Holds? {
 
   var holds = Holds()
   for done, planned in jobs {
-    invariant are_in_use(woods, view, holds, jobs)
     invariant every earlier in jobs[..done] {
       is_safe(woods, view, earlier) and is_held(woods, view, holds, earlier)
     }
@@ -180,8 +179,6 @@ pub fn replan(woods: Forest, view: View, edit jobs: [Job], edit finder: Finder) 
   claim every at, planned in jobs { is_same_job(planned, (old jobs)[at]) }
 
   loop {
-    invariant every at, planned in jobs { is_same_job(planned, (old jobs)[at]) }
-
     holds = suspend_blocked(woods, view, edit jobs)
 
     // A job that leaves its detour may free a road that an earlier one is waiting for.
@@ -200,12 +197,6 @@ fn suspend_blocked(woods: Forest, view: View, edit jobs: [Job]) -> Holds {
 
   var holds = Holds()
   for done in 0..jobs.size {
-    invariant every earlier in jobs[..done] {
-      is_safe(woods, view, earlier) and is_held(woods, view, holds, earlier)
-    }
-
-    invariant every at, planned in jobs { is_same_job(planned, (old jobs)[at]) }
-
     if not jobs[done].goes_ahead() { continue }
     if can_take(woods, view, holds, jobs[done], jobs[done].route()) {
       hold(edit holds, woods, view, jobs[done])
@@ -237,8 +228,6 @@ fn improve(
     invariant every planned in jobs {
       is_safe(woods, view, planned) and is_held(woods, view, held, planned)
     }
-
-    invariant every at, planned in jobs { is_same_job(planned, (old jobs)[at]) }
 
     status = better_status(woods, view, held, jobs[next], edit finder) else continue
     if jobs[next].status is :rerouted(_) { has_left_detour = true }

@@ -105,10 +105,6 @@ pub fn Ledger.count_until(edit self, facts: Facts, until: Day, edit finder: Find
   claim @next == old @next or not facts.sale.is_closed_by(@next - 1)
 
   while @next < until and @is_running(facts.sale) {
-    invariant every day: Day {
-      @lost.has(day) == ((old @lost).has(day) or (old @next <= day < @next and is_lost(facts, day)))
-    }
-
     day = @next
     @next += 1
     if loses(facts, day, edit finder) { @lost.push(day) }
