@@ -1,5 +1,6 @@
 // A closure of a road, a tract or every tract on one soil.
 import json { Json }
+import time { Date }
 import ./calendar { Day }
 import ./land { Name, Soil }
 import ./road { Kg, RoadId, Serial, View }
@@ -48,7 +49,28 @@ pub data Closure {
   lifts: List<Lift> = [],
 }
 
+// Whether the closure covers the view's day, going by just what the view knows.
+pub spec fn Closure.is_in_force(self, view: View) -> Bool {
+  if view.known < @posted or view.day < @first or @last < view.day { return false }
+  if @season is some(yearly) and not yearly.spans(Date.from_day_number(view.day)) { return false }
+  every lift in @lifts { view.known < lift.serial or view.day < lift.from }
+}
+
+spec fn Stops.spares(self, work: Work) -> Bool {
+  match work {
+    :cutting => self is :hauling | :trucks_over(_)
+    :hauling(truck) => self is :cutting or (self is :trucks_over(limit) and truck <= limit)
+  }
+}
+
+// What `forbids` has to answer. Claims use this, so that they don't share a slip with the code.
+pub spec fn Closure.bans(self, work: Work, view: View) -> Bool {
+  @is_in_force(view) and not @stops.spares(work)
+}
+
 pub fn Closure.forbids(self, work: Work, view: View) -> Bool {
+  claim result == @bans(work, view)
+
   @first <= view.day <= @last
     and @posted <= view.known
     and @stops.includes(work)

@@ -30,6 +30,28 @@ pub spec fn is_sound(woods: Forest, view: View, jobs: [Job]) -> Bool {
   }
 }
 
+// What a sound plan means for a driver, in terms of the surveys and closures themselves: no road on
+// the route is retired, too weak for the truck, or under a closure that stops it.
+pub proof fn every_road_is_safe_to_drive(
+  woods: Forest,
+  view: View,
+  jobs: [Job],
+  at: Size,
+  id: RoadId,
+) {
+  require is_sound(woods, view, jobs) and at < jobs.size and jobs[at].route().has(id)
+  claim if jobs[at].work is :hauling(truck) {
+    woods.links.get(id) is some(link)
+      and road.current_survey(link.revisions, view) is some(survey)
+      and not (survey.max_kg is some(limit) and limit < truck)
+      and every it in link.closures {
+        if it.is_in_force(view) {
+          it.stops is :cutting or (it.stops is :trucks_over(most) and truck <= most)
+        }
+      }
+  }
+}
+
 spec fn is_held(woods: Forest, view: View, holds: Holds, planned: Job) -> Bool {
   every id in planned.route() {
     if woods.is_single_operator(id, view) { holds.get(id) == planned.buyer }

@@ -55,8 +55,22 @@ pub fn Forest.add_closure(edit self, added: Closure) {
   }
 }
 
+// Whether the road exists, and its weakest bridge can take this weight.
+pub spec fn bears(revisions: [Revision], truck: Kg, view: View) -> Bool {
+  road.current_survey(revisions, view) is some(survey) and truck <= (survey.max_kg else truck)
+}
+
+pub spec fn allow(closures: [Closure], work: Work, view: View) -> Bool {
+  every it in closures { not it.bans(work, view) }
+}
+
 // Whether the road exists, bears the truck and isn't closed to it.
 pub fn Forest.admits(self, id: RoadId, truck: Kg, view: View) -> Bool {
+  claim result
+    == (@links.get(id) is some(it)
+      and bears(it.revisions, truck, view)
+      and allow(it.closures, :hauling(truck), view))
+
   link = @links.get(id) else return false
   survey = road.survey_in(link.revisions, view) else return false
   if survey.max_kg is some(limit) and truck > limit { return false }
@@ -64,6 +78,11 @@ pub fn Forest.admits(self, id: RoadId, truck: Kg, view: View) -> Bool {
 }
 
 pub fn Forest.is_single_operator(self, id: RoadId, view: View) -> Bool {
+  claim result
+    == (@links.get(id) is some(it)
+      and road.current_survey(it.revisions, view) is some(survey)
+      and survey.is_single_operator)
+
   link = @links.get(id) else return false
   road.survey_in(link.revisions, view)?.is_single_operator == true
 }
@@ -72,8 +91,14 @@ pub fn Forest.meters(self, id: RoadId, view: View) -> road.Meters {
   road.survey_in(@links[id].revisions, view)?.meters else panic("the road exists on that day")
 }
 
+pub spec fn Forest.closures_of(self, soil: Soil) -> [Closure] {
+  if @soil_closures.get(soil) is some(found) { found } else { [] }
+}
+
 // Whether neither the tract nor its soil is closed to this work.
 pub fn Forest.is_open(self, site: Site, work: Work, view: View) -> Bool {
+  claim result == (allow(site.closures, work, view) and allow(@closures_of(site.soil), work, view))
+
   if site.closures.any(it => it.forbids(work, view)) { return false }
   on_soil = @soil_closures.get(site.soil) else return true
   not on_soil.any(it => it.forbids(work, view))

@@ -16,7 +16,11 @@ pub type Serial = Int
 pub data View { day: Day, known: Serial }
 
 // The forest on `day`, going by everything that has been recorded.
-pub fn View.latest(day: Day) -> View { View { day, known: Int.max_value() } }
+pub fn View.latest(day: Day) -> View {
+  claim result.day == day and every serial: Serial { serial <= result.known }
+
+  View { day, known: Int.max_value() }
+}
 
 // `max_kg` is the limit of the road's weakest bridge, if it has one.
 pub data Survey { meters: Meters, max_kg: Kg?, is_single_operator: Bool }
@@ -27,8 +31,22 @@ pub data Revision { serial: Serial, since: Day, survey: Survey? }
 // A road can be driven both ways.
 pub data Road { name: Name, from: Name, to: Name, revisions: List<Revision> }
 
+// Whether the view knows of the revision, and it had taken effect by the view's day.
+pub spec fn Revision.is_seen_in(self, view: View) -> Bool {
+  not (view.known < @serial or view.day < @since)
+}
+
+// Each revision that the view sees replaces those before it.
+pub spec fn current_survey(revisions: [Revision], view: View) -> Survey? {
+  newest = revisions.last() else return none
+  if newest.is_seen_in(view) { return newest.survey }
+  current_survey(revisions[..revisions.size - 1], view)
+}
+
 // Returns none if the road hadn't been recorded yet, or had been retired.
 pub fn survey_in(revisions: [Revision], view: View) -> Survey? {
+  claim result == current_survey(revisions, view)
+
   revisions.last_where(it => it.serial <= view.known and it.since <= view.day)?.survey
 }
 

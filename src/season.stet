@@ -24,7 +24,19 @@ fn month_day(date: Date) -> MonthDay { MonthDay { month: date.month, day: date.d
 pub data Season { from: MonthDay, through: MonthDay }
 pub Season is Json
 
+// How far it is from one day of the year forward to another, on a dial of 12 months of 31 days.
+spec fn steps(from: MonthDay, month: Int, day: Int) -> Int {
+  (31 * (month - from.month) + day - from.day).floor_mod(12 * 31)
+}
+
+// Going forward from the season's start, this date comes no later than the season's end.
+pub spec fn Season.spans(self, date: Date) -> Bool {
+  steps(@from, date.month, date.day) <= steps(@from, @through.month, @through.day)
+}
+
 pub fn Season.has(self, day: Day) -> Bool {
+  claim result == @spans(Date.from_day_number(day))
+
   at = month_day(calendar.date(day))
   if @from <= @through { @from <= at <= @through } else { @from <= at or at <= @through }
 }
