@@ -52,6 +52,27 @@ pub proof fn every_road_is_safe_to_drive(
   }
 }
 
+// No other buyer's job is on any of the route's single-operator roads.
+spec fn is_free(woods: Forest, view: View, jobs: [Job], buyer: Str, route: [RoadId]) -> Bool {
+  every other in jobs {
+    other.buyer == buyer or every id in route {
+      not (woods.is_single_operator(id, view) and other.route().has(id))
+    }
+  }
+}
+
+// Why work can't be done, given that it can't.
+spec fn obstacle_to(woods: Forest, view: View, tract: Str, work: Work) -> Obstacle {
+  site = woods.sites.get(tract) else return :tract_closed
+  if not woods.is_open(site, work, view) { return :tract_closed }
+  :hauling(truck) = work else return :road_taken
+  if routing.has_way_out(woods, Trip { landing: site.landing, truck, view }) {
+    :road_taken
+  } else {
+    :no_route
+  }
+}
+
 spec fn is_held(woods: Forest, view: View, holds: Holds, planned: Job) -> Bool {
   every id in planned.route() {
     if woods.is_single_operator(id, view) { holds.get(id) == planned.buyer }
@@ -115,6 +136,7 @@ pub fn checked_holds(woods: Forest, view: View, jobs: [Job]) -> Holds? {
   }
 
   claim if result is some(holds) { are_in_use(woods, view, holds, jobs) }
+  claim if is_sound(woods, view, jobs) { result is not none }
 
   var holds = Holds()
   for done, planned in jobs {
@@ -153,6 +175,8 @@ fn find_way(
     }
   }
 
+  claim if fails obstacle { obstacle == obstacle_to(woods, view, tract, work) }
+
   site = woods.sites[tract]
   if not woods.is_open(site, work, view) { fail Obstacle.tract_closed }
   :hauling(truck) = work else return []
@@ -174,6 +198,12 @@ pub fn fit(woods: Forest, view: View, booked: [Job], wish: Wish, edit finder: Fi
     result.goes_ahead() and result.work == wish.work and is_sound(woods, view, booked + [result])
   }
 
+  claim if succeeds {
+    result.buyer == wish.buyer and result.tract == wish.tract and result.serial == wish.serial
+  }
+
+  claim if fails obstacle { obstacle == obstacle_to(woods, view, wish.tract, wish.work) }
+
   // Work is only refused if every route would be unsafe, or would meet another operator.
   claim if fails {
     every route: [RoadId] {
@@ -191,16 +221,57 @@ pub fn fit(woods: Forest, view: View, booked: [Job], wish: Wish, edit finder: Fi
   Job { buyer, tract, work, serial, booked_route }
 }
 
-// Only the status differs.
-spec fn is_same_job(a: Job, b: Job) -> Bool { a == Job { ..b, status: a.status } }
+// Only the status differs, and neither job is outside its contract unless both are.
+spec fn is_same_job(a: Job, b: Job) -> Bool {
+  a == Job { ..b, status: a.status }
+    and (a.status is :suspended(:outside_contract)) == (b.status is :suspended(:outside_contract))
+}
+
+spec fn could_take(woods: Forest, view: View, jobs: [Job], planned: Job, route: [RoadId]) -> Bool {
+  is_safe_by(woods, view, planned.tract, planned.work, route)
+    and is_free(woods, view, jobs, planned.buyer, route)
+}
+
+// The job is only on a detour if it can't have its booked route. It's only suspended if it can't
+// have any, and then for the true reason.
+spec fn is_at_its_best(woods: Forest, view: View, jobs: [Job], planned: Job) -> Bool {
+  match planned.status {
+    :booked | :suspended(:outside_contract) => true
+    :rerouted(_) => not could_take(woods, view, jobs, planned, planned.booked_route)
+    :suspended(obstacle) => obstacle == obstacle_to(woods, view, planned.tract, planned.work)
+      and every route: [RoadId] { not could_take(woods, view, jobs, planned, route) }
+  }
+}
+
+// The job is safe as it is, and meets nobody who booked before it.
+spec fn can_stay(woods: Forest, view: View, jobs: [Job], at: Size) -> Bool {
+  at < jobs.size
+    and jobs[at].goes_ahead()
+    and could_take(woods, view, jobs[..at], jobs[at], jobs[at].route())
+}
+
+// The job is as it was, or is back on its booked route.
+spec fn has_stayed(now: Job, was: Job) -> Bool { now.status == was.status or now.status is :booked }
 
 // Reroutes or suspends the jobs that can't go ahead as they are, and restores those that can. A job
 // keeps its roads while it can use them, and what's left goes to the others in the order given.
 pub fn replan(woods: Forest, view: View, edit jobs: [Job], edit finder: Finder) {
   claim is_sound(woods, view, jobs)
   claim every at, planned in jobs { is_same_job(planned, (old jobs)[at]) }
+  claim every planned in jobs { is_at_its_best(woods, view, jobs, planned) }
+
+  // Nobody is moved to make room for someone else.
+  claim every at, planned in jobs {
+    if can_stay(woods, view, old jobs, at) { has_stayed(planned, (old jobs)[at]) }
+  }
 
   loop {
+    invariant every at, planned in jobs {
+      if can_stay(woods, view, old jobs, at) {
+        has_stayed(planned, (old jobs)[at]) and can_stay(woods, view, jobs, at)
+      }
+    }
+
     holds = suspend_blocked(woods, view, edit jobs)
 
     // A job that leaves its detour may free a road that an earlier one is waiting for.
@@ -216,9 +287,18 @@ fn suspend_blocked(woods: Forest, view: View, edit jobs: [Job]) -> Holds {
   }
 
   claim every at, planned in jobs { is_same_job(planned, (old jobs)[at]) }
+  claim are_in_use(woods, view, result, jobs)
+  claim every at, planned in jobs {
+    if can_stay(woods, view, old jobs, at) { planned == (old jobs)[at] }
+  }
 
   var holds = Holds()
   for done in 0..jobs.size {
+    invariant are_in_use(woods, view, holds, jobs[..done])
+    invariant every at, planned in jobs {
+      planned == (old jobs)[at] or (at < done and not planned.goes_ahead())
+    }
+
     if not jobs[done].goes_ahead() { continue }
     if can_take(woods, view, holds, jobs[done], jobs[done].route()) {
       hold(edit holds, woods, view, jobs[done])
@@ -228,6 +308,20 @@ fn suspend_blocked(woods: Forest, view: View, edit jobs: [Job]) -> Holds {
   }
 
   holds
+}
+
+// The same as `is_at_its_best`, going by the roads that are held.
+spec fn is_settled(woods: Forest, view: View, holds: Holds, planned: Job) -> Bool {
+  match planned.status {
+    :booked | :suspended(:outside_contract) => true
+    :rerouted(_) => not (is_safe_by(woods, view, planned.tract, planned.work, planned.booked_route)
+      and is_clear(holds, planned.buyer, planned.booked_route))
+    :suspended(obstacle) => obstacle == obstacle_to(woods, view, planned.tract, planned.work)
+      and every route: [RoadId] {
+        not (is_safe_by(woods, view, planned.tract, planned.work, route)
+          and is_clear(holds, planned.buyer, route))
+      }
+  }
 }
 
 // Returns whether any job went back from a detour to its booked route.
@@ -242,14 +336,22 @@ fn improve(
     is_safe(woods, view, planned) and is_held(woods, view, holds, planned)
   }
 
+  proved require are_in_use(woods, view, holds, jobs)
   claim is_sound(woods, view, jobs)
   claim every at, planned in jobs { is_same_job(planned, (old jobs)[at]) }
+  claim result or every planned in jobs { is_at_its_best(woods, view, jobs, planned) }
+  claim every at, planned in jobs {
+    if (old jobs)[at].goes_ahead() { has_stayed(planned, (old jobs)[at]) }
+  }
 
   var held = holds, has_left_detour = false
   for next in 0..jobs.size {
     invariant every planned in jobs {
       is_safe(woods, view, planned) and is_held(woods, view, held, planned)
     }
+
+    invariant has_left_detour or are_in_use(woods, view, held, jobs)
+    invariant every at in 0..next { is_settled(woods, view, held, jobs[at]) }
 
     status = better_status(woods, view, held, jobs[next], edit finder) else continue
     if jobs[next].status is :rerouted(_) { has_left_detour = true }
@@ -273,11 +375,10 @@ fn better_status(
       and is_clear(holds, planned.buyer, Job { ..planned, status }.route())
   }
 
-  claim if result is some(:suspended(_)) {
-    every route: [RoadId] {
-      not (is_safe_by(woods, view, planned.tract, planned.work, route)
-        and is_clear(holds, planned.buyer, route))
-    }
+  claim is_settled(woods, view, holds, Job { ..planned, status: result else planned.status })
+  claim if result is some(status) {
+    is_same_job(Job { ..planned, status }, planned)
+      and (not planned.goes_ahead() or (planned.status is :rerouted(_) and status is :booked))
   }
 
   if planned.status is :booked | :suspended(:outside_contract) { return none }
