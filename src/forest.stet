@@ -1,5 +1,5 @@
 // The roads, tracts and closures, arranged to answer what's open on a day.
-import ./closure { Closure, Work }
+import ./closure { Closure, Place, Work }
 import ./land { Soil, Tract }
 import ./road { Kg, Revision, Road, RoadId, View }
 
@@ -19,10 +19,47 @@ pub type Forest {
   pub readonly roads_at: List<List<RoadId>> = [[]],  // by Junction
   pub readonly sites: Map<Text, Site> = Map(),
   pub readonly soil_closures: Map<Soil, List<Closure>> = Map(),
-  junctions: Map<Text, Junction> = Map.of_pairs([("highway", highway)]),
+  pub readonly junctions: Map<Text, Junction> = Map.of_pairs([("highway", highway)]),
 }
+  // Two roads only meet if their ends have the same name.
+  claim every name, at in @junctions {
+    at < @roads_at.size and every other, other_at in @junctions { other == name or other_at != at }
+  }
+
+  claim @junctions.get("highway") == highway
 
 pub fn Forest.new() -> Forest { Forest {} }
+
+pub spec fn Forest.closures_at(self, place: Place) -> [Closure] {
+  match place {
+    :road(id) => if @links.get(id) is some(link) { link.closures } else { [] }
+    :tract(name) => if @sites.get(name) is some(site) { site.closures } else { [] }
+    :soil(soil) => @closures_of(soil)
+  }
+}
+
+// It has this road, between these junctions and with these surveys, or else has no such road.
+pub spec fn Forest.has_road(self, id: RoadId, row: Road?) -> Bool {
+  recorded = row else return id >= @links.size
+  @links.get(id) is some(link)
+    and link.revisions == recorded.revisions
+    and @junctions.get(recorded.from) == link.from
+    and @junctions.get(recorded.to) == link.to
+}
+
+// It has this tract, on this soil and at this landing, or else has no such tract.
+pub spec fn Forest.has_tract(self, name: Str, row: Tract?) -> Bool {
+  recorded = row else return not @sites.has(name)
+  @sites.get(name) is some(site)
+    and site.soil == recorded.soil
+    and @junctions.get(recorded.landing) == site.landing
+}
+
+pub spec fn Forest.keeps_junctions(self, earlier: Forest) -> Bool {
+  every name: Text {
+    if earlier.junctions.get(name) is some(at) { @junctions.get(name) == at }
+  }
+}
 
 fn Forest.junction(edit self, name: Str) -> Junction {
   if @junctions.get(name) is some(known) { return known }
@@ -34,6 +71,9 @@ fn Forest.junction(edit self, name: Str) -> Junction {
 
 pub fn Forest.add_road(edit self, id: RoadId, added: Road) {
   require id == @links.size
+  claim @links.size == id + 1 and @has_road(id, added) and @links[id].closures.is_empty()
+  claim @links[..id] == old @links and identical(@sites, old @sites)
+  claim identical(@soil_closures, old @soil_closures) and @keeps_junctions(old self)
 
   (from, to) = (@junction(added.from), @junction(added.to))
   @links.push(Link { from, to, revisions: added.revisions, closures: [] })
@@ -42,12 +82,37 @@ pub fn Forest.add_road(edit self, id: RoadId, added: Road) {
 }
 
 pub fn Forest.add_tract(edit self, name: Str, tract: Tract) {
+  claim @has_tract(name, tract) and @sites[name].closures.is_empty()
+  claim every other: Text {
+    other == name or @sites.get(other) == (old @sites).get(other)
+  }
+
+  claim @links == old @links
+  claim identical(@soil_closures, old @soil_closures) and @keeps_junctions(old self)
+
   landing = @junction(tract.landing)
   @sites[name] = Site { landing, soil: tract.soil, closures: [] }
 }
 
 // Its road or its tract has to be added first.
 pub fn Forest.add_closure(edit self, added: Closure) {
+  claim every place: Place {
+    @closures_at(place)
+      == if place == added.place {
+        (old self).closures_at(place) + [added]
+      } else {
+        (old self).closures_at(place)
+      }
+  }
+
+  claim every id: RoadId {
+    every row: Road? { @has_road(id, row) == (old self).has_road(id, row) }
+  }
+
+  claim every name: Text {
+    every row: Tract? { @has_tract(name, row) == (old self).has_tract(name, row) }
+  }
+
   match added.place {
     :road(id) => @links[id].closures.push(added)
     :tract(name) => @sites[name].closures.push(added)
