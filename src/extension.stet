@@ -12,13 +12,10 @@ import ./routing { Finder, Trip }
 // What became of a day's booked hauling.
 pub type Haul = goes_ahead | suspended(Kg)
 
-// All that a contract's extension depends on.
-pub data Facts {
-  woods: read Forest,
-  sale: read Contract,
-  site: read Site,
-  hauls: read Map<Day, Haul>,
-}
+pub type Hauls = Map<Day, Haul>
+
+// All that a contract's extension depends on, besides its hauls.
+pub data Facts { woods: read Forest, sale: read Contract, site: read Site }
 
 // Whether the work could be done by an operator who had the roads to themselves.
 spec fn is_possible(facts: Facts, work: Work, view: View) -> Bool {
@@ -39,8 +36,8 @@ spec fn is_taken_away(facts: Facts, work: Work, day: Day) -> Bool {
 
 // A day is lost if it can't be used for cutting, or for hauling, although it could have been as the
 // forest was known at the sale. Hauling isn't lost if the buyer hauls anyway, with a lighter truck.
-spec fn is_lost(facts: Facts, day: Day) -> Bool {
-  is_taken_away(facts, :cutting, day) or match facts.hauls.get(day) {
+pub spec fn is_lost(facts: Facts, day: Day, haul: Haul?) -> Bool {
+  is_taken_away(facts, :cutting, day) or match haul {
     some(:goes_ahead) => false
     some(:suspended(truck)) => was_promised(facts, :hauling(truck), day)
       or is_taken_away(facts, :hauling(facts.sale.truck), day)
@@ -56,8 +53,8 @@ fn can_do(facts: Facts, work: Work, view: View, edit finder: Finder) -> Bool {
   finder.can_get_out(facts.woods, Trip { landing: facts.site.landing, truck, view })
 }
 
-fn loses(facts: Facts, day: Day, edit finder: Finder) -> Bool {
-  claim result == is_lost(facts, day)
+fn loses(facts: Facts, day: Day, haul: Haul?, edit finder: Finder) -> Bool {
+  claim result == is_lost(facts, day, haul)
 
   (at_sale, now) = (View { day, known: facts.sale.sold }, View.latest(day))
   if not can_do(facts, :cutting, now, edit finder)
@@ -65,7 +62,7 @@ fn loses(facts: Facts, day: Day, edit finder: Finder) -> Bool {
     return true
   }
 
-  match facts.hauls.get(day) {
+  match haul {
     some(:goes_ahead) => return false
     some(:suspended(truck)) => if can_do(facts, :hauling(truck), at_sale, edit finder) {
       return true
@@ -93,28 +90,20 @@ pub fn Ledger.is_running(self, sale: Contract) -> Bool {
   @next <= @deadline(sale) and not sale.is_closed_by(@next)
 }
 
-// Counts the days before `until`, or up to the contract's end if that's sooner. A day of the
-// extension can be lost like any other.
-pub fn Ledger.count_until(edit self, facts: Facts, until: Day, edit finder: Finder) {
-  claim old @next <= @next and (@next >= until or not @is_running(facts.sale))
-  claim every day: Day {
-    @lost.has(day) == ((old @lost).has(day) or (old @next <= day < @next and is_lost(facts, day)))
-  }
+// Counts the day `next`. A day of the extension can be lost like any other.
+pub fn Ledger.count_day(edit self, facts: Facts, haul: Haul?, edit finder: Finder) {
+  claim @next == old @next + 1
+  claim @lost == if is_lost(facts, old @next, haul) { old @lost + [old @next] } else { old @lost }
 
-  claim if old @next <= (old self).deadline(facts.sale) + 1 { @next <= @deadline(facts.sale) + 1 }
-  claim @next == old @next or not facts.sale.is_closed_by(@next - 1)
-
-  while @next < until and @is_running(facts.sale) {
-    day = @next
-    @next += 1
-    if loses(facts, day, edit finder) { @lost.push(day) }
-  }
+  day = @next
+  @next += 1
+  if loses(facts, day, haul, edit finder) { @lost.push(day) }
 }
 
 // The deadline is the contract's last day, plus one for each of the lost days.
 pub data Extension { lost: List<Day>, deadline: Day }
 
-pub fn of(facts: Facts) -> Extension {
+pub fn of(facts: Facts, hauls: Hauls) -> Extension {
   claim result.deadline == facts.sale.last + result.lost.size
   claim every i, day in result.lost {
     every earlier in result.lost[..i] { earlier < day }
@@ -124,13 +113,21 @@ pub fn of(facts: Facts) -> Extension {
     result.lost.has(day)
       == (facts.sale.first <= day <= result.deadline
         and not facts.sale.is_closed_by(day)
-        and is_lost(facts, day))
+        and is_lost(facts, day, hauls.get(day)))
   }
 
+  // A day can't earn its own place in the term, as one just after the deadline otherwise could.
+  claim every earlier_count, day in result.lost { day <= facts.sale.last + earlier_count }
+
+  claim result.deadline < calendar.last_day or facts.sale.is_closed_by(calendar.last_day)
+
   var ledger = Ledger(facts.sale), finder = Finder()
-  ledger.count_until(facts, calendar.last_day, edit finder)
-  if ledger.is_running(facts.sale) {
-    panic("every closure ends, and an open contract has a way out")
+  while ledger.is_running(facts.sale) {
+    if ledger.next == calendar.last_day {
+      panic("every closure ends, and an open contract has a way out")
+    }
+
+    ledger.count_day(facts, hauls.get(ledger.next), edit finder)
   }
 
   Extension { lost: ledger.lost, deadline: ledger.deadline(facts.sale) }
@@ -152,16 +149,21 @@ spec fn has_no_news(facts: Facts, day: Day) -> Bool {
 
 // However many closures were known at the sale, and whether or not they've been lifted, the state
 // owes nothing for a day unless there's a later closure or survey, or the day's haul is suspended.
-pub proof fn known_closures_earn_nothing(facts: Facts, day: Day) {
-  require has_no_news(facts, day) and facts.hauls.get(day) is not some(:suspended(_))
-  claim not is_lost(facts, day)
+pub proof fn known_closures_earn_nothing(facts: Facts, day: Day, haul: Haul?) {
+  require has_no_news(facts, day) and haul is not some(:suspended(_))
+  claim not is_lost(facts, day, haul)
 }
 
 // The state owes nothing for a day that was closed to all work at the sale, whatever else closes.
-pub proof fn a_day_sold_as_closed_earns_nothing(facts: Facts, day: Day, known: Closure) {
+pub proof fn a_day_sold_as_closed_earns_nothing(
+  facts: Facts,
+  day: Day,
+  haul: Haul?,
+  known: Closure,
+) {
   require facts.site.closures.has(known)
     or (facts.woods.soil_closures.get(facts.site.soil) is some(on_soil) and on_soil.has(known))
   require known.stops is :everything
     and known.forbids(:cutting, View { day, known: facts.sale.sold })
-  claim not is_lost(facts, day)
+  claim not is_lost(facts, day, haul)
 }

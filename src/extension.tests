@@ -6,7 +6,7 @@ const sale = Contract { buyer: "ann", tract: "north", truck: 40_000, first: 10, 
 
 fn lost(closures: [Closure], booked: [(Day, Haul)] = [], under: Contract = sale) -> List<Day> {
   (woods, hauls) = (forest_with(closures), Map.of_pairs(booked))
-  found = of(Facts { woods, sale: under, site: woods.sites["north"], hauls })
+  found = of(Facts { woods, sale: under, site: woods.sites["north"] }, hauls)
   expect found.deadline == 19 + found.lost.size
   found.lost
 }

@@ -22,31 +22,53 @@ pub fn book(
   first: Day,
   last: Day,
 ) -> List<(Day, Outcome)> {
+  proved require saved.contracts.row(id) == sale
+
   woods = saved.forest_from(sale.first)
   wish = Wish { buyer: sale.buyer, tract: sale.tract, work, serial: saved.next_serial() }
   var outcomes = List<(Day, Outcome)>(), finder = Finder(), running = Terms()
   for day in first..=last {
-    key = (id, day, work.kind().name)
-    outcome: Outcome = if not running.includes(saved, woods, id, sale, day) {
-      :blocked(:outside_contract)
-    } else if saved.jobs.get(key)?.goes_ahead() == true {
-      :already_booked
-    } else {
-      {
-        booked = saved.jobs_on(day)
-        saved.jobs.put(key, dispatch.fit(woods, View.latest(day), booked, wish, edit finder))
-        :booked
-      } catch obstacle {
-        :blocked(obstacle)
-      }
-    }
+    invariant saved.is_shown_by(woods, sale.first) and saved.contracts.row(id) == sale
+    invariant running.is_ready_for(saved, woods, day)
 
-    outcomes.push((day, outcome))
+    outcomes.push(
+      (day, book_day(edit saved, woods, id, sale, day, wish, edit running, edit finder))
+    )
   }
 
   // A day that's hauled after all is no longer lost, which brings the deadline forward.
   sweep(edit saved, first, replans_through: none, [id])
   outcomes
+}
+
+fn book_day(
+  edit saved: State,
+  woods: Forest,
+  id: Str,
+  sale: Contract,
+  day: Day,
+  wish: Wish,
+  edit running: Terms,
+  edit finder: Finder,
+) -> Outcome {
+  proved require saved.is_shown_by(woods, sale.first) and saved.contracts.row(id) == sale
+  proved require running.is_ready_for(saved, woods, day)
+  claim (result is :blocked(:outside_contract))
+    == not terms.is_in_term(old saved, woods, id, sale, day)
+  claim result is :booked or identical(saved, old saved)
+  claim saved.differs_only_on(day, old saved) and running.is_ready_for(saved, woods, day)
+
+  if not running.includes(saved, woods, id, sale, day) { return :blocked(:outside_contract) }
+  key = (id, day, wish.work.kind().name)
+  if saved.jobs.get(key)?.goes_ahead() == true { return :already_booked }
+  booked = saved.jobs_on(day)
+  added = dispatch.fit(woods, View.latest(day), booked, wish, edit finder) catch obstacle {
+    return :blocked(obstacle)
+  }
+
+  saved.jobs.put(key, added)
+  proof terms.stays_ready(running, old saved, saved, woods, day)
+  :booked
 }
 
 // Removes a contract's jobs of these kinds from `first` through `last`, and offers their roads to
@@ -71,19 +93,32 @@ pub fn settle(edit saved: State, first: Day, last: Day) {
 // turn. But each such step only affects later days, so one pass in order of days is enough.
 fn sweep(edit saved: State, first: Day, replans_through: Day?, moved: [Text]) {
   open = Map.of_pairs(saved.open_contracts())
-  woods = saved.forest_from(min(first, open.values().map(sale => sale.first).min() else first))
+  since = min(first, open.values().map(sale => sale.first).min() else first)
+  woods = saved.forest_from(since)
   var suspects = Set.of(moved), running = Terms(), finder = Finder()
-  for day in saved.booked_days(first, calendar.last_day) {
+  days = saved.booked_days(first, calendar.last_day)
+  for at, day in days {
+    invariant saved.is_shown_by(woods, since) and identical(saved.contracts, (old saved).contracts)
+    invariant at == days.size or running.is_ready_for(saved, woods, days[at])
+
     var needs_replan = replans_through is some(last) and day <= last
     for id in suspects {
+      invariant saved.is_shown_by(woods, since)
+        and identical(saved.contracts, (old saved).contracts)
+      invariant running.is_ready_for(saved, woods, day)
+
       sale = open.get(id) else continue
       if day <= sale.last or saved.jobs.count_under((id, day)) == 0 { continue }
       is_in_term = running.includes(saved, woods, id, sale, day)
+      spec before = saved
       if mark_term(edit saved, id, day, is_in_term) { needs_replan = true }
+      proof terms.stays_ready(running, before, saved, woods, day)
     }
 
     if needs_replan {
+      spec before = saved
       suspects.extend(replan_day(edit saved, woods, day, edit finder))
+      proof terms.stays_ready(running, before, saved, woods, day)
     }
   }
 }
@@ -91,6 +126,8 @@ fn sweep(edit saved: State, first: Day, replans_through: Day?, moved: [Text]) {
 // Suspends a contract's jobs on a day that it no longer has, or puts them back in line for roads on
 // one that it has again. Returns whether any changed.
 fn mark_term(edit saved: State, id: Str, day: Day, is_in_term: Bool) -> Bool {
+  claim saved.differs_only_on(day, old saved)
+
   var has_changed = false
   for (key, planned) in saved.jobs.all().under((id, day)).to_list() {
     was_in_term = planned.status is not :suspended(:outside_contract)
@@ -107,10 +144,14 @@ fn mark_term(edit saved: State, id: Str, day: Day, is_in_term: Bool) -> Bool {
 
 // Returns the contracts whose jobs changed.
 fn replan_day(edit saved: State, woods: Forest, day: Day, edit finder: Finder) -> List<Text> {
+  claim saved.differs_only_on(day, old saved)
+
   keys = saved.job_keys_on(day)
   var jobs = saved.jobs_on(day), changed = List<Text>()
   dispatch.replan(woods, View.latest(day), edit jobs, edit finder)
   for at, planned in take jobs {
+    invariant saved.differs_only_on(day, old saved)
+
     if saved.jobs.read(keys[at], row => row.status != planned.status) == true {
       saved.jobs.put(keys[at], planned)
       changed.push(keys[at].0)

@@ -82,13 +82,18 @@ pub fn State.jobs_on(self, day: Day) -> List<Job> {
 
 // The keys of `jobs_on(day)`, in the same order.
 pub fn State.job_keys_on(self, day: Day) -> List<JobKey> {
+  claim every key in result { key.1 == day }
+
   @jobs.all_by(it => it.in_order).under(day).keys()
 }
 
 // Returns the days from `first` through `last` that have any jobs.
 pub fn State.booked_days(self, first: Day, last: Day) -> List<Day> {
+  claim every i in 1..result.size { result[i - 1] < result[i] }
+
   var days = List<Day>(), next = @jobs.all_by(it => it.in_order).from(first).limit(1).keys()
   while next is [(_, day, _)] and day <= last {
+    if days.last() is some(previous) and day <= previous { panic("the index is in order of days") }
     days.push(day)
     next = @jobs.all_by(it => it.in_order).after(day).limit(1).keys()
   }
@@ -163,7 +168,15 @@ pub fn State.forest_from(self, since: Day) -> Forest {
   built
 }
 
+// Nothing differs from `earlier` but the jobs on this day, and the last serial number.
+pub spec fn State.differs_only_on(self, day: Day, earlier: State) -> Bool {
+  identical(self, State { ..earlier, jobs: @jobs, last_serial: @last_serial })
+    and every key: JobKey { key.1 == day or @jobs.row(key) == earlier.jobs.row(key) }
+}
+
 pub fn State.open_contracts(self) -> List<(Text, Contract)> {
+  claim every (id, sale) in result { @contracts.row(id) == sale }
+
   @contracts.all_by(it => it.open_from).to_list()
 }
 

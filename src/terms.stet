@@ -1,26 +1,83 @@
-// Works out how long the stored contracts run. `woods` has to have every closure since the first
-// day of the contract that's asked about.
+// Works out how long the stored contracts run.
+part proofs/terms
+
 import ./calendar { Day }
 import ./contract { Contract }
-import ./extension { Extension, Facts, Haul, Ledger }
+import ./extension { Extension, Facts, Haul, Hauls, Ledger }
 import ./forest { Forest }
+import ./job { Job }
 import ./routing { Finder }
 import ./state { State }
 
-// What became of the hauling that a contract had booked from `first` until just before `until`.
-fn hauls_of(saved: State, id: Str, first: Day, until: Day) -> Map<Day, Haul> {
-  var hauls = Map<Day, Haul>()
-  for row in saved.jobs.all().from((id, first)).before((id, until)) {
-    :hauling(truck) = row.value().work else continue
-    hauls[row.key().1] = if row.value().goes_ahead() { :goes_ahead } else { :suspended(truck) }
+// What became of the hauling that the contract had booked on this day.
+spec fn haul_on(saved: State, id: Str, day: Day) -> Haul? {
+  if id.size > Size.max_items() { return none }  // Only a proof's text can be that long.
+  row = saved.jobs.row((id, day, "hauling")) else return none
+  :hauling(truck) = row.work else return none
+  if row.status is :suspended(_) { :suspended(truck) } else { :goes_ahead }
+}
+
+spec fn is_lost(saved: State, woods: Forest, id: Str, sale: Contract, day: Day) -> Bool {
+  woods.sites.get(sale.tract) is some(site)
+    and extension.is_lost(Facts { woods, sale, site }, day, haul_on(saved, id, day))
+}
+
+// How many days the buyer has had before this one. Lost days don't count.
+spec fn days_had(saved: State, woods: Forest, id: Str, sale: Contract, day: Day) -> Int {
+  decreases max(day - sale.first, 0)
+
+  if day <= sale.first { return 0 }
+  days_had(saved, woods, id, sale, day - 1)
+    + if is_lost(saved, woods, id, sale, day - 1) { 0 } else { 1 }
+}
+
+// A contract runs until its buyer has had as many days as they bought, or it's closed out.
+pub spec fn is_in_term(saved: State, woods: Forest, id: Str, sale: Contract, day: Day) -> Bool {
+  sale.first <= day <= (sale.closed_on else day)
+    and days_had(saved, woods, id, sale, day) < sale.last - sale.first + 1
+}
+
+fn haul_of(row: Job) -> Haul? {
+  :hauling(truck) = row.work else return none
+  if row.goes_ahead() { :goes_ahead } else { :suspended(truck) }
+}
+
+fn hauls_of(saved: State, id: Str) -> Hauls {
+  claim every day: Day { result.get(day) == haul_on(saved, id, day) }
+
+  var hauls = Hauls()
+  for row in saved.jobs.all().under(id) {
+    invariant every day: Day {
+      hauls.get(day)
+        == if _rest.rows_left().has((id, day, "hauling")) { none } else { haul_on(saved, id, day) }
+    }
+
+    (_, day, kind) = row.key()
+    if kind == "hauling" and haul_of(row.value()) is some(haul) { hauls[day] = haul }
   }
 
   hauls
 }
 
 pub fn extension_of(saved: State, woods: Forest, id: Str, sale: Contract) -> Extension {
-  hauls = hauls_of(saved, id, sale.first, calendar.last_day)
-  extension.of(Facts { woods, sale, site: woods.sites[sale.tract], hauls })
+  proved require saved.is_shown_by(woods, sale.first)
+  claim result.deadline == sale.last + result.lost.size
+
+  // The deadline that the buyer is shown is the last day that `Terms.includes` admits.
+  claim every day: Day {
+    is_in_term(saved, woods, id, sale, day)
+      == (sale.first <= day <= result.deadline and not sale.is_closed_by(day))
+  }
+
+  claim every day: Day {
+    result.lost.has(day)
+      == (is_in_term(saved, woods, id, sale, day) and is_lost(saved, woods, id, sale, day))
+  }
+
+  facts = Facts { woods, sale, site: woods.sites[sale.tract] }
+  granted = extension.of(facts, hauls_of(saved, id))
+  proof term_ends_at_deadline(saved, woods, id, sale, granted)
+  granted
 }
 
 // Follows contracts through the days, in order. Whether a day is in a contract's term depends only
@@ -28,6 +85,21 @@ pub fn extension_of(saved: State, woods: Forest, id: Str, sale: Contract) -> Ext
 pub type Terms { ledgers: Map<Text, Ledger> = Map(), finder: Finder = Finder() }
 
 pub fn Terms.new() -> Terms { Terms {} }
+
+// The ledger has counted some of the contract's days as they now stand.
+spec fn is_right(ledger: Ledger, saved: State, woods: Forest, id: Str, sale: Contract) -> Bool {
+  ledger.next - sale.first - ledger.lost.size == days_had(saved, woods, id, sale, ledger.next)
+    and sale.first <= ledger.next
+}
+
+// Every count is up to date, and none has gone past the start of `day`.
+pub spec fn Terms.is_ready_for(self, saved: State, woods: Forest, day: Int) -> Bool {
+  every id, ledger in @ledgers {
+    ledger.next <= day
+      and saved.contracts.row(id) is some(sale)
+      and is_right(ledger, saved, woods, id, sale)
+  }
+}
 
 pub fn Terms.includes(
   edit self,
@@ -37,11 +109,24 @@ pub fn Terms.includes(
   sale: Contract,
   day: Day,
 ) -> Bool {
+  proved require saved.is_shown_by(woods, sale.first) and saved.contracts.row(id) == sale
+  proved require @is_ready_for(saved, woods, day)
+  claim result == is_in_term(saved, woods, id, sale, day)
+  claim @is_ready_for(saved, woods, day)
+
+  proof days_had_grows(saved, woods, id, sale, sale.first, max(day, sale.first))
   if day <= sale.last { return sale.first <= day and not sale.is_closed_by(day) }
 
   edit ledger = @ledgers.get_or_insert(id, Ledger(sale))
   if day < ledger.next { panic("days are asked about in order") }
-  hauls = hauls_of(saved, id, ledger.next, day)
-  ledger.count_until(Facts { woods, sale, site: woods.sites[sale.tract], hauls }, day, edit @finder)
+  facts = Facts { woods, sale, site: woods.sites[sale.tract] }
+  while ledger.next < day and ledger.is_running(sale) {
+    invariant ledger.next <= day and is_right(ledger, saved, woods, id, sale)
+
+    haul = saved.jobs.read((id, ledger.next, "hauling"), row => haul_of(row)) else none
+    ledger.count_day(facts, haul, edit @finder)
+  }
+
+  proof days_had_grows(saved, woods, id, sale, ledger.next, day)
   ledger.is_running(sale)
 }
