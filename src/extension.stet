@@ -18,7 +18,7 @@ pub type Hauls = Map<Day, Haul>
 pub data Facts { woods: read Forest, sale: read Contract, site: read Site }
 
 // Whether the work could be done by an operator who had the roads to themselves.
-spec fn is_possible(facts: Facts, work: Work, view: View) -> Bool {
+pub spec fn is_possible(facts: Facts, work: Work, view: View) -> Bool {
   facts.woods.is_open(facts.site, work, view) and match work {
     :cutting => true
     :hauling(truck) =>

@@ -1,12 +1,14 @@
 // Works out how long the stored contracts run.
-part proofs/terms
+part proofs/loading, proofs/terms
 
 import ./calendar { Day }
+import ./closure { Place, Work }
 import ./contract { Contract }
 import ./extension { Extension, Facts, Haul, Hauls, Ledger }
 import ./forest { Forest }
 import ./job { Job }
-import ./routing { Finder }
+import ./road { RoadId, View }
+import ./routing { Finder, Trip }
 import ./state { State }
 
 // What became of the hauling that the contract had booked on this day.
