@@ -5,8 +5,8 @@
 import ./calendar { Day }
 import ./closure { Closure, Work }
 import ./contract { Contract }
-import ./forest { Forest, Site }
-import ./road { Kg, View }
+import ./forest { Forest, Link, Site }
+import ./road { Kg, Revision, RoadId, View }
 import ./routing { Finder, Trip }
 
 // What became of a day's booked hauling.
@@ -133,25 +133,77 @@ pub fn of(facts: Facts, hauls: Hauls) -> Extension {
   Extension { lost: ledger.lost, deadline: ledger.deadline(facts.sale) }
 }
 
-// Each of these closures was posted by the time of the sale, or doesn't reach this day.
-spec fn were_known(closures: [Closure], sale: Contract, day: Day) -> Bool {
-  every it in closures { it.posted <= sale.sold or not it.first <= day <= it.last }
+// One of these closures was posted after the sale, and stops this work on this day.
+spec fn has_later_ban(closures: [Closure], sale: Contract, work: Work, day: Day) -> Bool {
+  any it in closures { it.posted > sale.sold and it.bans(work, View.latest(day)) }
 }
 
-spec fn has_no_news(facts: Facts, day: Day) -> Bool {
-  were_known(facts.site.closures, facts.sale, day)
-    and (every _, closures in facts.woods.soil_closures { were_known(closures, facts.sale, day) })
-    and every link in facts.woods.links {
-      were_known(link.closures, facts.sale, day)
-        and every revision in link.revisions { revision.serial <= facts.sale.sold }
+spec fn is_shut_later(facts: Facts, work: Work, day: Day) -> Bool {
+  has_later_ban(facts.site.closures, facts.sale, work, day)
+    or has_later_ban(facts.woods.closures_of(facts.site.soil), facts.sale, work, day)
+}
+
+// A closure or a survey from after the sale keeps the contract's truck off this road on this day.
+spec fn is_cut_later(link: Link, sale: Contract, day: Day) -> Bool {
+  has_later_ban(link.closures, sale, :hauling(sale.truck), day) or any it in link.revisions {
+    it.serial > sale.sold
+      and it.since <= day
+      and not (it.survey is some(survey) and sale.truck <= (survey.max_kg else sale.truck))
+  }
+}
+
+// The truck had a way out as the forest was known at the sale, and each such way has since been
+// cut.
+spec fn is_cut_off_later(facts: Facts, day: Day) -> Bool {
+  trip = Trip {
+    landing: facts.site.landing,
+    truck: facts.sale.truck,
+    view: View { day, known: facts.sale.sold },
+  }
+
+  routing.has_way_out(facts.woods, trip) and every route: [RoadId] {
+    if routing.leads_out(facts.woods, route, trip) {
+      any id in route {
+        facts.woods.links.get(id) is some(link) and is_cut_later(link, facts.sale, day)
+      }
     }
+  }
 }
 
-// However many closures were known at the sale, and whether or not they've been lifted, the state
-// owes nothing for a day unless there's a later closure or survey, or the day's haul is suspended.
+// Unless its haul is suspended, a day is only lost if what was recorded after the sale is enough to
+// stop the work. That holds whatever was known, whatever has been lifted, and whatever else closes.
 pub proof fn known_closures_earn_nothing(facts: Facts, day: Day, haul: Haul?) {
-  require has_no_news(facts, day) and haul is not some(:suspended(_))
-  claim not is_lost(facts, day, haul)
+  require is_lost(facts, day, haul) and haul is not some(:suspended(_))
+  claim is_shut_later(facts, :cutting, day)
+    or is_shut_later(facts, :hauling(facts.sale.truck), day)
+    or is_cut_off_later(facts, day)
+
+  at_sale = View { day, known: facts.sale.sold }
+  prove every id: RoadId {
+    if facts.woods.admits(id, facts.sale.truck, at_sale)
+        and not facts.woods.admits(id, facts.sale.truck, View.latest(day)) {
+      is_cut_later(facts.woods.links[id], facts.sale, day)
+    }
+  } by {
+    survey_is_known_or_later(facts.woods.links[id].revisions, at_sale)
+  }
+}
+
+proof fn survey_is_known_or_later(revisions: [Revision], then: View) {
+  spec now = road.current_survey(revisions, View.latest(then.day))
+  claim now == road.current_survey(revisions, then) or any it in revisions {
+    it.serial > then.known and it.since <= then.day and it.survey == now
+  }
+
+  if not revisions.is_empty() {
+    survey_is_known_or_later(revisions[..revisions.size - 1], then)
+  }
+}
+
+// Even a suspended haul earns nothing if it was already impossible at the sale.
+pub proof fn a_haul_sold_as_blocked_earns_nothing(facts: Facts, day: Day, truck: Kg) {
+  require not was_promised(facts, :hauling(min(truck, facts.sale.truck)), day)
+  claim is_lost(facts, day, :suspended(truck)) == is_taken_away(facts, :cutting, day)
 }
 
 // The state owes nothing for a day that was closed to all work at the sale, whatever else closes.
