@@ -63,13 +63,16 @@ pub fn close_road(by: TestClient, name: Str, first: Str, last: Str) -> Text {
 // A buyer, and the path of their contract.
 pub data Sale { client: TestClient, path: Text }
 
-// Sells the tract for March 2027.
-pub fn sell(staff: Crew, buyer: TestClient, tract: Str, truck_kg: Int = 30_000) -> Sale {
+// Sells the tract from March 1, 2027.
+pub fn sell(
+  staff: Crew,
+  buyer: TestClient,
+  tract: Str,
+  truck_kg: Int = 30_000,
+  last: Str = "2027-03-31",
+) -> Sale {
   body = json.object().put("buyer", buyer.name).put("tract", tract).put("truck_kg", truck_kg)
-  sold = staff.office.post(
-    "/contracts",
-    body.put("first", "2027-03-01").put("last", "2027-03-31").finish(),
-  )
+  sold = staff.office.post("/contracts", body.put("first", "2027-03-01").put("last", last).finish())
   Sale { client: buyer, path: "/contracts/{sold.text_at("id")}" }
 }
 

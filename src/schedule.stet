@@ -83,7 +83,12 @@ pub fn cancel(edit saved: State, id: Str, kinds: [WorkKind], first: Day, last: D
 
 // Replans the booked days from `first` through `last`, after what's open on them has changed.
 pub fn settle(edit saved: State, first: Day, last: Day) {
-  sweep(edit saved, first, replans_through: last, saved.open_contracts().map(((id, _)) => id))
+  sweep(
+    edit saved,
+    first,
+    replans_through: last,
+    saved.contracts_beyond(first).map(((id, _)) => id),
+  )
 }
 
 // Goes through the booked days from `first` on, and keeps each job within its contract's term.
@@ -92,8 +97,8 @@ pub fn settle(edit saved: State, first: Day, last: Day) {
 // A moved deadline can free a road, which lets another buyer haul, which moves their deadline in
 // turn. But each such step only affects later days, so one pass in order of days is enough.
 fn sweep(edit saved: State, first: Day, replans_through: Day?, moved: [Text]) {
-  open = Map.of_pairs(saved.open_contracts())
-  since = min(first, open.values().map(sale => sale.first).min() else first)
+  sales = Map.of_pairs(saved.contracts_beyond(first))
+  since = min(first, sales.values().map(sale => sale.first).min() else first)
   woods = saved.forest_from(since)
   var suspects = Set.of(moved), running = Terms(), finder = Finder()
   days = saved.booked_days(first, calendar.last_day)
@@ -107,7 +112,7 @@ fn sweep(edit saved: State, first: Day, replans_through: Day?, moved: [Text]) {
         and identical(saved.contracts, (old saved).contracts)
       invariant running.is_ready_for(saved, woods, day)
 
-      sale = open.get(id) else continue
+      sale = sales.get(id) else continue
       if day <= sale.last or saved.jobs.count_under((id, day)) == 0 { continue }
       is_in_term = running.includes(saved, woods, id, sale, day)
       spec before = saved

@@ -32,13 +32,14 @@ pub data ContractIndexes {
   buyer: store.Index<Text>,
   tract: store.Index<Text>,
   open_from: store.Index<Day>,
+  closed_on: store.Index<Day>,
 }
 
 pub ContractIndexes is store.Indexes<Text, Contract> {
   fn add_keys(edit self, _id: Text, row: Contract) {
     @buyer.add(row.buyer)
     @tract.add(row.tract)
-    if row.closed_on is none { @open_from.add(row.first) }
+    if row.closed_on is some(day) { @closed_on.add(day) } else { @open_from.add(row.first) }
   }
 }
 
@@ -175,9 +176,15 @@ pub spec fn State.differs_only_on(self, day: Day, earlier: State) -> Bool {
 }
 
 pub fn State.open_contracts(self) -> List<(Text, Contract)> {
+  @contracts.all_by(it => it.open_from).to_list()
+}
+
+// Returns the contracts that may have days after this one, and so may be affected by a change to
+// it. Those are the open ones, unless the clock has been set back since one was closed out.
+pub fn State.contracts_beyond(self, day: Day) -> List<(Text, Contract)> {
   claim every (id, sale) in result { @contracts.row(id) == sale }
 
-  @contracts.all_by(it => it.open_from).to_list()
+  @open_contracts() + @contracts.all_by(it => it.closed_on).after(day).to_list()
 }
 
 // Returns the id of a contract whose truck can't get out even when nothing is closed. No open

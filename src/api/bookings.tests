@@ -232,3 +232,19 @@ test "a haul that's resumed by another buyer's cancellation gives its extra day 
     expect bo.days() == ["03-02 rerouted link gorge", "04-01 suspended outside_contract"]
   })
 }
+
+// The day can also go back if TIME_ZONE is changed.
+test "if the clock goes back a day, a contract that was closed out still keeps to its term" {
+  with_forest(staff => {
+    ann = sell(staff, sign_up("ann"), "north", truck_kg: 40_000, last: "2027-03-01")
+    wet = close_road(staff.forester, "ridge", "2027-03-01", "2027-03-01")
+    expect ann.cut("2027-03-02", "2027-03-02").status() == 201
+
+    scenarios.move_clock(24h)
+    expect staff.office.post("{ann.path}/close", "").text_at("closed_on") == "2027-03-02"
+    scenarios.move_clock(-24h)
+    scenes.lift(staff.forester, wet, "2027-03-01")
+    expect ann.extension() == "none, until 03-01"
+    expect ann.days() == ["03-02 suspended outside_contract"]
+  })
+}
