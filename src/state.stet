@@ -11,6 +11,7 @@ import ./job { Job }
 import ./land { Tract }
 import ./road { Road, RoadId, Serial, View }
 import ./routing { Finder, Trip }
+import ./terms
 
 pub data RoadIndexes { name: store.Index<Text> }
 
@@ -248,6 +249,9 @@ pub State is saved_state.Stored {
 
     tx.guard_rule("only a contract's buyer books and cancels its days", buyers_book)
     tx.guard_rule("booked work is safe", are_sound(after, affected_days(before, after)))
+
+    keeps_to_terms = terms.are_kept_by(after, jobs_to_recount(before, after))
+    tx.guard_rule("work is within its contract's term, or is suspended for that", keeps_to_terms)
   }
 }
 
@@ -300,4 +304,45 @@ fn affected_days(before: State, after: State) -> List<Day> {
 fn are_sound(state: State, days: [Day]) -> Bool {
   woods = state.forest_from(days.min() else return true)
   days.all(day => dispatch.checked_holds(woods, View.latest(day), state.jobs_on(day)) is not none)
+}
+
+// The jobs that this change could have put in or out of their contracts' terms. Those are the ones
+// that it edited, and those that depend on an extension that it could have moved.
+fn jobs_to_recount(before: State, after: State) -> List<JobKey> {
+  var keys = Set<JobKey>(), moved = Set<Text>(), changed_days = List<Day>()
+  _ = after.jobs.all_changes(before.jobs, (key, _, now) => {
+    if now is not none { keys.add(key) }
+    moved.add(key.0)
+    true
+  })
+
+  _ = after.contracts.all_changes(before.contracts, (id, _, _) => {
+    moved.add(id)
+    true
+  })
+
+  _ = after.closures.all_changes(before.closures, (_, was, now) => {
+    if now is some(row) {
+      changed_days.push(if was is none { row.first } else { row.lifted_from() else row.first })
+    }
+
+    true
+  })
+
+  _ = after.roads.all_changes(before.roads, (_, _, now) => {
+    if now?.revisions.last() is some(revision) { changed_days.push(revision.since) }
+    true
+  })
+
+  if changed_days.min() is some(day) {
+    moved.extend(after.contracts_beyond(day).map(((id, _)) => id))
+  }
+
+  for id in moved {
+    sale = after.contracts.get(id) else continue
+    last_sure_day = min(sale.last, sale.closed_on else sale.last)
+    keys.extend(after.jobs.all().under(id).after((id, last_sure_day)).keys())
+  }
+
+  keys.keys()
 }

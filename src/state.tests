@@ -140,3 +140,57 @@ test "a road can't be closed or retired under a booked truck" {
     state.jobs.put(("a", 15, "hauling"), Job { ..haul, status: :suspended(:no_route) })
   }) == ""
 }
+
+const term_rule = "work is within its contract's term, or is suspended for that"
+const outside = Job { ..haul, status: :suspended(:outside_contract) }
+
+test "a job can't be saved outside its contract's term, or be suspended as outside when it isn't" {
+  (before, day) = (forest_with_haul(), each(9, 10, 20, 21))
+  (right, wrong) = if 10 <= day <= 20 { (haul, outside) } else { (outside, haul) }
+  key = ("a", day, "hauling")
+  expect broken_rule(before, "ann", :buyer, state => state.jobs.put(key, right)) == ""
+  expect broken_rule(before, "ann", :buyer, state => state.jobs.put(key, wrong)) == term_rule
+}
+
+test "a contract can't be closed out ahead of a day that's still booked" {
+  before = forest_with_haul()
+  for (closed_on, expected) in [(14, term_rule), (15, "")] {
+    closed = Contract { ..sale, closed_on }
+    expect broken_rule(before, "olga", :office, state => state.contracts.put("a", closed))
+      == expected
+  }
+}
+
+const one_wet_day = Closure { ..wet, first: 12, last: 12, posted: 4 }
+
+// Ann has lost day 12, and has booked day 21 in its place. Day 22 is beyond her term.
+fn forest_with_extension() -> State {
+  var state = forest_with_haul()
+  state.closures.put("c", one_wet_day)
+  state.jobs.put(("a", 21, "hauling"), haul)
+  state.jobs.put(("a", 22, "hauling"), outside)
+  state
+}
+
+test "an extension can't shrink under a booked day" {
+  before = forest_with_extension()
+  lifted = Closure { ..one_wet_day, lifts: [Lift { serial: 5, from: 12 }] }
+  expect broken_rule(before, "olga", :office, state => state.closures.put("c", lifted)) == term_rule
+  expect broken_rule(before, "olga", :office, state => {
+    state.closures.put("c", lifted)
+    state.jobs.put(("a", 21, "hauling"), outside)
+  }) == ""
+
+  bypass = Road { ..before.road(0), name: "bypass", revisions: [revision(5)] }
+  expect broken_rule(before, "olga", :office, state => state.roads.put(1, bypass)) == term_rule
+}
+
+test "an extension can't grow and leave a day suspended" {
+  (before, another) = (forest_with_extension(), Closure { ..wet, first: 13, last: 13, posted: 5 })
+  expect broken_rule(before, "olga", :office, state => state.closures.put("d", another))
+    == term_rule
+
+  waiting = Job { ..haul, status: :suspended(:road_taken) }
+  expect broken_rule(before, "bo", :buyer, state => state.jobs.put(("a", 15, "hauling"), waiting))
+    == term_rule
+}

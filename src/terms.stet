@@ -9,7 +9,7 @@ import ./forest { Forest }
 import ./job { Job }
 import ./road { RoadId, View }
 import ./routing { Finder, Trip }
-import ./state { State }
+import ./state { JobKey, State }
 
 // What became of the hauling that the contract had booked on this day.
 spec fn haul_on(saved: State, id: Str, day: Day) -> Haul? {
@@ -131,4 +131,33 @@ pub fn Terms.includes(
 
   proof days_had_grows(saved, woods, id, sale, ledger.next, day)
   ledger.is_running(sale)
+}
+
+// Whether each of these jobs is suspended as outside its contract exactly if it is outside.
+pub fn are_kept_by(saved: State, take keys: List<JobKey>) -> Bool {
+  if keys.is_empty() { return true }
+  var sales = Map<Text, Contract>(), since = calendar.last_day
+  for (id, _, _) in keys {
+    invariant every known, sale in sales {
+      since <= sale.first and saved.contracts.row(known) == sale
+    }
+
+    if sales.has(id) { continue }
+    sale = saved.contracts.get(id) else return false
+    since = min(since, sale.first)
+    sales[id] = sale
+  }
+
+  woods = saved.forest_from(since)
+  var running = Terms()
+  keys.sort_by_int(key => key.1)
+  for at, key in keys {
+    invariant at == keys.size or running.is_ready_for(saved, woods, keys[at].1)
+
+    (id, day, _) = key
+    is_outside = saved.jobs.read(key, row => row.status is :suspended(:outside_contract)) == true
+    if is_outside == running.includes(saved, woods, id, sales[id], day) { return false }
+  }
+
+  true
 }
