@@ -3,13 +3,13 @@ import server/saved_state { Tx }
 import server/store
 import ./access { Role }
 import ./calendar { Day }
-import ./closure { Closure, Place }
+import ./closure { Closure, Lift, Place }
 import ./contract { Contract }
 import ./dispatch
 import ./forest { Forest }
 import ./job { Job }
 import ./land { Tract }
-import ./road { Road, RoadId, Serial, View }
+import ./road { Revision, Road, RoadId, Serial, View }
 import ./routing { Finder, Trip }
 import ./terms
 
@@ -241,6 +241,9 @@ pub State is saved_state.Stored {
       and closures.all_changes(before.closures, (_, was, now) => only_adds_lifts(was, now))
     tx.guard_rule("the forest's past is never rewritten", keeps_history)
 
+    tx.guard_rule("each record gets a new serial number", is_numbered(before, after))
+    tx.guard_rule("nothing is backdated", spares_the_past(before, after, calendar.day_at(tx.now)))
+
     buyers_book = jobs.all_changes(before.jobs, ((id, day, _), was, now) => {
       sale = contracts.get(id) else return false
       if now is some(row) and (row.buyer, row.tract) != (sale.buyer, sale.tract) { return false }
@@ -253,6 +256,52 @@ pub State is saved_state.Stored {
     keeps_to_terms = terms.are_kept_by(after, jobs_to_recount(before, after))
     tx.guard_rule("work is within its contract's term, or is suspended for that", keeps_to_terms)
   }
+}
+
+// The serial numbers that one change gave out.
+data Issued { after: Serial, through: Serial }
+
+fn Issued.has(self, serial: Serial) -> Bool { @after < serial <= @through }
+
+// Serial numbers are all that says whether a closure was known at a sale.
+fn is_numbered(before: State, after: State) -> Bool {
+  issued = Issued { after: before.last_serial, through: after.last_serial }
+  issued.after <= issued.through
+    and after.contracts.all_new_values(before.contracts, it => it.sold, it => issued.has(it))
+    and after.closures.all_new_values(before.closures, it => it.posted, it => issued.has(it))
+    and after.closures.all_changes(before.closures, (_, was, now) => {
+      new_lifts(was, now).all(it => issued.has(it.serial))
+    })
+    and after.roads.all_changes(before.roads, (_, was, now) => {
+      new_revisions(was, now).all(it => issued.has(it.serial))
+    })
+}
+
+// Extensions are counted afresh each time, so a change to a past day would change its credit.
+fn spares_the_past(before: State, after: State, today: Day) -> Bool {
+  after.contracts.all_new_values(before.contracts, it => it.first, day => today <= day)
+    and after.contracts.all_changes(
+      before.contracts,
+      (_, _, now) => today <= (now?.closed_on else today),
+    )
+    and after.closures.all_new_values(before.closures, it => it.first, day => today <= day)
+    and after.closures.all_changes(before.closures, (_, was, now) => {
+      new_lifts(was, now).all(it => today <= it.from)
+    })
+    and after.roads.all_changes(before.roads, (_, was, now) => {
+      new_revisions(was, now).all(it => today <= it.since)
+    })
+    and after.jobs.all_changes(before.jobs, ((_, day, _), _, _) => today <= day)
+}
+
+fn new_revisions(before: Road?, after: Road?) -> [Revision] {
+  now = after else return []
+  now.revisions[min(before?.revisions.size else 0, now.revisions.size)..]
+}
+
+fn new_lifts(before: Closure?, after: Closure?) -> [Lift] {
+  now = after else return []
+  now.lifts[min(before?.lifts.size else 0, now.lifts.size)..]
 }
 
 fn only_adds_revisions(before: Road?, after: Road?) -> Bool {

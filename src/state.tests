@@ -1,13 +1,26 @@
 // These tests break each rule in `State.rules` on purpose. The routes never do, so nothing else
 // would notice if a rule were weakened or removed.
-import ./closure { Lift }
-import ./road { Revision, Survey }
+import settings
+import zone { Zone }
+import ./road { Survey }
 
-// Returns the name of the rule that stops `user` from making this edit, or "" if none does.
-fn broken_rule(before: State, user: Str, role: Role, make_edit: fn(edit State)) -> Text {
-  var after = copy before, tx = saved_state.fake_tx(user, Moment.epoch(), role: role.rank)
+// Returns the name of the rule that stops `user` from making this edit, or "" if none does. The
+// edit may use the next 10 serial numbers.
+fn broken_rule(
+  before: State,
+  user: Str,
+  role: Role,
+  make_edit: fn(edit State),
+  today: Day = 0,
+) -> Text {
+  now = calendar.date(today).start_of_day()
+  var after = copy before, tx = saved_state.fake_tx(user, now, role: role.rank)
+  after.last_serial += 10
   make_edit(edit after)
-  saved_state.run_rules(before, after, edit tx)
+  with settings.Given = settings.give(Zone.new_utc()) {
+    saved_state.run_rules(before, after, edit tx)
+  }
+
   if tx.broken_rule is some(rule) { "{rule.text()}" } else { "" }
 }
 
@@ -193,4 +206,53 @@ test "an extension can't grow and leave a day suspended" {
   waiting = Job { ..haul, status: :suspended(:road_taken) }
   expect broken_rule(before, "bo", :buyer, state => state.jobs.put(("a", 15, "hauling"), waiting))
     == term_rule
+}
+
+type Record = sale | closure | lift | survey
+
+// Adds a record that has this serial number, and applies from this day. None of them moves a job.
+fn add_record(edit state: State, record: Record, serial: Serial, day: Day) {
+  match record {
+    :sale => state.contracts.put("s", Contract { ..sale, first: day, sold: serial })
+    :closure => state.closures.put("d", Closure { ..one_wet_day, first: day, posted: serial })
+    :lift => state.closures.put("c", Closure { ..one_wet_day, lifts: [Lift { serial, from: day }] })
+    :survey => {
+      revisions = [revision(1), Revision { ..revision(serial), since: day }]
+      state.roads.put(0, Road { ..state.road(0), revisions })
+    }
+  }
+}
+
+test "a record needs a new serial number, and can't be backdated" {
+  var before = forest_with_haul()
+  before.closures.put("c", one_wet_day)
+  before.last_serial = 50
+  (record, stale) = (each(Record.all), "each record gets a new serial number")
+  for (serial, day, expected) in [
+    (51, 11, ""),
+    (60, 11, ""),
+    (50, 11, stale),
+    (61, 11, stale),
+    (51, 10, "nothing is backdated"),
+  ] {
+    expect broken_rule(
+      before,
+      "olga",
+      :office,
+      state => add_record(edit state, record, serial, day),
+      today: 11,
+    ) == expected
+  }
+
+  expect broken_rule(before, "olga", :office, state => state.last_serial = 49) == stale
+}
+
+test "a past day can't be canceled, and a contract can't be closed out in the past" {
+  (before, closed) = (forest_with_haul(), Contract { ..sale, closed_on: 15 })
+  key = ("a", 15, "hauling")
+  for (today, expected) in [(15, ""), (16, "nothing is backdated")] {
+    expect broken_rule(before, "ann", :buyer, state => state.jobs.remove(key), today) == expected
+    expect broken_rule(before, "olga", :office, state => state.contracts.put("a", closed), today)
+      == expected
+  }
 }
