@@ -219,7 +219,8 @@ pub State is saved_state.Stored {
 
     sales_are_final =
       contracts.all_changes(before.contracts, (_, was, now) => only_closes_out(was, now))
-    tx.guard_rule("a contract's terms never change", sales_are_final)
+    kept_sales = tx.keeps_rule("a contract's terms never change", sales_are_final)
+    proved require kept_sales
 
     sold_tracts_are_fixed = tracts.all_changes(before.tracts, (name, _, _) => {
       contracts.count_by(it => it.tract, name) == 0
@@ -235,13 +236,18 @@ pub State is saved_state.Stored {
       access.may_manage(tx.role, now else return true)
     })
 
-    tx.guard_rule("only staff post and lift closures", staff_close)
+    kept_staff_close = tx.keeps_rule("only staff post and lift closures", staff_close)
+    proved require kept_staff_close
 
     keeps_history = roads.all_changes(before.roads, (_, was, now) => only_adds_revisions(was, now))
       and closures.all_changes(before.closures, (_, was, now) => only_adds_lifts(was, now))
-    tx.guard_rule("the forest's past is never rewritten", keeps_history)
+    kept_history = tx.keeps_rule("the forest's past is never rewritten", keeps_history)
+    proved require kept_history
 
-    tx.guard_rule("each record gets a new serial number", is_numbered(before, after))
+    kept_numbering =
+      tx.keeps_rule("each record gets a new serial number", is_numbered(before, after))
+    proved require kept_numbering
+
     tx.guard_rule("nothing is backdated", spares_the_past(before, after, calendar.day_at(tx.now)))
 
     buyers_book = jobs.all_changes(before.jobs, ((id, day, _), was, now) => {
