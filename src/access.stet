@@ -39,6 +39,8 @@ fn is_staff(caller: SignedIn<Text>) -> Bool { caller.role >= Role.forester.rank 
 // Someone else's contract gets 404, as if it didn't exist.
 pub fn visible_contract(state: State, caller: SignedIn<Text>, id: Str) -> Contract {
   claim if succeeds { result.buyer == caller.id or caller.role > Role.buyer.rank }
+  claim if succeeds { state.contracts.row(id) == result }
+  claim if state.contracts.row(id) is some(sale) and sale.buyer == caller.id { succeeds }
 
   row = error.found(state.contracts.get(id))
   if row.buyer != caller.id and not is_staff(caller) { fail error.not_found() }
@@ -51,6 +53,10 @@ pub fn visible_contracts(
   cursor: Str,
   limit: Int,
 ) -> store.Page<(Text, Contract)> {
+  claim if succeeds and caller.role <= Role.buyer.rank {
+    every (_, row) in result.items { row.buyer == caller.id }
+  }
+
   if is_staff(caller) {
     return state.contracts.all().page(cursor, limit, (id, row) => (id, row))
   }
@@ -63,6 +69,7 @@ pub fn visible_contracts(
 // Returns a contract for its buyer to book under.
 pub fn own_contract(state: State, tx: Tx, id: Str) -> Contract {
   claim if succeeds { result.buyer == tx.user_id }
+  claim if state.contracts.row(id) is some(sale) and sale.buyer == tx.user_id { succeeds }
 
   row = error.found(state.contracts.get(id))
   if row.buyer != tx.user_id { fail error.not_found() }

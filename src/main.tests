@@ -3,6 +3,7 @@ import tasks
 import server/access_test { Customer }
 import server/request_search
 import server/scenarios { Reply, TestClient }
+import server/two_worlds
 import ./scenes { Crew, close_road, log_in, sell, sign_up, with_forest }
 
 with scenarios
@@ -69,6 +70,24 @@ test "each route keeps buyers apart" {
   // Every member may read the map and the closures.
   shared = ["GET /tracts/*", "GET /roads/*", "GET /closures"]
   access_test.run(in_forest, set_up_customer, shared.map(route => :shared(route)))
+}
+
+// A single-operator road would give it away, by being taken, so Ann keeps to the shared ones.
+test "a buyer can't tell that another has a contract and bookings" {
+  set_time_limit(5m)
+  two_worlds.run(in_forest, worlds => {
+    staff = Crew { office: log_in("olga"), forester: log_in("fred") }
+    (ann, bo) = (sign_up("ann"), sell(staff, sign_up("bo"), "north"))
+    _ = bo.haul(30_000, "2027-03-02", "2027-03-02")
+    _ = worlds.secretly(owner: ann, outsiders: [bo.client, scenarios.anonymous()], () => {
+      sale = sell(staff, ann, "north")
+      expect sale.haul(30_000, "2027-03-02", "2027-03-04").status() == 201
+      ann.get(sale.path)
+    })
+
+    expect bo.haul(30_000, "2027-03-03", "2027-03-03").status() == 201
+    worlds.also_get(["/contracts?limit=1", "{bo.path}/bookings?limit=1"])
+  })
 }
 
 test "no sequence of requests breaks a rule" (seed: request_search.Seed) {
