@@ -12,8 +12,18 @@ with scenarios
 data Road is Json { from: Text, to: Text, meters: Int, max_kg: Int?, single_operator: Bool }
 data Plot { name: Text, soil: Text, landing: Text }
 
-// It stops cutting if `stops_cutting`, and trucks of more than `over` kg if that's given.
-data Ban { id: Text, place: Text, first: Int, last: Int, stops_cutting: Bool, over: Int? }
+// It stops cutting if `stops_cutting`, and trucks of more than `over` kg if that's given. `days`
+// has each day that it applies on, in season and before any lift. `last` is the latest it could.
+data Ban {
+  id: Text,
+  place: Text,
+  first: Int,
+  last: Int,
+  days: List<Int>,
+  stops_cutting: Bool,
+  over: Int?,
+}
+
 data World { roads: Map<Text, Road>, bans: List<Ban> }
 
 data Booking is Json {
@@ -43,6 +53,7 @@ fn date(day: Int) -> Date {
   Date { year: 2027, month: 2, day: 28 }.plus_days(day) else panic("it's near")
 }
 
+fn month_day(day: Int) -> Text { "{date(day).month.zero_pad(2)}-{date(day).day.zero_pad(2)}" }
 fn Booking.number(self) -> Int { time.days_between(date(0), @day) }
 fn Booking.is_on(self) -> Bool { @status != "suspended" }
 fn Model.today(self) -> Int { @past.size + 1 }
@@ -51,7 +62,7 @@ fn Model.world_on(self, day: Int) -> read World { @past.get(day - 1) else @now }
 // A truck of none means cutting.
 fn World.is_banned(self, place: Str, day: Int, truck: Int?) -> Bool {
   @bans.any(
-    ban => ban.place == place and ban.first <= day <= ban.last and match truck {
+    ban => ban.place == place and ban.days.has(day) and match truck {
       some(kg) => ban.over is some(limit) and kg > limit
       none => ban.stops_cutting
     }
@@ -128,7 +139,8 @@ fn Model.obstacle(self, deal: Deal, day: Int, truck: Int?) -> Text? {
 fn Model.check(edit self) {
   today = @today()
   for edit deal in @deals {
-    listed = json.decode<List<Booking>>(deal.client.get("{deal.path}/bookings").json_at("items"))
+    listed =
+      json.decode<List<Booking>>(deal.client.get("{deal.path}/bookings?limit=200").json_at("items"))
     expect listed.map(it => (it.day, it.truck_kg)) == deal.bookings.map(it => (it.day, it.truck_kg))
     expect listed.filter(it => it.number() < today)
       == deal.bookings.filter(it => it.number() < today)
@@ -179,15 +191,50 @@ fn has_roads(roads: Map<Text, Road>, plot: Plot, truck: Int) -> Bool {
   not World { roads, bans: [] }.ways(plot, 1, truck).is_empty()
 }
 
+// Makes the request, which should only be refused if these roads would strand an open contract.
+fn Model.change_roads(edit self, take roads: Map<Text, Road>, status: Int, request: fn() -> Reply) {
+  is_allowed = @deals.all(it => it.closed_on is not none or has_roads(roads, it.plot, it.truck))
+  expect request().status() == if is_allowed { status } else { 409 }
+  if is_allowed { @now.roads = roads }
+}
+
 fn Model.survey(edit self, edit rng: Rng, staff: Crew) {
   var roads = copy @now.roads
   name = pick(edit rng, roads.keys())
   roads[name].max_kg = pick(edit rng, [none, none, some(30_000)])
   roads[name].single_operator = rng.below(2) == 0
-  is_allowed = @deals.all(it => it.closed_on is not none or has_roads(roads, it.plot, it.truck))
-  expect staff.office.put("/roads/{name}", json.encode(roads[name])).status()
-    == if is_allowed { 200 } else { 409 }
-  if is_allowed { @now.roads = roads }
+  body = json.encode(roads[name])
+  @change_roads(roads, 200, () => staff.office.put("/roads/{name}", body))
+}
+
+fn Model.retire(edit self, edit rng: Rng, staff: Crew) {
+  if @now.roads.size == 1 { return }
+  var roads = copy @now.roads
+  name = pick(edit rng, roads.keys())
+  _ = roads.swap_remove(name)
+  @change_roads(roads, 204, () => staff.office.delete("/roads/{name}"))
+}
+
+const road_names = "ridge main spur creek gorge link cutoff bypass".words().map(it => Text(it))
+const junctions: List<Text> = ["highway", "camp", "mill", "fork", "ford"]
+
+// Records a road under a name that's new, or that a retired road had.
+fn Model.add_road(edit self, edit rng: Rng, staff: Crew) {
+  unused = road_names.filter(it => not @now.roads.has(it))
+  if unused.is_empty() { return }
+  (name, from) = (pick(edit rng, unused), pick(edit rng, junctions))
+  added = Road {
+    from,
+    to: pick(edit rng, junctions.filter(it => it != from)),
+    meters: 1000 * (1 + rng.below(5)),
+    max_kg: pick(edit rng, [none, none, some(30_000)]),
+    single_operator: rng.below(2) == 0,
+  }
+
+  is_closed = @now.bans.any(it => it.place == name and it.last >= max(it.first, @today()))
+  expect staff.office.put("/roads/{name}", json.encode(added)).status()
+    == if is_closed { 409 } else { 200 }
+  if not is_closed { @now.roads[name] = added }
 }
 
 // A closure's `stops`, and what that means in a Ban. The last isn't for roads.
@@ -199,22 +246,44 @@ const scopes: [(Str, Bool, Int?)] = [
 ]
 
 fn Model.close(edit self, edit rng: Rng, staff: Crew) {
-  place = pick(edit rng, "main main ridge spur gorge link south clay".words().list())
+  place = pick(edit rng, @now.roads.keys() + ["main", "south", "clay"])
   kind = match place {
     "south" => "tract"
     "clay" => "soil"
     else => "road"
   }
 
+  if kind == "road" and not @now.roads.has(place) { return }
   (stops, stops_cutting, over) =
     pick(edit rng, scopes.first_items(if kind == "road" { 3 } else { 4 }))
   first = @today() + rng.below(6)
-  last = first + rng.below(3)
-  fields =
-    "\"reason\":\"wet\",\"stops\":{stops},\"first\":\"{date(first)}\",\"last\":\"{date(last)}\""
-  id = staff.office.post("/closures", "\{\"place\":\{\"{kind}\":\"{place}\"},{fields}}")
-    .text_at("id")
-  @now.bans.push(Ban { id, place, first, last, stops_cutting, over })
+  is_seasonal = rng.below(4) == 0
+  last = first + rng.below(if is_seasonal { 8 } else { 3 })
+  var days = List.filled_by(last - first + 1, i => first + i)
+  var body = json
+    .object()
+    .object("place", json.object().put(kind, place))
+    .put("reason", "wet")
+    .put("stops", json.decode<json.Tree>(stops))
+    .put("first", date(first))
+    .put("last", date(last))
+  if is_seasonal {
+    // A season that ends before it begins runs round the rest of the year.
+    (from, through) = (first + rng.below(6), first + rng.below(6))
+    days.retain(day => if from <= through {
+      from <= day <= through
+    } else {
+      not through < day < from
+    })
+
+    body = body.object(
+      "season",
+      json.object().put("from", month_day(from)).put("through", month_day(through)),
+    )
+  }
+
+  id = staff.office.post("/closures", body.finish()).text_at("id")
+  @now.bans.push(Ban { id, place, first, last, days, stops_cutting, over })
 }
 
 fn Model.lift(edit self, edit rng: Rng, staff: Crew) {
@@ -224,7 +293,9 @@ fn Model.lift(edit self, edit rng: Rng, staff: Crew) {
   id = pick(edit rng, liftable).id
   scenes.lift(staff.office, id, "{date(from)}")
   for edit ban in @now.bans {
-    if ban.id == id { ban.last = from - 1 }
+    if ban.id != id { continue }
+    ban.last = from - 1
+    ban.days.retain(day => day < from)
   }
 }
 
@@ -297,7 +368,7 @@ fn run_history(seed: Int) {
     for buyer in buyers { model.sell(edit rng, staff, buyer) }
     for _ in 0..50 {
       at = rng.below(model.deals.size)
-      match rng.below(40) {
+      match rng.below(44) {
         0..=13 => model.book(edit rng, at)
         14..=23 => model.close(edit rng, staff)
         24..=29 => model.lift(edit rng, staff)
@@ -305,6 +376,8 @@ fn run_history(seed: Int) {
         32..=33 => model.survey(edit rng, staff)
         34..=35 => model.sell(edit rng, staff, pick(edit rng, buyers))
         36 => model.close_out(staff, at)
+        37..=38 => model.retire(edit rng, staff)
+        39..=40 => model.add_road(edit rng, staff)
         else => {
           scenarios.move_clock(24h)
           model.past.push(model.now)
