@@ -43,7 +43,8 @@ data Deal {
   last: Int,
   at_sale: World,
   closed_on: Int? = none,
-  bookings: List<Booking> = [],  // as the server last listed them
+  bookings: List<Booking> = [],                 // as the server last listed them
+  booked_routes: Map<Int, List<Text>> = Map(),  // by day, until one of the roads is retired
 }
 
 // `past` has the forest as it was on each day before today.
@@ -137,7 +138,7 @@ fn Model.obstacle(self, deal: Deal, day: Int, truck: Int?) -> Text? {
 
 // Reads every contract back, and checks it.
 fn Model.check(edit self) {
-  today = @today()
+  (today, earlier) = (@today(), copy self)
   for edit deal in @deals {
     listed =
       json.decode<List<Booking>>(deal.client.get("{deal.path}/bookings?limit=200").json_at("items"))
@@ -147,14 +148,25 @@ fn Model.check(edit self) {
     deal.bookings = listed
   }
 
-  for deal in @deals {
+  for at, deal in @deals {
     (shown, lost) = (deal.client.get(deal.path), @lost_days(deal))
     expect shown.json_at("lost_days") == json.encode(lost.map(day => date(day)))
     expect shown.text_at("deadline") == "{date(deal.last + lost.size)}"
-    for it in deal.bookings {
-      expect it.reason == @obstacle(deal, it.number(), it.truck_kg)
-      if it.is_on() {
-        expect @free_ways(deal, it.number(), it.truck_kg).has(it.route)
+    for i, it in deal.bookings {
+      (day, was) = (it.number(), earlier.deals[at].bookings[i])
+      expect it.reason == @obstacle(deal, day, it.truck_kg)
+      free = @free_ways(deal, day, it.truck_kg)
+      if it.is_on() { expect free.has(it.route) }
+      if day < today or it.truck_kg is none or it.reason == "outside_contract" { continue }
+
+      // A haul has its booked route whenever that's free, and otherwise keeps a route that it can
+      // use.
+      booked_route = deal.booked_routes.get(day)
+      expect (it.status == "booked") == (booked_route is some(route) and free.has(route))
+      if it.status == "booked" {
+        expect booked_route == it.route
+      } else if was.is_on() and earlier.free_ways(deal, day, it.truck_kg).has(was.route) {
+        expect it.route == was.route
       }
     }
   }
@@ -170,7 +182,18 @@ const plots = [
 fn Model.sell(edit self, edit rng: Rng, staff: Crew, client: TestClient) {
   (plot, truck, first) =
     (pick(edit rng, plots), pick(edit rng, [30_000, 40_000]), @today() + rng.below(2))
-  last = first + 2 + rng.below(4)
+  @sell_plot(staff, client, plot, truck, first, first + 2 + rng.below(4))
+}
+
+fn Model.sell_plot(
+  edit self,
+  staff: Crew,
+  client: TestClient,
+  plot: Plot,
+  truck: Int,
+  first: Int,
+  last: Int,
+) {
   body = json.object().put("buyer", client.name).put("tract", plot.name).put("truck_kg", truck)
   sold =
     staff.office.post("/contracts", body.put("first", date(first)).put("last", date(last)).finish())
@@ -213,6 +236,9 @@ fn Model.retire(edit self, edit rng: Rng, staff: Crew) {
   name = pick(edit rng, roads.keys())
   _ = roads.swap_remove(name)
   @change_roads(roads, 204, () => staff.office.delete("/roads/{name}"))
+  for edit deal in @deals {
+    deal.booked_routes.retain((_, route) => route.all(it => @now.roads.has(it)))
+  }
 }
 
 const road_names = "ridge main spur creek gorge link cutoff bypass".words().map(it => Text(it))
@@ -245,8 +271,7 @@ const scopes: [(Str, Bool, Int?)] = [
   (`"cutting"`, true, none),
 ]
 
-fn Model.close(edit self, edit rng: Rng, staff: Crew) {
-  place = pick(edit rng, @now.roads.keys() + ["main", "south", "clay"])
+fn Model.close(edit self, edit rng: Rng, staff: Crew, place: Str) {
   kind = match place {
     "south" => "tract"
     "clay" => "soil"
@@ -304,7 +329,10 @@ data Skipped is Json { day: Date, reason: Text }
 fn Model.book(edit self, edit rng: Rng, at: Int) {
   truck = pick(edit rng, [none, some(30_000), some(30_000), some(40_000)])
   first = @today() + rng.below(5)
-  last = first + rng.below(7)
+  @book_days(at, truck, first, first + rng.below(7))
+}
+
+fn Model.book_days(edit self, at: Int, truck: Int?, first: Int, last: Int) {
   sale = scenes.Sale { client: @deals[at].client, path: @deals[at].path }
   (from, through) = ("{date(first)}", "{date(last)}")
   reply = if truck is some(kg) { sale.haul(kg, from, through) } else { sale.cut(from, through) }
@@ -332,6 +360,7 @@ fn Model.book(edit self, edit rng: Rng, at: Int) {
       @free_ways(@deals[at], day, truck).map(route => route.sum(name => @now.roads[name].meters))
     expect added.truck_kg == truck
       and added.route.sum(name => @now.roads[name].meters) == lengths.min()
+    if truck is not none { @deals[at].booked_routes[day] = added.route }
     if same is some(i) { @deals[at].bookings[i] = added } else { @deals[at].bookings.push(added) }
   }
 
@@ -356,40 +385,134 @@ fn Model.close_out(edit self, staff: Crew, at: Int) {
   deal.bookings.retain(it => it.number() <= today)
 }
 
-fn run_history(seed: Int) {
-  scenes.with_forest(staff => {
-    var rng = random.new(seed), roads = Map<Text, Road>()
-    for name in ["ridge", "main", "spur", "creek", "gorge", "link"] {
-      roads[name] = json.decode<Road>(staff.office.get("/roads/{name}").body)
+type Step =
+  | book
+  | book_to_deadline
+  | close
+  | close_near_tract
+  | lift
+  | cancel
+  | survey
+  | retire
+  | add_road
+  | sell
+  | close_out
+  | next_day
+
+// Takes 50 steps, each drawn by its weight.
+fn Model.run(edit self, edit rng: Rng, staff: Crew, buyers: [TestClient], weights: [(Step, Size)]) {
+  steps = weights.flat_map(((step, weight)) => List.filled(weight, step))
+  for _ in 0..50 {
+    at = rng.below(@deals.size)
+    match pick(edit rng, steps) {
+      :book => @book(edit rng, at)
+      :book_to_deadline => {
+        deadline = @deals[at].last + @lost_days(@deals[at]).size
+        @book_days(at, pick(edit rng, [none, some(30_000)]), @today(), max(deadline, @today()))
+      }
+      :close =>
+        @close(edit rng, staff, pick(edit rng, @now.roads.keys() + ["main", "south", "clay"]))
+      :close_near_tract =>
+        @close(edit rng, staff, pick(edit rng, ["main", "main", "spur", "spur", "south", "clay"]))
+      :lift => @lift(edit rng, staff)
+      :cancel => @cancel(edit rng, at)
+      :survey => @survey(edit rng, staff)
+      :retire => @retire(edit rng, staff)
+      :add_road => @add_road(edit rng, staff)
+      :sell => @sell(edit rng, staff, pick(edit rng, buyers))
+      :close_out => @close_out(staff, at)
+      :next_day => {
+        scenarios.move_clock(24h)
+        @past.push(@now)
+      }
     }
 
-    var model = Model { past: [], now: World { roads, bans: [] }, deals: [] }
+    @check()
+  }
+}
+
+fn read_forest(staff: Crew) -> Model {
+  var roads = Map<Text, Road>()
+  for name in ["ridge", "main", "spur", "creek", "gorge", "link"] {
+    roads[name] = json.decode<Road>(staff.office.get("/roads/{name}").body)
+  }
+
+  Model { past: [], now: World { roads, bans: [] }, deals: [] }
+}
+
+fn run_history(seed: Int) {
+  var rng = random.new(seed)
+  scenes.with_forest(staff => {
+    var model = read_forest(staff)
     buyers = [scenes.sign_up("ann"), scenes.sign_up("bo")]
     for buyer in buyers { model.sell(edit rng, staff, buyer) }
-    for _ in 0..50 {
-      at = rng.below(model.deals.size)
-      match rng.below(44) {
-        0..=13 => model.book(edit rng, at)
-        14..=23 => model.close(edit rng, staff)
-        24..=29 => model.lift(edit rng, staff)
-        30..=31 => model.cancel(edit rng, at)
-        32..=33 => model.survey(edit rng, staff)
-        34..=35 => model.sell(edit rng, staff, pick(edit rng, buyers))
-        36 => model.close_out(staff, at)
-        37..=38 => model.retire(edit rng, staff)
-        39..=40 => model.add_road(edit rng, staff)
-        else => {
-          scenarios.move_clock(24h)
-          model.past.push(model.now)
-        }
-      }
+    model.run(edit rng, staff, buyers, [
+      (:book, 14),
+      (:close, 10),
+      (:lift, 6),
+      (:cancel, 2),
+      (:survey, 2),
+      (:retire, 2),
+      (:add_road, 2),
+      (:sell, 2),
+      (:close_out, 1),
+      (:next_day, 3),
+    ])
+  })
+}
 
-      model.check()
+// Each tract has a short road of its own, and one long detour serves them all. The contracts are
+// short and fully booked, so buyers keep freeing roads for each other, and moving their deadlines.
+fn run_crowded_history(seed: Int) {
+  var rng = random.new(seed)
+  scenes.with_server(() => {
+    staff = Crew {
+      office: scenes.appoint("olga", "office"),
+      forester: scenes.appoint("fred", "forester"),
     }
+
+    var model = Model { past: [], now: World { roads: Map(), bans: [] }, deals: [] }
+    for (name, from, to, meters) in [
+      ("main", "camp", "highway", 1000),
+      ("spur", "mill", "highway", 1000),
+      ("creek", "camp", "ford", 1000),
+      ("link", "mill", "ford", 1000),
+      ("gorge", "ford", "highway", 1000),
+    ] {
+      model.now.roads[name] = Road { from, to, meters, max_kg: none, single_operator: true }
+      expect staff.office.put("/roads/{name}", json.encode(model.now.roads[name])).status() == 200
+    }
+
+    buyers = [scenes.sign_up("ann"), scenes.sign_up("bo")]
+    for at, plot in plots {
+      body = json.object().put("soil", plot.soil).put("landing", plot.landing).finish()
+      expect staff.office.put("/tracts/{plot.name}", body).status() == 200
+      model.sell_plot(staff, buyers[at], plot, 30_000, 1, 4)
+      model.book_days(at, 30_000, 1, 4)
+    }
+
+    model.run(edit rng, staff, buyers, [
+      (:book_to_deadline, 5),
+      (:close_near_tract, 9),
+      (:lift, 3),
+      (:cancel, 2),
+      (:close, 1),
+    ])
   })
 }
 
 test "the server agrees with a plain model" {
   set_time_limit(5m)
   run_history(each(0..60))
+}
+
+test "the server agrees with a plain model when buyers compete for one detour" {
+  set_time_limit(5m)
+  run_crowded_history(each(0..120))
+}
+
+// With `stet test --for`, this tries new histories each time.
+test "the server agrees with a plain model on any seed" (seed: Int, is_crowded: Bool) {
+  set_time_limit(5m)
+  if is_crowded { run_crowded_history(seed) } else { run_history(seed) }
 }
