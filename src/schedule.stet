@@ -56,6 +56,12 @@ fn book_day(
   claim (result is :blocked(:outside_contract))
     == not terms.is_in_term(old saved, woods, id, sale, day)
   claim result is :booked or identical(saved, old saved)
+  claim if result is :booked {
+    saved.jobs.row((id, day, wish.work.kind().name)) is some(row)
+      and row.goes_ahead()
+      and row.work == wish.work
+  }
+
   claim saved.differs_only_on(day, old saved) and running.is_ready_for(saved, woods, day)
 
   if not running.includes(saved, woods, id, sale, day) { return :blocked(:outside_contract) }

@@ -79,6 +79,14 @@ pub fn State.road_name(self, id: RoadId) -> Text {
 
 // Returns the day's jobs in the order that they were booked.
 pub fn State.jobs_on(self, day: Day) -> List<Job> {
+  claim every key: JobKey {
+    if key.1 == day and @jobs.row(key) is some(row) { result.has(row) }
+  }
+
+  claim every row in result {
+    any key: JobKey { key.1 == day and @jobs.row(key) == row }
+  }
+
   @jobs.all_by(it => it.in_order).under(day).values()
 }
 

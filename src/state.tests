@@ -256,3 +256,21 @@ test "a past day can't be canceled, and a contract can't be closed out in the pa
       == expected
   }
 }
+
+type SomeDay = Day where 0 <= it <= 12
+
+// Replanning and the rules both find their days by this, so they'd miss the same ones.
+test "the booked days are those that have a job" (
+  booked: [(Bool, SomeDay)],
+  first: SomeDay,
+  last: SomeDay,
+) {
+  var state = State {}
+  for (is_anns, day) in booked {
+    state.jobs.put((if is_anns { "a" } else { "b" }, day, "hauling"), haul)
+  }
+
+  every_day = List.filled_by(13, day => Day(day))
+  expect state.booked_days(first, last)
+    == every_day.filter(day => first <= day <= last and booked.any(it => it.1 == day))
+}
