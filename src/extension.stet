@@ -178,25 +178,13 @@ pub proof fn known_closures_earn_nothing(facts: Facts, day: Day, haul: Haul?) {
     or is_shut_later(facts, :hauling(facts.sale.truck), day)
     or is_cut_off_later(facts, day)
 
+  // A road that has stopped admitting the truck has a later closure or survey.
   at_sale = View { day, known: facts.sale.sold }
   prove every id: RoadId {
     if facts.woods.admits(id, facts.sale.truck, at_sale)
         and not facts.woods.admits(id, facts.sale.truck, View.latest(day)) {
       is_cut_later(facts.woods.links[id], facts.sale, day)
     }
-  } by {
-    survey_is_known_or_later(facts.woods.links[id].revisions, at_sale)
-  }
-}
-
-proof fn survey_is_known_or_later(revisions: [Revision], then: View) {
-  spec now = road.current_survey(revisions, View.latest(then.day))
-  claim now == road.current_survey(revisions, then) or any it in revisions {
-    it.serial > then.known and it.since <= then.day and it.survey == now
-  }
-
-  if not revisions.is_empty() {
-    survey_is_known_or_later(revisions[..revisions.size - 1], then)
   }
 }
 

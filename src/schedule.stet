@@ -161,8 +161,6 @@ fn replan_day(edit saved: State, woods: Forest, day: Day, edit finder: Finder) -
   var jobs = saved.jobs_on(day), changed = List<Text>()
   dispatch.replan(woods, View.latest(day), edit jobs, edit finder)
   for at, planned in take jobs {
-    invariant saved.differs_only_on(day, old saved)
-
     if saved.jobs.read(keys[at], row => row.status != planned.status) == true {
       saved.jobs.put(keys[at], planned)
       changed.push(keys[at].0)

@@ -16,18 +16,9 @@ proof fn same_connections(
 
   decreases route.size
 
-  if route.first() is some(id) {
-    prove a.has_road(id, saved.roads.row(id)) and b.has_road(id, saved.roads.row(id))
-    if saved.roads.row(id) is some(row) {
-      same_connections(
-        saved,
-        a,
-        b,
-        since,
-        route[1..],
-        if row.from == from { row.to } else { row.from },
-      )
-    }
+  if route.first() is some(id) and saved.roads.row(id) is some(row) {
+    next = if row.from == from { row.to } else { row.from }
+    same_connections(saved, a, b, since, route[1..], next)
   }
 }
 
@@ -69,9 +60,6 @@ proof fn same_work(saved: State, a: Forest, b: Forest, sale: Contract, work: Wor
 proof fn same_loss(saved: State, a: Forest, b: Forest, id: Str, sale: Contract, day: Day) {
   require saved.is_shown_by(a, day) and saved.is_shown_by(b, day)
   claim is_lost(saved, a, id, sale, day) == is_lost(saved, b, id, sale, day)
-
-  prove a.has_tract(sale.tract, saved.tracts.row(sale.tract))
-    and b.has_tract(sale.tract, saved.tracts.row(sale.tract))
 
   same_work(saved, a, b, sale, :cutting, View.latest(day))
   same_work(saved, a, b, sale, :cutting, View { day, known: sale.sold })

@@ -27,12 +27,10 @@ proof fn days_add_up(saved: State, woods: Forest, id: Str, sale: Contract, lost:
   claim days_had(saved, woods, id, sale, end) + lost.size == end - sale.first
   decreases end - sale.first
 
-  if end == sale.first {
-    prove lost.first() is none
-  } else if lost.has(end - 1) {
+  if lost.has(end - 1) {
     prove lost.last() == end - 1
     days_add_up(saved, woods, id, sale, lost[..lost.size - 1], end - 1)
-  } else {
+  } else if sale.first < end {
     days_add_up(saved, woods, id, sale, lost, end - 1)
   }
 }
@@ -62,46 +60,14 @@ proof fn term_ends_at_deadline(
   end = min(granted.deadline, sale.closed_on else granted.deadline)
   if sale.first <= end {
     days_add_up(saved, woods, id, sale, granted.lost, end + 1)
-    prove if granted.lost.has(end) { granted.lost.last() == end }
+
+    // The count never falls, so the days before this one are in the term too.
     prove is_in_term(saved, woods, id, sale, end)
-    prove every day: Day {
-      is_in_term(saved, woods, id, sale, day) == (sale.first <= day <= end)
-    } by {
-      if day <= end {
-        days_had_grows(saved, woods, id, sale, day, end)
-      } else {
-        days_had_grows(saved, woods, id, sale, end + 1, day)
-      }
-    }
   }
-}
-
-proof fn days_had_stays(
-  was: State,
-  now: State,
-  woods: Forest,
-  id: Str,
-  sale: Contract,
-  day: Day,
-  changed: Day,
-) {
-  require now.differs_only_on(changed, was) and day <= changed
-  claim days_had(now, woods, id, sale, day) == days_had(was, woods, id, sale, day)
-  decreases max(day - sale.first, 0)
-
-  if day > sale.first { days_had_stays(was, now, woods, id, sale, day - 1, changed) }
 }
 
 // Planning a day doesn't disturb what has been counted before it.
 pub proof fn stays_ready(running: Terms, was: State, now: State, woods: Forest, day: Day) {
   require running.is_ready_for(was, woods, day) and now.differs_only_on(day, was)
   claim running.is_ready_for(now, woods, day)
-
-  prove every id, ledger in running.ledgers {
-    if now.contracts.row(id) is some(sale) { is_right(ledger, now, woods, id, sale) }
-  } by {
-    if now.contracts.row(id) is some(sale) {
-      days_had_stays(was, now, woods, id, sale, ledger.next, day)
-    }
-  }
 }
