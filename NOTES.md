@@ -32,4 +32,6 @@
 - A sale is refused if no roads bear its truck, and so is a survey or a retirement that would leave an open contract like that. For a bridge that has weakened, post a closure with `trucks_over`.
 - A tract's soil and landing can't change once it's sold. It may be sold more than once, even for the same days.
 - A contract counts as open, even after its deadline, until the office closes it out.
+- A buyer can tell that someone has a single-operator road on a day, since they're refused it or sent round it. They're never told who.
+- Today is by the server's clock and `TIME_ZONE`. If either is set back, days that had passed can be changed again.
 - Accounts can't be deleted or renamed, and there's no way to change a password.

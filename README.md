@@ -66,21 +66,31 @@ Dates are written 2027-03-01, and a period includes both ends. Names have up to 
 **Limits:** 5,000 roads, 200 contracts that haven't been closed out, bookings up to 365 days ahead, and other dates up to 11,000 days ahead. With all of that in use, a year's booking took 0.6 s, and a closure that moved every truck for a year took 3 s.
 
 ## What's proved, and what's tested
-The proofs take one thing as given: whether a particular road or tract is open to some work on some day, going by its surveys, closures, lifts and seasons. That's only tested, as are loading the stored rows and writing the replies.
+The proofs take the store and the library's calendar as given. They're about calls that return, so that planning and counting come to an end is only tested. So are reading requests, working out today's date, and writing the replies. The rules' numbers are those in NOTES.md.
 
-Proved:
-- When a day is booked or replanned, each job that goes ahead is on an open tract. Each haul has an unbroken route from its landing to the highway, on roads that are open and bear its truck. No two buyers share a single-operator road.
-- The planner only refuses to book a day if the tract is closed, or every route is unusable or has another buyer on a single-operator road.
-- The deadline is the contract's last day plus the number of lost days. Those are exactly the days of the extended term that are lost, as defined above, and none is counted twice.
-- A day earns nothing if its haul isn't suspended, no road has been recorded or changed since the sale, and all of the day's closures were known at the sale. Nor does a day on which the tract was sold as closed to all work, whatever else closes.
+**Proved**
+- *What's open.* A road admits a truck exactly if its current survey bears that weight and no closure stops it. A tract is open to some work exactly if no closure of it or of its soil stops that. A closure applies from its first day through its last, in its season, until it's lifted. The forest that's loaded has the stored roads and tracts, and every stored closure from the day asked for, each at its own place.
+- *Safety (rules 1 to 3).* When a day is booked or replanned, each job that goes ahead is on an open tract. Each haul has an unbroken route from its landing to the highway, on roads that are open and bear its truck. No two buyers share a single-operator road.
+- *No needless refusal (rule 4).* The planner only refuses a day of the term, or leaves it suspended, if the tract is closed, or every route is unusable or has another buyer on a single-operator road. It gives the true reason. A haul is only on a detour if it can't have its booked route. One that's still safe, and meets nobody who booked before it, keeps its route or goes back to its booked one. Choosing which days to replan, and saving the result, are only tested.
+- *The term (rules 3 and 5).* A contract runs until its buyer has had as many days as they bought, not counting lost ones, or until it's closed out. Going by the stored closures, roads and hauls, the deadline is the day on which that count is reached, or for a closed-out contract, its last day plus the days lost by then. The lost days are exactly those of the term that are lost as defined above, and none is counted twice. A booking is refused as `outside_contract` on exactly the days outside that same term.
+- *Known closures (rule 6).* Unless its haul is suspended, a day is only lost if a closure from after the sale shuts the tract to the work, or later closures and surveys cut every route that the contract's truck had at the sale. A suspended haul earns nothing for hauling if neither its truck nor the contract's could have hauled that day as sold. A day on which the tract was sold as closed to all work earns nothing, whatever else closes.
+- *The records, for every route.* A sale's terms never change, and surveys, closures and lifts are only ever added. Each sale, survey, closure and lift gets a later serial number than those of all earlier changes, which is what says whether it was known at a sale. Only staff post and lift closures, and a forester only for a wet road.
+- *Looking up contracts (rule 7).* The lookups in src/access.stet give a buyer only their own contracts, and never refuse them one that they ask for by its id. That each route uses those lookups is only tested.
 
-Checked as it runs:
+**Checked as it runs**
 - Each answer of the route search, whether that's a route or that there is none. The proofs above rest on this check, and not on the search.
-- Before a change is saved, that each day it affects is still safe, as in the first proved point, that only staff change the forest, and that only its buyer books under a contract.
+- Before a change is saved:
+  - Each day that it affects is still safe, as above.
+  - Each job that it affects is suspended as `outside_contract` exactly if it's outside its contract's term, as extensions grow and shrink.
+  - Nothing is backdated, and no past day's job changes.
+  - Only the office records tracts, roads and sales, a sold tract never changes, and only its buyer books or cancels under a contract.
 
-Only tested, mostly by comparing random histories with a plain model:
-- Work stays within its contract's term as extensions grow and shrink.
-- Replanning suspends no more than it has to, and a new booking gets the shortest route.
-- Buyers can't see each other's contracts, two requests at once can't both get a road, and a crash can't save a closure without its suspensions.
+Finding the days and jobs that a change affects is only tested.
+
+**Only tested**
+- By comparing random histories with a plain model: every day that needs replanning gets it, a new booking gets the shortest route, and the replies show all of the above. The histories have seasons, lifts, new and retired roads, and buyers who compete for one detour. `stet test src/model.tests --for 5m` tries new ones.
+- By examples: detours go out in the order of booking, and a job that falls outside its term passes its road on at once. The random histories can miss both.
+- No route shows a buyer another's contract, or gives away that it exists, except that `road_taken` tells them that someone has a single-operator road.
+- Two requests at once can't both get a road, and a crash can't save a closure without its suspensions.
 
 test/largest.py runs the built server on the largest forest, and slow/full.sh does so with 200 contracts.
