@@ -27,7 +27,7 @@ proof fn days_add_up(saved: State, woods: Forest, id: Str, sale: Contract, lost:
   claim days_had(saved, woods, id, sale, end) + lost.size == end - sale.first
   decreases end - sale.first
 
-  if lost.has(end - 1) {
+  if sale.first < end and lost.has(end - 1) {
     prove lost.last() == end - 1
     days_add_up(saved, woods, id, sale, lost[..lost.size - 1], end - 1)
   } else if sale.first < end {
