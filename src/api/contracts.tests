@@ -105,3 +105,20 @@ test "days that have been lost stay lost after a lift and a stronger bridge" {
     expect ann.extension() == "03-01 03-02 03-03, until 04-03"
   })
 }
+
+test "a buyer earns nothing by letting a haul drop out of the term while another takes its road" {
+  with_forest(staff => {
+    _ = close_road(staff.forester, "main", "2027-04-01", "2027-04-01")
+    ann = scenes.sell(staff, sign_up("ann"), "north", truck_kg: 40_000)
+    bo = scenes.sell(staff, sign_up("bo"), "south", last: "2027-04-30")
+    _ = close_road(staff.forester, "ridge", "2027-03-10", "2027-03-10")
+    expect ann.haul(30_000, "2027-04-01", "2027-04-01").status() == 201
+
+    // Ann gives her extra day back with a lighter truck, and takes it again once Bo has the gorge.
+    expect ann.haul(30_000, "2027-03-10", "2027-03-10").status() == 201
+    expect bo.haul(30_000, "2027-04-01", "2027-04-01").status() == 201
+    expect ann.cancel("hauling", "2027-03-10", "2027-03-10").status() == 204
+    expect ann.days() == ["04-01 suspended road_taken"]
+    expect ann.extension() == "03-10, until 04-01"
+  })
+}
