@@ -1,3 +1,4 @@
+import random
 import server/scenarios
 import /src/scenes { close_road, sign_up, with_forest }
 
@@ -120,5 +121,34 @@ test "a buyer earns nothing by letting a haul drop out of the term while another
     expect ann.cancel("hauling", "2027-03-10", "2027-03-10").status() == 204
     expect ann.days() == ["04-01 suspended road_taken"]
     expect ann.extension() == "03-10, until 04-01"
+  })
+}
+
+// The gorge was the only way out at the sale, and the forest has since taken just one day.
+test "whatever buyers book and cancel, they only earn a day that the forest took" {
+  set_time_limit(2m)
+  var rng = random.new(each(0..10))
+  with_forest(staff => {
+    _ = close_road(staff.forester, "main", "2027-03-01", "2027-03-31")
+    sales = [
+      scenes.sell(staff, sign_up("ann"), "north", last: "2027-03-02"),
+      scenes.sell(staff, sign_up("bo"), "south", last: "2027-03-04"),
+    ]
+    soft = `{"place":{"road":"gorge"},"reason":"wet","stops":{"trucks_over":9000},"first":"2027-03-02","last":"2027-03-02"}`
+    expect staff.forester.post("/closures", soft).status() == 201
+
+    for _ in 0..80 {
+      (sold, day) = (sales[rng.below(2)], "2027-03-0{2 + rng.below(3)}")
+      _ = if rng.below(3) == 0 {
+        sold.cancel("hauling", day, day)
+      } else {
+        sold.haul(9000, day, day)
+      }
+
+      for it in sales {
+        hauls_anyway = it.days().any(line => line.starts_with("03-02 booked"))
+        expect it.extension().cut(',').0 == if hauls_anyway { "none" } else { "03-02" }
+      }
+    }
   })
 }
