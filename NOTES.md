@@ -24,6 +24,7 @@
 - A day of an extension can be booked, and can itself be lost. If the extension shrinks, work past the new deadline is suspended, and it's restored if the extension grows again.
 - Hauling isn't lost on a day when the buyer's booked haul goes ahead, as it may with a lighter truck than the contract's.
 - A day that's refused because another buyer has the road earns nothing. One that was booked and is then suspended for that reason does, unless the buyer cancels it.
+- A haul that was going ahead gives up its roads when it falls past the deadline. If its day comes back, then until the haul goes ahead again, the day is credited as if it hadn't been booked.
 - Every day of the week is a working day.
 - A new booking gets the shortest route that's free. Nobody is moved off a road that they can still use to make room for someone else.
 - Detours go to displaced hauls in the order that they were booked. A haul may keep to an earlier day's detour even if there's a shorter one, and goes back to its booked route once that's free.

@@ -12,6 +12,9 @@ pub Obstacle is Json
 pub type Status = booked | rerouted(Route) | suspended(Obstacle)
 
 // Jobs with lower serial numbers were booked first. Cutting has an empty route.
+//
+// A job has lapsed if it was going ahead until it fell outside its contract, and hasn't gone ahead
+// since. It gave up its roads then, so it isn't the forest's doing if someone else now has them.
 pub data Job {
   buyer: Text,
   tract: Text,
@@ -19,6 +22,7 @@ pub data Job {
   serial: Serial,
   booked_route: Route,
   status: Status = :booked,
+  has_lapsed: Bool = false,
 }
 
 // The roads that the job uses as things stand.

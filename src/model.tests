@@ -43,8 +43,9 @@ data Deal {
   last: Int,
   at_sale: World,
   closed_on: Int? = none,
-  bookings: List<Booking> = [],                 // as the server last listed them
+  bookings: List<Booking> = [],  // as the server last listed them
   booked_routes: Map<Int, List<Text>> = Map(),  // by day, until one of the roads is retired
+  lapsed: Set<Int> = Set(),  // days whose haul last stopped by falling outside the contract
 }
 
 // `past` has the forest as it was on each day before today.
@@ -102,6 +103,7 @@ fn Model.is_lost(self, deal: Deal, day: Int) -> Bool {
 
   haul is some(it)
     and not it.is_on()
+    and not deal.lapsed.has(day)
     and not deal.at_sale.ways(deal.plot, day, it.truck_kg).is_empty()
 }
 
@@ -145,6 +147,12 @@ fn Model.check(edit self) {
     expect listed.map(it => (it.day, it.truck_kg)) == deal.bookings.map(it => (it.day, it.truck_kg))
     expect listed.filter(it => it.number() < today)
       == deal.bookings.filter(it => it.number() < today)
+    for i, it in listed {
+      if it.truck_kg is none or not deal.bookings[i].is_on() { continue }
+      _ = deal.lapsed.swap_remove(it.number())
+      if it.reason == "outside_contract" { deal.lapsed.add(it.number()) }
+    }
+
     deal.bookings = listed
   }
 

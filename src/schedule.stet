@@ -146,7 +146,8 @@ fn mark_term(edit saved: State, id: Str, day: Day, is_in_term: Bool) -> Bool {
 
     // The replan that follows finds the real obstacle, if there is one.
     obstacle: Obstacle = if is_in_term { :no_route } else { :outside_contract }
-    saved.jobs.put(key, Job { ..planned, status: :suspended(obstacle) })
+    has_lapsed = planned.has_lapsed or planned.goes_ahead()
+    saved.jobs.put(key, Job { ..planned, status: :suspended(obstacle), has_lapsed })
     has_changed = true
   }
 
@@ -162,7 +163,8 @@ fn replan_day(edit saved: State, woods: Forest, day: Day, edit finder: Finder) -
   dispatch.replan(woods, View.latest(day), edit jobs, edit finder)
   for at, planned in take jobs {
     if saved.jobs.read(keys[at], row => row.status != planned.status) == true {
-      saved.jobs.put(keys[at], planned)
+      has_lapsed = planned.has_lapsed and not planned.goes_ahead()
+      saved.jobs.put(keys[at], Job { ..planned, has_lapsed })
       changed.push(keys[at].0)
     }
   }

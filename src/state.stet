@@ -337,7 +337,9 @@ fn only_closes_out(before: Contract?, after: Contract?) -> Bool {
 }
 
 fn is_replanned(before: Job?, after: Job?) -> Bool {
-  before is some(was) and after is some(now) and was == Job { ..now, status: was.status }
+  before is some(was)
+    and after is some(now)
+    and was == Job { ..now, status: was.status, has_lapsed: was.has_lapsed }
 }
 
 // The days whose jobs this change could have made unsafe.

@@ -11,12 +11,14 @@ import ./road { RoadId, View }
 import ./routing { Finder, Trip }
 import ./state { JobKey, State }
 
-// What became of the hauling that the contract had booked on this day.
+// What became of the hauling that the contract had booked on this day. A lapsed haul counts as if
+// it had never been booked.
 spec fn haul_on(saved: State, id: Str, day: Day) -> Haul? {
   if id.size > Size.max_items() { return none }  // Only a proof's text can be that long.
   row = saved.jobs.row((id, day, "hauling")) else return none
   :hauling(truck) = row.work else return none
-  if row.status is :suspended(_) { :suspended(truck) } else { :goes_ahead }
+  if row.status is not :suspended(_) { return :goes_ahead }
+  if row.has_lapsed { none } else { :suspended(truck) }
 }
 
 spec fn is_lost(saved: State, woods: Forest, id: Str, sale: Contract, day: Day) -> Bool {
@@ -41,7 +43,7 @@ pub spec fn is_in_term(saved: State, woods: Forest, id: Str, sale: Contract, day
 
 fn haul_of(row: Job) -> Haul? {
   :hauling(truck) = row.work else return none
-  if row.goes_ahead() { :goes_ahead } else { :suspended(truck) }
+  if row.goes_ahead() { :goes_ahead } else if row.has_lapsed { none } else { :suspended(truck) }
 }
 
 fn hauls_of(saved: State, id: Str) -> Hauls {

@@ -124,6 +124,35 @@ test "a buyer earns nothing by letting a haul drop out of the term while another
   })
 }
 
+test "a haul that a closure stops is credited, even if it drops out of the term before or after" {
+  closes_first = each(true, false)
+  with_forest(staff => {
+    (ann, bo) = (
+      scenes.sell(staff, sign_up("ann"), "north"),
+      scenes.sell(staff, sign_up("bo"), "south", last: "2027-04-30"),
+    )
+    _ = close_road(staff.forester, "spur", "2027-04-01", "2027-04-01")
+    expect bo.haul(30_000, "2027-04-01", "2027-04-01").status() == 201
+    nest = `{"place":{"tract":"north"},"reason":"wildlife","last":"2027-03-01"}`
+    id = staff.office.post("/closures", nest).text_at("id")
+    expect ann.haul(30_000, "2027-04-01", "2027-04-01").status() == 201
+
+    if closes_first {
+      _ = close_road(staff.forester, "main", "2027-04-01", "2027-04-01")
+    }
+
+    scenes.lift(staff.office, id, "2027-03-01")
+    expect ann.days() == ["04-01 suspended outside_contract"]
+    expect staff.office.post("/closures", nest).status() == 201
+    if not closes_first {
+      _ = close_road(staff.forester, "main", "2027-04-01", "2027-04-01")
+    }
+
+    expect ann.days() == ["04-01 suspended road_taken"]
+    expect ann.extension() == "03-01 04-01, until 04-02"
+  })
+}
+
 // The gorge was the only way out at the sale, and the forest has since taken just one day.
 test "whatever buyers book and cancel, they only earn a day that the forest took" {
   set_time_limit(2m)
