@@ -4,53 +4,13 @@
 It then closes everyone's way out, kills the server, and checks what was saved. The first argument
 is the number of contracts. slow/full.sh passes the most that may be open.
 """
-import datetime
-import http.client
-import json
-import os
 import random
-import subprocess
 import sys
-import time
+
+from harness import call, close, day, hauls_on, start
 
 CONTRACTS = int(sys.argv[1]) if len(sys.argv) > 1 else 10
 SIDE = 50  # A grid of this many junctions each way has 4,900 roads.
-PORT = int(os.environ["PORT"])
-
-# In this zone it's now about noon, so the day won't change during the run.
-UTC_NOW = datetime.datetime.now(datetime.timezone.utc)
-ZONE = f"Etc/GMT{UTC_NOW.hour - 12:+d}"
-TODAY = UTC_NOW.date()
-
-
-def day(offset):
-    return str(TODAY + datetime.timedelta(offset))
-
-
-def start():
-    settings = {"DATA": "data", "ADMIN_NAME": "ada", "ADMIN_PASSWORD": "ada password", "TIME_ZONE": ZONE}
-    with open("server.log", "a") as log:
-        started = subprocess.Popen(
-            [os.environ["PROGRAM"]], env={**os.environ, **settings}, stdout=subprocess.PIPE, stderr=log
-        )
-    assert started.stdout.readline(), "the server didn't start"
-    return started
-
-
-def call(token, method, path, body=None, status=None, timed=None):
-    began = time.monotonic()
-    connection = http.client.HTTPConnection("127.0.0.1", PORT, timeout=150)
-    headers = {"content-type": "application/json"}
-    if token:
-        headers["authorization"] = f"Bearer {token}"
-    connection.request(method, path, body and json.dumps(body), headers)
-    response = connection.getresponse()
-    text = response.read()
-    connection.close()
-    assert response.status == status if status else response.status < 300, (path, response.status, text)
-    if timed:
-        print(f"{time.monotonic() - began:6.2f} s  {timed}", flush=True)
-    return json.loads(text) if text else None
 
 
 def build_roads(admin, rng):
@@ -66,11 +26,6 @@ def build_roads(admin, rng):
     for i in range(98):
         road(f"spur-{i}", "j-0-0", f"end-{i}", 100)
     road("one-too-many", "j-0-0", "end", 100, status=409)
-
-
-def close(admin, name, last, timed):
-    closure = {"place": {"road": name}, "reason": "wet", "last": day(last)}
-    return call(admin, "POST", "/closures", closure, timed=timed)["id"]
 
 
 def sell_and_book(admin, rng):
@@ -91,11 +46,6 @@ def sell_and_book(admin, rng):
             reply = call(token, "POST", f"{path}/bookings", {**work, "first": day(0), "last": day(365)}, timed=timed)
             assert len(reply["booked"]) == 356
     return sales
-
-
-def hauls_on(admin, offset):
-    items = call(admin, "GET", f"/days/{day(offset)}?limit=200")["items"]
-    return {item["booking"]["status"] for item in items if item["booking"]["work"] == "hauling"}
 
 
 server = start()
