@@ -1,10 +1,12 @@
 #!/bin/sh
-# Runs test/largest.py with as many contracts as may be open, which takes a few minutes.
+# Runs the scripts in test/ with as many contracts as may be open, which takes several minutes.
 # Usage: slow/full.sh PROGRAM
 set -e
-script=$(realpath "$(dirname "$0")/../test/largest.py")
-program=$(realpath "$1")
+scripts=$(realpath "$(dirname "$0")/../test")
+PROGRAM=$(realpath "$1")
+export PROGRAM PORT=${PORT:-8123}
 folder=$(mktemp -d)
 trap 'rm -r "$folder"' EXIT
-cd "$folder"
-PROGRAM=$program PORT=${PORT:-8123} "$script" 200
+mkdir "$folder/largest" "$folder/longest"
+cd "$folder/largest" && "$scripts/largest.py" 200
+cd "$folder/longest" && "$scripts/longest.py" 200 240

@@ -23,8 +23,10 @@ fn add_routes(edit router: http.Router<Text>) {
   accounts.add_routes(edit router)
   tracts.add_routes(edit router)
 
-  // A closure has to be saved even if it moves every truck for a year, which can take seconds.
-  router.with(http.Options { cpu: 30s, time_limit: 120s }, group => {
+  // A closure has to be saved even if it moves every truck for a year. That's one change, whose
+  // time and size grow with the routes, so the limits on contracts, roads and days are what bound
+  // it.
+  router.with(http.Options { cpu: 60s, time_limit: 120s, memory: system.no_limit }, group => {
     roads.add_routes(edit group)
     closures.add_routes(edit group)
     contracts.add_routes(edit group)
@@ -51,7 +53,8 @@ pub fn main() {
   // Check the settings first, since opening the data may upgrade it, and that can't be undone.
   http_config.validate(host)
   time_zone = calendar.zone_from_settings()
-  with settings.Given = settings.give(time_zone), saved_state.Store = database.open() {
+  store_options = saved_state.Options { max_change_bytes: system.no_limit }  // See `add_routes`.
+  with settings.Given = settings.give(time_zone), saved_state.Store = database.open(store_options) {
     members.add_admin_from_env("ADMIN_NAME", "ADMIN_PASSWORD", database, Role.admin.rank)
     cores.each(config.core_count(port), _ => {
       http.serve(
