@@ -1,4 +1,6 @@
 import ./closure { Lift }
+import ./land { Tract }
+import ./road { Road }
 import ./sample { closed, creek, forest_with, main_road, ridge }
 
 // Closures are posted after this sale, unless they say `posted: 1`.
@@ -63,4 +65,51 @@ test "a day is lost if its haul is suspended, and not if it goes ahead" {
   expect lost([], [(12, :suspended(30_000))]) == [12]
   expect lost([closed(:road(ridge), 11, 12)], [(12, :goes_ahead)]) == [11]
   expect lost([closed(:road(ridge), 12, 12, posted: 1)], [(12, :suspended(40_000))]).is_empty()
+}
+
+// North's trucks cross a square of 4,900 roads, and leave it by the roads `upper` and then `lower`.
+// Those are roads 0 and 1. Roads 2 and 3 are spurs that lead nowhere.
+fn large_forest(closures: [Closure]) -> Forest {
+  var roads: List<Road> = [
+    sample.new_road("upper", "0-0", "gate", 1),
+    sample.new_road("lower", "gate", "highway", 1),
+    sample.new_road("east", "0-0", "east-end", 1),
+    sample.new_road("west", "0-0", "west-end", 1),
+  ]
+  for x in 0..50 {
+    for y in 0..49 {
+      roads.push(sample.new_road("road", "{x}-{y}", "{x}-{y + 1}", 1))
+      roads.push(sample.new_road("road", "{y}-{x}", "{y + 1}-{x}", 1))
+    }
+  }
+
+  var woods = Forest()
+  for id, added in roads { woods.add_road(id, added) }
+  woods.add_tract("north", Tract { soil: :clay, landing: "1-1" })
+  for added in closures { woods.add_closure(added) }
+  woods
+}
+
+// If each day needed a search, these two would run far past a test's time limit.
+test "days are counted quickly when a closure takes the place of one that was known" {
+  known = Closure { ..closed(:road(0), 0, 9999, posted: 1), lifts: [Lift { serial: 60, from: 0 }] }
+  woods = large_forest([known, closed(:road(1), 0, 9999)])
+  for first in 0..8 {
+    facts = Facts {
+      woods,
+      sale: Contract { ..sale, first, last: 9999 },
+      site: woods.sites["north"],
+    }
+
+    expect of(facts, Hauls()).lost.is_empty()
+  }
+}
+
+test "days are counted quickly when spurs open and close behind a closed road" {
+  spurs = List.filled_by(10_000, day => closed(:road(2 + day % 2), day, day))
+  woods = large_forest(spurs + [closed(:road(1), 0, 9999)])
+  for first in 0..8 {
+    facts = Facts { woods, sale: Contract { ..sale, first }, site: woods.sites["north"] }
+    expect of(facts, Hauls()).lost.size == 10_000 - first
+  }
 }
