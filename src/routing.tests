@@ -1,3 +1,4 @@
+import ./closure { Closure, Lift }
 import ./land { Tract }
 import ./sample { closed, creek, forest_with, gorge, link, main_road, ridge, spur }
 
@@ -68,5 +69,47 @@ test "a finder agrees with a plain search, whatever it found before" (
     expect finder.can_get_out(woods, trip) == (expected is not none)
     route = finder.shortest_route(woods, trip, Traffic { holds: no_holds, buyer: "" })
     expect route.map(ids => ids.sum(id => Int(drawn[id].length))) == expected
+  }
+}
+
+type Buyer = ann | bo
+type Known = Int where 1 <= it <= 2
+data Question { from: Spot, truck: Tonnes, known: Known, buyer: Buyer }
+
+// A closure was posted with serial number 1 and lifted with 2, or was posted with 2.
+type Hindrance = nothing | lifted | posted | held_by(Buyer)
+
+// Any search would replace something that the finder remembers.
+test "a finder doesn't search again if only dead ends have changed, whoever else has asked" (
+  drawn: List<(Drawn, Hindrance)>,
+  dead_ends: List<(Spot, Bool)>,
+  questions: List<Question>,
+) {
+  var woods = Forest(), holds = Holds(), finder = Finder()
+  for id, (it, hindrance) in drawn {
+    woods.add_road(id, sample.new_road("r", it.from.name, it.to.name, it.length, it.limit))
+    lifts: List<Lift> = [Lift { serial: 2, from: 0 }]
+    match hindrance {
+      :nothing => {}
+      :lifted => woods.add_closure(Closure { ..closed(:road(id), 1, 2, posted: 1), lifts })
+      :posted => woods.add_closure(closed(:road(id), 1, 2, posted: 2))
+      :held_by(buyer) => holds[id] = buyer.name
+    }
+  }
+
+  for (from, is_closed_first) in dead_ends {
+    (id, day) = (woods.links.size, if is_closed_first { 1 } else { 2 })
+    woods.add_road(id, sample.new_road("r", from.name, "end-{id}", 1))
+    woods.add_closure(closed(:road(id), day, day, posted: 1))
+  }
+
+  for day in 1..=2 {
+    for it in questions {
+      landing = woods.junctions.get(it.from.name) else continue
+      trip = Trip { landing, truck: it.truck, view: View { day, known: it.known } }
+      before = copy finder
+      _ = finder.any_route(woods, trip, Traffic { holds, buyer: it.buyer.name })
+      if day == 2 { expect finder == before }
+    }
   }
 }
