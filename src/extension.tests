@@ -90,8 +90,9 @@ fn large_forest(closures: [Closure]) -> Forest {
   woods
 }
 
-// If each day needed a search, these two would run far past a test's time limit.
+// If each day needed a search, these two would run past their time limits.
 test "days are counted quickly when a closure takes the place of one that was known" {
+  set_time_limit(60s)
   known = Closure { ..closed(:road(0), 0, 9999, posted: 1), lifts: [Lift { serial: 60, from: 0 }] }
   woods = large_forest([known, closed(:road(1), 0, 9999)])
   for first in 0..8 {

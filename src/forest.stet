@@ -11,6 +11,10 @@ pub const highway: Junction = 0
 // A road and its closures.
 pub data Link { from: Junction, to: Junction, revisions: List<Revision>, closures: List<Closure> }
 
+pub fn Link.across(self, end: Junction) -> Junction {
+  if @from == end { @to } else { @from }
+}
+
 // A tract and its own closures.
 pub data Site { landing: Junction, soil: Soil, closures: List<Closure> }
 

@@ -5,7 +5,7 @@
 // day too, so most days need no search.
 import graph
 import ./forest { Forest, Junction, highway }
-import ./road { Kg, RoadId, View }
+import ./road { Kg, RoadId, Serial, View }
 
 // The roads from a landing to the highway, in the order that they're driven.
 pub type Route = List<RoadId>
@@ -130,19 +130,38 @@ fn search(woods: Forest, trip: Trip, traffic: Traffic) -> Evidence {
 
     is_reached[at] = true
     for id in woods.roads_at[at] {
-      link = woods.links[id]
-      to = if link.from == at { link.to } else { link.from }
+      to = woods.links[id].across(at)
       if is_reached[to] or not is_passable(woods, id, trip, traffic) { continue }
       _ = frontier.relax(graph.Step { to, cost: u32(woods.meters(id, trip.view)), edge: u32(id) })
     }
   }
 
-  :barrier(Barrier { is_inside: is_reached })
+  :barrier(barrier_around(woods, is_reached))
 }
 
-// What the last searches from each landing found. It's checked before it's used, so it can't go
-// stale.
-pub type Finder { routes: Map<Junction, Route> = Map(), barriers: Map<Junction, Barrier> = Map() }
+// Takes in each junction that's only joined to the highway through those that were reached. A spur
+// that opens there leads nowhere, so it doesn't breach the barrier.
+fn barrier_around(woods: Forest, is_reached: [Bool]) -> Barrier {
+  var is_inside = List.filled(woods.roads_at.size, true), pending: List<Junction> = [highway]
+  while pending.pop() is some(at) {
+    if is_reached[at] or not is_inside[at] { continue }
+    is_inside[at] = false
+    for id in woods.roads_at[at] { pending.push(woods.links[id].across(at)) }
+  }
+
+  Barrier { is_inside }
+}
+
+// Buyers hold different roads, and sales knew of different closures, so each has its own evidence.
+// Trucks can share theirs, since a heavier one's route or a lighter one's barrier serves both.
+data Asker { landing: Junction, known: Serial, buyer: Text }
+
+fn Asker.new(trip: Trip, traffic: Traffic) -> Asker {
+  Asker { landing: trip.landing, known: trip.view.known, buyer: traffic.buyer }
+}
+
+// What each asker's last searches found. It's checked before it's used, so it can't go stale.
+pub type Finder { routes: Map<Asker, Route> = Map(), barriers: Map<Asker, Barrier> = Map() }
 
 pub fn Finder.new() -> Finder { Finder {} }
 
@@ -152,25 +171,24 @@ pub fn Finder.shortest_route(edit self, woods: Forest, trip: Trip, traffic: Traf
     every route: [RoadId] { not can_drive(woods, route, trip, traffic) }
   }
 
-  if @barriers.get(trip.landing) is some(known) and known.shuts_in(woods, trip, traffic) {
-    return none
-  }
+  asker = Asker(trip, traffic)
+  if @barriers.get(asker) is some(known) and known.shuts_in(woods, trip, traffic) { return none }
 
   match search(woods, trip, traffic) {
     :route(route) => {
       if not is_drivable(woods, route, trip, traffic) { panic("the search found a bad route") }
-      @routes[trip.landing] = route
+      @routes[asker] = route
       route
     }
     :barrier(barrier) => {
       if not barrier.shuts_in(woods, trip, traffic) { panic("the search missed a road") }
-      @barriers[trip.landing] = barrier
+      @barriers[asker] = barrier
       none
     }
   }
 }
 
-// Keeps to the last route from this landing while it can be driven, and otherwise finds the
+// Keeps to the buyer's last route from this landing while it can be driven, and otherwise finds the
 // shortest.
 pub fn Finder.any_route(edit self, woods: Forest, trip: Trip, traffic: Traffic) -> Route? {
   claim if result is some(route) { can_drive(woods, route, trip, traffic) }
@@ -178,7 +196,7 @@ pub fn Finder.any_route(edit self, woods: Forest, trip: Trip, traffic: Traffic) 
     every route: [RoadId] { not can_drive(woods, route, trip, traffic) }
   }
 
-  if @routes.get(trip.landing) is some(known) and is_drivable(woods, known, trip, traffic) {
+  if @routes.get(Asker(trip, traffic)) is some(known) and is_drivable(woods, known, trip, traffic) {
     return known
   }
 
