@@ -248,3 +248,33 @@ test "if the clock goes back a day, a contract that was closed out still keeps t
     expect ann.days() == ["03-02 suspended outside_contract"]
   })
 }
+
+test "a detour that a haul leaves goes to the first in line, and not to its buyer's later haul" {
+  with_forest(staff => {
+    for (path, body) in [
+      ("/roads/track", `{"from":"fork","to":"highway","meters":1000,"max_kg":9000}`),
+      ("/tracts/east", `{"soil":"rock","landing":"fork"}`),
+    ] {
+      expect staff.office.put(path, body).status() == 200
+    }
+
+    (ann, bo) = (sell(staff, sign_up("ann"), "north"), sell(staff, sign_up("bo"), "south"))
+    bo_again = sell(staff, bo.client, "east")
+    _ = bo.haul(9000, "2027-03-02", "2027-03-02")
+    for sale in [ann, bo_again] { _ = sale.haul(30_000, "2027-03-02", "2027-03-02") }
+
+    wet = close_road(staff.forester, "spur", "2027-03-02", "2027-03-02")
+    for name in ["ridge", "main"] {
+      _ = close_road(staff.forester, name, "2027-03-02", "2027-03-02")
+    }
+
+    expect bo.days() == ["03-02 rerouted link gorge"]
+    expect ann.days() + bo_again.days()
+      == ["03-02 suspended road_taken", "03-02 suspended no_route"]
+
+    scenes.lift(staff.forester, wet, "2027-03-02")
+    expect bo.days() == ["03-02 booked spur track"]
+    expect ann.days() + bo_again.days()
+      == ["03-02 rerouted creek gorge", "03-02 suspended road_taken"]
+  })
+}
