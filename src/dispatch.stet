@@ -253,6 +253,27 @@ spec fn can_stay(woods: Forest, view: View, jobs: [Job], at: Size) -> Bool {
 // The job is as it was, or is back on its booked route.
 spec fn has_stayed(now: Job, was: Job) -> Bool { now.status == was.status or now.status is :booked }
 
+// The job at `other` booked before the one at `at`, or never had to wait for a road.
+spec fn has_priority(jobs: [Job], before: [Job], other: Int, at: Int) -> Bool {
+  other < at
+    or (jobs.get(other) is some(now)
+      and before.get(other) is some(was)
+      and was.goes_ahead()
+      and has_stayed(now, was))
+}
+
+// If the job is waiting for a road, each safe route meets another buyer who has priority.
+spec fn has_had_its_turn(woods: Forest, view: View, jobs: [Job], before: [Job], at: Int) -> Bool {
+  planned = jobs.get(at) else return true
+  planned.goes_ahead() or planned.status is :suspended(:outside_contract) or every route: [RoadId] {
+    not is_safe_by(woods, view, planned.tract, planned.work, route) or any other_at, other in jobs {
+      has_priority(jobs, before, other_at, at)
+        and other.buyer != planned.buyer
+        and any id in route { woods.is_single_operator(id, view) and other.route().has(id) }
+    }
+  }
+}
+
 // Reroutes or suspends the jobs that can't go ahead as they are, and restores those that can. A job
 // keeps its roads while it can use them, and what's left goes to the others in the order given.
 pub fn replan(woods: Forest, view: View, edit jobs: [Job], edit finder: Finder) {
@@ -264,6 +285,9 @@ pub fn replan(woods: Forest, view: View, edit jobs: [Job], edit finder: Finder) 
   claim every at, planned in jobs {
     if can_stay(woods, view, old jobs, at) { has_stayed(planned, (old jobs)[at]) }
   }
+
+  // Nobody is left waiting because a detour went to someone who was later in line.
+  claim every at in 0..jobs.size { has_had_its_turn(woods, view, jobs, old jobs, at) }
 
   loop {
     invariant every at, planned in jobs {
