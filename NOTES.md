@@ -27,7 +27,7 @@
 - A haul that was going ahead gives up its roads when it falls past the deadline. If its day comes back, then until the haul goes ahead again, the day is credited as if it hadn't been booked.
 - Every day of the week is a working day.
 - A new booking gets the shortest route that's free. Nobody is moved off a road that they can still use to make room for someone else.
-- Detours go to displaced hauls in the order that they were booked. A haul may keep to an earlier day's detour even if there's a shorter one, and goes back to its booked route once that's free.
+- Detours go to displaced hauls in the order that they were booked. A haul may keep to an earlier day's detour even if there's a shorter one, and goes back to its booked route once that's free, which can be ahead of an earlier haul that's waiting.
 - Booking a suspended day again replaces it, if the new work fits. A day that's going ahead has to be canceled first, and today can't be canceled.
 - A new survey of a road applies from today. A road's ends can't change, so retire it and record it again, after lifting its closures.
 - A sale is refused if no roads bear its truck, and so is a survey or a retirement that would leave an open contract like that. For a bridge that has weakened, post a closure with `trucks_over`.

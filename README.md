@@ -71,7 +71,7 @@ The proofs take the store and the library's calendar as given. They're about cal
 **Proved**
 - *What's open.* A road admits a truck exactly if its current survey bears that weight and no closure stops it. A tract is open to some work exactly if no closure of it or of its soil stops that. A closure applies from its first day through its last, in its season, until it's lifted. The forest that's loaded has the stored roads and tracts, and every stored closure from the day asked for, each at its own place.
 - *Safety (rules 1 to 3).* When a day is booked or replanned, each job that goes ahead is on an open tract. Each haul has an unbroken route from its landing to the highway, on roads that are open and bear its truck. No two buyers share a single-operator road.
-- *No needless refusal (rule 4).* The planner only refuses a day of the term, or leaves it suspended, if the tract is closed, or every route is unusable or has another buyer on a single-operator road. It gives the true reason. A haul is only on a detour if it can't have its booked route. One that's still safe, and meets nobody who booked before it, keeps its route or goes back to its booked one. Choosing which days to replan, handing the planner the right forest and the jobs in order, and saving its answer are only tested.
+- *No needless refusal (rule 4).* The planner only refuses a day of the term, or leaves it suspended, if the tract is closed, or every route is unusable or has another buyer on a single-operator road. It gives the true reason. A haul is only on a detour if it can't have its booked route. One that's still safe, and meets nobody who booked before it, keeps its route or goes back to its booked one. No haul is left suspended because a detour has just gone to one that was booked later. Choosing which days to replan, handing the planner the right forest and the jobs in order, and saving its answer are only tested.
 - *The term (rules 3 and 5).* A contract runs until its buyer has had as many days as they bought, not counting lost ones, or until it's closed out. That goes by the stored closures, roads and hauls. The deadline is its last day plus the number of lost days, and is the last day of that term unless it was closed out sooner. The lost days are exactly those of the term that are lost as defined above, and none is counted twice. A booking is refused as `outside_contract` on exactly the days outside that same term.
 - *Known closures (rule 6).* Unless its haul is suspended, a day is only lost if a closure from after the sale shuts the tract to the work, or later closures and surveys cut every route that the contract's truck had at the sale. A suspended haul earns nothing for hauling if neither its truck nor the contract's could have hauled that day as sold. A day on which the tract was sold as closed to all work earns nothing, whatever else closes.
 - *The records, for every route.* A sale's terms never change, and surveys, closures and lifts are only ever added. Each sale, survey, closure and lift gets a later serial number than those of all earlier changes, which is what says whether it was known at a sale. Only staff post and lift closures, and a forester only for a wet road.
@@ -89,7 +89,7 @@ Finding the days and jobs that a change affects is only tested.
 
 **Only tested**
 - By comparing random histories with a plain model: every day that needs replanning gets it, a new booking gets the shortest route, and the replies show all of the above. The histories have seasons, lifts, new and retired roads, and buyers who compete for one detour. `stet test src/model.tests --for 5m` tries new ones.
-- By examples: detours go out in the order of booking, and a job that falls outside its term passes its road on at once. The random histories can miss both.
+- By examples: a job that falls outside its term passes its road on at once. The random histories can miss that.
 - No route shows a buyer another's contract, or gives away that it exists, except that `road_taken` tells them that someone has a single-operator road.
 - Two requests at once can't both get a road, and a crash can't save a closure without its suspensions.
 

@@ -296,11 +296,31 @@ pub fn replan(woods: Forest, view: View, edit jobs: [Job], edit finder: Finder) 
       }
     }
 
-    holds = suspend_blocked(woods, view, edit jobs)
+    invariant every at, planned in jobs {
+      if planned.goes_ahead() {
+        (old jobs)[at].goes_ahead() and has_stayed(planned, (old jobs)[at])
+      }
+    }
 
-    // A job that leaves its detour may free a road that an earlier one is waiting for.
+    holds = suspend_blocked(woods, view, edit jobs)
+    was_waiting = jobs.map(planned => not planned.goes_ahead())
     has_left_detour = improve(woods, view, holds, edit jobs, edit finder)
     if not has_left_detour { return }
+
+    // That may have freed a road for someone who was passed over, so the line starts again.
+    suspend_again(edit jobs, was_waiting)
+  }
+}
+
+fn suspend_again(edit jobs: [Job], was_waiting: [Bool]) {
+  require was_waiting.size == jobs.size
+  claim every at, planned in jobs {
+    is_same_job(planned, (old jobs)[at])
+      and if was_waiting[at] { not planned.goes_ahead() } else { planned == (old jobs)[at] }
+  }
+
+  for at in 0..jobs.size {
+    if was_waiting[at] and jobs[at].goes_ahead() { jobs[at].status = :suspended(:no_route) }
   }
 }
 
@@ -313,7 +333,7 @@ fn suspend_blocked(woods: Forest, view: View, edit jobs: [Job]) -> Holds {
   claim every at, planned in jobs { is_same_job(planned, (old jobs)[at]) }
   claim are_in_use(woods, view, result, jobs)
   claim every at, planned in jobs {
-    if can_stay(woods, view, old jobs, at) { planned == (old jobs)[at] }
+    if planned.goes_ahead() or can_stay(woods, view, old jobs, at) { planned == (old jobs)[at] }
   }
 
   var holds = Holds()
@@ -364,6 +384,7 @@ fn improve(
   claim is_sound(woods, view, jobs)
   claim every at, planned in jobs { is_same_job(planned, (old jobs)[at]) }
   claim result or every planned in jobs { is_at_its_best(woods, view, jobs, planned) }
+  claim result or every at in 0..jobs.size { has_had_its_turn(woods, view, jobs, old jobs, at) }
   claim every at, planned in jobs {
     if (old jobs)[at].goes_ahead() { has_stayed(planned, (old jobs)[at]) }
   }
@@ -376,6 +397,9 @@ fn improve(
 
     invariant has_left_detour or are_in_use(woods, view, held, jobs)
     invariant every at in 0..next { is_settled(woods, view, held, jobs[at]) }
+    invariant every at in next..jobs.size { jobs[at] == (old jobs)[at] }
+    invariant has_left_detour
+      or every at in 0..next { has_had_its_turn(woods, view, jobs, old jobs, at) }
 
     status = better_status(woods, view, held, jobs[next], edit finder) else continue
     if jobs[next].status is :rerouted(_) { has_left_detour = true }
