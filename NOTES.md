@@ -1,10 +1,15 @@
 # Notes
 
 ## Open questions
-- **Does a day have to be booked to be lost?** We say no. A closure that takes a contract day earns it back whether or not the buyer had booked it, so nobody gains by booking roads that they don't need.
+- **Does a day have to be booked to be lost?** We say no. A closure that takes a contract day earns it back whether or not the buyer had booked it.
+- **Should booking ahead earn more?** It can. If a closure suspends a truck that's heavier than the contract's, or leaves only a detour that's taken, the buyer who had booked earns the day, and one who hadn't doesn't. The office could credit only what stops the contract's own truck.
 - **Is a day lost if only the cutting or only the hauling is stopped?** We say yes, and it's still one day.
 - **What if an extension runs into a closure that was known at the sale?** Those days are used up like any others, since a known closure earns nothing. The office may prefer to skip them.
 - **What is a stretch "that only one operator may use"?** We take it to be one buyer on each day, and not a road that's reserved for a named buyer.
+- **May one buyer book a single-operator road for every day?** We say yes, with any truck, for up to a year. If it's another buyer's only way out, their term runs out with no hauling and no credit. The office may want a quota, or to credit those days.
+- **Should a road change hands in the middle of a day?** We say yes. A lift from today can send a haul back to its booked route, and give its single-operator detour to another buyer at once. Nobody is notified, so the first truck may still be on it. Holding the road until midnight would be safer, and would cost the other buyer the day.
+- **May staff buy timber?** We say yes, so a forester can extend their own contract by closing its road.
+- **How does the office know who a buyer is?** Only by the name that they joined with. Anyone may take any free name, so check it with the buyer before a sale.
 
 ## Rules that must always hold
 1. My truck is only sent along a route that's open that day, and bears its weight from the landing all the way to the highway.

@@ -63,7 +63,7 @@ Dates are written 2027-03-01, and a period includes both ends. Names have up to 
 
 **A day is lost** if cutting, or hauling with the contract's truck, was possible on it as the forest was known at the sale, and now isn't. Hauling doesn't count if the buyer hauls anyway, with a lighter truck. A day is also lost if its booked haul is suspended, and would have been possible at the sale, unless the haul only lost its road by falling past the deadline for a while. Each lost day moves the deadline by one day. NOTES.md has the finer points.
 
-**Limits:** 5,000 roads, counting retired ones, 200 contracts that haven't been closed out, bookings up to 365 days ahead, and other dates up to 11,000 days ahead. With all of that in use, a year's booking took 0.6 s, and a closure that moved every truck for a year took 3 s. That grows with the routes: at 1,000 roads each, it took 10 s and 2.3 GB of memory. Other writes wait meanwhile.
+**Limits:** 5,000 roads, counting retired ones, 200 contracts that haven't been closed out, bookings up to 365 days ahead, and other dates up to 11,000 days ahead. With all of that in use, a year's booking took 0.6 s, and a closure that moved every truck for a year took 3 s. That grows with the routes: at 1,000 roads each, it took 10 s and 2.3 GB of memory. Other writes wait meanwhile. Each day of a term is counted on every read, so with the whole forest closed for 30 years, listing all 200 contracts took 25 s.
 
 ## What's proved, and what's tested
 The proofs take the store and the library's calendar as given. They're about calls that return, so that planning and counting come to an end is only tested. So are reading requests, working out today's date, and writing the replies. The rules' numbers are those in NOTES.md.
@@ -89,6 +89,7 @@ Finding the days and jobs that a change affects is only tested.
 
 **Only tested**
 - By comparing random histories with a plain model: every day that needs replanning gets it, a new booking gets the shortest route, and the replies show all of the above. The histories have seasons, lifts, new and retired roads, and buyers who compete for one detour. `stet test src/model.tests --for 5m` tries new ones.
+- By random bookings and cancellations: a suspended haul earns nothing unless the forest stopped it (rule 6).
 - By examples: a job that falls outside its term passes its road on at once. The random histories can miss that.
 - No route shows a buyer another's contract, or gives away that it exists, except that `road_taken` tells them that someone has a single-operator road.
 - Two requests at once can't both get a road, and a crash can't save a closure without its suspensions.
