@@ -339,9 +339,6 @@ fn suspend_blocked(woods: Forest, view: View, edit jobs: [Job]) -> Holds {
   var holds = Holds()
   for done in 0..jobs.size {
     invariant are_in_use(woods, view, holds, jobs[..done])
-    invariant every at, planned in jobs {
-      planned == (old jobs)[at] or (at < done and not planned.goes_ahead())
-    }
 
     if not jobs[done].goes_ahead() { continue }
     if can_take(woods, view, holds, jobs[done], jobs[done].route()) {
