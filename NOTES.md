@@ -1,15 +1,8 @@
 # Notes
 
 ## Open questions
-- **Does a day have to be booked to be lost?** We say no. A closure that takes a contract day earns it back whether or not the buyer had booked it.
 - **Should booking ahead earn more?** It can. If a closure suspends a truck that's heavier than the contract's, or leaves only a detour that's taken, the buyer who had booked earns the day, and one who hadn't doesn't. The office could credit only what stops the contract's own truck.
-- **Is a day lost if only the cutting or only the hauling is stopped?** We say yes, and it's still one day.
-- **What if an extension runs into a closure that was known at the sale?** Those days are used up like any others, since a known closure earns nothing. The office may prefer to skip them.
-- **What is a stretch "that only one operator may use"?** We take it to be one buyer on each day, and not a road that's reserved for a named buyer.
-- **May one buyer book a single-operator road for every day?** We say yes, with any truck, for up to a year. If it's another buyer's only way out, their term runs out with no hauling and no credit. The office may want a quota, or to credit those days.
 - **Should a road change hands in the middle of a day?** We say yes. A lift from today can send a haul back to its booked route, and give its single-operator detour to another buyer at once. Nobody is notified, so the first truck may still be on it. Holding the road until midnight would be safer, and would cost the other buyer the day.
-- **May staff buy timber?** We say yes, so a forester can extend their own contract by closing its road.
-- **How does the office know who a buyer is?** Only by the name that they joined with. Anyone may take any free name, so check it with the buyer before a sale.
 
 ## Rules that must always hold
 1. My truck is only sent along a route that's open that day, and bears its weight from the landing all the way to the highway.
@@ -19,16 +12,23 @@
 5. Each day that the forest takes from me extends my contract by exactly one day, however many closures overlap.
 6. Closures that were known at the sale earn no extension.
 7. No other buyer can see or change my contracts and bookings.
+8. Only I book under my contract, and only I, the office or the admin cancel.
 
 ## Other rules
 - A sale happens when the office records it, and whatever had been recorded by then was known. Sales, closures and lifts can't be backdated.
+- Staff may buy timber, and keep their role's powers when they do.
+- Anyone may join under any free name, so the office checks a buyer's name before a sale.
+- A day needn't be booked to be lost. It's lost if either cutting or hauling is stopped, and it's still one day.
+- For now, an extension is counted in calendar days, even through a closure that was known at the sale.
 - A day that was sold as closed earns nothing, even if that closure is lifted and another takes its place.
 - A closure that starts today takes the whole of today, and a lift from today gives all of it back.
 - Every closure has a last day. For "until it dries", give a late one and lift it.
 - Days to come are credited as soon as their closure is posted, so a lift can shorten an extension. Days that have passed keep their credit.
 - A day of an extension can be booked, and can itself be lost. If the extension shrinks, work past the new deadline is suspended, and it's restored if the extension grows again.
 - Hauling isn't lost on a day when the buyer's booked haul goes ahead, as it may with a lighter truck than the contract's.
-- A day that's refused because another buyer has the road earns nothing. One that was booked and is then suspended for that reason does, unless the buyer cancels it.
+- Single-operator means one buyer a day, and not a road that's reserved for a named buyer.
+- Booking is first come, first served, even if one buyer takes another's only road for a year. The office or the admin can release those days by canceling them, with the same replies and effects as for their buyer.
+- A day that's refused because another buyer has the road earns nothing. One that was booked and is then suspended for that reason does, unless it's canceled.
 - A haul that was going ahead gives up its roads when it falls past the deadline. If its day comes back, then until the haul goes ahead again, the day is credited as if it hadn't been booked.
 - Every day of the week is a working day.
 - A new booking gets the shortest route that's free. Nobody is moved off a road that they can still use to make room for someone else.
