@@ -47,7 +47,7 @@ Anyone may join, as a `buyer`. The `admin` appoints each `forester` and each mem
 | `POST /contracts/:id/close` | office | Ends the contract tonight, and cancels its later days |
 | `GET /contracts`, `/contracts/:id` | its buyer, or staff | Shows `extension_days` and `deadline`, and for one contract `lost_days` |
 | `POST /contracts/:id/bookings` | its buyer | `work` (cutting or hauling), `first`, `last`, and for hauling `truck_kg` |
-| `DELETE /contracts/:id/bookings` | its buyer | `?work=…&first=…&last=…` |
+| `DELETE /contracts/:id/bookings` | its buyer, or office | `?work=…&first=…&last=…` |
 | `GET /contracts/:id/bookings` | its buyer, or staff | Optionally `?since=…` |
 | `GET /days/:date` | staff | Everyone's work that day |
 
@@ -75,7 +75,7 @@ The proofs take the store and the library's calendar as given. They're about cal
 - *The term (rules 3 and 5).* A contract runs until its buyer has had as many days as they bought, not counting lost ones, or until it's closed out. That goes by the stored closures, roads and hauls. The deadline is its last day plus the number of lost days, and is the last day of that term unless it was closed out sooner. The lost days are exactly those of the term that are lost as defined above, and none is counted twice. A booking is refused as `outside_contract` on exactly the days outside that same term.
 - *Known closures (rule 6).* Unless its haul is suspended, a day is only lost if a closure from after the sale shuts the tract to the work, or later closures and surveys cut every route that the contract's truck had at the sale. A suspended haul earns nothing for hauling if neither its truck nor the contract's could have hauled that day as sold. A day on which the tract was sold as closed to all work earns nothing, whatever else closes.
 - *The records, for every route.* A sale's terms never change, and surveys, closures and lifts are only ever added. Each sale, survey, closure and lift gets a later serial number than those of all earlier changes, which is what says whether it was known at a sale. Only staff post and lift closures, and a forester only for a wet road.
-- *Looking up contracts (rule 7).* The lookups in src/access.stet give a buyer only their own contracts, and never refuse them one that they ask for by its id. That each route uses those lookups is only tested.
+- *Looking up contracts (rules 7 and 8).* The lookups in src/access.stet give a buyer only their own contracts, and never refuse them one that they ask for by its id. The one for booking admits only the contract's buyer, and the one for canceling admits exactly its buyer, the office and the admin. That each route uses those lookups is only tested.
 
 **Checked as it runs**
 - Each answer of the route search, whether that's a route or that there is none. The proofs above rest on this check, and not on the search.
@@ -83,7 +83,7 @@ The proofs take the store and the library's calendar as given. They're about cal
   - Each day that it affects is still safe, as above.
   - Each job that it affects is suspended as `outside_contract` exactly if it's outside its contract's term, as extensions grow and shrink.
   - Nothing is backdated, and no past day's job changes.
-  - Only the office records tracts, roads and sales, a sold tract never changes, and only its buyer books or cancels under a contract.
+  - Only the office records tracts, roads and sales, a sold tract never changes, and only its buyer books under a contract. Only its buyer, the office or the admin cancels (rule 8).
 
 Finding the days and jobs that a change affects is only tested.
 

@@ -75,3 +75,13 @@ pub fn own_contract(state: State, tx: Tx, id: Str) -> Contract {
   if row.buyer != tx.user_id { fail error.not_found() }
   row
 }
+
+// A contract's bookings may be canceled by its buyer or the office. Anyone else gets 404.
+pub fn permit_canceling(state: State, tx: Tx, id: Str) {
+  claim succeeds
+    == (state.contracts.row(id) is some(sale)
+      and (sale.buyer == tx.user_id or tx.role > Role.forester.rank))
+
+  row = error.found(state.contracts.get(id))
+  if row.buyer != tx.user_id and tx.role < Role.office.rank { fail error.not_found() }
+}

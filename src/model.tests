@@ -376,10 +376,12 @@ fn Model.book_days(edit self, at: Int, truck: Int?, first: Int, last: Int) {
   @deals[at].bookings.sort_by(it => (it.day, it.truck_kg is not none))
 }
 
-fn Model.cancel(edit self, edit rng: Rng, at: Int) {
+// The office cancels on odd days, and the buyer on even ones.
+fn Model.cancel(edit self, edit rng: Rng, staff: Crew, at: Int) {
   day = @today() + 1 + rng.below(5)
   edit deal = @deals[at]
-  sale = scenes.Sale { client: deal.client, path: deal.path }
+  client = if day % 2 == 1 { staff.office } else { deal.client }
+  sale = scenes.Sale { client, path: deal.path }
   expect sale.cancel("hauling", "{date(day)}", "{date(day + 1)}").status() == 204
   deal.bookings.retain(it => it.truck_kg is none or not day <= it.number() <= day + 1)
 }
@@ -423,7 +425,7 @@ fn Model.run(edit self, edit rng: Rng, staff: Crew, buyers: [TestClient], weight
       :close_near_tract =>
         @close(edit rng, staff, pick(edit rng, ["main", "main", "spur", "spur", "south", "clay"]))
       :lift => @lift(edit rng, staff)
-      :cancel => @cancel(edit rng, at)
+      :cancel => @cancel(edit rng, staff, at)
       :survey => @survey(edit rng, staff)
       :retire => @retire(edit rng, staff)
       :add_road => @add_road(edit rng, staff)

@@ -54,6 +54,29 @@ pub fn with_forest(scene: fn(Crew)) {
   })
 }
 
+// Roads for `with_camp`. The creek is the longest, and is for a single operator.
+pub const ridge = ("ridge", `"meters":3000`)
+pub const creek = ("creek", `"meters":8000,"single_operator":true`)
+
+// Runs a scene in which north and south both land at camp, and each of these roads runs from there
+// to the highway. A road is its name, and the rest of its fields.
+pub fn with_camp(roads: [(Str, Str)], scene: fn(Crew)) {
+  with_server(() => {
+    staff = Crew { office: appoint("olga", "office"), forester: appoint("fred", "forester") }
+    for (name, fields) in roads { survey_from_camp(staff, name, fields) }
+    for name in ["north", "south"] {
+      expect staff.office.put("/tracts/{name}", `{"soil":"clay","landing":"camp"}`).status() == 200
+    }
+
+    scene(staff)
+  })
+}
+
+pub fn survey_from_camp(staff: Crew, name: Str, fields: Str) {
+  body = "\{\"from\":\"camp\",\"to\":\"highway\",{fields}}"
+  expect staff.office.put("/roads/{name}", body).status() == 200
+}
+
 // Returns the closure's id.
 pub fn close_road(by: TestClient, name: Str, first: Str, last: Str) -> Text {
   body = json.object().object("place", json.object().put("road", name)).put("reason", "wet")

@@ -258,13 +258,13 @@ pub State is saved_state.Stored {
 
     tx.guard_rule("nothing is backdated", spares_the_past(before, after, calendar.day_at(tx.now)))
 
-    buyers_book = jobs.all_changes(before.jobs, ((id, day, _), was, now) => {
+    buyers_book = jobs.all_changes(before.jobs, ((id, _, _), was, now) => {
       sale = contracts.get(id) else return false
       if now is some(row) and (row.buyer, row.tract) != (sale.buyer, sale.tract) { return false }
-      sale.buyer == tx.user_id or is_replanned(was, now) or (now is none and sale.is_closed_by(day))
+      sale.buyer == tx.user_id or is_replanned(was, now) or (now is none and is_office)
     })
 
-    tx.guard_rule("only a contract's buyer books and cancels its days", buyers_book)
+    tx.guard_rule("only a contract's buyer books, and only they or the office cancel", buyers_book)
     tx.guard_rule("booked work is safe", are_sound(after, affected_days(before, after)))
 
     keeps_to_terms = terms.are_kept_by(after, jobs_to_recount(before, after))

@@ -118,8 +118,10 @@ fn forest_with_haul() -> State {
   state
 }
 
+const booking_rule = "only a contract's buyer books, and only they or the office cancel"
+
 test "only a contract's buyer books and cancels its days" {
-  (before, rule) = (forest_with_haul(), "only a contract's buyer books and cancels its days")
+  (before, rule) = (forest_with_haul(), booking_rule)
   expect broken_rule(before, "ann", :buyer, state => state.jobs.put(("a", 16, "hauling"), haul))
     == ""
   expect broken_rule(before, "bo", :buyer, state => state.jobs.put(("a", 16, "hauling"), haul))
@@ -127,6 +129,19 @@ test "only a contract's buyer books and cancels its days" {
   expect broken_rule(before, "bo", :buyer, state => state.jobs.put(("b", 16, "hauling"), haul))
     == rule
   expect broken_rule(before, "bo", :buyer, state => state.jobs.remove(("a", 15, "hauling"))) == rule
+}
+
+test "the office and the admin may also cancel, but no role may book for a buyer" {
+  (before, role) = (forest_with_haul(), each(Role.all))
+  key = ("a", 15, "hauling")
+  expect broken_rule(before, "eve", role, state => state.jobs.remove(key))
+    == if role is :office | :admin { "" } else { booking_rule }
+
+  lighter = Job { ..haul, work: :hauling(9000) }
+  for booked in [key, ("a", 16, "hauling")] {
+    expect broken_rule(before, "eve", role, state => state.jobs.put(booked, lighter))
+      == booking_rule
+  }
 }
 
 test "a job can't be saved if it's unsafe" {

@@ -123,7 +123,7 @@ data Unwanted is http.Query { work: WorkKind, first: Date, last: Date }
 // Today can't be canceled, since a truck may be on the road, and the day may have been worked.
 fn cancel(caller: SignedIn<Text>, request: Request, id: Str, unwanted: Unwanted) -> Response {
   database.write(request, caller, (state, tx) => {
-    _ = access.own_contract(state, tx, id)
+    access.permit_canceling(state, tx, id)
     today = calendar.day_at(tx.now)
     (first, last) = (dates.upcoming("first", unwanted.first, today), unwanted.last.day_number())
     dates.check_order(first, last)

@@ -1,6 +1,6 @@
 import tasks
 import server/scenarios
-import /src/scenes { close_road, sell, sign_up, with_forest }
+import /src/scenes { close_road, creek, ridge, sell, sign_up, with_camp, with_forest }
 
 with scenarios
 
@@ -152,6 +152,32 @@ test "a buyer cancels later days, and a road that they held goes to whoever wait
     expect ann.cancel("hauling", "2027-03-02", "2027-03-02").status() == 204
     expect ann.days() == ["03-02 booked", "03-03 rerouted creek gorge"]
     expect bo.days() == ["03-02 rerouted link gorge", "03-03 suspended road_taken"]
+  })
+}
+
+test "the office and the admin can release a buyer's days, and can't book them" {
+  releaser = each("olga", "ada")
+  with_camp([creek], staff => {
+    (ann, bo) =
+      (sell(staff, sign_up("ann"), "north", 40_000), sell(staff, sign_up("bo"), "south", 40_000))
+    _ = ann.haul(40_000, "2027-03-01", "2027-03-31")
+    for other in [bo.client, staff.forester] {
+      as_other = scenes.Sale { ..ann, client: other }
+      expect as_other.cancel("hauling", "2027-03-11", "2027-03-20").status() == 404
+    }
+
+    as_office = scenes.Sale { ..ann, client: scenes.log_in(releaser) }
+    too_late = as_office.cancel("hauling", "2027-03-01", "2027-03-20")
+    expect too_late.status() == 409 and too_late.text_at("error") == "day_has_begun"
+    expect ann.days().size == 31
+    expect as_office.cancel("hauling", "2027-03-11", "2027-03-20").status() == 204
+    expect ann.days().size == 21
+    expect as_office.haul(40_000, "2027-03-11", "2027-03-11").status() == 404
+
+    expect scenes.skipped(bo.haul(40_000, "2027-03-10", "2027-03-21"))
+      == ["03-10 road_taken", "03-21 road_taken"]
+    expect bo.days() == List.filled_by(10, i => "03-{11 + i} booked creek")
+    for sale in [ann, bo] { expect sale.extension() == "none, until 03-31" }
   })
 }
 
