@@ -83,6 +83,12 @@ pub fn close_road(by: TestClient, name: Str, first: Str, last: Str) -> Text {
   by.post("/closures", body.put("first", first).put("last", last).finish()).text_at("id")
 }
 
+// Returns the closure's id.
+pub fn close_tract(by: TestClient, name: Str, first: Str, last: Str) -> Text {
+  body = json.object().object("place", json.object().put("tract", name)).put("reason", "wildlife")
+  by.post("/closures", body.put("first", first).put("last", last).finish()).text_at("id")
+}
+
 // A buyer, and the path of their contract.
 pub data Sale { client: TestClient, path: Text }
 

@@ -1,6 +1,6 @@
 import tasks
 import server/scenarios
-import /src/scenes { close_road, creek, ridge, sell, sign_up, with_camp, with_forest }
+import /src/scenes { close_road, close_tract, creek, ridge, sell, sign_up, with_camp, with_forest }
 
 with scenarios
 
@@ -302,5 +302,81 @@ test "a detour that a haul leaves goes to the first in line, and not to its buye
     expect bo.days() == ["03-02 booked spur track"]
     expect ann.days() + bo_again.days()
       == ["03-02 rerouted creek gorge", "03-02 suspended road_taken"]
+  })
+}
+
+test "a haul that goes back to its booked route today keeps its detour until midnight" {
+  weak_ridge = ("ridge", `"meters":3000,"max_kg":30000`)
+  with_camp([weak_ridge, ("bench", `"meters":4000`), creek], staff => {
+    (ann, bo) = (sell(staff, sign_up("ann"), "north"), sell(staff, sign_up("bo"), "south", 40_000))
+    _ = ann.haul(30_000, "2027-03-01", "2027-03-03")
+    _ = bo.haul(40_000, "2027-03-01", "2027-03-03")
+    wet = close_road(staff.forester, "ridge", "2027-03-01", "2027-03-03")
+    _ = close_road(staff.forester, "bench", "2027-03-01", "2027-03-03")
+    expect ann.days()[0] == "03-01 rerouted creek" and bo.days()[0] == "03-01 suspended road_taken"
+
+    scenes.lift(staff.forester, wet, "2027-03-01")
+    expect ann.days() == ["03-01 booked ridge", "03-02 booked ridge", "03-03 booked ridge"]
+    expect bo.days()
+      == ["03-01 suspended road_taken", "03-02 rerouted creek", "03-03 rerouted creek"]
+    expect bo.extension() == "03-01, until 04-01"
+  })
+}
+
+test "a haul that's suspended today keeps its road through a restart, and tomorrow's doesn't" {
+  with_camp([creek], staff => {
+    (ann, bo) =
+      (sell(staff, sign_up("ann"), "north", 40_000), sell(staff, sign_up("bo"), "south", 40_000))
+    _ = ann.haul(40_000, "2027-03-01", "2027-03-02")
+    nest = close_tract(staff.office, "north", "2027-03-01", "2027-03-02")
+    scenarios.kill()
+    scenarios.start([])
+    expect scenes.skipped(bo.haul(40_000, "2027-03-01", "2027-03-02")) == ["03-01 road_taken"]
+    expect bo.days() == ["03-02 booked creek"]
+
+    scenes.lift(staff.office, nest, "2027-03-01")
+    expect ann.days() == ["03-01 booked creek", "03-02 suspended road_taken"]
+    expect ann.extension() == "03-02, until 04-01"
+  })
+}
+
+test "a road that's kept for a buyer serves their other contracts" {
+  with_camp([creek], staff => {
+    north = sell(staff, sign_up("ann"), "north", 40_000)
+    south = sell(staff, north.client, "south", 40_000)
+    _ = north.haul(40_000, "2027-03-01", "2027-03-01")
+    _ = close_tract(staff.office, "north", "2027-03-01", "2027-03-01")
+    expect south.haul(40_000, "2027-03-01", "2027-03-01").status() == 201
+    expect south.days() == ["03-01 booked creek"]
+  })
+}
+
+test "a haul has its road from midnight, and others go round it once it's stopped" {
+  with_camp([creek, ("loop", `"meters":9000`)], staff => {
+    (ann, bo) = (sell(staff, sign_up("ann"), "north"), sell(staff, sign_up("bo"), "south"))
+    _ = ann.haul(30_000, "2027-03-02", "2027-03-03")
+    scenarios.move_clock(24h)
+    _ = close_tract(staff.office, "north", "2027-03-02", "2027-03-03")
+    _ = bo.haul(30_000, "2027-03-02", "2027-03-02")
+    scenarios.move_clock(24h)
+    _ = bo.haul(30_000, "2027-03-03", "2027-03-03")
+    expect bo.days() == ["03-02 booked loop", "03-03 booked creek"]
+  })
+}
+
+test "a kept road outlasts a survey, unless that lets buyers share it" {
+  with_camp([creek], staff => {
+    (ann, bo) = (sell(staff, sign_up("ann"), "north"), sell(staff, sign_up("bo"), "south"))
+    _ = ann.haul(40_000, "2027-03-01", "2027-03-01")
+    scenes.survey_from_camp(staff, "creek", `"meters":8000,"single_operator":true,"max_kg":30000`)
+    expect ann.days() == ["03-01 suspended no_route"]
+    expect scenes.skipped(bo.haul(30_000, "2027-03-01", "2027-03-01")) == ["03-01 road_taken"]
+
+    scenes.survey_from_camp(staff, "creek", `"meters":8000,"max_kg":30000`)
+    expect bo.haul(30_000, "2027-03-01", "2027-03-01").status() == 201
+
+    // Ann's use was before the road was made single-operator again, so it doesn't count.
+    scenes.survey_from_camp(staff, "creek", creek.1)
+    expect ann.days() + bo.days() == ["03-01 suspended road_taken", "03-01 booked creek"]
   })
 }
