@@ -48,8 +48,9 @@ data Deal {
   lapsed: Set<Int> = Set(),  // days whose haul last stopped by falling outside the contract
 }
 
-// `past` has the forest as it was on each day before today.
-data Model { past: List<World>, now: World, deals: List<Deal> }
+// `past` has the forest as it was on each day before today. `had` names the buyer who was seen on
+// each single-operator road on each day, once that day had begun.
+data Model { past: List<World>, now: World, deals: List<Deal>, had: Map<(Int, Text), Text> = Map() }
 
 fn date(day: Int) -> Date {
   Date { year: 2027, month: 2, day: 28 }.plus_days(day) else panic("it's near")
@@ -117,13 +118,14 @@ fn Model.lost_days(self, deal: Deal) -> List<Int> {
   lost
 }
 
-// The routes that are left once other buyers' trucks have theirs.
+// The routes that are left once other buyers' trucks have theirs, and keep those that they've had.
 fn Model.free_ways(self, deal: Deal, day: Int, truck: Int?) -> List<List<Text>> {
   world = @world_on(day)
   others = @deals.filter(it => it.client.name != deal.client.name).flat_map(it => it.bookings)
   used = others.filter(it => it.number() == day).flat_map(it => it.route)
   world.ways(deal.plot, day, truck).filter(route => {
     route.all(name => not world.roads[name].single_operator or not used.has(name))
+      and not route.any(name => @had.get((day, name)) is some(buyer) and buyer != deal.client.name)
   })
 }
 
@@ -136,6 +138,18 @@ fn Model.obstacle(self, deal: Deal, day: Int, truck: Int?) -> Text? {
   if @world_on(day).is_shut(deal.plot, day, truck) { return "tract_closed" }
   if @world_on(day).ways(deal.plot, day, truck).is_empty() { return "no_route" }
   if @free_ways(deal, day, truck).is_empty() { "road_taken" } else { none }
+}
+
+// No two buyers are given one single-operator road during one day, even one after the other.
+fn Model.watch_roads(edit self) {
+  today = @today()
+  @had.retain(((day, name), _) => day < today or @now.roads.get(name)?.single_operator == true)
+  for deal in @deals {
+    for name in deal.bookings.filter(it => it.number() == today).flat_map(it => it.route) {
+      if not @now.roads[name].single_operator { continue }
+      expect @had.get_or_insert((today, name), deal.client.name) == deal.client.name
+    }
+  }
 }
 
 // Reads every contract back, and checks it.
@@ -156,6 +170,7 @@ fn Model.check(edit self) {
     deal.bookings = listed
   }
 
+  @watch_roads()
   for at, deal in @deals {
     (shown, lost) = (deal.client.get(deal.path), @lost_days(deal))
     expect shown.json_at("lost_days") == json.encode(lost.map(day => date(day)))
@@ -279,7 +294,8 @@ const scopes: [(Str, Bool, Int?)] = [
   (`"cutting"`, true, none),
 ]
 
-fn Model.close(edit self, edit rng: Rng, staff: Crew, place: Str) {
+// The closure begins on one of the next `spread` days, counting today.
+fn Model.close(edit self, edit rng: Rng, staff: Crew, place: Str, spread: Size = 6) {
   kind = match place {
     "south" => "tract"
     "clay" => "soil"
@@ -289,7 +305,7 @@ fn Model.close(edit self, edit rng: Rng, staff: Crew, place: Str) {
   if kind == "road" and not @now.roads.has(place) { return }
   (stops, stops_cutting, over) =
     pick(edit rng, scopes.first_items(if kind == "road" { 3 } else { 4 }))
-  first = @today() + rng.below(6)
+  first = @today() + rng.below(spread)
   is_seasonal = rng.below(4) == 0
   last = first + rng.below(if is_seasonal { 8 } else { 3 })
   var days = List.filled_by(last - first + 1, i => first + i)
@@ -400,6 +416,7 @@ type Step =
   | book_to_deadline
   | close
   | close_near_tract
+  | close_today
   | lift
   | cancel
   | survey
@@ -408,6 +425,7 @@ type Step =
   | sell
   | close_out
   | next_day
+  | restart
 
 // Takes 50 steps, each drawn by its weight.
 fn Model.run(edit self, edit rng: Rng, staff: Crew, buyers: [TestClient], weights: [(Step, Size)]) {
@@ -424,6 +442,8 @@ fn Model.run(edit self, edit rng: Rng, staff: Crew, buyers: [TestClient], weight
         @close(edit rng, staff, pick(edit rng, @now.roads.keys() + ["main", "south", "clay"]))
       :close_near_tract =>
         @close(edit rng, staff, pick(edit rng, ["main", "main", "spur", "spur", "south", "clay"]))
+      :close_today =>
+        @close(edit rng, staff, pick(edit rng, @now.roads.keys() + ["south", "clay"]), spread: 1)
       :lift => @lift(edit rng, staff)
       :cancel => @cancel(edit rng, staff, at)
       :survey => @survey(edit rng, staff)
@@ -434,6 +454,10 @@ fn Model.run(edit self, edit rng: Rng, staff: Crew, buyers: [TestClient], weight
       :next_day => {
         scenarios.move_clock(24h)
         @past.push(@now)
+      }
+      :restart => {
+        scenarios.kill()
+        scenarios.start([])
       }
     }
 
@@ -473,7 +497,7 @@ fn run_history(seed: Int) {
 
 // Each tract has a short road of its own, and one long detour serves them all. The contracts are
 // short and fully booked, so buyers keep freeing roads for each other, and moving their deadlines.
-fn run_crowded_history(seed: Int) {
+fn run_crowded_history(seed: Int, weights: [(Step, Size)]) {
   var rng = random.new(seed)
   scenes.with_server(() => {
     staff = Crew {
@@ -501,15 +525,30 @@ fn run_crowded_history(seed: Int) {
       model.book_days(at, 30_000, 1, 4)
     }
 
-    model.run(edit rng, staff, buyers, [
-      (:book_to_deadline, 5),
-      (:close_near_tract, 9),
-      (:lift, 3),
-      (:cancel, 2),
-      (:close, 1),
-    ])
+    model.run(edit rng, staff, buyers, weights)
   })
 }
+
+const changes_ahead: [(Step, Size)] = [
+  (:book_to_deadline, 5),
+  (:close_near_tract, 9),
+  (:lift, 3),
+  (:cancel, 2),
+  (:close, 1),
+]
+
+const changes_today: [(Step, Size)] = [
+  (:book_to_deadline, 7),
+  (:close_today, 8),
+  (:lift, 8),
+  (:survey, 3),
+  (:retire, 1),
+  (:add_road, 1),
+  (:sell, 2),
+  (:close_out, 1),
+  (:next_day, 2),
+  (:restart, 1),
+]
 
 test "the server agrees with a plain model" {
   set_time_limit(5m)
@@ -518,11 +557,22 @@ test "the server agrees with a plain model" {
 
 test "the server agrees with a plain model when buyers compete for one detour" {
   set_time_limit(5m)
-  run_crowded_history(each(0..120))
+  run_crowded_history(each(0..120), changes_ahead)
 }
 
-// With `stet test --for`, this tries new histories each time.
-test "the server agrees with a plain model on any seed" (seed: Int, is_crowded: Bool) {
+test "the server agrees with a plain model when today's hauls keep being moved" {
   set_time_limit(5m)
-  if is_crowded { run_crowded_history(seed) } else { run_history(seed) }
+  run_crowded_history(each(0..80), changes_today)
+}
+
+type History = ordinary | crowded | crowded_today
+
+// With `stet test --for`, this tries new histories each time.
+test "the server agrees with a plain model on any seed" (seed: Int, kind: History) {
+  set_time_limit(5m)
+  match kind {
+    :ordinary => run_history(seed)
+    :crowded => run_crowded_history(seed, changes_ahead)
+    :crowded_today => run_crowded_history(seed, changes_today)
+  }
 }
