@@ -2,11 +2,10 @@
 
 ## Open questions
 - **Should booking ahead earn more?** It can. If a closure suspends a truck that's heavier than the contract's, or leaves only a detour that's taken, the buyer who had booked earns the day, and one who hadn't doesn't. The office could credit only what stops the contract's own truck.
-- **Should a road change hands in the middle of a day?** We say yes. A lift from today can send a haul back to its booked route, and give its single-operator detour to another buyer at once. Nobody is notified, so the first truck may still be on it. Holding the road until midnight would be safer, and would cost the other buyer the day.
 
 ## Rules that must always hold
 1. My truck is only sent along a route that's open that day, and bears its weight from the landing all the way to the highway.
-2. I never meet another operator on a single-operator road.
+2. No two buyers are ever given the same single-operator road during the same day, even one after the other.
 3. Nobody works on a tract while it's closed to that work, or outside their contract's term.
 4. My work is never refused or left suspended while there's a way to do it.
 5. Each day that the forest takes from me extends my contract by exactly one day, however many closures overlap.
@@ -21,12 +20,14 @@
 - A day needn't be booked to be lost. It's lost if either cutting or hauling is stopped, and it's still one day.
 - For now, an extension is counted in calendar days, even through a closure that was known at the sale.
 - A day that was sold as closed earns nothing, even if that closure is lifted and another takes its place.
-- A closure that starts today takes the whole of today, and a lift from today gives all of it back.
+- A closure that starts today takes the whole of today, and a lift from today gives all of it back, except for a single-operator road that another buyer has had.
 - Every closure has a last day. For "until it dries", give a late one and lift it.
 - Days to come are credited as soon as their closure is posted, so a lift can shorten an extension. Days that have passed keep their credit.
 - A day of an extension can be booked, and can itself be lost. If the extension shrinks, work past the new deadline is suspended, and it's restored if the extension grows again.
 - Hauling isn't lost on a day when the buyer's booked haul goes ahead, as it may with a lighter truck than the contract's.
 - Single-operator means one buyer a day, and not a road that's reserved for a named buyer.
+- Once a buyer's haul has had a single-operator road today, it stays theirs until midnight, whatever becomes of the haul. Any of their contracts may use it. To everyone else it's taken, as if the haul were still on it. A road that's given up before its day begins is free.
+- If a survey makes a road single-operator today, it goes to the first-booked haul that's on it and can stay, and earlier use doesn't count. A survey that lets buyers share a road frees it at once. A road that's retired and recorded again is a new road, which nobody has had.
 - Booking is first come, first served, even if one buyer takes another's only road for a year. The office or the admin can release those days by canceling them, with the same replies and effects as for their buyer.
 - A day that's refused because another buyer has the road earns nothing. One that was booked and is then suspended for that reason does, unless it's canceled.
 - A haul that was going ahead gives up its roads when it falls past the deadline. If its day comes back, then until the haul goes ahead again, the day is credited as if it hadn't been booked.

@@ -1,4 +1,7 @@
 // Shares the roads among one day's jobs.
+//
+// Throughout, `kept` has the single-operator roads that buyers have already had that day. Each is
+// still its buyer's, whether or not any of their jobs is on it.
 import ./closure { Work }
 import ./forest { Forest }
 import ./job { Job, Obstacle, Status }
@@ -24,10 +27,20 @@ spec fn clash(woods: Forest, view: View, a: Job, b: Job) -> Bool {
     and any id in a.route() { woods.is_single_operator(id, view) and b.route().has(id) }
 }
 
-pub spec fn is_sound(woods: Forest, view: View, jobs: [Job]) -> Bool {
-  (every a in jobs { is_safe(woods, view, a) }) and every a in jobs {
-    every b in jobs { not clash(woods, view, a, b) }
+// No other buyer has already had any of the route's single-operator roads.
+spec fn spares(woods: Forest, view: View, kept: Holds, buyer: Str, route: [RoadId]) -> Bool {
+  every id in route {
+    if woods.is_single_operator(id, view) and kept.get(id) is some(holder) { holder == buyer }
   }
+}
+
+pub spec fn is_sound(woods: Forest, view: View, kept: Holds, jobs: [Job]) -> Bool {
+  (every a in jobs {
+    is_safe(woods, view, a) and spares(woods, view, kept, a.buyer, a.route())
+  })
+    and every a in jobs {
+      every b in jobs { not clash(woods, view, a, b) }
+    }
 }
 
 // What a sound plan means for a driver, in terms of the surveys and closures themselves: no road on
@@ -35,11 +48,12 @@ pub spec fn is_sound(woods: Forest, view: View, jobs: [Job]) -> Bool {
 pub proof fn every_road_is_safe_to_drive(
   woods: Forest,
   view: View,
+  kept: Holds,
   jobs: [Job],
   at: Size,
   id: RoadId,
 ) {
-  require is_sound(woods, view, jobs) and at < jobs.size and jobs[at].route().has(id)
+  require is_sound(woods, view, kept, jobs) and at < jobs.size and jobs[at].route().has(id)
   claim if jobs[at].work is :hauling(truck) {
     woods.links.get(id) is some(link)
       and road.current_survey(link.revisions, view) is some(survey)
@@ -79,14 +93,31 @@ spec fn is_held(woods: Forest, view: View, holds: Holds, planned: Job) -> Bool {
   }
 }
 
-// Each hold is on a single-operator road that one of the holder's jobs uses.
-spec fn are_in_use(woods: Forest, view: View, holds: Holds, jobs: [Job]) -> Bool {
+// Each hold is on a single-operator road that's kept for the holder, or that one of their jobs
+// uses.
+spec fn are_in_use(woods: Forest, view: View, kept: Holds, holds: Holds, jobs: [Job]) -> Bool {
   every id: RoadId {
     if holds.get(id) is some(holder) {
       woods.is_single_operator(id, view)
-        and any user in jobs { user.buyer == holder and user.route().has(id) }
+        and (kept.get(id) == holder
+          or any user in jobs { user.buyer == holder and user.route().has(id) })
     }
   }
+}
+
+// Each kept road is held by its buyer, unless a survey has since let buyers share it.
+spec fn honors(woods: Forest, view: View, kept: Holds, holds: Holds) -> Bool {
+  every id: RoadId {
+    if woods.is_single_operator(id, view) and kept.has(id) { holds.get(id) == kept.get(id) }
+  }
+}
+
+fn still_kept(woods: Forest, view: View, kept: Holds) -> Holds {
+  claim every id: RoadId {
+    result.get(id) == if woods.is_single_operator(id, view) { kept.get(id) } else { none }
+  }
+
+  kept.filter((id, _) => woods.is_single_operator(id, view))
 }
 
 spec fn keeps(later: Holds, earlier: Holds) -> Bool {
@@ -129,17 +160,23 @@ fn can_take(woods: Forest, view: View, holds: Holds, planned: Job, route: [RoadI
   }
 }
 
-// Returns the roads that these jobs hold, or none if one of them is unsafe or two of them clash.
-pub fn checked_holds(woods: Forest, view: View, jobs: [Job]) -> Holds? {
+// Returns the roads that are kept or that these jobs hold. It's none if a job is unsafe, or is on a
+// road that another buyer has.
+pub fn checked_holds(woods: Forest, view: View, kept: Holds, jobs: [Job]) -> Holds? {
   claim if result is some(holds) {
-    is_sound(woods, view, jobs) and every planned in jobs { is_held(woods, view, holds, planned) }
+    is_sound(woods, view, kept, jobs)
+      and every planned in jobs { is_held(woods, view, holds, planned) }
   }
 
-  claim if result is some(holds) { are_in_use(woods, view, holds, jobs) }
-  claim if is_sound(woods, view, jobs) { result is not none }
+  claim if result is some(holds) {
+    are_in_use(woods, view, kept, holds, jobs) and honors(woods, view, kept, holds)
+  }
 
-  var holds = Holds()
+  claim if is_sound(woods, view, kept, jobs) { result is not none }
+
+  var holds = still_kept(woods, view, kept)
   for done, planned in jobs {
+    invariant honors(woods, view, kept, holds)
     invariant every earlier in jobs[..done] {
       is_safe(woods, view, earlier) and is_held(woods, view, holds, earlier)
     }
@@ -193,9 +230,18 @@ fn find_way(
 pub data Wish { buyer: Text, tract: Text, work: Work, serial: Serial }
 
 // Returns a job that fits among those that are booked, or fails with what's in its way.
-pub fn fit(woods: Forest, view: View, booked: [Job], wish: Wish, edit finder: Finder) -> Job {
+pub fn fit(
+  woods: Forest,
+  view: View,
+  kept: Holds,
+  booked: [Job],
+  wish: Wish,
+  edit finder: Finder,
+) -> Job {
   claim if succeeds {
-    result.goes_ahead() and result.work == wish.work and is_sound(woods, view, booked + [result])
+    result.goes_ahead()
+      and result.work == wish.work
+      and is_sound(woods, view, kept, booked + [result])
   }
 
   claim if succeeds {
@@ -204,18 +250,20 @@ pub fn fit(woods: Forest, view: View, booked: [Job], wish: Wish, edit finder: Fi
 
   claim if fails obstacle { obstacle == obstacle_to(woods, view, wish.tract, wish.work) }
 
-  // Work is only refused if every route would be unsafe, or would meet another operator.
+  // Work is only refused if every route would be unsafe, or has a road that's another operator's.
   claim if fails {
     every route: [RoadId] {
-      not is_safe_by(woods, view, wish.tract, wish.work, route) or any other in booked {
-        other.buyer != wish.buyer
-          and any id in route { woods.is_single_operator(id, view) and other.route().has(id) }
-      }
+      not is_safe_by(woods, view, wish.tract, wish.work, route)
+        or not spares(woods, view, kept, wish.buyer, route)
+        or any other in booked {
+          other.buyer != wish.buyer
+            and any id in route { woods.is_single_operator(id, view) and other.route().has(id) }
+        }
     }
   }
 
   Wish { buyer, tract, work, serial } = wish
-  holds = checked_holds(woods, view, booked) else panic("only sound plans are saved")
+  holds = checked_holds(woods, view, kept, booked) else panic("only sound plans are saved")
   booked_route =
     find_way(woods, view, tract, work, Traffic { holds, buyer }, :shortest, edit finder)
   Job { buyer, tract, work, serial, booked_route }
@@ -227,27 +275,35 @@ spec fn is_same_job(a: Job, b: Job) -> Bool {
     and (a.status is :suspended(:outside_contract)) == (b.status is :suspended(:outside_contract))
 }
 
-spec fn could_take(woods: Forest, view: View, jobs: [Job], planned: Job, route: [RoadId]) -> Bool {
+spec fn could_take(
+  woods: Forest,
+  view: View,
+  kept: Holds,
+  jobs: [Job],
+  planned: Job,
+  route: [RoadId],
+) -> Bool {
   is_safe_by(woods, view, planned.tract, planned.work, route)
+    and spares(woods, view, kept, planned.buyer, route)
     and is_free(woods, view, jobs, planned.buyer, route)
 }
 
 // The job is only on a detour if it can't have its booked route. It's only suspended if it can't
 // have any, and then for the true reason.
-spec fn is_at_its_best(woods: Forest, view: View, jobs: [Job], planned: Job) -> Bool {
+spec fn is_at_its_best(woods: Forest, view: View, kept: Holds, jobs: [Job], planned: Job) -> Bool {
   match planned.status {
     :booked | :suspended(:outside_contract) => true
-    :rerouted(_) => not could_take(woods, view, jobs, planned, planned.booked_route)
+    :rerouted(_) => not could_take(woods, view, kept, jobs, planned, planned.booked_route)
     :suspended(obstacle) => obstacle == obstacle_to(woods, view, planned.tract, planned.work)
-      and every route: [RoadId] { not could_take(woods, view, jobs, planned, route) }
+      and every route: [RoadId] { not could_take(woods, view, kept, jobs, planned, route) }
   }
 }
 
-// The job is safe as it is, and meets nobody who booked before it.
-spec fn can_stay(woods: Forest, view: View, jobs: [Job], at: Size) -> Bool {
+// The job is safe as it is, keeps off others' kept roads, and meets nobody who booked before it.
+spec fn can_stay(woods: Forest, view: View, kept: Holds, jobs: [Job], at: Size) -> Bool {
   at < jobs.size
     and jobs[at].goes_ahead()
-    and could_take(woods, view, jobs[..at], jobs[at], jobs[at].route())
+    and could_take(woods, view, kept, jobs[..at], jobs[at], jobs[at].route())
 }
 
 // The job is as it was, or is back on its booked route.
@@ -262,37 +318,47 @@ spec fn has_priority(jobs: [Job], before: [Job], other: Int, at: Int) -> Bool {
       and has_stayed(now, was))
 }
 
-// If the job is waiting for a road, each safe route meets another buyer who has priority.
-spec fn has_had_its_turn(woods: Forest, view: View, jobs: [Job], before: [Job], at: Int) -> Bool {
+// If the job is waiting for a road, each safe route has a road that's kept for another buyer, or
+// meets one who has priority.
+spec fn has_had_its_turn(
+  woods: Forest,
+  view: View,
+  kept: Holds,
+  jobs: [Job],
+  before: [Job],
+  at: Int,
+) -> Bool {
   planned = jobs.get(at) else return true
   planned.goes_ahead() or planned.status is :suspended(:outside_contract) or every route: [RoadId] {
-    not is_safe_by(woods, view, planned.tract, planned.work, route) or any other_at, other in jobs {
-      has_priority(jobs, before, other_at, at)
-        and other.buyer != planned.buyer
-        and any id in route { woods.is_single_operator(id, view) and other.route().has(id) }
-    }
+    not is_safe_by(woods, view, planned.tract, planned.work, route)
+      or not spares(woods, view, kept, planned.buyer, route)
+      or any other_at, other in jobs {
+        has_priority(jobs, before, other_at, at)
+          and other.buyer != planned.buyer
+          and any id in route { woods.is_single_operator(id, view) and other.route().has(id) }
+      }
   }
 }
 
 // Reroutes or suspends the jobs that can't go ahead as they are, and restores those that can. A job
 // keeps its roads while it can use them, and what's left goes to the others in the order given.
-pub fn replan(woods: Forest, view: View, edit jobs: [Job], edit finder: Finder) {
-  claim is_sound(woods, view, jobs)
+pub fn replan(woods: Forest, view: View, kept: Holds, edit jobs: [Job], edit finder: Finder) {
+  claim is_sound(woods, view, kept, jobs)
   claim every at, planned in jobs { is_same_job(planned, (old jobs)[at]) }
-  claim every planned in jobs { is_at_its_best(woods, view, jobs, planned) }
+  claim every planned in jobs { is_at_its_best(woods, view, kept, jobs, planned) }
 
   // Nobody is moved to make room for someone else.
   claim every at, planned in jobs {
-    if can_stay(woods, view, old jobs, at) { has_stayed(planned, (old jobs)[at]) }
+    if can_stay(woods, view, kept, old jobs, at) { has_stayed(planned, (old jobs)[at]) }
   }
 
   // Nobody is left waiting because a detour went to someone who was later in line.
-  claim every at in 0..jobs.size { has_had_its_turn(woods, view, jobs, old jobs, at) }
+  claim every at in 0..jobs.size { has_had_its_turn(woods, view, kept, jobs, old jobs, at) }
 
   loop {
     invariant every at, planned in jobs {
-      if can_stay(woods, view, old jobs, at) {
-        has_stayed(planned, (old jobs)[at]) and can_stay(woods, view, jobs, at)
+      if can_stay(woods, view, kept, old jobs, at) {
+        has_stayed(planned, (old jobs)[at]) and can_stay(woods, view, kept, jobs, at)
       }
     }
 
@@ -302,9 +368,9 @@ pub fn replan(woods: Forest, view: View, edit jobs: [Job], edit finder: Finder) 
       }
     }
 
-    holds = suspend_blocked(woods, view, edit jobs)
+    holds = suspend_blocked(woods, view, kept, edit jobs)
     was_waiting = jobs.map(planned => not planned.goes_ahead())
-    has_left_detour = improve(woods, view, holds, edit jobs, edit finder)
+    has_left_detour = improve(woods, view, kept, holds, edit jobs, edit finder)
     if not has_left_detour { return }
 
     // That may have freed a road for someone who was passed over, so the line starts again.
@@ -324,21 +390,24 @@ fn suspend_again(edit jobs: [Job], was_waiting: [Bool]) {
   }
 }
 
-// Returns the roads that the rest of the jobs hold.
-fn suspend_blocked(woods: Forest, view: View, edit jobs: [Job]) -> Holds {
+// Returns the roads that are kept, or that the rest of the jobs hold.
+fn suspend_blocked(woods: Forest, view: View, kept: Holds, edit jobs: [Job]) -> Holds {
   claim every planned in jobs {
     is_safe(woods, view, planned) and is_held(woods, view, result, planned)
   }
 
   claim every at, planned in jobs { is_same_job(planned, (old jobs)[at]) }
-  claim are_in_use(woods, view, result, jobs)
+  claim are_in_use(woods, view, kept, result, jobs) and honors(woods, view, kept, result)
   claim every at, planned in jobs {
-    if planned.goes_ahead() or can_stay(woods, view, old jobs, at) { planned == (old jobs)[at] }
+    if planned.goes_ahead() or can_stay(woods, view, kept, old jobs, at) {
+      planned == (old jobs)[at]
+    }
   }
 
-  var holds = Holds()
+  var holds = still_kept(woods, view, kept)
   for done in 0..jobs.size {
-    invariant are_in_use(woods, view, holds, jobs[..done])
+    invariant are_in_use(woods, view, kept, holds, jobs[..done])
+    invariant honors(woods, view, kept, holds)
 
     if not jobs[done].goes_ahead() { continue }
     if can_take(woods, view, holds, jobs[done], jobs[done].route()) {
@@ -369,6 +438,7 @@ spec fn is_settled(woods: Forest, view: View, holds: Holds, planned: Job) -> Boo
 fn improve(
   woods: Forest,
   view: View,
+  kept: Holds,
   take holds: Holds,
   edit jobs: [Job],
   edit finder: Finder,
@@ -377,11 +447,12 @@ fn improve(
     is_safe(woods, view, planned) and is_held(woods, view, holds, planned)
   }
 
-  proved require are_in_use(woods, view, holds, jobs)
-  claim is_sound(woods, view, jobs)
+  proved require are_in_use(woods, view, kept, holds, jobs) and honors(woods, view, kept, holds)
+  claim is_sound(woods, view, kept, jobs)
   claim every at, planned in jobs { is_same_job(planned, (old jobs)[at]) }
-  claim result or every planned in jobs { is_at_its_best(woods, view, jobs, planned) }
-  claim result or every at in 0..jobs.size { has_had_its_turn(woods, view, jobs, old jobs, at) }
+  claim result or every planned in jobs { is_at_its_best(woods, view, kept, jobs, planned) }
+  claim result
+    or every at in 0..jobs.size { has_had_its_turn(woods, view, kept, jobs, old jobs, at) }
   claim every at, planned in jobs {
     if (old jobs)[at].goes_ahead() { has_stayed(planned, (old jobs)[at]) }
   }
@@ -392,11 +463,12 @@ fn improve(
       is_safe(woods, view, planned) and is_held(woods, view, held, planned)
     }
 
-    invariant has_left_detour or are_in_use(woods, view, held, jobs)
+    invariant honors(woods, view, kept, held)
+    invariant has_left_detour or are_in_use(woods, view, kept, held, jobs)
     invariant every at in 0..next { is_settled(woods, view, held, jobs[at]) }
     invariant every at in next..jobs.size { jobs[at] == (old jobs)[at] }
     invariant has_left_detour
-      or every at in 0..next { has_had_its_turn(woods, view, jobs, old jobs, at) }
+      or every at in 0..next { has_had_its_turn(woods, view, kept, jobs, old jobs, at) }
 
     status = better_status(woods, view, held, jobs[next], edit finder) else continue
     if jobs[next].status is :rerouted(_) { has_left_detour = true }

@@ -10,7 +10,7 @@ fn haul(buyer: Str, tract: Str, route: [RoadId]) -> Job {
 fn fit_north(closures: [Closure], booked: [Job], work: Work = :hauling(30_000)) -> Route {
   var finder = Finder()
   wish = Wish { buyer: "ann", tract: "north", work, serial: 2 }
-  fit(forest_with(closures), view, booked, wish, edit finder).booked_route
+  fit(forest_with(closures), view, Holds(), booked, wish, edit finder).booked_route
 }
 
 test "a single-operator road is shared by one buyer's jobs, and not with another's" {
@@ -37,16 +37,16 @@ test "cutting needs no road" {
 test "the check refuses a closed road, a gap and a clash, and ignores a suspended job" {
   woods = forest_with([closed(:road(ridge), 5, 5)])
   (ann, bo) = (haul("ann", "north", [creek, gorge]), haul("bo", "south", [link, gorge]))
-  expect checked_holds(woods, view, [haul("ann", "north", [ridge, main_road])]) is none
-  expect checked_holds(woods, view, [haul("ann", "north", [gorge])]) is none
-  expect checked_holds(woods, view, [ann, bo]) is none
-  expect checked_holds(woods, view, [ann, Job { ..bo, status: :suspended(:road_taken) }])
+  expect checked_holds(woods, view, Holds(), [haul("ann", "north", [ridge, main_road])]) is none
+  expect checked_holds(woods, view, Holds(), [haul("ann", "north", [gorge])]) is none
+  expect checked_holds(woods, view, Holds(), [ann, bo]) is none
+  expect checked_holds(woods, view, Holds(), [ann, Job { ..bo, status: :suspended(:road_taken) }])
     == Map.of_pairs([(gorge, "ann")])
 }
 
-fn replanned(closures: [Closure], jobs: [Job]) -> List<Status> {
+fn replanned(closures: [Closure], jobs: [Job], kept: Holds = Holds()) -> List<Status> {
   var finder = Finder(), changed = copy jobs
-  replan(forest_with(closures), view, edit changed, edit finder)
+  replan(forest_with(closures), view, kept, edit changed, edit finder)
   changed.map(it => it.status)
 }
 
@@ -81,4 +81,15 @@ test "a job outside its contract stays suspended, and takes no road" {
   ann = Job { ..haul("ann", "north", [creek, gorge]), status: :suspended(:outside_contract) }
   bo = Job { ..haul("bo", "south", [link, gorge]), status: :suspended(:road_taken) }
   expect replanned([], [ann, bo]) == [:suspended(:outside_contract), :booked]
+}
+
+test "a kept road is its buyer's, even if another booked first, unless it may now be shared" {
+  (ann, bo) = (haul("ann", "north", [ridge, main_road]), haul("bo", "south", [spur, main_road]))
+  kept = Map.of_pairs([(gorge, Text("bo")), (ridge, Text("bo"))])
+  expect replanned([closed(:road(main_road), 5, 5)], [ann, bo], kept)
+    == [:suspended(:road_taken), :rerouted([link, gorge])]
+
+  woods = forest_with([])
+  expect checked_holds(woods, view, kept, [ann]) == Map.of_pairs([(gorge, "bo")])
+  expect checked_holds(woods, view, kept, [haul("ann", "north", [creek, gorge])]) is none
 }

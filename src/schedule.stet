@@ -67,8 +67,8 @@ fn book_day(
   if not running.includes(saved, woods, id, sale, day) { return :blocked(:outside_contract) }
   key = (id, day, wish.work.kind().name)
   if saved.jobs.get(key)?.goes_ahead() == true { return :already_booked }
-  booked = saved.jobs_on(day)
-  added = dispatch.fit(woods, View.latest(day), booked, wish, edit finder) catch obstacle {
+  (kept, booked) = (saved.kept_on(day), saved.jobs_on(day))
+  added = dispatch.fit(woods, View.latest(day), kept, booked, wish, edit finder) catch obstacle {
     return :blocked(obstacle)
   }
 
@@ -87,14 +87,26 @@ pub fn cancel(edit saved: State, id: Str, kinds: [WorkKind], first: Day, last: D
   sweep(edit saved, first, replans_through: last, [id])
 }
 
-// Replans the booked days from `first` through `last`, after what's open on them has changed.
-pub fn settle(edit saved: State, first: Day, last: Day) {
+// Replans the booked days from `first` through `last`, after the latest record has changed what's
+// open on them. Nothing else takes a haul off a road today.
+pub fn settle(edit saved: State, today: Day, first: Day, last: Day) {
+  if first == today { keep_roads(edit saved, today) }
   sweep(
     edit saved,
     first,
     replans_through: last,
     saved.contracts_beyond(first).map(((id, _)) => id),
   )
+}
+
+// Keeps each single-operator road for the buyer who has it, since their truck may be on it whatever
+// becomes of the haul. This goes by the forest before the change, so if a survey has just made a
+// road single-operator, it's nobody's yet.
+fn keep_roads(edit saved: State, today: Day) {
+  if saved.booked_days(today, today).is_empty() { return }
+  holds = saved.holds_in(saved.forest_from(today), saved.previous_view(today))
+    else panic("only sound plans are saved")
+  if holds != saved.kept_on(today) { saved.kept_roads.put(today, holds) }
 }
 
 // Goes through the booked days from `first` on, and keeps each job within its contract's term.
@@ -160,7 +172,7 @@ fn replan_day(edit saved: State, woods: Forest, day: Day, edit finder: Finder) -
 
   keys = saved.job_keys_on(day)
   var jobs = saved.jobs_on(day), changed = List<Text>()
-  dispatch.replan(woods, View.latest(day), edit jobs, edit finder)
+  dispatch.replan(woods, View.latest(day), saved.kept_on(day), edit jobs, edit finder)
   for at, planned in take jobs {
     if saved.jobs.read(keys[at], row => row.status != planned.status) == true {
       has_lapsed = planned.has_lapsed and not planned.goes_ahead()

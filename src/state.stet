@@ -10,7 +10,7 @@ import ./forest { Forest }
 import ./job { Job }
 import ./land { Tract }
 import ./road { Revision, Road, RoadId, Serial, View }
-import ./routing { Finder, Trip }
+import ./routing { Finder, Holds, Trip }
 import ./terms
 
 pub data RoadIndexes { name: store.Index<Text> }
@@ -59,6 +59,10 @@ pub type State {
   pub closures: store.Table<Text, Closure, store.InMemory, ClosureIndexes> = store.Table(),
   pub contracts: store.Table<Text, Contract, store.InMemory, ContractIndexes> = store.Table(),
   pub jobs: store.Table<JobKey, Job, store.InMemory, JobIndexes> = store.Table(),
+
+  // The single-operator roads that buyers had had on each day, before it was last replanned as
+  // today. Whoever has had one since then is still on it.
+  pub kept_roads: store.Table<Day, Holds> = store.Table(),
   last_serial: Serial = 0,
 }
 
@@ -68,6 +72,9 @@ pub fn State.next_serial(edit self) -> Serial {
   @last_serial += 1
   @last_serial
 }
+
+// The forest on this day, as it was known before the latest record was added.
+pub fn State.previous_view(self, day: Day) -> View { View { day, known: @last_serial - 1 } }
 
 pub fn State.road_named(self, name: Str) -> (RoadId, Road)? { @roads.find(it => it.name, name) }
 
@@ -95,6 +102,13 @@ pub fn State.job_keys_on(self, day: Day) -> List<JobKey> {
   claim every key in result { key.1 == day }
 
   @jobs.all_by(it => it.in_order).under(day).keys()
+}
+
+pub fn State.kept_on(self, day: Day) -> Holds { @kept_roads.get(day) else Holds() }
+
+// Returns who has each single-operator road on the view's day, or none if its plan isn't sound.
+pub fn State.holds_in(self, woods: Forest, view: View) -> Holds? {
+  dispatch.checked_holds(woods, view, @kept_on(view.day), @jobs_on(view.day))
 }
 
 // Returns the days from `first` through `last` that have any jobs.
@@ -217,7 +231,7 @@ pub State is saved_state.Stored {
 
   fn rules(before: State, after: State, edit tx: Tx) {
     // A new table won't compile until it's listed here.
-    State { tracts, roads, closures, contracts, jobs, last_serial: _ } = after
+    State { tracts, roads, closures, contracts, jobs, kept_roads: _, last_serial: _ } = after
 
     is_office = tx.role >= Role.office.rank
     office_records = tracts.all_changes(before.tracts, (_, _, _) => is_office)
@@ -368,7 +382,7 @@ fn affected_days(before: State, after: State) -> List<Day> {
 
 fn are_sound(state: State, days: [Day]) -> Bool {
   woods = state.forest_from(days.min() else return true)
-  days.all(day => dispatch.checked_holds(woods, View.latest(day), state.jobs_on(day)) is not none)
+  days.all(day => state.holds_in(woods, View.latest(day)) is not none)
 }
 
 // The jobs that this change could have put in or out of their contracts' terms. Those are the ones

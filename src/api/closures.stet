@@ -99,7 +99,7 @@ fn post(forester: Forester, request: Request, form: ClosureForm) -> Response {
     access.permit_closure(tx, posted)
     id = tx.new_id()
     state.closures.insert(id, posted)
-    schedule.settle(edit state, posted.first, posted.last)
+    schedule.settle(edit state, today, posted.first, posted.last)
     http.json_of(201, reply(state, id, posted))
   })
 }
@@ -110,14 +110,15 @@ fn lift(forester: Forester, request: Request, id: Str, form: LiftForm) -> Respon
   database.write(request, forester.caller, (state, tx) => {
     var lifted = error.found(state.closures.get(id))
     access.permit_closure(tx, lifted)
-    from = dates.upcoming("from", form.from, calendar.day_at(tx.now))
+    today = calendar.day_at(tx.now)
+    from = dates.upcoming("from", form.from, today)
     if from > lifted.last or lifted.lifts.any(earlier => earlier.from <= from) {
       fail error.conflict("the closure is over by then", code: "already_over")
     }
 
     lifted.lifts.push(Lift { serial: state.next_serial(), from })
     state.closures.put(id, lifted)
-    schedule.settle(edit state, from, lifted.last)
+    schedule.settle(edit state, today, from, lifted.last)
     http.json_of(200, reply(state, id, lifted))
   })
 }

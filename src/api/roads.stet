@@ -119,7 +119,7 @@ fn revise(edit state: State, id: RoadId, survey: Survey?, today: Day) -> Respons
   revised.revisions.push(Revision { serial: state.next_serial(), since: today, survey })
   state.roads.put(id, revised)
   if state.first_stranded(state.open_contracts()) is some(contract) { return stranded(contract) }
-  schedule.settle(edit state, today, calendar.last_day)
+  schedule.settle(edit state, today, first: today, last: calendar.last_day)
   none
 }
 
