@@ -231,7 +231,7 @@ pub State is saved_state.Stored {
 
   fn rules(before: State, after: State, edit tx: Tx) {
     // A new table won't compile until it's listed here.
-    State { tracts, roads, closures, contracts, jobs, kept_roads: _, last_serial: _ } = after
+    State { tracts, roads, closures, contracts, jobs, kept_roads, last_serial: _ } = after
 
     is_office = tx.role >= Role.office.rank
     office_records = tracts.all_changes(before.tracts, (_, _, _) => is_office)
@@ -270,7 +270,8 @@ pub State is saved_state.Stored {
       tx.keeps_rule("each record gets a new serial number", is_numbered(before, after))
     proved require kept_numbering
 
-    tx.guard_rule("nothing is backdated", spares_the_past(before, after, calendar.day_at(tx.now)))
+    today = calendar.day_at(tx.now)
+    tx.guard_rule("nothing is backdated", spares_the_past(before, after, today))
 
     buyers_book = jobs.all_changes(before.jobs, ((id, _, _), was, now) => {
       sale = contracts.get(id) else return false
@@ -279,7 +280,13 @@ pub State is saved_state.Stored {
     })
 
     tx.guard_rule("only a contract's buyer books, and only they or the office cancel", buyers_book)
-    tx.guard_rule("booked work is safe", are_sound(after, affected_days(before, after)))
+
+    days = affected_days(before, after)
+    tx.guard_rule("booked work is safe", are_sound(after, days))
+
+    roads_stay = kept_roads.all_changes(before.kept_roads, (day, _, _) => day == today)
+      and (not days.has(today) or leaves_roads_with_buyers(before, after, today))
+    tx.guard_rule("a single-operator road stays with its buyer all day", roads_stay)
 
     keeps_to_terms = terms.are_kept_by(after, jobs_to_recount(before, after))
     tx.guard_rule("work is within its contract's term, or is suspended for that", keeps_to_terms)
@@ -364,6 +371,11 @@ fn affected_days(before: State, after: State) -> List<Day> {
     true
   })
 
+  _ = after.kept_roads.all_changes(before.kept_roads, (day, _, _) => {
+    days.add(day)
+    true
+  })
+
   _ = after.closures.all_changes(before.closures, (_, _, now) => {
     if now is some(row) { days.extend(after.booked_days(row.first, row.last)) }
     true
@@ -383,6 +395,14 @@ fn affected_days(before: State, after: State) -> List<Day> {
 fn are_sound(state: State, days: [Day]) -> Bool {
   woods = state.forest_from(days.min() else return true)
   days.all(day => state.holds_in(woods, View.latest(day)) is not none)
+}
+
+// Whoever had a road today still has it, unless buyers may now share it.
+fn leaves_roads_with_buyers(before: State, after: State, today: Day) -> Bool {
+  (woods, view) = (after.forest_from(today), View.latest(today))
+  had = before.holds_in(before.forest_from(today), view) else return false
+  has = after.holds_in(woods, view) else return false
+  had.all((id, buyer) => has.get(id) == buyer or not woods.is_single_operator(id, view))
 }
 
 // The jobs that this change could have put in or out of their contracts' terms. Those are the ones

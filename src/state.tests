@@ -169,6 +169,44 @@ test "a road can't be closed or retired under a booked truck" {
   }) == ""
 }
 
+fn keep_road(edit state: State, buyer: Str) { state.kept_roads.put(15, Map.of_pairs([(0, buyer)])) }
+
+fn forest_with_kept_road() -> State {
+  var state = forest_with_haul()
+  keep_road(edit state, "ann")
+  state
+}
+
+const staying_rule = "a single-operator road stays with its buyer all day"
+
+test "a haul can't leave a single-operator road today, unless that's kept for its buyer" {
+  (before, stopped) = (forest_with_haul(), Job { ..haul, status: :suspended(:no_route) })
+  cases: List<(Day, Text?, Text)> = [
+    (14, none, ""),
+    (14, "ann", staying_rule),
+    (15, none, staying_rule),
+    (15, "bo", staying_rule),
+    (15, "ann", ""),
+  ]
+  for (today, keeper, expected) in cases {
+    expect broken_rule(before, "fred", :forester, state => {
+      state.closures.put("c", Closure { ..wet, first: 15, last: 15 })
+      state.jobs.put(("a", 15, "hauling"), stopped)
+      if keeper is some(buyer) { keep_road(edit state, buyer) }
+    }, today) == expected
+  }
+}
+
+test "a kept road can't be booked by another buyer, or be let go" {
+  var before = forest_with_kept_road()
+  before.jobs.remove(("a", 15, "hauling"))
+  by_bo = Job { ..haul, buyer: "bo" }
+  expect broken_rule(before, "bo", :buyer, state => state.jobs.put(("b", 15, "hauling"), by_bo), 15)
+    == "booked work is safe"
+  expect broken_rule(before, "olga", :office, state => state.kept_roads.remove(15), 15)
+    == staying_rule
+}
+
 const term_rule = "work is within its contract's term, or is suspended for that"
 const outside = Job { ..haul, status: :suspended(:outside_contract) }
 
@@ -263,7 +301,7 @@ test "a record needs a new serial number, and can't be backdated" {
 }
 
 test "a past day can't be canceled, and a contract can't be closed out in the past" {
-  (before, closed) = (forest_with_haul(), Contract { ..sale, closed_on: 15 })
+  (before, closed) = (forest_with_kept_road(), Contract { ..sale, closed_on: 15 })
   key = ("a", 15, "hauling")
   for (today, expected) in [(15, ""), (16, "nothing is backdated")] {
     expect broken_rule(before, "ann", :buyer, state => state.jobs.remove(key), today) == expected
