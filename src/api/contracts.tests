@@ -1,6 +1,6 @@
 import random
 import server/scenarios
-import /src/scenes { close_road, sign_up, with_forest }
+import /src/scenes { close_road, creek, ridge, sign_up, with_camp, with_forest }
 
 with scenarios
 
@@ -179,5 +179,37 @@ test "whatever buyers book and cancel, they only earn a day that the forest took
         expect it.extension().cut(',').0 == if hauls_anyway { "none" } else { "03-02" }
       }
     }
+  })
+}
+
+test "a heavier truck than the contract's only earns the days that the contract's truck loses" {
+  with_camp([ridge, ("flat", `"meters":8000,"max_kg":40000`)], staff => {
+    ann = scenes.sell(staff, sign_up("ann"), "north", 40_000)
+    _ = ann.haul(40_001, "2027-03-02", "2027-03-11")
+    _ = close_road(staff.forester, "ridge", "2027-03-02", "2027-03-11")
+    expect ann.days() == List.filled_by(10, i => "03-{(2 + i).zero_pad(2)} suspended no_route")
+    expect ann.extension() == "none, until 03-31"
+
+    _ = close_road(staff.forester, "flat", "2027-03-02", "2027-03-05")
+    expect ann.extension() == "03-02 03-03 03-04 03-05, until 04-04"
+  })
+}
+
+test "a heavier truck than the contract's earns nothing for a detour that's taken" {
+  with_camp([ridge, creek], staff => {
+    ann = scenes.sell(staff, sign_up("ann"), "north", 40_000)
+    bo = scenes.sell(staff, sign_up("bo"), "south", 40_000)
+    cy = scenes.sell(staff, sign_up("cy"), "south", 40_000)
+    for sold in [ann, bo] { _ = sold.haul(40_000, "2027-03-02", "2027-03-04") }
+    _ = cy.haul(40_001, "2027-03-02", "2027-03-04")
+    _ = close_road(staff.forester, "ridge", "2027-03-02", "2027-03-04")
+
+    expect ann.days() == List.filled_by(3, i => "03-0{2 + i} rerouted creek")
+    for sold in [bo, cy] {
+      expect sold.days() == List.filled_by(3, i => "03-0{2 + i} suspended road_taken")
+    }
+
+    expect bo.extension() == "03-02 03-03 03-04, until 04-03"
+    expect cy.extension() == "none, until 03-31"
   })
 }
