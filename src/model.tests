@@ -105,6 +105,8 @@ fn Model.is_lost(self, deal: Deal, day: Int) -> Bool {
   haul is some(it)
     and not it.is_on()
     and not deal.lapsed.has(day)
+    and it.truck_kg is some(kg)
+    and kg <= deal.truck
     and not deal.at_sale.ways(deal.plot, day, it.truck_kg).is_empty()
 }
 

@@ -213,3 +213,31 @@ test "a heavier truck than the contract's earns nothing for a detour that's take
     expect cy.extension() == "none, until 03-31"
   })
 }
+
+// Ann and Cy have the same contract. Ann only books heavier trucks than it's for, and Cy never
+// books. Bo competes for the gorge.
+test "whatever closes, booking heavier trucks earns just what not booking does" {
+  set_time_limit(2m)
+  var rng = random.new(each(0..20))
+  with_forest(staff => {
+    ann = scenes.sell(staff, sign_up("ann"), "north", 20_000, last: "2027-03-03")
+    cy = scenes.sell(staff, sign_up("cy"), "north", 20_000, last: "2027-03-03")
+    bo = scenes.sell(staff, sign_up("bo"), "south")
+    var closures = List<(Text, Text)>()
+    for _ in 0..40 {
+      day = "2027-03-0{1 + rng.below(5)}"
+      match rng.below(8) {
+        0 | 1 | 2 => _ = ann.haul([20_001, 30_000, 40_000][rng.below(3)], day, "2027-03-05")
+        3 => _ = bo.haul(30_000, day, day)
+        4 | 5 => {
+          name = ["ridge", "main", "spur", "creek", "gorge"][rng.below(5)]
+          closures.push((close_road(staff.forester, name, day, day), day))
+        }
+        6 => if closures.pop() is some((id, from)) { scenes.lift(staff.forester, id, from) }
+        else => _ = ann.cancel("hauling", day, day)
+      }
+
+      expect ann.extension() == cy.extension()
+    }
+  })
+}
