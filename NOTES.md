@@ -1,7 +1,7 @@
 # Notes
 
 ## Open questions
-- **Should booking ahead earn more?** It can. If a closure suspends a truck that's heavier than the contract's, or leaves only a detour that's taken, the buyer who had booked earns the day, and one who hadn't doesn't. The office could credit only what stops the contract's own truck.
+None.
 
 ## Rules that must always hold
 1. My truck is only sent along a route that's open that day, and bears its weight from the landing all the way to the highway.
@@ -12,6 +12,7 @@
 6. Closures that were known at the sale earn no extension.
 7. No other buyer can see or change my contracts and bookings.
 8. Only I book under my contract, and only I, the office or the admin cancel.
+9. Booking a heavier truck than my contract's never earns me a day that I wouldn't have earned without booking.
 
 ## Other rules
 - A sale happens when the office records it, and whatever had been recorded by then was known. Sales, closures and lifts can't be backdated.
@@ -29,7 +30,8 @@
 - Once a buyer's haul has had a single-operator road today, it stays theirs until midnight, whatever becomes of the haul. Any of their contracts may use it. To everyone else it's taken, as if the haul were still on it. A road that's given up before its day begins is free.
 - If a survey makes a road single-operator today, it goes to the first-booked haul that's on it and can stay, and earlier use doesn't count. A survey that lets buyers share a road frees it at once. A road that's retired and recorded again is a new road, which nobody has had.
 - Booking is first come, first served, even if one buyer takes another's only road for a year. The office or the admin can release those days by canceling them, with the same replies and effects as for their buyer.
-- A day that's refused because another buyer has the road earns nothing. One that was booked and is then suspended for that reason does, unless it's canceled.
+- A day that's refused because another buyer has the road earns nothing. One that was booked and is then suspended for that reason does, unless it's canceled or its truck is heavier than the contract's.
+- A heavier truck than the contract's may be booked, and is routed like any other. While it's suspended, its day is credited as if it hadn't been booked. A heavier haul that was stored before this rule came in still earns like any other, so that no deadline moved.
 - A haul that was going ahead gives up its roads when it falls past the deadline. If its day comes back, then until the haul goes ahead again, the day is credited as if it hadn't been booked.
 - Every day of the week is a working day.
 - A new booking gets the shortest route that's free. Nobody is moved off a road that they can still use to make room for someone else.

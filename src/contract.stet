@@ -1,5 +1,6 @@
 // A sale of one tract's timber.
 import ./calendar { Day }
+import ./closure { Work }
 import ./land { Name }
 import ./road { Kg, Serial }
 
@@ -16,3 +17,7 @@ pub data Contract {
 } where first <= last
 
 pub fn Contract.is_closed_by(self, day: Day) -> Bool { @closed_on is some(closed) and closed < day }
+
+pub fn Contract.is_exceeded_by(self, work: Work) -> Bool {
+  work is :hauling(truck) and truck > @truck
+}

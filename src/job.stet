@@ -15,6 +15,10 @@ pub type Status = booked | rerouted(Route) | suspended(Obstacle)
 //
 // A job has lapsed if it was going ahead until it fell outside its contract, and hasn't gone ahead
 // since. It gave up its roads then, so it isn't the forest's doing if someone else now has them.
+//
+// A job is oversize if its truck is heavier than its contract's. That's stored, and not worked out,
+// because hauls that earlier releases saved aren't marked, and have to keep the days that they
+// earn.
 pub data Job {
   buyer: Text,
   tract: Text,
@@ -23,6 +27,7 @@ pub data Job {
   booked_route: Route,
   status: Status = :booked,
   has_lapsed: Bool = false,
+  is_oversize: Bool = false,
 }
 
 // The roads that the job uses as things stand.

@@ -60,6 +60,7 @@ fn book_day(
     saved.jobs.row((id, day, wish.work.kind().name)) is some(row)
       and row.goes_ahead()
       and row.work == wish.work
+      and row.is_oversize == (row.work is :hauling(truck) and sale.truck < truck)
   }
 
   claim saved.differs_only_on(day, old saved) and running.is_ready_for(saved, woods, day)
@@ -72,7 +73,7 @@ fn book_day(
     return :blocked(obstacle)
   }
 
-  saved.jobs.put(key, added)
+  saved.jobs.put(key, Job { ..added, is_oversize: sale.is_exceeded_by(wish.work) })
   proof terms.stays_ready(running, old saved, saved, woods, day)
   :booked
 }

@@ -281,6 +281,13 @@ pub State is saved_state.Stored {
 
     tx.guard_rule("only a contract's buyer books, and only they or the office cancel", buyers_book)
 
+    oversize_is_marked = jobs.all_changes(before.jobs, ((id, _, _), was, now) => {
+      row = now else return true
+      is_replanned(was, now) or contracts.get(id)?.is_exceeded_by(row.work) == row.is_oversize
+    })
+
+    tx.guard_rule("a booking is marked as oversize exactly if it is", oversize_is_marked)
+
     days = affected_days(before, after)
     tx.guard_rule("booked work is safe", are_sound(after, days))
 

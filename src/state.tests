@@ -144,6 +144,30 @@ test "the office and the admin may also cancel, but no role may book for a buyer
   }
 }
 
+test "a new booking is marked as oversize exactly if its truck is heavier than the contract's" {
+  (truck, is_oversize) = (each(19_999, 20_000, 20_001), each(true, false))
+  booked = Job { ..haul, work: :hauling(truck), is_oversize }
+  expect broken_rule(forest_with_haul(), "ann", :buyer, state => {
+    state.jobs.put(("a", 16, "hauling"), booked)
+  })
+    == if is_oversize == (truck == 20_001) {
+      ""
+    } else {
+      "a booking is marked as oversize exactly if it is"
+    }
+}
+
+test "a heavier haul that an earlier release saved can be replanned, and still earns its day" {
+  var before = forest_with_haul()
+  unmarked = Job { ..haul, work: :hauling(20_001) }
+  before.jobs.put(("a", 12, "hauling"), unmarked)
+  expect broken_rule(before, "fred", :forester, state => {
+    state.closures.put("c", Closure { ..one_wet_day, stops: :trucks_over(20_000) })
+    state.jobs.put(("a", 12, "hauling"), Job { ..unmarked, status: :suspended(:no_route) })
+    expect terms.extension_of(state, state.forest_from(sale.first), "a", sale).lost == [12]
+  }) == ""
+}
+
 test "a job can't be saved if it's unsafe" {
   (before, rule) = (forest_with_haul(), "booked work is safe")
   (by_bo, lost) = (Job { ..haul, buyer: "bo" }, Job { ..haul, booked_route: [] })

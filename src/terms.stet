@@ -11,19 +11,27 @@ import ./road { RoadId, View }
 import ./routing { Finder, Trip }
 import ./state { JobKey, State }
 
-// What became of the hauling that the contract had booked on this day. A lapsed haul counts as if
-// it had never been booked.
+// What became of the hauling that the contract had booked on this day. A suspended haul that has
+// lapsed or is oversize counts as if it had never been booked.
 spec fn haul_on(saved: State, id: Str, day: Day) -> Haul? {
   if id.size > Size.max_items() { return none }  // Only a proof's text can be that long.
   row = saved.jobs.row((id, day, "hauling")) else return none
   :hauling(truck) = row.work else return none
   if row.status is not :suspended(_) { return :goes_ahead }
-  if row.has_lapsed { none } else { :suspended(truck) }
+  if row.has_lapsed or row.is_oversize { none } else { :suspended(truck) }
 }
 
 spec fn is_lost(saved: State, woods: Forest, id: Str, sale: Contract, day: Day) -> Bool {
   woods.sites.get(sale.tract) is some(site)
     and extension.is_lost(Facts { woods, sale, site }, day, haul_on(saved, id, day))
+}
+
+// Whatever becomes of an oversize haul, its day is only lost if it would be with no booking.
+pub proof fn an_oversize_haul_earns_nothing(saved: State, facts: Facts, id: Str, day: Day) {
+  require saved.jobs.row((id, day, "hauling")) is some(row) and row.is_oversize
+  claim if extension.is_lost(facts, day, haul_on(saved, id, day)) {
+    extension.is_lost(facts, day, none)
+  }
 }
 
 // How many days the buyer has had before this one. Lost days don't count.
@@ -43,7 +51,8 @@ pub spec fn is_in_term(saved: State, woods: Forest, id: Str, sale: Contract, day
 
 fn haul_of(row: Job) -> Haul? {
   :hauling(truck) = row.work else return none
-  if row.goes_ahead() { :goes_ahead } else if row.has_lapsed { none } else { :suspended(truck) }
+  if row.goes_ahead() { return :goes_ahead }
+  if row.has_lapsed or row.is_oversize { none } else { :suspended(truck) }
 }
 
 fn hauls_of(saved: State, id: Str) -> Hauls {
