@@ -53,7 +53,7 @@ Anyone may join, as a `buyer`. The `admin` appoints each `forester` and each mem
 
 Dates are written 2027-03-01, and a period includes both ends. Names have up to 40 lower-case letters, digits and hyphens. A list has `items` and `next`, which is the following page's `?from=`, and takes `limit`. Send an `idempotency-key` header to make a write safe to retry.
 
-**Roads** run both ways between named junctions. A tract's access roads are those that meet at its `landing`, and a haul ends at the junction named `highway`. Weights are of the loaded truck.
+**Roads** run both ways between named junctions. A tract's access roads are those that meet at its `landing`, and a haul ends at the junction named `highway`. Weights are of the loaded truck. A single-operator road is one buyer's for the day, and once their haul has had it today, it's kept for them until midnight.
 
 **A closure** has a `place`, which is `{"road":…}`, `{"tract":…}` or `{"soil":…}`, a `reason` (wet, wildlife, soil or repairs) and a `last` day. It may have a `first` day, a yearly `season`, and `stops`, which is `"everything"`, `"cutting"`, `"hauling"` or `{"trucks_over":20000}`. This closes all clay each spring:
 
@@ -61,7 +61,7 @@ Dates are written 2027-03-01, and a period includes both ends. Names have up to 
 
 **A booking** takes every day of its period that can be worked. The reply lists those as `booked`, with their routes, and the rest as `skipped`, with a reason. It's a 409 if none can be booked. Later, a day is `booked`, `rerouted` or `suspended`. The reasons are `tract_closed`, `no_route`, `road_taken`, `outside_contract` and `already_booked`.
 
-**A day is lost** if cutting, or hauling with the contract's truck, was possible on it as the forest was known at the sale, and now isn't. Hauling doesn't count if the buyer hauls anyway, with a lighter truck. A day is also lost if its booked haul is suspended, and would have been possible at the sale, unless the haul only lost its road by falling past the deadline for a while. Each lost day moves the deadline by one day. NOTES.md has the finer points.
+**A day is lost** if cutting, or hauling with the contract's truck, was possible on it as the forest was known at the sale, and now isn't. Hauling doesn't count if the buyer hauls anyway, with a lighter truck. A day is also lost if its booked haul is suspended, and would have been possible at the sale, unless its truck is heavier than the contract's, or it only lost its road by falling past the deadline for a while. Each lost day moves the deadline by one day. NOTES.md has the finer points.
 
 **Limits:** 5,000 roads, counting retired ones, 200 contracts that haven't been closed out, bookings up to 365 days ahead, and other dates up to 11,000 days ahead. With all of that in use, a year's booking took 0.6 s, and a closure that moved every truck for a year took 3 s. That grows with the routes: at 1,000 roads each, it took 10 s and 2.3 GB of memory. Other writes wait meanwhile. Each day of a term is counted on every read, so with the whole forest closed for 30 years, listing all 200 contracts took 25 s.
 
@@ -70,10 +70,11 @@ The proofs take the store and the library's calendar as given. They're about cal
 
 **Proved**
 - *What's open.* A road admits a truck exactly if its current survey bears that weight and no closure stops it. A tract is open to some work exactly if no closure of it or of its soil stops that. A closure applies from its first day through its last, in its season, until it's lifted. The forest that's loaded has the stored roads and tracts, and every stored closure from the day asked for, each at its own place.
-- *Safety (rules 1 to 3).* When a day is booked or replanned, each job that goes ahead is on an open tract. Each haul has an unbroken route from its landing to the highway, on roads that are open and bear its truck. No two buyers share a single-operator road.
-- *No needless refusal (rule 4).* The planner only refuses a day of the term, or leaves it suspended, if the tract is closed, or every route is unusable or has another buyer on a single-operator road. It gives the true reason. A haul is only on a detour if it can't have its booked route. One that's still safe, and meets nobody who booked before it, keeps its route or goes back to its booked one. No haul is left suspended because a detour has just gone to one that was booked later. Choosing which days to replan, handing the planner the right forest and the jobs in order, and saving its answer are only tested.
+- *Safety (rules 1 to 3).* When a day is booked or replanned, each job that goes ahead is on an open tract. Each haul has an unbroken route from its landing to the highway, on roads that are open and bear its truck. No two buyers share a single-operator road, and no haul is on one that's stored as kept for another buyer. That today's roads do get kept is checked as it runs.
+- *No needless refusal (rule 4).* The planner only refuses a day of the term, or leaves it suspended, if the tract is closed, or every route is unusable or has a single-operator road that another buyer is on, or that's kept for one. It gives the true reason. A haul is only on a detour if it can't have its booked route. One that's still safe, is on nobody else's kept road, and meets nobody who booked before it, keeps its route or goes back to its booked one. No haul is left suspended because a detour has just gone to one that was booked later. Choosing which days to replan, handing the planner the right forest, kept roads and jobs in order, and saving its answer are only tested.
 - *The term (rules 3 and 5).* A contract runs until its buyer has had as many days as they bought, not counting lost ones, or until it's closed out. That goes by the stored closures, roads and hauls. The deadline is its last day plus the number of lost days, and is the last day of that term unless it was closed out sooner. The lost days are exactly those of the term that are lost as defined above, and none is counted twice. A booking is refused as `outside_contract` on exactly the days outside that same term.
 - *Known closures (rule 6).* Unless its haul is suspended, a day is only lost if a closure from after the sale shuts the tract to the work, or later closures and surveys cut every route that the contract's truck had at the sale. A suspended haul earns nothing for hauling if neither its truck nor the contract's could have hauled that day as sold. A day on which the tract was sold as closed to all work earns nothing, whatever else closes.
+- *Heavier trucks (rule 9).* A day is booked as oversize exactly if its truck is heavier than the contract's. Whatever becomes of an oversize haul, its day is only lost if it would be with no booking. That's about the haul's own day and contract. Like any haul, it can send other buyers onto other roads, and a lighter haul that they then block is credited as usual.
 - *The records, for every route.* A sale's terms never change, and surveys, closures and lifts are only ever added. Each sale, survey, closure and lift gets a later serial number than those of all earlier changes, which is what says whether it was known at a sale. Only staff post and lift closures, and a forester only for a wet road.
 - *Looking up contracts (rules 7 and 8).* The lookups in src/access.stet give a buyer only their own contracts, and never refuse them one that they ask for by its id. The one for booking admits only the contract's buyer, and the one for canceling admits exactly its buyer, the office and the admin. That each route uses those lookups is only tested.
 
@@ -81,6 +82,8 @@ The proofs take the store and the library's calendar as given. They're about cal
 - Each answer of the route search, whether that's a route or that there is none. The proofs above rest on this check, and not on the search.
 - Before a change is saved:
   - Each day that it affects is still safe, as above.
+  - Whoever had a single-operator road today still has it, unless a survey lets buyers share it or it's retired (rule 2).
+  - Each new booking is marked as oversize exactly if it is, and replanning leaves the mark alone.
   - Each job that it affects is suspended as `outside_contract` exactly if it's outside its contract's term, as extensions grow and shrink.
   - Nothing is backdated, and no past day's job changes.
   - Only the office records tracts, roads and sales, a sold tract never changes, and only its buyer books under a contract. Only its buyer, the office or the admin cancels (rule 8).
@@ -88,8 +91,8 @@ The proofs take the store and the library's calendar as given. They're about cal
 Finding the days and jobs that a change affects is only tested.
 
 **Only tested**
-- By comparing random histories with a plain model: every day that needs replanning gets it, a new booking gets the shortest route, and the replies show all of the above. The histories have seasons, lifts, new and retired roads, and buyers who compete for one detour. `stet test src/model.tests --for 5m` tries new ones.
-- By random bookings and cancellations: a suspended haul earns nothing unless the forest stopped it (rule 6).
+- By comparing random histories with a plain model: every day that needs replanning gets it, a new booking gets the shortest route, and the replies show all of the above. No two buyers are seen on one single-operator road during a day, and no road is kept for a buyer who hasn't had it. The histories have seasons, lifts, new and retired roads, restarts, and buyers who compete for one detour. `stet test src/model.tests --for 5m` tries new ones.
+- By random bookings and cancellations: a suspended haul earns nothing unless the forest stopped it (rule 6), and a buyer who only books heavier trucks gets the same extension as one who never books (rule 9).
 - By examples: a job that falls outside its term passes its road on at once. The random histories can miss that.
 - No route shows a buyer another's contract, or gives away that it exists, except that `road_taken` tells them that someone has a single-operator road.
 - Two requests at once can't both get a road, and a crash can't save a closure without its suspensions.

@@ -17,8 +17,7 @@ pub type Status = booked | rerouted(Route) | suspended(Obstacle)
 // since. It gave up its roads then, so it isn't the forest's doing if someone else now has them.
 //
 // A job is oversize if its truck is heavier than its contract's. That's stored, and not worked out,
-// because hauls that earlier releases saved aren't marked, and have to keep the days that they
-// earn.
+// so that the hauls that earlier releases saved stay unmarked, and keep the days that they earn.
 pub data Job {
   buyer: Text,
   tract: Text,

@@ -60,8 +60,8 @@ pub type State {
   pub contracts: store.Table<Text, Contract, store.InMemory, ContractIndexes> = store.Table(),
   pub jobs: store.Table<JobKey, Job, store.InMemory, JobIndexes> = store.Table(),
 
-  // The single-operator roads that buyers had had on each day, before it was last replanned as
-  // today. Whoever has had one since then is still on it.
+  // The single-operator roads that stay with their buyers for the rest of each day. They're added
+  // just before today is replanned, since until then each haul is still on its roads.
   pub kept_roads: store.Table<Day, Holds> = store.Table(),
   last_serial: Serial = 0,
 }
