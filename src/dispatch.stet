@@ -35,12 +35,11 @@ spec fn spares(woods: Forest, view: View, kept: Holds, buyer: Str, route: [RoadI
 }
 
 pub spec fn is_sound(woods: Forest, view: View, kept: Holds, jobs: [Job]) -> Bool {
-  (every a in jobs {
-    is_safe(woods, view, a) and spares(woods, view, kept, a.buyer, a.route())
-  })
-    and every a in jobs {
-      every b in jobs { not clash(woods, view, a, b) }
-    }
+  every a in jobs {
+    is_safe(woods, view, a)
+      and spares(woods, view, kept, a.buyer, a.route())
+      and every b in jobs { not clash(woods, view, a, b) }
+  }
 }
 
 // What a sound plan means for a driver, in terms of the surveys and closures themselves: no road on
