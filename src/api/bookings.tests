@@ -380,3 +380,18 @@ test "a kept road outlasts a survey, unless that lets buyers share it" {
     expect ann.days() + bo.days() == ["03-01 suspended road_taken", "03-01 booked creek"]
   })
 }
+
+test "a buyer who asks for a road just as its haul is stopped today never gets it" {
+  with_camp([creek], staff => {
+    (ann, bo) = (sell(staff, sign_up("ann"), "north"), sell(staff, sign_up("bo"), "south"))
+    _ = ann.haul(30_000, "2027-03-01", "2027-03-01")
+    _ = simulate(only: [], () => tasks.map_index(2, i => {
+      if i == 0 { _ = bo.haul(30_000, "2027-03-01", "2027-03-01") }
+      if i == 1 {
+        _ = close_tract(staff.office, "north", "2027-03-01", "2027-03-01")
+      }
+    }))
+
+    expect ann.days() + bo.days() == ["03-01 suspended tract_closed"]
+  })
+}
