@@ -8,18 +8,22 @@ None.
 2. No two buyers are ever given the same single-operator road during the same day, even one after the other.
 3. Nobody works on a tract while it's closed to that work, or outside their contract's term.
 4. My work is never refused or left suspended while there's a way to do it.
-5. Each day that the forest takes from me extends my contract by exactly one day, however many closures overlap.
-6. Closures that were known at the sale earn no extension.
+5. Each day that the forest takes from me is credited exactly once, however many closures overlap. In calendar days, it extends my contract by one day. In working days, each day that I lose from my term as sold comes back as exactly one day that I can work.
+6. Closures that were known at the sale earn no extension. In working days, one neither eats a day that I'm given back nor earns me another.
 7. No other buyer can see or change my contracts and bookings.
 8. Only I book under my contract, and only I, the office or the admin cancel.
 9. Booking a heavier truck than my contract's never earns me a day that I wouldn't have earned without booking.
+10. My statement's days add up to exactly how far my deadline has moved. It has no day twice, and never blames a lost day on a closure that was known at the sale.
 
 ## Other rules
 - A sale happens when the office records it, and whatever had been recorded by then was known. Sales, closures and lifts can't be backdated.
 - Staff may buy timber, and keep their role's powers when they do.
 - Anyone may join under any free name, so the office checks a buyer's name before a sale.
 - A day needn't be booked to be lost. It's lost if either cutting or hauling is stopped, and it's still one day.
-- For now, an extension is counted in calendar days, even through a closure that was known at the sale.
+- A sale's extension is in working days unless it asks for calendar days, and that never changes. Contracts that were stored before there was a choice are in calendar days, which run even through a closure that was known at the sale.
+- In working days, a day after the last as sold is lost like any other. If it isn't, it's used when any booked work goes ahead on it, or when both cutting and hauling with the contract's truck are possible. Otherwise it's passed over. The contract runs until it has used as many as it lost from its term as sold.
+- Whether a day is used ignores other buyers, so it's used even if one of them has the only road.
+- Whatever is open on a day that would be passed over may be booked, even with a heavier truck. That uses the day and brings the deadline forward, even within one request.
 - A day that was sold as closed earns nothing, even if that closure is lifted and another takes its place.
 - A closure that starts today takes the whole of today, and a lift from today gives all of it back, except for a single-operator road that another buyer has had.
 - Every closure has a last day. For "until it dries", give a late one and lift it.
@@ -34,6 +38,8 @@ None.
 - A heavier truck than the contract's may be booked, and is routed like any other. While it's suspended, its day is credited as if it hadn't been booked. A heavier haul that was stored before this rule came in still earns like any other, so that no deadline moved.
 - A haul that was going ahead gives up its roads when it falls past the deadline. If its day comes back, then until the haul goes ahead again, the day is credited as if it hadn't been booked.
 - Every day of the week is a working day.
+- A statement goes by the booked truck whenever its suspended haul would earn the day by itself, even if the contract's truck lost the day too. A haul that's credited as if it hadn't been booked is left out of the statement as well, so it never makes `road_taken` true.
+- If a statement changes between two pages, the later page starts with the whole entry that now has its first day. So it may repeat days, and skips none.
 - A new booking gets the shortest route that's free. Nobody is moved off a road that they can still use to make room for someone else.
 - Detours go to displaced hauls in the order that they were booked. A haul may keep to an earlier day's detour even if there's a shorter one, and goes back to its booked route once that's free, which can be ahead of an earlier haul that's waiting.
 - Booking a suspended day again replaces it, if the new work fits. A day that's going ahead has to be canceled first, and today can't be canceled.
