@@ -1,4 +1,5 @@
-// Counts the days that the forest has taken from a contract.
+// Counts the days that the forest has taken from a contract, and those that its extension passes
+// over.
 //
 // Nothing here is stored. The days are counted afresh from the closures, roads and bookings, whose
 // past never changes, so no count can be out of date or be added to twice.
@@ -12,9 +13,16 @@ import ./routing { Finder, Trip }
 // What became of a day's booked hauling.
 pub type Haul = goes_ahead | suspended(Kg)
 
-pub type Hauls = Map<Day, Haul>
+// A contract's work on one day. `cuts` is whether it has cutting that goes ahead.
+pub data Booked { haul: Haul?, cuts: Bool }
 
-// All that a contract's extension depends on, besides its hauls.
+pub data Bookings { hauls: Map<Day, Haul> = Map(), cut_days: Set<Day> = Set() }
+
+pub fn Bookings.on(self, day: Day) -> Booked {
+  Booked { haul: @hauls.get(day), cuts: @cut_days.has(day) }
+}
+
+// All that a contract's extension depends on, besides its bookings.
 pub data Facts { woods: read Forest, sale: read Contract, site: read Site }
 
 // Whether the work could be done by an operator who had the roads to themselves.
@@ -43,6 +51,23 @@ pub spec fn is_lost(facts: Facts, day: Day, haul: Haul?) -> Bool {
       or is_taken_away(facts, :hauling(facts.sale.truck), day)
     none => is_taken_away(facts, :hauling(facts.sale.truck), day)
   }
+}
+
+// Some of the day's booked work goes ahead, or else both kinds of work are possible.
+pub spec fn is_workable(facts: Facts, day: Day, booked: Booked) -> Bool {
+  booked.cuts
+    or booked.haul is some(:goes_ahead)
+    or every work in [Work.cutting, Work.hauling(facts.sale.truck)] {
+      is_possible(facts, work, View.latest(day))
+    }
+}
+
+// An extension in working days passes over each of its days that's neither lost nor workable.
+pub spec fn is_passed_over(facts: Facts, day: Day, booked: Booked) -> Bool {
+  facts.sale.extension_in is :working_days
+    and facts.sale.last < day
+    and not is_lost(facts, day, booked.haul)
+    and not is_workable(facts, day, booked)
 }
 
 fn can_do(facts: Facts, work: Work, view: View, edit finder: Finder) -> Bool {
@@ -74,16 +99,32 @@ fn loses(facts: Facts, day: Day, haul: Haul?, edit finder: Finder) -> Bool {
   not can_do(facts, as_sold, now, edit finder) and can_do(facts, as_sold, at_sale, edit finder)
 }
 
-// A contract's lost days before `next`.
-pub type Ledger { pub readonly next: Day, pub readonly lost: List<Day> = [] }
+fn can_work(facts: Facts, day: Day, booked: Booked, edit finder: Finder) -> Bool {
+  claim result == is_workable(facts, day, booked)
+
+  if booked.cuts or booked.haul is some(:goes_ahead) { return true }
+  can_do(facts, :cutting, View.latest(day), edit finder)
+    and can_do(facts, :hauling(facts.sale.truck), View.latest(day), edit finder)
+}
+
+// A contract's lost and passed-over days before `next`.
+pub type Ledger {
+  pub readonly next: Day,
+  pub readonly lost: List<Day> = [],
+  pub readonly passed_over: List<Day> = [],
+}
   // No day is credited twice.
   claim every i, day in @lost {
     day < @next and every earlier in @lost[..i] { earlier < day }
   }
 
+  claim every i, day in @passed_over {
+    day < @next and every earlier in @passed_over[..i] { earlier < day }
+  }
+
 pub fn Ledger.new(sale: Contract) -> Ledger { Ledger { next: sale.first } }
 
-pub fn Ledger.deadline(self, sale: Contract) -> Int { sale.last + @lost.size }
+pub fn Ledger.deadline(self, sale: Contract) -> Int { sale.last + @lost.size + @passed_over.size }
 
 // Whether `next` is one of the contract's days. That depends only on the days before it.
 pub fn Ledger.is_running(self, sale: Contract) -> Bool {
@@ -91,33 +132,55 @@ pub fn Ledger.is_running(self, sale: Contract) -> Bool {
 }
 
 // Counts the day `next`. A day of the extension can be lost like any other.
-pub fn Ledger.count_day(edit self, facts: Facts, haul: Haul?, edit finder: Finder) {
+pub fn Ledger.count_day(edit self, facts: Facts, booked: Booked, edit finder: Finder) {
   claim @next == old @next + 1
-  claim @lost == if is_lost(facts, old @next, haul) { old @lost + [old @next] } else { old @lost }
+  claim @lost
+    == if is_lost(facts, old @next, booked.haul) { old @lost + [old @next] } else { old @lost }
+  claim @passed_over
+    == if is_passed_over(facts, old @next, booked) {
+      old @passed_over + [old @next]
+    } else {
+      old @passed_over
+    }
 
   day = @next
   @next += 1
-  if loses(facts, day, haul, edit finder) { @lost.push(day) }
+  if loses(facts, day, booked.haul, edit finder) { return @lost.push(day) }
+  is_extra_working_day = facts.sale.extension_in is :working_days and day > facts.sale.last
+  if is_extra_working_day and not can_work(facts, day, booked, edit finder) {
+    @passed_over.push(day)
+  }
 }
 
-// The deadline is the contract's last day, plus one for each of the lost days.
-pub data Extension { lost: List<Day>, deadline: Day }
+// The deadline is the contract's last day, plus one for each day that's lost or passed over.
+pub data Extension { lost: List<Day>, passed_over: List<Day>, deadline: Day }
 
-pub fn of(facts: Facts, hauls: Hauls) -> Extension {
-  claim result.deadline == facts.sale.last + result.lost.size
-  claim every i, day in result.lost {
-    every earlier in result.lost[..i] { earlier < day }
+pub spec fn is_rising(days: [Day]) -> Bool {
+  every i, day in days {
+    every earlier in days[..i] { earlier < day }
   }
+}
+
+pub fn of(facts: Facts, bookings: Bookings) -> Extension {
+  claim result.deadline == facts.sale.last + result.lost.size + result.passed_over.size
+  claim is_rising(result.lost) and is_rising(result.passed_over)
 
   claim every day: Day {
     result.lost.has(day)
       == (facts.sale.first <= day <= result.deadline
         and not facts.sale.is_closed_by(day)
-        and is_lost(facts, day, hauls.get(day)))
+        and is_lost(facts, day, bookings.on(day).haul))
+  }
+
+  claim every day: Day {
+    result.passed_over.has(day)
+      == (facts.sale.first <= day <= result.deadline
+        and not facts.sale.is_closed_by(day)
+        and is_passed_over(facts, day, bookings.on(day)))
   }
 
   // A day can't earn its own place in the term, as one just after the deadline otherwise could.
-  claim every earlier_count, day in result.lost { day <= facts.sale.last + earlier_count }
+  claim not result.lost.has(result.deadline) and not result.passed_over.has(result.deadline)
 
   claim result.deadline < calendar.last_day or facts.sale.is_closed_by(calendar.last_day)
 
@@ -127,10 +190,14 @@ pub fn of(facts: Facts, hauls: Hauls) -> Extension {
       panic("every closure ends, and an open contract has a way out")
     }
 
-    ledger.count_day(facts, hauls.get(ledger.next), edit finder)
+    ledger.count_day(facts, bookings.on(ledger.next), edit finder)
   }
 
-  Extension { lost: ledger.lost, deadline: ledger.deadline(facts.sale) }
+  Extension {
+    lost: ledger.lost,
+    passed_over: ledger.passed_over,
+    deadline: ledger.deadline(facts.sale),
+  }
 }
 
 // One of these closures was posted after the sale, and stops this work on this day.

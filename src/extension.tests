@@ -7,8 +7,8 @@ import ./sample { closed, creek, forest_with, main_road, ridge }
 const sale = Contract { buyer: "ann", tract: "north", truck: 40_000, first: 10, last: 19, sold: 50 }
 
 fn lost(closures: [Closure], booked: [(Day, Haul)] = [], under: Contract = sale) -> List<Day> {
-  (woods, hauls) = (forest_with(closures), Map.of_pairs(booked))
-  found = of(Facts { woods, sale: under, site: woods.sites["north"] }, hauls)
+  (woods, bookings) = (forest_with(closures), Bookings { hauls: Map.of_pairs(booked) })
+  found = of(Facts { woods, sale: under, site: woods.sites["north"] }, bookings)
   expect found.deadline == 19 + found.lost.size
   found.lost
 }
@@ -102,7 +102,7 @@ test "days are counted quickly when a closure takes the place of one that was kn
       site: woods.sites["north"],
     }
 
-    expect of(facts, Hauls()).lost.is_empty()
+    expect of(facts, Bookings {}).lost.is_empty()
   }
 }
 
@@ -111,6 +111,6 @@ test "days are counted quickly when spurs open and close behind a closed road" {
   woods = large_forest(spurs + [closed(:road(1), 0, 9999)])
   for first in 0..8 {
     facts = Facts { woods, sale: Contract { ..sale, first }, site: woods.sites["north"] }
-    expect of(facts, Hauls()).lost.size == 10_000 - first
+    expect of(facts, Bookings {}).lost.size == 10_000 - first
   }
 }

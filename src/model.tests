@@ -41,6 +41,7 @@ data Deal {
   truck: Int,
   first: Int,
   last: Int,
+  in_working_days: Bool,
   at_sale: World,
   closed_on: Int? = none,
   bookings: List<Booking> = [],  // as the server last listed them
@@ -110,14 +111,30 @@ fn Model.is_lost(self, deal: Deal, day: Int) -> Bool {
     and not deal.at_sale.ways(deal.plot, day, it.truck_kg).is_empty()
 }
 
-fn Model.lost_days(self, deal: Deal) -> List<Int> {
-  var lost = List<Int>(), day = deal.first, days_owed = deal.last - deal.first + 1
-  while days_owed > 0 and day <= (deal.closed_on else day) {
-    if @is_lost(deal, day) { lost.push(day) } else { days_owed -= 1 }
+fn Model.is_used(self, deal: Deal, day: Int) -> Bool {
+  not deal.in_working_days
+    or deal.bookings.any(it => it.number() == day and it.is_on())
+    or [none, some(deal.truck)].all(
+      truck => not @world_on(day).ways(deal.plot, day, truck).is_empty()
+    )
+}
+
+data Tally { lost: List<Int>, passed_over: List<Int>, deadline: Int }
+
+fn Model.tally(self, deal: Deal) -> Tally {
+  var lost = List<Int>(), passed_over = List<Int>(), day = deal.first, days_owed = 0
+  while (day <= deal.last or days_owed > 0) and day <= (deal.closed_on else day) {
+    if @is_lost(deal, day) {
+      lost.push(day)
+      if day <= deal.last { days_owed += 1 }
+    } else if day > deal.last {
+      if @is_used(deal, day) { days_owed -= 1 } else { passed_over.push(day) }
+    }
+
     day += 1
   }
 
-  lost
+  Tally { lost, passed_over, deadline: deal.last + lost.size + passed_over.size }
 }
 
 // The routes that are left once other buyers' trucks have theirs, and keep those that they've had.
@@ -132,7 +149,7 @@ fn Model.free_ways(self, deal: Deal, day: Int, truck: Int?) -> List<List<Text>> 
 }
 
 fn Model.obstacle(self, deal: Deal, day: Int, truck: Int?) -> Text? {
-  deadline = deal.last + @lost_days(deal).size
+  deadline = @tally(deal).deadline
   if day < deal.first or day > min(deadline, deal.closed_on else deadline) {
     return "outside_contract"
   }
@@ -174,9 +191,10 @@ fn Model.check(edit self) {
 
   @watch_roads()
   for at, deal in @deals {
-    (shown, lost) = (deal.client.get(deal.path), @lost_days(deal))
-    expect shown.json_at("lost_days") == json.encode(lost.map(day => date(day)))
-    expect shown.text_at("deadline") == "{date(deal.last + lost.size)}"
+    (shown, tally) = (deal.client.get(deal.path), @tally(deal))
+    expect shown.json_at("lost_days") == json.encode(tally.lost.map(day => date(day)))
+    expect shown.int_at("passed_over_days") == tally.passed_over.size
+    expect shown.text_at("deadline") == "{date(tally.deadline)}"
     for i, it in deal.bookings {
       (day, was) = (it.number(), earlier.deals[at].bookings[i])
       expect it.reason == @obstacle(deal, day, it.truck_kg)
@@ -210,6 +228,7 @@ fn Model.sell(edit self, edit rng: Rng, staff: Crew, client: TestClient) {
   @sell_plot(staff, client, plot, truck, first, first + 2 + rng.below(4))
 }
 
+// Every third sale is in calendar days.
 fn Model.sell_plot(
   edit self,
   staff: Crew,
@@ -219,7 +238,12 @@ fn Model.sell_plot(
   first: Int,
   last: Int,
 ) {
-  body = json.object().put("buyer", client.name).put("tract", plot.name).put("truck_kg", truck)
+  in_working_days = @deals.size % 3 != 2
+  body = json.object()
+    .put("buyer", client.name)
+    .put("tract", plot.name)
+    .put("truck_kg", truck)
+    .put("extension_in", if in_working_days { "working_days" } else { "calendar_days" })
   sold =
     staff.office.post("/contracts", body.put("first", date(first)).put("last", date(last)).finish())
   expect (sold.status() == 201) == has_roads(@now.roads, plot, truck)
@@ -231,6 +255,7 @@ fn Model.sell_plot(
     truck,
     first,
     last,
+    in_working_days,
     at_sale: @now,
   })
 }
@@ -395,13 +420,15 @@ fn Model.book_days(edit self, at: Int, truck: Int?, first: Int, last: Int) {
 }
 
 // The office cancels on odd days, and the buyer on even ones.
-fn Model.cancel(edit self, edit rng: Rng, staff: Crew, at: Int) {
-  day = @today() + 1 + rng.below(5)
+fn Model.cancel(edit self, edit rng: Rng, staff: Crew, at: Int, work: Str) {
+  day = @today() + 1 + rng.below(if work == "cutting" { 9 } else { 5 })
   edit deal = @deals[at]
   client = if day % 2 == 1 { staff.office } else { deal.client }
   sale = scenes.Sale { client, path: deal.path }
-  expect sale.cancel("hauling", "{date(day)}", "{date(day + 1)}").status() == 204
-  deal.bookings.retain(it => it.truck_kg is none or not day <= it.number() <= day + 1)
+  expect sale.cancel(work, "{date(day)}", "{date(day + 1)}").status() == 204
+  deal.bookings.retain(
+    it => (it.truck_kg is none) != (work == "cutting") or not day <= it.number() <= day + 1
+  )
 }
 
 fn Model.close_out(edit self, staff: Crew, at: Int) {
@@ -421,6 +448,7 @@ type Step =
   | close_today
   | lift
   | cancel
+  | cancel_cutting
   | survey
   | retire
   | add_road
@@ -437,7 +465,7 @@ fn Model.run(edit self, edit rng: Rng, staff: Crew, buyers: [TestClient], weight
     match pick(edit rng, steps) {
       :book => @book(edit rng, at)
       :book_to_deadline => {
-        deadline = @deals[at].last + @lost_days(@deals[at]).size
+        deadline = @tally(@deals[at]).deadline
         @book_days(at, pick(edit rng, [none, some(30_000)]), @today(), max(deadline, @today()))
       }
       :close =>
@@ -447,7 +475,8 @@ fn Model.run(edit self, edit rng: Rng, staff: Crew, buyers: [TestClient], weight
       :close_today =>
         @close(edit rng, staff, pick(edit rng, @now.roads.keys() + ["south", "clay"]), spread: 1)
       :lift => @lift(edit rng, staff)
-      :cancel => @cancel(edit rng, staff, at)
+      :cancel => @cancel(edit rng, staff, at, "hauling")
+      :cancel_cutting => @cancel(edit rng, staff, at, "cutting")
       :survey => @survey(edit rng, staff)
       :retire => @retire(edit rng, staff)
       :add_road => @add_road(edit rng, staff)
@@ -499,7 +528,7 @@ fn run_history(seed: Int) {
 
 // Each tract has a short road of its own, and one long detour serves them all. The contracts are
 // short and fully booked, so buyers keep freeing roads for each other, and moving their deadlines.
-fn run_crowded_history(seed: Int, weights: [(Step, Size)]) {
+fn run_crowded_history(seed: Int, weights: [(Step, Size)], known_closures: Size = 0) {
   var rng = random.new(seed)
   scenes.with_server(() => {
     staff = Crew {
@@ -520,9 +549,21 @@ fn run_crowded_history(seed: Int, weights: [(Step, Size)]) {
     }
 
     buyers = [scenes.sign_up("ann"), scenes.sign_up("bo")]
-    for at, plot in plots {
+    for plot in plots {
       body = json.object().put("soil", plot.soil).put("landing", plot.landing).finish()
       expect staff.office.put("/tracts/{plot.name}", body).status() == 200
+    }
+
+    for _ in 0..known_closures {
+      model.close(
+        edit rng,
+        staff,
+        pick(edit rng, ["south", "clay", "main", "spur", "gorge"]),
+        spread: 10,
+      )
+    }
+
+    for at, plot in plots {
       model.sell_plot(staff, buyers[at], plot, 30_000, 1, 4)
       model.book_days(at, 30_000, 1, 4)
     }
@@ -552,6 +593,19 @@ const changes_today: [(Step, Size)] = [
   (:restart, 1),
 ]
 
+// These histories begin with closures that are known at the sales.
+const changes_in_spring: [(Step, Size)] = [
+  (:book_to_deadline, 6),
+  (:book, 3),
+  (:close_near_tract, 7),
+  (:lift, 4),
+  (:cancel, 2),
+  (:cancel_cutting, 4),
+  (:survey, 1),
+  (:sell, 1),
+  (:next_day, 2),
+]
+
 test "the server agrees with a plain model" {
   set_time_limit(5m)
   run_history(each(0..60))
@@ -567,7 +621,12 @@ test "the server agrees with a plain model when today's hauls keep being moved" 
   run_crowded_history(each(0..80), changes_today)
 }
 
-type History = ordinary | crowded | crowded_today
+test "the server agrees with a plain model when extensions run into known closures" {
+  set_time_limit(5m)
+  run_crowded_history(each(0..80), changes_in_spring, known_closures: 10)
+}
+
+type History = ordinary | crowded | crowded_today | crowded_spring
 
 // With `stet test --for`, this tries new histories each time.
 test "the server agrees with a plain model on any seed" (seed: Int, kind: History) {
@@ -576,5 +635,6 @@ test "the server agrees with a plain model on any seed" (seed: Int, kind: Histor
     :ordinary => run_history(seed)
     :crowded => run_crowded_history(seed, changes_ahead)
     :crowded_today => run_crowded_history(seed, changes_today)
+    :crowded_spring => run_crowded_history(seed, changes_in_spring, known_closures: 10)
   }
 }

@@ -92,16 +92,18 @@ pub fn close_tract(by: TestClient, name: Str, first: Str, last: Str) -> Text {
 // A buyer, and the path of their contract.
 pub data Sale { client: TestClient, path: Text }
 
-// Sells the tract from March 1, 2027.
 pub fn sell(
   staff: Crew,
   buyer: TestClient,
   tract: Str,
   truck_kg: Int = 30_000,
+  first: Str = "2027-03-01",
   last: Str = "2027-03-31",
+  extension_in: Str? = none,
 ) -> Sale {
-  body = json.object().put("buyer", buyer.name).put("tract", tract).put("truck_kg", truck_kg)
-  sold = staff.office.post("/contracts", body.put("first", "2027-03-01").put("last", last).finish())
+  var body = json.object().put("buyer", buyer.name).put("tract", tract).put("truck_kg", truck_kg)
+  if extension_in is some(rule) { body = body.put("extension_in", rule) }
+  sold = staff.office.post("/contracts", body.put("first", first).put("last", last).finish())
   Sale { client: buyer, path: "/contracts/{sold.text_at("id")}" }
 }
 

@@ -36,7 +36,8 @@ pub fn book(
     )
   }
 
-  // A day that's hauled after all is no longer lost, which brings the deadline forward.
+  // A day that's worked after all may no longer be lost or passed over, which brings the deadline
+  // forward.
   sweep(edit saved, first, replans_through: none, [id])
   outcomes
 }

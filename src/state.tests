@@ -97,6 +97,8 @@ test "only the office sells, and a sale can only be closed out" {
   rule = "a contract's terms never change"
   expect broken_rule(before, "olga", :office, state => state.contracts.put("s", closed)) == ""
   expect broken_rule(before, "olga", :office, state => state.contracts.put("s", longer)) == rule
+  converted = Contract { ..sale, extension_in: :working_days }
+  expect broken_rule(before, "olga", :office, state => state.contracts.put("s", converted)) == rule
   expect broken_rule(before, "olga", :office, state => state.contracts.remove("s")) == rule
 }
 

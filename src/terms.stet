@@ -4,7 +4,7 @@ part proofs/loading, proofs/terms
 import ./calendar { Day }
 import ./closure { Place, Work }
 import ./contract { Contract }
-import ./extension { Extension, Facts, Haul, Hauls, Ledger }
+import ./extension { Booked, Bookings, Extension, Facts, Haul, Ledger }
 import ./forest { Forest }
 import ./job { Job }
 import ./road { RoadId, View }
@@ -21,9 +21,24 @@ spec fn haul_on(saved: State, id: Str, day: Day) -> Haul? {
   if row.has_lapsed or row.is_oversize { none } else { :suspended(truck) }
 }
 
+spec fn cuts_on(saved: State, id: Str, day: Day) -> Bool {
+  id.size <= Size.max_items()
+    and saved.jobs.row((id, day, "cutting")) is some(row)
+    and row.status is not :suspended(_)
+}
+
+spec fn booked_on(saved: State, id: Str, day: Day) -> Booked {
+  Booked { haul: haul_on(saved, id, day), cuts: cuts_on(saved, id, day) }
+}
+
 spec fn is_lost(saved: State, woods: Forest, id: Str, sale: Contract, day: Day) -> Bool {
   woods.sites.get(sale.tract) is some(site)
     and extension.is_lost(Facts { woods, sale, site }, day, haul_on(saved, id, day))
+}
+
+spec fn is_passed_over(saved: State, woods: Forest, id: Str, sale: Contract, day: Day) -> Bool {
+  woods.sites.get(sale.tract) is some(site)
+    and extension.is_passed_over(Facts { woods, sale, site }, day, booked_on(saved, id, day))
 }
 
 // Whatever becomes of an oversize haul, its day is only lost if it would be with no booking.
@@ -34,13 +49,15 @@ pub proof fn an_oversize_haul_earns_nothing(saved: State, facts: Facts, id: Str,
   }
 }
 
-// How many days the buyer has had before this one. Lost days don't count.
+// How many days the buyer has had before this one. Those that are lost or passed over don't
+// count.
 spec fn days_had(saved: State, woods: Forest, id: Str, sale: Contract, day: Day) -> Int {
   decreases max(day - sale.first, 0)
 
   if day <= sale.first { return 0 }
-  days_had(saved, woods, id, sale, day - 1)
-    + if is_lost(saved, woods, id, sale, day - 1) { 0 } else { 1 }
+  is_missed =
+    is_lost(saved, woods, id, sale, day - 1) or is_passed_over(saved, woods, id, sale, day - 1)
+  days_had(saved, woods, id, sale, day - 1) + if is_missed { 0 } else { 1 }
 }
 
 // A contract runs until its buyer has had as many days as they bought, or it's closed out.
@@ -55,26 +72,41 @@ fn haul_of(row: Job) -> Haul? {
   if row.has_lapsed or row.is_oversize { none } else { :suspended(truck) }
 }
 
-fn hauls_of(saved: State, id: Str) -> Hauls {
-  claim every day: Day { result.get(day) == haul_on(saved, id, day) }
+fn read_day(saved: State, id: Str, day: Day) -> Booked {
+  claim result == booked_on(saved, id, day)
 
-  var hauls = Hauls()
+  Booked {
+    haul: saved.jobs.read((id, day, "hauling"), row => haul_of(row)) else none,
+    cuts: saved.jobs.read((id, day, "cutting"), row => row.goes_ahead()) == true,
+  }
+}
+
+fn bookings_of(saved: State, id: Str) -> Bookings {
+  claim every day: Day { result.on(day) == booked_on(saved, id, day) }
+
+  var found = Bookings {}
   for row in saved.jobs.all().under(id) {
     invariant every day: Day {
-      hauls.get(day)
+      found.hauls.get(day)
         == if _rest.rows_left().has((id, day, "hauling")) { none } else { haul_on(saved, id, day) }
     }
 
+    invariant every day: Day {
+      found.cut_days.has(day)
+        == (not _rest.rows_left().has((id, day, "cutting")) and cuts_on(saved, id, day))
+    }
+
     (_, day, kind) = row.key()
-    if kind == "hauling" and haul_of(row.value()) is some(haul) { hauls[day] = haul }
+    if kind == "hauling" and haul_of(row.value()) is some(haul) { found.hauls[day] = haul }
+    if kind == "cutting" and row.value().goes_ahead() { found.cut_days.add(day) }
   }
 
-  hauls
+  found
 }
 
 pub fn extension_of(saved: State, woods: Forest, id: Str, sale: Contract) -> Extension {
   proved require saved.is_shown_by(woods, sale.first)
-  claim result.deadline == sale.last + result.lost.size
+  claim result.deadline == sale.last + result.lost.size + result.passed_over.size
 
   // The deadline that the buyer is shown is the last day that `Terms.includes` admits.
   claim every day: Day {
@@ -87,8 +119,13 @@ pub fn extension_of(saved: State, woods: Forest, id: Str, sale: Contract) -> Ext
       == (is_in_term(saved, woods, id, sale, day) and is_lost(saved, woods, id, sale, day))
   }
 
+  claim every day: Day {
+    result.passed_over.has(day)
+      == (is_in_term(saved, woods, id, sale, day) and is_passed_over(saved, woods, id, sale, day))
+  }
+
   facts = Facts { woods, sale, site: woods.sites[sale.tract] }
-  granted = extension.of(facts, hauls_of(saved, id))
+  granted = extension.of(facts, bookings_of(saved, id))
   proof term_ends_at_deadline(saved, woods, id, sale, granted)
   granted
 }
@@ -101,7 +138,8 @@ pub fn Terms.new() -> Terms { Terms {} }
 
 // The ledger has counted some of the contract's days as they now stand.
 spec fn is_right(ledger: Ledger, saved: State, woods: Forest, id: Str, sale: Contract) -> Bool {
-  ledger.next - sale.first - ledger.lost.size == days_had(saved, woods, id, sale, ledger.next)
+  ledger.next - sale.first - ledger.lost.size - ledger.passed_over.size
+      == days_had(saved, woods, id, sale, ledger.next)
     and sale.first <= ledger.next
 }
 
@@ -136,8 +174,7 @@ pub fn Terms.includes(
   while ledger.next < day and ledger.is_running(sale) {
     invariant ledger.next <= day and is_right(ledger, saved, woods, id, sale)
 
-    haul = saved.jobs.read((id, ledger.next, "hauling"), row => haul_of(row)) else none
-    ledger.count_day(facts, haul, edit @finder)
+    ledger.count_day(facts, read_day(saved, id, ledger.next), edit @finder)
   }
 
   proof days_had_grows(saved, woods, id, sale, ledger.next, day)

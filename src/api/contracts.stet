@@ -8,7 +8,7 @@ import server/verbs { Verbs }
 import /src/access { Office }
 import /src/calendar
 import /src/closure { WorkKind }
-import /src/contract { Contract }
+import /src/contract { Contract, ExtensionIn }
 import /src/extension { Extension }
 import /src/land { Name }
 import /src/road { Kg }
@@ -34,7 +34,9 @@ data ContractReply is Json {
   truck_kg: Int,
   first: Date,
   last: Date,
+  extension_in: ExtensionIn,
   extension_days: Int,
+  passed_over_days: Int,
   deadline: Date,
   closed_on: Date?,
   lost_days: List<Date>?,  // A list of contracts leaves these out.
@@ -60,7 +62,9 @@ fn summary(people: Members, extended: Extended) -> ContractReply {
     truck_kg: row.truck,
     first: calendar.date(row.first),
     last: calendar.date(row.last),
+    extension_in: row.extension_in,
     extension_days: granted.lost.size,
+    passed_over_days: granted.passed_over.size,
     deadline: calendar.date(granted.deadline),
     closed_on: row.closed_on.map(day => calendar.date(day)),
     lost_days: none,
@@ -89,7 +93,14 @@ fn show(caller: SignedIn<Text>, request: Request, id: Str) -> ContractReply {
   reply(database.members(), found[0])
 }
 
-data SaleForm is Json { buyer: Text, tract: Name, truck_kg: Kg, first: Date, last: Date }
+data SaleForm is Json {
+  buyer: Text,
+  tract: Name,
+  truck_kg: Kg,
+  first: Date,
+  last: Date,
+  extension_in: ExtensionIn = :working_days,
+}
 
 fn sell(office: Office, request: Request, form: SaleForm) -> Response {
   database.write(request, office.caller, (state, tx) => {
@@ -104,7 +115,16 @@ fn sell(office: Office, request: Request, form: SaleForm) -> Response {
     }
 
     sold = state.next_serial()
-    row = Contract { buyer, tract: form.tract, truck: form.truck_kg, first, last, sold }
+    row = Contract {
+      buyer,
+      tract: form.tract,
+      truck: form.truck_kg,
+      first,
+      last,
+      sold,
+      extension_in: form.extension_in,
+    }
+
     id = tx.new_id()
     if state.first_stranded([(id, row)]) is not none {
       fail error.conflict("no roads from that tract bear that truck", code: "no_route")

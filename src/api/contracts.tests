@@ -108,11 +108,14 @@ test "days that have been lost stay lost after a lift and a stronger bridge" {
 }
 
 test "a buyer earns nothing by letting a haul drop out of the term while another takes its road" {
+  // Her contract's truck can't get out on April 1, so working days pass over it, booked or not.
+  (extension_in, deadline) = each(("calendar_days", "04-01"), ("working_days", "04-02"))
   with_forest(staff => {
     _ = close_road(staff.forester, "main", "2027-04-01", "2027-04-01")
-    ann = scenes.sell(staff, sign_up("ann"), "north", truck_kg: 40_000)
+    ann = scenes.sell(staff, sign_up("ann"), "north", truck_kg: 40_000, extension_in: extension_in)
     bo = scenes.sell(staff, sign_up("bo"), "south", last: "2027-04-30")
     _ = close_road(staff.forester, "ridge", "2027-03-10", "2027-03-10")
+    expect ann.extension() == "03-10, until {deadline}"
     expect ann.haul(30_000, "2027-04-01", "2027-04-01").status() == 201
 
     // Ann gives her extra day back with a lighter truck, and takes it again once Bo has the gorge.
@@ -120,7 +123,7 @@ test "a buyer earns nothing by letting a haul drop out of the term while another
     expect bo.haul(30_000, "2027-04-01", "2027-04-01").status() == 201
     expect ann.cancel("hauling", "2027-03-10", "2027-03-10").status() == 204
     expect ann.days() == ["04-01 suspended road_taken"]
-    expect ann.extension() == "03-10, until 04-01"
+    expect ann.extension() == "03-10, until {deadline}"
   })
 }
 

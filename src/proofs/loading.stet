@@ -60,6 +60,7 @@ proof fn same_work(saved: State, a: Forest, b: Forest, sale: Contract, work: Wor
 proof fn same_loss(saved: State, a: Forest, b: Forest, id: Str, sale: Contract, day: Day) {
   require saved.is_shown_by(a, day) and saved.is_shown_by(b, day)
   claim is_lost(saved, a, id, sale, day) == is_lost(saved, b, id, sale, day)
+  claim is_passed_over(saved, a, id, sale, day) == is_passed_over(saved, b, id, sale, day)
 
   same_work(saved, a, b, sale, :cutting, View.latest(day))
   same_work(saved, a, b, sale, :cutting, View { day, known: sale.sold })

@@ -11,27 +11,36 @@ proof fn days_had_grows(saved: State, woods: Forest, id: Str, sale: Contract, fr
   if from < to { days_had_grows(saved, woods, id, sale, from, to - 1) }
 }
 
-spec fn is_rising(days: [Day]) -> Bool {
-  every i, day in days {
-    every earlier in days[..i] { earlier < day }
-  }
-}
-
-// Each day before `end` was either had or is in the list.
-proof fn days_add_up(saved: State, woods: Forest, id: Str, sale: Contract, lost: [Day], end: Day) {
-  require sale.first <= end and is_rising(lost)
+// Each day before `end` was either had or is in one of the lists.
+proof fn days_add_up(
+  saved: State,
+  woods: Forest,
+  id: Str,
+  sale: Contract,
+  lost: [Day],
+  passed: [Day],
+  end: Day,
+) {
+  require sale.first <= end and extension.is_rising(lost) and extension.is_rising(passed)
   require every day: Day {
     lost.has(day) == (sale.first <= day < end and is_lost(saved, woods, id, sale, day))
   }
 
-  claim days_had(saved, woods, id, sale, end) + lost.size == end - sale.first
+  require every day: Day {
+    passed.has(day) == (sale.first <= day < end and is_passed_over(saved, woods, id, sale, day))
+  }
+
+  claim days_had(saved, woods, id, sale, end) + lost.size + passed.size == end - sale.first
   decreases end - sale.first
 
   if sale.first < end and lost.has(end - 1) {
     prove lost.last() == end - 1
-    days_add_up(saved, woods, id, sale, lost[..lost.size - 1], end - 1)
+    days_add_up(saved, woods, id, sale, lost[..lost.size - 1], passed, end - 1)
+  } else if sale.first < end and passed.has(end - 1) {
+    prove passed.last() == end - 1
+    days_add_up(saved, woods, id, sale, lost, passed[..passed.size - 1], end - 1)
   } else if sale.first < end {
-    days_add_up(saved, woods, id, sale, lost, end - 1)
+    days_add_up(saved, woods, id, sale, lost, passed, end - 1)
   }
 }
 
@@ -42,14 +51,22 @@ proof fn term_ends_at_deadline(
   sale: Contract,
   granted: Extension,
 ) {
-  require granted.deadline == sale.last + granted.lost.size and is_rising(granted.lost)
+  require granted.deadline == sale.last + granted.lost.size + granted.passed_over.size
+  require extension.is_rising(granted.lost) and extension.is_rising(granted.passed_over)
   require granted.deadline < calendar.last_day or sale.is_closed_by(calendar.last_day)
-  require every earlier_count, day in granted.lost { day <= sale.last + earlier_count }
+  require not granted.lost.has(granted.deadline) and not granted.passed_over.has(granted.deadline)
   require every day: Day {
     granted.lost.has(day)
       == (sale.first <= day <= granted.deadline
         and not sale.is_closed_by(day)
         and is_lost(saved, woods, id, sale, day))
+  }
+
+  require every day: Day {
+    granted.passed_over.has(day)
+      == (sale.first <= day <= granted.deadline
+        and not sale.is_closed_by(day)
+        and is_passed_over(saved, woods, id, sale, day))
   }
 
   claim every day: Day {
@@ -59,7 +76,7 @@ proof fn term_ends_at_deadline(
 
   end = min(granted.deadline, sale.closed_on else granted.deadline)
   if sale.first <= end {
-    days_add_up(saved, woods, id, sale, granted.lost, end + 1)
+    days_add_up(saved, woods, id, sale, granted.lost, granted.passed_over, end + 1)
 
     // The count never falls, so the days before this one are in the term too.
     prove is_in_term(saved, woods, id, sale, end)
