@@ -133,6 +133,14 @@ pub spec fn allow(closures: [Closure], work: Work, view: View) -> Bool {
   every it in closures { not it.bans(work, view) }
 }
 
+pub fn Forest.can_bear(self, id: RoadId, truck: Kg, view: View) -> Bool {
+  claim result == (@links.get(id) is some(it) and bears(it.revisions, truck, view))
+
+  link = @links.get(id) else return false
+  survey = road.survey_in(link.revisions, view) else return false
+  not (survey.max_kg is some(limit) and truck > limit)
+}
+
 // Whether the road exists, bears the truck and isn't closed to it.
 pub fn Forest.admits(self, id: RoadId, truck: Kg, view: View) -> Bool {
   claim result
@@ -140,10 +148,8 @@ pub fn Forest.admits(self, id: RoadId, truck: Kg, view: View) -> Bool {
       and bears(it.revisions, truck, view)
       and allow(it.closures, :hauling(truck), view))
 
-  link = @links.get(id) else return false
-  survey = road.survey_in(link.revisions, view) else return false
-  if survey.max_kg is some(limit) and truck > limit { return false }
-  not link.closures.any(it => it.forbids(:hauling(truck), view))
+  @can_bear(id, truck, view)
+    and not @links[id].closures.any(it => it.forbids(:hauling(truck), view))
 }
 
 pub fn Forest.is_single_operator(self, id: RoadId, view: View) -> Bool {
