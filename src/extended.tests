@@ -1,14 +1,15 @@
-// Extensions as a buyer sees them. Day 0 is today, and Ann buys north for days 1 to 20.
-import json
+// Extensions and their statements, as a buyer sees them. Day 0 is today, and Ann buys north for
+// days 1 to 20.
+import json { Json }
 import time { Date }
-import server/scenarios
+import server/scenarios { Reply }
 import ./scenes { Crew, Sale, creek, ridge, sign_up, with_camp }
 
 with scenarios
 
-fn day(number: Int) -> Text {
-  "{Date { year: 2027, month: 3, day: 1 }.plus_days(number) else panic("it's near")}"
-}
+const today = Date { year: 2027, month: 3, day: 1 }
+
+fn day(number: Int) -> Text { "{today.plus_days(number) else panic("it's near")}" }
 
 // Returns the closure's id.
 fn close(staff: Crew, place: Str, first: Int, last: Int, stops: Str = "everything") -> Text {
@@ -37,6 +38,32 @@ fn counts(sale: Sale) -> (Int, Int, Text) {
   (shown.int_at("extension_days"), shown.int_at("passed_over_days"), shown.text_at("deadline"))
 }
 
+data Named is Json { id: Text }
+
+data Listed is Json {
+  first: Date,
+  last: Date,
+  days: Int,
+  kind: Text,
+  stopped: List<Text>,
+  road_taken: Bool,
+  closures: List<Named>,
+}
+
+// Describes each entry, as in "5-9 lost hauling", with the ids of its closures.
+fn entries(page: Reply) -> List<(Text, List<Text>)> {
+  json.decode<List<Listed>>(page.json_at("items")).map(it => {
+    (first, last) = (time.days_between(today, it.first), time.days_between(today, it.last))
+    expect it.days == last - first + 1
+    words = [it.kind] + it.stopped + if it.road_taken { ["road_taken"] } else { [] }
+    ("{first}-{last} {words.join(" ")}", it.closures.map(named => named.id))
+  })
+}
+
+fn statement(sale: Sale) -> List<(Text, List<Text>)> {
+  entries(sale.client.get("{sale.path}/statement"))
+}
+
 // Describes a run of days as `Sale.days` and `scenes.skipped` do.
 fn run(first: Int, last: Int, words: Str) -> List<Text> {
   List.filled_by(last - first + 1, i => "{day(first + i)[5..]} {words}")
@@ -47,20 +74,30 @@ test "lost days come back after a closure that was known, and sooner if that's l
     spring = close_for_spring(staff)
     ann = sell_to_ann(staff)
     expect counts(ann) == (0, 0, day(20))
+    expect ann.client.get("{ann.path}/statement").body == `{"items":[],"next":null}`
 
-    _ = close(staff, "ridge", 5, 9)
+    wet = close(staff, "ridge", 5, 9)
     expect counts(ann) == (5, 30, day(55))
     expect scenes.skipped(ann.haul(40_000, day(21), day(60)))
       == run(21, 50, "tract_closed") + run(56, 60, "outside_contract")
     expect ann.days() == run(51, 55, "booked ridge")
+    expect statement(ann)
+      == [("5-9 lost hauling", [wet]), ("21-50 passed_over cutting hauling", [spring])]
 
     scenes.lift(staff.office, spring, day(41))
     expect counts(ann) == (5, 20, day(45))
     expect ann.days() == run(51, 55, "suspended outside_contract")
 
     // These were sold as closed, so they aren't lost.
-    _ = close(staff, "north", 43, 44)
+    nest = close(staff, "north", 43, 44)
     expect counts(ann) == (5, 22, day(47))
+    expect statement(ann) == [
+      ("5-9 lost hauling", [wet]),
+      ("21-40 passed_over cutting hauling", [spring]),
+      ("43-44 passed_over cutting hauling", [nest]),
+    ]
+    expect ann.client.get("{ann.path}/statement").json_at("items.1.closures.0")
+      == ann.client.get("/closures?since={day(50)}").json_at("items.0")
   })
 }
 
@@ -89,11 +126,16 @@ test "working a day that would be passed over uses it, even within one request" 
 
 test "a day of the extension is only lost if it was sold as open" {
   with_camp([ridge], staff => {
-    _ = close_for_spring(staff)
+    spring = close_for_spring(staff)
     ann = sell_to_ann(staff)
-    _ = close(staff, "ridge", 5, 9)
-    _ = close(staff, "ridge", 49, 52)
+    (wet, wet_again) = (close(staff, "ridge", 5, 9), close(staff, "ridge", 49, 52))
     expect counts(ann) == (7, 30, day(57))
+    expect statement(ann) == [
+      ("5-9 lost hauling", [wet]),
+      ("21-48 passed_over cutting hauling", [spring]),
+      ("49-50 passed_over cutting hauling", [spring, wet_again]),
+      ("51-52 lost hauling", [wet_again]),
+    ]
   })
 }
 
@@ -120,6 +162,8 @@ test "closing out stops the count of passed-over days" {
     scenarios.move_clock(23 * 24h)
     closed = scenes.log_in("olga").post("{ann.path}/close", "")
     expect closed.int_at("passed_over_days") == 3 and closed.text_at("deadline") == day(28)
+    expect statement(ann).map(it => it.0)
+      == ["5-9 lost hauling", "21-23 passed_over cutting hauling"]
   })
 }
 
@@ -127,8 +171,9 @@ test "calendar days run through a closure that was known" {
   with_camp([ridge], staff => {
     _ = close_for_spring(staff)
     ann = sell_to_ann(staff, "calendar_days")
-    _ = close(staff, "ridge", 5, 9)
+    wet = close(staff, "ridge", 5, 9)
     expect counts(ann) == (5, 0, day(25))
+    expect statement(ann) == [("5-9 lost hauling", [wet])]
     expect ann.client.get("/contracts").text_at("items.0.extension_in") == "calendar_days"
   })
 }
@@ -142,5 +187,85 @@ test "a sale is in working days unless it says otherwise" {
     expect sold.text_at("extension_in") == "working_days" and sold.int_at("passed_over_days") == 0
     expect staff.office.post("/contracts", body.replace("}", `,"extension_in":"weeks"}`)).status()
       == 400
+  })
+}
+
+const shared_creek = ("creek", `"meters":8000`)
+const flat = ("flat", `"meters":5000,"max_kg":30000`)
+
+test "a statement names no dead end and no road that's too weak, and is paged by entries" {
+  with_camp([ridge, shared_creek, flat], staff => {
+    expect staff.office.put("/roads/spur", `{"from":"camp","to":"end","meters":500}`).status()
+      == 200
+    ann = sell_to_ann(staff)
+    (on_ridge, on_creek) = (close(staff, "ridge", 3, 8), close(staff, "creek", 5, 10))
+    for name in ["flat", "spur"] { _ = close(staff, name, 1, 20) }
+    nest = close(staff, "north", 8, 9, "cutting")
+    expect counts(ann) == (5, 0, day(25))
+    whole = statement(ann)
+    expect whole == [
+      ("5-7 lost hauling", [on_ridge, on_creek]),
+      ("8-8 lost cutting hauling", [on_ridge, on_creek, nest]),
+      ("9-9 lost cutting", [nest]),
+    ]
+
+    first_page = ann.client.get("{ann.path}/statement?limit=2")
+    last_page = ann.client.get("{ann.path}/statement?limit=2&from={first_page.text_at("next")}")
+    expect entries(first_page) == whole[..2] and entries(last_page) == whole[2..]
+    expect last_page.json_at("next") == "null"
+    for query in ["limit=3", "from=nonsense", "from={day(6)}"] {
+      page = ann.client.get("{ann.path}/statement?{query}")
+      expect entries(page) == whole and page.json_at("next") == "null"
+    }
+  })
+}
+
+test "a statement says that a road was taken, and is seen by its buyer and by staff" {
+  with_camp([ridge, creek], staff => {
+    ann = sell_to_ann(staff)
+    bo = scenes.sell(staff, sign_up("bo"), "south", 40_000, day(1), day(20))
+    for sale in [bo, ann] { _ = sale.haul(40_000, day(1), day(3)) }
+    wet = close(staff, "ridge", 1, 3)
+    expect statement(bo).is_empty()
+    expect statement(ann) == [("1-3 lost hauling road_taken", [wet])]
+
+    path = "{ann.path}/statement"
+    expect staff.forester.get(path).body == ann.client.get(path).body
+    expect bo.client.get(path).status() == 404
+  })
+}
+
+test "a lost day isn't blamed on a closure that was known at the sale" {
+  with_camp([ridge, shared_creek], staff => {
+    _ = close(staff, "creek", 1, 20)
+    ann = sell_to_ann(staff)
+    wet = close(staff, "ridge", 5, 6)
+    expect counts(ann) == (2, 0, day(22))
+    expect statement(ann) == [("5-6 lost hauling", [wet])]
+  })
+}
+
+test "a statement goes by the booked truck if its haul earned the day" {
+  with_camp([ridge, flat], staff => {
+    ann = sell_to_ann(staff)
+    _ = ann.haul(30_000, day(2), day(2))
+    _ = ann.haul(40_001, day(3), day(3))
+    (on_flat, on_ridge) = (close(staff, "flat", 1, 4), close(staff, "ridge", 1, 4))
+    expect statement(ann) == [
+      ("1-1 lost hauling", [on_ridge]),
+      ("2-2 lost hauling", [on_flat, on_ridge]),
+      ("3-4 lost hauling", [on_ridge]),
+    ]
+  })
+}
+
+test "a statement goes by each day's surveys, and names nothing for a day that one took" {
+  with_camp([ridge, shared_creek], staff => {
+    _ = close(staff, "creek", 1, 4)
+    ann = sell_to_ann(staff)
+    wet = close(staff, "ridge", 1, 3)
+    scenarios.move_clock(72h)
+    scenes.survey_from_camp(staff, "ridge", `"meters":3000,"max_kg":30000`)
+    expect statement(ann) == [("1-2 lost hauling", [wet]), ("3-4 lost hauling", [])]
   })
 }

@@ -78,25 +78,52 @@ fn can_do(facts: Facts, work: Work, view: View, edit finder: Finder) -> Bool {
   finder.can_get_out(facts.woods, Trip { landing: facts.site.landing, truck, view })
 }
 
-fn loses(facts: Facts, day: Day, haul: Haul?, edit finder: Finder) -> Bool {
-  claim result == is_lost(facts, day, haul)
+fn takes_away(facts: Facts, work: Work, day: Day, edit finder: Finder) -> Bool {
+  claim result == is_taken_away(facts, work, day)
 
-  (at_sale, now) = (View { day, known: facts.sale.sold }, View.latest(day))
-  if not can_do(facts, :cutting, now, edit finder)
-      and can_do(facts, :cutting, at_sale, edit finder) {
-    return true
-  }
+  not can_do(facts, work, View.latest(day), edit finder)
+    and can_do(facts, work, View { day, known: facts.sale.sold }, edit finder)
+}
 
+// Returns the truck whose hauling was lost. That's the booked one if its haul earns the day.
+fn lost_truck(facts: Facts, day: Day, haul: Haul?, edit finder: Finder) -> Kg? {
   match haul {
-    some(:goes_ahead) => return false
-    some(:suspended(truck)) => if can_do(facts, :hauling(truck), at_sale, edit finder) {
-      return true
+    some(:goes_ahead) => return none
+    some(:suspended(truck)) => {
+      at_sale = View { day, known: facts.sale.sold }
+      if can_do(facts, :hauling(truck), at_sale, edit finder) { return truck }
     }
     none => {}
   }
 
-  as_sold = Work.hauling(facts.sale.truck)
-  not can_do(facts, as_sold, now, edit finder) and can_do(facts, as_sold, at_sale, edit finder)
+  if takes_away(facts, :hauling(facts.sale.truck), day, edit finder) {
+    facts.sale.truck
+  } else {
+    none
+  }
+}
+
+fn loses(facts: Facts, day: Day, haul: Haul?, edit finder: Finder) -> Bool {
+  claim result == is_lost(facts, day, haul)
+
+  takes_away(facts, :cutting, day, edit finder)
+    or lost_truck(facts, day, haul, edit finder) is not none
+}
+
+// Cutting comes first, here and in `impossible_work`.
+pub fn lost_work(facts: Facts, day: Day, haul: Haul?, edit finder: Finder) -> List<Work> {
+  claim result.is_empty() == not is_lost(facts, day, haul)
+
+  var lost = List<Work>()
+  if takes_away(facts, :cutting, day, edit finder) { lost.push(:cutting) }
+  if lost_truck(facts, day, haul, edit finder) is some(truck) { lost.push(:hauling(truck)) }
+  lost
+}
+
+pub fn impossible_work(facts: Facts, day: Day, edit finder: Finder) -> List<Work> {
+  [Work.cutting, Work.hauling(facts.sale.truck)].filter(work => {
+    not can_do(facts, work, View.latest(day), edit finder)
+  })
 }
 
 fn can_work(facts: Facts, day: Day, booked: Booked, edit finder: Finder) -> Bool {

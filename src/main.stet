@@ -16,6 +16,7 @@ import ./api/bookings
 import ./api/closures
 import ./api/contracts
 import ./api/roads
+import ./api/statements
 import ./calendar
 import ./state { database }
 
@@ -31,6 +32,7 @@ fn add_routes(edit router: http.Router<Text>) {
     closures.add_routes(edit group)
     contracts.add_routes(edit group)
     bookings.add_routes(edit group)
+    statements.add_routes(edit group)
   })
 
   router.health("/healthz", () => true)

@@ -33,10 +33,16 @@ test "whatever fails, a closure is saved with its suspensions, and a retry adds 
 
 fn in_forest(scene: fn()) { with_forest(_ => scene()) }
 
-// A customer is one buyer, who has a contract, some hauling, and a closure that affects it.
+// A customer is one buyer, who has a contract, some hauling, and closures that affect it. Their
+// tract has their name, so that their statement does too.
 fn set_up_customer(name: Str) -> Customer {
   staff = Crew { office: log_in("olga"), forester: log_in("fred") }
-  (sale, spare) = (sell(staff, sign_up(name), "north"), log_in(name))
+  for tract in ["{name}-unsold", "{name}"] {
+    _ = staff.office.put("/tracts/{tract}", `{"soil":"clay","landing":"camp"}`)
+  }
+
+  (sale, spare) = (sell(staff, sign_up(name), name), log_in(name))
+  _ = scenes.close_tract(staff.office, name, "2027-03-20", "2027-03-20")
   _ = sale.haul(30_000, "2027-03-02", "2027-03-05")
   _ = sale.cancel("hauling", "2027-03-05", "2027-03-05")
   scenes.lift(
@@ -45,7 +51,7 @@ fn set_up_customer(name: Str) -> Customer {
     "2027-03-04",
   )
   nest = `{"place":{"tract":"north"},"reason":"wildlife","stops":"cutting","last":"2040-12-31","season":{"from":"04-01","through":"07-15"}}`
-  _ = staff.office.post("/closures", nest)
+  _ = staff.office.post("/closures", nest.replace("north", name))
   Customer {
     people: [sale.client],
     staff: [log_in("ada"), staff.office, staff.forester],

@@ -27,7 +27,7 @@ spec fn cuts_on(saved: State, id: Str, day: Day) -> Bool {
     and row.status is not :suspended(_)
 }
 
-spec fn booked_on(saved: State, id: Str, day: Day) -> Booked {
+pub spec fn booked_on(saved: State, id: Str, day: Day) -> Booked {
   Booked { haul: haul_on(saved, id, day), cuts: cuts_on(saved, id, day) }
 }
 
@@ -72,7 +72,7 @@ fn haul_of(row: Job) -> Haul? {
   if row.has_lapsed or row.is_oversize { none } else { :suspended(truck) }
 }
 
-fn read_day(saved: State, id: Str, day: Day) -> Booked {
+pub fn read_booked(saved: State, id: Str, day: Day) -> Booked {
   claim result == booked_on(saved, id, day)
 
   Booked {
@@ -174,7 +174,7 @@ pub fn Terms.includes(
   while ledger.next < day and ledger.is_running(sale) {
     invariant ledger.next <= day and is_right(ledger, saved, woods, id, sale)
 
-    ledger.count_day(facts, read_day(saved, id, ledger.next), edit @finder)
+    ledger.count_day(facts, read_booked(saved, id, ledger.next), edit @finder)
   }
 
   proof days_had_grows(saved, woods, id, sale, ledger.next, day)

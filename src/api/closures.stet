@@ -20,7 +20,7 @@ pub fn add_routes(edit router: http.Router<Text>) {
   router.write("POST /closures/:id/lift", lift)
 }
 
-type NamedPlace = road(Name) | tract(Name) | soil(Soil)
+pub type NamedPlace = road(Name) | tract(Name) | soil(Soil)
 
 data ClosureForm is Json {
   place: NamedPlace,
@@ -31,7 +31,7 @@ data ClosureForm is Json {
   season: Season?,
 }
 
-data ClosureReply is Json {
+pub data ClosureReply is Json {
   id: Text,
   place: NamedPlace,
   reason: Reason,
@@ -42,7 +42,7 @@ data ClosureReply is Json {
   lifted_from: Date?,
 }
 
-fn reply(state: State, id: Str, row: Closure) -> ClosureReply {
+pub fn reply(state: State, id: Str, row: Closure) -> ClosureReply {
   ClosureReply {
     id,
     place: match row.place {

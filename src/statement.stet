@@ -1,0 +1,105 @@
+// Says what took each of a contract's lost and passed-over days.
+import json { Json }
+import ./calendar { Day }
+import ./closure { Closure, Work, WorkKind }
+import ./contract { Contract }
+import ./extension { Facts }
+import ./forest { Forest }
+import ./road { Kg, View }
+import ./routing { Finder, Trip }
+import ./state { State }
+import ./terms
+
+pub type Kind = lost | passed_over
+pub Kind is Json
+
+// How one day reads. `closures` has positions in the statement's own list.
+pub data Reading { kind: Kind, stopped: List<WorkKind>, road_taken: Bool, closures: List<Size> }
+
+// Consecutive days that read the same.
+pub data Entry { first: Day, last: Day, reading: Reading }
+
+pub fn Entry.days(self) -> Int { @last - @first + 1 }
+
+// `closures` has each one that an entry could name, with its id, in the order that they were
+// posted.
+pub data Statement { closures: List<(Text, Closure)>, entries: List<Entry> }
+
+pub fn of(saved: State, woods: Forest, id: Str, sale: Contract) -> Statement {
+  proved require saved.is_shown_by(woods, sale.first)
+
+  granted = terms.extension_of(saved, woods, id, sale)
+  facts = Facts { woods, sale, site: woods.sites[sale.tract] }
+  closures =
+    saved.closures.all_by(it => it.last).from(sale.first).to_list().sorted_by(it => it.1.posted)
+  var entries = List<Entry>(), routes = Routes(woods), finder = Finder()
+  for day in (granted.lost + granted.passed_over).sorted() {
+    add_day(edit entries, day, read_day(saved, facts, id, closures, day, edit routes, edit finder))
+  }
+
+  Statement { closures, entries }
+}
+
+fn add_day(edit entries: List<Entry>, day: Day, take reading: Reading) {
+  if entries.last() is some(previous) and previous.last + 1 == day and previous.reading == reading {
+    entries[entries.size - 1].last = day
+  } else {
+    entries.push(Entry { first: day, last: day, reading })
+  }
+}
+
+// The day has to be lost or passed over.
+fn read_day(
+  saved: State,
+  facts: Facts,
+  id: Str,
+  closures: [(Text, Closure)],
+  day: Day,
+  edit routes: Routes,
+  edit finder: Finder,
+) -> Reading {
+  haul = terms.read_booked(saved, id, day).haul
+  var stopped = extension.lost_work(facts, day, haul, edit finder)
+  kind: Kind = if stopped.is_empty() { :passed_over } else { :lost }
+  if kind is :passed_over { stopped = extension.impossible_work(facts, day, edit finder) }
+  if stopped.last() is some(:hauling(truck)) { routes.update(facts, truck, day) }
+
+  var named = List<Size>()
+  for at, (_, it) in closures {
+    if kind is :lost and it.posted <= facts.sale.sold { continue }
+    if stopped.any(work => is_in_the_way(it, facts, routes, work, day)) { named.push(at) }
+  }
+
+  road_taken = kind is :lost
+    and haul is some(:suspended(truck))
+    and stopped.has(:hauling(truck))
+    and saved.jobs.read((id, day, "hauling"), row => row.status is :suspended(:road_taken)) == true
+  Reading { kind, stopped: stopped.map(work => work.kind()), road_taken, closures: named }
+}
+
+fn is_in_the_way(it: Closure, facts: Facts, routes: Routes, work: Work, day: Day) -> Bool {
+  it.forbids(work, View.latest(day)) and match it.place {
+    :tract(name) => name == facts.sale.tract
+    :soil(soil) => soil == facts.site.soil
+    :road(id) => work is :hauling(_) and routes.has_road[id]
+  }
+}
+
+// The roads of one truck's routes. Only a survey changes those, so most days need no search.
+type Routes {
+  survey_days: List<Day>,
+  found_for: (Kg, Int)? = none,  // the truck, and how many surveys had taken effect
+  has_road: List<Bool> = [],     // by RoadId
+}
+
+fn Routes.new(woods: Forest) -> Routes {
+  Routes { survey_days: woods.links.flat_map(link => link.revisions.map(it => it.since)).sorted() }
+}
+
+fn Routes.update(edit self, facts: Facts, truck: Kg, day: Day) {
+  wanted = (truck, @survey_days.partition_point(since => since <= day))
+  if @found_for == wanted { return }
+  trip = Trip { landing: facts.site.landing, truck, view: View.latest(day) }
+  @has_road = routing.roads_on_routes(facts.woods, trip)
+  @found_for = wanted
+}
