@@ -1,6 +1,7 @@
 // Runs random histories on the real server, and checks its replies after each step against a plain
 // model of NOTES.md's rules. The model calls none of the server's code. It copies the forest at
 // each sale, and tries every route. Day 1 is 2027-03-01.
+import format
 import json { Json }
 import random { Rng }
 import time { Date }
@@ -64,13 +65,15 @@ fn Model.today(self) -> Int { @past.size + 1 }
 fn Model.world_on(self, day: Int) -> read World { @past.get(day - 1) else @now }
 
 // A truck of none means cutting.
+fn Ban.stops(self, day: Int, truck: Int?) -> Bool {
+  @days.has(day) and match truck {
+    some(kg) => @over is some(limit) and kg > limit
+    none => @stops_cutting
+  }
+}
+
 fn World.is_banned(self, place: Str, day: Int, truck: Int?) -> Bool {
-  @bans.any(
-    ban => ban.place == place and ban.days.has(day) and match truck {
-      some(kg) => ban.over is some(limit) and kg > limit
-      none => ban.stops_cutting
-    }
-  )
+  @bans.any(ban => ban.place == place and ban.stops(day, truck))
 }
 
 fn World.routes_from(self, at: Str, day: Int, kg: Int, visited: [Text]) -> List<List<Text>> {
@@ -95,20 +98,28 @@ fn World.ways(self, plot: Plot, day: Int, truck: Int?) -> List<List<Text>> {
   @routes_from(plot.landing, day, truck else return [[]], [plot.landing])
 }
 
+fn Deal.haul_on(self, day: Int) -> Booking? {
+  @bookings.first_where(it => it.number() == day and it.truck_kg is not none)
+}
+
+fn Deal.haul_that_earns(self, day: Int) -> Booking? {
+  haul = try @haul_on(day)
+  earns = not haul.is_on()
+    and not @lapsed.has(day)
+    and haul.truck_kg is some(kg)
+    and kg <= @truck
+    and not @at_sale.ways(@plot, day, haul.truck_kg).is_empty()
+  if earns { haul } else { none }
+}
+
 fn Model.is_lost(self, deal: Deal, day: Int) -> Bool {
-  haul = deal.bookings.first_where(it => it.number() == day and it.truck_kg is not none)
   for truck in [none, some(deal.truck)] {
-    if truck is not none and haul?.is_on() == true { continue }
+    if truck is not none and deal.haul_on(day)?.is_on() == true { continue }
     was_sold = not deal.at_sale.ways(deal.plot, day, truck).is_empty()
     if was_sold and @world_on(day).ways(deal.plot, day, truck).is_empty() { return true }
   }
 
-  haul is some(it)
-    and not it.is_on()
-    and not deal.lapsed.has(day)
-    and it.truck_kg is some(kg)
-    and kg <= deal.truck
-    and not deal.at_sale.ways(deal.plot, day, it.truck_kg).is_empty()
+  deal.haul_that_earns(day) is not none
 }
 
 fn Model.is_used(self, deal: Deal, day: Int) -> Bool {
@@ -135,6 +146,63 @@ fn Model.tally(self, deal: Deal) -> Tally {
   }
 
   Tally { lost, passed_over, deadline: deal.last + lost.size + passed_over.size }
+}
+
+data Named is Json { id: Text }
+data Wording is Json { kind: Text, stopped: List<Text>, road_taken: Bool, closures: List<Named> }
+data Entry is Json { first: Date, last: Date, days: Int, wording: format.Flat<Wording> }
+
+fn Model.wording(self, deal: Deal, day: Int, is_lost: Bool) -> Wording {
+  world = @world_on(day)
+  var stopped = [none, some(deal.truck)].filter(truck => {
+    world.ways(deal.plot, day, truck).is_empty()
+      and not (is_lost and deal.at_sale.ways(deal.plot, day, truck).is_empty())
+  })
+
+  earner = deal.haul_that_earns(day)
+  if earner is not none or deal.haul_on(day)?.is_on() == true {
+    stopped.retain(truck => truck is none)
+  }
+
+  if earner is some(it) { stopped.push(it.truck_kg) }
+
+  unclosed = World { roads: world.roads, bans: [] }
+  named = world.bans.filter(ban => {
+    not (is_lost and deal.at_sale.bans.any(known => known.id == ban.id)) and stopped.any(truck => {
+      roads = unclosed.ways(deal.plot, day, truck).flat_map(route => route)
+      ban.stops(day, truck) and (roads + [deal.plot.name, deal.plot.soil]).has(ban.place)
+    })
+  })
+
+  Wording {
+    kind: if is_lost { "lost" } else { "passed_over" },
+    stopped: stopped.map(truck => if truck is none { "cutting" } else { "hauling" }),
+    road_taken: earner?.reason == "road_taken",
+    closures: named.map(ban => Named { id: ban.id }),
+  }
+}
+
+// Reads the statement a few entries at a time, and checks each of its days.
+fn Model.check_statement(self, deal: Deal, tally: Tally) {
+  var entries = List<Entry>(), from = ""
+  loop {
+    page = deal.client.get("{deal.path}/statement?limit=5&from={from}")
+    entries.append(json.decode<List<Entry>>(page.json_at("items")))
+    from = json.decode<Text?>(page.json_at("next")) else break
+  }
+
+  var days = List<Int>()
+  for i, entry in entries {
+    first = time.days_between(date(0), entry.first)
+    expect entry.days > 0 and entry.last == date(first + entry.days - 1)
+    if days.last() == first - 1 { expect entry.wording != entries[i - 1].wording }
+    for day in first..first + entry.days {
+      expect entry.wording.value == @wording(deal, day, tally.lost.has(day))
+      days.push(day)
+    }
+  }
+
+  expect days == (tally.lost + tally.passed_over).sorted()
 }
 
 // The routes that are left once other buyers' trucks have theirs, and keep those that they've had.
@@ -195,6 +263,7 @@ fn Model.check(edit self) {
     expect shown.json_at("lost_days") == json.encode(tally.lost.map(day => date(day)))
     expect shown.int_at("passed_over_days") == tally.passed_over.size
     expect shown.text_at("deadline") == "{date(tally.deadline)}"
+    @check_statement(deal, tally)
     for i, it in deal.bookings {
       (day, was) = (it.number(), earlier.deals[at].bookings[i])
       expect it.reason == @obstacle(deal, day, it.truck_kg)
