@@ -57,9 +57,8 @@ pub spec fn is_lost(facts: Facts, day: Day, haul: Haul?) -> Bool {
 pub spec fn is_workable(facts: Facts, day: Day, booked: Booked) -> Bool {
   booked.cuts
     or booked.haul is some(:goes_ahead)
-    or every work in [Work.cutting, Work.hauling(facts.sale.truck)] {
-      is_possible(facts, work, View.latest(day))
-    }
+    or (is_possible(facts, :cutting, View.latest(day))
+      and is_possible(facts, :hauling(facts.sale.truck), View.latest(day)))
 }
 
 // An extension in working days passes over each of its days that's neither lost nor workable.
@@ -78,6 +77,31 @@ fn can_do(facts: Facts, work: Work, view: View, edit finder: Finder) -> Bool {
   finder.can_get_out(facts.woods, Trip { landing: facts.site.landing, truck, view })
 }
 
+type Fate = lost | passed_over | used
+
+// This runs for each day of each term, so it asks no question twice.
+fn fate_of(facts: Facts, day: Day, booked: Booked, edit finder: Finder) -> Fate {
+  claim (result is :lost) == is_lost(facts, day, booked.haul)
+  claim (result is :passed_over) == is_passed_over(facts, day, booked)
+
+  (at_sale, now) = (View { day, known: facts.sale.sold }, View.latest(day))
+  can_cut = can_do(facts, :cutting, now, edit finder)
+  if not can_cut and can_do(facts, :cutting, at_sale, edit finder) { return :lost }
+  match booked.haul {
+    some(:goes_ahead) => return :used
+    some(:suspended(truck)) => if can_do(facts, :hauling(truck), at_sale, edit finder) {
+      return :lost
+    }
+    none => {}
+  }
+
+  as_sold = Work.hauling(facts.sale.truck)
+  can_haul = can_do(facts, as_sold, now, edit finder)
+  if not can_haul and can_do(facts, as_sold, at_sale, edit finder) { return :lost }
+  if facts.sale.extension_in is :calendar_days or day <= facts.sale.last { return :used }
+  if booked.cuts or (can_cut and can_haul) { :used } else { :passed_over }
+}
+
 fn takes_away(facts: Facts, work: Work, day: Day, edit finder: Finder) -> Bool {
   claim result == is_taken_away(facts, work, day)
 
@@ -85,38 +109,20 @@ fn takes_away(facts: Facts, work: Work, day: Day, edit finder: Finder) -> Bool {
     and can_do(facts, work, View { day, known: facts.sale.sold }, edit finder)
 }
 
-// Returns the truck whose hauling was lost. That's the booked one if its haul earns the day.
-fn lost_truck(facts: Facts, day: Day, haul: Haul?, edit finder: Finder) -> Kg? {
-  match haul {
-    some(:goes_ahead) => return none
-    some(:suspended(truck)) => {
-      at_sale = View { day, known: facts.sale.sold }
-      if can_do(facts, :hauling(truck), at_sale, edit finder) { return truck }
-    }
-    none => {}
-  }
-
-  if takes_away(facts, :hauling(facts.sale.truck), day, edit finder) {
-    facts.sale.truck
-  } else {
-    none
-  }
-}
-
-fn loses(facts: Facts, day: Day, haul: Haul?, edit finder: Finder) -> Bool {
-  claim result == is_lost(facts, day, haul)
-
-  takes_away(facts, :cutting, day, edit finder)
-    or lost_truck(facts, day, haul, edit finder) is not none
-}
-
+// Hauling is with the booked truck if its haul earns the day, and otherwise with the contract's.
 // Cutting comes first, here and in `impossible_work`.
 pub fn lost_work(facts: Facts, day: Day, haul: Haul?, edit finder: Finder) -> List<Work> {
   claim result.is_empty() == not is_lost(facts, day, haul)
 
   var lost = List<Work>()
   if takes_away(facts, :cutting, day, edit finder) { lost.push(:cutting) }
-  if lost_truck(facts, day, haul, edit finder) is some(truck) { lost.push(:hauling(truck)) }
+  (at_sale, as_sold) = (View { day, known: facts.sale.sold }, Work.hauling(facts.sale.truck))
+  if haul is some(:suspended(truck)) and can_do(facts, :hauling(truck), at_sale, edit finder) {
+    lost.push(:hauling(truck))
+  } else if haul is not some(:goes_ahead) and takes_away(facts, as_sold, day, edit finder) {
+    lost.push(as_sold)
+  }
+
   lost
 }
 
@@ -124,14 +130,6 @@ pub fn impossible_work(facts: Facts, day: Day, edit finder: Finder) -> List<Work
   [Work.cutting, Work.hauling(facts.sale.truck)].filter(work => {
     not can_do(facts, work, View.latest(day), edit finder)
   })
-}
-
-fn can_work(facts: Facts, day: Day, booked: Booked, edit finder: Finder) -> Bool {
-  claim result == is_workable(facts, day, booked)
-
-  if booked.cuts or booked.haul is some(:goes_ahead) { return true }
-  can_do(facts, :cutting, View.latest(day), edit finder)
-    and can_do(facts, :hauling(facts.sale.truck), View.latest(day), edit finder)
 }
 
 // A contract's lost and passed-over days before `next`.
@@ -172,10 +170,10 @@ pub fn Ledger.count_day(edit self, facts: Facts, booked: Booked, edit finder: Fi
 
   day = @next
   @next += 1
-  if loses(facts, day, booked.haul, edit finder) { return @lost.push(day) }
-  is_extra_working_day = facts.sale.extension_in is :working_days and day > facts.sale.last
-  if is_extra_working_day and not can_work(facts, day, booked, edit finder) {
-    @passed_over.push(day)
+  match fate_of(facts, day, booked, edit finder) {
+    :lost => @lost.push(day)
+    :passed_over => @passed_over.push(day)
+    :used => {}
   }
 }
 
