@@ -1,8 +1,9 @@
 #!/usr/bin/env python3
 """Runs the built server on the most roads that it allows, with every contract booked for a year.
 
-It then closes everyone's way out, kills the server, and checks what was saved. The first argument
-is the number of contracts. slow/full.sh passes the most that may be open.
+It then closes everyone's way out, kills the server, and checks what was saved. Last, it sells the
+tracts again under a closure that's known, which their extensions pass over. The first argument is
+the number of contracts. slow/full.sh passes the most that may be open.
 """
 import random
 import sys
@@ -48,6 +49,30 @@ def sell_and_book(admin, rng):
     return sales
 
 
+def pass_over_30_years(admin, open_sales):
+    def post_closure(place, first, last):
+        call(admin, "POST", "/closures", {"place": place, "reason": "wet", "first": day(first), "last": day(last)})
+
+    for path, _ in open_sales:
+        call(admin, "POST", f"{path}/close")
+    for name in ["front", "back"]:
+        post_closure({"road": name}, 2, 11_000)
+    for i in range(CONTRACTS):
+        sale = {"buyer": f"buyer{i}", "tract": f"t-{i}", "truck_kg": 40000, "first": day(1), "last": day(1)}
+        path = "/contracts/" + call(admin, "POST", "/contracts", sale)["id"]
+    post_closure({"soil": "clay"}, 1, 1)
+
+    newer = call(admin, "GET", f"/contracts?limit={CONTRACTS}")["next"]
+    listed = call(admin, "GET", f"/contracts?limit=200&from={newer}", timed="list contracts that pass over 30 years")
+    assert [item["deadline"] for item in listed["items"]] == [day(11_001)] * CONTRACTS
+
+    # Each of these begins a day later than the one before, and so begins an entry.
+    for i in range(12 * CONTRACTS):
+        post_closure({"road": f"ns-{i % SIDE}-{i // SIDE}"}, 3 + i, 11_000)
+    entries = call(admin, "GET", f"{path}/statement?limit=100", timed="show a statement of many closures")["items"]
+    assert [len(entry["closures"]) for entry in entries] == list(range(1, min(12 * CONTRACTS + 2, 100) + 1))
+
+
 server = start()
 try:
     rng = random.Random(1)
@@ -56,7 +81,7 @@ try:
     sales = sell_and_book(admin, rng)
     path, token = sales[0]
 
-    close(admin, "front", 13, "reroute every truck for two weeks")
+    brief = close(admin, "front", 13, "reroute every truck for two weeks")
     front = close(admin, "front", 11_000, "reroute every truck for a year")
     assert hauls_on(admin, 365) == {"rerouted"}
     back = close(admin, "back", 11_000, "suspend every truck, and close the forest for 30 years")
@@ -67,6 +92,8 @@ try:
     assert hauls_on(admin, 365) == {"suspended"}
     assert call(token, "GET", path, timed="show a contract")["extension_days"] == 11_001
     call(admin, "GET", "/contracts?limit=200", timed="list every contract")
+    statement = call(token, "GET", f"{path}/statement", timed="show a statement")["items"]
+    assert [entry["days"] for entry in statement] == [14, 326, 10, 10_651]
 
     for closure in [back, front]:
         call(admin, "POST", f"/closures/{closure}/lift", {"from": day(0)}, timed="lift a closure")
@@ -77,6 +104,8 @@ try:
     call(admin, "POST", f"{path}/close", timed="close out a contract")
     narrowed = {"from": "j-0-0", "to": "highway", "meters": 100, "single_operator": True}
     call(admin, "PUT", "/roads/front", narrowed, timed="make the main road single-operator")
+    call(admin, "POST", f"/closures/{brief}/lift", {"from": day(0)})
+    pass_over_30_years(admin, sales[1:])
 
     server.terminate()
     assert server.wait(30) == 0, "the server didn't stop cleanly"
