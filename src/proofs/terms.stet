@@ -11,6 +11,18 @@ proof fn days_had_grows(saved: State, woods: Forest, id: Str, sale: Contract, fr
   if from < to { days_had_grows(saved, woods, id, sale, from, to - 1) }
 }
 
+proof fn days_had_in_parts(saved: State, woods: Forest, id: Str, sale: Contract, day: Day) {
+  require sale.extension_in is :working_days and woods.sites.has(sale.tract) and sale.first <= day
+  claim days_had(saved, woods, id, sale, day)
+    == min(day, sale.last + 1)
+      - sale.first
+      - days_lost(saved, woods, id, sale, min(day, sale.last + 1))
+      + days_given_back(saved, woods, id, sale, day)
+  decreases day - sale.first
+
+  if sale.first < day { days_had_in_parts(saved, woods, id, sale, day - 1) }
+}
+
 // Each day before `end` was either had or is in one of the lists.
 proof fn days_add_up(
   saved: State,
