@@ -25,15 +25,60 @@ pub fn Entry.days(self) -> Int { @last - @first + 1 }
 // posted.
 pub data Statement { closures: List<(Text, Closure)>, entries: List<Entry> }
 
+// Each entry begins after those before it have ended, so no day is in two.
+spec fn are_in_order(entries: [Entry]) -> Bool {
+  every i, entry in entries {
+    entry.first <= entry.last and every earlier in entries[..i] { earlier.last < entry.first }
+  }
+}
+
+spec fn total_days(entries: [Entry]) -> Int { entries.sum(entry => entry.last - entry.first + 1) }
+
+// A lost day only names closures from after the sale.
+spec fn is_fair(reading: Reading, closures: [(Text, Closure)], sale: Contract) -> Bool {
+  reading.kind is :passed_over
+    or every at in reading.closures { closures.get(at) is some((_, it)) and it.posted > sale.sold }
+}
+
+spec fn kind_on(saved: State, woods: Forest, id: Str, sale: Contract, day: Day) -> Kind? {
+  if not terms.is_in_term(saved, woods, id, sale, day) { return none }
+  if terms.is_lost(saved, woods, id, sale, day) { return :lost }
+  if terms.is_passed_over(saved, woods, id, sale, day) { :passed_over } else { none }
+}
+
 pub fn of(saved: State, woods: Forest, id: Str, sale: Contract) -> Statement {
   proved require saved.is_shown_by(woods, sale.first)
+  claim total_days(result.entries)
+    == terms.extension_of(saved, woods, id, sale).deadline - sale.last
+  claim are_in_order(result.entries)
+  claim every entry in result.entries { is_fair(entry.reading, result.closures, sale) }
+  claim every entry in result.entries {
+    every day: Day {
+      if entry.first <= day <= entry.last {
+        kind_on(saved, woods, id, sale, day) == entry.reading.kind
+      }
+    }
+  }
 
   granted = terms.extension_of(saved, woods, id, sale)
   facts = Facts { woods, sale, site: woods.sites[sale.tract] }
   closures =
     saved.closures.all_by(it => it.last).from(sale.first).to_list().sorted_by(it => it.1.posted)
   var entries = List<Entry>(), routes = Routes(woods), finder = Finder()
-  for day in (granted.lost + granted.passed_over).sorted() {
+  days = (granted.lost + granted.passed_over).sorted()
+  prove extension.is_rising(days)
+  for done, day in days {
+    invariant total_days(entries) == done and are_in_order(entries)
+    invariant every entry in entries { done > 0 and entry.last <= days[done - 1] }
+    invariant every entry in entries { is_fair(entry.reading, closures, sale) }
+    invariant every entry in entries {
+      every listed: Day {
+        if entry.first <= listed <= entry.last {
+          kind_on(saved, woods, id, sale, listed) == entry.reading.kind
+        }
+      }
+    }
+
     add_day(edit entries, day, read_day(saved, facts, id, closures, day, edit routes, edit finder))
   }
 
@@ -41,6 +86,18 @@ pub fn of(saved: State, woods: Forest, id: Str, sale: Contract) -> Statement {
 }
 
 fn add_day(edit entries: List<Entry>, day: Day, take reading: Reading) {
+  proved require are_in_order(entries) and every entry in entries { entry.last < day }
+  claim are_in_order(entries) and every entry in entries { entry.last <= day }
+  claim total_days(entries) == total_days(old entries) + 1
+  claim every at, entry in entries {
+    if (old entries).get(at) is some(was) {
+      entry == was
+        or (entry == Entry { ..was, last: day } and was.last + 1 == day and was.reading == reading)
+    } else {
+      entry == Entry { first: day, last: day, reading }
+    }
+  }
+
   if entries.last() is some(previous) and previous.last + 1 == day and previous.reading == reading {
     entries[entries.size - 1].last = day
   } else {
@@ -58,6 +115,10 @@ fn read_day(
   edit routes: Routes,
   edit finder: Finder,
 ) -> Reading {
+  claim (result.kind is :lost)
+    == extension.is_lost(facts, day, terms.booked_on(saved, id, day).haul)
+  claim is_fair(result, closures, facts.sale)
+
   haul = terms.read_booked(saved, id, day).haul
   var stopped = extension.lost_work(facts, day, haul, edit finder)
   kind: Kind = if stopped.is_empty() { :passed_over } else { :lost }
