@@ -66,7 +66,7 @@ pub fn of(saved: State, woods: Forest, id: Str, sale: Contract) -> Statement {
     saved.closures.all_by(it => it.last).from(sale.first).to_list().sorted_by(it => it.1.posted)
   var entries = List<Entry>(), routes = Routes(woods), finder = Finder()
   days = (granted.lost + granted.passed_over).sorted()
-  prove extension.is_rising(days)
+  prove extension.is_rising(days)  // No day is both lost and passed over.
   for done, day in days {
     invariant total_days(entries) == done and are_in_order(entries)
     invariant every entry in entries { done > 0 and entry.last <= days[done - 1] }

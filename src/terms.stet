@@ -209,7 +209,6 @@ pub fn Terms.includes(
   claim result == is_in_term(saved, woods, id, sale, day)
   claim @is_ready_for(saved, woods, day)
 
-  proof days_had_grows(saved, woods, id, sale, sale.first, max(day, sale.first))
   if day <= sale.last { return sale.first <= day and not sale.is_closed_by(day) }
 
   edit ledger = @ledgers.get_or_insert(id, Ledger(sale))
