@@ -46,6 +46,15 @@ test "only the contract's own days count, including those of its extension" {
   expect lost([closed(:road(ridge), 11, 30)], under: Contract { ..sale, closed_on: 12 }) == [11, 12]
 }
 
+// `sale` has just the fields that earlier releases saved, and the store reads the rest as defaults.
+test "a contract from before there were working days keeps its deadline" {
+  woods = forest_with([closed(:soil(:clay), 20, 49, posted: 1), closed(:road(ridge), 11, 15)])
+  for (under, deadline) in [(sale, 24), (Contract { ..sale, extension_in: :working_days }, 54)] {
+    expect of(Facts { woods, sale: under, site: woods.sites["north"] }, Bookings {}).deadline
+      == deadline
+  }
+}
+
 test "a day that was sold for one kind of work is lost when that's stopped" {
   nest = closed(:tract("north"), 10, 19, posted: 1, stops: :cutting)
   expect lost([nest, closed(:road(ridge), 11, 11), closed(:soil(:clay), 12, 12, stops: :cutting)])
