@@ -28,6 +28,7 @@ call $ann POST /contracts/$id/bookings '{"work":"hauling","truck_kg":40000,"firs
 call $ada POST /closures '{"place":{"road":"ridge"},"reason":"wet","first":"'$(day 2)'","last":"'$(day 3)'"}'
 call $ann GET /contracts/$id/bookings   # Two days are suspended, since the creek's bridge is too weak.
 call $ann GET /contracts/$id            # "extension_days":2
+call $ann GET /contracts/$id/statement  # Those two days, and the closure that took them.
 ```
 
 ## The API
@@ -43,9 +44,10 @@ Anyone may join, as a `buyer`. The `admin` appoints each `forester` and each mem
 | `POST /closures` | forester for a wet road, otherwise office | See below |
 | `POST /closures/:id/lift` | the same | `from`, the first day that it no longer applies |
 | `GET /roads`, `/roads/:name`, `/tracts`, `/tracts/:name`, `/closures` | any member | `/closures` takes `since`, which is today by default |
-| `POST /contracts` | office | `buyer`, `tract`, `truck_kg`, `first`, `last` |
+| `POST /contracts` | office | `buyer`, `tract`, `truck_kg`, `first`, `last`, and optionally `extension_in` (working_days, the default, or calendar_days) |
 | `POST /contracts/:id/close` | office | Ends the contract tonight, and cancels its later days |
-| `GET /contracts`, `/contracts/:id` | its buyer, or staff | Shows `extension_days` and `deadline`, and for one contract `lost_days` |
+| `GET /contracts`, `/contracts/:id` | its buyer, or staff | Shows `extension_in`, `extension_days`, `passed_over_days` and `deadline`, and for one contract `lost_days` |
+| `GET /contracts/:id/statement` | its buyer, or staff | Lists the lost and passed-over days. See below |
 | `POST /contracts/:id/bookings` | its buyer | `work` (cutting or hauling), `first`, `last`, and for hauling `truck_kg` |
 | `DELETE /contracts/:id/bookings` | its buyer, or office | `?work=…&first=…&last=…` |
 | `GET /contracts/:id/bookings` | its buyer, or staff | Optionally `?since=…` |
@@ -61,9 +63,17 @@ Dates are written 2027-03-01, and a period includes both ends. Names have up to 
 
 **A booking** takes every day of its period that can be worked. The reply lists those as `booked`, with their routes, and the rest as `skipped`, with a reason. It's a 409 if none can be booked. Later, a day is `booked`, `rerouted` or `suspended`. The reasons are `tract_closed`, `no_route`, `road_taken`, `outside_contract` and `already_booked`.
 
-**A day is lost** if cutting, or hauling with the contract's truck, was possible on it as the forest was known at the sale, and now isn't. Hauling doesn't count if the buyer hauls anyway, with a lighter truck. A day is also lost if its booked haul is suspended, and would have been possible at the sale, unless its truck is heavier than the contract's, or it only lost its road by falling past the deadline for a while. Each lost day moves the deadline by one day. NOTES.md has the finer points.
+**A day is lost** if cutting, or hauling with the contract's truck, was possible on it as the forest was known at the sale, and now isn't. Hauling doesn't count if the buyer hauls anyway, with a lighter truck. A day is also lost if its booked haul is suspended, and would have been possible at the sale, unless its truck is heavier than the contract's, or it only lost its road by falling past the deadline for a while. `extension_days` counts the lost days. NOTES.md has the finer points.
 
-**Limits:** 5,000 roads, counting retired ones, 200 contracts that haven't been closed out, bookings up to 365 days ahead, and other dates up to 11,000 days ahead. With all of that in use, a year's booking took 0.6 s, and a closure that moved every truck for a year took 3 s. That grows with the routes: at 1,000 roads each, it took 10 s and 2.3 GB of memory. Other writes wait meanwhile. Each day of a term is counted on every read, so with the whole forest closed for 30 years, listing all 200 contracts took 25 s.
+**A day is passed over** if it comes after the `last` of a contract in working days, isn't lost, has no booked work that goes ahead, and cutting or hauling with the contract's truck is impossible on it. Whatever is open on it may still be booked, which uses the day. Each lost or passed-over day moves the deadline by one day. Contracts in calendar days pass over none, and they include all that were sold before there was a choice.
+
+**A statement** has an entry for each run of days that read the same, in order of date:
+
+    {"first":"2027-03-06","last":"2027-03-10","days":5,"kind":"lost","stopped":["hauling"],"road_taken":false,"closures":[…]}
+
+`kind` is `lost` or `passed_over`. `stopped` is the work that was lost, or that's impossible on a passed-over day. `road_taken` is true if the hauling was lost by a haul that's suspended for that reason. `closures` has those in force that stop some of that work, in the order that they were posted. Each is on the tract, its soil, or a road of any route that bears the truck and passes no junction twice, open or not. The truck is the booked one if its suspended haul earned the day, and otherwise the contract's. A lost day only names closures from after the sale, and may name none, as when a survey took it.
+
+**Limits:** 5,000 roads, counting retired ones, 200 contracts that haven't been closed out, bookings up to 365 days ahead, and other dates up to 11,000 days ahead. With all of that in use, a year's booking took 0.6 s, and a closure that moved every truck for a year took 3 s. That grows with the routes: at 1,000 roads each, it took 10 s and 2.3 GB of memory. Other writes wait meanwhile. Each day of a term is counted on every read, so with the whole forest closed for 30 years, listing all 200 contracts took 13 s, or 28 s if they all passed over those years. A page of a statement then took under 1 s.
 
 ## What's proved, and what's tested
 The proofs take the store and the library's calendar as given. They're about calls that return, so that planning and counting come to an end is only tested. So are reading requests, working out today's date, and writing the replies. The rules' numbers are those in NOTES.md.
@@ -72,9 +82,10 @@ The proofs take the store and the library's calendar as given. They're about cal
 - *What's open.* A road admits a truck exactly if its current survey bears that weight and no closure stops it. A tract is open to some work exactly if no closure of it or of its soil stops that. A closure applies from its first day through its last, in its season, until it's lifted. The forest that's loaded has the stored roads and tracts, and every stored closure from the day asked for, each at its own place.
 - *Safety (rules 1 to 3).* When a day is booked or replanned, each job that goes ahead is on an open tract. Each haul has an unbroken route from its landing to the highway, on roads that are open and bear its truck. No two buyers share a single-operator road, and no haul is on one that's stored as kept for another buyer. That today's roads do get kept is checked as it runs.
 - *No needless refusal (rule 4).* The planner only refuses a day of the term, or leaves it suspended, if the tract is closed, or every route is unusable or has a single-operator road that another buyer is on, or that's kept for one. It gives the true reason. A haul is only on a detour if it can't have its booked route. One that's still safe, is on nobody else's kept road, and meets nobody who booked before it, keeps its route or goes back to its booked one. No haul is left suspended because a detour has just gone to one that was booked later. Choosing which days to replan, handing the planner the right forest, kept roads and jobs in order, and saving its answer are only tested.
-- *The term (rules 3 and 5).* A contract runs until its buyer has had as many days as they bought, not counting lost ones, or until it's closed out. That goes by the stored closures, roads and hauls. The deadline is its last day plus the number of lost days, and is the last day of that term unless it was closed out sooner. The lost days are exactly those of the term that are lost as defined above, and none is counted twice. A booking is refused as `outside_contract` on exactly the days outside that same term.
-- *Known closures (rule 6).* Unless its haul is suspended, a day is only lost if a closure from after the sale shuts the tract to the work, or later closures and surveys cut every route that the contract's truck had at the sale. A suspended haul earns nothing for hauling if neither its truck nor the contract's could have hauled that day as sold. A day on which the tract was sold as closed to all work earns nothing, whatever else closes.
-- *Heavier trucks (rule 9).* A day is booked as oversize exactly if its truck is heavier than the contract's. Whatever becomes of an oversize haul, its day is only lost if it would be with no booking. That's about the haul's own day and contract. Like any haul, it can send other buyers onto other roads, and a lighter haul that they then block is credited as usual.
+- *The term (rules 3 and 5).* A contract runs until its buyer has had as many days as they bought, not counting those that are lost or passed over, or until it's closed out. That goes by the stored closures, roads and bookings. The deadline is its last day plus the number of both, and is the last day of that term unless it was closed out sooner. The lost and passed-over days are exactly those of the term that are as defined above, and none is counted twice. In working days, a contract that isn't closed out runs until each day lost from its term as sold has come back as one that isn't lost and can be worked, whatever closures it runs into. A day can be worked if booked work goes ahead on it, or if both kinds of work are possible, ignoring other buyers. A booking is refused as `outside_contract` on exactly the days outside that same term.
+- *Known closures (rule 6).* Unless its haul is suspended, a day is only lost if a closure from after the sale shuts the tract to the work, or later closures and surveys cut every route that the contract's truck had at the sale. A suspended haul earns nothing for hauling if neither its truck nor the contract's could have hauled that day as sold. A day on which the tract was sold as closed to all work is never lost, whatever else closes, though it may be passed over.
+- *Heavier trucks (rule 9).* A day is booked as oversize exactly if its truck is heavier than the contract's. Whatever becomes of an oversize haul, its day is only lost, or passed over, if it would be with no booking. That's about the haul's own day and contract. Like any haul, it can send other buyers onto other roads, and a lighter haul that they then block is credited as usual.
+- *The statement (rule 10).* Its entries' days add up to how far the deadline has moved. They're in order, no day is in two, and each day is one of the term's that's lost or passed over, as its entry says. A lost entry names no closure that was known at the sale. Which other closures it names, `stopped`, `road_taken`, joining days into entries and paging are only tested.
 - *The records, for every route.* A sale's terms never change, and surveys, closures and lifts are only ever added. Each sale, survey, closure and lift gets a later serial number than those of all earlier changes, which is what says whether it was known at a sale. Only staff post and lift closures, and a forester only for a wet road.
 - *Looking up contracts (rules 7 and 8).* The lookups in src/access.stet give a buyer only their own contracts, and never refuse them one that they ask for by its id. The one for booking admits only the contract's buyer, and the one for canceling admits exactly its buyer, the office and the admin. That each route uses those lookups is only tested.
 
@@ -91,8 +102,9 @@ The proofs take the store and the library's calendar as given. They're about cal
 Finding the days and jobs that a change affects is only tested.
 
 **Only tested**
-- By comparing random histories with a plain model: every day that needs replanning gets it, a new booking gets the shortest route, and the replies show all of the above. No two buyers are seen on one single-operator road during a day, and no road is kept for a buyer who hasn't had it. The histories have seasons, lifts, new and retired roads, restarts, and buyers who compete for one detour. `stet test src/model.tests --for 5m` tries new ones.
-- By random bookings and cancellations: a suspended haul earns nothing unless the forest stopped it (rule 6), and a buyer who only books heavier trucks gets the same extension as one who never books (rule 9).
+- By comparing random histories with a plain model: every day that needs replanning gets it, a new booking gets the shortest route, each day of each statement reads as it should, and the replies show all of the above. No two buyers are seen on one single-operator road during a day, and no road is kept for a buyer who hasn't had it. The histories have seasons, lifts, new and retired roads, restarts, extensions that run into known closures, and buyers who compete for one detour. `stet test src/model.tests --for 5m` tries new ones.
+- By random bookings and cancellations: a suspended haul earns nothing unless the forest stopped it (rule 6), and a buyer who only books heavier trucks gets the same extension as one who never books, if no closure was known at the sale (rule 9).
+- By trying every route in random forests: which roads are on a truck's routes.
 - By examples: a job that falls outside its term passes its road on at once. The random histories can miss that.
 - No route shows a buyer another's contract, or gives away that it exists, except that `road_taken` tells them that someone has a single-operator road.
 - Two requests at once can't both get a road, and a crash can't save a closure without its suspensions.
