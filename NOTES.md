@@ -1,7 +1,7 @@
 # Notes
 
 ## Open questions
-None.
+- An assignment should carry bookings over as they stand, but that can give one single-operator road to two buyers in a day. Rule 2 wins: the assignment goes through, and just the hauls that would break it are rerouted or suspended, as below. One that's suspended earns its day like any other. Should such an assignment be refused instead, or earn nothing?
 
 ## Rules that must always hold
 1. My truck is only sent along a route that's open that day, and bears its weight from the landing all the way to the highway.
@@ -14,11 +14,13 @@ None.
 8. Only I book under my contract, and only I, the office or the admin cancel.
 9. Booking a heavier truck than my contract's never earns me a day that I wouldn't have earned without booking.
 10. My statement's days add up to exactly how far my deadline has moved. It has no day twice, and never blames a lost day on a closure that was known at the sale.
+11. An assignment isn't a new sale. Just the same closures count as known at the sale, and every day that has passed keeps its credit.
+12. Once my contract has been assigned to someone else, I can no longer see it, book under it or cancel its days, unless my role lets me.
 
 ## Other rules
 - A sale happens when the office records it, and whatever had been recorded by then was known. Sales, closures and lifts can't be backdated.
 - Staff may buy timber, and keep their role's powers when they do.
-- Anyone may join under any free name, so the office checks a buyer's name before a sale.
+- Anyone may join under any free name, so the office checks a buyer's name before a sale or an assignment.
 - A day needn't be booked to be lost. It's lost if either cutting or hauling is stopped, and it's still one day.
 - A sale's extension is in working days unless it asks for calendar days, and that never changes. Contracts that were stored before there was a choice are in calendar days, which run even through a closure that was known at the sale.
 - In working days, a day after the last as sold is lost like any other. If it isn't, it's used when any booked work goes ahead on it, or when both cutting and hauling with the contract's truck are possible. Otherwise it's passed over. The contract runs until it has used as many as it lost from its term as sold.
@@ -46,7 +48,10 @@ None.
 - A new survey of a road applies from today. A road's ends can't change, so retire it and record it again, after lifting its closures.
 - A sale is refused if no roads bear its truck, and so is a survey or a retirement that would leave an open contract like that. For a bridge that has weakened, post a closure with `trucks_over`.
 - A tract's soil and landing can't change once it's sold. It may be sold more than once, even for the same days.
-- A contract counts as open, even after its deadline, until the office closes it out.
+- A contract counts as open, even after its deadline, until the office closes it out. Until then it may be assigned to any member, any number of times. After that, even naming its own buyer gets `closed`.
+- An assigned contract's bookings keep their trucks, routes and places in line. But a single-operator road that the former buyer has had today stays theirs until midnight, so today's haul goes round it or is suspended as `road_taken`.
+- If an assigned haul shared a single-operator road on a later day with one that the former buyer still has, the first-booked keeps it, and the other is rerouted or suspended. Hauls that an assignment brings under one buyer may share a road at once. Either can move a deadline.
+- Someone who can no longer see a contract gets 404 even for repeating a booking or a cancellation under its `idempotency-key`.
 - A buyer can tell that someone has a single-operator road on a day, since they're refused it or sent round it. They're never told who.
-- Today is by the server's clock and `TIME_ZONE`. If either is set back, days that had passed can be changed again.
+- Today is by the server's clock and `TIME_ZONE`. If either is set back, days that had passed can be changed again. On those days, a contract that has since been assigned still hauls as the buyer who had it then.
 - Accounts can't be deleted or renamed, and there's no way to change a password.
