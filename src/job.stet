@@ -13,6 +13,8 @@ pub type Status = booked | rerouted(Route) | suspended(Obstacle)
 
 // Jobs with lower serial numbers were booked first. Cutting has an empty route.
 //
+// `buyer` is whoever has the contract on the job's day, so an assignment leaves past days alone.
+//
 // A job has lapsed if it was going ahead until it fell outside its contract, and hasn't gone ahead
 // since. It gave up its roads then, so it isn't the forest's doing if someone else now has them.
 //

@@ -240,7 +240,7 @@ pub State is saved_state.Stored {
     tx.guard_rule("only the office records tracts, roads and sales", office_records)
 
     sales_are_final =
-      contracts.all_changes(before.contracts, (_, was, now) => only_closes_out(was, now))
+      contracts.all_changes(before.contracts, (_, was, now) => keeps_terms(was, now))
     kept_sales = tx.keeps_rule("a contract's terms never change", sales_are_final)
     proved require kept_sales
 
@@ -275,15 +275,26 @@ pub State is saved_state.Stored {
 
     buyers_book = jobs.all_changes(before.jobs, ((id, _, _), was, now) => {
       sale = contracts.get(id) else return false
-      if now is some(row) and (row.buyer, row.tract) != (sale.buyer, sale.tract) { return false }
-      sale.buyer == tx.user_id or is_replanned(was, now) or (now is none and is_office)
+      row = now else return sale.buyer == tx.user_id or is_office
+
+      // If the clock is set back, a job that's replanned may still have a former buyer.
+      if is_same_booking(was, row) { return row.buyer == sale.buyer or row.buyer == was?.buyer }
+      sale.buyer == tx.user_id and (row.buyer, row.tract) == (sale.buyer, sale.tract)
     })
 
     tx.guard_rule("only a contract's buyer books, and only they or the office cancel", buyers_book)
 
+    bookings_follow = contracts.all_changes(before.contracts, (id, was, now) => {
+      buyer = now?.buyer else return true
+      was?.buyer == buyer
+        or jobs.all().under(id).from((id, today)).values().all(it => it.buyer == buyer)
+    })
+
+    tx.guard_rule("an assigned contract's bookings go with it", bookings_follow)
+
     oversize_is_marked = jobs.all_changes(before.jobs, ((id, _, _), was, now) => {
       row = now else return true
-      is_replanned(was, now) or contracts.get(id)?.is_exceeded_by(row.work) == row.is_oversize
+      is_same_booking(was, row) or contracts.get(id)?.is_exceeded_by(row.work) == row.is_oversize
     })
 
     tx.guard_rule("a booking is marked as oversize exactly if it is", oversize_is_marked)
@@ -358,16 +369,17 @@ fn only_adds_lifts(before: Closure?, after: Closure?) -> Bool {
   was == Closure { ..now, lifts: now.lifts.first_items(was.lifts.size) }
 }
 
-fn only_closes_out(before: Contract?, after: Contract?) -> Bool {
+// An open contract may be assigned or closed out.
+fn keeps_terms(before: Contract?, after: Contract?) -> Bool {
   was = before else return true
   now = after else return false
-  was == Contract { ..now, closed_on: none }
+  was == Contract { ..now, buyer: was.buyer, closed_on: none }
 }
 
-fn is_replanned(before: Job?, after: Job?) -> Bool {
+// The job has only been replanned, or gone to another buyer.
+fn is_same_booking(before: Job?, now: Job) -> Bool {
   before is some(was)
-    and after is some(now)
-    and was == Job { ..now, status: was.status, has_lapsed: was.has_lapsed }
+    and was == Job { ..now, buyer: was.buyer, status: was.status, has_lapsed: was.has_lapsed }
 }
 
 // The days whose jobs this change could have made unsafe.

@@ -87,7 +87,7 @@ test "a closure can be lifted, but not edited or removed" {
 
 const sale = Contract { buyer: "ann", tract: "north", truck: 20_000, first: 10, last: 20, sold: 2 }
 
-test "only the office sells, and a sale can only be closed out" {
+test "only the office sells, and a sale can only be assigned or closed out" {
   var before = forest_with_road()
   expect broken_rule(before, "ann", :buyer, state => state.contracts.put("s", sale))
     == "only the office records tracts, roads and sales"
@@ -100,6 +100,22 @@ test "only the office sells, and a sale can only be closed out" {
   converted = Contract { ..sale, extension_in: :working_days }
   expect broken_rule(before, "olga", :office, state => state.contracts.put("s", converted)) == rule
   expect broken_rule(before, "olga", :office, state => state.contracts.remove("s")) == rule
+}
+
+test "only the office assigns a contract, and only an open one, on the same terms" {
+  var before = State {}
+  before.contracts.put("s", sale)
+  (assigned, role) = (Contract { ..sale, buyer: "bo" }, each(Role.all))
+  expect broken_rule(before, "ann", role, state => state.contracts.put("s", assigned))
+    == if role is :office | :admin { "" } else { "only the office records tracts, roads and sales" }
+
+  (resold, rule) = (Contract { ..assigned, sold: 3 }, "a contract's terms never change")
+  expect broken_rule(before, "olga", :office, state => state.contracts.put("s", resold)) == rule
+
+  before.contracts.put("s", Contract { ..sale, closed_on: 12 })
+  for late in [assigned, Contract { ..assigned, closed_on: 12 }] {
+    expect broken_rule(before, "olga", :office, state => state.contracts.put("s", late)) == rule
+  }
 }
 
 const haul = Job {
@@ -168,6 +184,39 @@ test "a heavier haul that an earlier release saved can be replanned, and still e
     state.jobs.put(("a", 12, "hauling"), Job { ..unmarked, status: :suspended(:no_route) })
     expect terms.extension_of(state, state.forest_from(sale.first), "a", sale).lost == [12]
   }) == ""
+}
+
+test "an assignment takes the bookings from today on, as they were booked" {
+  var before = forest_with_haul()
+  cutting = Job { ..haul, work: :cutting, booked_route: [] }
+  before.jobs.put(("a", 16, "cutting"), cutting)
+  (moved, left_behind) =
+    (Job { ..cutting, buyer: "cy" }, "an assigned contract's bookings go with it")
+  for (today, row, expected) in [
+    (16, moved, ""),
+    (16, cutting, left_behind),
+    (15, moved, left_behind),
+    (17, cutting, ""),
+    (17, moved, "nothing is backdated"),
+    (16, Job { ..moved, buyer: "bo" }, booking_rule),
+    (16, Job { ..moved, serial: 4 }, booking_rule),
+  ] {
+    expect broken_rule(before, "olga", :office, state => {
+      state.contracts.put("a", Contract { ..sale, buyer: "cy" })
+      if row != cutting { state.jobs.put(("a", 16, "cutting"), row) }
+    }, today) == expected
+  }
+}
+
+test "a former buyer can't book or cancel, even on a day that's still in their name" {
+  var before = forest_with_haul()
+  before.contracts.put("a", Contract { ..sale, buyer: "cy" })
+  key = ("a", 15, "hauling")
+  lighter = Job { ..haul, work: :hauling(9000) }
+  expect broken_rule(before, "ann", :buyer, state => state.jobs.remove(key)) == booking_rule
+  for user in ["ann", "cy"] {
+    expect broken_rule(before, user, :buyer, state => state.jobs.put(key, lighter)) == booking_rule
+  }
 }
 
 test "a job can't be saved if it's unsafe" {
