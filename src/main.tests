@@ -52,6 +52,7 @@ fn set_up_customer(name: Str) -> Customer {
   )
   nest = `{"place":{"tract":"north"},"reason":"wildlife","stops":"cutting","last":"2040-12-31","season":{"from":"04-01","through":"07-15"}}`
   _ = staff.office.post("/closures", nest.replace("north", name))
+  _ = sale.assign(staff.office, sale.client)
   Customer {
     people: [sale.client],
     staff: [log_in("ada"), staff.office, staff.forester],
@@ -63,6 +64,7 @@ fn set_up_customer(name: Str) -> Customer {
       "POST /closures",
       "POST /closures/:id/lift",
       "POST /contracts",
+      "POST /contracts/:id/assign",
       "POST /contracts/:id/close",
       "GET /days/:date",
     ],

@@ -107,6 +107,18 @@ pub fn sell(
   Sale { client: buyer, path: "/contracts/{sold.text_at("id")}" }
 }
 
+pub fn Sale.ask_to_assign(self, by: TestClient, buyer: Str) -> Reply {
+  by.post("{@path}/assign", json.object().put("buyer", buyer).finish())
+}
+
+// Returns the contract as its new buyer has it.
+pub fn Sale.assign(self, by: TestClient, buyer: TestClient) -> Sale {
+  assigned = @ask_to_assign(by, buyer.name)
+  expect assigned.status() == 200 and assigned.text_at("buyer") == buyer.name
+  expect assigned.body == buyer.get(@path).body
+  Sale { client: buyer, path: @path }
+}
+
 pub fn Sale.cut(self, first: Str, last: Str) -> Reply {
   body = json.object().put("work", "cutting").put("first", first).put("last", last)
   @client.post("{@path}/bookings", body.finish())

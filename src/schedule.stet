@@ -89,10 +89,27 @@ pub fn cancel(edit saved: State, id: Str, kinds: [WorkKind], first: Day, last: D
   sweep(edit saved, first, replans_through: last, [id])
 }
 
+// Gives a contract to a buyer, along with its jobs from today on. Those days are replanned, since
+// that changes which hauls may share a single-operator road.
+pub fn assign(edit saved: State, id: Str, sale: Contract, buyer: Str, today: Day) {
+  proved require saved.contracts.row(id) == sale
+
+  if buyer == sale.buyer { return }
+  keep_roads(edit saved, View.latest(today))
+  saved.contracts.put(id, Contract { ..sale, buyer })
+  keys = saved.jobs.all().under(id).from((id, today)).keys()
+  for key in keys {
+    _ = saved.jobs.update(key, row => { row.buyer = buyer })
+  }
+
+  if keys.last() is some((_, last, _)) { sweep(edit saved, today, replans_through: last, [id]) }
+}
+
 // Replans the booked days from `first` through `last`, after the latest record has changed what's
-// open on them. Nothing else takes a haul off a road today.
+// open on them.
 pub fn settle(edit saved: State, today: Day, first: Day, last: Day) {
-  if first == today { keep_roads(edit saved, today) }
+  // If a survey has just made a road single-operator, it's nobody's yet.
+  if first == today { keep_roads(edit saved, saved.previous_view(today)) }
   sweep(
     edit saved,
     first,
@@ -102,12 +119,12 @@ pub fn settle(edit saved: State, today: Day, first: Day, last: Day) {
 }
 
 // Keeps each single-operator road for the buyer who has it, since their truck may be on it whatever
-// becomes of the haul. This goes by the forest before the change, so if a survey has just made a
-// road single-operator, it's nobody's yet.
-fn keep_roads(edit saved: State, today: Day) {
+// becomes of the haul. This has to come before anything that may take a haul off a road today, and
+// `view` is today's forest as those hauls were planned.
+fn keep_roads(edit saved: State, view: View) {
+  today = view.day
   if saved.booked_days(today, today).is_empty() { return }
-  holds = saved.holds_in(saved.forest_from(today), saved.previous_view(today))
-    else panic("only sound plans are saved")
+  holds = saved.holds_in(saved.forest_from(today), view) else panic("only sound plans are saved")
   if holds != saved.kept_on(today) { saved.kept_roads.put(today, holds) }
 }
 

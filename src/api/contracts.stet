@@ -24,6 +24,7 @@ pub fn add_routes(edit router: http.Router<Text>) {
   router.read("GET /contracts", list)
   router.read("GET /contracts/:id", show)
   router.write("POST /contracts", sell)
+  router.write("POST /contracts/:id/assign", assign)
   router.write("POST /contracts/:id/close", close_out)
 }
 
@@ -51,6 +52,10 @@ fn extend(state: State, rows: [(Text, Contract)]) -> List<Extended> {
 
 fn buyer_name(people: Members, id: Str) -> Text {
   people.get(id)?.name else panic("no member is ever removed")
+}
+
+fn buyer_id(people: Members, name: Str) -> Text {
+  error.check_field("buyer", people.by_name(name), "isn't a member").id
 }
 
 fn summary(people: Members, extended: Extended) -> ContractReply {
@@ -108,7 +113,7 @@ fn sell(office: Office, request: Request, form: SaleForm) -> Response {
     (first, last) =
       (dates.upcoming("first", form.first, today), dates.upcoming("last", form.last, today))
     dates.check_order(first, last)
-    buyer = error.check_field("buyer", tx.members.by_name(form.buyer), "isn't a member").id
+    buyer = buyer_id(tx.members, form.buyer)
     _ = error.check_field("tract", state.tracts.get(form.tract), "isn't a tract")
     if state.contracts.all_by(it => it.open_from).count() >= max_open_contracts {
       fail error.conflict("close out some contracts first", code: "too_many_contracts")
@@ -132,6 +137,21 @@ fn sell(office: Office, request: Request, form: SaleForm) -> Response {
 
     state.contracts.insert(id, row)
     http.json_of(201, reply(tx.members, extend(state, [(id, row)])[0]))
+  })
+}
+
+data AssignmentForm is Json { buyer: Text }
+
+fn assign(office: Office, request: Request, id: Str, form: AssignmentForm) -> Response {
+  database.write(request, office.caller, (state, tx) => {
+    sale = error.found(state.contracts.get(id))
+    buyer = buyer_id(tx.members, form.buyer)
+    if sale.closed_on is not none {
+      fail error.conflict("it has been closed out", code: "closed")
+    }
+
+    schedule.assign(edit state, id, sale, buyer, calendar.day_at(tx.now))
+    http.json_of(200, reply(tx.members, extend(state, [(id, Contract { ..sale, buyer })])[0]))
   })
 }
 

@@ -1,0 +1,247 @@
+// Contracts that are assigned to another buyer. Day 0 is today, and Ann buys north for days 0 to
+// 20.
+import json
+import time { Date }
+import server/scenarios
+import ./scenes { Crew, Sale, close_road, creek, log_in, ridge, sign_up, with_camp }
+
+with scenarios
+
+const weak_creek = ("creek", `"meters":8000,"max_kg":30000`)
+
+fn day(number: Int) -> Text {
+  "{Date { year: 2027, month: 3, day: 1 }.plus_days(number) else panic("it's near")}"
+}
+
+// Describes a run of days as `Sale.days` and `scenes.skipped` do.
+fn run(first: Int, last: Int, words: Str) -> List<Text> {
+  List.filled_by(last - first + 1, i => "{day(first + i)[5..]} {words}")
+}
+
+fn sell_to_ann(staff: Crew, extension_in: Str? = none) -> Sale {
+  scenes.sell(staff, sign_up("ann"), "north", 40_000, day(0), day(20), extension_in)
+}
+
+fn expect_shut_out(sale: Sale) {
+  expect sale.client.get("/contracts").int_at("items.size") == 0
+  for refused in [
+    sale.client.get(sale.path),
+    sale.client.get("{sale.path}/bookings"),
+    sale.client.get("{sale.path}/statement"),
+    sale.haul(40_000, day(8), day(8)),
+    sale.cancel("hauling", day(1), day(1)),
+  ] {
+    expect refused.status() == 404
+  }
+}
+
+test "a contract and its bookings go to the new buyer, and the former one is shut out" {
+  with_camp([ridge, weak_creek], staff => {
+    ann = sell_to_ann(staff)
+    _ = ann.haul(40_000, day(0), day(5))
+    _ = ann.cut(day(1), day(2))
+    sold = ann.client.get(ann.path)
+
+    bo = ann.assign(staff.office, sign_up("bo"))
+    expect bo.client.get(bo.path).body == sold.body.replace(`"ann"`, `"bo"`)
+    expect bo.extension() == "none, until 03-21"
+    expect bo.days() == (run(0, 5, "booked ridge") + run(1, 2, "booked")).sorted()
+    listed = bo.client.get("/contracts")
+    expect listed.int_at("items.size") == 1 and listed.text_at("items.0.id") == sold.text_at("id")
+    expect_shut_out(ann)
+
+    expect bo.cancel("hauling", day(5), day(5)).status() == 204
+    expect bo.haul(40_000, day(6), day(7)).status() == 201
+    scenarios.kill()
+    scenarios.start([])
+    expect bo.client.get(bo.path).text_at("buyer") == "bo" and bo.days().size == 9
+    expect_shut_out(ann)
+  })
+}
+
+test "the extension and the statement carry over" {
+  with_camp([ridge, weak_creek], staff => {
+    spring = json.object().object("place", json.object().put("soil", "clay")).put("reason", "soil")
+    _ = staff.office.post("/closures", spring.put("first", day(21)).put("last", day(30)).finish())
+    ann = sell_to_ann(staff)
+    _ = close_road(staff.forester, "ridge", day(5), day(9))
+    (shown, statement) = (ann.client.get(ann.path), ann.client.get("{ann.path}/statement"))
+    expect shown.int_at("extension_days") == 5 and shown.int_at("passed_over_days") == 10
+    expect shown.text_at("deadline") == day(35) and statement.int_at("items.size") == 2
+
+    bo = ann.assign(staff.office, sign_up("bo"))
+    expect bo.client.get(bo.path).body == shown.body.replace(`"ann"`, `"bo"`)
+    expect bo.client.get("{bo.path}/statement").body == statement.body
+    expect scenes.skipped(bo.haul(40_000, day(31), day(40))) == run(36, 40, "outside_contract")
+    expect bo.days() == run(31, 35, "booked ridge")
+  })
+}
+
+test "rerouted and suspended hauls carry over, and are restored for the new buyer" {
+  with_camp([ridge, weak_creek], staff => {
+    ann = sell_to_ann(staff)
+    _ = ann.haul(30_000, day(1), day(2))
+    _ = ann.haul(40_000, day(3), day(4))
+    wet = close_road(staff.forester, "ridge", day(1), day(4))
+
+    bo = ann.assign(staff.office, sign_up("bo"))
+    expect bo.days() == run(1, 2, "rerouted creek") + run(3, 4, "suspended no_route")
+    expect bo.extension() == "03-04 03-05, until 03-23"
+
+    scenes.lift(staff.forester, wet, day(1))
+    expect bo.days() == run(1, 4, "booked ridge")
+    expect bo.extension() == "none, until 03-21"
+  })
+}
+
+test "the new buyer sees the past days, which keep their credit" {
+  with_camp([ridge, weak_creek], staff => {
+    ann = sell_to_ann(staff)
+    _ = ann.haul(40_000, day(0), day(3))
+    _ = close_road(staff.forester, "ridge", day(0), day(0))
+    scenarios.move_clock(24h)
+
+    bo = ann.assign(staff.office, sign_up("bo"))
+    expect bo.days() == run(0, 0, "suspended no_route") + run(1, 3, "booked ridge")
+    expect bo.extension() == "03-01, until 03-22"
+  })
+}
+
+test "a contract can be assigned to its own buyer, onward, and back" {
+  with_camp([ridge, weak_creek], staff => {
+    sale = sell_to_ann(staff)
+    _ = sale.haul(40_000, day(1), day(3))
+    buyers = [sale.client, sign_up("bo"), sign_up("cy")]
+    for (by, at) in [("olga", 0), ("olga", 1), ("olga", 2), ("ada", 0)] {
+      expect sale.assign(log_in(by), buyers[at]).days() == run(1, 3, "booked ridge")
+      for other, client in buyers {
+        if other != at { expect_shut_out(Sale { ..sale, client }) }
+      }
+    }
+  })
+}
+
+test "an assignment needs the office, a member and an open contract" {
+  with_camp([ridge, weak_creek], staff => {
+    (ann, bo) = (sell_to_ann(staff), sign_up("bo"))
+    for by in [ann.client, bo, staff.forester] {
+      expect ann.ask_to_assign(by, "bo").status() == 403
+    }
+
+    expect ann.ask_to_assign(staff.office, "nobody").status() == 400
+    unknown = Sale { ..ann, path: "/contracts/unknown" }
+    expect unknown.ask_to_assign(staff.office, "bo").status() == 404
+
+    expect staff.office.post("{ann.path}/close", "").status() == 200
+    for name in ["bo", "ann"] {
+      refused = ann.ask_to_assign(staff.office, name)
+      expect refused.status() == 409 and refused.text_at("error") == "closed"
+    }
+
+    expect ann.client.get(ann.path).text_at("buyer") == "ann"
+  })
+}
+
+test "a contract in calendar days stays so, and can be assigned after its deadline" {
+  with_camp([ridge], staff => {
+    ann = sell_to_ann(staff, "calendar_days")
+    _ = ann.haul(40_000, day(1), day(2))
+    _ = close_road(staff.forester, "ridge", day(2), day(2))
+    scenarios.move_clock(24h * 22)
+
+    bo = ann.assign(staff.office, sign_up("bo"))
+    expect bo.client.get(bo.path).text_at("extension_in") == "calendar_days"
+    expect bo.days() == ["03-02 booked ridge", "03-03 suspended no_route"]
+    expect bo.extension() == "03-03, until 03-22"
+  })
+}
+
+test "a heavier truck than the contract's earns the new buyer nothing either" {
+  with_camp([ridge, ("flat", `"meters":8000,"max_kg":40000`)], staff => {
+    ann = sell_to_ann(staff)
+    _ = ann.haul(40_001, day(1), day(1))
+    bo = ann.assign(staff.office, sign_up("bo"))
+    _ = close_road(staff.forester, "ridge", day(1), day(1))
+    expect bo.days() == ["03-02 suspended no_route"] and bo.extension() == "none, until 03-21"
+  })
+}
+
+test "staff who had a contract keep just what their role allows" {
+  (name, canceled) = each(("fred", 404), ("olga", 204))
+  with_camp([ridge], staff => {
+    former = sell_to_ann(staff).assign(staff.office, log_in(name))
+    expect former.haul(40_000, day(1), day(1)).status() == 201
+    _ = former.assign(staff.office, sign_up("bo"))
+    expect former.days() == ["03-02 booked ridge"]
+    expect former.haul(40_000, day(2), day(2)).status() == 404
+    expect former.cancel("hauling", day(1), day(1)).status() == canceled
+  })
+}
+
+test "if the clock goes back, a day from before an assignment can be replanned and booked again" {
+  with_camp([ridge, weak_creek], staff => {
+    ann = sell_to_ann(staff)
+    _ = ann.haul(40_000, day(0), day(0))
+    scenarios.move_clock(24h)
+    bo = ann.assign(staff.office, sign_up("bo"))
+    scenarios.move_clock(-24h)
+
+    _ = close_road(staff.forester, "ridge", day(0), day(0))
+    expect bo.days() == ["03-01 suspended no_route"]
+    expect_shut_out(ann)
+    expect bo.haul(30_000, day(0), day(0)).status() == 201
+    expect bo.days() == ["03-01 booked creek"]
+  })
+}
+
+test "a single-operator road goes with the contract on later days, but not today" {
+  has_detour = each(true, false)
+  with_camp(if has_detour { [creek, ("loop", `"meters":9000`)] } else { [creek] }, staff => {
+    ann = sell_to_ann(staff)
+    _ = ann.haul(40_000, day(0), day(1))
+    bo = ann.assign(staff.office, sign_up("bo"))
+    today = if has_detour { "03-01 rerouted loop" } else { "03-01 suspended road_taken" }
+    expect bo.days() == [today, "03-02 booked creek"]
+    expect bo.extension() == if has_detour { "none, until 03-21" } else { "03-01, until 03-22" }
+
+    expect bo.assign(staff.office, ann.client).days() == run(0, 1, "booked creek")
+    expect ann.extension() == "none, until 03-21"
+  })
+}
+
+test "a road that two contracts shared goes to the first booked, or today to the former buyer" {
+  with_camp([creek], staff => {
+    north = sell_to_ann(staff)
+    south = scenes.sell(staff, north.client, "south", 40_000, day(0), day(20))
+    _ = north.haul(40_000, day(0), day(1))
+    _ = south.haul(40_000, day(0), day(2))
+    _ = north.haul(40_000, day(2), day(3))
+
+    bo = north.assign(staff.office, sign_up("bo"))
+    expect bo.days() == [
+      "03-01 suspended road_taken",
+      "03-02 booked creek",
+      "03-03 suspended road_taken",
+      "03-04 booked creek",
+    ]
+    expect south.days()
+      == ["03-01 booked creek", "03-02 suspended road_taken", "03-03 booked creek"]
+    expect bo.extension() == "03-01 03-03, until 03-23"
+    expect south.extension() == "03-02, until 03-22"
+  })
+}
+
+test "a haul that waited for a road shares it once its buyer has both contracts, from tomorrow" {
+  with_camp([ridge, creek], staff => {
+    ann = sell_to_ann(staff)
+    south = scenes.sell(staff, sign_up("bo"), "south", 40_000, day(0), day(20))
+    for sale in [ann, south] { _ = sale.haul(40_000, day(0), day(1)) }
+    _ = close_road(staff.forester, "ridge", day(0), day(1))
+    expect south.cut(day(21), day(22)).int_at("booked.size") == 2
+
+    north = ann.assign(staff.office, south.client)
+    expect north.days() == ["03-01 suspended road_taken", "03-02 rerouted creek"]
+    expect south.days() == north.days() + ["03-22 booked", "03-23 suspended outside_contract"]
+    expect south.extension() == "03-01, until 03-22"
+  })
+}
