@@ -47,6 +47,12 @@ pub fn visible_contract(state: State, caller: SignedIn<Text>, id: Str) -> Contra
   row
 }
 
+// A write that repeats an idempotency key gets its first reply without being run, so this comes
+// before the write, in case the contract has since been assigned to someone else.
+pub fn permit_repeat(state: State, caller: SignedIn<Text>, id: Str) {
+  _ = visible_contract(state, caller, id)
+}
+
 pub fn visible_contracts(
   state: State,
   caller: SignedIn<Text>,

@@ -245,3 +245,20 @@ test "a haul that waited for a road shares it once its buyer has both contracts,
     expect south.extension() == "03-01, until 03-22"
   })
 }
+
+test "a former buyer isn't shown an old reply by repeating its idempotency key" {
+  with_camp([ridge], staff => {
+    ann = sell_to_ann(staff)
+    booker = Sale { ..ann, client: ann.client.with_header("idempotency-key", "book") }
+    canceler = Sale { ..ann, client: ann.client.with_header("idempotency-key", "cancel") }
+    for _ in 0..2 {
+      expect booker.haul(40_000, day(1), day(2)).status() == 201
+      expect canceler.cancel("hauling", day(2), day(2)).status() == 204
+    }
+
+    bo = ann.assign(staff.office, sign_up("bo"))
+    expect booker.haul(40_000, day(1), day(2)).status() == 404
+    expect canceler.cancel("hauling", day(2), day(2)).status() == 404
+    expect bo.days() == ["03-02 booked ridge"]
+  })
+}

@@ -84,6 +84,7 @@ fn BookingForm.to_work(self) -> Work {
 }
 
 fn book(caller: SignedIn<Text>, request: Request, id: Str, form: BookingForm) -> Response {
+  access.permit_repeat(database.state(), caller, id)
   database.write(request, caller, (state, tx) => {
     sale = access.own_contract(state, tx, id)
     today = calendar.day_at(tx.now)
@@ -122,6 +123,7 @@ data Unwanted is http.Query { work: WorkKind, first: Date, last: Date }
 
 // Today can't be canceled, since a truck may be on the road, and the day may have been worked.
 fn cancel(caller: SignedIn<Text>, request: Request, id: Str, unwanted: Unwanted) -> Response {
+  access.permit_repeat(database.state(), caller, id)
   database.write(request, caller, (state, tx) => {
     access.permit_canceling(state, tx, id)
     today = calendar.day_at(tx.now)
