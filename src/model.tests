@@ -45,6 +45,7 @@ data Deal {
   in_working_days: Bool,
   at_sale: World,
   closed_on: Int? = none,
+  former_buyers: List<(Text, Int)> = [],  // in order, with the day that each lost the contract
   bookings: List<Booking> = [],  // as the server last listed them
   booked_routes: Map<Int, List<Text>> = Map(),  // by day, until one of the roads is retired
   lapsed: Set<Int> = Set(),  // days whose haul last stopped by falling outside the contract
@@ -96,6 +97,10 @@ fn World.is_shut(self, plot: Plot, day: Int, truck: Int?) -> Bool {
 fn World.ways(self, plot: Plot, day: Int, truck: Int?) -> List<List<Text>> {
   if @is_shut(plot, day, truck) { return [] }
   @routes_from(plot.landing, day, truck else return [[]], [plot.landing])
+}
+
+fn Deal.buyer_on(self, day: Int) -> Text {
+  @former_buyers.first_where(it => day < it.1)?.0 else @client.name
 }
 
 fn Deal.haul_on(self, day: Int) -> Booking? {
@@ -207,12 +212,12 @@ fn Model.check_statement(self, deal: Deal, tally: Tally) {
 
 // The routes that are left once other buyers' trucks have theirs, and keep those that they've had.
 fn Model.free_ways(self, deal: Deal, day: Int, truck: Int?) -> List<List<Text>> {
-  world = @world_on(day)
-  others = @deals.filter(it => it.client.name != deal.client.name).flat_map(it => it.bookings)
+  (world, buyer) = (@world_on(day), deal.buyer_on(day))
+  others = @deals.filter(it => it.buyer_on(day) != buyer).flat_map(it => it.bookings)
   used = others.filter(it => it.number() == day).flat_map(it => it.route)
   world.ways(deal.plot, day, truck).filter(route => {
     route.all(name => not world.roads[name].single_operator or not used.has(name))
-      and not route.any(name => @had.get((day, name)) is some(buyer) and buyer != deal.client.name)
+      and not route.any(name => @had.get((day, name)) is some(holder) and holder != buyer)
   })
 }
 
@@ -509,6 +514,23 @@ fn Model.close_out(edit self, staff: Crew, at: Int) {
   deal.bookings.retain(it => it.number() <= today)
 }
 
+// Only the buyer changes, so the forest as it was known at the sale stays as it is.
+fn Model.assign(edit self, staff: Crew, at: Int, buyer: TestClient) {
+  today = @today()
+  edit deal = @deals[at]
+  sale = scenes.Sale { client: deal.client, path: deal.path }
+  if deal.closed_on is not none {
+    expect sale.ask_to_assign(staff.office, buyer.name).status() == 409
+    return
+  }
+
+  _ = sale.assign(staff.office, buyer)
+  expect sale.client.get(sale.path).status()
+    == if sale.client.name == buyer.name { 200 } else { 404 }
+  deal.former_buyers.push((sale.client.name, today))
+  deal.client = buyer
+}
+
 type Step =
   | book
   | book_to_deadline
@@ -522,6 +544,7 @@ type Step =
   | retire
   | add_road
   | sell
+  | assign
   | close_out
   | next_day
   | restart
@@ -529,6 +552,7 @@ type Step =
 // Takes 50 steps, each drawn by its weight.
 fn Model.run(edit self, edit rng: Rng, staff: Crew, buyers: [TestClient], weights: [(Step, Size)]) {
   steps = weights.flat_map(((step, weight)) => List.filled(weight, step))
+  @watch_roads()  // A history may begin with hauls that already have today's roads.
   for _ in 0..50 {
     at = rng.below(@deals.size)
     match pick(edit rng, steps) {
@@ -550,6 +574,7 @@ fn Model.run(edit self, edit rng: Rng, staff: Crew, buyers: [TestClient], weight
       :retire => @retire(edit rng, staff)
       :add_road => @add_road(edit rng, staff)
       :sell => @sell(edit rng, staff, pick(edit rng, buyers))
+      :assign => @assign(staff, at, pick(edit rng, buyers))
       :close_out => @close_out(staff, at)
       :next_day => {
         scenarios.move_clock(24h)
@@ -675,6 +700,20 @@ const changes_in_spring: [(Step, Size)] = [
   (:next_day, 2),
 ]
 
+const changes_of_buyer: [(Step, Size)] = [
+  (:assign, 12),
+  (:book_to_deadline, 9),
+  (:close_near_tract, 7),
+  (:close_today, 3),
+  (:lift, 4),
+  (:cancel, 2),
+  (:survey, 2),
+  (:sell, 2),
+  (:close_out, 1),
+  (:next_day, 3),
+  (:restart, 1),
+]
+
 test "the server agrees with a plain model" {
   set_time_limit(5m)
   run_history(each(0..60))
@@ -695,7 +734,12 @@ test "the server agrees with a plain model when extensions run into known closur
   run_crowded_history(each(0..80), changes_in_spring, known_closures: 10)
 }
 
-type History = ordinary | crowded | crowded_today | crowded_spring
+test "the server agrees with a plain model when contracts keep being assigned" {
+  set_time_limit(5m)
+  run_crowded_history(each(0..80), changes_of_buyer, known_closures: 2)
+}
+
+type History = ordinary | crowded | crowded_today | crowded_spring | crowded_assigned
 
 // With `stet test --for`, this tries new histories each time.
 test "the server agrees with a plain model on any seed" (seed: Int, kind: History) {
@@ -705,5 +749,6 @@ test "the server agrees with a plain model on any seed" (seed: Int, kind: Histor
     :crowded => run_crowded_history(seed, changes_ahead)
     :crowded_today => run_crowded_history(seed, changes_today)
     :crowded_spring => run_crowded_history(seed, changes_in_spring, known_closures: 10)
+    :crowded_assigned => run_crowded_history(seed, changes_of_buyer, known_closures: 2)
   }
 }
