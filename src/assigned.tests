@@ -1,6 +1,7 @@
 // Contracts that are assigned to another buyer. Day 0 is today, and Ann buys north for days 0 to
 // 20.
 import json
+import tasks
 import time { Date }
 import server/scenarios
 import ./scenes { Crew, Sale, close_road, creek, log_in, ridge, sign_up, with_camp }
@@ -260,5 +261,39 @@ test "a former buyer isn't shown an old reply by repeating its idempotency key" 
     expect booker.haul(40_000, day(1), day(2)).status() == 404
     expect canceler.cancel("hauling", day(2), day(2)).status() == 404
     expect bo.days() == ["03-02 booked ridge"]
+  })
+}
+
+test "a booking or a cancellation that races an assignment comes before it, or is refused" {
+  with_camp([creek], staff => {
+    (ann, bo) = (sell_to_ann(staff), sign_up("bo"))
+    _ = ann.haul(40_000, day(1), day(1))
+    replies = simulate(only: [], () => tasks.map_index(3, i => match i {
+      0 => ann.ask_to_assign(staff.office, "bo")
+      1 => ann.cancel("hauling", day(1), day(1))
+      else => ann.haul(40_000, day(0), day(0))
+    }))
+
+    expect replies.map(it => it.status()) is [200, 204 | 404, 201 | 404]
+    left = if replies[1].status() == 204 { [] } else { run(1, 1, "booked creek") }
+    added = if replies[2].status() == 201 { run(0, 0, "suspended road_taken") } else { [] }
+    expect Sale { ..ann, client: bo }.days() == added + left
+    expect_shut_out(ann)
+  })
+}
+
+test "whatever fails, an assignment is saved with its bookings and suspensions, or not at all" {
+  set_time_limit(5m)
+  with_camp([creek], staff => {
+    (ann, bo) = (sell_to_ann(staff), sign_up("bo"))
+    _ = ann.haul(40_000, day(0), day(1))
+    reply = simulate(() => ann.ask_to_assign(staff.office, "bo"))
+
+    if staff.office.get(ann.path).text_at("buyer") == "ann" {
+      expect reply.end is not :status(200) and ann.days() == run(0, 1, "booked creek")
+    }
+
+    expect ann.assign(staff.office, bo).days()
+      == ["03-01 suspended road_taken", "03-02 booked creek"]
   })
 }
