@@ -50,5 +50,9 @@ def close(admin, name, last, timed):
 
 
 def hauls_on(admin, offset):
-    items = call(admin, "GET", f"/days/{day(offset)}?limit=200")["items"]
+    items, cursor = [], ""
+    while cursor is not None:  # With long routes, a page ends before its limit.
+        page = call(admin, "GET", f"/days/{day(offset)}?limit=200&from={cursor}")
+        items += page["items"]
+        cursor = page["next"]
     return {item["booking"]["status"] for item in items if item["booking"]["work"] == "hauling"}

@@ -100,6 +100,10 @@ try:
     assert hauls_on(admin, 365) == {"booked"}
     assert call(token, "GET", path)["extension_days"] == 10
 
+    call(admin, "POST", f"{path}/assign", {"buyer": "buyer1"}, timed="assign a contract")
+    call(token, "GET", path, status=404)
+    assert call(admin, "POST", f"{path}/assign", {"buyer": "buyer0"})["extension_days"] == 10
+
     call(token, "DELETE", f"{path}/bookings?work=hauling&first={day(1)}&last={day(365)}", timed="cancel a year")
     call(admin, "POST", f"{path}/close", timed="close out a contract")
     narrowed = {"from": "j-0-0", "to": "highway", "meters": 100, "single_operator": True}

@@ -19,19 +19,21 @@ def build_roads(admin):
 
 
 def sell_and_book(admin):
+    """Returns the last contract's path."""
     token = call(None, "POST", "/join", {"name": "ann", "password": "a long password"})["token"]
     call(admin, "PUT", "/tracts/north", {"soil": "clay", "landing": "top"})
     year = {"truck_kg": 40000, "first": day(0), "last": day(365)}
     for _ in range(CONTRACTS):
         sale = call(admin, "POST", "/contracts", {"buyer": "ann", "tract": "north", **year})
         call(token, "POST", f"/contracts/{sale['id']}/bookings", {"work": "hauling", **year})
+    return f"/contracts/{sale['id']}"
 
 
 server = start()
 try:
     admin = call(None, "POST", "/login", {"name": "ada", "password": "ada password"})["token"]
     build_roads(admin)
-    sell_and_book(admin)
+    path = sell_and_book(admin)
 
     wet = close(admin, "valley-0", 365, "reroute every truck for a year")
     assert hauls_on(admin, 365) == {"rerouted"}
@@ -43,5 +45,11 @@ try:
     server.wait()
     server = start()
     assert hauls_on(admin, 365) == {"rerouted"}
+
+    narrowed = {"from": "top", "to": "ridge-1", "meters": 900, "single_operator": True}
+    call(admin, "PUT", "/roads/ridge-0", narrowed)
+    assigned = call(admin, "POST", f"{path}/assign", {"buyer": "ada"}, timed="assign a year on a single-operator road")
+    assert assigned["extension_days"] == 366
+    assert hauls_on(admin, 365) == {"rerouted", "suspended"}
 finally:
     server.kill()
