@@ -7,7 +7,7 @@ import ./forest { Forest }
 import ./job { Job, Obstacle }
 import ./road { View }
 import ./routing { Finder }
-import ./state { State }
+import ./state { JobKey, State }
 import ./terms { Terms }
 
 pub type Outcome = booked | already_booked | blocked(Obstacle)
@@ -93,12 +93,38 @@ pub fn cancel(edit saved: State, id: Str, kinds: [WorkKind], first: Day, last: D
 // that changes which hauls may share a single-operator road.
 pub fn assign(edit saved: State, id: Str, sale: Contract, buyer: Str, today: Day) {
   proved require saved.contracts.row(id) == sale
+  claim buyer != sale.buyer or identical(saved, old saved)
+
+  // It isn't a new sale: the terms and the forest stay as they are, and so does what was known.
+  claim saved.contracts.row(id) == Contract { ..sale, buyer }
+  claim identical(saved.closures, (old saved).closures)
+    and identical(saved.roads, (old saved).roads)
+    and identical(saved.tracts, (old saved).tracts)
+
+  // Each day that has passed keeps its jobs and its credit.
+  claim every key: JobKey {
+    today <= key.1 or saved.jobs.row(key) == (old saved).jobs.row(key)
+  }
+
+  claim every woods: Forest, day: Day {
+    if day < today {
+      terms.credit_for(saved, woods, id, Contract { ..sale, buyer }, day)
+        == terms.credit_for(old saved, woods, id, sale, day)
+    }
+  } by {
+    if day < today {
+      terms.credit_carries_over(old saved, saved, woods, id, sale, buyer, day)
+    }
+  }
 
   if buyer == sale.buyer { return }
   keep_roads(edit saved, View.latest(today))
   saved.contracts.put(id, Contract { ..sale, buyer })
-  keys = saved.jobs.all().under(id).from((id, today)).keys()
+  keys = saved.jobs.all().under(id).keys().filter(key => today <= key.1)
+  spec assigned = saved
   for key in keys {
+    invariant saved.differs_only_from(today, assigned)
+
     _ = saved.jobs.update(key, row => { row.buyer = buyer })
   }
 
@@ -134,19 +160,20 @@ fn keep_roads(edit saved: State, view: View) {
 // A moved deadline can free a road, which lets another buyer haul, which moves their deadline in
 // turn. But each such step only affects later days, so one pass in order of days is enough.
 fn sweep(edit saved: State, first: Day, replans_through: Day?, moved: [Text]) {
+  claim saved.differs_only_from(first, old saved)
+
   sales = Map.of_pairs(saved.contracts_beyond(first))
   since = min(first, sales.values().map(sale => sale.first).min() else first)
   woods = saved.forest_from(since)
   var suspects = Set.of(moved), running = Terms(), finder = Finder()
   days = saved.booked_days(first, calendar.last_day)
   for at, day in days {
-    invariant saved.is_shown_by(woods, since) and identical(saved.contracts, (old saved).contracts)
+    invariant saved.is_shown_by(woods, since) and saved.differs_only_from(first, old saved)
     invariant at == days.size or running.is_ready_for(saved, woods, days[at])
 
     var needs_replan = replans_through is some(last) and day <= last
     for id in suspects {
-      invariant saved.is_shown_by(woods, since)
-        and identical(saved.contracts, (old saved).contracts)
+      invariant saved.is_shown_by(woods, since) and saved.differs_only_from(first, old saved)
       invariant running.is_ready_for(saved, woods, day)
 
       sale = sales.get(id) else continue

@@ -114,9 +114,13 @@ pub fn State.holds_in(self, woods: Forest, view: View) -> Holds? {
 // Returns the days from `first` through `last` that have any jobs.
 pub fn State.booked_days(self, first: Day, last: Day) -> List<Day> {
   claim every i in 1..result.size { result[i - 1] < result[i] }
+  claim every day in result { first <= day }
 
   var days = List<Day>(), next = @jobs.all_by(it => it.in_order).from(first).limit(1).keys()
   while next is [(_, day, _)] and day <= last {
+    invariant if days.is_empty() and next is [(_, earliest, _)] { first <= earliest }
+    invariant every found in days { first <= found }
+
     if days.last() is some(previous) and day <= previous { panic("the index is in order of days") }
     days.push(day)
     next = @jobs.all_by(it => it.in_order).after(day).limit(1).keys()
@@ -196,6 +200,12 @@ pub fn State.forest_from(self, since: Day) -> Forest {
 pub spec fn State.differs_only_on(self, day: Day, earlier: State) -> Bool {
   identical(self, State { ..earlier, jobs: @jobs, last_serial: @last_serial })
     and every key: JobKey { key.1 == day or @jobs.row(key) == earlier.jobs.row(key) }
+}
+
+// Nothing differs from `earlier` but the jobs from this day on, and the last serial number.
+pub spec fn State.differs_only_from(self, day: Day, earlier: State) -> Bool {
+  identical(self, State { ..earlier, jobs: @jobs, last_serial: @last_serial })
+    and every key: JobKey { day <= key.1 or @jobs.row(key) == earlier.jobs.row(key) }
 }
 
 pub fn State.open_contracts(self) -> List<(Text, Contract)> {

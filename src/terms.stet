@@ -71,6 +71,21 @@ pub spec fn is_in_term(saved: State, woods: Forest, id: Str, sale: Contract, day
     and days_had(saved, woods, id, sale, day) < sale.last - sale.first + 1
 }
 
+// Whether the day is in the term, whether it's lost, and whether it's passed over.
+pub spec fn credit_for(
+  saved: State,
+  woods: Forest,
+  id: Str,
+  sale: Contract,
+  day: Day,
+) -> (Bool, Bool, Bool) {
+  (
+    is_in_term(saved, woods, id, sale, day),
+    is_lost(saved, woods, id, sale, day),
+    is_passed_over(saved, woods, id, sale, day),
+  )
+}
+
 // How many of the contract's days before this one are lost.
 spec fn days_lost(saved: State, woods: Forest, id: Str, sale: Contract, day: Day) -> Int {
   decreases max(day - sale.first, 0)

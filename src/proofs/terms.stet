@@ -95,6 +95,28 @@ proof fn term_ends_at_deadline(
   }
 }
 
+// A day's credit depends on the jobs up to that day, and not on who the buyer is.
+pub proof fn credit_carries_over(
+  was: State,
+  now: State,
+  woods: Forest,
+  id: Str,
+  sale: Contract,
+  buyer: Str,
+  day: Day,
+) {
+  require every key: JobKey { day < key.1 or now.jobs.row(key) == was.jobs.row(key) }
+  claim credit_for(now, woods, id, Contract { ..sale, buyer }, day)
+    == credit_for(was, woods, id, sale, day)
+  claim days_had(now, woods, id, Contract { ..sale, buyer }, day)
+    == days_had(was, woods, id, sale, day)
+  decreases max(day - sale.first, 0)
+
+  if sale.first < day {
+    credit_carries_over(was, now, woods, id, sale, buyer, day - 1)
+  }
+}
+
 // Planning a day doesn't disturb what has been counted before it.
 pub proof fn stays_ready(running: Terms, was: State, now: State, woods: Forest, day: Day) {
   require running.is_ready_for(was, woods, day) and now.differs_only_on(day, was)
