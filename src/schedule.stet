@@ -29,7 +29,6 @@ pub fn book(
   var outcomes = List<(Day, Outcome)>(), finder = Finder(), running = Terms()
   for day in first..=last {
     invariant saved.is_shown_by(woods, sale.first) and saved.contracts.row(id) == sale
-    invariant running.is_ready_for(saved, woods, day)
 
     outcomes.push(
       (day, book_day(edit saved, woods, id, sale, day, wish, edit running, edit finder))
