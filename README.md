@@ -45,6 +45,7 @@ Anyone may join, as a `buyer`. The `admin` appoints each `forester` and each mem
 | `POST /closures/:id/lift` | the same | `from`, the first day that it no longer applies |
 | `GET /roads`, `/roads/:name`, `/tracts`, `/tracts/:name`, `/closures` | any member | `/closures` takes `since`, which is today by default |
 | `POST /contracts` | office | `buyer`, `tract`, `truck_kg`, `first`, `last`, and optionally `extension_in` (working_days, the default, or calendar_days) |
+| `POST /contracts/:id/assign` | office | `buyer`. Hands the contract to that member. See below |
 | `POST /contracts/:id/close` | office | Ends the contract tonight, and cancels its later days |
 | `GET /contracts`, `/contracts/:id` | its buyer, or staff | Shows `extension_in`, `extension_days`, `passed_over_days` and `deadline`, and for one contract `lost_days` |
 | `GET /contracts/:id/statement` | its buyer, or staff | Lists the lost and passed-over days. See below |
@@ -63,6 +64,8 @@ Dates are written 2027-03-01, and a period includes both ends. Names have up to 
 
 **A booking** takes every day of its period that can be worked. The reply lists those as `booked`, with their routes, and the rest as `skipped`, with a reason. It's a 409 if none can be booked. Later, a day is `booked`, `rerouted` or `suspended`. The reasons are `tract_closed`, `no_route`, `road_taken`, `outside_contract` and `already_booked`.
 
+**An assignment** takes effect at once, and the reply is the contract. Its terms, extension, statement and bookings carry over, and the former buyer becomes like any other member. Two buyers still never have one single-operator road in a day. So a haul is rerouted or suspended if its road is one that the former buyer has had today, and if the two buyers' hauls would share one on a later day, the first-booked keeps it. A contract that has been closed out gets 409 with the error `closed`.
+
 **A day is lost** if cutting, or hauling with the contract's truck, was possible on it as the forest was known at the sale, and now isn't. Hauling doesn't count if the buyer hauls anyway, with a lighter truck. A day is also lost if its booked haul is suspended, and would have been possible at the sale, unless its truck is heavier than the contract's, or it only lost its road by falling past the deadline for a while. `extension_days` counts the lost days. NOTES.md has the finer points.
 
 **A day is passed over** if it comes after the `last` of a contract in working days, isn't lost, has no booked work that goes ahead, and cutting or hauling with the contract's truck is impossible on it. Whatever is open on it may still be booked, which uses the day. Each lost or passed-over day moves the deadline by one day. Contracts in calendar days pass over none, and they include all that were sold before there was a choice.
@@ -73,7 +76,7 @@ Dates are written 2027-03-01, and a period includes both ends. Names have up to 
 
 `kind` is `lost` or `passed_over`. `stopped` is the work that was lost, or that's impossible on a passed-over day. `road_taken` is true if the hauling was lost by a haul that's suspended for that reason. `closures` has those in force that stop some of that work, in the order that they were posted. Each is on the tract, its soil, or a road of any route that bears the truck and passes no junction twice, open or not. The truck is the booked one if its suspended haul earned the day, and otherwise the contract's. A lost day only names closures from after the sale, and may name none, as when a survey took it.
 
-**Limits:** 5,000 roads, counting retired ones, 200 contracts that haven't been closed out, bookings up to 365 days ahead, and other dates up to 11,000 days ahead. With all of that in use, a year's booking took 0.6 s, and a closure that moved every truck for a year took 3 s. That grows with the routes: at 1,000 roads each, it took 10 s and 2.3 GB of memory. Other writes wait meanwhile. Each day of a term is counted on every read, so with the whole forest closed for 30 years, listing all 200 contracts took 13 s, or 28 s if they all passed over those years. A page of a statement then took under 1 s.
+**Limits:** 5,000 roads, counting retired ones, 200 contracts that haven't been closed out, bookings up to 365 days ahead, and other dates up to 11,000 days ahead. With all of that in use, a year's booking or an assignment took 0.6 s, and a closure that moved every truck for a year took 3 s. That grows with the routes: at 1,000 roads each, it took 10 s and 2.3 GB of memory. Other writes wait meanwhile. Each day of a term is counted on every read, so with the whole forest closed for 30 years, listing all 200 contracts took 13 s, or 28 s if they all passed over those years. A page of a statement then took under 1 s.
 
 ## What's proved, and what's tested
 The proofs take the store and the library's calendar as given. They're about calls that return, so that planning and counting come to an end is only tested. So are reading requests, working out today's date, and writing the replies. The rules' numbers are those in NOTES.md.
@@ -86,27 +89,29 @@ The proofs take the store and the library's calendar as given. They're about cal
 - *Known closures (rule 6).* Unless its haul is suspended, a day is only lost if a closure from after the sale shuts the tract to the work, or later closures and surveys cut every route that the contract's truck had at the sale. A suspended haul earns nothing for hauling if neither its truck nor the contract's could have hauled that day as sold. A day on which the tract was sold as closed to all work is never lost, whatever else closes, though it may be passed over.
 - *Heavier trucks (rule 9).* A day is booked as oversize exactly if its truck is heavier than the contract's. Whatever becomes of an oversize haul, its day is only lost, or passed over, if it would be with no booking. That's about the haul's own day and contract. Like any haul, it can send other buyers onto other roads, and a lighter haul that they then block is credited as usual.
 - *The statement (rule 10).* Its entries' days add up to how far the deadline has moved. They're in order, no day is in two, and each day is one of the term's that's lost or passed over, as its entry says. A lost entry names no closure that was known at the sale. Which other closures it names, `stopped`, `road_taken`, joining days into entries and paging are only tested.
-- *The records, for every route.* A sale's terms never change, and surveys, closures and lifts are only ever added. Each sale, survey, closure and lift gets a later serial number than those of all earlier changes, which is what says whether it was known at a sale. Only staff post and lift closures, and a forester only for a wet road.
-- *Looking up contracts (rules 7 and 8).* The lookups in src/access.stet give a buyer only their own contracts, and never refuse them one that they ask for by its id. The one for booking admits only the contract's buyer, and the one for canceling admits exactly its buyer, the office and the admin. That each route uses those lookups is only tested.
+- *Assignment (rule 11).* It changes nothing of the contract but its buyer, and no closure, road or tract, so the same ones were known at the sale. No past day's job changes, and each of the contract's past days is in its term, lost or passed over just as it was. Assigning it to its own buyer changes nothing.
+- *The records, for every route.* A sale's terms never change, apart from its buyer until it's closed out. Surveys, closures and lifts are only ever added. Each sale, survey, closure and lift gets a later serial number than those of all earlier changes, which is what says whether it was known at a sale. Only staff post and lift closures, and a forester only for a wet road.
+- *Looking up contracts (rules 7, 8 and 12).* The lookups in src/access.stet give a buyer only the contracts that are theirs now, and never refuse them one that they ask for by its id. The one for booking admits only the contract's buyer, and the one for canceling admits exactly its buyer, the office and the admin. That each route uses those lookups, even for a repeated write, is only tested.
 
 **Checked as it runs**
 - Each answer of the route search, whether that's a route or that there is none. The proofs above rest on this check, and not on the search.
 - Before a change is saved:
   - Each day that it affects is still safe, as above.
   - Whoever had a single-operator road today still has it, unless a survey lets buyers share it or it's retired (rule 2).
-  - Each new booking is marked as oversize exactly if it is, and replanning leaves the mark alone.
+  - Each new booking is marked as oversize exactly if it is, and replanning or an assignment leaves the mark alone.
+  - An assigned contract's bookings from today on are all its new buyer's.
   - Each job that it affects is suspended as `outside_contract` exactly if it's outside its contract's term, as extensions grow and shrink.
   - Nothing is backdated, and no past day's job changes.
-  - Only the office records tracts, roads and sales, a sold tract never changes, and only its buyer books under a contract. Only its buyer, the office or the admin cancels (rule 8).
+  - Only the office records tracts, roads, sales and assignments, a sold tract never changes, and only its buyer books under a contract. Only its buyer, the office or the admin cancels (rule 8).
 
 Finding the days and jobs that a change affects is only tested.
 
 **Only tested**
-- By comparing random histories with a plain model: every day that needs replanning gets it, a new booking gets the shortest route, each day of each statement reads as it should, and the replies show all of the above. No two buyers are seen on one single-operator road during a day, and no road is kept for a buyer who hasn't had it. The histories have seasons, lifts, new and retired roads, restarts, extensions that run into known closures, and buyers who compete for one detour. `stet test src/model.tests --for 5m` tries new ones.
+- By comparing random histories with a plain model: every day that needs replanning gets it, a new booking gets the shortest route, each day of each statement reads as it should, and the replies show all of the above. No two buyers are seen on one single-operator road during a day, and no road is kept for a buyer who hasn't had it. The histories have seasons, lifts, new and retired roads, restarts, assignments, extensions that run into known closures, and buyers who compete for one detour. `stet test src/model.tests --for 5m` tries new ones.
 - By random bookings and cancellations: a suspended haul earns nothing unless the forest stopped it (rule 6), and a buyer who only books heavier trucks gets the same extension as one who never books, if no closure was known at the sale (rule 9).
 - By trying every route in random forests: which roads are on a truck's routes.
-- By examples: a job that falls outside its term passes its road on at once. The random histories can miss that.
+- By examples: a job that falls outside its term passes its road on at once. The random histories can miss that. They also don't check that the first-booked haul keeps a road that was shared before an assignment, which an example does.
 - No route shows a buyer another's contract, or gives away that it exists, except that `road_taken` tells them that someone has a single-operator road.
-- Two requests at once can't both get a road, and a crash can't save a closure without its suspensions.
+- Two requests at once can't both get a road, and a crash can't save a closure or an assignment without its suspensions. A booking or a cancellation that races an assignment comes before it, or is refused.
 
 test/largest.py runs the built server on the largest forest, and test/longest.py on long routes. slow/full.sh runs both with 200 contracts.
