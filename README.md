@@ -83,15 +83,19 @@ The proofs take the store and the library's calendar as given. They're about cal
 
 **Proved**
 - *What's open.* A road admits a truck exactly if its current survey bears that weight and no closure stops it. A tract is open to some work exactly if no closure of it or of its soil stops that. A closure applies from its first day through its last, in its season, until it's lifted. The forest that's loaded has the stored roads and tracts, and every stored closure from the day asked for, each at its own place.
-- *Safety (rules 1 to 3).* When a day is booked or replanned, each job that goes ahead is on an open tract. Each haul has an unbroken route from its landing to the highway, on roads that are open and bear its truck. No two buyers share a single-operator road, and no haul is on one that's stored as kept for another buyer. That today's roads do get kept is checked as it runs.
-- *No needless refusal (rule 4).* The planner only refuses a day of the term, or leaves it suspended, if the tract is closed, or every route is unusable or has a single-operator road that another buyer is on, or that's kept for one. It gives the true reason. A haul is only on a detour if it can't have its booked route. One that's still safe, is on nobody else's kept road, and meets nobody who booked before it, keeps its route or goes back to its booked one. No haul is left suspended because a detour has just gone to one that was booked later. Choosing which days to replan, handing the planner the right forest, kept roads and jobs in order, and saving its answer are only tested.
-- *The term (rules 3 and 5).* A contract runs until its buyer has had as many days as they bought, not counting those that are lost or passed over, or until it's closed out. That goes by the stored closures, roads and bookings. The deadline is its last day plus the number of both, and is the last day of that term unless it was closed out sooner. The lost and passed-over days are exactly those of the term that are as defined above, and none is counted twice. In working days, a contract that isn't closed out runs until each day lost from its term as sold has come back as one that isn't lost and can be worked, whatever closures it runs into. A day can be worked if booked work goes ahead on it, or if both kinds of work are possible, ignoring other buyers. A booking is refused as `outside_contract` on exactly the days outside that same term.
-- *Known closures (rule 6).* Unless its haul is suspended, a day is only lost if a closure from after the sale shuts the tract to the work, or later closures and surveys cut every route that the contract's truck had at the sale. A suspended haul earns nothing for hauling if neither its truck nor the contract's could have hauled that day as sold. A day on which the tract was sold as closed to all work is never lost, whatever else closes, though it may be passed over.
-- *Heavier trucks (rule 9).* A day is booked as oversize exactly if its truck is heavier than the contract's. Whatever becomes of an oversize haul, its day is only lost, or passed over, if it would be with no booking. That's about the haul's own day and contract. Like any haul, it can send other buyers onto other roads, and a lighter haul that they then block is credited as usual.
+- *Safety (rules 1 to 3).* In each plan for a day, work only goes ahead on an open tract. Each haul has an unbroken route from its landing to the highway, on roads that are open and bear its truck. No two buyers share a single-operator road, and no haul is on one that's kept for another buyer. That today's roads do get kept is checked as it runs.
+- *No needless refusal (rule 4).* The planner only refuses or suspends a day of the term if the tract is closed, or every route is unusable or has another buyer's single-operator road. It gives the true reason. It won't move another buyer to make room, even one who has another way out.
+- *Detours.* A haul is only on a detour if it can't have its booked route. One that can still use its route keeps it, or goes back to its booked one, unless it shares a single-operator road with another buyer who booked first. No haul is left suspended because a detour has just gone to one that was booked later.
+- *The term (rules 3 and 5).* A contract runs until its buyer has had as many days as they bought, or until it's closed out. Lost and passed-over days don't count as had. They're exactly as defined above, and each moves the deadline by one day. A booking is refused as `outside_contract` on exactly the days outside the term. One part of the definition is only tested: telling which hauls lost their road by falling past the deadline, and so earn nothing.
+- *Working days (rule 5).* Unless the contract is closed out, each day lost from its term as sold comes back as one that can be worked, whatever closures it runs into. That means that booked work goes ahead on it, or that both kinds of work are possible. Another buyer may still have the only road.
+- *Known closures (rule 6).* Unless its haul is suspended, a day is only lost if closures or surveys from after the sale stop the work. A day on which the tract was sold as closed to all work is never lost, though it may be passed over. Less is proved of a suspended haul: it earns nothing if neither its truck nor the contract's could have hauled that day as sold. Otherwise it can earn its day with no new closure at all, as when an assignment leaves its road with another buyer.
+- *Heavier trucks (rule 9).* A new booking is marked as oversize exactly if its truck is heavier than the contract's. Its day is then only lost, or passed over, if it would be with no booking. That covers just the haul's own day and contract. It can still push other buyers into the way of a lighter haul, which earns its day even if it's the same buyer's. Heavier hauls from before this rule are unmarked, and earn like any other.
 - *The statement (rule 10).* Its entries' days add up to how far the deadline has moved. They're in order, no day is in two, and each day is one of the term's that's lost or passed over, as its entry says. A lost entry names no closure that was known at the sale. Which other closures it names, `stopped`, `road_taken`, joining days into entries and paging are only tested.
-- *Assignment (rule 11).* It changes nothing of the contract but its buyer, and no closure, road or tract, so the same ones were known at the sale. No past day's job changes, and each of the contract's past days is in its term, lost or passed over just as it was. Assigning it to its own buyer changes nothing.
-- *The records, for every route.* A sale's terms never change, apart from its buyer until it's closed out. Surveys, closures and lifts are only ever added. Each sale, survey, closure and lift gets a later serial number than those of all earlier changes, which is what says whether it was known at a sale. Only staff post and lift closures, and a forester only for a wet road.
+- *Assignment (rule 11).* The terms as sold stay the same, apart from the buyer, and so does what was known at the sale. Each of the contract's past days keeps its bookings and its credit. Assigning it to its own buyer changes nothing. That the bookings from today on carry over is only tested. They're replanned, which can move this contract's deadline, or another's.
+- *The records, whatever the request.* A sale's terms never change, apart from its buyer until it's closed out. Surveys, closures and lifts are only ever added. They and the sales are numbered in the order that they're recorded, which is what says whether one was known at a sale. No closure is posted or lifted without passing the check of the caller's role. That this check admits only staff, and a forester only for a wet road, is only tested.
 - *Looking up contracts (rules 7, 8 and 12).* The lookups in src/access.stet give a buyer only the contracts that are theirs now, and never refuse them one that they ask for by its id. The one for booking admits only the contract's buyer, and the one for canceling admits exactly its buyer, the office and the admin. That each route uses those lookups, even for a repeated write, is only tested.
+
+Safety, refusals and detours are proved of the planner, which works on one day at a time. Choosing which days to replan, handing it the right forest, kept roads and bookings in order, and saving its answer aren't proved. The checks and tests below cover those.
 
 **Checked as it runs**
 - Each answer of the route search, whether that's a route or that there is none. The proofs above rest on this check, and not on the search.
@@ -108,7 +112,7 @@ Finding the days and jobs that a change affects is only tested.
 
 **Only tested**
 - By comparing random histories with a plain model: every day that needs replanning gets it, a new booking gets the shortest route, each day of each statement reads as it should, and the replies show all of the above. No two buyers are seen on one single-operator road during a day, and no road is kept for a buyer who hasn't had it. The histories have seasons, lifts, new and retired roads, restarts, assignments, extensions that run into known closures, and buyers who compete for one detour. `stet test src/model.tests --for 5m` tries new ones.
-- By random bookings and cancellations: a suspended haul earns nothing unless the forest stopped it (rule 6), and a buyer who only books heavier trucks gets the same extension as one who never books, if no closure was known at the sale (rule 9).
+- By random bookings and cancellations, with no assignments: buyers only earn days that the forest took (rule 6), and a buyer who only books heavier trucks gets the same extension as one who never books, if no closure was known at the sale (rule 9).
 - By trying every route in random forests: which roads are on a truck's routes.
 - By examples: a job that falls outside its term passes its road on at once. The random histories can miss that. They also don't check that the first-booked haul keeps a road that was shared before an assignment, which an example does.
 - No route shows a buyer another's contract, or gives away that it exists, except that `road_taken` tells them that someone has a single-operator road.
