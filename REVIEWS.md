@@ -33,3 +33,27 @@ Each was seen in the built server. README.md or NOTES.md allows for all but the 
 - 15 kills during writes. A journal that's cut short is refused at startup. 40 stores from the first finished build (08dd69a) kept their bookings and deadlines on upgrading, and could be assigned.
 - Years 0000 and 9999, a season of 02-29, repeated and unknown fields, a landing on the highway, and README.md's example.
 - A route of 4,999 roads of 1,000 km each. Also 200 buyers on about 4,700 roads, with a tenth of them single-operator, or 150 single-operator exits, or a season on each. No closure, lift or assignment took over 2.5 s, and listing the contracts took at most 5.4 s. slow/full.sh passes in about the times that README.md gives.
+
+## 2027-01-09, again, at 9d57d6d
+No new bug. The one above, in members' names, is still there.
+
+### For the owner to decide
+Each was seen in the built server, and README.md or NOTES.md allows for it. They're numbered on from those above, with the same defaults, and the worst is first.
+
+10. **A sale made during an "until it dries" closure loses its right to an extension.** NOTES.md says to give such a closure a late last day, and lift it. Ridge, the only road, is closed through day 365. Ann buys days 10 to 40, the closure is lifted from day 2, and Bo buys the same days. Both book them, and a new storm closes ridge on days 15 to 34. Both lose 20 hauls. Bo's deadline goes to day 60, but Ann's stays at day 40 and her statement is empty, since her whole term was sold as closed. The sale gives no warning. Should a known closure still count on days from which it has been lifted?
+11. **A buyer can lose her whole term to a new closure, and earn nothing.** Ann and Bo buy days 1 to 30. Bo books them on ridge, which then closes for all 30, so he's sent round by creek, single-operator. Ann now asks to haul, and gets 409 and no extension. Unlike case 6, it's the closure that shut her out, since they could have shared ridge.
+12. **A one-day closure can cost another buyer a month.** From camp there's ridge (1,000 m), loop (2,000 m, at most 30,000 kg) and creek (9,000 m, single-operator). Both contracts are for days 1 to 30. On ridge, Ann books them all with 30,000 kg, and then Bo books days 2 to 30. Loop closes on day 1 alone, and then ridge on days 1 to 30. Ann keeps to her first day's detour by creek all month, though loop is open and shorter. Bo's 29 hauls are suspended, and his deadline goes to day 59. Without loop's closure, both haul every day.
+13. **Correcting a closure can take away the days that it gave back.** The only way to correct one is to lift it and post it again. Ann buys days 1 to 10, her tract is closed on days 1 to 5, and she books days 11 to 15 on creek, single-operator and the only road that bears her. Bo's hauls on those days lose their own road, and wait for creek. The office lifts Ann's closure, and at once posts the same one. Bo now has creek, and her five hauls are suspended as `road_taken`. Her deadline is still day 15, so she can haul on none of her five days.
+14. **Booking cutting can end a buyer's hauling, with no warning.** Ridge, the only road, was closed on days 11 to 20 before Ann bought days 1 to 10. It then closes on days 1 to 5, and she books hauling on days 21 to 25. She books cutting on days 11 to 15, and gets a plain 201 with nothing skipped. Her deadline has dropped from day 25 to day 15, and all five hauls are suspended as `outside_contract`.
+15. **A weakened bridge goes on carrying trucks if the office only tries a survey.** Recording that the only road now bears 10,000 kg gets 409 `strands_contract`, and the hauls of 40,000 kg stay `booked` over it. The error does say to post a closure, but nothing is saved until someone does.
+16. **The same timber can be sold twice, with no warning.** North is sold to Ann and to Bo for the same days, and both are booked to cut it on day 1.
+17. **Lifted closures bury the live ones.** `GET /closures` lists each until its original last day, and has no way to leave the lifted ones out. One that's given the latest last day, for "until it dries", is listed for 30 years.
+
+### Tried, with nothing found
+- 280 random histories of 260 steps, against a new model, in which up to 75 days passed. They ran on a scratch copy whose only change to the program was a setting that shifts today's date. Each step compared safety, reasons, single-operator roads, deadlines and statements, and checked that no past day had changed.
+- Eight years of use on that copy, with 2,000 roads, 1,800 contracts and 13,500 closures. A closure of the only exit took 1.8 s, and a restart under 1 s.
+- A real midnight in the built server, while eight callers booked, canceled, closed, lifted and assigned. No cancellation that began after it was taken for the new day.
+- 90 stores from the three releases whose upgrades the last review didn't try (9c6bfdb, b3491e0 and 683cbd7). They kept their bookings and deadlines, and went on taking writes.
+- A limit on file size during a closure (507, and its retry was saved once), a second server on the same data, also through a link (refused), and the data folder replaced while in use (writes get 503).
+- Odd numbers, dates, seasons, ids, cursors and buyers' names, and an idempotency key reused with another query or for a very large reply.
+- 200 contracts on about 4,700 roads, with two exits that close in turn each week, or a storm every fortnight, or 120 single-operator exits and hauls on five days a week. No closure took over 2.5 s, and no list over 4.6 s. With routes of 1,000 roads, all closed for 30 years, listing the 200 took 20 s.
