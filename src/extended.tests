@@ -12,14 +12,21 @@ const today = Date { year: 2027, month: 3, day: 1 }
 fn day(number: Int) -> Text { "{today.plus_days(number) else panic("it's near")}" }
 
 // Returns the closure's id.
-fn close(staff: Crew, place: Str, first: Int, last: Int, stops: Str = "everything") -> Text {
+fn close(
+  staff: Crew,
+  place: Str,
+  first: Int,
+  last: Int,
+  stops: Str = "everything",
+  reason: Str = "wet",
+) -> Text {
   kind = match place {
     "clay" => "soil"
     "north" => "tract"
     else => "road"
   }
 
-  body = json.object().object("place", json.object().put(kind, place)).put("reason", "wet")
+  body = json.object().object("place", json.object().put(kind, place)).put("reason", reason)
   dated = body.put("stops", stops).put("first", day(first)).put("last", day(last))
   staff.office.post("/closures", dated.finish()).text_at("id")
 }
@@ -267,5 +274,65 @@ test "a statement goes by each day's surveys, and names nothing for a day that o
     scenarios.move_clock(72h)
     scenes.survey_from_camp(staff, "ridge", `"meters":3000,"max_kg":30000`)
     expect statement(ann) == [("1-2 lost hauling", [wet]), ("3-4 lost hauling", [])]
+  })
+}
+
+test "a storm earns its days under a sale that was made before a wet road dried" {
+  reason = each("wet", "repairs")
+  with_camp([ridge], staff => {
+    until_dry = close(staff, "ridge", 0, 365, reason: reason)
+    ann = scenes.sell(staff, sign_up("ann"), "north", 40_000, day(10), day(40))
+    scenes.lift(staff.office, until_dry, day(2))
+    expect counts(ann) == (0, 0, day(40))
+
+    bo = scenes.sell(staff, sign_up("bo"), "south", 40_000, day(10), day(40))
+    for sale in [ann, bo] {
+      expect sale.haul(40_000, day(10), day(40)).int_at("booked.size") == 31
+    }
+
+    storm = close(staff, "ridge", 15, 34)
+    for restarts in [false, true] {
+      if restarts { scenarios.start([]) }
+      for sale in if reason == "wet" { [ann, bo][..] } else { [bo][..] } {
+        expect counts(sale) == (20, 0, day(60))
+        expect statement(sale) == [("15-34 lost hauling", [storm])]
+      }
+
+      if reason == "repairs" { expect counts(ann) == (0, 0, day(40)) }
+    }
+  })
+}
+
+test "a storm earns the days from a later lift, unless the lifted closure has a season" {
+  has_season = each(false, true)
+  with_camp([ridge], staff => {
+    var body = json.object().object("place", json.object().put("road", "ridge"))
+    if has_season {
+      body = body.object("season", json.object().put("from", "01-01").put("through", "12-31"))
+    }
+
+    known = staff.office.post("/closures", body.put("reason", "wet").put("last", day(365)).finish())
+    ann = scenes.sell(staff, sign_up("ann"), "north", 40_000, day(10), day(40))
+    storm = close(staff, "ridge", 15, 34)
+    expect counts(ann) == (0, 0, day(40))
+
+    scenes.lift(staff.office, known.text_at("id"), day(25))
+    expect counts(ann) == if has_season { (0, 0, day(40)) } else { (10, 0, day(50)) }
+    if not has_season {
+      expect ann.client.get(ann.path).json_at("lost_days")
+        == json.encode(List.filled_by(10, i => day(25 + i)))
+      expect statement(ann) == [("25-34 lost hauling", [storm])]
+    }
+  })
+}
+
+test "a wet closure that's lifted and posted again is a new one, and earns its days" {
+  place = each("ridge", "north", "clay")
+  with_camp([ridge], staff => {
+    known = close(staff, place, 5, 9)
+    ann = sell_to_ann(staff)
+    scenes.lift(staff.office, known, day(5))
+    _ = close(staff, place, 5, 9)
+    expect counts(ann) == (5, 0, day(25))
   })
 }
