@@ -78,4 +78,18 @@ pub fn Closure.forbids(self, work: Work, view: View) -> Bool {
     and (@season is none or @season?.has(view.day) == true)
 }
 
+// Ends the closure before `from`.
+pub fn Closure.lift(edit self, serial: Serial, from: Day) {
+  // From that day on, a wet closure with no season is gone for every sale, whenever that was made.
+  // Any other closure is only gone for later sales. Earlier days stay as they were.
+  claim every view: View {
+    @is_in_force(view)
+      == ((old self).is_in_force(view)
+        and (view.day < from
+          or (view.known < serial and (@reason is not :wet or @season is not none))))
+  }
+
+  @lifts.push(Lift { serial, from })
+}
+
 pub fn Closure.lifted_from(self) -> Day? { @lifts.map(lift => lift.from).min() }

@@ -15,6 +15,7 @@ data Plot { name: Text, soil: Text, landing: Text }
 
 // It stops cutting if `stops_cutting`, and trucks of more than `over` kg if that's given. `days`
 // has each day that it applies on, in season and before any lift. `last` is the latest it could.
+// It `dries` if it's wet and has no season.
 data Ban {
   id: Text,
   place: Text,
@@ -23,6 +24,7 @@ data Ban {
   days: List<Int>,
   stops_cutting: Bool,
   over: Int?,
+  dries: Bool,
 }
 
 data World { roads: Map<Text, Road>, bans: List<Ban> }
@@ -395,7 +397,7 @@ const scopes: [(Str, Bool, Int?)] = [
   (`"cutting"`, true, none),
 ]
 
-// The closure begins on one of the next `spread` days, counting today.
+// The closure begins on one of the next `spread` days, counting today. Every third is for repairs.
 fn Model.close(edit self, edit rng: Rng, staff: Crew, place: Str, spread: Size = 6) {
   kind = match place {
     "south" => "tract"
@@ -409,11 +411,12 @@ fn Model.close(edit self, edit rng: Rng, staff: Crew, place: Str, spread: Size =
   first = @today() + rng.below(spread)
   is_seasonal = rng.below(4) == 0
   last = first + rng.below(if is_seasonal { 8 } else { 3 })
+  is_wet = @now.bans.size % 3 != 2
   var days = List.filled_by(last - first + 1, i => first + i)
   var body = json
     .object()
     .object("place", json.object().put(kind, place))
-    .put("reason", "wet")
+    .put("reason", if is_wet { "wet" } else { "repairs" })
     .put("stops", json.decode<json.Tree>(stops))
     .put("first", date(first))
     .put("last", date(last))
@@ -433,19 +436,29 @@ fn Model.close(edit self, edit rng: Rng, staff: Crew, place: Str, spread: Size =
   }
 
   id = staff.office.post("/closures", body.finish()).text_at("id")
-  @now.bans.push(Ban { id, place, first, last, days, stops_cutting, over })
+  dries = is_wet and not is_seasonal
+  @now.bans.push(Ban { id, place, first, last, days, stops_cutting, over, dries })
+}
+
+fn World.end_ban(edit self, id: Str, from: Int) {
+  for edit ban in @bans {
+    if ban.id != id { continue }
+    ban.last = from - 1
+    ban.days.retain(day => day < from)
+  }
 }
 
 fn Model.lift(edit self, edit rng: Rng, staff: Crew) {
   from = @today() + rng.below(2)
   liftable = @now.bans.filter(it => it.last >= from)
   if liftable.is_empty() { return }
-  id = pick(edit rng, liftable).id
-  scenes.lift(staff.office, id, "{date(from)}")
-  for edit ban in @now.bans {
-    if ban.id != id { continue }
-    ban.last = from - 1
-    ban.days.retain(day => day < from)
+  lifted = pick(edit rng, liftable)
+  scenes.lift(staff.office, lifted.id, "{date(from)}")
+  @now.end_ban(lifted.id, from)
+
+  // Each sale is credited as if the closure had always ended there.
+  if lifted.dries {
+    for edit deal in @deals { deal.at_sale.end_ban(lifted.id, from) }
   }
 }
 

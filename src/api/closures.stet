@@ -6,7 +6,7 @@ import server/http { Request, Response, SignedIn }
 import server/verbs { Verbs }
 import /src/access { Forester }
 import /src/calendar
-import /src/closure { Closure, Lift, Place, Reason, Stops }
+import /src/closure { Closure, Place, Reason, Stops }
 import /src/land { Name, Soil }
 import /src/schedule
 import /src/season { Season }
@@ -116,7 +116,7 @@ fn lift(forester: Forester, request: Request, id: Str, form: LiftForm) -> Respon
       fail error.conflict("the closure is over by then", code: "already_over")
     }
 
-    lifted.lifts.push(Lift { serial: state.next_serial(), from })
+    lifted.lift(state.next_serial(), from)
     state.closures.put(id, lifted)
     schedule.settle(edit state, today, from, lifted.last)
     http.json_of(200, reply(state, id, lifted))
