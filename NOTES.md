@@ -9,13 +9,14 @@
 3. Nobody works on a tract while it's closed to that work, or outside their contract's term.
 4. My work is never refused or left suspended while there's a way to do it.
 5. Each day that the forest takes from me is credited exactly once, however many closures overlap. In calendar days, it extends my contract by one day. In working days, each day that I lose from my term as sold comes back as exactly one day that I can work.
-6. Closures that were known at the sale earn no extension. In working days, one neither eats a day that I'm given back nor earns me another.
+6. Closures that were known at the sale earn no extension. In working days, one neither eats a day that I'm given back nor earns me another. A wet closure with no season stops counting as known on the days from its lift (rule 13).
 7. No other buyer can see or change my contracts and bookings.
 8. Only I book under my contract, and only I, the office or the admin cancel.
 9. Booking a heavier truck than my contract's never earns me a day that I wouldn't have earned without booking.
 10. My statement's days add up to exactly how far my deadline has moved. It has no day twice, and never blames a lost day on a closure that was known at the sale.
 11. An assignment isn't a new sale. Just the same closures count as known at the sale, and every day that has passed keeps its credit.
 12. Once my contract has been assigned to someone else, I can no longer see it, book under it or cancel its days, unless my role lets me.
+13. Once a wet closure with no season is lifted, having bought during it costs me no credit for the days from its lift.
 
 ## Other rules
 - A sale happens when the office records it, and whatever had been recorded by then was known. Sales, closures and lifts can't be backdated.
@@ -26,9 +27,10 @@
 - In working days, a day after the last as sold is lost like any other. If it isn't, it's used when any booked work goes ahead on it, or when both cutting and hauling with the contract's truck are possible. Otherwise it's passed over. The contract runs until it has used as many as it lost from its term as sold.
 - Whether a day is used ignores other buyers, so it's used even if one of them has the only road.
 - Whatever is open on a day that would be passed over may be booked, even with a heavier truck. That uses the day and brings the deadline forward, even within one request.
-- A day that was sold as closed earns nothing, even if that closure is lifted and another takes its place.
+- A day that was sold as closed earns nothing, even if that closure is lifted and another takes its place, unless it was wet and had no season. That goes for a tract or a soil as for a road.
+- A lift that was stored before rule 13 came in only counts for the sales after it, so that no deadline moved. Lifting that closure again, from an earlier day, counts for every sale on all the days from then.
 - A closure that starts today takes the whole of today, and a lift from today gives all of it back, except for a single-operator road that another buyer has had.
-- Every closure has a last day. For "until it dries", give a late one and lift it.
+- Every closure has a last day. For "until it dries", post it as `wet` with no season, give a late one and lift it.
 - Days to come are credited as soon as their closure is posted, so a lift can shorten an extension. Days that have passed keep their credit.
 - A day of an extension can be booked, and can itself be lost. If the extension shrinks, work past the new deadline is suspended, and it's restored if the extension grows again.
 - Hauling isn't lost on a day when the buyer's booked haul goes ahead, as it may with a lighter truck than the contract's.

@@ -62,6 +62,8 @@ Dates are written 2027-03-01, and a period includes both ends. Names have up to 
 
     {"place":{"soil":"clay"},"reason":"soil","season":{"from":"03-15","through":"05-15"},"last":"2045-12-31"}
 
+**A lift** ends a closure early. A `wet` closure with no season then no longer counts as known at any sale on the days from its lift, so another closure earns those days, whichever was recorded first. Any other closure that was known at a sale still counts, even if it's lifted. There's a limit to this: posting a lifted wet closure again makes a new one, which earns days even for those who bought knowing of the first.
+
 **A booking** takes every day of its period that can be worked. The reply lists those as `booked`, with their routes, and the rest as `skipped`, with a reason. It's a 409 if none can be booked. Later, a day is `booked`, `rerouted` or `suspended`. The reasons are `tract_closed`, `no_route`, `road_taken`, `outside_contract` and `already_booked`.
 
 **An assignment** takes effect at once, and the reply is the contract. Its terms, extension, statement and bookings carry over, and the former buyer becomes like any other member. Two buyers still never have one single-operator road in a day. So a haul is rerouted or suspended if its road is one that the former buyer has had today, and if the two buyers' hauls would share one on a later day, the first-booked keeps it. A contract that has been closed out gets 409 with the error `closed`.
@@ -88,7 +90,8 @@ The proofs take the store and the library's calendar as given. They're about cal
 - *Detours.* A haul is only on a detour if it can't have its booked route. One that can still use its route keeps it, or goes back to its booked one, unless it shares a single-operator road with another buyer who booked first. No haul is left suspended because a detour has just gone to one that was booked later.
 - *The term (rules 3 and 5).* A contract runs until its buyer has had as many days as they bought, or until it's closed out. Lost and passed-over days don't count as had. They're exactly as defined above, and each moves the deadline by one day. A booking is refused as `outside_contract` on exactly the days outside the term. One part of the definition is only tested: telling which hauls lost their road by falling past the deadline, and so earn nothing.
 - *Working days (rule 5).* Unless the contract is closed out, each day lost from its term as sold comes back as one that can be worked, whatever closures it runs into. That means that booked work goes ahead on it, or that both kinds of work are possible. Another buyer may still have the only road.
-- *Known closures (rule 6).* Unless its haul is suspended, a day is only lost if closures or surveys from after the sale stop the work. A day on which the tract was sold as closed to all work is never lost, though it may be passed over. Less is proved of a suspended haul: it earns nothing if neither its truck nor the contract's could have hauled that day as sold. Otherwise it can earn its day with no new closure at all, as when an assignment leaves its road with another buyer.
+- *Known closures (rule 6).* Unless its haul is suspended, a day is only lost if closures or surveys from after the sale stop the work. A day on which the tract was sold as closed to all work is never lost, though it may be passed over. Here and below, a wet closure with no season isn't known on the days from its lift. Less is proved of a suspended haul: it earns nothing if neither its truck nor the contract's could have hauled that day as sold. Otherwise it can earn its day with no new closure at all, as when an assignment leaves its road with another buyer.
+- *Lifts (rule 13).* Lifting a wet closure with no season ends it for every sale from that day on. Lifting any other ends it only for later sales, and neither changes an earlier day. That the route lifts in this way, and that stored lifts keep their old effect, is only tested.
 - *Heavier trucks (rule 9).* A new booking is marked as oversize exactly if its truck is heavier than the contract's. Its day is then only lost, or passed over, if it would be with no booking. That covers just the haul's own day and contract. It can still push other buyers into the way of a lighter haul, which earns its day even if it's the same buyer's. Heavier hauls from before this rule are unmarked, and earn like any other.
 - *The statement (rule 10).* Its entries' days add up to how far the deadline has moved. They're in order, no day is in two, and each day is one of the term's that's lost or passed over, as its entry says. A lost entry names no closure that was known at the sale. Which other closures it names, `stopped`, `road_taken`, joining days into entries and paging are only tested.
 - *Assignment (rule 11).* The terms as sold stay the same, apart from the buyer, and so does what was known at the sale. Each of the contract's past days keeps its bookings and its credit. Assigning it to its own buyer changes nothing. That the bookings from today on carry over is only tested. They're replanned, which can move this contract's deadline, or another's.

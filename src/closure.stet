@@ -33,8 +33,10 @@ fn Stops.includes(self, work: Work) -> Bool {
   }
 }
 
-// The closure no longer applies on `from`, or after it.
-pub data Lift { serial: Serial, from: Day }
+// The closure no longer applies on `from`, or after it. If the lift `amends_sales`, even the sales
+// before it count as having known of it. That's stored, and not worked out, so that the lifts that
+// earlier releases saved move no deadline.
+pub data Lift { serial: Serial, from: Day, amends_sales: Bool = false }
 
 // A closure applies from `first` through `last`, and if it has a season, only in that season. It's
 // never edited, except to add a lift, so that we can tell what was known at each sale.
@@ -53,7 +55,9 @@ pub data Closure {
 pub spec fn Closure.is_in_force(self, view: View) -> Bool {
   if view.known < @posted or view.day < @first or @last < view.day { return false }
   if @season is some(yearly) and not yearly.spans(Date.from_day_number(view.day)) { return false }
-  every lift in @lifts { view.known < lift.serial or view.day < lift.from }
+  every lift in @lifts {
+    (view.known < lift.serial and not lift.amends_sales) or view.day < lift.from
+  }
 }
 
 spec fn Stops.spares(self, work: Work) -> Bool {
@@ -74,7 +78,9 @@ pub fn Closure.forbids(self, work: Work, view: View) -> Bool {
   @first <= view.day <= @last
     and @posted <= view.known
     and @stops.includes(work)
-    and not @lifts.any(lift => lift.serial <= view.known and lift.from <= view.day)
+    and not @lifts.any(
+      lift => (lift.amends_sales or lift.serial <= view.known) and lift.from <= view.day
+    )
     and (@season is none or @season?.has(view.day) == true)
 }
 
@@ -89,7 +95,7 @@ pub fn Closure.lift(edit self, serial: Serial, from: Day) {
           or (view.known < serial and (@reason is not :wet or @season is not none))))
   }
 
-  @lifts.push(Lift { serial, from })
+  @lifts.push(Lift { serial, from, amends_sales: @reason is :wet and @season is none })
 }
 
 pub fn Closure.lifted_from(self) -> Day? { @lifts.map(lift => lift.from).min() }

@@ -40,3 +40,14 @@ test "a seasonal closure comes back each year until its last day" {
   expect yearly.forbids(:cutting, View.latest(each(10, 30, 365, 395)))
   expect not yearly.forbids(:cutting, View.latest(each(9, 31, 364, 396, 730)))
 }
+
+// `stored` has just the fields that earlier releases saved, and the store reads the rest as
+// defaults.
+test "a stored lift of a wet closure amends no sale, and a new one does" {
+  (stored, at_sale) = (Lift { serial: 7, from: 18 }, View { day: each(15..=20), known: 6 })
+  var lifted = Closure { ..wet, lifts: [stored] }
+  expect lifted.forbids(:cutting, at_sale)
+
+  lifted.lift(8, from: 16)
+  expect lifted.forbids(:cutting, at_sale) == (at_sale.day == 15)
+}

@@ -10,7 +10,8 @@ pub type ExtensionIn = working_days | calendar_days
 pub ExtensionIn is Json
 
 // `last` is the last day as sold, before any extension. `truck` is the loaded weight that the sale
-// promises a way out for. Whatever has a serial number up to `sold` was known at the sale.
+// promises a way out for. Whatever has a serial number up to `sold` was known at the sale,
+// unless a lift has amended that.
 pub data Contract {
   buyer: Text,
   tract: Name,

@@ -32,7 +32,7 @@ fn close(
 }
 
 fn close_for_spring(staff: Crew, stops: Str = "everything") -> Text {
-  close(staff, "clay", 21, 50, stops)
+  close(staff, "clay", 21, 50, stops, reason: "soil")
 }
 
 fn sell_to_ann(staff: Crew, extension_in: Str? = none) -> Sale {

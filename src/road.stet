@@ -12,7 +12,8 @@ pub type Meters = Int where 1 <= it <= 1_000_000
 // Numbers everything that's recorded, in order, so that no two things happen at the same time.
 pub type Serial = Int
 
-// The forest on `day`, going by what had been recorded up to serial number `known`.
+// The forest on `day`, going by what had been recorded up to serial number `known`, and by any
+// later lift that amends sales.
 pub data View { day: Day, known: Serial }
 
 // The forest on `day`, going by everything that has been recorded.

@@ -73,7 +73,8 @@ pub fn State.next_serial(edit self) -> Serial {
   @last_serial
 }
 
-// The forest on this day, as it was known before the latest record was added.
+// The forest on this day, as it was known before the latest record was added. It still sees a lift
+// that amends sales, but that only opens roads.
 pub fn State.previous_view(self, day: Day) -> View { View { day, known: @last_serial - 1 } }
 
 pub fn State.road_named(self, name: Str) -> (RoadId, Road)? { @roads.find(it => it.name, name) }
@@ -326,7 +327,7 @@ data Issued { after: Serial, through: Serial }
 
 fn Issued.has(self, serial: Serial) -> Bool { @after < serial <= @through }
 
-// Serial numbers are all that says whether a closure was known at a sale.
+// Serial numbers are all that says whether a closure was posted before a sale.
 fn is_numbered(before: State, after: State) -> Bool {
   issued = Issued { after: before.last_serial, through: after.last_serial }
   issued.after <= issued.through
