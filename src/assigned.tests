@@ -297,3 +297,72 @@ test "whatever fails, an assignment is saved with its bookings and suspensions, 
       == ["03-01 suspended road_taken", "03-02 booked creek"]
   })
 }
+
+fn deadline(sale: Sale) -> Text { sale.client.get(sale.path).text_at("deadline") }
+
+test "hauls that an assignment suspends earn just the days that the forest takes" {
+  with_camp([creek], staff => {
+    ann = sign_up("ann")
+    north = scenes.sell(staff, ann, "north", 40_000, day(1), day(30))
+    south = scenes.sell(staff, ann, "south", 40_000, day(1), day(30))
+    for sale in [north, south] { _ = sale.haul(40_000, day(1), day(30)) }
+
+    bo = north.assign(staff.office, sign_up("bo"))
+    expect bo.days() == run(1, 30, "booked creek")
+    expect south.days() == run(1, 30, "suspended road_taken")
+    for sale in [bo, south] {
+      expect deadline(sale) == day(30)
+      expect sale.client.get("{sale.path}/statement").int_at("items.size") == 0
+    }
+
+    _ = close_road(staff.forester, "creek", day(5), day(6))
+    expect deadline(bo) == day(32) and deadline(south) == day(32)
+
+    expect bo.cancel("hauling", day(10), day(12)).status() == 204
+    expect south.days()[9..12] == run(10, 12, "booked creek")
+    expect deadline(bo) == day(32) and deadline(south) == day(32)
+  })
+}
+
+test "today's haul earns nothing when an assignment suspends it, even once the day has passed" {
+  with_camp([creek], staff => {
+    ann = sell_to_ann(staff)
+    _ = ann.haul(40_000, day(0), day(3))
+    bo = ann.assign(staff.office, sign_up("bo"))
+    expect bo.days() == run(0, 0, "suspended road_taken") + run(1, 3, "booked creek")
+    expect deadline(bo) == day(20)
+
+    scenarios.move_clock(24h)
+    scenarios.start([])
+    expect deadline(bo) == day(20)
+  })
+}
+
+test "a haul that was already suspended keeps its credit when it's assigned" {
+  with_camp([ridge, creek], staff => {
+    bo = scenes.sell(staff, sign_up("bo"), "south", 40_000, day(1), day(20))
+    ann = scenes.sell(staff, sign_up("ann"), "north", 40_000, day(1), day(20))
+    for sale in [bo, ann] { _ = sale.haul(40_000, day(1), day(3)) }
+    _ = close_road(staff.forester, "ridge", day(1), day(3))
+    expect bo.days() == run(1, 3, "rerouted creek")
+    expect ann.days() == run(1, 3, "suspended road_taken") and deadline(ann) == day(23)
+    expect deadline(ann.assign(staff.office, sign_up("cy"))) == day(23)
+  })
+}
+
+test "a haul that an assignment takes off a detour earns nothing, until it has gone ahead again" {
+  with_camp([ridge, creek], staff => {
+    north = sell_to_ann(staff)
+    south = scenes.sell(staff, north.client, "south", 40_000, day(0), day(20))
+    for sale in [north, south] { _ = sale.haul(40_000, day(1), day(1)) }
+    wet = close_road(staff.forester, "ridge", day(1), day(1))
+    expect south.days() == ["03-02 rerouted creek"]
+
+    _ = north.assign(staff.office, sign_up("bo"))
+    expect south.days() == ["03-02 suspended road_taken"] and deadline(south) == day(20)
+
+    scenes.lift(staff.forester, wet, day(1))
+    _ = close_road(staff.forester, "ridge", day(1), day(1))
+    expect south.days() == ["03-02 suspended road_taken"] and deadline(south) == day(21)
+  })
+}
