@@ -1,6 +1,7 @@
 // Contracts that are assigned to another buyer. Day 0 is today, and Ann buys north for days 0 to
 // 20.
 import json
+import random
 import tasks
 import time { Date }
 import server/scenarios
@@ -364,5 +365,32 @@ test "a haul that an assignment takes off a detour earns nothing, until it has g
     scenes.lift(staff.forester, wet, day(1))
     _ = close_road(staff.forester, "ridge", day(1), day(1))
     expect south.days() == ["03-02 suspended road_taken"] and deadline(south) == day(21)
+  })
+}
+
+// The closures come before the sales, and may be lifted after them.
+test "whatever is assigned, no deadline moves unless the forest changes after the sale" {
+  set_time_limit(2m)
+  var rng = random.new(each(0..20))
+  with_camp([ridge, creek], staff => {
+    var known = List.filled_by(3, i => close_road(staff.forester, "ridge", day(2 * i), day(9)))
+    buyers = [sign_up("ann"), sign_up("bo"), sign_up("cy")]
+    var sales = List.filled_by(3, _ => scenes.sell(staff, buyers[0], "north", last: day(5)))
+    var today = 0
+    for _ in 0..40 {
+      (at, first) = (rng.below(3), today + rng.below(3))
+      match rng.below(16) {
+        0..=5 => _ = sales[at].haul(30_000, day(first), day(first + 2))
+        6..=11 => sales[at] = sales[at].assign(staff.office, buyers[rng.below(3)])
+        12 | 13 => _ = sales[at].cancel("hauling", day(first + 1), day(first + 1))
+        14 => if known.pop() is some(id) { scenes.lift(staff.forester, id, day(first)) }
+        else => if today < 5 {
+          scenarios.move_clock(24h)
+          today += 1
+        }
+      }
+
+      for sale in sales { expect deadline(sale) == day(5) }
+    }
   })
 }

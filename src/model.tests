@@ -50,7 +50,7 @@ data Deal {
   former_buyers: List<(Text, Int)> = [],  // in order, with the day that each lost the contract
   bookings: List<Booking> = [],  // as the server last listed them
   booked_routes: Map<Int, List<Text>> = Map(),  // by day, until one of the roads is retired
-  lapsed: Set<Int> = Set(),  // days whose haul last stopped by falling outside the contract
+  lapsed: Set<Int> = Set(),  // days whose haul was last stopped by its deadline or an assignment
 }
 
 // `past` has the forest as it was on each day before today. `had` names the buyer who was seen on
@@ -247,7 +247,7 @@ fn Model.watch_roads(edit self) {
 }
 
 // Reads every contract back, and checks it.
-fn Model.check(edit self) {
+fn Model.check(edit self, step: Step) {
   (today, earlier) = (@today(), copy self)
   for edit deal in @deals {
     listed =
@@ -258,7 +258,9 @@ fn Model.check(edit self) {
     for i, it in listed {
       if it.truck_kg is none or not deal.bookings[i].is_on() { continue }
       _ = deal.lapsed.swap_remove(it.number())
-      if it.reason == "outside_contract" { deal.lapsed.add(it.number()) }
+      if it.reason == "outside_contract" or (step is :assign and not it.is_on()) {
+        deal.lapsed.add(it.number())
+      }
     }
 
     deal.bookings = listed
@@ -568,7 +570,8 @@ fn Model.run(edit self, edit rng: Rng, staff: Crew, buyers: [TestClient], weight
   @watch_roads()  // A history may begin with hauls that already have today's roads.
   for _ in 0..50 {
     at = rng.below(@deals.size)
-    match pick(edit rng, steps) {
+    step = pick(edit rng, steps)
+    match step {
       :book => @book(edit rng, at)
       :book_to_deadline => {
         deadline = @tally(@deals[at]).deadline
@@ -599,7 +602,7 @@ fn Model.run(edit self, edit rng: Rng, staff: Crew, buyers: [TestClient], weight
       }
     }
 
-    @check()
+    @check(step)
   }
 }
 

@@ -319,6 +319,11 @@ pub State is saved_state.Stored {
 
     keeps_to_terms = terms.are_kept_by(after, jobs_to_recount(before, after))
     tx.guard_rule("work is within its contract's term, or is suspended for that", keeps_to_terms)
+
+    tx.guard_rule(
+      "a haul only earns by being stopped if the forest stops it",
+      earns_fairly(before, after),
+    )
   }
 }
 
@@ -391,6 +396,19 @@ fn keeps_terms(before: Contract?, after: Contract?) -> Bool {
 fn is_same_booking(before: Job?, now: Job) -> Bool {
   before is some(was)
     and was == Job { ..now, buyer: was.buyer, status: was.status, has_lapsed: was.has_lapsed }
+}
+
+// Unless the change posts a closure, or surveys or retires a road, each job that it stops has
+// lapsed.
+fn earns_fairly(before: State, after: State) -> Bool {
+  is_forests_doing = not after.closures.all_changes(before.closures, (_, was, _) => was is not none)
+    or not after.roads.all_changes(before.roads, (_, _, _) => false)
+  is_forests_doing or after.jobs.all_changes(before.jobs, (_, was, now) => {
+    row = now else return true
+    row.goes_ahead()
+      or row.has_lapsed
+      or (was is some(it) and not it.goes_ahead() and not it.has_lapsed)
+  })
 }
 
 // The days whose jobs this change could have made unsafe.

@@ -283,7 +283,7 @@ test "a kept road can't be booked by another buyer, or be let go" {
 }
 
 const term_rule = "work is within its contract's term, or is suspended for that"
-const outside = Job { ..haul, status: :suspended(:outside_contract) }
+const outside = Job { ..haul, status: :suspended(:outside_contract), has_lapsed: true }
 
 test "a job can't be saved outside its contract's term, or be suspended as outside when it isn't" {
   (before, day) = (forest_with_haul(), each(9, 10, 20, 21))
@@ -334,6 +334,23 @@ test "an extension can't grow and leave a day suspended" {
   waiting = Job { ..haul, status: :suspended(:road_taken) }
   expect broken_rule(before, "bo", :buyer, state => state.jobs.put(("a", 15, "hauling"), waiting))
     == term_rule
+}
+
+test "a haul can't begin to earn its day, unless a closure or a survey stops it" {
+  rule = "a haul only earns by being stopped if the forest stops it"
+  waiting = Job { ..haul, status: :suspended(:road_taken) }
+  lapsed = Job { ..waiting, has_lapsed: true }
+  for (was, now, expected) in [
+    (haul, lapsed, ""),
+    (haul, waiting, rule),
+    (lapsed, waiting, rule),
+    (Job { ..haul, status: :suspended(:no_route) }, waiting, ""),
+  ] {
+    var before = forest_with_haul()
+    before.jobs.put(("a", 15, "hauling"), was)
+    expect broken_rule(before, "olga", :office, state => state.jobs.put(("a", 15, "hauling"), now))
+      == expected
+  }
 }
 
 type Record = sale | closure | lift | survey
