@@ -1,7 +1,7 @@
 # Notes
 
 ## Open questions
-- An assignment should carry bookings over as they stand, but that can give one single-operator road to two buyers in a day. Rule 2 wins: the assignment goes through, and just the hauls that would break it are rerouted or suspended, as below. One that's suspended earns its day like any other. Should such an assignment be refused instead, or earn nothing?
+None.
 
 ## Rules that must always hold
 1. My truck is only sent along a route that's open that day, and bears its weight from the landing all the way to the highway.
@@ -17,6 +17,7 @@
 11. An assignment isn't a new sale. Just the same closures count as known at the sale, and every day that has passed keeps its credit.
 12. Once my contract has been assigned to someone else, I can no longer see it, book under it or cancel its days, unless my role lets me.
 13. Once a wet closure with no season is lifted, having bought during it costs me no credit for the days from its lift.
+14. Unless a closure, survey or retirement follows my sale, my deadline doesn't move, whatever is assigned.
 
 ## Other rules
 - A sale happens when the office records it, and whatever had been recorded by then was known. Sales, closures and lifts can't be backdated.
@@ -38,7 +39,7 @@
 - Once a buyer's haul has had a single-operator road today, it stays theirs until midnight, whatever becomes of the haul. Any of their contracts may use it. To everyone else it's taken, as if the haul were still on it. A road that's given up before its day begins is free.
 - If a survey makes a road single-operator today, it goes to the first-booked haul that's on it and can stay, and earlier use doesn't count. A survey that lets buyers share a road frees it at once. A road that's retired and recorded again is a new road, which nobody has had.
 - Booking is first come, first served, even if one buyer takes another's only road for a year. The office or the admin can release those days by canceling them, with the same replies and effects as for their buyer.
-- A day that's refused because another buyer has the road earns nothing. One that was booked and is then suspended for that reason does, unless it's canceled or its truck is heavier than the contract's.
+- A day that's refused because another buyer has the road earns nothing. One that was booked and is then suspended for that reason does, unless it's canceled, an assignment suspended it, or its truck is heavier than the contract's.
 - A heavier truck than the contract's may be booked, and is routed like any other. While it's suspended, its day is credited as if it hadn't been booked. A heavier haul that was stored before this rule came in still earns like any other, so that no deadline moved.
 - A haul that was going ahead gives up its roads when it falls past the deadline. If its day comes back, then until the haul goes ahead again, the day is credited as if it hadn't been booked.
 - Every day of the week is a working day.
@@ -52,7 +53,8 @@
 - A tract's soil and landing can't change once it's sold. It may be sold more than once, even for the same days.
 - A contract counts as open, even after its deadline, until the office closes it out. Until then it may be assigned to any member, any number of times. After that, even naming its own buyer gets `closed`.
 - An assigned contract's bookings keep their trucks, routes and places in line. But a single-operator road that the former buyer has had today stays theirs until midnight, so today's haul goes round it or is suspended as `road_taken`.
-- If an assigned haul shared a single-operator road on a later day with one that the former buyer still has, the first-booked keeps it, and the other is rerouted or suspended. Hauls that an assignment brings under one buyer may share a road at once. Either can move a deadline.
+- If an assigned haul shared a single-operator road on a later day with one that the former buyer still has, the first-booked keeps it, and the other is rerouted or suspended. Hauls that an assignment brings under one buyer may share a road at once, and then stop earning for the wait.
+- A haul that was going ahead until an assignment suspended it, under any contract, is credited as if it hadn't been booked, until it goes ahead again. One that was already suspended keeps its credit. So does one that an assignment suspended before rule 14 came in, so that no deadline moved.
 - Someone who can no longer see a contract gets 404 even for repeating a booking or a cancellation under its `idempotency-key`.
 - A buyer can tell that someone has a single-operator road on a day, since they're refused it or sent round it. They're never told who.
 - Today is by the server's clock and `TIME_ZONE`. If either is set back, days that had passed can be changed again. On those days, a contract that has since been assigned still hauls as the buyer who had it then.

@@ -66,9 +66,9 @@ Dates are written 2027-03-01, and a period includes both ends. Names have up to 
 
 **A booking** takes every day of its period that can be worked. The reply lists those as `booked`, with their routes, and the rest as `skipped`, with a reason. It's a 409 if none can be booked. Later, a day is `booked`, `rerouted` or `suspended`. The reasons are `tract_closed`, `no_route`, `road_taken`, `outside_contract` and `already_booked`.
 
-**An assignment** takes effect at once, and the reply is the contract. Its terms, extension, statement and bookings carry over, and the former buyer becomes like any other member. Two buyers still never have one single-operator road in a day. So a haul is rerouted or suspended if its road is one that the former buyer has had today, and if the two buyers' hauls would share one on a later day, the first-booked keeps it. A contract that has been closed out gets 409 with the error `closed`.
+**An assignment** takes effect at once, and the reply is the contract. Its terms, extension, statement and bookings carry over, and the former buyer becomes like any other member. Two buyers still never have one single-operator road in a day. So a haul is rerouted or suspended if its road is one that the former buyer has had today, and if the two buyers' hauls would share one on a later day, the first-booked keeps it. A haul that an assignment suspends is credited as if it hadn't been booked, until it goes ahead again. A contract that has been closed out gets 409 with the error `closed`.
 
-**A day is lost** if cutting, or hauling with the contract's truck, was possible on it as the forest was known at the sale, and now isn't. Hauling doesn't count if the buyer hauls anyway, with a lighter truck. A day is also lost if its booked haul is suspended, and would have been possible at the sale, unless its truck is heavier than the contract's, or it only lost its road by falling past the deadline for a while. `extension_days` counts the lost days. NOTES.md has the finer points.
+**A day is lost** if cutting, or hauling with the contract's truck, was possible on it as the forest was known at the sale, and now isn't. Hauling doesn't count if the buyer hauls anyway, with a lighter truck. A day is also lost if its booked haul is suspended, and would have been possible at the sale, unless its truck is heavier than the contract's, or it only lost its road by an assignment, or by falling past the deadline for a while. `extension_days` counts the lost days. NOTES.md has the finer points.
 
 **A day is passed over** if it comes after the `last` of a contract in working days, isn't lost, has no booked work that goes ahead, and cutting or hauling with the contract's truck is impossible on it. Whatever is open on it may still be booked, which uses the day. Each lost or passed-over day moves the deadline by one day. Contracts in calendar days pass over none, and they include all that were sold before there was a choice.
 
@@ -88,9 +88,9 @@ The proofs take the store and the library's calendar as given. They're about cal
 - *Safety (rules 1 to 3).* In each plan for a day, work only goes ahead on an open tract. Each haul has an unbroken route from its landing to the highway, on roads that are open and bear its truck. No two buyers share a single-operator road, and no haul is on one that's kept for another buyer. That today's roads do get kept is checked as it runs.
 - *No needless refusal (rule 4).* The planner only refuses or suspends a day of the term if the tract is closed, or every route is unusable or has another buyer's single-operator road. It gives the true reason. It won't move another buyer to make room, even one who has another way out.
 - *Detours.* A haul is only on a detour if it can't have its booked route. One that can still use its route keeps it, or goes back to its booked one, unless it shares a single-operator road with another buyer who booked first. No haul is left suspended because a detour has just gone to one that was booked later.
-- *The term (rules 3 and 5).* A contract runs until its buyer has had as many days as they bought, or until it's closed out. Lost and passed-over days don't count as had. They're exactly as defined above, and each moves the deadline by one day. A booking is refused as `outside_contract` on exactly the days outside the term. One part of the definition is only tested: telling which hauls lost their road by falling past the deadline, and so earn nothing.
+- *The term (rules 3 and 5).* A contract runs until its buyer has had as many days as they bought, or until it's closed out. Lost and passed-over days don't count as had. They're exactly as defined above, and each moves the deadline by one day. A booking is refused as `outside_contract` on exactly the days outside the term. One part of the definition is only tested: telling which hauls lost their road by an assignment or by falling past the deadline, and so earn nothing.
 - *Working days (rule 5).* Unless the contract is closed out, each day lost from its term as sold comes back as one that can be worked, whatever closures it runs into. That means that booked work goes ahead on it, or that both kinds of work are possible. Another buyer may still have the only road.
-- *Known closures (rule 6).* Unless its haul is suspended, a day is only lost if closures or surveys from after the sale stop the work. A day on which the tract was sold as closed to all work is never lost, though it may be passed over. Here and below, a wet closure with no season isn't known on the days from its lift. Less is proved of a suspended haul: it earns nothing if neither its truck nor the contract's could have hauled that day as sold. Otherwise it can earn its day with no new closure at all, as when an assignment leaves its road with another buyer.
+- *Known closures (rule 6).* Unless its haul is suspended, a day is only lost if closures or surveys from after the sale stop the work. A day on which the tract was sold as closed to all work is never lost, though it may be passed over. Here and below, a wet closure with no season isn't known on the days from its lift. Less is proved of a suspended haul: it earns nothing if neither its truck nor the contract's could have hauled that day as sold. That only the forest makes a haul earn is checked as it runs.
 - *Lifts (rule 13).* Lifting a wet closure with no season ends it for every sale from that day on. Lifting any other ends it only for later sales, and neither changes an earlier day. That the route lifts in this way, and that stored lifts keep their old effect, is only tested.
 - *Heavier trucks (rule 9).* A new booking is marked as oversize exactly if its truck is heavier than the contract's. Its day is then only lost, or passed over, if it would be with no booking. That covers just the haul's own day and contract. It can still push other buyers into the way of a lighter haul, which earns its day even if it's the same buyer's. Heavier hauls from before this rule are unmarked, and earn like any other.
 - *The statement (rule 10).* Its entries' days add up to how far the deadline has moved. They're in order, no day is in two, and each day is one of the term's that's lost or passed over, as its entry says. A lost entry names no closure that was known at the sale. Which other closures it names, `stopped`, `road_taken`, joining days into entries and paging are only tested.
@@ -107,6 +107,7 @@ Safety, refusals and detours are proved of the planner, which works on one day a
   - Whoever had a single-operator road today still has it, unless a survey lets buyers share it or it's retired (rule 2).
   - Each new booking is marked as oversize exactly if it is, and replanning or an assignment leaves the mark alone.
   - An assigned contract's bookings from today on are all its new buyer's.
+  - A haul only begins to earn by being suspended if the change posts a closure, or surveys or retires a road (rule 14).
   - Each job that it affects is suspended as `outside_contract` exactly if it's outside its contract's term, as extensions grow and shrink.
   - Nothing is backdated, and no past day's job changes.
   - Only the office records tracts, roads, sales and assignments, a sold tract never changes, and only its buyer books under a contract. Only its buyer, the office or the admin cancels (rule 8).
@@ -116,6 +117,7 @@ Finding the days and jobs that a change affects is only tested.
 **Only tested**
 - By comparing random histories with a plain model: every day that needs replanning gets it, a new booking gets the shortest route, each day of each statement reads as it should, and the replies show all of the above. No two buyers are seen on one single-operator road during a day, and no road is kept for a buyer who hasn't had it. The histories have seasons, lifts, new and retired roads, restarts, assignments, extensions that run into known closures, and buyers who compete for one detour. `stet test src/model.tests --for 5m` tries new ones.
 - By random bookings and cancellations, with no assignments: buyers only earn days that the forest took (rule 6), and a buyer who only books heavier trucks gets the same extension as one who never books, if no closure was known at the sale (rule 9).
+- By random assignments, bookings, cancellations and lifts: no deadline moves if nothing closes after the sale (rule 14).
 - By trying every route in random forests: which roads are on a truck's routes.
 - By examples: a job that falls outside its term passes its road on at once. The random histories can miss that. They also don't check that the first-booked haul keeps a road that was shared before an assignment, which an example does.
 - No route shows a buyer another's contract, or gives away that it exists, except that `road_taken` tells them that someone has a single-operator road.

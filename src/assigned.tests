@@ -204,7 +204,7 @@ test "a single-operator road goes with the contract on later days, but not today
     bo = ann.assign(staff.office, sign_up("bo"))
     today = if has_detour { "03-01 rerouted loop" } else { "03-01 suspended road_taken" }
     expect bo.days() == [today, "03-02 booked creek"]
-    expect bo.extension() == if has_detour { "none, until 03-21" } else { "03-01, until 03-22" }
+    expect bo.extension() == "none, until 03-21"
 
     expect bo.assign(staff.office, ann.client).days() == run(0, 1, "booked creek")
     expect ann.extension() == "none, until 03-21"
@@ -228,8 +228,7 @@ test "a road that two contracts shared goes to the first booked, or today to the
     ]
     expect south.days()
       == ["03-01 booked creek", "03-02 suspended road_taken", "03-03 booked creek"]
-    expect bo.extension() == "03-01 03-03, until 03-23"
-    expect south.extension() == "03-02, until 03-22"
+    for sale in [bo, south] { expect sale.extension() == "none, until 03-21" }
   })
 }
 

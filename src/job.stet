@@ -15,8 +15,9 @@ pub type Status = booked | rerouted(Route) | suspended(Obstacle)
 //
 // `buyer` is whoever has the contract on the job's day, so an assignment leaves past days alone.
 //
-// A job has lapsed if it was going ahead until it fell outside its contract, and hasn't gone ahead
-// since. It gave up its roads then, so it isn't the forest's doing if someone else now has them.
+// A job has lapsed if it was going ahead until it fell outside its contract or an assignment
+// suspended it, and hasn't gone ahead since. It gave up its roads then, so it isn't the forest's
+// doing if someone else now has them.
 //
 // A job is oversize if its truck is heavier than its contract's. That's stored, and not worked out,
 // so that the hauls that earlier releases saved stay unmarked, and keep the days that they earn.

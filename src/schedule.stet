@@ -127,7 +127,9 @@ pub fn assign(edit saved: State, id: Str, sale: Contract, buyer: Str, today: Day
     _ = saved.jobs.update(key, row => { row.buyer = buyer })
   }
 
-  if keys.last() is some((_, last, _)) { sweep(edit saved, today, replans_through: last, [id]) }
+  if keys.last() is some((_, last, _)) {
+    sweep(edit saved, today, replans_through: last, [id], is_assignment: true)
+  }
 }
 
 // Replans the booked days from `first` through `last`, after the latest record has changed what's
@@ -158,7 +160,13 @@ fn keep_roads(edit saved: State, view: View) {
 //
 // A moved deadline can free a road, which lets another buyer haul, which moves their deadline in
 // turn. But each such step only affects later days, so one pass in order of days is enough.
-fn sweep(edit saved: State, first: Day, replans_through: Day?, moved: [Text]) {
+fn sweep(
+  edit saved: State,
+  first: Day,
+  replans_through: Day?,
+  moved: [Text],
+  is_assignment: Bool = false,
+) {
   claim saved.differs_only_from(first, old saved)
 
   sales = Map.of_pairs(saved.contracts_beyond(first))
@@ -185,7 +193,7 @@ fn sweep(edit saved: State, first: Day, replans_through: Day?, moved: [Text]) {
 
     if needs_replan {
       spec before = saved
-      suspects.extend(replan_day(edit saved, woods, day, edit finder))
+      suspects.extend(replan_day(edit saved, woods, day, is_assignment, edit finder))
       proof terms.stays_ready(running, before, saved, woods, day)
     }
   }
@@ -211,16 +219,24 @@ fn mark_term(edit saved: State, id: Str, day: Day, is_in_term: Bool) -> Bool {
   has_changed
 }
 
-// Returns the contracts whose jobs changed.
-fn replan_day(edit saved: State, woods: Forest, day: Day, edit finder: Finder) -> List<Text> {
+// Returns the contracts whose jobs changed. A job that an assignment stops has lapsed.
+fn replan_day(
+  edit saved: State,
+  woods: Forest,
+  day: Day,
+  is_assignment: Bool,
+  edit finder: Finder,
+) -> List<Text> {
   claim saved.differs_only_on(day, old saved)
 
   keys = saved.job_keys_on(day)
   var jobs = saved.jobs_on(day), changed = List<Text>()
+  went_ahead = jobs.map(planned => planned.goes_ahead())
   dispatch.replan(woods, View.latest(day), saved.kept_on(day), edit jobs, edit finder)
   for at, planned in take jobs {
     if saved.jobs.read(keys[at], row => row.status != planned.status) == true {
-      has_lapsed = planned.has_lapsed and not planned.goes_ahead()
+      has_lapsed =
+        (planned.has_lapsed or (is_assignment and went_ahead[at])) and not planned.goes_ahead()
       saved.jobs.put(keys[at], Job { ..planned, has_lapsed })
       changed.push(keys[at].0)
     }
