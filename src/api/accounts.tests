@@ -1,4 +1,5 @@
-import server/scenarios
+import json
+import server/scenarios { Reply, TestClient }
 import /src/scenes { sign_up, with_server }
 
 with scenarios
@@ -17,5 +18,40 @@ test "only an admin appoints staff, and a demotion applies at once" {
     expect olga.put("/tracts/north", tract).status() == 200
     expect admin.put("/members/olga/role", `{"role":"forester"}`).status() == 204
     expect olga.put("/tracts/north", tract).status() == 403
+  })
+}
+
+fn set_role(by: TestClient, name: Str, role: Str) -> Reply {
+  by.put("/members/{name}/role", json.object().put("role", role).finish())
+}
+
+fn is_outranked(reply: Reply) -> Bool {
+  reply.status() == 403 and reply.text_at("error") == "outranked"
+}
+
+fn restart_naming(name: Str) {
+  scenarios.start(["ADMIN_NAME={name}", "ADMIN_PASSWORD={name} password"])
+}
+
+test "the admin whom ADMIN_NAME names can lower another, and can be replaced" {
+  with_server(() => {
+    (ada, bo) = (scenes.log_in("ada"), scenes.appoint("bo", "admin"))
+    _ = scenes.appoint("cy", "admin")
+    for (by, name) in [(bo, "cy"), (bo, "ada"), (ada, "ada")] {
+      expect is_outranked(set_role(by, name, "buyer"))
+    }
+
+    expect bo.get("/days/2027-03-01").status() == 200
+    expect set_role(ada, "bo", "buyer").status() == 204
+    expect bo.get("/days/2027-03-01").status() == 403
+
+    restart_naming("eve")
+    eve = scenes.log_in("eve")
+    expect is_outranked(set_role(ada, "cy", "buyer"))
+    expect set_role(eve, "ada", "buyer").status() == 204
+
+    restart_naming("bo")
+    expect bo.get("/days/2027-03-01").status() == 403
+    for by in [bo, eve] { expect set_role(by, "cy", "buyer").status() == 403 }
   })
 }
