@@ -1,4 +1,5 @@
 import json
+import tasks
 import server/scenarios { Reply, TestClient }
 import /src/scenes { sign_up, with_server }
 
@@ -53,5 +54,55 @@ test "the admin whom ADMIN_NAME names can lower another, and can be replaced" {
     restart_naming("bo")
     expect bo.get("/days/2027-03-01").status() == 403
     for by in [bo, eve] { expect set_role(by, "cy", "buyer").status() == 403 }
+  })
+}
+
+fn role_of(name: Str) -> Text {
+  shown = scenarios.anonymous().post("/login", "name={name}&password={name}+password", :form)
+  Role.all[shown.int_at("role")].name
+}
+
+// "Bo" names bo, and "eve" is added as the server starts.
+test "whoever is named and whoever asks, only the named admin lowers an admin, and one remains" {
+  set_time_limit(2m)
+  names = ["ada", "bo", "olga", "ann"]
+  (named, asker, target) = (each("ada", "Bo", "olga", "eve"), each(names), each(names))
+  role = each("buyer", "office", "admin")
+  with_server(() => {
+    _ = (scenes.appoint("bo", "admin"), scenes.appoint("olga", "office"), sign_up("ann"))
+    restart_naming(named)
+    was = role_of(target)
+    is_allowed = role_of(asker) == "admin"
+      and asker != target
+      and (was != "admin" or asker == named.lower_ascii())
+
+    expect set_role(scenes.log_in(asker), target, role).status()
+      == if is_allowed { 204 } else { 403 }
+    expect role_of(target) == if is_allowed { role } else { was }
+    expect names.any(name => role_of(name) == "admin")
+  })
+}
+
+test "a name that wasn't an admin's as the server started gives nothing until it starts again" {
+  with_server(() => {
+    bo = sign_up("bo")
+    restart_naming("bo")
+    expect set_role(scenes.log_in("ada"), "bo", "admin").status() == 204
+    expect is_outranked(set_role(bo, "ada", "buyer"))
+
+    scenarios.start([])
+    expect set_role(bo, "ada", "buyer").status() == 204
+  })
+}
+
+test "when admins all lower each other at once, the named one remains" {
+  with_server(() => {
+    admins = [scenes.log_in("ada"), scenes.appoint("bo", "admin")]
+    replies = simulate(only: [], () => tasks.map_index(4, i => {
+      set_role(admins[i / 2], admins[i % 2].name, "buyer")
+    }))
+
+    expect replies.map(it => it.status()) == [403, 204, 403, 403]
+    expect role_of("ada") == "admin" and role_of("bo") == "buyer"
   })
 }
