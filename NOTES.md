@@ -18,6 +18,7 @@ None.
 12. Once my contract has been assigned to someone else, I can no longer see it, book under it or cancel its days, unless my role lets me.
 13. Once a wet closure with no season is lifted, having bought during it costs me no credit for the days from its lift.
 14. Unless a closure, survey or retirement follows my sale, my deadline doesn't move, whatever is assigned.
+15. Only the admin whom `ADMIN_NAME` names can lower an admin, and an admin always remains.
 
 ## Other rules
 - A sale happens when the office records it, and whatever had been recorded by then was known. Sales, closures and lifts can't be backdated.
@@ -58,4 +59,5 @@ None.
 - Someone who can no longer see a contract gets 404 even for repeating a booking or a cancellation under its `idempotency-key`.
 - A buyer can tell that someone has a single-operator road on a day, since they're refused it or sent round it. They're never told who.
 - Today is by the server's clock and `TIME_ZONE`. If either is set back, days that had passed can be changed again. On those days, a contract that has since been assigned still hauls as the buyer who had it then.
+- `ADMIN_NAME` has to name an admin as the server starts. A member who's made one later is an ordinary admin until the next start. If it names no admin, nobody can lower one.
 - Accounts can't be deleted or renamed, and there's no way to change a password.

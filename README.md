@@ -9,6 +9,8 @@ An HTTP service that books timber buyers' cutting and hauling around seasonal cl
 
 It listens on `HOST` and `PORT` (127.0.0.1:8080), and keeps its data in the folder `DATA` (data/). `TIME_ZONE` (UTC) decides when a day begins. Behind a public name, list that name in `HOSTS`.
 
+The admin whom `ADMIN_NAME` names as the server starts may set any other member's role, even an admin's, so keep it set. To replace the first admin, start the server with a new `ADMIN_NAME` that no member has, and an `ADMIN_PASSWORD` for it. That adds the new admin, who then sets the former one's role to `buyer`. Naming a member who isn't an admin gives them nothing.
+
 This sells a tract, books a week's hauling, and closes its road for two of those days. It needs curl and GNU date.
 
 ```sh
@@ -37,7 +39,7 @@ Anyone may join, as a `buyer`. The `admin` appoints each `forester` and each mem
 | Request | Who | Body or query |
 |-|-|-|
 | `POST /join`, `/login`, `/logout` | anyone | `name`, `password`. Send the reply's `token` as a bearer token |
-| `PUT /members/:name/role` | admin | `role` |
+| `PUT /members/:name/role` | admin | `role`. It applies from the member's next request. An admin's own role gets 403 `outranked`, and so does another admin's, except from the one whom `ADMIN_NAME` names |
 | `PUT /roads/:name` | office | `from`, `to`, `meters`, and optionally `max_kg` and `single_operator` |
 | `DELETE /roads/:name` | office | Retires the road |
 | `PUT /tracts/:name` | office | `soil` (rock, gravel, sand, loam, clay or peat), `landing` |
@@ -120,6 +122,7 @@ Finding the days and jobs that a change affects is only tested.
 - By random assignments, bookings, cancellations and lifts: no deadline moves if nothing closes after the sale (rule 14).
 - By trying every route in random forests: which roads are on a truck's routes.
 - By examples: a job that falls outside its term passes its road on at once. The random histories can miss that. They also don't check that the first-booked haul keeps a road that was shared before an assignment, which an example does.
+- By trying each kind of caller, member and `ADMIN_NAME`: only the named admin lowers an admin, and one remains (rule 15).
 - No route shows a buyer another's contract, or gives away that it exists, except that `road_taken` tells them that someone has a single-operator road.
 - Two requests at once can't both get a road, and a crash can't save a closure or an assignment without its suspensions. A booking or a cancellation that races an assignment comes before it, or is refused.
 

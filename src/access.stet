@@ -1,7 +1,9 @@
 // Who may do what. Handlers don't test the caller themselves.
 import error
 import json { Json }
-import server/http { SignedIn }
+import settings
+import server/http { SignedIn, Staff }
+import server/members { Members, Permission }
 import server/saved_state { Tx }
 import server/store
 import server/verbs
@@ -21,6 +23,27 @@ pub Role is Json
 
 pub type Forester = verbs.HasRole<Text, 1>
 pub type Office = verbs.HasRole<Text, 2>
+
+// The admin whom ADMIN_NAME named as the server started, if it named one.
+pub type NamedAdmin { id: Text? }
+
+pub fn NamedAdmin.from_settings(people: Members) -> NamedAdmin {
+  name = settings.text("ADMIN_NAME") else return NamedAdmin { id: none }
+  NamedAdmin {
+    id: if people.by_name(name) is some(it) and it.role == Role.admin.rank { it.id } else { none },
+  }
+}
+
+// The named admin may set anyone else's role, and other admins only those below their own. So
+// nobody can lower the named admin, and there's always an admin left.
+pub fn permission_to_appoint(admin: Staff<Text>, member_id: Str) -> Permission {
+  is_named = settings.Given<NamedAdmin>.get().id == admin.id
+  if is_named and member_id != admin.id {
+    members.allowed_by_app()
+  } else {
+    members.as_staff(admin)
+  }
+}
 
 // Foresters post and lift the closures of wet roads. All the others are the office's.
 pub fn may_manage(rank: Int, managed: Closure) -> Bool {

@@ -9,7 +9,7 @@ import server/config
 import server/http
 import server/members
 import server/saved_state
-import ./access { Role }
+import ./access { NamedAdmin, Role }
 import ./api/accounts
 import ./api/tracts
 import ./api/bookings
@@ -58,16 +58,18 @@ pub fn main() {
   store_options = saved_state.Options { max_change_bytes: system.no_limit }  // See `add_routes`.
   with settings.Given = settings.give(time_zone), saved_state.Store = database.open(store_options) {
     members.add_admin_from_env("ADMIN_NAME", "ADMIN_PASSWORD", database, Role.admin.rank)
-    cores.each(config.core_count(port), _ => {
-      http.serve(
-        host,
-        port,
-        http_config,
-        sign_in,
-        http.coded_errors,
-        add_routes,
-        store: database.upkeep(),
-      )
-    })
+    with settings.Given = settings.give(NamedAdmin.from_settings(database.members())) {
+      cores.each(config.core_count(port), _ => {
+        http.serve(
+          host,
+          port,
+          http_config,
+          sign_in,
+          http.coded_errors,
+          add_routes,
+          store: database.upkeep(),
+        )
+      })
+    }
   }
 }

@@ -37,7 +37,8 @@ data RoleForm is Json { role: Role }
 fn appoint(admin: Staff<Text>, request: Request, name: Str, form: RoleForm) -> Response {
   database.write(request, admin, (_, tx) => {
     member = error.found(tx.members.by_name(name))
-    members.set_role(edit tx, member.id, form.role.rank, members.as_staff(admin), database)
+    permission = access.permission_to_appoint(admin, member.id)
+    members.set_role(edit tx, member.id, form.role.rank, permission, database)
     tx.withhold_stored_responses(member.id)
     http.empty(204)
   })
