@@ -1,7 +1,7 @@
 import json
 import tasks
 import server/scenarios { Reply, TestClient }
-import /src/scenes { sign_up, with_server }
+import /src/scenes { Crew, ridge, sign_up, with_camp, with_server }
 
 with scenarios
 
@@ -104,5 +104,52 @@ test "when admins all lower each other at once, the named one remains" {
 
     expect replies.map(it => it.status()) == [403, 204, 403, 403]
     expect role_of("ada") == "admin" and role_of("bo") == "buyer"
+  })
+}
+
+fn enter(path: Str, name: Str) -> Reply {
+  body = json.object().put("name", name).put("password", "a long password")
+  scenarios.anonymous().post(path, body.finish())
+}
+
+fn expect_refused(name: Str) {
+  refused = enter("/join", name)
+  expect refused.status() == 400 and refused.text_at("error") == "bad_name"
+}
+
+// The second has a Cyrillic first letter.
+test "joining refuses any name but lower-case letters, digits and hyphens" {
+  with_server(() => {
+    for name in ["dee@mill.example", "\u{430}nn", "Zed", "a b", "a_b", "a".repeat(41)] {
+      expect_refused(name)
+      expect enter("/login", name).status() == 401
+    }
+
+    for name in ["", " ann", "ann ", "ann\n", "a\u{0}", "ADA", "a".repeat(300)] {
+      expect_refused(name)
+    }
+  })
+}
+
+fn expect_usable(staff: Crew, name: Str) {
+  member = scenarios.as_user(name).with_login(enter("/join", name))
+  sale = scenes.sell(staff, member, "north")
+  _ = sale.assign(staff.office, staff.office).assign(staff.office, member)
+  expect set_role(scenes.log_in("ada"), name, "forester").status() == 204
+}
+
+test "whoever joins can be sold a tract, assigned a contract and given a role" {
+  with_camp([ridge], staff => {
+    for name in ["mill-2", "7", "a".repeat(40)] { expect_usable(staff, name) }
+  })
+}
+
+// ADMIN_NAME is now the only way to come by such a name.
+test "a member whose name couldn't join today still logs in, and sees their contract" {
+  with_camp([ridge], staff => {
+    for name in ["a_b", "ada"] { restart_naming(name) }
+    expect set_role(scenes.log_in("ada"), "a_b", "buyer").status() == 204
+    sale = scenes.sell(staff, scenes.log_in("a_b"), "north")
+    expect sale.client.get(sale.path).text_at("buyer") == "a_b"
   })
 }
