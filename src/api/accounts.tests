@@ -153,3 +153,25 @@ test "a member whose name couldn't join today still logs in, and sees their cont
     expect sale.client.get(sale.path).text_at("buyer") == "a_b"
   })
 }
+
+// A name that's allowed gets an account that can be used, unless it's taken.
+fn try_joining(staff: Crew, name: Str) {
+  is_plain = name.bytes.all(byte => "abcdefghijklmnopqrstuvwxyz0123456789-".has(byte))
+  if not is_plain or not 1 <= name.size <= 40 {
+    expect_refused(name)
+  } else if ["ada", "olga", "fred"].has(name) {
+    expect enter("/join", name).status() == 409
+  } else {
+    expect_usable(staff, name)
+  }
+}
+
+test "a name may have just the characters that README.md gives" {
+  with_camp([ridge], staff => {
+    for code in 0..256 { try_joining(staff, "x{Char(u8(code))}y") }
+  })
+}
+
+test "any name is either refused or can be used" (name: Text) {
+  with_camp([ridge], staff => try_joining(staff, name))
+}
