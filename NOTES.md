@@ -23,7 +23,7 @@ None.
 ## Other rules
 - A sale happens when the office records it, and whatever had been recorded by then was known. Sales, closures and lifts can't be backdated.
 - Staff may buy timber, and keep their role's powers when they do.
-- Anyone may join under any free name, so the office checks a buyer's name before a sale or an assignment.
+- Anyone may join under any free name of the form that README.md gives, so the office checks a buyer's name before a sale or an assignment. Only joining asks for that form, so an earlier account or one from `ADMIN_NAME` may have another.
 - A day needn't be booked to be lost. It's lost if either cutting or hauling is stopped, and it's still one day.
 - A sale's extension is in working days unless it asks for calendar days, and that never changes. Contracts that were stored before there was a choice are in calendar days, which run even through a closure that was known at the sale.
 - In working days, a day after the last as sold is lost like any other. If it isn't, it's used when any booked work goes ahead on it, or when both cutting and hauling with the contract's truck are possible. Otherwise it's passed over. The contract runs until it has used as many as it lost from its term as sold.

@@ -56,7 +56,7 @@ Anyone may join, as a `buyer`. The `admin` appoints each `forester` and each mem
 | `GET /contracts/:id/bookings` | its buyer, or staff | Optionally `?since=…` |
 | `GET /days/:date` | staff | Everyone's work that day |
 
-Dates are written 2027-03-01, and a period includes both ends. Names have up to 40 lower-case letters, digits and hyphens. A list has `items` and `next`, which is the following page's `?from=`, and takes `limit`. Send an `idempotency-key` header to make a write safe to retry.
+Dates are written 2027-03-01, and a period includes both ends. Names have 1 to 40 of a to z, 0 to 9 and hyphens, and joining with any other gets 400 with the error `bad_name`. A list has `items` and `next`, which is the following page's `?from=`, and takes `limit`. Send an `idempotency-key` header to make a write safe to retry.
 
 **Roads** run both ways between named junctions. A tract's access roads are those that meet at its `landing`, and a haul ends at the junction named `highway`. Weights are of the loaded truck. A single-operator road is one buyer's for the day, and once their haul has had it today, it's kept for them until midnight.
 
@@ -123,6 +123,7 @@ Finding the days and jobs that a change affects is only tested.
 - By trying every route in random forests: which roads are on a truck's routes.
 - By examples: a job that falls outside its term passes its road on at once. The random histories can miss that. They also don't check that the first-booked haul keeps a road that was shared before an assignment, which an example does.
 - By trying each kind of caller, member and `ADMIN_NAME`: only the named admin lowers an admin, and one remains (rule 15).
+- By random names: joining either refuses one, or makes an account that can be given a contract and a role.
 - No route shows a buyer another's contract, or gives away that it exists, except that `road_taken` tells them that someone has a single-operator road.
 - Two requests at once can't both get a road, and a crash can't save a closure or an assignment without its suspensions. A booking or a cancellation that races an assignment comes before it, or is refused.
 

@@ -1,7 +1,8 @@
 // Tracts, their soils, and the names of places.
 import json { Json }
 
-// The name of a tract, a road or a junction. It's safe in a path, and has only one spelling.
+// The name of a tract, a road, a junction or a new member. It's safe in a path, and has only one
+// spelling.
 pub type Name = Text where is_name(it), "must be 1 to 40 lower-case letters, digits and hyphens"
 
 fn is_name(text: Str) -> Bool {

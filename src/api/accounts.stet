@@ -5,6 +5,7 @@ import server/http { Anyone, NoLimit, Request, Response, SignedIn, Staff }
 import server/members
 import server/verbs { Verbs }
 import /src/access { Role }
+import /src/land { Name }
 import /src/state { database }
 
 pub fn add_routes(edit router: http.Router<Text>) {
@@ -20,6 +21,10 @@ pub fn add_routes(edit router: http.Router<Text>) {
 
 // server/members limits the rate of these two itself.
 fn join(_: Anyone<NoLimit>, request: Request) -> Response {
+  if Name.of(members.login_in(request, "name").name) is none {
+    fail error.bad_request("use 1 to 40 lower-case letters, digits and hyphens", code: "bad_name")
+  }
+
   members.sign_up_by_name(request, database)
 }
 
