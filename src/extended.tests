@@ -336,3 +336,24 @@ test "a wet closure that's lifted and posted again is a new one, and earns its d
     expect counts(ann) == (5, 0, day(25))
   })
 }
+
+test "a haul only takes a single-operator detour on the days when no shorter one is free" {
+  with_camp(
+    [
+      ("ridge", `"meters":1000`),
+      ("loop", `"meters":2000,"max_kg":30000`),
+      ("creek", `"meters":9000,"single_operator":true`),
+    ],
+    staff => {
+      ann = scenes.sell(staff, sign_up("ann"), "north", 40_000, day(1), day(30))
+      bo = scenes.sell(staff, sign_up("bo"), "south", 40_000, day(1), day(30))
+      _ = ann.haul(30_000, day(1), day(30))
+      _ = bo.haul(40_000, day(2), day(30))
+      _ = close(staff, "loop", 1, 1)
+      _ = close(staff, "ridge", 1, 30)
+      expect ann.days() == run(1, 1, "rerouted creek") + run(2, 30, "rerouted loop")
+      expect bo.days() == run(2, 30, "rerouted creek")
+      for sale in [ann, bo] { expect counts(sale) == (0, 0, day(30)) }
+    },
+  )
+}
