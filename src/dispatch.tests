@@ -1,4 +1,7 @@
+import random { Rng }
 import ./closure { Closure }
+import ./land { Tract }
+import ./road { Revision, Road, Survey }
 import ./sample { closed, creek, forest_with, gorge, link, main_road, ridge, spur }
 
 const view = View.latest(5)
@@ -92,4 +95,71 @@ test "a kept road is its buyer's, even if another booked first, unless it may no
   woods = forest_with([])
   expect checked_holds(woods, view, kept, [ann]) == Map.of_pairs([(gorge, "bo")])
   expect checked_holds(woods, view, kept, [haul("ann", "north", [creek, gorge])]) is none
+}
+
+// Draws a road that has a new survey from one of the days, and is closed on some of them.
+fn add_random_road(edit woods: Forest, edit rng: Rng, days: Size) {
+  (id, spots) = (woods.links.size, ["highway", "a", "b", "c", "d"])
+  from = rng.below(5)
+  revisions = List.filled_by(1 + rng.below(5) / 4, i => Revision {
+    serial: i,
+    since: i * rng.below(days),
+    survey: Survey {
+      meters: 1 + rng.below(9),
+      max_kg: if rng.below(4) == 0 { 20_000 } else { none },
+      is_single_operator: rng.below(2) == 0,
+    },
+  })
+
+  woods.add_road(id, Road {
+    name: "r",
+    from: spots[from],
+    to: spots[(from + 1 + rng.below(4)) % 5],
+    revisions,
+  })
+
+  for day in 0..days {
+    if rng.below(4) == 0 { woods.add_closure(closed(:road(id), day, day)) }
+  }
+}
+
+// The lengths of the routes that go on from the last of the `visited` junctions, and are free.
+fn free_lengths(woods: Forest, on: View, others: [Job], truck: Int, visited: [Int]) -> List<Int> {
+  at = visited[visited.size - 1]
+  if at == forest.highway { return [0] }
+  var found = List<Int>()
+  for id in woods.roads_at[at] {
+    next = woods.links[id].across(at)
+    is_taken = woods.is_single_operator(id, on) and others.any(it => it.route().has(id))
+    if is_taken or visited.has(next) or not woods.admits(id, truck, on) { continue }
+    for rest in free_lengths(woods, on, others, truck, visited + [next]) {
+      found.push(woods.meters(id, on) + rest)
+    }
+  }
+
+  found
+}
+
+test "whatever earlier days were given, a single-operator detour is the shortest that's free" {
+  var rng = random.new(each(0..500)), woods = Forest(), finder = Finder()
+  days = 20
+  for _ in 0..9 { add_random_road(edit woods, edit rng, days) }
+  for name in ["a", "b"] { woods.add_tract(name, Tract { soil: :clay, landing: name }) }
+
+  for day in 0..days {
+    on = View.latest(day)
+    var jobs = List.filled_by(3, _ => Job {
+      ..haul(["ann", "bo"][rng.below(2)], ["a", "b"][rng.below(2)], []),
+      work: :hauling(20_000 + rng.below(2)),
+    })
+
+    replan(woods, on, Holds(), edit jobs, edit finder)
+    for it in jobs {
+      :hauling(truck) = it.work else continue
+      if not it.route().any(id => woods.is_single_operator(id, on)) { continue }
+      others = jobs.filter(other => other.buyer != it.buyer)
+      expect free_lengths(woods, on, others, truck, [woods.sites[it.tract].landing]).min()
+        == it.route().sum(id => Int(woods.meters(id, on)))
+    }
+  }
 }

@@ -91,6 +91,8 @@ fn World.routes_from(self, at: Str, day: Int, kg: Int, visited: [Text]) -> List<
   found
 }
 
+fn World.meters(self, route: [Text]) -> Int { route.sum(name => @roads[name].meters) }
+
 fn World.is_shut(self, plot: Plot, day: Int, truck: Int?) -> Bool {
   @is_banned(plot.name, day, truck) or @is_banned(plot.soil, day, truck)
 }
@@ -281,13 +283,15 @@ fn Model.check(edit self, step: Step) {
       if day < today or it.truck_kg is none or it.reason == "outside_contract" { continue }
 
       // A haul has its booked route whenever that's free, and otherwise keeps a route that it can
-      // use.
+      // use. A new detour only has a single-operator road if no shorter route is free.
       booked_route = deal.booked_routes.get(day)
       expect (it.status == "booked") == (booked_route is some(route) and free.has(route))
       if it.status == "booked" {
         expect booked_route == it.route
       } else if was.is_on() and earlier.free_ways(deal, day, it.truck_kg).has(was.route) {
         expect it.route == was.route
+      } else if it.route != was.route and it.route.any(name => @now.roads[name].single_operator) {
+        expect free.all(route => @now.meters(route) >= @now.meters(it.route))
       }
     }
   }
@@ -496,10 +500,8 @@ fn Model.book_days(edit self, at: Int, truck: Int?, first: Int, last: Int) {
     }
 
     added = booked.first_where(it => it.number() == day) else panic("a workable day wasn't booked")
-    lengths =
-      @free_ways(@deals[at], day, truck).map(route => route.sum(name => @now.roads[name].meters))
-    expect added.truck_kg == truck
-      and added.route.sum(name => @now.roads[name].meters) == lengths.min()
+    lengths = @free_ways(@deals[at], day, truck).map(route => @now.meters(route))
+    expect added.truck_kg == truck and @now.meters(added.route) == lengths.min()
     if truck is not none { @deals[at].booked_routes[day] = added.route }
     if same is some(i) { @deals[at].bookings[i] = added } else { @deals[at].bookings.push(added) }
   }
