@@ -47,7 +47,7 @@ None.
 - A statement goes by the booked truck whenever its suspended haul would earn the day by itself, even if the contract's truck lost the day too. A haul that's credited as if it hadn't been booked is left out of the statement as well, so it never makes `road_taken` true.
 - If a statement changes between two pages, the later page starts with the whole entry that now has its first day. So it may repeat days, and skips none.
 - A new booking gets the shortest route that's free. Nobody is moved off a road that they can still use to make room for someone else.
-- Detours go to displaced hauls in the order that they were booked. A haul may keep to an earlier day's detour even if there's a shorter one, and goes back to its booked route once that's free, which can be ahead of an earlier haul that's waiting.
+- Detours go to displaced hauls in the order that they were booked. A haul is only given one with a single-operator road if no shorter route is free for it that day, though it isn't moved if one comes free later. It may keep to an earlier day's detour that has no such road, even if there's a shorter one. It goes back to its booked route once that's free, which can be ahead of an earlier haul that's waiting.
 - Booking a suspended day again replaces it, if the new work fits. A day that's going ahead has to be canceled first, and today can't be canceled.
 - A new survey of a road applies from today. A road's ends can't change, so retire it and record it again, after lifting its closures.
 - A sale is refused if no roads bear its truck, and so is a survey or a retirement that would leave an open contract like that. For a bridge that has weakened, post a closure with `trucks_over`.

@@ -117,14 +117,14 @@ Safety, refusals and detours are proved of the planner, which works on one day a
 Finding the days and jobs that a change affects is only tested.
 
 **Only tested**
-- By comparing random histories with a plain model: every day that needs replanning gets it, a new booking gets the shortest route, each day of each statement reads as it should, and the replies show all of the above. No two buyers are seen on one single-operator road during a day, and no road is kept for a buyer who hasn't had it. The histories have seasons, lifts, new and retired roads, restarts, assignments, extensions that run into known closures, and buyers who compete for one detour. `stet test src/model.tests --for 5m` tries new ones.
+- By comparing random histories with a plain model: every day that needs replanning gets it, a new booking gets the shortest route, and so does a new detour that has a single-operator road, each day of each statement reads as it should, and the replies show all of the above. No two buyers are seen on one single-operator road during a day, and no road is kept for a buyer who hasn't had it. The histories have seasons, lifts, new and retired roads, restarts, assignments, extensions that run into known closures, and buyers who compete for one detour. `stet test src/model.tests --for 5m` tries new ones.
 - By random bookings and cancellations, with no assignments: buyers only earn days that the forest took (rule 6), and a buyer who only books heavier trucks gets the same extension as one who never books, if no closure was known at the sale (rule 9).
 - By random assignments, bookings, cancellations and lifts: no deadline moves if nothing closes after the sale (rule 14).
-- By trying every route in random forests: which roads are on a truck's routes.
+- By trying every route in random forests: which roads are on a truck's routes, and that a single-operator detour is the shortest that's free, whatever earlier days were given.
 - By examples: a job that falls outside its term passes its road on at once. The random histories can miss that. They also don't check that the first-booked haul keeps a road that was shared before an assignment, which an example does.
 - By trying each kind of caller, member and `ADMIN_NAME`: only the named admin lowers an admin, and one remains (rule 15).
 - By random names: joining either refuses one, or makes an account that can be given a contract and a role.
 - No route shows a buyer another's contract, or gives away that it exists, except that `road_taken` tells them that someone has a single-operator road.
 - Two requests at once can't both get a road, and a crash can't save a closure or an assignment without its suspensions. A booking or a cancellation that races an assignment comes before it, or is refused.
 
-test/largest.py runs the built server on the largest forest, and test/longest.py on long routes. slow/full.sh runs both with 200 contracts.
+test/largest.py runs the built server on the largest forest, test/longest.py on long routes, and test/detours.py on single-operator detours. slow/full.sh runs them with 200 contracts.

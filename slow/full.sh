@@ -7,6 +7,7 @@ PROGRAM=$(realpath "$1")
 export PROGRAM PORT=${PORT:-8123}
 folder=$(mktemp -d)
 trap 'rm -r "$folder"' EXIT
-mkdir "$folder/largest" "$folder/longest"
+mkdir "$folder/largest" "$folder/longest" "$folder/detours"
 cd "$folder/largest" && "$scripts/largest.py" 200
 cd "$folder/longest" && "$scripts/longest.py" 200 240
+cd "$folder/detours" && "$scripts/detours.py" 200

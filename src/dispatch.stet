@@ -188,7 +188,7 @@ pub fn checked_holds(woods: Forest, view: View, kept: Holds, jobs: [Job]) -> Hol
   holds
 }
 
-type Choice = shortest | same_as_last
+type Choice = shortest | detour
 
 // Returns a route for the work, or fails with what's in its way.
 fn find_way(
@@ -219,7 +219,7 @@ fn find_way(
   trip = Trip { landing: site.landing, truck, view }
   found = match choice {
     :shortest => finder.shortest_route(woods, trip, traffic)
-    :same_as_last => finder.any_route(woods, trip, traffic)
+    :detour => finder.detour(woods, trip, traffic)
   }
 
   found
@@ -508,7 +508,7 @@ fn better_status(
     planned.tract,
     planned.work,
     traffic,
-    :same_as_last,
+    :detour,
     edit finder,
   ) catch obstacle {
     return :suspended(obstacle)

@@ -2,8 +2,9 @@
 //
 // The search isn't trusted. It comes back with evidence, which is either a route or a barrier that
 // shuts the landing in, and a proved check decides. The same evidence usually holds for the next
-// day too, so most days need no search.
+// day too, so most days need no search. That a route is the shortest is only tested.
 import graph
+import ./calendar { Day }
 import ./forest { Forest, Junction, highway }
 import ./road { Kg, RoadId, Serial, View }
 
@@ -113,25 +114,37 @@ fn Barrier.shuts_in(self, woods: Forest, trip: Trip, traffic: Traffic) -> Bool {
   true
 }
 
-type Evidence = route(Route) | barrier(Barrier)
+// Any shorter route would need one of the `blocked` roads, as the forest was surveyed on `day`.
+data Shortest { route: Route, blocked: List<RoadId>, day: Day }
+
+type Evidence = route(Shortest) | barrier(Barrier)
 
 // Dijkstra's algorithm, by meters.
-fn search(woods: Forest, trip: Trip, traffic: Traffic) -> Evidence {
+fn search(woods: Forest, trip: Trip, may_use: fn(RoadId) -> Bool) -> Evidence {
   require trip.landing < woods.roads_at.size
 
   var frontier = graph.Search.new(woods.roads_at.size)
-  var is_reached = List.filled(woods.roads_at.size, false)
+  var is_reached = List.filled(woods.roads_at.size, false), blocked = List<RoadId>()
   frontier.start([graph.Step { to: trip.landing, cost: 0 }])
   while frontier.next() is some((at, _)) {
     if at == highway {
       path = frontier.paths.path(highway) else panic("the highway has been reached")
-      return :route(path.edges.map(id => RoadId(id)))
+      return :route(Shortest {
+        route: path.edges.map(id => RoadId(id)),
+        blocked,
+        day: trip.view.day,
+      })
     }
 
     is_reached[at] = true
     for id in woods.roads_at[at] {
       to = woods.links[id].across(at)
-      if is_reached[to] or not is_passable(woods, id, trip, traffic) { continue }
+      if is_reached[to] { continue }
+      if not may_use(id) {
+        blocked.push(id)
+        continue
+      }
+
       _ = frontier.relax(graph.Step { to, cost: u32(woods.meters(id, trip.view)), edge: u32(id) })
     }
   }
@@ -160,8 +173,16 @@ fn Asker.new(trip: Trip, traffic: Traffic) -> Asker {
   Asker { landing: trip.landing, known: trip.view.known, buyer: traffic.buyer }
 }
 
-// What each asker's last searches found. It's checked before it's used, so it can't go stale.
-pub type Finder { routes: Map<Asker, Route> = Map(), barriers: Map<Asker, Barrier> = Map() }
+// What each asker's last searches of one forest found. It's checked before it's used, so it can't
+// go stale.
+pub type Finder {
+  routes: Map<Asker, Route> = Map(),
+  barriers: Map<Asker, Barrier> = Map(),
+  detours: Map<Asker, List<Shortest>> = Map(),  // those that had a single-operator road
+}
+
+// This bounds a finder's memory. A detour that's forgotten just has to be searched for again.
+const detours_remembered = 32
 
 pub fn Finder.new() -> Finder { Finder {} }
 
@@ -171,14 +192,26 @@ pub fn Finder.shortest_route(edit self, woods: Forest, trip: Trip, traffic: Traf
     every route: [RoadId] { not can_drive(woods, route, trip, traffic) }
   }
 
+  @search_and_check(woods, trip, traffic)?.route
+}
+
+fn Finder.search_and_check(edit self, woods: Forest, trip: Trip, traffic: Traffic) -> Shortest? {
+  claim if result is some(found) { can_drive(woods, found.route, trip, traffic) }
+  claim if result is none {
+    every route: [RoadId] { not can_drive(woods, route, trip, traffic) }
+  }
+
   asker = Asker(trip, traffic)
   if @barriers.get(asker) is some(known) and known.shuts_in(woods, trip, traffic) { return none }
 
-  match search(woods, trip, traffic) {
-    :route(route) => {
-      if not is_drivable(woods, route, trip, traffic) { panic("the search found a bad route") }
-      @routes[asker] = route
-      route
+  match search(woods, trip, id => is_passable(woods, id, trip, traffic)) {
+    :route(found) => {
+      if not is_drivable(woods, found.route, trip, traffic) {
+        panic("the search found a bad route")
+      }
+
+      @routes[asker] = found.route
+      found
     }
     :barrier(barrier) => {
       if not barrier.shuts_in(woods, trip, traffic) { panic("the search missed a road") }
@@ -190,7 +223,7 @@ pub fn Finder.shortest_route(edit self, woods: Forest, trip: Trip, traffic: Traf
 
 // Keeps to the buyer's last route from this landing while it can be driven, and otherwise finds the
 // shortest.
-pub fn Finder.any_route(edit self, woods: Forest, trip: Trip, traffic: Traffic) -> Route? {
+fn Finder.any_route(edit self, woods: Forest, trip: Trip, traffic: Traffic) -> Route? {
   claim if result is some(route) { can_drive(woods, route, trip, traffic) }
   claim if result is none {
     every route: [RoadId] { not can_drive(woods, route, trip, traffic) }
@@ -201,6 +234,64 @@ pub fn Finder.any_route(edit self, woods: Forest, trip: Trip, traffic: Traffic) 
   }
 
   @shortest_route(woods, trip, traffic)
+}
+
+// Like `any_route`, but a route with a single-operator road is always the shortest, since taking it
+// may shut another buyer out.
+pub fn Finder.detour(edit self, woods: Forest, trip: Trip, traffic: Traffic) -> Route? {
+  claim if result is some(route) { can_drive(woods, route, trip, traffic) }
+  claim if result is none {
+    every route: [RoadId] { not can_drive(woods, route, trip, traffic) }
+  }
+
+  asker = Asker(trip, traffic)
+  if @routes.get(asker) is some(last)
+      and is_shared(woods, last, trip.view)
+      and is_drivable(woods, last, trip, traffic) {
+    return last
+  }
+
+  known = @detours.get_or_insert(asker, [])
+  if known.last_where(it => it.is_still_shortest(woods, trip, traffic)) is some(it) {
+    return it.route
+  }
+
+  drivable: read Shortest? = known.last_where(it => is_drivable(woods, it.route, trip, traffic))
+  found = drivable?.renewed(woods, trip, traffic) else try @search_and_check(woods, trip, traffic)
+  @routes[asker] = found.route
+  if not is_shared(woods, found.route, trip.view) { @remember(woods, asker, found) }
+  found.route
+}
+
+fn is_shared(woods: Forest, route: [RoadId], view: View) -> Bool {
+  not route.any(id => woods.is_single_operator(id, view))
+}
+
+fn Finder.remember(edit self, woods: Forest, asker: Asker, found: Shortest) {
+  // If the clock was set back, a survey may be still to come, and make another route shorter.
+  if woods.links.any(link => link.revisions.any(it => it.since > found.day)) { return }
+  edit known = @detours.get_or_insert(asker, [])
+  if known.size == detours_remembered { _ = known.remove(0) }
+  known.push(found)
+}
+
+fn Shortest.is_still_shortest(self, woods: Forest, trip: Trip, traffic: Traffic) -> Bool {
+  @day <= trip.view.day
+    and not @blocked.any(id => is_passable(woods, id, trip, traffic))
+    and is_drivable(woods, @route, trip, traffic)
+}
+
+// Searches again, as if nothing were closed or taken but those of its roads that are still blocked.
+// Roads that are only blocked now and then drop out this way, and cost no more searches. Returns
+// none if the route that's found can't really be driven.
+fn Shortest.renewed(self, woods: Forest, trip: Trip, traffic: Traffic) -> Shortest? {
+  still_blocked = Set.of(@blocked.filter(id => not is_passable(woods, id, trip, traffic)))
+  evidence = search(woods, trip, id => {
+    woods.can_bear(id, trip.truck, trip.view) and not still_blocked.has(id)
+  })
+
+  :route(found) = evidence else return none
+  if is_drivable(woods, found.route, trip, traffic) { found } else { none }
 }
 
 // Whether the truck could get out if it had the roads to itself.

@@ -150,3 +150,26 @@ test "a finder doesn't search again if only dead ends have changed, whoever else
     }
   }
 }
+
+// A search would add to the detours that the finder remembers.
+test "single-operator detours need few searches, though a shorter one and dead ends come and go" {
+  var woods = Forest(), finder = Finder()
+  for id in 0..2 {
+    woods.add_road(id, sample.new_road("r", "a", "highway", 10 + id, is_single_operator: true))
+  }
+
+  for day in 2..100 {
+    woods.add_road(day, sample.new_road("r", "a", "end-{day}", 1))
+    woods.add_closure(closed(:road(day), day, day))
+    if day % 2 == 1 { woods.add_closure(closed(:road(0), day, day)) }
+  }
+
+  woods.add_tract("north", Tract { soil: :clay, landing: "a" })
+  no_holds = Holds()
+  for day in 2..100 {
+    expect finder.detour(woods, north(woods, 1, day), Traffic { holds: no_holds, buyer: "ann" })
+      == [day % 2]
+  }
+
+  expect finder.detours.values().sum(known => known.size) <= 4
+}
