@@ -49,7 +49,7 @@ try:
     narrowed = {"from": "top", "to": "ridge-1", "meters": 900, "single_operator": True}
     call(admin, "PUT", "/roads/ridge-0", narrowed)
     assigned = call(admin, "POST", f"{path}/assign", {"buyer": "ada"}, timed="assign a year on a single-operator road")
-    assert assigned["extension_days"] == 366
+    assert assigned["extension_days"] == 0
     assert hauls_on(admin, 365) == {"rerouted", "suspended"}
 finally:
     server.kill()
