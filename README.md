@@ -80,7 +80,7 @@ Dates are written 2027-03-01, and a period includes both ends. Names have 1 to 4
 
 `kind` is `lost` or `passed_over`. `stopped` is the work that was lost, or that's impossible on a passed-over day. `road_taken` is true if the hauling was lost by a haul that's suspended for that reason. `closures` has those in force that stop some of that work, in the order that they were posted. Each is on the tract, its soil, or a road of any route that bears the truck and passes no junction twice, open or not. The truck is the booked one if its suspended haul earned the day, and otherwise the contract's. A lost day only names closures from after the sale, and may name none, as when a survey took it.
 
-**Limits:** 5,000 roads, counting retired ones, 200 contracts that haven't been closed out, bookings up to 365 days ahead, and other dates up to 11,000 days ahead. With all of that in use, a year's booking or an assignment took 0.6 s, and a closure that moved every truck for a year took 3 s. That grows with the routes: at 1,000 roads each, it took 10 s and 2.3 GB of memory. Other writes wait meanwhile. Each day of a term is counted on every read, so with the whole forest closed for 30 years, listing all 200 contracts took 13 s, or 28 s if they all passed over those years. A page of a statement then took under 1 s.
+**Limits:** 5,000 roads, counting retired ones, 200 contracts that haven't been closed out, bookings up to 365 days ahead, and other dates up to 11,000 days ahead. With all of that in use, a year's booking or an assignment took 0.6 s, and a closure that moved every truck for a year took 3 s, or up to 4 s if their detours had single-operator roads and other roads closed each day. That grows with the routes: at 1,000 roads each, it took 10 s and 2.3 GB of memory. Other writes wait meanwhile. Each day of a term is counted on every read, so with the whole forest closed for 30 years, listing all 200 contracts took 13 s, or 28 s if they all passed over those years. A page of a statement then took under 1 s.
 
 ## What's proved, and what's tested
 The proofs take the store and the library's calendar as given. They're about calls that return, so that planning and counting come to an end is only tested. So are reading requests, working out today's date, and writing the replies. The rules' numbers are those in NOTES.md.
@@ -89,15 +89,15 @@ The proofs take the store and the library's calendar as given. They're about cal
 - *What's open.* A road admits a truck exactly if its current survey bears that weight and no closure stops it. A tract is open to some work exactly if no closure of it or of its soil stops that. A closure applies from its first day through its last, in its season, until it's lifted. The forest that's loaded has the stored roads and tracts, and every stored closure from the day asked for, each at its own place.
 - *Safety (rules 1 to 3).* In each plan for a day, work only goes ahead on an open tract. Each haul has an unbroken route from its landing to the highway, on roads that are open and bear its truck. No two buyers share a single-operator road, and no haul is on one that's kept for another buyer. That today's roads do get kept is checked as it runs.
 - *No needless refusal (rule 4).* The planner only refuses or suspends a day of the term if the tract is closed, or every route is unusable or has another buyer's single-operator road. It gives the true reason. It won't move another buyer to make room, even one who has another way out.
-- *Detours.* A haul is only on a detour if it can't have its booked route. One that can still use its route keeps it, or goes back to its booked one, unless it shares a single-operator road with another buyer who booked first. No haul is left suspended because a detour has just gone to one that was booked later.
+- *Detours.* A haul is only on a detour if it can't have its booked route. That one with a single-operator road was the shortest is only tested. A haul that can still use its route keeps it, or goes back to its booked one, unless it shares a single-operator road with another buyer who booked first. No haul is left suspended because a detour has just gone to one that was booked later.
 - *The term (rules 3 and 5).* A contract runs until its buyer has had as many days as they bought, or until it's closed out. Lost and passed-over days don't count as had. They're exactly as defined above, and each moves the deadline by one day. A booking is refused as `outside_contract` on exactly the days outside the term. One part of the definition is only tested: telling which hauls lost their road by an assignment or by falling past the deadline, and so earn nothing.
 - *Working days (rule 5).* Unless the contract is closed out, each day lost from its term as sold comes back as one that can be worked, whatever closures it runs into. That means that booked work goes ahead on it, or that both kinds of work are possible. Another buyer may still have the only road.
-- *Known closures (rule 6).* Unless its haul is suspended, a day is only lost if closures or surveys from after the sale stop the work. A day on which the tract was sold as closed to all work is never lost, though it may be passed over. Here and below, a wet closure with no season isn't known on the days from its lift. Less is proved of a suspended haul: it earns nothing if neither its truck nor the contract's could have hauled that day as sold. That only the forest makes a haul earn is checked as it runs.
-- *Lifts (rule 13).* Lifting a wet closure with no season ends it for every sale from that day on. Lifting any other ends it only for later sales, and neither changes an earlier day. That the route lifts in this way, and that stored lifts keep their old effect, is only tested.
+- *Known closures (rule 6).* Unless its haul is suspended, a day is only lost if closures or surveys from after the sale stop the work. A day on which the tract was sold as closed to all work is never lost, though it may be passed over. Here and below, a wet closure with no season isn't known on the days from its lift. Less is proved of a suspended haul: it earns nothing if neither its truck nor the contract's could have hauled that day as sold. That a haul only begins to earn when a closure, survey or retirement is recorded is checked as it runs.
+- *Lifts (rule 13).* On the days from its lift, a wet closure with no season counts as known at no sale. Any other still counts at the sales before the lift, and no lift changes an earlier day. That the route lifts in this way, and that stored lifts keep their old effect, is only tested.
 - *Heavier trucks (rule 9).* A new booking is marked as oversize exactly if its truck is heavier than the contract's. Its day is then only lost, or passed over, if it would be with no booking. That covers just the haul's own day and contract. It can still push other buyers into the way of a lighter haul, which earns its day even if it's the same buyer's. Heavier hauls from before this rule are unmarked, and earn like any other.
 - *The statement (rule 10).* Its entries' days add up to how far the deadline has moved. They're in order, no day is in two, and each day is one of the term's that's lost or passed over, as its entry says. A lost entry names no closure that was known at the sale. Which other closures it names, `stopped`, `road_taken`, joining days into entries and paging are only tested.
 - *Assignment (rule 11).* The terms as sold stay the same, apart from the buyer, and so does what was known at the sale. Each of the contract's past days keeps its bookings and its credit. Assigning it to its own buyer changes nothing. That the bookings from today on carry over is only tested. They're replanned, which can move this contract's deadline, or another's.
-- *The records, whatever the request.* A sale's terms never change, apart from its buyer until it's closed out. Surveys, closures and lifts are only ever added. They and the sales are numbered in the order that they're recorded, which is what says whether one was known at a sale. No closure is posted or lifted without passing the check of the caller's role. That this check admits only staff, and a forester only for a wet road, is only tested.
+- *The records, whatever the request.* A sale's terms never change, apart from its buyer until it's closed out. Surveys, closures and lifts are only ever added. They and the sales are numbered in the order that they're recorded, which is what says whether one came before a sale. No closure is posted or lifted without passing the check of the caller's role. That this check admits only staff, and a forester only for a wet road, is only tested.
 - *Looking up contracts (rules 7, 8 and 12).* The lookups in src/access.stet give a buyer only the contracts that are theirs now, and never refuse them one that they ask for by its id. The one for booking admits only the contract's buyer, and the one for canceling admits exactly its buyer, the office and the admin. That each route uses those lookups, even for a repeated write, is only tested.
 
 Safety, refusals and detours are proved of the planner, which works on one day at a time. Choosing which days to replan, handing it the right forest, kept roads and bookings in order, and saving its answer aren't proved. The checks and tests below cover those.

@@ -1,4 +1,5 @@
 # Reviews
+The bug in members' names, and cases 1, 4, 10 and 12, have since been fixed.
 
 ## 2027-01-09, at 5e0382a
 One bug, in members' names. None was found in routing, extensions, statements or access.
