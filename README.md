@@ -93,12 +93,12 @@ The proofs take the store and the library's calendar as given. They're about cal
 - *The term (rules 3 and 5).* A contract runs until its buyer has had as many days as they bought, or until it's closed out. Lost and passed-over days don't count as had. They're exactly as defined above, and each moves the deadline by one day. A booking is refused as `outside_contract` on exactly the days outside the term. One part of the definition is only tested: telling which hauls lost their road by an assignment or by falling past the deadline, and so earn nothing.
 - *Working days (rule 5).* Unless the contract is closed out, each day lost from its term as sold comes back as one that can be worked, whatever closures it runs into. That means that booked work goes ahead on it, or that both kinds of work are possible. Another buyer may still have the only road.
 - *Known closures (rule 6).* Unless its haul is suspended, a day is only lost if closures or surveys from after the sale stop the work. A day on which the tract was sold as closed to all work is never lost, though it may be passed over. Here and below, a wet closure with no season isn't known on the days from its lift. Less is proved of a suspended haul: it earns nothing if neither its truck nor the contract's could have hauled that day as sold. That a haul only begins to earn when a closure, survey or retirement is recorded is checked as it runs.
-- *Lifts (rule 13).* On the days from its lift, a wet closure with no season counts as known at no sale. Any other still counts at the sales before the lift, and no lift changes an earlier day. That the route lifts in this way, and that stored lifts keep their old effect, is only tested.
+- *Lifts (rule 6).* On the days from its lift, a wet closure with no season counts as known at no sale. Any other still counts at the sales before the lift, and no lift changes an earlier day. That the route lifts in this way, and that stored lifts keep their old effect, is only tested.
 - *Heavier trucks (rule 9).* A new booking is marked as oversize exactly if its truck is heavier than the contract's. Its day is then only lost, or passed over, if it would be with no booking. That covers just the haul's own day and contract. It can still push other buyers into the way of a lighter haul, which earns its day even if it's the same buyer's. Heavier hauls from before this rule are unmarked, and earn like any other.
 - *The statement (rule 10).* Its entries' days add up to how far the deadline has moved. They're in order, no day is in two, and each day is one of the term's that's lost or passed over, as its entry says. A lost entry names no closure that was known at the sale. Which other closures it names, `stopped`, `road_taken`, joining days into entries and paging are only tested.
 - *Assignment (rule 11).* The terms as sold stay the same, apart from the buyer, and so does what was known at the sale. Each of the contract's past days keeps its bookings and its credit. Assigning it to its own buyer changes nothing. That the bookings from today on carry over is only tested. They're replanned, which can move this contract's deadline, or another's.
 - *The records, whatever the request.* A sale's terms never change, apart from its buyer until it's closed out. Surveys, closures and lifts are only ever added. They and the sales are numbered in the order that they're recorded, which is what says whether one came before a sale. No closure is posted or lifted without passing the check of the caller's role. That this check admits only staff, and a forester only for a wet road, is only tested.
-- *Looking up contracts (rules 7, 8 and 12).* The lookups in src/access.stet give a buyer only the contracts that are theirs now, and never refuse them one that they ask for by its id. The one for booking admits only the contract's buyer, and the one for canceling admits exactly its buyer, the office and the admin. That each route uses those lookups, even for a repeated write, is only tested.
+- *Looking up contracts (rules 7 and 8).* The lookups in src/access.stet give a buyer only the contracts that are theirs now, and never refuse them one that they ask for by its id. The one for booking admits only the contract's buyer, and the one for canceling admits exactly its buyer, the office and the admin. That each route uses those lookups, even for a repeated write, is only tested.
 
 Safety, refusals and detours are proved of the planner, which works on one day at a time. Choosing which days to replan, handing it the right forest, kept roads and bookings in order, and saving its answer aren't proved. The checks and tests below cover those.
 
@@ -109,7 +109,7 @@ Safety, refusals and detours are proved of the planner, which works on one day a
   - Whoever had a single-operator road today still has it, unless a survey lets buyers share it or it's retired (rule 2).
   - Each new booking is marked as oversize exactly if it is, and replanning or an assignment leaves the mark alone.
   - An assigned contract's bookings from today on are all its new buyer's.
-  - A haul only begins to earn by being suspended if the change posts a closure, or surveys or retires a road (rule 14).
+  - A haul only begins to earn by being suspended if the change posts a closure, or surveys or retires a road (rule 12).
   - Each job that it affects is suspended as `outside_contract` exactly if it's outside its contract's term, as extensions grow and shrink.
   - Nothing is backdated, and no past day's job changes.
   - Only the office records tracts, roads, sales and assignments, a sold tract never changes, and only its buyer books under a contract. Only its buyer, the office or the admin cancels (rule 8).
@@ -119,10 +119,10 @@ Finding the days and jobs that a change affects is only tested.
 **Only tested**
 - By comparing random histories with a plain model: every day that needs replanning gets it, a new booking gets the shortest route, and so does a new detour that has a single-operator road, each day of each statement reads as it should, and the replies show all of the above. No two buyers are seen on one single-operator road during a day, and no road is kept for a buyer who hasn't had it. The histories have seasons, lifts, new and retired roads, restarts, assignments, extensions that run into known closures, and buyers who compete for one detour. `stet test src/model.tests --for 5m` tries new ones.
 - By random bookings and cancellations, with no assignments: buyers only earn days that the forest took (rule 6), and a buyer who only books heavier trucks gets the same extension as one who never books, if no closure was known at the sale (rule 9).
-- By random assignments, bookings, cancellations and lifts: no deadline moves if nothing closes after the sale (rule 14).
+- By random assignments, bookings, cancellations and lifts: no deadline moves if nothing closes after the sale (rule 12).
 - By trying every route in random forests: which roads are on a truck's routes, and that a single-operator detour is the shortest that's free, whatever earlier days were given.
 - By examples: a job that falls outside its term passes its road on at once. The random histories can miss that. They also don't check that the first-booked haul keeps a road that was shared before an assignment, which an example does.
-- By trying each kind of caller, member and `ADMIN_NAME`: only the named admin lowers an admin, and one remains (rule 15).
+- By trying each kind of caller, member and `ADMIN_NAME`: only the named admin lowers an admin, and one remains (rule 13).
 - By random names: joining either refuses one, or makes an account that can be given a contract and a role.
 - No route shows a buyer another's contract, or gives away that it exists, except that `road_taken` tells them that someone has a single-operator road.
 - Two requests at once can't both get a road, and a crash can't save a closure or an assignment without its suspensions. A booking or a cancellation that races an assignment comes before it, or is refused.
