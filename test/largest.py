@@ -8,59 +8,47 @@ the number of contracts. slow/full.sh passes the most that may be open.
 import random
 import sys
 
-from harness import call, close, day, hauls_on, start
+from harness import (
+    book_year, call, close, crash_and_restart, day, hauls_on, join, lift, log_in_admin, record_grid, record_road,
+    record_tract, sell, start,
+)
 
 CONTRACTS = int(sys.argv[1]) if len(sys.argv) > 1 else 10
 SIDE = 50  # A grid of this many junctions each way has 4,900 roads.
 
 
 def build_roads(admin, rng):
-    def road(name, start, end, meters, status=None):
-        call(admin, "PUT", f"/roads/{name}", {"from": start, "to": end, "meters": meters}, status)
-
-    for x in range(SIDE):
-        for y in range(SIDE - 1):
-            road(f"ns-{x}-{y}", f"j-{x}-{y}", f"j-{x}-{y + 1}", rng.randint(500, 1500))
-            road(f"ew-{y}-{x}", f"j-{y}-{x}", f"j-{y + 1}-{x}", rng.randint(500, 1500))
-    road("front", "j-0-0", "highway", 100)
-    road("back", f"j-{SIDE - 1}-{SIDE - 1}", "highway", 1_000_000)
+    record_grid(admin, rng, SIDE)
     for i in range(98):
-        road(f"spur-{i}", "j-0-0", f"end-{i}", 100)
-    road("one-too-many", "j-0-0", "end", 100, status=409)
+        record_road(admin, f"spur-{i}", "j-0-0", f"end-{i}", 100)
+    record_road(admin, "one-too-many", "j-0-0", "end", 100, status=409)
 
 
 def sell_and_book(admin, rng):
     """Returns each contract's path and its buyer's token."""
     sales = []
     for i in range(CONTRACTS):
-        token = call(None, "POST", "/join", {"name": f"buyer{i}", "password": "a long password"})["token"]
-        landing = f"j-{rng.randrange(SIDE)}-{rng.randrange(SIDE)}"
-        call(admin, "PUT", f"/tracts/t-{i}", {"soil": "clay", "landing": landing})
-        sale = {"buyer": f"buyer{i}", "tract": f"t-{i}", "truck_kg": 40000, "first": day(0), "last": day(355)}
-        sales.append(("/contracts/" + call(admin, "POST", "/contracts", sale)["id"], token))
+        token = join(f"buyer{i}")
+        record_tract(admin, f"t-{i}", f"j-{rng.randrange(SIDE)}-{rng.randrange(SIDE)}")
+        sales.append((sell(admin, f"buyer{i}", f"t-{i}", 0, 355), token))
 
     # This gives every contract ten days of extension, which it then books too.
-    call(admin, "POST", "/closures", {"place": {"soil": "clay"}, "reason": "soil", "first": day(340), "last": day(349)})
+    close(admin, {"soil": "clay"}, 340, 349, reason="soil")
     for path, token in sales:
-        for work in [{"work": "cutting"}, {"work": "hauling", "truck_kg": 40000}]:
-            timed = f"book a year of {work['work']}" if path == sales[-1][0] else None
-            reply = call(token, "POST", f"{path}/bookings", {**work, "first": day(0), "last": day(365)}, timed=timed)
-            assert len(reply["booked"]) == 356
+        for work in ["cutting", "hauling"]:
+            timed = f"book a year of {work}" if path == sales[-1][0] else None
+            assert len(book_year(token, path, work, timed)) == 356
     return sales
 
 
 def pass_over_30_years(admin, open_sales):
-    def post_closure(place, first, last):
-        call(admin, "POST", "/closures", {"place": place, "reason": "wet", "first": day(first), "last": day(last)})
-
     for path, _ in open_sales:
         call(admin, "POST", f"{path}/close")
     for name in ["front", "back"]:
-        post_closure({"road": name}, 2, 11_000)
+        close(admin, {"road": name}, 2, 11_000)
     for i in range(CONTRACTS):
-        sale = {"buyer": f"buyer{i}", "tract": f"t-{i}", "truck_kg": 40000, "first": day(1), "last": day(1)}
-        path = "/contracts/" + call(admin, "POST", "/contracts", sale)["id"]
-    post_closure({"soil": "clay"}, 1, 1)
+        path = sell(admin, f"buyer{i}", f"t-{i}", 1, 1)
+    close(admin, {"soil": "clay"}, 1, 1)
 
     newer = call(admin, "GET", f"/contracts?limit={CONTRACTS}")["next"]
     listed = call(admin, "GET", f"/contracts?limit=200&from={newer}", timed="list contracts that pass over 30 years")
@@ -68,7 +56,7 @@ def pass_over_30_years(admin, open_sales):
 
     # Each of these begins a day later than the one before, and so begins an entry.
     for i in range(12 * CONTRACTS):
-        post_closure({"road": f"ns-{i % SIDE}-{i // SIDE}"}, 3 + i, 11_000)
+        close(admin, {"road": f"ns-{i % SIDE}-{i // SIDE}"}, 3 + i, 11_000)
     entries = call(admin, "GET", f"{path}/statement?limit=100", timed="show a statement of many closures")["items"]
     assert [len(entry["closures"]) for entry in entries] == list(range(1, min(12 * CONTRACTS + 2, 100) + 1))
 
@@ -76,19 +64,17 @@ def pass_over_30_years(admin, open_sales):
 server = start()
 try:
     rng = random.Random(1)
-    admin = call(None, "POST", "/login", {"name": "ada", "password": "ada password"})["token"]
+    admin = log_in_admin()
     build_roads(admin, rng)
     sales = sell_and_book(admin, rng)
     path, token = sales[0]
 
-    brief = close(admin, "front", 13, "reroute every truck for two weeks")
-    front = close(admin, "front", 11_000, "reroute every truck for a year")
+    brief = close(admin, {"road": "front"}, 0, 13, timed="reroute every truck for two weeks")
+    front = close(admin, {"road": "front"}, 0, 11_000, timed="reroute every truck for a year")
     assert hauls_on(admin, 365) == {"rerouted"}
-    back = close(admin, "back", 11_000, "suspend every truck, and close the forest for 30 years")
+    back = close(admin, {"road": "back"}, 0, 11_000, timed="suspend every truck, and close the forest for 30 years")
 
-    server.kill()
-    server.wait()
-    server = start()
+    server = crash_and_restart(server)
     assert hauls_on(admin, 365) == {"suspended"}
     assert call(token, "GET", path, timed="show a contract")["extension_days"] == 11_001
     call(admin, "GET", "/contracts?limit=200", timed="list every contract")
@@ -96,7 +82,7 @@ try:
     assert [entry["days"] for entry in statement] == [14, 326, 10, 10_651]
 
     for closure in [back, front]:
-        call(admin, "POST", f"/closures/{closure}/lift", {"from": day(0)}, timed="lift a closure")
+        lift(admin, closure, timed="lift a closure")
     assert hauls_on(admin, 365) == {"booked"}
     assert call(token, "GET", path)["extension_days"] == 10
 
@@ -106,9 +92,8 @@ try:
 
     call(token, "DELETE", f"{path}/bookings?work=hauling&first={day(1)}&last={day(365)}", timed="cancel a year")
     call(admin, "POST", f"{path}/close", timed="close out a contract")
-    narrowed = {"from": "j-0-0", "to": "highway", "meters": 100, "single_operator": True}
-    call(admin, "PUT", "/roads/front", narrowed, timed="make the main road single-operator")
-    call(admin, "POST", f"/closures/{brief}/lift", {"from": day(0)})
+    record_road(admin, "front", "j-0-0", "highway", 100, single_operator=True, timed="make the main road single-operator")
+    lift(admin, brief)
     pass_over_30_years(admin, sales[1:])
 
     server.terminate()
