@@ -1,28 +1,15 @@
-// Contracts that are assigned to another buyer. Day 0 is today, and Ann buys north for days 0 to
-// 20.
+// Contracts that are assigned to another buyer.
 import json
 import random
 import tasks
-import time { Date }
 import server/scenarios
-import ./scenes { Crew, Sale, close_road, creek, log_in, ridge, sign_up, with_camp }
+import ./scenes {
+  Crew, Sale, close_road, creek, date, log_in, ridge, run, sell, sign_up, with_camp,
+}
 
 with scenarios
 
 const weak_creek = ("creek", `"meters":8000,"max_kg":30000`)
-
-fn day(number: Int) -> Text {
-  "{Date { year: 2027, month: 3, day: 1 }.plus_days(number) else panic("it's near")}"
-}
-
-// Describes a run of days as `Sale.days` and `scenes.skipped` do.
-fn run(first: Int, last: Int, words: Str) -> List<Text> {
-  List.filled_by(last - first + 1, i => "{day(first + i)[5..]} {words}")
-}
-
-fn sell_to_ann(staff: Crew, extension_in: Str? = none) -> Sale {
-  scenes.sell(staff, sign_up("ann"), "north", 40_000, day(0), day(20), extension_in)
-}
 
 fn expect_shut_out(sale: Sale) {
   expect sale.client.get("/contracts").int_at("items.size") == 0
@@ -30,8 +17,8 @@ fn expect_shut_out(sale: Sale) {
     sale.client.get(sale.path),
     sale.client.get("{sale.path}/bookings"),
     sale.client.get("{sale.path}/statement"),
-    sale.haul(40_000, day(8), day(8)),
-    sale.cancel("hauling", day(1), day(1)),
+    sale.haul(40_000, 8, 8),
+    sale.cancel("hauling", 1, 1),
   ] {
     expect refused.status() == 404
   }
@@ -39,9 +26,9 @@ fn expect_shut_out(sale: Sale) {
 
 test "a contract and its bookings go to the new buyer, and the former one is shut out" {
   with_camp([ridge, weak_creek], staff => {
-    ann = sell_to_ann(staff)
-    _ = ann.haul(40_000, day(0), day(5))
-    _ = ann.cut(day(1), day(2))
+    ann = sell(staff, sign_up("ann"), "north", 40_000, 0, 20)
+    _ = ann.haul(40_000, 0, 5)
+    _ = ann.cut(1, 2)
     sold = ann.client.get(ann.path)
 
     bo = ann.assign(staff.office, sign_up("bo"))
@@ -52,8 +39,8 @@ test "a contract and its bookings go to the new buyer, and the former one is shu
     expect listed.int_at("items.size") == 1 and listed.text_at("items.0.id") == sold.text_at("id")
     expect_shut_out(ann)
 
-    expect bo.cancel("hauling", day(5), day(5)).status() == 204
-    expect bo.haul(40_000, day(6), day(7)).status() == 201
+    expect bo.cancel("hauling", 5, 5).status() == 204
+    expect bo.haul(40_000, 6, 7).status() == 201
     scenarios.kill()
     scenarios.start([])
     expect bo.client.get(bo.path).text_at("buyer") == "bo" and bo.days().size == 9
@@ -64,33 +51,33 @@ test "a contract and its bookings go to the new buyer, and the former one is shu
 test "the extension and the statement carry over" {
   with_camp([ridge, weak_creek], staff => {
     spring = json.object().object("place", json.object().put("soil", "clay")).put("reason", "soil")
-    _ = staff.office.post("/closures", spring.put("first", day(21)).put("last", day(30)).finish())
-    ann = sell_to_ann(staff)
-    _ = close_road(staff.forester, "ridge", day(5), day(9))
+    _ = staff.office.post("/closures", spring.put("first", date(21)).put("last", date(30)).finish())
+    ann = sell(staff, sign_up("ann"), "north", 40_000, 0, 20)
+    _ = close_road(staff.forester, "ridge", 5, 9)
     (shown, statement) = (ann.client.get(ann.path), ann.client.get("{ann.path}/statement"))
     expect shown.int_at("extension_days") == 5 and shown.int_at("passed_over_days") == 10
-    expect shown.text_at("deadline") == day(35) and statement.int_at("items.size") == 2
+    expect shown.text_at("deadline") == "{date(35)}" and statement.int_at("items.size") == 2
 
     bo = ann.assign(staff.office, sign_up("bo"))
     expect bo.client.get(bo.path).body == shown.body.replace(`"ann"`, `"bo"`)
     expect bo.client.get("{bo.path}/statement").body == statement.body
-    expect scenes.skipped(bo.haul(40_000, day(31), day(40))) == run(36, 40, "outside_contract")
+    expect scenes.skipped(bo.haul(40_000, 31, 40)) == run(36, 40, "outside_contract")
     expect bo.days() == run(31, 35, "booked ridge")
   })
 }
 
 test "rerouted and suspended hauls carry over, and are restored for the new buyer" {
   with_camp([ridge, weak_creek], staff => {
-    ann = sell_to_ann(staff)
-    _ = ann.haul(30_000, day(1), day(2))
-    _ = ann.haul(40_000, day(3), day(4))
-    wet = close_road(staff.forester, "ridge", day(1), day(4))
+    ann = sell(staff, sign_up("ann"), "north", 40_000, 0, 20)
+    _ = ann.haul(30_000, 1, 2)
+    _ = ann.haul(40_000, 3, 4)
+    wet = close_road(staff.forester, "ridge", 1, 4)
 
     bo = ann.assign(staff.office, sign_up("bo"))
     expect bo.days() == run(1, 2, "rerouted creek") + run(3, 4, "suspended no_route")
     expect bo.extension() == "03-04 03-05, until 03-23"
 
-    scenes.lift(staff.forester, wet, day(1))
+    scenes.lift(staff.forester, wet, 1)
     expect bo.days() == run(1, 4, "booked ridge")
     expect bo.extension() == "none, until 03-21"
   })
@@ -98,9 +85,9 @@ test "rerouted and suspended hauls carry over, and are restored for the new buye
 
 test "the new buyer sees the past days, which keep their credit" {
   with_camp([ridge, weak_creek], staff => {
-    ann = sell_to_ann(staff)
-    _ = ann.haul(40_000, day(0), day(3))
-    _ = close_road(staff.forester, "ridge", day(0), day(0))
+    ann = sell(staff, sign_up("ann"), "north", 40_000, 0, 20)
+    _ = ann.haul(40_000, 0, 3)
+    _ = close_road(staff.forester, "ridge", 0, 0)
     scenarios.move_clock(24h)
 
     bo = ann.assign(staff.office, sign_up("bo"))
@@ -111,8 +98,8 @@ test "the new buyer sees the past days, which keep their credit" {
 
 test "a contract can be assigned to its own buyer, onward, and back" {
   with_camp([ridge, weak_creek], staff => {
-    sale = sell_to_ann(staff)
-    _ = sale.haul(40_000, day(1), day(3))
+    sale = sell(staff, sign_up("ann"), "north", 40_000, 0, 20)
+    _ = sale.haul(40_000, 1, 3)
     buyers = [sale.client, sign_up("bo"), sign_up("cy")]
     for (by, at) in [("olga", 0), ("olga", 1), ("olga", 2), ("ada", 0)] {
       expect sale.assign(log_in(by), buyers[at]).days() == run(1, 3, "booked ridge")
@@ -125,7 +112,7 @@ test "a contract can be assigned to its own buyer, onward, and back" {
 
 test "an assignment needs the office, a member and an open contract" {
   with_camp([ridge, weak_creek], staff => {
-    (ann, bo) = (sell_to_ann(staff), sign_up("bo"))
+    (ann, bo) = (sell(staff, sign_up("ann"), "north", 40_000, 0, 20), sign_up("bo"))
     for by in [ann.client, bo, staff.forester] {
       expect ann.ask_to_assign(by, "bo").status() == 403
     }
@@ -146,64 +133,64 @@ test "an assignment needs the office, a member and an open contract" {
 
 test "a contract in calendar days stays so, and can be assigned after its deadline" {
   with_camp([ridge], staff => {
-    ann = sell_to_ann(staff, "calendar_days")
-    _ = ann.haul(40_000, day(1), day(2))
-    _ = close_road(staff.forester, "ridge", day(2), day(2))
+    ann = sell(staff, sign_up("ann"), "north", 40_000, 0, 20, "calendar_days")
+    _ = ann.haul(40_000, 1, 2)
+    _ = close_road(staff.forester, "ridge", 2, 2)
     scenarios.move_clock(24h * 22)
 
     bo = ann.assign(staff.office, sign_up("bo"))
     expect bo.client.get(bo.path).text_at("extension_in") == "calendar_days"
-    expect bo.days() == ["03-02 booked ridge", "03-03 suspended no_route"]
+    expect bo.days() == ["1 booked ridge", "2 suspended no_route"]
     expect bo.extension() == "03-03, until 03-22"
   })
 }
 
 test "a heavier truck than the contract's earns the new buyer nothing either" {
   with_camp([ridge, ("flat", `"meters":8000,"max_kg":40000`)], staff => {
-    ann = sell_to_ann(staff)
-    _ = ann.haul(40_001, day(1), day(1))
+    ann = sell(staff, sign_up("ann"), "north", 40_000, 0, 20)
+    _ = ann.haul(40_001, 1, 1)
     bo = ann.assign(staff.office, sign_up("bo"))
-    _ = close_road(staff.forester, "ridge", day(1), day(1))
-    expect bo.days() == ["03-02 suspended no_route"] and bo.extension() == "none, until 03-21"
+    _ = close_road(staff.forester, "ridge", 1, 1)
+    expect bo.days() == ["1 suspended no_route"] and bo.extension() == "none, until 03-21"
   })
 }
 
 test "staff who had a contract keep just what their role allows" {
   (name, canceled) = each(("fred", 404), ("olga", 204))
   with_camp([ridge], staff => {
-    former = sell_to_ann(staff).assign(staff.office, log_in(name))
-    expect former.haul(40_000, day(1), day(1)).status() == 201
+    former = sell(staff, sign_up("ann"), "north", 40_000, 0, 20).assign(staff.office, log_in(name))
+    expect former.haul(40_000, 1, 1).status() == 201
     _ = former.assign(staff.office, sign_up("bo"))
-    expect former.days() == ["03-02 booked ridge"]
-    expect former.haul(40_000, day(2), day(2)).status() == 404
-    expect former.cancel("hauling", day(1), day(1)).status() == canceled
+    expect former.days() == ["1 booked ridge"]
+    expect former.haul(40_000, 2, 2).status() == 404
+    expect former.cancel("hauling", 1, 1).status() == canceled
   })
 }
 
 test "if the clock goes back, a day from before an assignment can be replanned and booked again" {
   with_camp([ridge, weak_creek], staff => {
-    ann = sell_to_ann(staff)
-    _ = ann.haul(40_000, day(0), day(0))
+    ann = sell(staff, sign_up("ann"), "north", 40_000, 0, 20)
+    _ = ann.haul(40_000, 0, 0)
     scenarios.move_clock(24h)
     bo = ann.assign(staff.office, sign_up("bo"))
     scenarios.move_clock(-24h)
 
-    _ = close_road(staff.forester, "ridge", day(0), day(0))
-    expect bo.days() == ["03-01 suspended no_route"]
+    _ = close_road(staff.forester, "ridge", 0, 0)
+    expect bo.days() == ["0 suspended no_route"]
     expect_shut_out(ann)
-    expect bo.haul(30_000, day(0), day(0)).status() == 201
-    expect bo.days() == ["03-01 booked creek"]
+    expect bo.haul(30_000, 0, 0).status() == 201
+    expect bo.days() == ["0 booked creek"]
   })
 }
 
 test "a single-operator road goes with the contract on later days, but not today" {
   has_detour = each(true, false)
   with_camp(if has_detour { [creek, ("loop", `"meters":9000`)] } else { [creek] }, staff => {
-    ann = sell_to_ann(staff)
-    _ = ann.haul(40_000, day(0), day(1))
+    ann = sell(staff, sign_up("ann"), "north", 40_000, 0, 20)
+    _ = ann.haul(40_000, 0, 1)
     bo = ann.assign(staff.office, sign_up("bo"))
-    today = if has_detour { "03-01 rerouted loop" } else { "03-01 suspended road_taken" }
-    expect bo.days() == [today, "03-02 booked creek"]
+    today = if has_detour { "0 rerouted loop" } else { "0 suspended road_taken" }
+    expect bo.days() == [today, "1 booked creek"]
     expect bo.extension() == "none, until 03-21"
 
     expect bo.assign(staff.office, ann.client).days() == run(0, 1, "booked creek")
@@ -213,65 +200,60 @@ test "a single-operator road goes with the contract on later days, but not today
 
 test "a road that two contracts shared goes to the first booked, or today to the former buyer" {
   with_camp([creek], staff => {
-    north = sell_to_ann(staff)
-    south = scenes.sell(staff, north.client, "south", 40_000, day(0), day(20))
-    _ = north.haul(40_000, day(0), day(1))
-    _ = south.haul(40_000, day(0), day(2))
-    _ = north.haul(40_000, day(2), day(3))
+    north = sell(staff, sign_up("ann"), "north", 40_000, 0, 20)
+    south = sell(staff, north.client, "south", 40_000, 0, 20)
+    _ = north.haul(40_000, 0, 1)
+    _ = south.haul(40_000, 0, 2)
+    _ = north.haul(40_000, 2, 3)
 
     bo = north.assign(staff.office, sign_up("bo"))
-    expect bo.days() == [
-      "03-01 suspended road_taken",
-      "03-02 booked creek",
-      "03-03 suspended road_taken",
-      "03-04 booked creek",
-    ]
-    expect south.days()
-      == ["03-01 booked creek", "03-02 suspended road_taken", "03-03 booked creek"]
+    expect bo.days()
+      == ["0 suspended road_taken", "1 booked creek", "2 suspended road_taken", "3 booked creek"]
+    expect south.days() == ["0 booked creek", "1 suspended road_taken", "2 booked creek"]
     for sale in [bo, south] { expect sale.extension() == "none, until 03-21" }
   })
 }
 
 test "a haul that waited for a road shares it once its buyer has both contracts, from tomorrow" {
   with_camp([ridge, creek], staff => {
-    ann = sell_to_ann(staff)
-    south = scenes.sell(staff, sign_up("bo"), "south", 40_000, day(0), day(20))
-    for sale in [ann, south] { _ = sale.haul(40_000, day(0), day(1)) }
-    _ = close_road(staff.forester, "ridge", day(0), day(1))
-    expect south.cut(day(21), day(22)).int_at("booked.size") == 2
+    ann = sell(staff, sign_up("ann"), "north", 40_000, 0, 20)
+    south = sell(staff, sign_up("bo"), "south", 40_000, 0, 20)
+    for sale in [ann, south] { _ = sale.haul(40_000, 0, 1) }
+    _ = close_road(staff.forester, "ridge", 0, 1)
+    expect south.cut(21, 22).int_at("booked.size") == 2
 
     north = ann.assign(staff.office, south.client)
-    expect north.days() == ["03-01 suspended road_taken", "03-02 rerouted creek"]
-    expect south.days() == north.days() + ["03-22 booked", "03-23 suspended outside_contract"]
+    expect north.days() == ["0 suspended road_taken", "1 rerouted creek"]
+    expect south.days() == north.days() + ["21 booked", "22 suspended outside_contract"]
     expect south.extension() == "03-01, until 03-22"
   })
 }
 
 test "a former buyer isn't shown an old reply by repeating its idempotency key" {
   with_camp([ridge], staff => {
-    ann = sell_to_ann(staff)
+    ann = sell(staff, sign_up("ann"), "north", 40_000, 0, 20)
     booker = Sale { ..ann, client: ann.client.with_header("idempotency-key", "book") }
     canceler = Sale { ..ann, client: ann.client.with_header("idempotency-key", "cancel") }
     for _ in 0..2 {
-      expect booker.haul(40_000, day(1), day(2)).status() == 201
-      expect canceler.cancel("hauling", day(2), day(2)).status() == 204
+      expect booker.haul(40_000, 1, 2).status() == 201
+      expect canceler.cancel("hauling", 2, 2).status() == 204
     }
 
     bo = ann.assign(staff.office, sign_up("bo"))
-    expect booker.haul(40_000, day(1), day(2)).status() == 404
-    expect canceler.cancel("hauling", day(2), day(2)).status() == 404
-    expect bo.days() == ["03-02 booked ridge"]
+    expect booker.haul(40_000, 1, 2).status() == 404
+    expect canceler.cancel("hauling", 2, 2).status() == 404
+    expect bo.days() == ["1 booked ridge"]
   })
 }
 
 test "a booking or a cancellation that races an assignment comes before it, or is refused" {
   with_camp([creek], staff => {
-    (ann, bo) = (sell_to_ann(staff), sign_up("bo"))
-    _ = ann.haul(40_000, day(1), day(1))
+    (ann, bo) = (sell(staff, sign_up("ann"), "north", 40_000, 0, 20), sign_up("bo"))
+    _ = ann.haul(40_000, 1, 1)
     replies = simulate(only: [], () => tasks.map_index(3, i => match i {
       0 => ann.ask_to_assign(staff.office, "bo")
-      1 => ann.cancel("hauling", day(1), day(1))
-      else => ann.haul(40_000, day(0), day(0))
+      1 => ann.cancel("hauling", 1, 1)
+      else => ann.haul(40_000, 0, 0)
     }))
 
     expect replies.map(it => it.status()) is [200, 204 | 404, 201 | 404]
@@ -285,16 +267,15 @@ test "a booking or a cancellation that races an assignment comes before it, or i
 test "whatever fails, an assignment is saved with its bookings and suspensions, or not at all" {
   set_time_limit(5m)
   with_camp([creek], staff => {
-    (ann, bo) = (sell_to_ann(staff), sign_up("bo"))
-    _ = ann.haul(40_000, day(0), day(1))
+    (ann, bo) = (sell(staff, sign_up("ann"), "north", 40_000, 0, 20), sign_up("bo"))
+    _ = ann.haul(40_000, 0, 1)
     reply = simulate(() => ann.ask_to_assign(staff.office, "bo"))
 
     if staff.office.get(ann.path).text_at("buyer") == "ann" {
       expect reply.end is not :status(200) and ann.days() == run(0, 1, "booked creek")
     }
 
-    expect ann.assign(staff.office, bo).days()
-      == ["03-01 suspended road_taken", "03-02 booked creek"]
+    expect ann.assign(staff.office, bo).days() == ["0 suspended road_taken", "1 booked creek"]
   })
 }
 
@@ -303,67 +284,67 @@ fn deadline(sale: Sale) -> Text { sale.client.get(sale.path).text_at("deadline")
 test "hauls that an assignment suspends earn just the days that the forest takes" {
   with_camp([creek], staff => {
     ann = sign_up("ann")
-    north = scenes.sell(staff, ann, "north", 40_000, day(1), day(30))
-    south = scenes.sell(staff, ann, "south", 40_000, day(1), day(30))
-    for sale in [north, south] { _ = sale.haul(40_000, day(1), day(30)) }
+    north = sell(staff, ann, "north", 40_000, 1, 30)
+    south = sell(staff, ann, "south", 40_000, 1, 30)
+    for sale in [north, south] { _ = sale.haul(40_000, 1, 30) }
 
     bo = north.assign(staff.office, sign_up("bo"))
     expect bo.days() == run(1, 30, "booked creek")
     expect south.days() == run(1, 30, "suspended road_taken")
     for sale in [bo, south] {
-      expect deadline(sale) == day(30)
+      expect deadline(sale) == "{date(30)}"
       expect sale.client.get("{sale.path}/statement").int_at("items.size") == 0
     }
 
-    _ = close_road(staff.forester, "creek", day(5), day(6))
-    expect deadline(bo) == day(32) and deadline(south) == day(32)
+    _ = close_road(staff.forester, "creek", 5, 6)
+    expect deadline(bo) == "{date(32)}" and deadline(south) == "{date(32)}"
 
-    expect bo.cancel("hauling", day(10), day(12)).status() == 204
+    expect bo.cancel("hauling", 10, 12).status() == 204
     expect south.days()[9..12] == run(10, 12, "booked creek")
-    expect deadline(bo) == day(32) and deadline(south) == day(32)
+    expect deadline(bo) == "{date(32)}" and deadline(south) == "{date(32)}"
   })
 }
 
 test "today's haul earns nothing when an assignment suspends it, even once the day has passed" {
   with_camp([creek], staff => {
-    ann = sell_to_ann(staff)
-    _ = ann.haul(40_000, day(0), day(3))
+    ann = sell(staff, sign_up("ann"), "north", 40_000, 0, 20)
+    _ = ann.haul(40_000, 0, 3)
     bo = ann.assign(staff.office, sign_up("bo"))
     expect bo.days() == run(0, 0, "suspended road_taken") + run(1, 3, "booked creek")
-    expect deadline(bo) == day(20)
+    expect deadline(bo) == "{date(20)}"
 
     scenarios.move_clock(24h)
     scenarios.start([])
-    expect deadline(bo) == day(20)
+    expect deadline(bo) == "{date(20)}"
   })
 }
 
 test "a haul that was already suspended keeps its credit when it's assigned" {
   with_camp([ridge, creek], staff => {
-    bo = scenes.sell(staff, sign_up("bo"), "south", 40_000, day(1), day(20))
-    ann = scenes.sell(staff, sign_up("ann"), "north", 40_000, day(1), day(20))
-    for sale in [bo, ann] { _ = sale.haul(40_000, day(1), day(3)) }
-    _ = close_road(staff.forester, "ridge", day(1), day(3))
+    bo = sell(staff, sign_up("bo"), "south", 40_000, 1, 20)
+    ann = sell(staff, sign_up("ann"), "north", 40_000, 1, 20)
+    for sale in [bo, ann] { _ = sale.haul(40_000, 1, 3) }
+    _ = close_road(staff.forester, "ridge", 1, 3)
     expect bo.days() == run(1, 3, "rerouted creek")
-    expect ann.days() == run(1, 3, "suspended road_taken") and deadline(ann) == day(23)
-    expect deadline(ann.assign(staff.office, sign_up("cy"))) == day(23)
+    expect ann.days() == run(1, 3, "suspended road_taken") and deadline(ann) == "{date(23)}"
+    expect deadline(ann.assign(staff.office, sign_up("cy"))) == "{date(23)}"
   })
 }
 
 test "a haul that an assignment takes off a detour earns nothing, until it has gone ahead again" {
   with_camp([ridge, creek], staff => {
-    north = sell_to_ann(staff)
-    south = scenes.sell(staff, north.client, "south", 40_000, day(0), day(20))
-    for sale in [north, south] { _ = sale.haul(40_000, day(1), day(1)) }
-    wet = close_road(staff.forester, "ridge", day(1), day(1))
-    expect south.days() == ["03-02 rerouted creek"]
+    north = sell(staff, sign_up("ann"), "north", 40_000, 0, 20)
+    south = sell(staff, north.client, "south", 40_000, 0, 20)
+    for sale in [north, south] { _ = sale.haul(40_000, 1, 1) }
+    wet = close_road(staff.forester, "ridge", 1, 1)
+    expect south.days() == ["1 rerouted creek"]
 
     _ = north.assign(staff.office, sign_up("bo"))
-    expect south.days() == ["03-02 suspended road_taken"] and deadline(south) == day(20)
+    expect south.days() == ["1 suspended road_taken"] and deadline(south) == "{date(20)}"
 
-    scenes.lift(staff.forester, wet, day(1))
-    _ = close_road(staff.forester, "ridge", day(1), day(1))
-    expect south.days() == ["03-02 suspended road_taken"] and deadline(south) == day(21)
+    scenes.lift(staff.forester, wet, 1)
+    _ = close_road(staff.forester, "ridge", 1, 1)
+    expect south.days() == ["1 suspended road_taken"] and deadline(south) == "{date(21)}"
   })
 }
 
@@ -372,24 +353,24 @@ test "whatever is assigned, no deadline moves unless the forest changes after th
   set_time_limit(2m)
   var rng = random.new(each(0..20))
   with_camp([ridge, creek], staff => {
-    var known = List.filled_by(3, i => close_road(staff.forester, "ridge", day(2 * i), day(9)))
+    var known = List.filled_by(3, i => close_road(staff.forester, "ridge", 2 * i, 9))
     buyers = [sign_up("ann"), sign_up("bo"), sign_up("cy")]
-    var sales = List.filled_by(3, _ => scenes.sell(staff, buyers[0], "north", last: day(5)))
+    var sales = List.filled_by(3, _ => sell(staff, buyers[0], "north", last: 5))
     var today = 0
     for _ in 0..40 {
       (at, first) = (rng.below(3), today + rng.below(3))
       match rng.below(16) {
-        0..=5 => _ = sales[at].haul(30_000, day(first), day(first + 2))
+        0..=5 => _ = sales[at].haul(30_000, first, first + 2)
         6..=11 => sales[at] = sales[at].assign(staff.office, buyers[rng.below(3)])
-        12 | 13 => _ = sales[at].cancel("hauling", day(first + 1), day(first + 1))
-        14 => if known.pop() is some(id) { scenes.lift(staff.forester, id, day(first)) }
+        12 | 13 => _ = sales[at].cancel("hauling", first + 1, first + 1)
+        14 => if known.pop() is some(id) { scenes.lift(staff.forester, id, first) }
         else => if today < 5 {
           scenarios.move_clock(24h)
           today += 1
         }
       }
 
-      for sale in sales { expect deadline(sale) == day(5) }
+      for sale in sales { expect deadline(sale) == "{date(5)}" }
     }
   })
 }

@@ -1,15 +1,10 @@
-// Extensions and their statements, as a buyer sees them. Day 0 is today, and Ann buys north for
-// days 1 to 20.
+// Extensions and their statements, as a buyer sees them.
 import json { Json }
 import time { Date }
 import server/scenarios { Reply }
-import ./scenes { Crew, Sale, creek, ridge, sign_up, with_camp }
+import ./scenes { Crew, Sale, creek, date, day_of, ridge, run, sell, sign_up, with_camp }
 
 with scenarios
-
-const today = Date { year: 2027, month: 3, day: 1 }
-
-fn day(number: Int) -> Text { "{today.plus_days(number) else panic("it's near")}" }
 
 // Returns the closure's id.
 fn close(
@@ -27,7 +22,7 @@ fn close(
   }
 
   body = json.object().object("place", json.object().put(kind, place)).put("reason", reason)
-  dated = body.put("stops", stops).put("first", day(first)).put("last", day(last))
+  dated = body.put("stops", stops).put("first", date(first)).put("last", date(last))
   staff.office.post("/closures", dated.finish()).text_at("id")
 }
 
@@ -35,14 +30,14 @@ fn close_for_spring(staff: Crew, stops: Str = "everything") -> Text {
   close(staff, "clay", 21, 50, stops, reason: "soil")
 }
 
-fn sell_to_ann(staff: Crew, extension_in: Str? = none) -> Sale {
-  scenes.sell(staff, sign_up("ann"), "north", 40_000, day(1), day(20), extension_in)
-}
-
 // Returns the numbers of lost and of passed-over days, and the deadline.
-fn counts(sale: Sale) -> (Int, Int, Text) {
+fn counts(sale: Sale) -> (Int, Int, Int) {
   shown = sale.client.get(sale.path)
-  (shown.int_at("extension_days"), shown.int_at("passed_over_days"), shown.text_at("deadline"))
+  (
+    shown.int_at("extension_days"),
+    shown.int_at("passed_over_days"),
+    day_of(json.decode<Date>(shown.json_at("deadline"))),
+  )
 }
 
 data Named is Json { id: Text }
@@ -60,7 +55,7 @@ data Listed is Json {
 // Describes each entry, as in "5-9 lost hauling", with the ids of its closures.
 fn entries(page: Reply) -> List<(Text, List<Text>)> {
   json.decode<List<Listed>>(page.json_at("items")).map(it => {
-    (first, last) = (time.days_between(today, it.first), time.days_between(today, it.last))
+    (first, last) = (day_of(it.first), day_of(it.last))
     expect it.days == last - first + 1
     words = [it.kind] + it.stopped + if it.road_taken { ["road_taken"] } else { [] }
     ("{first}-{last} {words.join(" ")}", it.closures.map(named => named.id))
@@ -71,72 +66,67 @@ fn statement(sale: Sale) -> List<(Text, List<Text>)> {
   entries(sale.client.get("{sale.path}/statement"))
 }
 
-// Describes a run of days as `Sale.days` and `scenes.skipped` do.
-fn run(first: Int, last: Int, words: Str) -> List<Text> {
-  List.filled_by(last - first + 1, i => "{day(first + i)[5..]} {words}")
-}
-
 test "lost days come back after a closure that was known, and sooner if that's lifted" {
   with_camp([ridge], staff => {
     spring = close_for_spring(staff)
-    ann = sell_to_ann(staff)
-    expect counts(ann) == (0, 0, day(20))
+    ann = sell(staff, sign_up("ann"), "north", 40_000, 1, 20)
+    expect counts(ann) == (0, 0, 20)
     expect ann.client.get("{ann.path}/statement").body == `{"items":[],"next":null}`
 
     wet = close(staff, "ridge", 5, 9)
-    expect counts(ann) == (5, 30, day(55))
-    expect scenes.skipped(ann.haul(40_000, day(21), day(60)))
+    expect counts(ann) == (5, 30, 55)
+    expect scenes.skipped(ann.haul(40_000, 21, 60))
       == run(21, 50, "tract_closed") + run(56, 60, "outside_contract")
     expect ann.days() == run(51, 55, "booked ridge")
     expect statement(ann)
       == [("5-9 lost hauling", [wet]), ("21-50 passed_over cutting hauling", [spring])]
 
-    scenes.lift(staff.office, spring, day(41))
-    expect counts(ann) == (5, 20, day(45))
+    scenes.lift(staff.office, spring, 41)
+    expect counts(ann) == (5, 20, 45)
     expect ann.days() == run(51, 55, "suspended outside_contract")
 
     // These were sold as closed, so they aren't lost.
     nest = close(staff, "north", 43, 44)
-    expect counts(ann) == (5, 22, day(47))
+    expect counts(ann) == (5, 22, 47)
     expect statement(ann) == [
       ("5-9 lost hauling", [wet]),
       ("21-40 passed_over cutting hauling", [spring]),
       ("43-44 passed_over cutting hauling", [nest]),
     ]
     expect ann.client.get("{ann.path}/statement").json_at("items.1.closures.0")
-      == ann.client.get("/closures?since={day(50)}").json_at("items.0")
+      == ann.client.get("/closures?since={date(50)}").json_at("items.0")
   })
 }
 
 test "working a day that would be passed over uses it, even within one request" {
   with_camp([ridge], staff => {
     _ = close_for_spring(staff, "hauling")
-    ann = sell_to_ann(staff)
+    ann = sell(staff, sign_up("ann"), "north", 40_000, 1, 20)
     _ = close(staff, "ridge", 5, 9)
-    expect counts(ann) == (5, 30, day(55))
-    _ = ann.haul(40_000, day(51), day(55))
+    expect counts(ann) == (5, 30, 55)
+    _ = ann.haul(40_000, 51, 55)
 
-    _ = ann.cut(day(21), day(22))
-    expect counts(ann) == (5, 28, day(53))
+    _ = ann.cut(21, 22)
+    expect counts(ann) == (5, 28, 53)
     expect ann.days()[2..]
       == run(51, 53, "booked ridge") + run(54, 55, "suspended outside_contract")
 
-    expect Sale { ..ann, client: staff.office }.cancel("cutting", day(21), day(22)).status() == 204
-    expect counts(ann) == (5, 30, day(55))
+    expect Sale { ..ann, client: staff.office }.cancel("cutting", 21, 22).status() == 204
+    expect counts(ann) == (5, 30, 55)
     expect ann.days() == run(51, 55, "booked ridge")
 
-    expect scenes.skipped(ann.cut(day(21), day(30))) == run(26, 30, "outside_contract")
+    expect scenes.skipped(ann.cut(21, 30)) == run(26, 30, "outside_contract")
     expect ann.days() == run(21, 25, "booked") + run(51, 55, "suspended outside_contract")
-    expect counts(ann) == (5, 0, day(25))
+    expect counts(ann) == (5, 0, 25)
   })
 }
 
 test "a day of the extension is only lost if it was sold as open" {
   with_camp([ridge], staff => {
     spring = close_for_spring(staff)
-    ann = sell_to_ann(staff)
+    ann = sell(staff, sign_up("ann"), "north", 40_000, 1, 20)
     (wet, wet_again) = (close(staff, "ridge", 5, 9), close(staff, "ridge", 49, 52))
-    expect counts(ann) == (7, 30, day(57))
+    expect counts(ann) == (7, 30, 57)
     expect statement(ann) == [
       ("5-9 lost hauling", [wet]),
       ("21-48 passed_over cutting hauling", [spring]),
@@ -149,26 +139,26 @@ test "a day of the extension is only lost if it was sold as open" {
 test "a haul that cutting pushes past the deadline passes its road on" {
   with_camp([ridge, creek], staff => {
     _ = close_for_spring(staff, "hauling")
-    ann = sell_to_ann(staff)
-    bo = scenes.sell(staff, sign_up("bo"), "south", 40_000, last: day(60))
+    ann = sell(staff, sign_up("ann"), "north", 40_000, 1, 20)
+    bo = sell(staff, sign_up("bo"), "south", 40_000, last: 60)
     _ = close(staff, "north", 5, 5)
-    for sale in [ann, bo] { _ = sale.haul(40_000, day(51), day(51)) }
+    for sale in [ann, bo] { _ = sale.haul(40_000, 51, 51) }
     _ = close(staff, "ridge", 51, 51)
-    expect bo.days() == run(51, 51, "suspended road_taken") and counts(bo) == (1, 0, day(61))
+    expect bo.days() == run(51, 51, "suspended road_taken") and counts(bo) == (1, 0, 61)
 
-    _ = ann.cut(day(21), day(21))
-    expect bo.days() == run(51, 51, "rerouted creek") and counts(bo) == (0, 0, day(60))
+    _ = ann.cut(21, 21)
+    expect bo.days() == run(51, 51, "rerouted creek") and counts(bo) == (0, 0, 60)
   })
 }
 
 test "closing out stops the count of passed-over days" {
   with_camp([ridge], staff => {
     _ = close_for_spring(staff)
-    ann = sell_to_ann(staff)
+    ann = sell(staff, sign_up("ann"), "north", 40_000, 1, 20)
     _ = close(staff, "ridge", 5, 9)
     scenarios.move_clock(23 * 24h)
     closed = scenes.log_in("olga").post("{ann.path}/close", "")
-    expect closed.int_at("passed_over_days") == 3 and closed.text_at("deadline") == day(28)
+    expect closed.int_at("passed_over_days") == 3 and closed.text_at("deadline") == "{date(28)}"
     expect statement(ann).map(it => it.0)
       == ["5-9 lost hauling", "21-23 passed_over cutting hauling"]
   })
@@ -177,9 +167,9 @@ test "closing out stops the count of passed-over days" {
 test "calendar days run through a closure that was known" {
   with_camp([ridge], staff => {
     _ = close_for_spring(staff)
-    ann = sell_to_ann(staff, "calendar_days")
+    ann = sell(staff, sign_up("ann"), "north", 40_000, 1, 20, "calendar_days")
     wet = close(staff, "ridge", 5, 9)
-    expect counts(ann) == (5, 0, day(25))
+    expect counts(ann) == (5, 0, 25)
     expect statement(ann) == [("5-9 lost hauling", [wet])]
     expect ann.client.get("/contracts").text_at("items.0.extension_in") == "calendar_days"
   })
@@ -204,11 +194,11 @@ test "a statement names no dead end and no road that's too weak, and is paged by
   with_camp([ridge, shared_creek, flat], staff => {
     expect staff.office.put("/roads/spur", `{"from":"camp","to":"end","meters":500}`).status()
       == 200
-    ann = sell_to_ann(staff)
+    ann = sell(staff, sign_up("ann"), "north", 40_000, 1, 20)
     (on_ridge, on_creek) = (close(staff, "ridge", 3, 8), close(staff, "creek", 5, 10))
     for name in ["flat", "spur"] { _ = close(staff, name, 1, 20) }
     nest = close(staff, "north", 8, 9, "cutting")
-    expect counts(ann) == (5, 0, day(25))
+    expect counts(ann) == (5, 0, 25)
     whole = statement(ann)
     expect whole == [
       ("5-7 lost hauling", [on_ridge, on_creek]),
@@ -220,7 +210,7 @@ test "a statement names no dead end and no road that's too weak, and is paged by
     last_page = ann.client.get("{ann.path}/statement?limit=2&from={first_page.text_at("next")}")
     expect entries(first_page) == whole[..2] and entries(last_page) == whole[2..]
     expect last_page.json_at("next") == "null"
-    for query in ["limit=3", "from=nonsense", "from={day(6)}"] {
+    for query in ["limit=3", "from=nonsense", "from={date(6)}"] {
       page = ann.client.get("{ann.path}/statement?{query}")
       expect entries(page) == whole and page.json_at("next") == "null"
     }
@@ -229,9 +219,9 @@ test "a statement names no dead end and no road that's too weak, and is paged by
 
 test "a statement says that a road was taken, and is seen by its buyer and by staff" {
   with_camp([ridge, creek], staff => {
-    ann = sell_to_ann(staff)
-    bo = scenes.sell(staff, sign_up("bo"), "south", 40_000, day(1), day(20))
-    for sale in [bo, ann] { _ = sale.haul(40_000, day(1), day(3)) }
+    ann = sell(staff, sign_up("ann"), "north", 40_000, 1, 20)
+    bo = sell(staff, sign_up("bo"), "south", 40_000, 1, 20)
+    for sale in [bo, ann] { _ = sale.haul(40_000, 1, 3) }
     wet = close(staff, "ridge", 1, 3)
     expect statement(bo).is_empty()
     expect statement(ann) == [("1-3 lost hauling road_taken", [wet])]
@@ -245,18 +235,18 @@ test "a statement says that a road was taken, and is seen by its buyer and by st
 test "a lost day isn't blamed on a closure that was known at the sale" {
   with_camp([ridge, shared_creek], staff => {
     _ = close(staff, "creek", 1, 20)
-    ann = sell_to_ann(staff)
+    ann = sell(staff, sign_up("ann"), "north", 40_000, 1, 20)
     wet = close(staff, "ridge", 5, 6)
-    expect counts(ann) == (2, 0, day(22))
+    expect counts(ann) == (2, 0, 22)
     expect statement(ann) == [("5-6 lost hauling", [wet])]
   })
 }
 
 test "a statement goes by the booked truck if its haul earned the day" {
   with_camp([ridge, flat], staff => {
-    ann = sell_to_ann(staff)
-    _ = ann.haul(30_000, day(2), day(2))
-    _ = ann.haul(40_001, day(3), day(3))
+    ann = sell(staff, sign_up("ann"), "north", 40_000, 1, 20)
+    _ = ann.haul(30_000, 2, 2)
+    _ = ann.haul(40_001, 3, 3)
     (on_flat, on_ridge) = (close(staff, "flat", 1, 4), close(staff, "ridge", 1, 4))
     expect statement(ann) == [
       ("1-1 lost hauling", [on_ridge]),
@@ -269,7 +259,7 @@ test "a statement goes by the booked truck if its haul earned the day" {
 test "a statement goes by each day's surveys, and names nothing for a day that one took" {
   with_camp([ridge, shared_creek], staff => {
     _ = close(staff, "creek", 1, 4)
-    ann = sell_to_ann(staff)
+    ann = sell(staff, sign_up("ann"), "north", 40_000, 1, 20)
     wet = close(staff, "ridge", 1, 3)
     scenarios.move_clock(72h)
     scenes.survey_from_camp(staff, "ridge", `"meters":3000,"max_kg":30000`)
@@ -281,24 +271,22 @@ test "a storm earns its days under a sale that was made before a wet road dried"
   reason = each("wet", "repairs")
   with_camp([ridge], staff => {
     until_dry = close(staff, "ridge", 0, 365, reason: reason)
-    ann = scenes.sell(staff, sign_up("ann"), "north", 40_000, day(10), day(40))
-    scenes.lift(staff.office, until_dry, day(2))
-    expect counts(ann) == (0, 0, day(40))
+    ann = sell(staff, sign_up("ann"), "north", 40_000, 10, 40)
+    scenes.lift(staff.office, until_dry, 2)
+    expect counts(ann) == (0, 0, 40)
 
-    bo = scenes.sell(staff, sign_up("bo"), "south", 40_000, day(10), day(40))
-    for sale in [ann, bo] {
-      expect sale.haul(40_000, day(10), day(40)).int_at("booked.size") == 31
-    }
+    bo = sell(staff, sign_up("bo"), "south", 40_000, 10, 40)
+    for sale in [ann, bo] { expect sale.haul(40_000, 10, 40).int_at("booked.size") == 31 }
 
     storm = close(staff, "ridge", 15, 34)
     for restarts in [false, true] {
       if restarts { scenarios.start([]) }
       for sale in if reason == "wet" { [ann, bo][..] } else { [bo][..] } {
-        expect counts(sale) == (20, 0, day(60))
+        expect counts(sale) == (20, 0, 60)
         expect statement(sale) == [("15-34 lost hauling", [storm])]
       }
 
-      if reason == "repairs" { expect counts(ann) == (0, 0, day(40)) }
+      if reason == "repairs" { expect counts(ann) == (0, 0, 40) }
     }
   })
 }
@@ -311,16 +299,17 @@ test "a storm earns the days from a later lift, unless the lifted closure has a 
       body = body.object("season", json.object().put("from", "01-01").put("through", "12-31"))
     }
 
-    known = staff.office.post("/closures", body.put("reason", "wet").put("last", day(365)).finish())
-    ann = scenes.sell(staff, sign_up("ann"), "north", 40_000, day(10), day(40))
+    known =
+      staff.office.post("/closures", body.put("reason", "wet").put("last", date(365)).finish())
+    ann = sell(staff, sign_up("ann"), "north", 40_000, 10, 40)
     storm = close(staff, "ridge", 15, 34)
-    expect counts(ann) == (0, 0, day(40))
+    expect counts(ann) == (0, 0, 40)
 
-    scenes.lift(staff.office, known.text_at("id"), day(25))
-    expect counts(ann) == if has_season { (0, 0, day(40)) } else { (10, 0, day(50)) }
+    scenes.lift(staff.office, known.text_at("id"), 25)
+    expect counts(ann) == if has_season { (0, 0, 40) } else { (10, 0, 50) }
     if not has_season {
       expect ann.client.get(ann.path).json_at("lost_days")
-        == json.encode(List.filled_by(10, i => day(25 + i)))
+        == json.encode(List.filled_by(10, i => date(25 + i)))
       expect statement(ann) == [("25-34 lost hauling", [storm])]
     }
   })
@@ -330,10 +319,10 @@ test "a wet closure that's lifted and posted again is a new one, and earns its d
   place = each("ridge", "north", "clay")
   with_camp([ridge], staff => {
     known = close(staff, place, 5, 9)
-    ann = sell_to_ann(staff)
-    scenes.lift(staff.office, known, day(5))
+    ann = sell(staff, sign_up("ann"), "north", 40_000, 1, 20)
+    scenes.lift(staff.office, known, 5)
     _ = close(staff, place, 5, 9)
-    expect counts(ann) == (5, 0, day(25))
+    expect counts(ann) == (5, 0, 25)
   })
 }
 
@@ -345,15 +334,15 @@ test "a haul only takes a single-operator detour on the days when no shorter one
       ("creek", `"meters":9000,"single_operator":true`),
     ],
     staff => {
-      ann = scenes.sell(staff, sign_up("ann"), "north", 40_000, day(1), day(30))
-      bo = scenes.sell(staff, sign_up("bo"), "south", 40_000, day(1), day(30))
-      _ = ann.haul(30_000, day(1), day(30))
-      _ = bo.haul(40_000, day(2), day(30))
+      ann = sell(staff, sign_up("ann"), "north", 40_000, 1, 30)
+      bo = sell(staff, sign_up("bo"), "south", 40_000, 1, 30)
+      _ = ann.haul(30_000, 1, 30)
+      _ = bo.haul(40_000, 2, 30)
       _ = close(staff, "loop", 1, 1)
       _ = close(staff, "ridge", 1, 30)
       expect ann.days() == run(1, 1, "rerouted creek") + run(2, 30, "rerouted loop")
       expect bo.days() == run(2, 30, "rerouted creek")
-      for sale in [ann, bo] { expect counts(sale) == (0, 0, day(30)) }
+      for sale in [ann, bo] { expect counts(sale) == (0, 0, 30) }
     },
   )
 }

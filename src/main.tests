@@ -17,13 +17,12 @@ test "whatever fails, a closure is saved with its suspensions, and a retry adds 
   set_time_limit(5m)
   with_forest(staff => {
     ann = sell(staff, sign_up("ann"), "north", truck_kg: 40_000)
-    _ = ann.haul(40_000, "2027-03-02", "2027-03-02")
+    _ = ann.haul(40_000, 1, 1)
     replies = simulate(() => tasks.map_index(2, i => close_ridge(staff.forester, i)))
 
     saved = ann.client.get("/closures").int_at("items.size")
     expect saved >= replies.count(it => it.end is :status(201))
-    expect ann.days()
-      == [if saved > 0 { "03-02 suspended no_route" } else { "03-02 booked ridge main" }]
+    expect ann.days() == [if saved > 0 { "1 suspended no_route" } else { "1 booked ridge main" }]
 
     for i in 0..2 { expect close_ridge(staff.forester, i).status() == 201 }
     expect ann.client.get("/closures").int_at("items.size") == 2
@@ -42,14 +41,10 @@ fn set_up_customer(name: Str) -> Customer {
   }
 
   (sale, spare) = (sell(staff, sign_up(name), name), log_in(name))
-  _ = scenes.close_tract(staff.office, name, "2027-03-20", "2027-03-20")
-  _ = sale.haul(30_000, "2027-03-02", "2027-03-05")
-  _ = sale.cancel("hauling", "2027-03-05", "2027-03-05")
-  scenes.lift(
-    staff.forester,
-    close_road(staff.forester, "main", "2027-03-03", "2027-03-09"),
-    "2027-03-04",
-  )
+  _ = scenes.close_tract(staff.office, name, 19, 19)
+  _ = sale.haul(30_000, 1, 4)
+  _ = sale.cancel("hauling", 4, 4)
+  scenes.lift(staff.forester, close_road(staff.forester, "main", 2, 8), 3)
   nest = `{"place":{"tract":"north"},"reason":"wildlife","stops":"cutting","last":"2040-12-31","season":{"from":"04-01","through":"07-15"}}`
   _ = staff.office.post("/closures", nest.replace("north", name))
   _ = sale.assign(staff.office, sale.client)
@@ -86,14 +81,14 @@ test "a buyer can't tell that another has a contract and bookings" {
   two_worlds.run(in_forest, worlds => {
     staff = Crew { office: log_in("olga"), forester: log_in("fred") }
     (ann, bo) = (sign_up("ann"), sell(staff, sign_up("bo"), "north"))
-    _ = bo.haul(30_000, "2027-03-02", "2027-03-02")
+    _ = bo.haul(30_000, 1, 1)
     _ = worlds.secretly(owner: ann, outsiders: [bo.client, scenarios.anonymous()], () => {
       sale = sell(staff, ann, "north")
-      expect sale.haul(30_000, "2027-03-02", "2027-03-04").status() == 201
+      expect sale.haul(30_000, 1, 3).status() == 201
       ann.get(sale.path)
     })
 
-    expect bo.haul(30_000, "2027-03-03", "2027-03-03").status() == 201
+    expect bo.haul(30_000, 2, 2).status() == 201
     worlds.also_get(["/contracts?limit=1", "{bo.path}/bookings?limit=1"])
   })
 }

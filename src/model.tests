@@ -1,12 +1,12 @@
 // Runs random histories on the real server, and checks its replies after each step against a plain
 // model of NOTES.md's rules. The model calls none of the server's code. It copies the forest at
-// each sale, and tries every route. Day 1 is 2027-03-01.
+// each sale, and tries every route. Day 0 is when the scene begins.
 import format
 import json { Json }
 import random { Rng }
 import time { Date }
 import server/scenarios { Reply, TestClient }
-import ./scenes { Crew }
+import ./scenes { Crew, date, day_of }
 
 with scenarios
 
@@ -57,15 +57,11 @@ data Deal {
 // each single-operator road on each day, once that day had begun.
 data Model { past: List<World>, now: World, deals: List<Deal>, had: Map<(Int, Text), Text> = Map() }
 
-fn date(day: Int) -> Date {
-  Date { year: 2027, month: 2, day: 28 }.plus_days(day) else panic("it's near")
-}
-
 fn month_day(day: Int) -> Text { "{date(day).month.zero_pad(2)}-{date(day).day.zero_pad(2)}" }
-fn Booking.number(self) -> Int { time.days_between(date(0), @day) }
+fn Booking.number(self) -> Int { day_of(@day) }
 fn Booking.is_on(self) -> Bool { @status != "suspended" }
-fn Model.today(self) -> Int { @past.size + 1 }
-fn Model.world_on(self, day: Int) -> read World { @past.get(day - 1) else @now }
+fn Model.today(self) -> Int { @past.size }
+fn Model.world_on(self, day: Int) -> read World { @past.get(day) else @now }
 
 // A truck of none means cutting.
 fn Ban.stops(self, day: Int, truck: Int?) -> Bool {
@@ -202,7 +198,7 @@ fn Model.check_statement(self, deal: Deal, tally: Tally) {
 
   var days = List<Int>()
   for i, entry in entries {
-    first = time.days_between(date(0), entry.first)
+    first = day_of(entry.first)
     expect entry.days > 0 and entry.last == date(first + entry.days - 1)
     if days.last() == first - 1 { expect entry.wording != entries[i - 1].wording }
     for day in first..first + entry.days {
@@ -343,7 +339,7 @@ fn Model.sell_plot(
 }
 
 fn has_roads(roads: Map<Text, Road>, plot: Plot, truck: Int) -> Bool {
-  not World { roads, bans: [] }.ways(plot, 1, truck).is_empty()
+  not World { roads, bans: [] }.ways(plot, 0, truck).is_empty()
 }
 
 // Makes the request, which should only be refused if these roads would strand an open contract.
@@ -459,7 +455,7 @@ fn Model.lift(edit self, edit rng: Rng, staff: Crew) {
   liftable = @now.bans.filter(it => it.last >= from)
   if liftable.is_empty() { return }
   lifted = pick(edit rng, liftable)
-  scenes.lift(staff.office, lifted.id, "{date(from)}")
+  scenes.lift(staff.office, lifted.id, from)
   @now.end_ban(lifted.id, from)
 
   // Each sale is credited as if the closure had always ended there.
@@ -478,8 +474,7 @@ fn Model.book(edit self, edit rng: Rng, at: Int) {
 
 fn Model.book_days(edit self, at: Int, truck: Int?, first: Int, last: Int) {
   sale = scenes.Sale { client: @deals[at].client, path: @deals[at].path }
-  (from, through) = ("{date(first)}", "{date(last)}")
-  reply = if truck is some(kg) { sale.haul(kg, from, through) } else { sale.cut(from, through) }
+  reply = if truck is some(kg) { sale.haul(kg, first, last) } else { sale.cut(first, last) }
   booked = if reply.status() == 201 {
     json.decode<List<Booking>>(reply.json_at("booked"))
   } else {
@@ -510,13 +505,13 @@ fn Model.book_days(edit self, at: Int, truck: Int?, first: Int, last: Int) {
   @deals[at].bookings.sort_by(it => (it.day, it.truck_kg is not none))
 }
 
-// The office cancels on odd days, and the buyer on even ones.
+// The office cancels on even days, and the buyer on odd ones.
 fn Model.cancel(edit self, edit rng: Rng, staff: Crew, at: Int, work: Str) {
   day = @today() + 1 + rng.below(if work == "cutting" { 9 } else { 5 })
   edit deal = @deals[at]
-  client = if day % 2 == 1 { staff.office } else { deal.client }
+  client = if day % 2 == 0 { staff.office } else { deal.client }
   sale = scenes.Sale { client, path: deal.path }
-  expect sale.cancel(work, "{date(day)}", "{date(day + 1)}").status() == 204
+  expect sale.cancel(work, day, day + 1).status() == 204
   deal.bookings.retain(
     it => (it.truck_kg is none) != (work == "cutting") or not day <= it.number() <= day + 1
   )
@@ -676,8 +671,8 @@ fn run_crowded_history(seed: Int, weights: [(Step, Size)], known_closures: Size 
     }
 
     for at, plot in plots {
-      model.sell_plot(staff, buyers[at], plot, 30_000, 1, 4)
-      model.book_days(at, 30_000, 1, 4)
+      model.sell_plot(staff, buyers[at], plot, 30_000, 0, 3)
+      model.book_days(at, 30_000, 0, 3)
     }
 
     model.run(edit rng, staff, buyers, weights)

@@ -1,8 +1,14 @@
 // Helpers for tests that run the real server on a simulated network, disk and clock. Each scene
-// begins on Monday 2027-03-01, just after 09:00 UTC.
+// begins on Monday 2027-03-01, just after 09:00 UTC. That's day 0, and the helpers count from it.
 import json { Json }
+import time { Date }
 import server/scenarios { Reply, TestClient, anonymous, as_user }
 import ./main
+
+const day_zero = Date { year: 2027, month: 3, day: 1 }
+
+pub fn date(day: Int) -> Date { day_zero.plus_days(day) else panic("it's near") }
+pub fn day_of(on: Date) -> Int { time.days_between(day_zero, on) }
 
 pub fn with_server(scene: fn()) {
   scenarios.run(main.main, settings: ["ADMIN_NAME=ada", "ADMIN_PASSWORD=ada password"], scene)
@@ -78,15 +84,17 @@ pub fn survey_from_camp(staff: Crew, name: Str, fields: Str) {
 }
 
 // Returns the closure's id.
-pub fn close_road(by: TestClient, name: Str, first: Str, last: Str) -> Text {
+pub fn close_road(by: TestClient, name: Str, first: Int, last: Int) -> Text {
   body = json.object().object("place", json.object().put("road", name)).put("reason", "wet")
-  by.post("/closures", body.put("first", first).put("last", last).finish()).text_at("id")
+  by.post("/closures", body.put("first", date(first)).put("last", date(last)).finish())
+    .text_at("id")
 }
 
 // Returns the closure's id.
-pub fn close_tract(by: TestClient, name: Str, first: Str, last: Str) -> Text {
+pub fn close_tract(by: TestClient, name: Str, first: Int, last: Int) -> Text {
   body = json.object().object("place", json.object().put("tract", name)).put("reason", "wildlife")
-  by.post("/closures", body.put("first", first).put("last", last).finish()).text_at("id")
+  by.post("/closures", body.put("first", date(first)).put("last", date(last)).finish())
+    .text_at("id")
 }
 
 // A buyer, and the path of their contract.
@@ -97,13 +105,14 @@ pub fn sell(
   buyer: TestClient,
   tract: Str,
   truck_kg: Int = 30_000,
-  first: Str = "2027-03-01",
-  last: Str = "2027-03-31",
+  first: Int = 0,
+  last: Int = 30,
   extension_in: Str? = none,
 ) -> Sale {
   var body = json.object().put("buyer", buyer.name).put("tract", tract).put("truck_kg", truck_kg)
   if extension_in is some(rule) { body = body.put("extension_in", rule) }
-  sold = staff.office.post("/contracts", body.put("first", first).put("last", last).finish())
+  sold =
+    staff.office.post("/contracts", body.put("first", date(first)).put("last", date(last)).finish())
   Sale { client: buyer, path: "/contracts/{sold.text_at("id")}" }
 }
 
@@ -119,23 +128,23 @@ pub fn Sale.assign(self, by: TestClient, buyer: TestClient) -> Sale {
   Sale { client: buyer, path: @path }
 }
 
-pub fn Sale.cut(self, first: Str, last: Str) -> Reply {
-  body = json.object().put("work", "cutting").put("first", first).put("last", last)
+pub fn Sale.cut(self, first: Int, last: Int) -> Reply {
+  body = json.object().put("work", "cutting").put("first", date(first)).put("last", date(last))
   @client.post("{@path}/bookings", body.finish())
 }
 
-pub fn Sale.haul(self, truck_kg: Int, first: Str, last: Str) -> Reply {
-  body = json.object().put("work", "hauling").put("first", first).put("last", last)
+pub fn Sale.haul(self, truck_kg: Int, first: Int, last: Int) -> Reply {
+  body = json.object().put("work", "hauling").put("first", date(first)).put("last", date(last))
   @client.post("{@path}/bookings", body.put("truck_kg", truck_kg).finish())
 }
 
-data ListedDay is Json { day: Text, status: Text?, route: List<Text> = [], reason: Text? }
+data ListedDay is Json { day: Date, status: Text?, route: List<Text> = [], reason: Text? }
 
-// Describes each day, as in "03-02 rerouted creek gorge" or "03-03 suspended no_route".
+// Describes each day, as in "1 rerouted creek gorge" or "2 suspended no_route".
 fn describe(days: Str) -> List<Text> {
   json.decode<List<ListedDay>>(days).map(it => {
     words = [it.status, it.reason].filter_map(word => word) + it.route
-    "{it.day[5..]} {words.join(" ")}"
+    "{day_of(it.day)} {words.join(" ")}"
   })
 }
 
@@ -143,12 +152,18 @@ pub fn Sale.days(self) -> List<Text> { describe(@client.get("{@path}/bookings").
 
 pub fn skipped(booking: Reply) -> List<Text> { describe(booking.json_at("skipped")) }
 
-pub fn lift(by: TestClient, id: Str, from: Str) {
-  expect by.post("/closures/{id}/lift", json.object().put("from", from).finish()).status() == 200
+// Describes a run of days that are alike, as `Sale.days` and `skipped` do.
+pub fn run(first: Int, last: Int, words: Str) -> List<Text> {
+  List.filled_by(last - first + 1, i => "{first + i} {words}")
 }
 
-pub fn Sale.cancel(self, work: Str, first: Str, last: Str) -> Reply {
-  @client.delete("{@path}/bookings?work={work}&first={first}&last={last}")
+pub fn lift(by: TestClient, id: Str, from: Int) {
+  expect by.post("/closures/{id}/lift", json.object().put("from", date(from)).finish()).status()
+    == 200
+}
+
+pub fn Sale.cancel(self, work: Str, first: Int, last: Int) -> Reply {
+  @client.delete("{@path}/bookings?work={work}&first={date(first)}&last={date(last)}")
 }
 
 // Describes the extension, as in "03-02 03-05, until 04-02".

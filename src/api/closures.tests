@@ -5,7 +5,7 @@ with scenarios
 
 test "a forester closes a wet road, and lifts the closure when it dries" {
   with_forest(staff => {
-    id = close_road(staff.forester, "ridge", "2027-03-02", "2027-03-20")
+    id = close_road(staff.forester, "ridge", 1, 19)
     path = "/closures/{id}/lift"
     expect staff.forester.post(path, `{"from":"2027-02-28"}`).text_at("error") == "in_the_past"
     expect staff.forester.post(path, `{"from":"2027-03-21"}`).text_at("error") == "already_over"

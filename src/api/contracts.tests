@@ -1,6 +1,6 @@
 import random
 import server/scenarios
-import /src/scenes { close_road, creek, ridge, sign_up, with_camp, with_forest }
+import /src/scenes { close_road, creek, ridge, run, sign_up, with_camp, with_forest }
 
 with scenarios
 
@@ -70,12 +70,12 @@ test "a tract can be corrected until it's sold" {
 test "each lost day extends a contract once, unless its closure was known at the sale" {
   with_forest(staff => {
     ann = scenes.sell(staff, sign_up("ann"), "north", truck_kg: 40_000)
-    _ = close_road(staff.forester, "main", "2027-03-02", "2027-03-04")
+    _ = close_road(staff.forester, "main", 1, 3)
     bo = scenes.sell(staff, sign_up("bo"), "south", truck_kg: 40_000)
     expect bo.extension() == "none, until 03-31"
 
-    _ = close_road(staff.forester, "ridge", "2027-03-03", "2027-03-05")
-    _ = close_road(staff.forester, "spur", "2027-03-04", "2027-03-05")
+    _ = close_road(staff.forester, "ridge", 2, 4)
+    _ = close_road(staff.forester, "spur", 3, 4)
     expect ann.extension() == "03-02 03-03 03-04 03-05, until 04-04"
     expect bo.extension() == "03-05, until 04-01"
     expect ann.client.get("/contracts").text_at("items.0.deadline") == "2027-04-04"
@@ -86,8 +86,8 @@ test "a haul that's suspended for a taken detour is credited, and one that's rer
   with_forest(staff => {
     (ann, bo) =
       (scenes.sell(staff, sign_up("ann"), "north"), scenes.sell(staff, sign_up("bo"), "south"))
-    for sold in [ann, bo] { _ = sold.haul(30_000, "2027-03-02", "2027-03-02") }
-    _ = close_road(staff.forester, "main", "2027-03-02", "2027-03-03")
+    for sold in [ann, bo] { _ = sold.haul(30_000, 1, 1) }
+    _ = close_road(staff.forester, "main", 1, 2)
     expect ann.extension() == "none, until 03-31"
     expect bo.extension() == "03-02, until 04-01"
   })
@@ -96,9 +96,9 @@ test "a haul that's suspended for a taken detour is credited, and one that's rer
 test "days that have been lost stay lost after a lift and a stronger bridge" {
   with_forest(staff => {
     ann = scenes.sell(staff, sign_up("ann"), "north", truck_kg: 40_000)
-    wet = close_road(staff.forester, "ridge", "2027-03-01", "2027-03-20")
+    wet = close_road(staff.forester, "ridge", 0, 19)
     scenarios.move_clock(72h)
-    scenes.lift(staff.forester, wet, "2027-03-06")
+    scenes.lift(staff.forester, wet, 5)
     expect ann.extension() == "03-01 03-02 03-03 03-04 03-05, until 04-05"
 
     expect staff.office.put("/roads/creek", `{"from":"camp","to":"ford","meters":4000}`).status()
@@ -111,18 +111,18 @@ test "a buyer earns nothing by letting a haul drop out of the term while another
   // Her contract's truck can't get out on April 1, so working days pass over it, booked or not.
   (extension_in, deadline) = each(("calendar_days", "04-01"), ("working_days", "04-02"))
   with_forest(staff => {
-    _ = close_road(staff.forester, "main", "2027-04-01", "2027-04-01")
+    _ = close_road(staff.forester, "main", 31, 31)
     ann = scenes.sell(staff, sign_up("ann"), "north", truck_kg: 40_000, extension_in: extension_in)
-    bo = scenes.sell(staff, sign_up("bo"), "south", last: "2027-04-30")
-    _ = close_road(staff.forester, "ridge", "2027-03-10", "2027-03-10")
+    bo = scenes.sell(staff, sign_up("bo"), "south", last: 60)
+    _ = close_road(staff.forester, "ridge", 9, 9)
     expect ann.extension() == "03-10, until {deadline}"
-    expect ann.haul(30_000, "2027-04-01", "2027-04-01").status() == 201
+    expect ann.haul(30_000, 31, 31).status() == 201
 
     // Ann gives her extra day back with a lighter truck, and takes it again once Bo has the gorge.
-    expect ann.haul(30_000, "2027-03-10", "2027-03-10").status() == 201
-    expect bo.haul(30_000, "2027-04-01", "2027-04-01").status() == 201
-    expect ann.cancel("hauling", "2027-03-10", "2027-03-10").status() == 204
-    expect ann.days() == ["04-01 suspended road_taken"]
+    expect ann.haul(30_000, 9, 9).status() == 201
+    expect bo.haul(30_000, 31, 31).status() == 201
+    expect ann.cancel("hauling", 9, 9).status() == 204
+    expect ann.days() == ["31 suspended road_taken"]
     expect ann.extension() == "03-10, until {deadline}"
   })
 }
@@ -132,26 +132,22 @@ test "a haul that a closure stops is credited, even if it drops out of the term 
   with_forest(staff => {
     (ann, bo) = (
       scenes.sell(staff, sign_up("ann"), "north"),
-      scenes.sell(staff, sign_up("bo"), "south", last: "2027-04-30"),
+      scenes.sell(staff, sign_up("bo"), "south", last: 60),
     )
-    _ = close_road(staff.forester, "spur", "2027-04-01", "2027-04-01")
-    expect bo.haul(30_000, "2027-04-01", "2027-04-01").status() == 201
+    _ = close_road(staff.forester, "spur", 31, 31)
+    expect bo.haul(30_000, 31, 31).status() == 201
     nest = `{"place":{"tract":"north"},"reason":"wildlife","last":"2027-03-01"}`
     id = staff.office.post("/closures", nest).text_at("id")
-    expect ann.haul(30_000, "2027-04-01", "2027-04-01").status() == 201
+    expect ann.haul(30_000, 31, 31).status() == 201
 
-    if closes_first {
-      _ = close_road(staff.forester, "main", "2027-04-01", "2027-04-01")
-    }
+    if closes_first { _ = close_road(staff.forester, "main", 31, 31) }
 
-    scenes.lift(staff.office, id, "2027-03-01")
-    expect ann.days() == ["04-01 suspended outside_contract"]
+    scenes.lift(staff.office, id, 0)
+    expect ann.days() == ["31 suspended outside_contract"]
     expect staff.office.post("/closures", nest).status() == 201
-    if not closes_first {
-      _ = close_road(staff.forester, "main", "2027-04-01", "2027-04-01")
-    }
+    if not closes_first { _ = close_road(staff.forester, "main", 31, 31) }
 
-    expect ann.days() == ["04-01 suspended road_taken"]
+    expect ann.days() == ["31 suspended road_taken"]
     expect ann.extension() == "03-01 04-01, until 04-02"
   })
 }
@@ -161,16 +157,16 @@ test "whatever buyers book and cancel, they only earn a day that the forest took
   set_time_limit(2m)
   var rng = random.new(each(0..10))
   with_forest(staff => {
-    _ = close_road(staff.forester, "main", "2027-03-01", "2027-03-31")
+    _ = close_road(staff.forester, "main", 0, 30)
     sales = [
-      scenes.sell(staff, sign_up("ann"), "north", last: "2027-03-02"),
-      scenes.sell(staff, sign_up("bo"), "south", last: "2027-03-04"),
+      scenes.sell(staff, sign_up("ann"), "north", last: 1),
+      scenes.sell(staff, sign_up("bo"), "south", last: 3),
     ]
     soft = `{"place":{"road":"gorge"},"reason":"wet","stops":{"trucks_over":9000},"first":"2027-03-02","last":"2027-03-02"}`
     expect staff.forester.post("/closures", soft).status() == 201
 
     for _ in 0..80 {
-      (sold, day) = (sales[rng.below(2)], "2027-03-0{2 + rng.below(3)}")
+      (sold, day) = (sales[rng.below(2)], 1 + rng.below(3))
       _ = if rng.below(3) == 0 {
         sold.cancel("hauling", day, day)
       } else {
@@ -178,7 +174,7 @@ test "whatever buyers book and cancel, they only earn a day that the forest took
       }
 
       for it in sales {
-        hauls_anyway = it.days().any(line => line.starts_with("03-02 booked"))
+        hauls_anyway = it.days().any(line => line.starts_with("1 booked"))
         expect it.extension().cut(',').0 == if hauls_anyway { "none" } else { "03-02" }
       }
     }
@@ -188,12 +184,12 @@ test "whatever buyers book and cancel, they only earn a day that the forest took
 test "a heavier truck than the contract's only earns the days that the contract's truck loses" {
   with_camp([ridge, ("flat", `"meters":8000,"max_kg":40000`)], staff => {
     ann = scenes.sell(staff, sign_up("ann"), "north", 40_000)
-    _ = ann.haul(40_001, "2027-03-02", "2027-03-11")
-    _ = close_road(staff.forester, "ridge", "2027-03-02", "2027-03-11")
-    expect ann.days() == List.filled_by(10, i => "03-{(2 + i).zero_pad(2)} suspended no_route")
+    _ = ann.haul(40_001, 1, 10)
+    _ = close_road(staff.forester, "ridge", 1, 10)
+    expect ann.days() == run(1, 10, "suspended no_route")
     expect ann.extension() == "none, until 03-31"
 
-    _ = close_road(staff.forester, "flat", "2027-03-02", "2027-03-05")
+    _ = close_road(staff.forester, "flat", 1, 4)
     expect ann.extension() == "03-02 03-03 03-04 03-05, until 04-04"
   })
 }
@@ -203,14 +199,12 @@ test "a heavier truck than the contract's earns nothing for a detour that's take
     ann = scenes.sell(staff, sign_up("ann"), "north", 40_000)
     bo = scenes.sell(staff, sign_up("bo"), "south", 40_000)
     cy = scenes.sell(staff, sign_up("cy"), "south", 40_000)
-    for sold in [ann, bo] { _ = sold.haul(40_000, "2027-03-02", "2027-03-04") }
-    _ = cy.haul(40_001, "2027-03-02", "2027-03-04")
-    _ = close_road(staff.forester, "ridge", "2027-03-02", "2027-03-04")
+    for sold in [ann, bo] { _ = sold.haul(40_000, 1, 3) }
+    _ = cy.haul(40_001, 1, 3)
+    _ = close_road(staff.forester, "ridge", 1, 3)
 
-    expect ann.days() == List.filled_by(3, i => "03-0{2 + i} rerouted creek")
-    for sold in [bo, cy] {
-      expect sold.days() == List.filled_by(3, i => "03-0{2 + i} suspended road_taken")
-    }
+    expect ann.days() == run(1, 3, "rerouted creek")
+    for sold in [bo, cy] { expect sold.days() == run(1, 3, "suspended road_taken") }
 
     expect bo.extension() == "03-02 03-03 03-04, until 04-03"
     expect cy.extension() == "none, until 03-31"
@@ -223,14 +217,14 @@ test "whatever closes, booking heavier trucks earns just what not booking does" 
   set_time_limit(2m)
   var rng = random.new(each(0..20))
   with_forest(staff => {
-    ann = scenes.sell(staff, sign_up("ann"), "north", 20_000, last: "2027-03-03")
-    cy = scenes.sell(staff, sign_up("cy"), "north", 20_000, last: "2027-03-03")
+    ann = scenes.sell(staff, sign_up("ann"), "north", 20_000, last: 2)
+    cy = scenes.sell(staff, sign_up("cy"), "north", 20_000, last: 2)
     bo = scenes.sell(staff, sign_up("bo"), "south")
-    var closures = List<(Text, Text)>()
+    var closures = List<(Text, Int)>()
     for _ in 0..40 {
-      day = "2027-03-0{1 + rng.below(5)}"
+      day = rng.below(5)
       match rng.below(8) {
-        0 | 1 | 2 => _ = ann.haul([20_001, 30_000, 40_000][rng.below(3)], day, "2027-03-05")
+        0 | 1 | 2 => _ = ann.haul([20_001, 30_000, 40_000][rng.below(3)], day, 4)
         3 => _ = bo.haul(30_000, day, day)
         4 | 5 => {
           name = ["ridge", "main", "spur", "creek", "gorge"][rng.below(5)]

@@ -40,11 +40,11 @@ test "recording a road again can't quietly open it" {
   with_server(() => {
     office = appoint("olga", "office")
     expect office.put("/roads/ridge", ridge).status() == 200
-    wet = scenes.close_road(office, "ridge", "2027-03-01", "2027-03-09")
+    wet = scenes.close_road(office, "ridge", 0, 8)
     expect office.delete("/roads/ridge").status() == 204
     expect office.put("/roads/ridge", ridge).text_at("error") == "name_is_closed"
 
-    scenes.lift(office, wet, "2027-03-01")
+    scenes.lift(office, wet, 0)
     expect office.put("/roads/ridge", ridge).status() == 200
   })
 }
