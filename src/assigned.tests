@@ -4,7 +4,7 @@ import random
 import tasks
 import server/scenarios
 import ./scenes {
-  Crew, Sale, close_road, creek, date, log_in, ridge, run, sell, sign_up, with_camp,
+  Crew, Sale, Term, close_road, creek, date, log_in, ridge, run, sell, sign_up, span, with_camp,
 }
 
 with scenarios
@@ -33,7 +33,7 @@ test "a contract and its bookings go to the new buyer, and the former one is shu
 
     bo = ann.assign(staff.office, sign_up("bo"))
     expect bo.client.get(bo.path).body == sold.body.replace(`"ann"`, `"bo"`)
-    expect bo.extension() == "none, until 03-21"
+    expect bo.term() == Term { deadline: 20 }
     expect bo.days() == (run(0, 5, "booked ridge") + run(1, 2, "booked")).sorted()
     listed = bo.client.get("/contracts")
     expect listed.int_at("items.size") == 1 and listed.text_at("items.0.id") == sold.text_at("id")
@@ -55,8 +55,8 @@ test "the extension and the statement carry over" {
     ann = sell(staff, sign_up("ann"), "north", 40_000, 0, 20)
     _ = close_road(staff.forester, "ridge", 5, 9)
     (shown, statement) = (ann.client.get(ann.path), ann.client.get("{ann.path}/statement"))
-    expect shown.int_at("extension_days") == 5 and shown.int_at("passed_over_days") == 10
-    expect shown.text_at("deadline") == "{date(35)}" and statement.int_at("items.size") == 2
+    expect ann.term() == Term { lost: span(5, 9), passed_over: 10, deadline: 35 }
+    expect statement.int_at("items.size") == 2
 
     bo = ann.assign(staff.office, sign_up("bo"))
     expect bo.client.get(bo.path).body == shown.body.replace(`"ann"`, `"bo"`)
@@ -75,11 +75,11 @@ test "rerouted and suspended hauls carry over, and are restored for the new buye
 
     bo = ann.assign(staff.office, sign_up("bo"))
     expect bo.days() == run(1, 2, "rerouted creek") + run(3, 4, "suspended no_route")
-    expect bo.extension() == "03-04 03-05, until 03-23"
+    expect bo.term() == Term { lost: [3, 4], deadline: 22 }
 
     scenes.lift(staff.forester, wet, 1)
     expect bo.days() == run(1, 4, "booked ridge")
-    expect bo.extension() == "none, until 03-21"
+    expect bo.term() == Term { deadline: 20 }
   })
 }
 
@@ -92,7 +92,7 @@ test "the new buyer sees the past days, which keep their credit" {
 
     bo = ann.assign(staff.office, sign_up("bo"))
     expect bo.days() == run(0, 0, "suspended no_route") + run(1, 3, "booked ridge")
-    expect bo.extension() == "03-01, until 03-22"
+    expect bo.term() == Term { lost: [0], deadline: 21 }
   })
 }
 
@@ -141,7 +141,7 @@ test "a contract in calendar days stays so, and can be assigned after its deadli
     bo = ann.assign(staff.office, sign_up("bo"))
     expect bo.client.get(bo.path).text_at("extension_in") == "calendar_days"
     expect bo.days() == ["1 booked ridge", "2 suspended no_route"]
-    expect bo.extension() == "03-03, until 03-22"
+    expect bo.term() == Term { lost: [2], deadline: 21 }
   })
 }
 
@@ -151,7 +151,7 @@ test "a heavier truck than the contract's earns the new buyer nothing either" {
     _ = ann.haul(40_001, 1, 1)
     bo = ann.assign(staff.office, sign_up("bo"))
     _ = close_road(staff.forester, "ridge", 1, 1)
-    expect bo.days() == ["1 suspended no_route"] and bo.extension() == "none, until 03-21"
+    expect bo.days() == ["1 suspended no_route"] and bo.term() == Term { deadline: 20 }
   })
 }
 
@@ -191,10 +191,10 @@ test "a single-operator road goes with the contract on later days, but not today
     bo = ann.assign(staff.office, sign_up("bo"))
     today = if has_detour { "0 rerouted loop" } else { "0 suspended road_taken" }
     expect bo.days() == [today, "1 booked creek"]
-    expect bo.extension() == "none, until 03-21"
+    expect bo.term() == Term { deadline: 20 }
 
     expect bo.assign(staff.office, ann.client).days() == run(0, 1, "booked creek")
-    expect ann.extension() == "none, until 03-21"
+    expect ann.term() == Term { deadline: 20 }
   })
 }
 
@@ -210,7 +210,7 @@ test "a road that two contracts shared goes to the first booked, or today to the
     expect bo.days()
       == ["0 suspended road_taken", "1 booked creek", "2 suspended road_taken", "3 booked creek"]
     expect south.days() == ["0 booked creek", "1 suspended road_taken", "2 booked creek"]
-    for sale in [bo, south] { expect sale.extension() == "none, until 03-21" }
+    for sale in [bo, south] { expect sale.term() == Term { deadline: 20 } }
   })
 }
 
@@ -225,7 +225,7 @@ test "a haul that waited for a road shares it once its buyer has both contracts,
     north = ann.assign(staff.office, south.client)
     expect north.days() == ["0 suspended road_taken", "1 rerouted creek"]
     expect south.days() == north.days() + ["21 booked", "22 suspended outside_contract"]
-    expect south.extension() == "03-01, until 03-22"
+    expect south.term() == Term { lost: [0], deadline: 21 }
   })
 }
 
@@ -279,8 +279,6 @@ test "whatever fails, an assignment is saved with its bookings and suspensions, 
   })
 }
 
-fn deadline(sale: Sale) -> Text { sale.client.get(sale.path).text_at("deadline") }
-
 test "hauls that an assignment suspends earn just the days that the forest takes" {
   with_camp([creek], staff => {
     ann = sign_up("ann")
@@ -292,16 +290,16 @@ test "hauls that an assignment suspends earn just the days that the forest takes
     expect bo.days() == run(1, 30, "booked creek")
     expect south.days() == run(1, 30, "suspended road_taken")
     for sale in [bo, south] {
-      expect deadline(sale) == "{date(30)}"
+      expect sale.term().deadline == 30
       expect sale.client.get("{sale.path}/statement").int_at("items.size") == 0
     }
 
     _ = close_road(staff.forester, "creek", 5, 6)
-    expect deadline(bo) == "{date(32)}" and deadline(south) == "{date(32)}"
+    expect bo.term().deadline == 32 and south.term().deadline == 32
 
     expect bo.cancel("hauling", 10, 12).status() == 204
     expect south.days()[9..12] == run(10, 12, "booked creek")
-    expect deadline(bo) == "{date(32)}" and deadline(south) == "{date(32)}"
+    expect bo.term().deadline == 32 and south.term().deadline == 32
   })
 }
 
@@ -311,11 +309,11 @@ test "today's haul earns nothing when an assignment suspends it, even once the d
     _ = ann.haul(40_000, 0, 3)
     bo = ann.assign(staff.office, sign_up("bo"))
     expect bo.days() == run(0, 0, "suspended road_taken") + run(1, 3, "booked creek")
-    expect deadline(bo) == "{date(20)}"
+    expect bo.term().deadline == 20
 
     scenarios.move_clock(24h)
     scenarios.start([])
-    expect deadline(bo) == "{date(20)}"
+    expect bo.term().deadline == 20
   })
 }
 
@@ -326,8 +324,8 @@ test "a haul that was already suspended keeps its credit when it's assigned" {
     for sale in [bo, ann] { _ = sale.haul(40_000, 1, 3) }
     _ = close_road(staff.forester, "ridge", 1, 3)
     expect bo.days() == run(1, 3, "rerouted creek")
-    expect ann.days() == run(1, 3, "suspended road_taken") and deadline(ann) == "{date(23)}"
-    expect deadline(ann.assign(staff.office, sign_up("cy"))) == "{date(23)}"
+    expect ann.days() == run(1, 3, "suspended road_taken") and ann.term().deadline == 23
+    expect ann.assign(staff.office, sign_up("cy")).term().deadline == 23
   })
 }
 
@@ -340,11 +338,11 @@ test "a haul that an assignment takes off a detour earns nothing, until it has g
     expect south.days() == ["1 rerouted creek"]
 
     _ = north.assign(staff.office, sign_up("bo"))
-    expect south.days() == ["1 suspended road_taken"] and deadline(south) == "{date(20)}"
+    expect south.days() == ["1 suspended road_taken"] and south.term().deadline == 20
 
     scenes.lift(staff.forester, wet, 1)
     _ = close_road(staff.forester, "ridge", 1, 1)
-    expect south.days() == ["1 suspended road_taken"] and deadline(south) == "{date(21)}"
+    expect south.days() == ["1 suspended road_taken"] and south.term().deadline == 21
   })
 }
 
@@ -370,7 +368,7 @@ test "whatever is assigned, no deadline moves unless the forest changes after th
         }
       }
 
-      for sale in sales { expect deadline(sale) == "{date(5)}" }
+      for sale in sales { expect sale.term().deadline == 5 }
     }
   })
 }

@@ -2,7 +2,9 @@
 import json { Json }
 import time { Date }
 import server/scenarios { Reply }
-import ./scenes { Crew, Sale, creek, date, day_of, ridge, run, sell, sign_up, with_camp }
+import ./scenes {
+  Crew, Sale, Term, creek, date, day_of, ridge, run, sell, sign_up, span, with_camp,
+}
 
 with scenarios
 
@@ -28,16 +30,6 @@ fn close(
 
 fn close_for_spring(staff: Crew, stops: Str = "everything") -> Text {
   close(staff, "clay", 21, 50, stops, reason: "soil")
-}
-
-// Returns the numbers of lost and of passed-over days, and the deadline.
-fn counts(sale: Sale) -> (Int, Int, Int) {
-  shown = sale.client.get(sale.path)
-  (
-    shown.int_at("extension_days"),
-    shown.int_at("passed_over_days"),
-    day_of(json.decode<Date>(shown.json_at("deadline"))),
-  )
 }
 
 data Named is Json { id: Text }
@@ -70,11 +62,11 @@ test "lost days come back after a closure that was known, and sooner if that's l
   with_camp([ridge], staff => {
     spring = close_for_spring(staff)
     ann = sell(staff, sign_up("ann"), "north", 40_000, 1, 20)
-    expect counts(ann) == (0, 0, 20)
+    expect ann.term() == Term { deadline: 20 }
     expect ann.client.get("{ann.path}/statement").body == `{"items":[],"next":null}`
 
     wet = close(staff, "ridge", 5, 9)
-    expect counts(ann) == (5, 30, 55)
+    expect ann.term() == Term { lost: span(5, 9), passed_over: 30, deadline: 55 }
     expect scenes.skipped(ann.haul(40_000, 21, 60))
       == run(21, 50, "tract_closed") + run(56, 60, "outside_contract")
     expect ann.days() == run(51, 55, "booked ridge")
@@ -82,12 +74,12 @@ test "lost days come back after a closure that was known, and sooner if that's l
       == [("5-9 lost hauling", [wet]), ("21-50 passed_over cutting hauling", [spring])]
 
     scenes.lift(staff.office, spring, 41)
-    expect counts(ann) == (5, 20, 45)
+    expect ann.term() == Term { lost: span(5, 9), passed_over: 20, deadline: 45 }
     expect ann.days() == run(51, 55, "suspended outside_contract")
 
     // These were sold as closed, so they aren't lost.
     nest = close(staff, "north", 43, 44)
-    expect counts(ann) == (5, 22, 47)
+    expect ann.term() == Term { lost: span(5, 9), passed_over: 22, deadline: 47 }
     expect statement(ann) == [
       ("5-9 lost hauling", [wet]),
       ("21-40 passed_over cutting hauling", [spring]),
@@ -103,21 +95,21 @@ test "working a day that would be passed over uses it, even within one request" 
     _ = close_for_spring(staff, "hauling")
     ann = sell(staff, sign_up("ann"), "north", 40_000, 1, 20)
     _ = close(staff, "ridge", 5, 9)
-    expect counts(ann) == (5, 30, 55)
+    expect ann.term() == Term { lost: span(5, 9), passed_over: 30, deadline: 55 }
     _ = ann.haul(40_000, 51, 55)
 
     _ = ann.cut(21, 22)
-    expect counts(ann) == (5, 28, 53)
+    expect ann.term() == Term { lost: span(5, 9), passed_over: 28, deadline: 53 }
     expect ann.days()[2..]
       == run(51, 53, "booked ridge") + run(54, 55, "suspended outside_contract")
 
     expect Sale { ..ann, client: staff.office }.cancel("cutting", 21, 22).status() == 204
-    expect counts(ann) == (5, 30, 55)
+    expect ann.term() == Term { lost: span(5, 9), passed_over: 30, deadline: 55 }
     expect ann.days() == run(51, 55, "booked ridge")
 
     expect scenes.skipped(ann.cut(21, 30)) == run(26, 30, "outside_contract")
     expect ann.days() == run(21, 25, "booked") + run(51, 55, "suspended outside_contract")
-    expect counts(ann) == (5, 0, 25)
+    expect ann.term() == Term { lost: span(5, 9), deadline: 25 }
   })
 }
 
@@ -126,7 +118,7 @@ test "a day of the extension is only lost if it was sold as open" {
     spring = close_for_spring(staff)
     ann = sell(staff, sign_up("ann"), "north", 40_000, 1, 20)
     (wet, wet_again) = (close(staff, "ridge", 5, 9), close(staff, "ridge", 49, 52))
-    expect counts(ann) == (7, 30, 57)
+    expect ann.term() == Term { lost: span(5, 9) + [51, 52], passed_over: 30, deadline: 57 }
     expect statement(ann) == [
       ("5-9 lost hauling", [wet]),
       ("21-48 passed_over cutting hauling", [spring]),
@@ -144,10 +136,11 @@ test "a haul that cutting pushes past the deadline passes its road on" {
     _ = close(staff, "north", 5, 5)
     for sale in [ann, bo] { _ = sale.haul(40_000, 51, 51) }
     _ = close(staff, "ridge", 51, 51)
-    expect bo.days() == run(51, 51, "suspended road_taken") and counts(bo) == (1, 0, 61)
+    expect bo.days() == run(51, 51, "suspended road_taken")
+      and bo.term() == Term { lost: [51], deadline: 61 }
 
     _ = ann.cut(21, 21)
-    expect bo.days() == run(51, 51, "rerouted creek") and counts(bo) == (0, 0, 60)
+    expect bo.days() == run(51, 51, "rerouted creek") and bo.term() == Term { deadline: 60 }
   })
 }
 
@@ -169,7 +162,7 @@ test "calendar days run through a closure that was known" {
     _ = close_for_spring(staff)
     ann = sell(staff, sign_up("ann"), "north", 40_000, 1, 20, "calendar_days")
     wet = close(staff, "ridge", 5, 9)
-    expect counts(ann) == (5, 0, 25)
+    expect ann.term() == Term { lost: span(5, 9), deadline: 25 }
     expect statement(ann) == [("5-9 lost hauling", [wet])]
     expect ann.client.get("/contracts").text_at("items.0.extension_in") == "calendar_days"
   })
@@ -198,7 +191,7 @@ test "a statement names no dead end and no road that's too weak, and is paged by
     (on_ridge, on_creek) = (close(staff, "ridge", 3, 8), close(staff, "creek", 5, 10))
     for name in ["flat", "spur"] { _ = close(staff, name, 1, 20) }
     nest = close(staff, "north", 8, 9, "cutting")
-    expect counts(ann) == (5, 0, 25)
+    expect ann.term() == Term { lost: span(5, 9), deadline: 25 }
     whole = statement(ann)
     expect whole == [
       ("5-7 lost hauling", [on_ridge, on_creek]),
@@ -237,7 +230,7 @@ test "a lost day isn't blamed on a closure that was known at the sale" {
     _ = close(staff, "creek", 1, 20)
     ann = sell(staff, sign_up("ann"), "north", 40_000, 1, 20)
     wet = close(staff, "ridge", 5, 6)
-    expect counts(ann) == (2, 0, 22)
+    expect ann.term() == Term { lost: [5, 6], deadline: 22 }
     expect statement(ann) == [("5-6 lost hauling", [wet])]
   })
 }
@@ -273,7 +266,7 @@ test "a storm earns its days under a sale that was made before a wet road dried"
     until_dry = close(staff, "ridge", 0, 365, reason: reason)
     ann = sell(staff, sign_up("ann"), "north", 40_000, 10, 40)
     scenes.lift(staff.office, until_dry, 2)
-    expect counts(ann) == (0, 0, 40)
+    expect ann.term() == Term { deadline: 40 }
 
     bo = sell(staff, sign_up("bo"), "south", 40_000, 10, 40)
     for sale in [ann, bo] { expect sale.haul(40_000, 10, 40).int_at("booked.size") == 31 }
@@ -282,11 +275,11 @@ test "a storm earns its days under a sale that was made before a wet road dried"
     for restarts in [false, true] {
       if restarts { scenarios.start([]) }
       for sale in if reason == "wet" { [ann, bo][..] } else { [bo][..] } {
-        expect counts(sale) == (20, 0, 60)
+        expect sale.term() == Term { lost: span(15, 34), deadline: 60 }
         expect statement(sale) == [("15-34 lost hauling", [storm])]
       }
 
-      if reason == "repairs" { expect counts(ann) == (0, 0, 40) }
+      if reason == "repairs" { expect ann.term() == Term { deadline: 40 } }
     }
   })
 }
@@ -303,15 +296,12 @@ test "a storm earns the days from a later lift, unless the lifted closure has a 
       staff.office.post("/closures", body.put("reason", "wet").put("last", date(365)).finish())
     ann = sell(staff, sign_up("ann"), "north", 40_000, 10, 40)
     storm = close(staff, "ridge", 15, 34)
-    expect counts(ann) == (0, 0, 40)
+    expect ann.term() == Term { deadline: 40 }
 
     scenes.lift(staff.office, known.text_at("id"), 25)
-    expect counts(ann) == if has_season { (0, 0, 40) } else { (10, 0, 50) }
-    if not has_season {
-      expect ann.client.get(ann.path).json_at("lost_days")
-        == json.encode(List.filled_by(10, i => date(25 + i)))
-      expect statement(ann) == [("25-34 lost hauling", [storm])]
-    }
+    expect ann.term()
+      == if has_season { Term { deadline: 40 } } else { Term { lost: span(25, 34), deadline: 50 } }
+    if not has_season { expect statement(ann) == [("25-34 lost hauling", [storm])] }
   })
 }
 
@@ -322,7 +312,7 @@ test "a wet closure that's lifted and posted again is a new one, and earns its d
     ann = sell(staff, sign_up("ann"), "north", 40_000, 1, 20)
     scenes.lift(staff.office, known, 5)
     _ = close(staff, place, 5, 9)
-    expect counts(ann) == (5, 0, 25)
+    expect ann.term() == Term { lost: span(5, 9), deadline: 25 }
   })
 }
 
@@ -342,7 +332,7 @@ test "a haul only takes a single-operator detour on the days when no shorter one
       _ = close(staff, "ridge", 1, 30)
       expect ann.days() == run(1, 1, "rerouted creek") + run(2, 30, "rerouted loop")
       expect bo.days() == run(2, 30, "rerouted creek")
-      for sale in [ann, bo] { expect counts(sale) == (0, 0, 30) }
+      for sale in [ann, bo] { expect sale.term() == Term { deadline: 30 } }
     },
   )
 }

@@ -4,7 +4,7 @@ import server/access_test { Customer }
 import server/request_search
 import server/scenarios { Reply, TestClient }
 import server/two_worlds
-import ./scenes { Crew, close_road, log_in, sell, sign_up, with_forest }
+import ./scenes { Crew, Term, close_road, log_in, sell, sign_up, with_forest }
 
 with scenarios
 
@@ -26,7 +26,7 @@ test "whatever fails, a closure is saved with its suspensions, and a retry adds 
 
     for i in 0..2 { expect close_ridge(staff.forester, i).status() == 201 }
     expect ann.client.get("/closures").int_at("items.size") == 2
-    expect ann.extension() == "03-02 03-03, until 04-02"
+    expect ann.term() == Term { lost: [1, 2], deadline: 32 }
   })
 }
 

@@ -6,7 +6,7 @@ import json { Json }
 import random { Rng }
 import time { Date }
 import server/scenarios { Reply, TestClient }
-import ./scenes { Crew, date, day_of }
+import ./scenes { Crew, Sale, Term, date, day_of }
 
 with scenarios
 
@@ -98,6 +98,8 @@ fn World.ways(self, plot: Plot, day: Int, truck: Int?) -> List<List<Text>> {
   if @is_shut(plot, day, truck) { return [] }
   @routes_from(plot.landing, day, truck else return [[]], [plot.landing])
 }
+
+fn Deal.sale(self) -> Sale { Sale { client: @client, path: @path } }
 
 fn Deal.buyer_on(self, day: Int) -> Text {
   @former_buyers.first_where(it => day < it.1)?.0 else @client.name
@@ -266,10 +268,9 @@ fn Model.check(edit self, step: Step) {
 
   @watch_roads()
   for at, deal in @deals {
-    (shown, tally) = (deal.client.get(deal.path), @tally(deal))
-    expect shown.json_at("lost_days") == json.encode(tally.lost.map(day => date(day)))
-    expect shown.int_at("passed_over_days") == tally.passed_over.size
-    expect shown.text_at("deadline") == "{date(tally.deadline)}"
+    tally = @tally(deal)
+    expect deal.sale().term()
+      == Term { lost: tally.lost, passed_over: tally.passed_over.size, deadline: tally.deadline }
     @check_statement(deal, tally)
     for i, it in deal.bookings {
       (day, was) = (it.number(), earlier.deals[at].bookings[i])
@@ -473,7 +474,7 @@ fn Model.book(edit self, edit rng: Rng, at: Int) {
 }
 
 fn Model.book_days(edit self, at: Int, truck: Int?, first: Int, last: Int) {
-  sale = scenes.Sale { client: @deals[at].client, path: @deals[at].path }
+  sale = @deals[at].sale()
   reply = if truck is some(kg) { sale.haul(kg, first, last) } else { sale.cut(first, last) }
   booked = if reply.status() == 201 {
     json.decode<List<Booking>>(reply.json_at("booked"))
@@ -510,7 +511,7 @@ fn Model.cancel(edit self, edit rng: Rng, staff: Crew, at: Int, work: Str) {
   day = @today() + 1 + rng.below(if work == "cutting" { 9 } else { 5 })
   edit deal = @deals[at]
   client = if day % 2 == 0 { staff.office } else { deal.client }
-  sale = scenes.Sale { client, path: deal.path }
+  sale = Sale { client, path: deal.path }
   expect sale.cancel(work, day, day + 1).status() == 204
   deal.bookings.retain(
     it => (it.truck_kg is none) != (work == "cutting") or not day <= it.number() <= day + 1
@@ -530,7 +531,7 @@ fn Model.close_out(edit self, staff: Crew, at: Int) {
 fn Model.assign(edit self, staff: Crew, at: Int, buyer: TestClient) {
   today = @today()
   edit deal = @deals[at]
-  sale = scenes.Sale { client: deal.client, path: deal.path }
+  sale = deal.sale()
   if deal.closed_on is not none {
     expect sale.ask_to_assign(staff.office, buyer.name).status() == 409
     return

@@ -10,6 +10,8 @@ const day_zero = Date { year: 2027, month: 3, day: 1 }
 pub fn date(day: Int) -> Date { day_zero.plus_days(day) else panic("it's near") }
 pub fn day_of(on: Date) -> Int { time.days_between(day_zero, on) }
 
+pub fn span(first: Int, last: Int) -> List<Int> { List.filled_by(last - first + 1, i => first + i) }
+
 pub fn with_server(scene: fn()) {
   scenarios.run(main.main, settings: ["ADMIN_NAME=ada", "ADMIN_PASSWORD=ada password"], scene)
 }
@@ -154,7 +156,7 @@ pub fn skipped(booking: Reply) -> List<Text> { describe(booking.json_at("skipped
 
 // Describes a run of days that are alike, as `Sale.days` and `skipped` do.
 pub fn run(first: Int, last: Int, words: Str) -> List<Text> {
-  List.filled_by(last - first + 1, i => "{first + i} {words}")
+  span(first, last).map(day => "{day} {words}")
 }
 
 pub fn lift(by: TestClient, id: Str, from: Int) {
@@ -166,10 +168,16 @@ pub fn Sale.cancel(self, work: Str, first: Int, last: Int) -> Reply {
   @client.delete("{@path}/bookings?work={work}&first={date(first)}&last={date(last)}")
 }
 
-// Describes the extension, as in "03-02 03-05, until 04-02".
-pub fn Sale.extension(self) -> Text {
+// The days that a contract has lost, how many it passes over, and its deadline.
+pub data Term { lost: List<Int> = [], passed_over: Int = 0, deadline: Int }
+
+pub fn Sale.term(self) -> Term {
   shown = @client.get(@path)
-  lost = json.decode<List<Text>>(shown.json_at("lost_days")).map(day => copy day[5..])
+  lost = json.decode<List<Date>>(shown.json_at("lost_days")).map(on => day_of(on))
   expect shown.int_at("extension_days") == lost.size
-  "{if lost.is_empty() { "none" } else { lost.join(" ") }}, until {shown.text_at("deadline")[5..]}"
+  Term {
+    lost,
+    passed_over: shown.int_at("passed_over_days"),
+    deadline: day_of(json.decode<Date>(shown.json_at("deadline"))),
+  }
 }

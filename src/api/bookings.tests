@@ -1,7 +1,7 @@
 import tasks
 import server/scenarios
 import /src/scenes {
-  close_road, close_tract, creek, ridge, run, sell, sign_up, with_camp, with_forest,
+  Term, close_road, close_tract, creek, ridge, run, sell, sign_up, with_camp, with_forest,
 }
 
 with scenarios
@@ -166,7 +166,7 @@ test "the office and the admin can release a buyer's days, and can't book them" 
 
     expect scenes.skipped(bo.haul(40_000, 9, 20)) == ["9 road_taken", "20 road_taken"]
     expect bo.days() == run(10, 19, "booked creek")
-    for sale in [ann, bo] { expect sale.extension() == "none, until 03-31" }
+    for sale in [ann, bo] { expect sale.term() == Term { deadline: 30 } }
   })
 }
 
@@ -197,7 +197,7 @@ test "days of an extension can be booked, and last as long as it does" {
 
     // Hauling with a lighter truck wins that day back.
     expect ann.haul(30_000, 9, 9).status() == 201
-    expect ann.extension() == "03-02, until 04-01"
+    expect ann.term() == Term { lost: [1], deadline: 31 }
     expect ann.days().last() == "32 suspended outside_contract"
   })
 }
@@ -258,7 +258,7 @@ test "if the clock goes back a day, a contract that was closed out still keeps t
     expect staff.office.post("{ann.path}/close", "").text_at("closed_on") == "2027-03-02"
     scenarios.move_clock(-24h)
     scenes.lift(staff.forester, wet, 0)
-    expect ann.extension() == "none, until 03-01"
+    expect ann.term() == Term { deadline: 0 }
     expect ann.days() == ["1 suspended outside_contract"]
   })
 }
@@ -302,7 +302,7 @@ test "a haul that goes back to its booked route today keeps its detour until mid
     scenes.lift(staff.forester, wet, 0)
     expect ann.days() == ["0 booked ridge", "1 booked ridge", "2 booked ridge"]
     expect bo.days() == ["0 suspended road_taken", "1 rerouted creek", "2 rerouted creek"]
-    expect bo.extension() == "03-01, until 04-01"
+    expect bo.term() == Term { lost: [0], deadline: 31 }
   })
 }
 
@@ -319,7 +319,7 @@ test "a haul that's suspended today keeps its road through a restart, and tomorr
 
     scenes.lift(staff.office, nest, 0)
     expect ann.days() == ["0 booked creek", "1 suspended road_taken"]
-    expect ann.extension() == "03-02, until 04-01"
+    expect ann.term() == Term { lost: [1], deadline: 31 }
   })
 }
 

@@ -1,6 +1,6 @@
 import random
 import server/scenarios
-import /src/scenes { close_road, creek, ridge, run, sign_up, with_camp, with_forest }
+import /src/scenes { Term, close_road, creek, ridge, run, sign_up, span, with_camp, with_forest }
 
 with scenarios
 
@@ -72,12 +72,12 @@ test "each lost day extends a contract once, unless its closure was known at the
     ann = scenes.sell(staff, sign_up("ann"), "north", truck_kg: 40_000)
     _ = close_road(staff.forester, "main", 1, 3)
     bo = scenes.sell(staff, sign_up("bo"), "south", truck_kg: 40_000)
-    expect bo.extension() == "none, until 03-31"
+    expect bo.term() == Term { deadline: 30 }
 
     _ = close_road(staff.forester, "ridge", 2, 4)
     _ = close_road(staff.forester, "spur", 3, 4)
-    expect ann.extension() == "03-02 03-03 03-04 03-05, until 04-04"
-    expect bo.extension() == "03-05, until 04-01"
+    expect ann.term() == Term { lost: span(1, 4), deadline: 34 }
+    expect bo.term() == Term { lost: [4], deadline: 31 }
     expect ann.client.get("/contracts").text_at("items.0.deadline") == "2027-04-04"
   })
 }
@@ -88,8 +88,8 @@ test "a haul that's suspended for a taken detour is credited, and one that's rer
       (scenes.sell(staff, sign_up("ann"), "north"), scenes.sell(staff, sign_up("bo"), "south"))
     for sold in [ann, bo] { _ = sold.haul(30_000, 1, 1) }
     _ = close_road(staff.forester, "main", 1, 2)
-    expect ann.extension() == "none, until 03-31"
-    expect bo.extension() == "03-02, until 04-01"
+    expect ann.term() == Term { deadline: 30 }
+    expect bo.term() == Term { lost: [1], deadline: 31 }
   })
 }
 
@@ -99,23 +99,24 @@ test "days that have been lost stay lost after a lift and a stronger bridge" {
     wet = close_road(staff.forester, "ridge", 0, 19)
     scenarios.move_clock(72h)
     scenes.lift(staff.forester, wet, 5)
-    expect ann.extension() == "03-01 03-02 03-03 03-04 03-05, until 04-05"
+    expect ann.term() == Term { lost: span(0, 4), deadline: 35 }
 
     expect staff.office.put("/roads/creek", `{"from":"camp","to":"ford","meters":4000}`).status()
       == 200
-    expect ann.extension() == "03-01 03-02 03-03, until 04-03"
+    expect ann.term() == Term { lost: span(0, 2), deadline: 33 }
   })
 }
 
 test "a buyer earns nothing by letting a haul drop out of the term while another takes its road" {
-  // Her contract's truck can't get out on April 1, so working days pass over it, booked or not.
-  (extension_in, deadline) = each(("calendar_days", "04-01"), ("working_days", "04-02"))
+  // Her contract's truck can't get out on day 31, so working days pass over it, booked or not.
+  (extension_in, passed_over) = each(("calendar_days", 0), ("working_days", 1))
+  extended = Term { lost: [9], passed_over, deadline: 31 + passed_over }
   with_forest(staff => {
     _ = close_road(staff.forester, "main", 31, 31)
     ann = scenes.sell(staff, sign_up("ann"), "north", truck_kg: 40_000, extension_in: extension_in)
     bo = scenes.sell(staff, sign_up("bo"), "south", last: 60)
     _ = close_road(staff.forester, "ridge", 9, 9)
-    expect ann.extension() == "03-10, until {deadline}"
+    expect ann.term() == extended
     expect ann.haul(30_000, 31, 31).status() == 201
 
     // Ann gives her extra day back with a lighter truck, and takes it again once Bo has the gorge.
@@ -123,7 +124,7 @@ test "a buyer earns nothing by letting a haul drop out of the term while another
     expect bo.haul(30_000, 31, 31).status() == 201
     expect ann.cancel("hauling", 9, 9).status() == 204
     expect ann.days() == ["31 suspended road_taken"]
-    expect ann.extension() == "03-10, until {deadline}"
+    expect ann.term() == extended
   })
 }
 
@@ -148,7 +149,7 @@ test "a haul that a closure stops is credited, even if it drops out of the term 
     if not closes_first { _ = close_road(staff.forester, "main", 31, 31) }
 
     expect ann.days() == ["31 suspended road_taken"]
-    expect ann.extension() == "03-01 04-01, until 04-02"
+    expect ann.term() == Term { lost: [0, 31], deadline: 32 }
   })
 }
 
@@ -175,7 +176,7 @@ test "whatever buyers book and cancel, they only earn a day that the forest took
 
       for it in sales {
         hauls_anyway = it.days().any(line => line.starts_with("1 booked"))
-        expect it.extension().cut(',').0 == if hauls_anyway { "none" } else { "03-02" }
+        expect it.term().lost == if hauls_anyway { [] } else { [1] }
       }
     }
   })
@@ -187,10 +188,10 @@ test "a heavier truck than the contract's only earns the days that the contract'
     _ = ann.haul(40_001, 1, 10)
     _ = close_road(staff.forester, "ridge", 1, 10)
     expect ann.days() == run(1, 10, "suspended no_route")
-    expect ann.extension() == "none, until 03-31"
+    expect ann.term() == Term { deadline: 30 }
 
     _ = close_road(staff.forester, "flat", 1, 4)
-    expect ann.extension() == "03-02 03-03 03-04 03-05, until 04-04"
+    expect ann.term() == Term { lost: span(1, 4), deadline: 34 }
   })
 }
 
@@ -206,8 +207,8 @@ test "a heavier truck than the contract's earns nothing for a detour that's take
     expect ann.days() == run(1, 3, "rerouted creek")
     for sold in [bo, cy] { expect sold.days() == run(1, 3, "suspended road_taken") }
 
-    expect bo.extension() == "03-02 03-03 03-04, until 04-03"
-    expect cy.extension() == "none, until 03-31"
+    expect bo.term() == Term { lost: span(1, 3), deadline: 33 }
+    expect cy.term() == Term { deadline: 30 }
   })
 }
 
@@ -234,7 +235,7 @@ test "whatever closes, booking heavier trucks earns just what not booking does" 
         else => _ = ann.cancel("hauling", day, day)
       }
 
-      expect ann.extension() == cy.extension()
+      expect ann.term() == cy.term()
     }
   })
 }
