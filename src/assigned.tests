@@ -1,10 +1,9 @@
 // Contracts that are assigned to another buyer.
-import json
 import random
 import tasks
 import server/scenarios
 import ./scenes {
-  Crew, Sale, Term, close_road, creek, date, log_in, ridge, run, sell, sign_up, span, with_camp,
+  Crew, Sale, Term, close, creek, date, log_in, ridge, run, sell, sign_up, span, with_camp,
 }
 
 with scenarios
@@ -50,10 +49,9 @@ test "a contract and its bookings go to the new buyer, and the former one is shu
 
 test "the extension and the statement carry over" {
   with_camp([ridge, weak_creek], staff => {
-    spring = json.object().object("place", json.object().put("soil", "clay")).put("reason", "soil")
-    _ = staff.office.post("/closures", spring.put("first", date(21)).put("last", date(30)).finish())
+    _ = close(staff.office, :soil("clay"), 21, 30, "soil")
     ann = sell(staff, sign_up("ann"), "north", 40_000, 0, 20)
-    _ = close_road(staff.forester, "ridge", 5, 9)
+    _ = close(staff.forester, :road("ridge"), 5, 9)
     (shown, statement) = (ann.client.get(ann.path), ann.client.get("{ann.path}/statement"))
     expect ann.term() == Term { lost: span(5, 9), passed_over: 10, deadline: 35 }
     expect statement.int_at("items.size") == 2
@@ -71,7 +69,7 @@ test "rerouted and suspended hauls carry over, and are restored for the new buye
     ann = sell(staff, sign_up("ann"), "north", 40_000, 0, 20)
     _ = ann.haul(30_000, 1, 2)
     _ = ann.haul(40_000, 3, 4)
-    wet = close_road(staff.forester, "ridge", 1, 4)
+    wet = close(staff.forester, :road("ridge"), 1, 4)
 
     bo = ann.assign(staff.office, sign_up("bo"))
     expect bo.days() == run(1, 2, "rerouted creek") + run(3, 4, "suspended no_route")
@@ -87,7 +85,7 @@ test "the new buyer sees the past days, which keep their credit" {
   with_camp([ridge, weak_creek], staff => {
     ann = sell(staff, sign_up("ann"), "north", 40_000, 0, 20)
     _ = ann.haul(40_000, 0, 3)
-    _ = close_road(staff.forester, "ridge", 0, 0)
+    _ = close(staff.forester, :road("ridge"), 0, 0)
     scenarios.move_clock(24h)
 
     bo = ann.assign(staff.office, sign_up("bo"))
@@ -135,7 +133,7 @@ test "a contract in calendar days stays so, and can be assigned after its deadli
   with_camp([ridge], staff => {
     ann = sell(staff, sign_up("ann"), "north", 40_000, 0, 20, "calendar_days")
     _ = ann.haul(40_000, 1, 2)
-    _ = close_road(staff.forester, "ridge", 2, 2)
+    _ = close(staff.forester, :road("ridge"), 2, 2)
     scenarios.move_clock(24h * 22)
 
     bo = ann.assign(staff.office, sign_up("bo"))
@@ -150,7 +148,7 @@ test "a heavier truck than the contract's earns the new buyer nothing either" {
     ann = sell(staff, sign_up("ann"), "north", 40_000, 0, 20)
     _ = ann.haul(40_001, 1, 1)
     bo = ann.assign(staff.office, sign_up("bo"))
-    _ = close_road(staff.forester, "ridge", 1, 1)
+    _ = close(staff.forester, :road("ridge"), 1, 1)
     expect bo.days() == ["1 suspended no_route"] and bo.term() == Term { deadline: 20 }
   })
 }
@@ -175,7 +173,7 @@ test "if the clock goes back, a day from before an assignment can be replanned a
     bo = ann.assign(staff.office, sign_up("bo"))
     scenarios.move_clock(-24h)
 
-    _ = close_road(staff.forester, "ridge", 0, 0)
+    _ = close(staff.forester, :road("ridge"), 0, 0)
     expect bo.days() == ["0 suspended no_route"]
     expect_shut_out(ann)
     expect bo.haul(30_000, 0, 0).status() == 201
@@ -219,7 +217,7 @@ test "a haul that waited for a road shares it once its buyer has both contracts,
     ann = sell(staff, sign_up("ann"), "north", 40_000, 0, 20)
     south = sell(staff, sign_up("bo"), "south", 40_000, 0, 20)
     for sale in [ann, south] { _ = sale.haul(40_000, 0, 1) }
-    _ = close_road(staff.forester, "ridge", 0, 1)
+    _ = close(staff.forester, :road("ridge"), 0, 1)
     expect south.cut(21, 22).int_at("booked.size") == 2
 
     north = ann.assign(staff.office, south.client)
@@ -294,7 +292,7 @@ test "hauls that an assignment suspends earn just the days that the forest takes
       expect sale.client.get("{sale.path}/statement").int_at("items.size") == 0
     }
 
-    _ = close_road(staff.forester, "creek", 5, 6)
+    _ = close(staff.forester, :road("creek"), 5, 6)
     expect bo.term().deadline == 32 and south.term().deadline == 32
 
     expect bo.cancel("hauling", 10, 12).status() == 204
@@ -322,7 +320,7 @@ test "a haul that was already suspended keeps its credit when it's assigned" {
     bo = sell(staff, sign_up("bo"), "south", 40_000, 1, 20)
     ann = sell(staff, sign_up("ann"), "north", 40_000, 1, 20)
     for sale in [bo, ann] { _ = sale.haul(40_000, 1, 3) }
-    _ = close_road(staff.forester, "ridge", 1, 3)
+    _ = close(staff.forester, :road("ridge"), 1, 3)
     expect bo.days() == run(1, 3, "rerouted creek")
     expect ann.days() == run(1, 3, "suspended road_taken") and ann.term().deadline == 23
     expect ann.assign(staff.office, sign_up("cy")).term().deadline == 23
@@ -334,14 +332,14 @@ test "a haul that an assignment takes off a detour earns nothing, until it has g
     north = sell(staff, sign_up("ann"), "north", 40_000, 0, 20)
     south = sell(staff, north.client, "south", 40_000, 0, 20)
     for sale in [north, south] { _ = sale.haul(40_000, 1, 1) }
-    wet = close_road(staff.forester, "ridge", 1, 1)
+    wet = close(staff.forester, :road("ridge"), 1, 1)
     expect south.days() == ["1 rerouted creek"]
 
     _ = north.assign(staff.office, sign_up("bo"))
     expect south.days() == ["1 suspended road_taken"] and south.term().deadline == 20
 
     scenes.lift(staff.forester, wet, 1)
-    _ = close_road(staff.forester, "ridge", 1, 1)
+    _ = close(staff.forester, :road("ridge"), 1, 1)
     expect south.days() == ["1 suspended road_taken"] and south.term().deadline == 21
   })
 }
@@ -351,7 +349,7 @@ test "whatever is assigned, no deadline moves unless the forest changes after th
   set_time_limit(2m)
   var rng = random.new(each(0..20))
   with_camp([ridge, creek], staff => {
-    var known = List.filled_by(3, i => close_road(staff.forester, "ridge", 2 * i, 9))
+    var known = List.filled_by(3, i => close(staff.forester, :road("ridge"), 2 * i, 9))
     buyers = [sign_up("ann"), sign_up("bo"), sign_up("cy")]
     var sales = List.filled_by(3, _ => sell(staff, buyers[0], "north", last: 5))
     var today = 0

@@ -3,33 +3,15 @@ import json { Json }
 import time { Date }
 import server/scenarios { Reply }
 import ./scenes {
-  Crew, Sale, Term, creek, date, day_of, ridge, run, sell, sign_up, span, with_camp,
+  Crew, Place, Sale, Season, Stops, Term, close, creek, date, day_of, ridge, run, sell, sign_up,
+  span, with_camp,
 }
 
 with scenarios
 
-// Returns the closure's id.
-fn close(
-  staff: Crew,
-  place: Str,
-  first: Int,
-  last: Int,
-  stops: Str = "everything",
-  reason: Str = "wet",
-) -> Text {
-  kind = match place {
-    "clay" => "soil"
-    "north" => "tract"
-    else => "road"
-  }
-
-  body = json.object().object("place", json.object().put(kind, place)).put("reason", reason)
-  dated = body.put("stops", stops).put("first", date(first)).put("last", date(last))
-  staff.office.post("/closures", dated.finish()).text_at("id")
-}
-
-fn close_for_spring(staff: Crew, stops: Str = "everything") -> Text {
-  close(staff, "clay", 21, 50, stops, reason: "soil")
+// Ann's contracts end on day 20, so their extensions run into this.
+fn close_for_spring(staff: Crew, stops: Stops = :everything) -> Text {
+  close(staff.office, :soil("clay"), 21, 50, "soil", stops)
 }
 
 data Named is Json { id: Text }
@@ -65,7 +47,7 @@ test "lost days come back after a closure that was known, and sooner if that's l
     expect ann.term() == Term { deadline: 20 }
     expect ann.client.get("{ann.path}/statement").body == `{"items":[],"next":null}`
 
-    wet = close(staff, "ridge", 5, 9)
+    wet = close(staff.office, :road("ridge"), 5, 9)
     expect ann.term() == Term { lost: span(5, 9), passed_over: 30, deadline: 55 }
     expect scenes.skipped(ann.haul(40_000, 21, 60))
       == run(21, 50, "tract_closed") + run(56, 60, "outside_contract")
@@ -78,7 +60,7 @@ test "lost days come back after a closure that was known, and sooner if that's l
     expect ann.days() == run(51, 55, "suspended outside_contract")
 
     // These were sold as closed, so they aren't lost.
-    nest = close(staff, "north", 43, 44)
+    nest = close(staff.office, :tract("north"), 43, 44)
     expect ann.term() == Term { lost: span(5, 9), passed_over: 22, deadline: 47 }
     expect statement(ann) == [
       ("5-9 lost hauling", [wet]),
@@ -92,9 +74,9 @@ test "lost days come back after a closure that was known, and sooner if that's l
 
 test "working a day that would be passed over uses it, even within one request" {
   with_camp([ridge], staff => {
-    _ = close_for_spring(staff, "hauling")
+    _ = close_for_spring(staff, :hauling)
     ann = sell(staff, sign_up("ann"), "north", 40_000, 1, 20)
-    _ = close(staff, "ridge", 5, 9)
+    _ = close(staff.office, :road("ridge"), 5, 9)
     expect ann.term() == Term { lost: span(5, 9), passed_over: 30, deadline: 55 }
     _ = ann.haul(40_000, 51, 55)
 
@@ -117,7 +99,8 @@ test "a day of the extension is only lost if it was sold as open" {
   with_camp([ridge], staff => {
     spring = close_for_spring(staff)
     ann = sell(staff, sign_up("ann"), "north", 40_000, 1, 20)
-    (wet, wet_again) = (close(staff, "ridge", 5, 9), close(staff, "ridge", 49, 52))
+    (wet, wet_again) =
+      (close(staff.office, :road("ridge"), 5, 9), close(staff.office, :road("ridge"), 49, 52))
     expect ann.term() == Term { lost: span(5, 9) + [51, 52], passed_over: 30, deadline: 57 }
     expect statement(ann) == [
       ("5-9 lost hauling", [wet]),
@@ -130,12 +113,12 @@ test "a day of the extension is only lost if it was sold as open" {
 
 test "a haul that cutting pushes past the deadline passes its road on" {
   with_camp([ridge, creek], staff => {
-    _ = close_for_spring(staff, "hauling")
+    _ = close_for_spring(staff, :hauling)
     ann = sell(staff, sign_up("ann"), "north", 40_000, 1, 20)
     bo = sell(staff, sign_up("bo"), "south", 40_000, last: 60)
-    _ = close(staff, "north", 5, 5)
+    _ = close(staff.office, :tract("north"), 5, 5)
     for sale in [ann, bo] { _ = sale.haul(40_000, 51, 51) }
-    _ = close(staff, "ridge", 51, 51)
+    _ = close(staff.office, :road("ridge"), 51, 51)
     expect bo.days() == run(51, 51, "suspended road_taken")
       and bo.term() == Term { lost: [51], deadline: 61 }
 
@@ -148,7 +131,7 @@ test "closing out stops the count of passed-over days" {
   with_camp([ridge], staff => {
     _ = close_for_spring(staff)
     ann = sell(staff, sign_up("ann"), "north", 40_000, 1, 20)
-    _ = close(staff, "ridge", 5, 9)
+    _ = close(staff.office, :road("ridge"), 5, 9)
     scenarios.move_clock(23 * 24h)
     closed = scenes.log_in("olga").post("{ann.path}/close", "")
     expect closed.int_at("passed_over_days") == 3 and closed.text_at("deadline") == "{date(28)}"
@@ -161,7 +144,7 @@ test "calendar days run through a closure that was known" {
   with_camp([ridge], staff => {
     _ = close_for_spring(staff)
     ann = sell(staff, sign_up("ann"), "north", 40_000, 1, 20, "calendar_days")
-    wet = close(staff, "ridge", 5, 9)
+    wet = close(staff.office, :road("ridge"), 5, 9)
     expect ann.term() == Term { lost: span(5, 9), deadline: 25 }
     expect statement(ann) == [("5-9 lost hauling", [wet])]
     expect ann.client.get("/contracts").text_at("items.0.extension_in") == "calendar_days"
@@ -188,9 +171,10 @@ test "a statement names no dead end and no road that's too weak, and is paged by
     expect staff.office.put("/roads/spur", `{"from":"camp","to":"end","meters":500}`).status()
       == 200
     ann = sell(staff, sign_up("ann"), "north", 40_000, 1, 20)
-    (on_ridge, on_creek) = (close(staff, "ridge", 3, 8), close(staff, "creek", 5, 10))
-    for name in ["flat", "spur"] { _ = close(staff, name, 1, 20) }
-    nest = close(staff, "north", 8, 9, "cutting")
+    (on_ridge, on_creek) =
+      (close(staff.office, :road("ridge"), 3, 8), close(staff.office, :road("creek"), 5, 10))
+    for name in ["flat", "spur"] { _ = close(staff.office, :road(name), 1, 20) }
+    nest = close(staff.office, :tract("north"), 8, 9, stops: :cutting)
     expect ann.term() == Term { lost: span(5, 9), deadline: 25 }
     whole = statement(ann)
     expect whole == [
@@ -215,7 +199,7 @@ test "a statement says that a road was taken, and is seen by its buyer and by st
     ann = sell(staff, sign_up("ann"), "north", 40_000, 1, 20)
     bo = sell(staff, sign_up("bo"), "south", 40_000, 1, 20)
     for sale in [bo, ann] { _ = sale.haul(40_000, 1, 3) }
-    wet = close(staff, "ridge", 1, 3)
+    wet = close(staff.office, :road("ridge"), 1, 3)
     expect statement(bo).is_empty()
     expect statement(ann) == [("1-3 lost hauling road_taken", [wet])]
 
@@ -227,9 +211,9 @@ test "a statement says that a road was taken, and is seen by its buyer and by st
 
 test "a lost day isn't blamed on a closure that was known at the sale" {
   with_camp([ridge, shared_creek], staff => {
-    _ = close(staff, "creek", 1, 20)
+    _ = close(staff.office, :road("creek"), 1, 20)
     ann = sell(staff, sign_up("ann"), "north", 40_000, 1, 20)
-    wet = close(staff, "ridge", 5, 6)
+    wet = close(staff.office, :road("ridge"), 5, 6)
     expect ann.term() == Term { lost: [5, 6], deadline: 22 }
     expect statement(ann) == [("5-6 lost hauling", [wet])]
   })
@@ -240,7 +224,8 @@ test "a statement goes by the booked truck if its haul earned the day" {
     ann = sell(staff, sign_up("ann"), "north", 40_000, 1, 20)
     _ = ann.haul(30_000, 2, 2)
     _ = ann.haul(40_001, 3, 3)
-    (on_flat, on_ridge) = (close(staff, "flat", 1, 4), close(staff, "ridge", 1, 4))
+    (on_flat, on_ridge) =
+      (close(staff.office, :road("flat"), 1, 4), close(staff.office, :road("ridge"), 1, 4))
     expect statement(ann) == [
       ("1-1 lost hauling", [on_ridge]),
       ("2-2 lost hauling", [on_flat, on_ridge]),
@@ -251,9 +236,9 @@ test "a statement goes by the booked truck if its haul earned the day" {
 
 test "a statement goes by each day's surveys, and names nothing for a day that one took" {
   with_camp([ridge, shared_creek], staff => {
-    _ = close(staff, "creek", 1, 4)
+    _ = close(staff.office, :road("creek"), 1, 4)
     ann = sell(staff, sign_up("ann"), "north", 40_000, 1, 20)
-    wet = close(staff, "ridge", 1, 3)
+    wet = close(staff.office, :road("ridge"), 1, 3)
     scenarios.move_clock(72h)
     scenes.survey_from_camp(staff, "ridge", `"meters":3000,"max_kg":30000`)
     expect statement(ann) == [("1-2 lost hauling", [wet]), ("3-4 lost hauling", [])]
@@ -263,7 +248,7 @@ test "a statement goes by each day's surveys, and names nothing for a day that o
 test "a storm earns its days under a sale that was made before a wet road dried" {
   reason = each("wet", "repairs")
   with_camp([ridge], staff => {
-    until_dry = close(staff, "ridge", 0, 365, reason: reason)
+    until_dry = close(staff.office, :road("ridge"), 0, 365, reason: reason)
     ann = sell(staff, sign_up("ann"), "north", 40_000, 10, 40)
     scenes.lift(staff.office, until_dry, 2)
     expect ann.term() == Term { deadline: 40 }
@@ -271,7 +256,7 @@ test "a storm earns its days under a sale that was made before a wet road dried"
     bo = sell(staff, sign_up("bo"), "south", 40_000, 10, 40)
     for sale in [ann, bo] { expect sale.haul(40_000, 10, 40).int_at("booked.size") == 31 }
 
-    storm = close(staff, "ridge", 15, 34)
+    storm = close(staff.office, :road("ridge"), 15, 34)
     for restarts in [false, true] {
       if restarts { scenarios.start([]) }
       for sale in if reason == "wet" { [ann, bo][..] } else { [bo][..] } {
@@ -287,18 +272,13 @@ test "a storm earns its days under a sale that was made before a wet road dried"
 test "a storm earns the days from a later lift, unless the lifted closure has a season" {
   has_season = each(false, true)
   with_camp([ridge], staff => {
-    var body = json.object().object("place", json.object().put("road", "ridge"))
-    if has_season {
-      body = body.object("season", json.object().put("from", "01-01").put("through", "12-31"))
-    }
-
-    known =
-      staff.office.post("/closures", body.put("reason", "wet").put("last", date(365)).finish())
+    season: Season? = if has_season { Season { from: "01-01", through: "12-31" } } else { none }
+    known = close(staff.office, :road("ridge"), 0, 365, season: season)
     ann = sell(staff, sign_up("ann"), "north", 40_000, 10, 40)
-    storm = close(staff, "ridge", 15, 34)
+    storm = close(staff.office, :road("ridge"), 15, 34)
     expect ann.term() == Term { deadline: 40 }
 
-    scenes.lift(staff.office, known.text_at("id"), 25)
+    scenes.lift(staff.office, known, 25)
     expect ann.term()
       == if has_season { Term { deadline: 40 } } else { Term { lost: span(25, 34), deadline: 50 } }
     if not has_season { expect statement(ann) == [("25-34 lost hauling", [storm])] }
@@ -306,12 +286,12 @@ test "a storm earns the days from a later lift, unless the lifted closure has a 
 }
 
 test "a wet closure that's lifted and posted again is a new one, and earns its days" {
-  place = each("ridge", "north", "clay")
+  place = each(Place.road("ridge"), :tract("north"), :soil("clay"))
   with_camp([ridge], staff => {
-    known = close(staff, place, 5, 9)
+    known = close(staff.office, place, 5, 9)
     ann = sell(staff, sign_up("ann"), "north", 40_000, 1, 20)
     scenes.lift(staff.office, known, 5)
-    _ = close(staff, place, 5, 9)
+    _ = close(staff.office, place, 5, 9)
     expect ann.term() == Term { lost: span(5, 9), deadline: 25 }
   })
 }
@@ -328,8 +308,8 @@ test "a haul only takes a single-operator detour on the days when no shorter one
       bo = sell(staff, sign_up("bo"), "south", 40_000, 1, 30)
       _ = ann.haul(30_000, 1, 30)
       _ = bo.haul(40_000, 2, 30)
-      _ = close(staff, "loop", 1, 1)
-      _ = close(staff, "ridge", 1, 30)
+      _ = close(staff.office, :road("loop"), 1, 1)
+      _ = close(staff.office, :road("ridge"), 1, 30)
       expect ann.days() == run(1, 1, "rerouted creek") + run(2, 30, "rerouted loop")
       expect bo.days() == run(2, 30, "rerouted creek")
       for sale in [ann, bo] { expect sale.term() == Term { deadline: 30 } }

@@ -4,13 +4,12 @@ import server/access_test { Customer }
 import server/request_search
 import server/scenarios { Reply, TestClient }
 import server/two_worlds
-import ./scenes { Crew, Term, close_road, log_in, sell, sign_up, with_forest }
+import ./scenes { Crew, Season, Term, close, log_in, sell, sign_up, with_forest }
 
 with scenarios
 
 fn close_ridge(by: TestClient, i: Int) -> Reply {
-  body = `{"place":{"road":"ridge"},"reason":"wet","first":"2027-03-02","last":"2027-03-03"}`
-  by.with_header("idempotency-key", "key-{i}").post("/closures", body)
+  scenes.ask_to_close(by.with_header("idempotency-key", "key-{i}"), :road("ridge"), 1, 2)
 }
 
 test "whatever fails, a closure is saved with its suspensions, and a retry adds nothing" {
@@ -41,12 +40,12 @@ fn set_up_customer(name: Str) -> Customer {
   }
 
   (sale, spare) = (sell(staff, sign_up(name), name), log_in(name))
-  _ = scenes.close_tract(staff.office, name, 19, 19)
+  _ = close(staff.office, :tract(name), 19, 19, "wildlife")
   _ = sale.haul(30_000, 1, 4)
   _ = sale.cancel("hauling", 4, 4)
-  scenes.lift(staff.forester, close_road(staff.forester, "main", 2, 8), 3)
-  nest = `{"place":{"tract":"north"},"reason":"wildlife","stops":"cutting","last":"2040-12-31","season":{"from":"04-01","through":"07-15"}}`
-  _ = staff.office.post("/closures", nest.replace("north", name))
+  scenes.lift(staff.forester, close(staff.forester, :road("main"), 2, 8), 3)
+  nesting = Season { from: "04-01", through: "07-15" }
+  _ = close(staff.office, :tract(name), 0, 5000, "wildlife", :cutting, nesting)
   _ = sale.assign(staff.office, sale.client)
   Customer {
     people: [sale.client],

@@ -6,7 +6,7 @@ import json { Json }
 import random { Rng }
 import time { Date }
 import server/scenarios { Reply, TestClient }
-import ./scenes { Crew, Sale, Term, date, day_of }
+import ./scenes { Crew, Place, Sale, Season, Stops, Term, date, day_of }
 
 with scenarios
 
@@ -393,36 +393,30 @@ fn Model.add_road(edit self, edit rng: Rng, staff: Crew) {
 }
 
 // A closure's `stops`, and what that means in a Ban. The last isn't for roads.
-const scopes: [(Str, Bool, Int?)] = [
-  (`"everything"`, true, 0),
-  (`"hauling"`, false, 0),
-  (`{"trucks_over":30000}`, false, 30_000),
-  (`"cutting"`, true, none),
+const scopes: [(Stops, Bool, Int?)] = [
+  (:everything, true, 0),
+  (:hauling, false, 0),
+  (:trucks_over(30_000), false, 30_000),
+  (:cutting, true, none),
 ]
 
 // The closure begins on one of the next `spread` days, counting today. Every third is for repairs.
 fn Model.close(edit self, edit rng: Rng, staff: Crew, place: Str, spread: Size = 6) {
-  kind = match place {
-    "south" => "tract"
-    "clay" => "soil"
-    else => "road"
+  at: Place = match place {
+    "south" => :tract(place)
+    "clay" => :soil(place)
+    else => :road(place)
   }
 
-  if kind == "road" and not @now.roads.has(place) { return }
+  if at is :road(_) and not @now.roads.has(place) { return }
   (stops, stops_cutting, over) =
-    pick(edit rng, scopes.first_items(if kind == "road" { 3 } else { 4 }))
+    pick(edit rng, scopes.first_items(if at is :road(_) { 3 } else { 4 }))
   first = @today() + rng.below(spread)
   is_seasonal = rng.below(4) == 0
   last = first + rng.below(if is_seasonal { 8 } else { 3 })
   is_wet = @now.bans.size % 3 != 2
-  var days = List.filled_by(last - first + 1, i => first + i)
-  var body = json
-    .object()
-    .object("place", json.object().put(kind, place))
-    .put("reason", if is_wet { "wet" } else { "repairs" })
-    .put("stops", json.decode<json.Tree>(stops))
-    .put("first", date(first))
-    .put("last", date(last))
+  var days = scenes.span(first, last)
+  var season: Season? = none
   if is_seasonal {
     // A season that ends before it begins runs round the rest of the year.
     (from, through) = (first + rng.below(6), first + rng.below(6))
@@ -432,13 +426,11 @@ fn Model.close(edit self, edit rng: Rng, staff: Crew, place: Str, spread: Size =
       not through < day < from
     })
 
-    body = body.object(
-      "season",
-      json.object().put("from", month_day(from)).put("through", month_day(through)),
-    )
+    season = Season { from: month_day(from), through: month_day(through) }
   }
 
-  id = staff.office.post("/closures", body.finish()).text_at("id")
+  reason = if is_wet { "wet" } else { "repairs" }
+  id = scenes.close(staff.office, at, first, last, reason, stops, season)
   dries = is_wet and not is_seasonal
   @now.bans.push(Ban { id, place, first, last, days, stops_cutting, over, dries })
 }

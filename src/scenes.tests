@@ -85,18 +85,51 @@ pub fn survey_from_camp(staff: Crew, name: Str, fields: Str) {
   expect staff.office.put("/roads/{name}", body).status() == 200
 }
 
-// Returns the closure's id.
-pub fn close_road(by: TestClient, name: Str, first: Int, last: Int) -> Text {
-  body = json.object().object("place", json.object().put("road", name)).put("reason", "wet")
-  by.post("/closures", body.put("first", date(first)).put("last", date(last)).finish())
-    .text_at("id")
+// A closure's parts, as README.md gives them.
+pub type Place = road(Text) | tract(Text) | soil(Text)
+pub type Stops = everything | cutting | hauling | trucks_over(Int)
+pub data Season { from: Text, through: Text }
+
+data NewClosure is Json {
+  place: Place,
+  reason: Text,
+  stops: Stops?,
+  first: Date,
+  last: Date,
+  season: Season?,
+}
+
+pub fn ask_to_close(
+  by: TestClient,
+  place: Place,
+  first: Int,
+  last: Int,
+  reason: Str = "wet",
+  stops: Stops? = none,
+  season: Season? = none,
+) -> Reply {
+  closure = NewClosure { place, reason, stops, first: date(first), last: date(last), season }
+  by.post("/closures", json.encode(closure))
 }
 
 // Returns the closure's id.
-pub fn close_tract(by: TestClient, name: Str, first: Int, last: Int) -> Text {
-  body = json.object().object("place", json.object().put("tract", name)).put("reason", "wildlife")
-  by.post("/closures", body.put("first", date(first)).put("last", date(last)).finish())
-    .text_at("id")
+pub fn close(
+  by: TestClient,
+  place: Place,
+  first: Int,
+  last: Int,
+  reason: Str = "wet",
+  stops: Stops? = none,
+  season: Season? = none,
+) -> Text {
+  posted = ask_to_close(by, place, first, last, reason, stops, season)
+  expect posted.status() == 201
+  posted.text_at("id")
+}
+
+pub fn lift(by: TestClient, id: Str, from: Int) {
+  expect by.post("/closures/{id}/lift", json.object().put("from", date(from)).finish()).status()
+    == 200
 }
 
 // A buyer, and the path of their contract.
@@ -157,11 +190,6 @@ pub fn skipped(booking: Reply) -> List<Text> { describe(booking.json_at("skipped
 // Describes a run of days that are alike, as `Sale.days` and `skipped` do.
 pub fn run(first: Int, last: Int, words: Str) -> List<Text> {
   span(first, last).map(day => "{day} {words}")
-}
-
-pub fn lift(by: TestClient, id: Str, from: Int) {
-  expect by.post("/closures/{id}/lift", json.object().put("from", date(from)).finish()).status()
-    == 200
 }
 
 pub fn Sale.cancel(self, work: Str, first: Int, last: Int) -> Reply {

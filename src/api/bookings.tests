@@ -1,17 +1,13 @@
 import tasks
 import server/scenarios
-import /src/scenes {
-  Term, close_road, close_tract, creek, ridge, run, sell, sign_up, with_camp, with_forest,
-}
+import /src/scenes { Term, close, creek, ridge, run, sell, sign_up, with_camp, with_forest }
 
 with scenarios
 
 test "a period is booked around closures, bridges and the contract's end" {
   with_forest(staff => {
-    _ = close_road(staff.forester, "ridge", 28, 28)
-    nest =
-      `{"place":{"tract":"north"},"reason":"wildlife","first":"2027-03-30","last":"2027-03-30"}`
-    expect staff.office.post("/closures", nest).status() == 201
+    _ = close(staff.forester, :road("ridge"), 28, 28)
+    _ = close(staff.office, :tract("north"), 29, 29, "wildlife")
     ann = sell(staff, sign_up("ann"), "north")
 
     heavy = ann.haul(40_000, 27, 31)
@@ -61,7 +57,7 @@ test "only its buyer books under a contract" {
 
 test "of two buyers who ask at once for a single-operator road, just one gets it" {
   with_forest(staff => {
-    _ = close_road(staff.forester, "main", 1, 1)
+    _ = close(staff.forester, :road("main"), 1, 1)
     sales = [sell(staff, sign_up("ann"), "north"), sell(staff, sign_up("bo"), "south")]
     replies = simulate(only: [], () => tasks.map_index(2, i => sales[i].haul(30_000, 1, 1)))
     expect replies.map(it => it.status()).sorted() == [201, 409]
@@ -77,7 +73,7 @@ test "a wet road reroutes or suspends its hauls, and they're restored when it dr
     _ = bo.haul(30_000, 2, 3)
     _ = bo.cut(2, 2)
 
-    wet = close_road(staff.forester, "main", 2, 3)
+    wet = close(staff.forester, :road("main"), 2, 3)
     expect ann.days() == [
       "1 booked ridge main",
       "2 rerouted creek gorge",
@@ -96,7 +92,7 @@ test "a suspended haul can be booked again with a lighter truck" {
   with_forest(staff => {
     ann = sell(staff, sign_up("ann"), "north")
     _ = ann.haul(40_000, 0, 0)
-    _ = close_road(staff.forester, "ridge", 0, 0)
+    _ = close(staff.forester, :road("ridge"), 0, 0)
     expect ann.haul(35_000, 0, 0).status() == 409
     expect ann.days() == ["0 suspended no_route"]
     expect ann.haul(30_000, 0, 0).status() == 201
@@ -122,7 +118,7 @@ test "a haul that's booked as its road is closed never keeps that road" {
     ann = sell(staff, sign_up("ann"), "north")
     _ = simulate(only: [], () => tasks.map_index(2, i => {
       if i == 0 { _ = ann.haul(30_000, 1, 1) }
-      if i == 1 { _ = close_road(staff.forester, "ridge", 1, 1) }
+      if i == 1 { _ = close(staff.forester, :road("ridge"), 1, 1) }
     }))
 
     expect ann.days() is ["1 booked creek gorge"] | ["1 rerouted creek gorge"]
@@ -134,7 +130,7 @@ test "a buyer cancels later days, and a road that they held goes to whoever wait
     (ann, bo) = (sell(staff, sign_up("ann"), "north"), sell(staff, sign_up("bo"), "south"))
     for sale in [ann, bo] { _ = sale.haul(30_000, 1, 2) }
     _ = ann.cut(1, 1)
-    _ = close_road(staff.forester, "main", 1, 2)
+    _ = close(staff.forester, :road("main"), 1, 2)
 
     expect ann.cancel("hauling", 0, 1).text_at("error") == "day_has_begun"
     expect ann.cancel("hauling", -1, 1).text_at("error") == "in_the_past"
@@ -175,7 +171,7 @@ test "closing out a contract gives up its later days" {
     (ann, bo) = (sell(staff, sign_up("ann"), "north"), sell(staff, sign_up("bo"), "south"))
     for sale in [ann, bo] { _ = sale.haul(30_000, 0, 1) }
     _ = ann.cut(1, 1)
-    _ = close_road(staff.forester, "main", 0, 1)
+    _ = close(staff.forester, :road("main"), 0, 1)
 
     expect staff.office.post("{ann.path}/close", "").status() == 200
     expect ann.days() == ["0 rerouted creek gorge"]
@@ -187,12 +183,12 @@ test "closing out a contract gives up its later days" {
 test "days of an extension can be booked, and last as long as it does" {
   with_forest(staff => {
     ann = sell(staff, sign_up("ann"), "north", truck_kg: 40_000)
-    wet = close_road(staff.forester, "ridge", 1, 2)
+    wet = close(staff.forester, :road("ridge"), 1, 2)
     expect scenes.skipped(ann.haul(40_000, 31, 33)) == ["33 outside_contract"]
 
     scenes.lift(staff.forester, wet, 2)
     expect ann.days() == ["31 booked ridge main", "32 suspended outside_contract"]
-    _ = close_road(staff.forester, "ridge", 9, 9)
+    _ = close(staff.forester, :road("ridge"), 9, 9)
     expect ann.days() == ["31 booked ridge main", "32 booked ridge main"]
 
     // Hauling with a lighter truck wins that day back.
@@ -206,13 +202,10 @@ test "one buyer's shorter extension can shorten another's" {
   with_forest(staff => {
     (ann, bo) =
       (sell(staff, sign_up("ann"), "north", truck_kg: 40_000), sell(staff, sign_up("bo"), "south"))
-    wet = close_road(staff.forester, "ridge", 1, 1)
-    _ = staff.office.post(
-      "/closures",
-      `{"place":{"tract":"south"},"reason":"wildlife","last":"2027-03-01"}`,
-    )
+    wet = close(staff.forester, :road("ridge"), 1, 1)
+    _ = close(staff.office, :tract("south"), 0, 0, "wildlife")
     for sale in [ann, bo] { _ = sale.haul(30_000, 31, 31) }
-    _ = close_road(staff.forester, "main", 31, 31)
+    _ = close(staff.forester, :road("main"), 31, 31)
     _ = bo.cut(32, 32)
     expect bo.days() == ["31 suspended road_taken", "32 booked"]
 
@@ -239,7 +232,7 @@ test "a haul that's resumed by another buyer's cancellation gives its extra day 
   with_forest(staff => {
     (ann, bo) = (sell(staff, sign_up("ann"), "north"), sell(staff, sign_up("bo"), "south"))
     for sale in [ann, bo] { _ = sale.haul(30_000, 1, 1) }
-    _ = close_road(staff.forester, "main", 1, 1)
+    _ = close(staff.forester, :road("main"), 1, 1)
     expect bo.cut(31, 31).status() == 201
 
     expect ann.cancel("hauling", 1, 1).status() == 204
@@ -251,7 +244,7 @@ test "a haul that's resumed by another buyer's cancellation gives its extra day 
 test "if the clock goes back a day, a contract that was closed out still keeps to its term" {
   with_forest(staff => {
     ann = sell(staff, sign_up("ann"), "north", truck_kg: 40_000, last: 0)
-    wet = close_road(staff.forester, "ridge", 0, 0)
+    wet = close(staff.forester, :road("ridge"), 0, 0)
     expect ann.cut(1, 1).status() == 201
 
     scenarios.move_clock(24h)
@@ -277,8 +270,8 @@ test "a detour that a haul leaves goes to the first in line, and not to its buye
     _ = bo.haul(9000, 1, 1)
     for sale in [ann, bo_again] { _ = sale.haul(30_000, 1, 1) }
 
-    wet = close_road(staff.forester, "spur", 1, 1)
-    for name in ["ridge", "main"] { _ = close_road(staff.forester, name, 1, 1) }
+    wet = close(staff.forester, :road("spur"), 1, 1)
+    for name in ["ridge", "main"] { _ = close(staff.forester, :road(name), 1, 1) }
 
     expect bo.days() == ["1 rerouted link gorge"]
     expect ann.days() + bo_again.days() == ["1 suspended road_taken", "1 suspended no_route"]
@@ -295,8 +288,8 @@ test "a haul that goes back to its booked route today keeps its detour until mid
     (ann, bo) = (sell(staff, sign_up("ann"), "north"), sell(staff, sign_up("bo"), "south", 40_000))
     _ = ann.haul(30_000, 0, 2)
     _ = bo.haul(40_000, 0, 2)
-    wet = close_road(staff.forester, "ridge", 0, 2)
-    _ = close_road(staff.forester, "bench", 0, 2)
+    wet = close(staff.forester, :road("ridge"), 0, 2)
+    _ = close(staff.forester, :road("bench"), 0, 2)
     expect ann.days()[0] == "0 rerouted creek" and bo.days()[0] == "0 suspended road_taken"
 
     scenes.lift(staff.forester, wet, 0)
@@ -311,7 +304,7 @@ test "a haul that's suspended today keeps its road through a restart, and tomorr
     (ann, bo) =
       (sell(staff, sign_up("ann"), "north", 40_000), sell(staff, sign_up("bo"), "south", 40_000))
     _ = ann.haul(40_000, 0, 1)
-    nest = close_tract(staff.office, "north", 0, 1)
+    nest = close(staff.office, :tract("north"), 0, 1, "wildlife")
     scenarios.kill()
     scenarios.start([])
     expect scenes.skipped(bo.haul(40_000, 0, 1)) == ["0 road_taken"]
@@ -328,7 +321,7 @@ test "a road that's kept for a buyer serves their other contracts" {
     north = sell(staff, sign_up("ann"), "north", 40_000)
     south = sell(staff, north.client, "south", 40_000)
     _ = north.haul(40_000, 0, 0)
-    _ = close_tract(staff.office, "north", 0, 0)
+    _ = close(staff.office, :tract("north"), 0, 0, "wildlife")
     expect south.haul(40_000, 0, 0).status() == 201
     expect south.days() == ["0 booked creek"]
   })
@@ -339,7 +332,7 @@ test "a haul has its road from midnight, and others go round it once it's stoppe
     (ann, bo) = (sell(staff, sign_up("ann"), "north"), sell(staff, sign_up("bo"), "south"))
     _ = ann.haul(30_000, 1, 2)
     scenarios.move_clock(24h)
-    _ = close_tract(staff.office, "north", 1, 2)
+    _ = close(staff.office, :tract("north"), 1, 2, "wildlife")
     _ = bo.haul(30_000, 1, 1)
     scenarios.move_clock(24h)
     _ = bo.haul(30_000, 2, 2)
@@ -370,7 +363,7 @@ test "a buyer who asks for a road just as its haul is stopped today never gets i
     _ = ann.haul(30_000, 0, 0)
     _ = simulate(only: [], () => tasks.map_index(2, i => {
       if i == 0 { _ = bo.haul(30_000, 0, 0) }
-      if i == 1 { _ = close_tract(staff.office, "north", 0, 0) }
+      if i == 1 { _ = close(staff.office, :tract("north"), 0, 0, "wildlife") }
     }))
 
     expect ann.days() + bo.days() == ["0 suspended tract_closed"]

@@ -1,11 +1,12 @@
+// These write out the bodies that they test. Other scenes post closures by `scenes.close`.
 import server/scenarios { day, move_clock }
-import /src/scenes { close_road, with_forest }
+import /src/scenes { close, with_forest }
 
 with scenarios
 
 test "a forester closes a wet road, and lifts the closure when it dries" {
   with_forest(staff => {
-    id = close_road(staff.forester, "ridge", 1, 19)
+    id = close(staff.forester, :road("ridge"), 1, 19)
     path = "/closures/{id}/lift"
     expect staff.forester.post(path, `{"from":"2027-02-28"}`).text_at("error") == "in_the_past"
     expect staff.forester.post(path, `{"from":"2027-03-21"}`).text_at("error") == "already_over"

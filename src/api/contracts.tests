@@ -1,6 +1,6 @@
 import random
 import server/scenarios
-import /src/scenes { Term, close_road, creek, ridge, run, sign_up, span, with_camp, with_forest }
+import /src/scenes { Term, close, creek, ridge, run, sign_up, span, with_camp, with_forest }
 
 with scenarios
 
@@ -70,12 +70,12 @@ test "a tract can be corrected until it's sold" {
 test "each lost day extends a contract once, unless its closure was known at the sale" {
   with_forest(staff => {
     ann = scenes.sell(staff, sign_up("ann"), "north", truck_kg: 40_000)
-    _ = close_road(staff.forester, "main", 1, 3)
+    _ = close(staff.forester, :road("main"), 1, 3)
     bo = scenes.sell(staff, sign_up("bo"), "south", truck_kg: 40_000)
     expect bo.term() == Term { deadline: 30 }
 
-    _ = close_road(staff.forester, "ridge", 2, 4)
-    _ = close_road(staff.forester, "spur", 3, 4)
+    _ = close(staff.forester, :road("ridge"), 2, 4)
+    _ = close(staff.forester, :road("spur"), 3, 4)
     expect ann.term() == Term { lost: span(1, 4), deadline: 34 }
     expect bo.term() == Term { lost: [4], deadline: 31 }
     expect ann.client.get("/contracts").text_at("items.0.deadline") == "2027-04-04"
@@ -87,7 +87,7 @@ test "a haul that's suspended for a taken detour is credited, and one that's rer
     (ann, bo) =
       (scenes.sell(staff, sign_up("ann"), "north"), scenes.sell(staff, sign_up("bo"), "south"))
     for sold in [ann, bo] { _ = sold.haul(30_000, 1, 1) }
-    _ = close_road(staff.forester, "main", 1, 2)
+    _ = close(staff.forester, :road("main"), 1, 2)
     expect ann.term() == Term { deadline: 30 }
     expect bo.term() == Term { lost: [1], deadline: 31 }
   })
@@ -96,7 +96,7 @@ test "a haul that's suspended for a taken detour is credited, and one that's rer
 test "days that have been lost stay lost after a lift and a stronger bridge" {
   with_forest(staff => {
     ann = scenes.sell(staff, sign_up("ann"), "north", truck_kg: 40_000)
-    wet = close_road(staff.forester, "ridge", 0, 19)
+    wet = close(staff.forester, :road("ridge"), 0, 19)
     scenarios.move_clock(72h)
     scenes.lift(staff.forester, wet, 5)
     expect ann.term() == Term { lost: span(0, 4), deadline: 35 }
@@ -112,10 +112,10 @@ test "a buyer earns nothing by letting a haul drop out of the term while another
   (extension_in, passed_over) = each(("calendar_days", 0), ("working_days", 1))
   extended = Term { lost: [9], passed_over, deadline: 31 + passed_over }
   with_forest(staff => {
-    _ = close_road(staff.forester, "main", 31, 31)
+    _ = close(staff.forester, :road("main"), 31, 31)
     ann = scenes.sell(staff, sign_up("ann"), "north", truck_kg: 40_000, extension_in: extension_in)
     bo = scenes.sell(staff, sign_up("bo"), "south", last: 60)
-    _ = close_road(staff.forester, "ridge", 9, 9)
+    _ = close(staff.forester, :road("ridge"), 9, 9)
     expect ann.term() == extended
     expect ann.haul(30_000, 31, 31).status() == 201
 
@@ -135,18 +135,17 @@ test "a haul that a closure stops is credited, even if it drops out of the term 
       scenes.sell(staff, sign_up("ann"), "north"),
       scenes.sell(staff, sign_up("bo"), "south", last: 60),
     )
-    _ = close_road(staff.forester, "spur", 31, 31)
+    _ = close(staff.forester, :road("spur"), 31, 31)
     expect bo.haul(30_000, 31, 31).status() == 201
-    nest = `{"place":{"tract":"north"},"reason":"wildlife","last":"2027-03-01"}`
-    id = staff.office.post("/closures", nest).text_at("id")
+    nest = close(staff.office, :tract("north"), 0, 0, "wildlife")
     expect ann.haul(30_000, 31, 31).status() == 201
 
-    if closes_first { _ = close_road(staff.forester, "main", 31, 31) }
+    if closes_first { _ = close(staff.forester, :road("main"), 31, 31) }
 
-    scenes.lift(staff.office, id, 0)
+    scenes.lift(staff.office, nest, 0)
     expect ann.days() == ["31 suspended outside_contract"]
-    expect staff.office.post("/closures", nest).status() == 201
-    if not closes_first { _ = close_road(staff.forester, "main", 31, 31) }
+    _ = close(staff.office, :tract("north"), 0, 0, "wildlife")
+    if not closes_first { _ = close(staff.forester, :road("main"), 31, 31) }
 
     expect ann.days() == ["31 suspended road_taken"]
     expect ann.term() == Term { lost: [0, 31], deadline: 32 }
@@ -158,13 +157,12 @@ test "whatever buyers book and cancel, they only earn a day that the forest took
   set_time_limit(2m)
   var rng = random.new(each(0..10))
   with_forest(staff => {
-    _ = close_road(staff.forester, "main", 0, 30)
+    _ = close(staff.forester, :road("main"), 0, 30)
     sales = [
       scenes.sell(staff, sign_up("ann"), "north", last: 1),
       scenes.sell(staff, sign_up("bo"), "south", last: 3),
     ]
-    soft = `{"place":{"road":"gorge"},"reason":"wet","stops":{"trucks_over":9000},"first":"2027-03-02","last":"2027-03-02"}`
-    expect staff.forester.post("/closures", soft).status() == 201
+    _ = close(staff.forester, :road("gorge"), 1, 1, stops: :trucks_over(9000))
 
     for _ in 0..80 {
       (sold, day) = (sales[rng.below(2)], 1 + rng.below(3))
@@ -186,11 +184,11 @@ test "a heavier truck than the contract's only earns the days that the contract'
   with_camp([ridge, ("flat", `"meters":8000,"max_kg":40000`)], staff => {
     ann = scenes.sell(staff, sign_up("ann"), "north", 40_000)
     _ = ann.haul(40_001, 1, 10)
-    _ = close_road(staff.forester, "ridge", 1, 10)
+    _ = close(staff.forester, :road("ridge"), 1, 10)
     expect ann.days() == run(1, 10, "suspended no_route")
     expect ann.term() == Term { deadline: 30 }
 
-    _ = close_road(staff.forester, "flat", 1, 4)
+    _ = close(staff.forester, :road("flat"), 1, 4)
     expect ann.term() == Term { lost: span(1, 4), deadline: 34 }
   })
 }
@@ -202,7 +200,7 @@ test "a heavier truck than the contract's earns nothing for a detour that's take
     cy = scenes.sell(staff, sign_up("cy"), "south", 40_000)
     for sold in [ann, bo] { _ = sold.haul(40_000, 1, 3) }
     _ = cy.haul(40_001, 1, 3)
-    _ = close_road(staff.forester, "ridge", 1, 3)
+    _ = close(staff.forester, :road("ridge"), 1, 3)
 
     expect ann.days() == run(1, 3, "rerouted creek")
     for sold in [bo, cy] { expect sold.days() == run(1, 3, "suspended road_taken") }
@@ -229,7 +227,7 @@ test "whatever closes, booking heavier trucks earns just what not booking does" 
         3 => _ = bo.haul(30_000, day, day)
         4 | 5 => {
           name = ["ridge", "main", "spur", "creek", "gorge"][rng.below(5)]
-          closures.push((close_road(staff.forester, name, day, day), day))
+          closures.push((close(staff.forester, :road(name), day, day), day))
         }
         6 => if closures.pop() is some((id, from)) { scenes.lift(staff.forester, id, from) }
         else => _ = ann.cancel("hauling", day, day)

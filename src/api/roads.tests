@@ -1,5 +1,5 @@
 import server/scenarios
-import /src/scenes { appoint, sign_up, with_server }
+import /src/scenes { appoint, close, sign_up, with_server }
 
 with scenarios
 
@@ -40,7 +40,7 @@ test "recording a road again can't quietly open it" {
   with_server(() => {
     office = appoint("olga", "office")
     expect office.put("/roads/ridge", ridge).status() == 200
-    wet = scenes.close_road(office, "ridge", 0, 8)
+    wet = close(office, :road("ridge"), 0, 8)
     expect office.delete("/roads/ridge").status() == 204
     expect office.put("/roads/ridge", ridge).text_at("error") == "name_is_closed"
 
