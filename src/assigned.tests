@@ -3,12 +3,12 @@ import random
 import tasks
 import server/scenarios
 import ./scenes {
-  Crew, Sale, Term, close, creek, date, log_in, ridge, run, sell, sign_up, span, with_camp,
+  Crew, Road, Sale, Term, close, creek, date, log_in, ridge, run, sell, sign_up, span, with_camp,
 }
 
 with scenarios
 
-const weak_creek = ("creek", `"meters":8000,"max_kg":30000`)
+const weak_creek = Road { name: "creek", meters: 8000, max_kg: 30_000 }
 
 fn expect_shut_out(sale: Sale) {
   expect sale.client.get("/contracts").int_at("items.size") == 0
@@ -144,7 +144,7 @@ test "a contract in calendar days stays so, and can be assigned after its deadli
 }
 
 test "a heavier truck than the contract's earns the new buyer nothing either" {
-  with_camp([ridge, ("flat", `"meters":8000,"max_kg":40000`)], staff => {
+  with_camp([ridge, Road { name: "flat", meters: 8000, max_kg: 40_000 }], staff => {
     ann = sell(staff, sign_up("ann"), "north", 40_000, 0, 20)
     _ = ann.haul(40_001, 1, 1)
     bo = ann.assign(staff.office, sign_up("bo"))
@@ -183,17 +183,20 @@ test "if the clock goes back, a day from before an assignment can be replanned a
 
 test "a single-operator road goes with the contract on later days, but not today" {
   has_detour = each(true, false)
-  with_camp(if has_detour { [creek, ("loop", `"meters":9000`)] } else { [creek] }, staff => {
-    ann = sell(staff, sign_up("ann"), "north", 40_000, 0, 20)
-    _ = ann.haul(40_000, 0, 1)
-    bo = ann.assign(staff.office, sign_up("bo"))
-    today = if has_detour { "0 rerouted loop" } else { "0 suspended road_taken" }
-    expect bo.days() == [today, "1 booked creek"]
-    expect bo.term() == Term { deadline: 20 }
+  with_camp(
+    if has_detour { [creek, Road { name: "loop", meters: 9000 }] } else { [creek] },
+    staff => {
+      ann = sell(staff, sign_up("ann"), "north", 40_000, 0, 20)
+      _ = ann.haul(40_000, 0, 1)
+      bo = ann.assign(staff.office, sign_up("bo"))
+      today = if has_detour { "0 rerouted loop" } else { "0 suspended road_taken" }
+      expect bo.days() == [today, "1 booked creek"]
+      expect bo.term() == Term { deadline: 20 }
 
-    expect bo.assign(staff.office, ann.client).days() == run(0, 1, "booked creek")
-    expect ann.term() == Term { deadline: 20 }
-  })
+      expect bo.assign(staff.office, ann.client).days() == run(0, 1, "booked creek")
+      expect ann.term() == Term { deadline: 20 }
+    },
+  )
 }
 
 test "a road that two contracts shared goes to the first booked, or today to the former buyer" {

@@ -2,7 +2,7 @@ import random { Rng }
 import ./closure { Closure }
 import ./land { Tract }
 import ./road { Revision, Road, Survey }
-import ./sample { closed, creek, forest_with, gorge, link, main_road, ridge, spur }
+import ./sample { closed, creek_id, forest_with, gorge_id, link_id, main_id, ridge_id, spur_id }
 
 const view = View.latest(5)
 
@@ -17,14 +17,14 @@ fn fit_north(closures: [Closure], booked: [Job], work: Work = :hauling(30_000)) 
 }
 
 test "a single-operator road is shared by one buyer's jobs, and not with another's" {
-  main_closed = [closed(:road(main_road), 5, 5)]
-  expect fit_north(main_closed, [haul("ann", "south", [link, gorge])]) == [creek, gorge]
-  expect fit_north(main_closed, [haul("bo", "south", [link, gorge])]) fails :road_taken
-  expect fit_north([], [haul("bo", "south", [spur, main_road])]) == [ridge, main_road]
+  main_closed = [closed(:road(main_id), 5, 5)]
+  expect fit_north(main_closed, [haul("ann", "south", [link_id, gorge_id])]) == [creek_id, gorge_id]
+  expect fit_north(main_closed, [haul("bo", "south", [link_id, gorge_id])]) fails :road_taken
+  expect fit_north([], [haul("bo", "south", [spur_id, main_id])]) == [ridge_id, main_id]
 }
 
 test "a job that doesn't fit says why" {
-  expect fit_north([closed(:road(ridge), 5, 5)], [], :hauling(30_001)) fails :no_route
+  expect fit_north([closed(:road(ridge_id), 5, 5)], [], :hauling(30_001)) fails :no_route
   expect fit_north(
     [closed(:soil(:clay), 5, 5)],
     [],
@@ -33,18 +33,18 @@ test "a job that doesn't fit says why" {
 }
 
 test "cutting needs no road" {
-  expect fit_north([closed(:road(ridge), 5, 5), closed(:road(creek), 5, 5)], [], :cutting)
+  expect fit_north([closed(:road(ridge_id), 5, 5), closed(:road(creek_id), 5, 5)], [], :cutting)
     .is_empty()
 }
 
 test "the check refuses a closed road, a gap and a clash, and ignores a suspended job" {
-  woods = forest_with([closed(:road(ridge), 5, 5)])
-  (ann, bo) = (haul("ann", "north", [creek, gorge]), haul("bo", "south", [link, gorge]))
-  expect checked_holds(woods, view, Holds(), [haul("ann", "north", [ridge, main_road])]) is none
-  expect checked_holds(woods, view, Holds(), [haul("ann", "north", [gorge])]) is none
+  woods = forest_with([closed(:road(ridge_id), 5, 5)])
+  (ann, bo) = (haul("ann", "north", [creek_id, gorge_id]), haul("bo", "south", [link_id, gorge_id]))
+  expect checked_holds(woods, view, Holds(), [haul("ann", "north", [ridge_id, main_id])]) is none
+  expect checked_holds(woods, view, Holds(), [haul("ann", "north", [gorge_id])]) is none
   expect checked_holds(woods, view, Holds(), [ann, bo]) is none
   expect checked_holds(woods, view, Holds(), [ann, Job { ..bo, status: :suspended(:road_taken) }])
-    == Map.of_pairs([(gorge, "ann")])
+    == Map.of_pairs([(gorge_id, "ann")])
 }
 
 fn replanned(closures: [Closure], jobs: [Job], kept: Holds = Holds()) -> List<Status> {
@@ -54,47 +54,51 @@ fn replanned(closures: [Closure], jobs: [Job], kept: Holds = Holds()) -> List<St
 }
 
 test "the only detour goes to whoever booked first" {
-  (ann, bo) = (haul("ann", "north", [ridge, main_road]), haul("bo", "south", [spur, main_road]))
-  main_closed = [closed(:road(main_road), 5, 5)]
+  (ann, bo) = (haul("ann", "north", [ridge_id, main_id]), haul("bo", "south", [spur_id, main_id]))
+  main_closed = [closed(:road(main_id), 5, 5)]
   expect replanned([], [ann, bo]) == [:booked, :booked]
-  expect replanned(main_closed, [ann, bo]) == [:rerouted([creek, gorge]), :suspended(:road_taken)]
-  expect replanned(main_closed, [bo, ann]) == [:rerouted([link, gorge]), :suspended(:road_taken)]
+  expect replanned(main_closed, [ann, bo])
+    == [:rerouted([creek_id, gorge_id]), :suspended(:road_taken)]
+  expect replanned(main_closed, [bo, ann])
+    == [:rerouted([link_id, gorge_id]), :suspended(:road_taken)]
 }
 
 test "a detour never takes a road from someone who has it" {
-  (ann, bo) = (haul("ann", "north", [ridge, main_road]), haul("bo", "south", [link, gorge]))
-  expect replanned([closed(:road(main_road), 5, 5)], [ann, bo])
-    == [:suspended(:road_taken), :booked]
+  (ann, bo) = (haul("ann", "north", [ridge_id, main_id]), haul("bo", "south", [link_id, gorge_id]))
+  expect replanned([closed(:road(main_id), 5, 5)], [ann, bo]) == [:suspended(:road_taken), :booked]
 }
 
 test "a job that leaves its detour frees it for an earlier one" {
-  ann = Job { ..haul("ann", "north", [ridge, main_road]), status: :suspended(:road_taken) }
+  ann = Job { ..haul("ann", "north", [ridge_id, main_id]), status: :suspended(:road_taken) }
   bo = Job {
-    ..haul("bo", "south", [spur, main_road]),
+    ..haul("bo", "south", [spur_id, main_id]),
     work: :hauling(9000),
-    status: :rerouted([link, gorge]),
+    status: :rerouted([link_id, gorge_id]),
   }
 
   // These leave the gorge as Ann's only way out.
-  closures = [closed(:road(ridge), 5, 5), closed(:road(link), 5, 5, stops: :trucks_over(9000))]
-  expect replanned(closures, [ann, bo]) == [:rerouted([creek, gorge]), :booked]
+  closures = [
+    closed(:road(ridge_id), 5, 5),
+    closed(:road(link_id), 5, 5, stops: :trucks_over(9000)),
+  ]
+  expect replanned(closures, [ann, bo]) == [:rerouted([creek_id, gorge_id]), :booked]
 }
 
 test "a job outside its contract stays suspended, and takes no road" {
-  ann = Job { ..haul("ann", "north", [creek, gorge]), status: :suspended(:outside_contract) }
-  bo = Job { ..haul("bo", "south", [link, gorge]), status: :suspended(:road_taken) }
+  ann = Job { ..haul("ann", "north", [creek_id, gorge_id]), status: :suspended(:outside_contract) }
+  bo = Job { ..haul("bo", "south", [link_id, gorge_id]), status: :suspended(:road_taken) }
   expect replanned([], [ann, bo]) == [:suspended(:outside_contract), :booked]
 }
 
 test "a kept road is its buyer's, even if another booked first, unless it may now be shared" {
-  (ann, bo) = (haul("ann", "north", [ridge, main_road]), haul("bo", "south", [spur, main_road]))
-  kept = Map.of_pairs([(gorge, Text("bo")), (ridge, Text("bo"))])
-  expect replanned([closed(:road(main_road), 5, 5)], [ann, bo], kept)
-    == [:suspended(:road_taken), :rerouted([link, gorge])]
+  (ann, bo) = (haul("ann", "north", [ridge_id, main_id]), haul("bo", "south", [spur_id, main_id]))
+  kept = Map.of_pairs([(gorge_id, Text("bo")), (ridge_id, Text("bo"))])
+  expect replanned([closed(:road(main_id), 5, 5)], [ann, bo], kept)
+    == [:suspended(:road_taken), :rerouted([link_id, gorge_id])]
 
   woods = forest_with([])
-  expect checked_holds(woods, view, kept, [ann]) == Map.of_pairs([(gorge, "bo")])
-  expect checked_holds(woods, view, kept, [haul("ann", "north", [creek, gorge])]) is none
+  expect checked_holds(woods, view, kept, [ann]) == Map.of_pairs([(gorge_id, "bo")])
+  expect checked_holds(woods, view, kept, [haul("ann", "north", [creek_id, gorge_id])]) is none
 }
 
 // Draws a road that has a new survey from one of the days, and is closed on some of them.

@@ -3,8 +3,8 @@ import json { Json }
 import time { Date }
 import server/scenarios { Reply }
 import ./scenes {
-  Crew, Place, Sale, Season, Stops, Term, close, creek, date, day_of, ridge, run, sell, sign_up,
-  span, with_camp,
+  Crew, Place, Road, Sale, Season, Stops, Term, close, creek, date, day_of, ridge, run, sell,
+  sign_up, span, with_camp,
 }
 
 with scenarios
@@ -163,13 +163,12 @@ test "a sale is in working days unless it says otherwise" {
   })
 }
 
-const shared_creek = ("creek", `"meters":8000`)
-const flat = ("flat", `"meters":5000,"max_kg":30000`)
+const shared_creek = Road { name: "creek", meters: 8000 }
+const flat = Road { name: "flat", meters: 5000, max_kg: 30_000 }
 
 test "a statement names no dead end and no road that's too weak, and is paged by entries" {
   with_camp([ridge, shared_creek, flat], staff => {
-    expect staff.office.put("/roads/spur", `{"from":"camp","to":"end","meters":500}`).status()
-      == 200
+    scenes.record_road(staff, Road { name: "spur", to: "end", meters: 500 })
     ann = sell(staff, sign_up("ann"), "north", 40_000, 1, 20)
     (on_ridge, on_creek) =
       (close(staff.office, :road("ridge"), 3, 8), close(staff.office, :road("creek"), 5, 10))
@@ -240,7 +239,7 @@ test "a statement goes by each day's surveys, and names nothing for a day that o
     ann = sell(staff, sign_up("ann"), "north", 40_000, 1, 20)
     wet = close(staff.office, :road("ridge"), 1, 3)
     scenarios.move_clock(72h)
-    scenes.survey_from_camp(staff, "ridge", `"meters":3000,"max_kg":30000`)
+    scenes.record_road(staff, Road { ..ridge, max_kg: 30_000 })
     expect statement(ann) == [("1-2 lost hauling", [wet]), ("3-4 lost hauling", [])]
   })
 }
@@ -299,9 +298,9 @@ test "a wet closure that's lifted and posted again is a new one, and earns its d
 test "a haul only takes a single-operator detour on the days when no shorter one is free" {
   with_camp(
     [
-      ("ridge", `"meters":1000`),
-      ("loop", `"meters":2000,"max_kg":30000`),
-      ("creek", `"meters":9000,"single_operator":true`),
+      Road { name: "ridge", meters: 1000 },
+      Road { name: "loop", meters: 2000, max_kg: 30_000 },
+      Road { name: "creek", meters: 9000, single_operator: true },
     ],
     staff => {
       ann = sell(staff, sign_up("ann"), "north", 40_000, 1, 30)

@@ -1,7 +1,7 @@
 import ./closure { Lift }
 import ./land { Tract }
 import ./road { Road }
-import ./sample { closed, creek, forest_with, main_road, ridge }
+import ./sample { closed, creek_id, forest_with, main_id, ridge_id }
 
 // Closures are posted after this sale, unless they say `posted: 1`.
 const sale = Contract { buyer: "ann", tract: "north", truck: 40_000, first: 10, last: 19, sold: 50 }
@@ -15,8 +15,8 @@ fn lost(closures: [Closure], booked: [(Day, Haul)] = [], under: Contract = sale)
 
 test "overlapping closures earn each day once" {
   closures = [
-    closed(:road(ridge), 11, 13),
-    closed(:road(main_road), 12, 14),
+    closed(:road(ridge_id), 11, 13),
+    closed(:road(main_id), 12, 14),
     closed(:soil(:clay), 13, 13),
   ]
   expect lost(closures) == [11, 12, 13, 14]
@@ -24,31 +24,33 @@ test "overlapping closures earn each day once" {
 }
 
 test "a closure that was known at the sale earns nothing, even under a new one" {
-  known = closed(:road(ridge), 11, 13, posted: 1)
+  known = closed(:road(ridge_id), 11, 13, posted: 1)
   expect lost([known]).is_empty()
-  expect lost([known, closed(:road(main_road), 12, 15)]) == [14, 15]
+  expect lost([known, closed(:road(main_id), 12, 15)]) == [14, 15]
 }
 
 test "a new closure that cuts the detour round a known one earns its days" {
-  closures = [closed(:road(ridge), 11, 13, posted: 1), closed(:road(creek), 13, 15)]
+  closures = [closed(:road(ridge_id), 11, 13, posted: 1), closed(:road(creek_id), 13, 15)]
   expect lost(closures, under: Contract { ..sale, truck: 30_000 }) == [13]
 }
 
 test "a closure earns nothing if there's a detour, or if it's somewhere else" {
-  expect lost([closed(:road(ridge), 11, 13)], under: Contract { ..sale, truck: 30_000 }).is_empty()
+  expect lost([closed(:road(ridge_id), 11, 13)], under: Contract { ..sale, truck: 30_000 })
+    .is_empty()
   expect lost([closed(:tract("south"), 11, 13), closed(:soil(:gravel), 11, 13)]).is_empty()
 }
 
 test "only the contract's own days count, including those of its extension" {
-  expect lost([closed(:road(ridge), 1, 10), closed(:road(ridge), 21, 30)]) == [10]
-  expect lost([closed(:road(ridge), 1, 10), closed(:road(ridge), 20, 22)]) == [10, 20, 21, 22]
-  expect lost([closed(:road(ridge), 19, 10_000)]).size == 9_982
-  expect lost([closed(:road(ridge), 11, 30)], under: Contract { ..sale, closed_on: 12 }) == [11, 12]
+  expect lost([closed(:road(ridge_id), 1, 10), closed(:road(ridge_id), 21, 30)]) == [10]
+  expect lost([closed(:road(ridge_id), 1, 10), closed(:road(ridge_id), 20, 22)]) == [10, 20, 21, 22]
+  expect lost([closed(:road(ridge_id), 19, 10_000)]).size == 9_982
+  expect lost([closed(:road(ridge_id), 11, 30)], under: Contract { ..sale, closed_on: 12 })
+    == [11, 12]
 }
 
 // `sale` has just the fields that earlier releases saved, and the store reads the rest as defaults.
 test "a contract from before there were working days keeps its deadline" {
-  woods = forest_with([closed(:soil(:clay), 20, 49, posted: 1), closed(:road(ridge), 11, 15)])
+  woods = forest_with([closed(:soil(:clay), 20, 49, posted: 1), closed(:road(ridge_id), 11, 15)])
   for (under, deadline) in [(sale, 24), (Contract { ..sale, extension_in: :working_days }, 54)] {
     expect of(Facts { woods, sale: under, site: woods.sites["north"] }, Bookings {}).deadline
       == deadline
@@ -57,23 +59,27 @@ test "a contract from before there were working days keeps its deadline" {
 
 test "a day that was sold for one kind of work is lost when that's stopped" {
   nest = closed(:tract("north"), 10, 19, posted: 1, stops: :cutting)
-  expect lost([nest, closed(:road(ridge), 11, 11), closed(:soil(:clay), 12, 12, stops: :cutting)])
-    == [11]
+  expect lost([
+    nest,
+    closed(:road(ridge_id), 11, 11),
+    closed(:soil(:clay), 12, 12, stops: :cutting),
+  ]) == [11]
 }
 
 test "a lift gives days back, and those that were sold as open can be lost" {
-  expect lost([Closure { ..closed(:road(ridge), 11, 15), lifts: [Lift { serial: 101, from: 13 }] }])
-    == [11, 12]
+  expect lost([
+    Closure { ..closed(:road(ridge_id), 11, 15), lifts: [Lift { serial: 101, from: 13 }] },
+  ]) == [11, 12]
 
-  (known, later) = (closed(:road(ridge), 11, 15, posted: 1), closed(:road(main_road), 14, 14))
+  (known, later) = (closed(:road(ridge_id), 11, 15, posted: 1), closed(:road(main_id), 14, 14))
   expect lost([Closure { ..known, lifts: [Lift { serial: 49, from: 13 }] }, later]) == [14]
   expect lost([Closure { ..known, lifts: [Lift { serial: 51, from: 13 }] }, later]).is_empty()
 }
 
 test "a day is lost if its haul is suspended, and not if it goes ahead" {
   expect lost([], [(12, :suspended(30_000))]) == [12]
-  expect lost([closed(:road(ridge), 11, 12)], [(12, :goes_ahead)]) == [11]
-  expect lost([closed(:road(ridge), 12, 12, posted: 1)], [(12, :suspended(40_000))]).is_empty()
+  expect lost([closed(:road(ridge_id), 11, 12)], [(12, :goes_ahead)]) == [11]
+  expect lost([closed(:road(ridge_id), 12, 12, posted: 1)], [(12, :suspended(40_000))]).is_empty()
 }
 
 // North's trucks cross a square of 4,900 roads, and leave it by the roads `upper` and then `lower`.

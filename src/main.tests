@@ -35,9 +35,7 @@ fn in_forest(scene: fn()) { with_forest(_ => scene()) }
 // tract has their name, so that their statement does too.
 fn set_up_customer(name: Str) -> Customer {
   staff = Crew { office: log_in("olga"), forester: log_in("fred") }
-  for tract in ["{name}-unsold", "{name}"] {
-    _ = staff.office.put("/tracts/{tract}", `{"soil":"clay","landing":"camp"}`)
-  }
+  for tract in ["{name}-unsold", "{name}"] { scenes.record_tract(staff, tract, "clay", "camp") }
 
   (sale, spare) = (sell(staff, sign_up(name), name), log_in(name))
   _ = close(staff.office, :tract(name), 19, 19, "wildlife")

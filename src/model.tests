@@ -630,12 +630,7 @@ fn run_history(seed: Int) {
 // short and fully booked, so buyers keep freeing roads for each other, and moving their deadlines.
 fn run_crowded_history(seed: Int, weights: [(Step, Size)], known_closures: Size = 0) {
   var rng = random.new(seed)
-  scenes.with_server(() => {
-    staff = Crew {
-      office: scenes.appoint("olga", "office"),
-      forester: scenes.appoint("fred", "forester"),
-    }
-
+  scenes.with_roads([], staff => {
     var model = Model { past: [], now: World { roads: Map(), bans: [] }, deals: [] }
     for (name, from, to, meters) in [
       ("main", "camp", "highway", 1000),
@@ -650,8 +645,7 @@ fn run_crowded_history(seed: Int, weights: [(Step, Size)], known_closures: Size 
 
     buyers = [scenes.sign_up("ann"), scenes.sign_up("bo")]
     for plot in plots {
-      body = json.object().put("soil", plot.soil).put("landing", plot.landing).finish()
-      expect staff.office.put("/tracts/{plot.name}", body).status() == 200
+      scenes.record_tract(staff, plot.name, plot.soil, plot.landing)
     }
 
     for _ in 0..known_closures {

@@ -1,6 +1,6 @@
 import ./closure { Closure, Lift }
 import ./land { Tract }
-import ./sample { closed, creek, forest_with, gorge, link, main_road, ridge, spur }
+import ./sample { closed, creek_id, forest_with, gorge_id, link_id, main_id, ridge_id, spur_id }
 
 fn north(woods: Forest, truck: Kg, day: Int = 5) -> Trip {
   Trip { landing: woods.sites["north"].landing, truck, view: View.latest(day) }
@@ -12,23 +12,31 @@ fn shortest(woods: Forest, trip: Trip, holds: Holds = Map()) -> Route? {
 }
 
 test "the shortest open route that bears the truck is found" {
-  woods = forest_with([closed(:road(ridge), 5, 5)])
-  expect shortest(woods, north(woods, 40_000, day: 4)) == [ridge, main_road]
-  expect shortest(woods, north(woods, 30_000)) == [creek, gorge]
+  woods = forest_with([closed(:road(ridge_id), 5, 5)])
+  expect shortest(woods, north(woods, 40_000, day: 4)) == [ridge_id, main_id]
+  expect shortest(woods, north(woods, 30_000)) == [creek_id, gorge_id]
   expect shortest(woods, north(woods, 30_001)) is none
 }
 
 test "a route keeps off the roads that others hold" {
-  woods = forest_with([closed(:road(ridge), 5, 5)])
+  woods = forest_with([closed(:road(ridge_id), 5, 5)])
   trip = north(woods, 30_000)
-  expect shortest(woods, trip, Map.of_pairs([(gorge, "ann")])) == [creek, gorge]
-  expect shortest(woods, trip, Map.of_pairs([(gorge, "bo")])) == [creek, link, spur, main_road]
+  expect shortest(woods, trip, Map.of_pairs([(gorge_id, "ann")])) == [creek_id, gorge_id]
+  expect shortest(woods, trip, Map.of_pairs([(gorge_id, "bo")]))
+    == [creek_id, link_id, spur_id, main_id]
 }
 
 test "a way out starts at the landing, has no gaps, and ends at the highway" {
   woods = forest_with([])
-  expect is_way_out(woods, [ridge, main_road], north(woods, 1))
-  for route in [List<RoadId>(), [ridge], [main_road], [ridge, gorge], [main_road, ridge], [99]] {
+  expect is_way_out(woods, [ridge_id, main_id], north(woods, 1))
+  for route in [
+    List<RoadId>(),
+    [ridge_id],
+    [main_id],
+    [ridge_id, gorge_id],
+    [main_id, ridge_id],
+    [99],
+  ] {
     expect not is_way_out(woods, route, north(woods, 1))
   }
 }
@@ -73,7 +81,7 @@ test "a finder agrees with a plain search, whatever it found before" (
 }
 
 test "a road is on a route even if it's closed, but not if it's only joined by weak ones" {
-  woods = forest_with([closed(:road(ridge), 5, 5)])
+  woods = forest_with([closed(:road(ridge_id), 5, 5)])
   expect roads_on_routes(woods, north(woods, 30_000)).all(is_on => is_on)
   expect roads_on_routes(woods, north(woods, 30_001)) == [true, true, false, false, false, false]
 }

@@ -6,12 +6,12 @@ import ./forest { Forest }
 import ./land { Name, Tract }
 import ./road { Kg, Meters, Revision, Road, RoadId, Serial, Survey }
 
-pub const ridge: RoadId = 0
-pub const main_road: RoadId = 1
-pub const spur: RoadId = 2
-pub const creek: RoadId = 3
-pub const gorge: RoadId = 4
-pub const link: RoadId = 5
+pub const ridge_id: RoadId = 0
+pub const main_id: RoadId = 1
+pub const spur_id: RoadId = 2
+pub const creek_id: RoadId = 3
+pub const gorge_id: RoadId = 4
+pub const link_id: RoadId = 5
 
 pub fn new_road(
   name: Name,

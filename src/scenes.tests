@@ -31,6 +31,36 @@ pub fn appoint(name: Str, role: Str) -> TestClient {
 
 pub data Crew { office: TestClient, forester: TestClient }
 
+pub data Road {
+  name: Text,
+  from: Text = "camp",
+  to: Text = "highway",
+  meters: Int,
+  max_kg: Int? = none,
+  single_operator: Bool = false,
+}
+
+pub fn record_road(staff: Crew, road: Road) {
+  ends = json.object().put("from", road.from).put("to", road.to)
+  var body = ends.put("meters", road.meters).put("single_operator", road.single_operator)
+  if road.max_kg is some(limit) { body = body.put("max_kg", limit) }
+  expect staff.office.put("/roads/{road.name}", body.finish()).status() == 200
+}
+
+pub fn record_tract(staff: Crew, name: Str, soil: Str, landing: Str) {
+  body = json.object().put("soil", soil).put("landing", landing)
+  expect staff.office.put("/tracts/{name}", body.finish()).status() == 200
+}
+
+// Runs a scene with these roads, and no tracts.
+pub fn with_roads(roads: [Road], scene: fn(Crew)) {
+  with_server(() => {
+    staff = Crew { office: appoint("olga", "office"), forester: appoint("fred", "forester") }
+    for road in roads { record_road(staff, road) }
+    scene(staff)
+  })
+}
+
 // Runs a scene in this forest, where the tract north lands at camp, and south at mill.
 //
 //     camp ------ ridge ------ fork ------ main ------- highway
@@ -43,46 +73,31 @@ pub data Crew { office: TestClient, forester: TestClient }
 //       |                        |                         |
 //       +--------------------- ford -----------------------+
 pub fn with_forest(scene: fn(Crew)) {
-  with_server(() => {
-    staff = Crew { office: appoint("olga", "office"), forester: appoint("fred", "forester") }
-    for (path, body) in [
-      ("/roads/ridge", `{"from":"camp","to":"fork","meters":1000}`),
-      ("/roads/main", `{"from":"fork","to":"highway","meters":2000}`),
-      ("/roads/spur", `{"from":"fork","to":"mill","meters":1000}`),
-      ("/roads/creek", `{"from":"camp","to":"ford","meters":4000,"max_kg":30000}`),
-      ("/roads/gorge", `{"from":"ford","to":"highway","meters":4000,"single_operator":true}`),
-      ("/roads/link", `{"from":"ford","to":"mill","meters":3000,"max_kg":30000}`),
-      ("/tracts/north", `{"soil":"clay","landing":"camp"}`),
-      ("/tracts/south", `{"soil":"gravel","landing":"mill"}`),
-    ] {
-      expect staff.office.put(path, body).status() == 200
-    }
-
+  roads = [
+    Road { name: "ridge", from: "camp", to: "fork", meters: 1000 },
+    Road { name: "main", from: "fork", to: "highway", meters: 2000 },
+    Road { name: "spur", from: "fork", to: "mill", meters: 1000 },
+    Road { name: "creek", from: "camp", to: "ford", meters: 4000, max_kg: 30_000 },
+    Road { name: "gorge", from: "ford", to: "highway", meters: 4000, single_operator: true },
+    Road { name: "link", from: "ford", to: "mill", meters: 3000, max_kg: 30_000 },
+  ]
+  with_roads(roads, staff => {
+    record_tract(staff, "north", "clay", "camp")
+    record_tract(staff, "south", "gravel", "mill")
     scene(staff)
   })
 }
 
-// Roads for `with_camp`. The creek is the longest, and is for a single operator.
-pub const ridge = ("ridge", `"meters":3000`)
-pub const creek = ("creek", `"meters":8000,"single_operator":true`)
+// Roads for `with_camp`, which run straight from camp to the highway.
+pub const ridge = Road { name: "ridge", meters: 3000 }
+pub const creek = Road { name: "creek", meters: 8000, single_operator: true }
 
-// Runs a scene in which north and south both land at camp, and each of these roads runs from there
-// to the highway. A road is its name, and the rest of its fields.
-pub fn with_camp(roads: [(Str, Str)], scene: fn(Crew)) {
-  with_server(() => {
-    staff = Crew { office: appoint("olga", "office"), forester: appoint("fred", "forester") }
-    for (name, fields) in roads { survey_from_camp(staff, name, fields) }
-    for name in ["north", "south"] {
-      expect staff.office.put("/tracts/{name}", `{"soil":"clay","landing":"camp"}`).status() == 200
-    }
-
+// Runs a scene with these roads, in which north and south are both clay, and land at camp.
+pub fn with_camp(roads: [Road], scene: fn(Crew)) {
+  with_roads(roads, staff => {
+    for name in ["north", "south"] { record_tract(staff, name, "clay", "camp") }
     scene(staff)
   })
-}
-
-pub fn survey_from_camp(staff: Crew, name: Str, fields: Str) {
-  body = "\{\"from\":\"camp\",\"to\":\"highway\",{fields}}"
-  expect staff.office.put("/roads/{name}", body).status() == 200
 }
 
 // A closure's parts, as README.md gives them.

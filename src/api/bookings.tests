@@ -1,6 +1,6 @@
 import tasks
 import server/scenarios
-import /src/scenes { Term, close, creek, ridge, run, sell, sign_up, with_camp, with_forest }
+import /src/scenes { Road, Term, close, creek, ridge, run, sell, sign_up, with_camp, with_forest }
 
 with scenarios
 
@@ -106,8 +106,8 @@ test "a new survey moves the hauls that are still to come, and no others" {
     for sale in [ann, bo] { _ = sale.haul(30_000, 0, 1) }
     scenarios.move_clock(24h)
 
-    narrowed = `{"from":"fork","to":"highway","meters":2000,"single_operator":true}`
-    expect staff.office.put("/roads/main", narrowed).status() == 200
+    narrowed = Road { name: "main", from: "fork", meters: 2000, single_operator: true }
+    scenes.record_road(staff, narrowed)
     expect ann.days() == ["0 booked ridge main", "1 booked ridge main"]
     expect bo.days() == ["0 booked spur main", "1 rerouted link gorge"]
   })
@@ -258,12 +258,8 @@ test "if the clock goes back a day, a contract that was closed out still keeps t
 
 test "a detour that a haul leaves goes to the first in line, and not to its buyer's later haul" {
   with_forest(staff => {
-    for (path, body) in [
-      ("/roads/track", `{"from":"fork","to":"highway","meters":1000,"max_kg":9000}`),
-      ("/tracts/east", `{"soil":"rock","landing":"fork"}`),
-    ] {
-      expect staff.office.put(path, body).status() == 200
-    }
+    scenes.record_road(staff, Road { name: "track", from: "fork", meters: 1000, max_kg: 9000 })
+    scenes.record_tract(staff, "east", "rock", "fork")
 
     (ann, bo) = (sell(staff, sign_up("ann"), "north"), sell(staff, sign_up("bo"), "south"))
     bo_again = sell(staff, bo.client, "east")
@@ -283,8 +279,8 @@ test "a detour that a haul leaves goes to the first in line, and not to its buye
 }
 
 test "a haul that goes back to its booked route today keeps its detour until midnight" {
-  weak_ridge = ("ridge", `"meters":3000,"max_kg":30000`)
-  with_camp([weak_ridge, ("bench", `"meters":4000`), creek], staff => {
+  weak_ridge = Road { name: "ridge", meters: 3000, max_kg: 30_000 }
+  with_camp([weak_ridge, Road { name: "bench", meters: 4000 }, creek], staff => {
     (ann, bo) = (sell(staff, sign_up("ann"), "north"), sell(staff, sign_up("bo"), "south", 40_000))
     _ = ann.haul(30_000, 0, 2)
     _ = bo.haul(40_000, 0, 2)
@@ -328,7 +324,7 @@ test "a road that's kept for a buyer serves their other contracts" {
 }
 
 test "a haul has its road from midnight, and others go round it once it's stopped" {
-  with_camp([creek, ("loop", `"meters":9000`)], staff => {
+  with_camp([creek, Road { name: "loop", meters: 9000 }], staff => {
     (ann, bo) = (sell(staff, sign_up("ann"), "north"), sell(staff, sign_up("bo"), "south"))
     _ = ann.haul(30_000, 1, 2)
     scenarios.move_clock(24h)
@@ -344,15 +340,15 @@ test "a kept road outlasts a survey, unless that lets buyers share it" {
   with_camp([creek], staff => {
     (ann, bo) = (sell(staff, sign_up("ann"), "north"), sell(staff, sign_up("bo"), "south"))
     _ = ann.haul(40_000, 0, 0)
-    scenes.survey_from_camp(staff, "creek", `"meters":8000,"single_operator":true,"max_kg":30000`)
+    scenes.record_road(staff, Road { ..creek, max_kg: 30_000 })
     expect ann.days() == ["0 suspended no_route"]
     expect scenes.skipped(bo.haul(30_000, 0, 0)) == ["0 road_taken"]
 
-    scenes.survey_from_camp(staff, "creek", `"meters":8000,"max_kg":30000`)
+    scenes.record_road(staff, Road { ..creek, max_kg: 30_000, single_operator: false })
     expect bo.haul(30_000, 0, 0).status() == 201
 
     // Ann's use was before the road was made single-operator again, so it doesn't count.
-    scenes.survey_from_camp(staff, "creek", creek.1)
+    scenes.record_road(staff, creek)
     expect ann.days() + bo.days() == ["0 suspended road_taken", "0 booked creek"]
   })
 }

@@ -1,6 +1,6 @@
 import random
 import server/scenarios
-import /src/scenes { Term, close, creek, ridge, run, sign_up, span, with_camp, with_forest }
+import /src/scenes { Road, Term, close, creek, ridge, run, sign_up, span, with_camp, with_forest }
 
 with scenarios
 
@@ -101,8 +101,7 @@ test "days that have been lost stay lost after a lift and a stronger bridge" {
     scenes.lift(staff.forester, wet, 5)
     expect ann.term() == Term { lost: span(0, 4), deadline: 35 }
 
-    expect staff.office.put("/roads/creek", `{"from":"camp","to":"ford","meters":4000}`).status()
-      == 200
+    scenes.record_road(staff, Road { name: "creek", to: "ford", meters: 4000 })
     expect ann.term() == Term { lost: span(0, 2), deadline: 33 }
   })
 }
@@ -181,7 +180,7 @@ test "whatever buyers book and cancel, they only earn a day that the forest took
 }
 
 test "a heavier truck than the contract's only earns the days that the contract's truck loses" {
-  with_camp([ridge, ("flat", `"meters":8000,"max_kg":40000`)], staff => {
+  with_camp([ridge, Road { name: "flat", meters: 8000, max_kg: 40_000 }], staff => {
     ann = scenes.sell(staff, sign_up("ann"), "north", 40_000)
     _ = ann.haul(40_001, 1, 10)
     _ = close(staff.forester, :road("ridge"), 1, 10)

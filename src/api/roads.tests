@@ -3,13 +3,13 @@ import /src/scenes { appoint, close, sign_up, with_server }
 
 with scenarios
 
-const ridge = `{"from":"camp","to":"highway","meters":900,"max_kg":30000}`
+const ridge_form = `{"from":"camp","to":"highway","meters":900,"max_kg":30000}`
 
 test "the office records a road and surveys it again" {
   with_server(() => {
     (office, ann) = (appoint("olga", "office"), sign_up("ann"))
-    expect ann.put("/roads/ridge", ridge).status() == 403
-    expect office.put("/roads/ridge", ridge).status() == 200
+    expect ann.put("/roads/ridge", ridge_form).status() == 403
+    expect office.put("/roads/ridge", ridge_form).status() == 200
     expect ann.get("/roads/ridge").body
       == `{"name":"ridge","from":"camp","to":"highway","meters":900,"max_kg":30000,"single_operator":false}`
 
@@ -18,15 +18,15 @@ test "the office records a road and surveys it again" {
     expect ann.get("/roads").json_at("items.0.single_operator") == "true"
 
     for (good, bad) in [("highway", "camp"), ("900", "0"), ("30000", "0"), ("max_kg", "max_kgs")] {
-      expect office.put("/roads/ridge", ridge.replace(good, bad)).status() == 400
+      expect office.put("/roads/ridge", ridge_form.replace(good, bad)).status() == 400
     }
   })
 }
 
 test "a road is moved by retiring it and recording it again" {
   with_server(() => {
-    (office, moved) = (appoint("olga", "office"), ridge.replace("camp", "ford"))
-    expect office.put("/roads/ridge", ridge).status() == 200
+    (office, moved) = (appoint("olga", "office"), ridge_form.replace("camp", "ford"))
+    expect office.put("/roads/ridge", ridge_form).status() == 200
     expect office.put("/roads/ridge", moved).text_at("error") == "ends_differ"
 
     expect office.delete("/roads/ridge").status() == 204
@@ -39,12 +39,12 @@ test "a road is moved by retiring it and recording it again" {
 test "recording a road again can't quietly open it" {
   with_server(() => {
     office = appoint("olga", "office")
-    expect office.put("/roads/ridge", ridge).status() == 200
+    expect office.put("/roads/ridge", ridge_form).status() == 200
     wet = close(office, :road("ridge"), 0, 8)
     expect office.delete("/roads/ridge").status() == 204
-    expect office.put("/roads/ridge", ridge).text_at("error") == "name_is_closed"
+    expect office.put("/roads/ridge", ridge_form).text_at("error") == "name_is_closed"
 
     scenes.lift(office, wet, 0)
-    expect office.put("/roads/ridge", ridge).status() == 200
+    expect office.put("/roads/ridge", ridge_form).status() == 200
   })
 }
