@@ -224,3 +224,29 @@ pub fn Sale.term(self) -> Term {
     deadline: day_of(json.decode<Date>(shown.json_at("deadline"))),
   }
 }
+
+data Named is Json { id: Text }
+
+data ListedEntry is Json {
+  first: Date,
+  last: Date,
+  days: Int,
+  kind: Text,
+  stopped: List<Text>,
+  road_taken: Bool,
+  closures: List<Named>,
+}
+
+// Describes each entry, as in "5-9 lost hauling", with the ids of its closures.
+pub fn entries(page: Reply) -> List<(Text, List<Text>)> {
+  json.decode<List<ListedEntry>>(page.json_at("items")).map(it => {
+    (first, last) = (day_of(it.first), day_of(it.last))
+    expect it.days == last - first + 1
+    words = [it.kind] + it.stopped + if it.road_taken { ["road_taken"] } else { [] }
+    ("{first}-{last} {words.join(" ")}", it.closures.map(named => named.id))
+  })
+}
+
+pub fn Sale.statement(self) -> List<(Text, List<Text>)> {
+  entries(@client.get("{@path}/statement"))
+}

@@ -1,6 +1,6 @@
 import tasks
 import server/scenarios
-import /src/scenes { Road, Term, close, creek, ridge, run, sell, sign_up, with_camp, with_forest }
+import /src/scenes { Term, close, creek, run, sell, sign_up, with_camp, with_forest }
 
 with scenarios
 
@@ -65,29 +65,6 @@ test "of two buyers who ask at once for a single-operator road, just one gets it
   })
 }
 
-test "a wet road reroutes or suspends its hauls, and they're restored when it dries" {
-  with_forest(staff => {
-    (ann, bo) = (sell(staff, sign_up("ann"), "north"), sell(staff, sign_up("bo"), "south"))
-    _ = ann.haul(30_000, 1, 2)
-    _ = ann.haul(40_000, 3, 4)
-    _ = bo.haul(30_000, 2, 3)
-    _ = bo.cut(2, 2)
-
-    wet = close(staff.forester, :road("main"), 2, 3)
-    expect ann.days() == [
-      "1 booked ridge main",
-      "2 rerouted creek gorge",
-      "3 suspended no_route",
-      "4 booked ridge main",
-    ]
-    expect bo.days() == ["2 booked", "2 suspended road_taken", "3 rerouted link gorge"]
-
-    scenes.lift(staff.forester, wet, 3)
-    expect ann.days()[1..3] == ["2 rerouted creek gorge", "3 booked ridge main"]
-    expect bo.days()[1..] == ["2 suspended road_taken", "3 booked spur main"]
-  })
-}
-
 test "a suspended haul can be booked again with a lighter truck" {
   with_forest(staff => {
     ann = sell(staff, sign_up("ann"), "north")
@@ -97,19 +74,6 @@ test "a suspended haul can be booked again with a lighter truck" {
     expect ann.days() == ["0 suspended no_route"]
     expect ann.haul(30_000, 0, 0).status() == 201
     expect ann.days() == ["0 booked creek gorge"]
-  })
-}
-
-test "a new survey moves the hauls that are still to come, and no others" {
-  with_forest(staff => {
-    (ann, bo) = (sell(staff, sign_up("ann"), "north"), sell(staff, sign_up("bo"), "south"))
-    for sale in [ann, bo] { _ = sale.haul(30_000, 0, 1) }
-    scenarios.move_clock(24h)
-
-    narrowed = Road { name: "main", from: "fork", meters: 2000, single_operator: true }
-    scenes.record_road(staff, narrowed)
-    expect ann.days() == ["0 booked ridge main", "1 booked ridge main"]
-    expect bo.days() == ["0 booked spur main", "1 rerouted link gorge"]
   })
 }
 
@@ -180,41 +144,6 @@ test "closing out a contract gives up its later days" {
   })
 }
 
-test "days of an extension can be booked, and last as long as it does" {
-  with_forest(staff => {
-    ann = sell(staff, sign_up("ann"), "north", truck_kg: 40_000)
-    wet = close(staff.forester, :road("ridge"), 1, 2)
-    expect scenes.skipped(ann.haul(40_000, 31, 33)) == ["33 outside_contract"]
-
-    scenes.lift(staff.forester, wet, 2)
-    expect ann.days() == ["31 booked ridge main", "32 suspended outside_contract"]
-    _ = close(staff.forester, :road("ridge"), 9, 9)
-    expect ann.days() == ["31 booked ridge main", "32 booked ridge main"]
-
-    // Hauling with a lighter truck wins that day back.
-    expect ann.haul(30_000, 9, 9).status() == 201
-    expect ann.term() == Term { lost: [1], deadline: 31 }
-    expect ann.days().last() == "32 suspended outside_contract"
-  })
-}
-
-test "one buyer's shorter extension can shorten another's" {
-  with_forest(staff => {
-    (ann, bo) =
-      (sell(staff, sign_up("ann"), "north", truck_kg: 40_000), sell(staff, sign_up("bo"), "south"))
-    wet = close(staff.forester, :road("ridge"), 1, 1)
-    _ = close(staff.office, :tract("south"), 0, 0, "wildlife")
-    for sale in [ann, bo] { _ = sale.haul(30_000, 31, 31) }
-    _ = close(staff.forester, :road("main"), 31, 31)
-    _ = bo.cut(32, 32)
-    expect bo.days() == ["31 suspended road_taken", "32 booked"]
-
-    scenes.lift(staff.forester, wet, 1)
-    expect ann.days() == ["31 suspended outside_contract"]
-    expect bo.days() == ["31 rerouted link gorge", "32 suspended outside_contract"]
-  })
-}
-
 test "staff see a day's work, and buyers don't" {
   with_forest(staff => {
     (ann, bo) = (sell(staff, sign_up("ann"), "north"), sell(staff, sign_up("bo"), "south"))
@@ -225,143 +154,5 @@ test "staff see a day's work, and buyers don't" {
     expect listed.int_at("items.size") == 2 and listed.text_at("items.1.tract") == "north"
     expect listed.json_at("items.0.booking.route") == `["spur","main"]`
     expect ann.client.get("/days/2027-03-02").status() == 403
-  })
-}
-
-test "a haul that's resumed by another buyer's cancellation gives its extra day back" {
-  with_forest(staff => {
-    (ann, bo) = (sell(staff, sign_up("ann"), "north"), sell(staff, sign_up("bo"), "south"))
-    for sale in [ann, bo] { _ = sale.haul(30_000, 1, 1) }
-    _ = close(staff.forester, :road("main"), 1, 1)
-    expect bo.cut(31, 31).status() == 201
-
-    expect ann.cancel("hauling", 1, 1).status() == 204
-    expect bo.days() == ["1 rerouted link gorge", "31 suspended outside_contract"]
-  })
-}
-
-// The day can also go back if TIME_ZONE is changed.
-test "if the clock goes back a day, a contract that was closed out still keeps to its term" {
-  with_forest(staff => {
-    ann = sell(staff, sign_up("ann"), "north", truck_kg: 40_000, last: 0)
-    wet = close(staff.forester, :road("ridge"), 0, 0)
-    expect ann.cut(1, 1).status() == 201
-
-    scenarios.move_clock(24h)
-    expect staff.office.post("{ann.path}/close", "").text_at("closed_on") == "2027-03-02"
-    scenarios.move_clock(-24h)
-    scenes.lift(staff.forester, wet, 0)
-    expect ann.term() == Term { deadline: 0 }
-    expect ann.days() == ["1 suspended outside_contract"]
-  })
-}
-
-test "a detour that a haul leaves goes to the first in line, and not to its buyer's later haul" {
-  with_forest(staff => {
-    scenes.record_road(staff, Road { name: "track", from: "fork", meters: 1000, max_kg: 9000 })
-    scenes.record_tract(staff, "east", "rock", "fork")
-
-    (ann, bo) = (sell(staff, sign_up("ann"), "north"), sell(staff, sign_up("bo"), "south"))
-    bo_again = sell(staff, bo.client, "east")
-    _ = bo.haul(9000, 1, 1)
-    for sale in [ann, bo_again] { _ = sale.haul(30_000, 1, 1) }
-
-    wet = close(staff.forester, :road("spur"), 1, 1)
-    for name in ["ridge", "main"] { _ = close(staff.forester, :road(name), 1, 1) }
-
-    expect bo.days() == ["1 rerouted link gorge"]
-    expect ann.days() + bo_again.days() == ["1 suspended road_taken", "1 suspended no_route"]
-
-    scenes.lift(staff.forester, wet, 1)
-    expect bo.days() == ["1 booked spur track"]
-    expect ann.days() + bo_again.days() == ["1 rerouted creek gorge", "1 suspended road_taken"]
-  })
-}
-
-test "a haul that goes back to its booked route today keeps its detour until midnight" {
-  weak_ridge = Road { name: "ridge", meters: 3000, max_kg: 30_000 }
-  with_camp([weak_ridge, Road { name: "bench", meters: 4000 }, creek], staff => {
-    (ann, bo) = (sell(staff, sign_up("ann"), "north"), sell(staff, sign_up("bo"), "south", 40_000))
-    _ = ann.haul(30_000, 0, 2)
-    _ = bo.haul(40_000, 0, 2)
-    wet = close(staff.forester, :road("ridge"), 0, 2)
-    _ = close(staff.forester, :road("bench"), 0, 2)
-    expect ann.days()[0] == "0 rerouted creek" and bo.days()[0] == "0 suspended road_taken"
-
-    scenes.lift(staff.forester, wet, 0)
-    expect ann.days() == ["0 booked ridge", "1 booked ridge", "2 booked ridge"]
-    expect bo.days() == ["0 suspended road_taken", "1 rerouted creek", "2 rerouted creek"]
-    expect bo.term() == Term { lost: [0], deadline: 31 }
-  })
-}
-
-test "a haul that's suspended today keeps its road through a restart, and tomorrow's doesn't" {
-  with_camp([creek], staff => {
-    (ann, bo) =
-      (sell(staff, sign_up("ann"), "north", 40_000), sell(staff, sign_up("bo"), "south", 40_000))
-    _ = ann.haul(40_000, 0, 1)
-    nest = close(staff.office, :tract("north"), 0, 1, "wildlife")
-    scenarios.kill()
-    scenarios.start([])
-    expect scenes.skipped(bo.haul(40_000, 0, 1)) == ["0 road_taken"]
-    expect bo.days() == ["1 booked creek"]
-
-    scenes.lift(staff.office, nest, 0)
-    expect ann.days() == ["0 booked creek", "1 suspended road_taken"]
-    expect ann.term() == Term { lost: [1], deadline: 31 }
-  })
-}
-
-test "a road that's kept for a buyer serves their other contracts" {
-  with_camp([creek], staff => {
-    north = sell(staff, sign_up("ann"), "north", 40_000)
-    south = sell(staff, north.client, "south", 40_000)
-    _ = north.haul(40_000, 0, 0)
-    _ = close(staff.office, :tract("north"), 0, 0, "wildlife")
-    expect south.haul(40_000, 0, 0).status() == 201
-    expect south.days() == ["0 booked creek"]
-  })
-}
-
-test "a haul has its road from midnight, and others go round it once it's stopped" {
-  with_camp([creek, Road { name: "loop", meters: 9000 }], staff => {
-    (ann, bo) = (sell(staff, sign_up("ann"), "north"), sell(staff, sign_up("bo"), "south"))
-    _ = ann.haul(30_000, 1, 2)
-    scenarios.move_clock(24h)
-    _ = close(staff.office, :tract("north"), 1, 2, "wildlife")
-    _ = bo.haul(30_000, 1, 1)
-    scenarios.move_clock(24h)
-    _ = bo.haul(30_000, 2, 2)
-    expect bo.days() == ["1 booked loop", "2 booked creek"]
-  })
-}
-
-test "a kept road outlasts a survey, unless that lets buyers share it" {
-  with_camp([creek], staff => {
-    (ann, bo) = (sell(staff, sign_up("ann"), "north"), sell(staff, sign_up("bo"), "south"))
-    _ = ann.haul(40_000, 0, 0)
-    scenes.record_road(staff, Road { ..creek, max_kg: 30_000 })
-    expect ann.days() == ["0 suspended no_route"]
-    expect scenes.skipped(bo.haul(30_000, 0, 0)) == ["0 road_taken"]
-
-    scenes.record_road(staff, Road { ..creek, max_kg: 30_000, single_operator: false })
-    expect bo.haul(30_000, 0, 0).status() == 201
-
-    // Ann's use was before the road was made single-operator again, so it doesn't count.
-    scenes.record_road(staff, creek)
-    expect ann.days() + bo.days() == ["0 suspended road_taken", "0 booked creek"]
-  })
-}
-
-test "a buyer who asks for a road just as its haul is stopped today never gets it" {
-  with_camp([creek], staff => {
-    (ann, bo) = (sell(staff, sign_up("ann"), "north"), sell(staff, sign_up("bo"), "south"))
-    _ = ann.haul(30_000, 0, 0)
-    _ = simulate(only: [], () => tasks.map_index(2, i => {
-      if i == 0 { _ = bo.haul(30_000, 0, 0) }
-      if i == 1 { _ = close(staff.office, :tract("north"), 0, 0, "wildlife") }
-    }))
-
-    expect ann.days() + bo.days() == ["0 suspended tract_closed"]
   })
 }

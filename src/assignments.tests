@@ -3,7 +3,7 @@ import random
 import tasks
 import server/scenarios
 import ./scenes {
-  Crew, Road, Sale, Term, close, creek, date, log_in, ridge, run, sell, sign_up, span, with_camp,
+  Road, Sale, Term, close, creek, log_in, ridge, run, sell, sign_up, span, with_camp,
 }
 
 with scenarios
