@@ -3,7 +3,7 @@ import random
 import tasks
 import server/scenarios
 import ./scenes {
-  Road, Sale, Term, close, creek, log_in, ridge, run, sell, sign_up, span, with_camp,
+  Road, Sale, Term, close, creek, is_refused, log_in, ridge, run, sell, sign_up, span, with_camp,
 }
 
 with scenarios
@@ -121,8 +121,7 @@ test "an assignment needs the office, a member and an open contract" {
 
     expect staff.office.post("{ann.path}/close", "").status() == 200
     for name in ["bo", "ann"] {
-      refused = ann.ask_to_assign(staff.office, name)
-      expect refused.status() == 409 and refused.text_at("error") == "closed"
+      expect is_refused(ann.ask_to_assign(staff.office, name), 409, "closed")
     }
 
     expect ann.client.get(ann.path).text_at("buyer") == "ann"

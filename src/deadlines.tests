@@ -38,6 +38,25 @@ test "a haul that's suspended for a taken detour is credited, and one that's rer
   })
 }
 
+test "a haul that waits for a road stops earning when it's canceled" {
+  with_camp([ridge, creek], staff => {
+    bo = sell(staff, sign_up("bo"), "south", 40_000, 1, 20)
+    ann = sell(staff, sign_up("ann"), "north", 40_000, 1, 20)
+    for sale in [bo, ann] { _ = sale.haul(40_000, 1, 3) }
+    wet = close(staff.forester, :road("ridge"), 1, 3)
+    expect ann.days() == run(1, 3, "suspended road_taken")
+    expect ann.term() == Term { lost: span(1, 3), deadline: 23 }
+
+    // The second cancellation changes nothing.
+    for _ in 0..2 {
+      expect Sale { ..ann, client: staff.office }.cancel("hauling", 2, 3).status() == 204
+      expect ann.days() == ["1 suspended road_taken"] and bo.days() == run(1, 3, "rerouted creek")
+      expect ann.term() == Term { lost: [1], deadline: 21 }
+      expect ann.statement() == [("1-1 lost hauling road_taken", [wet])]
+    }
+  })
+}
+
 test "days that have been lost stay lost after a lift and a stronger bridge" {
   with_forest(staff => {
     ann = sell(staff, sign_up("ann"), "north", truck_kg: 40_000)
@@ -374,6 +393,40 @@ test "a heavier truck than the contract's earns nothing for a detour that's take
 
     expect bo.term() == Term { lost: span(1, 3), deadline: 33 }
     expect cy.term() == Term { deadline: 30 }
+  })
+}
+
+// This is why rule 9 only covers the heavier haul's own contract and day.
+test "a heavier truck can push another buyer into the way of a haul that then earns its day" {
+  books_heavier = each(true, false)
+  roads = [
+    Road { name: "x", from: "a", meters: 100, single_operator: true },
+    Road { name: "y", from: "c", meters: 100, single_operator: true },
+    Road { name: "b-a", from: "b", to: "a", meters: 100, max_kg: 30_000 },
+    Road { name: "b-c", from: "b", to: "c", meters: 900, max_kg: 30_000 },
+    Road { name: "main", from: "top", meters: 100 },
+    Road { name: "top-c", from: "top", to: "c", meters: 900 },
+  ]
+  scenes.with_roads(roads, staff => {
+    for name in ["a", "b", "top"] { scenes.record_tract(staff, name, "clay", landing: name) }
+    ann = sign_up("ann")
+    (at_a, at_top) = (sell(staff, ann, "a", 40_000, 1, 30), sell(staff, ann, "top", 40_000, 1, 30))
+    bo = sell(staff, sign_up("bo"), "b", 30_000, 1, 30)
+    if books_heavier { _ = at_a.haul(40_001, 1, 5) }
+    _ = bo.haul(30_000, 1, 5)
+    _ = at_top.haul(40_000, 1, 5)
+    _ = close(staff.forester, :road("main"), 1, 5)
+
+    for sale in [at_a, bo] { expect sale.term() == Term { deadline: 30 } }
+    if books_heavier {
+      expect bo.days() == run(1, 5, "booked b-c y")
+      expect at_top.days() == run(1, 5, "suspended road_taken")
+      expect at_top.term() == Term { lost: span(1, 5), deadline: 35 }
+    } else {
+      expect bo.days() == run(1, 5, "booked b-a x")
+      expect at_top.days() == run(1, 5, "rerouted top-c y")
+      expect at_top.term() == Term { deadline: 30 }
+    }
   })
 }
 

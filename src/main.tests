@@ -29,6 +29,10 @@ test "whatever fails, a closure is saved with its suspensions, and a retry adds 
   })
 }
 
+test "anyone may ask whether the server is ready" {
+  scenes.with_server(() => { expect scenarios.anonymous().get("/healthz").status() == 200 })
+}
+
 fn in_forest(scene: fn()) { with_forest(_ => scene()) }
 
 // A customer is one buyer, who has a contract, some hauling, and closures that affect it. Their

@@ -318,13 +318,8 @@ fn Model.sell_plot(
   last: Int,
 ) {
   in_working_days = @deals.size % 3 != 2
-  body = json.object()
-    .put("buyer", client.name)
-    .put("tract", plot.name)
-    .put("truck_kg", truck)
-    .put("extension_in", if in_working_days { "working_days" } else { "calendar_days" })
-  sold =
-    staff.office.post("/contracts", body.put("first", date(first)).put("last", date(last)).finish())
+  extension_in = if in_working_days { "working_days" } else { "calendar_days" }
+  sold = scenes.ask_to_sell(staff, client, plot.name, truck, first, last, extension_in)
   expect (sold.status() == 201) == has_roads(@now.roads, plot, truck)
   if sold.status() != 201 { return }
   @deals.push(Deal {

@@ -12,6 +12,10 @@ pub fn day_of(on: Date) -> Int { time.days_between(day_zero, on) }
 
 pub fn span(first: Int, last: Int) -> List<Int> { List.filled_by(last - first + 1, i => first + i) }
 
+pub fn is_refused(reply: Reply, status: Int, code: Str) -> Bool {
+  reply.status() == status and reply.text_at("error") == code
+}
+
 pub fn with_server(scene: fn()) {
   scenarios.run(main.main, settings: ["ADMIN_NAME=ada", "ADMIN_PASSWORD=ada password"], scene)
 }
@@ -150,6 +154,20 @@ pub fn lift(by: TestClient, id: Str, from: Int) {
 // A buyer, and the path of their contract.
 pub data Sale { client: TestClient, path: Text }
 
+pub fn ask_to_sell(
+  staff: Crew,
+  buyer: TestClient,
+  tract: Str,
+  truck_kg: Int,
+  first: Int,
+  last: Int,
+  extension_in: Str? = none,
+) -> Reply {
+  var body = json.object().put("buyer", buyer.name).put("tract", tract).put("truck_kg", truck_kg)
+  if extension_in is some(rule) { body = body.put("extension_in", rule) }
+  staff.office.post("/contracts", body.put("first", date(first)).put("last", date(last)).finish())
+}
+
 pub fn sell(
   staff: Crew,
   buyer: TestClient,
@@ -159,10 +177,8 @@ pub fn sell(
   last: Int = 30,
   extension_in: Str? = none,
 ) -> Sale {
-  var body = json.object().put("buyer", buyer.name).put("tract", tract).put("truck_kg", truck_kg)
-  if extension_in is some(rule) { body = body.put("extension_in", rule) }
-  sold =
-    staff.office.post("/contracts", body.put("first", date(first)).put("last", date(last)).finish())
+  sold = ask_to_sell(staff, buyer, tract, truck_kg, first, last, extension_in)
+  expect sold.status() == 201
   Sale { client: buyer, path: "/contracts/{sold.text_at("id")}" }
 }
 

@@ -1,7 +1,7 @@
 import json
 import tasks
 import server/scenarios { Reply, TestClient }
-import /src/scenes { Crew, ridge, sign_up, with_camp, with_server }
+import /src/scenes { Crew, is_refused, ridge, sign_up, with_camp, with_server }
 
 with scenarios
 
@@ -26,9 +26,7 @@ fn set_role(by: TestClient, name: Str, role: Str) -> Reply {
   by.put("/members/{name}/role", json.object().put("role", role).finish())
 }
 
-fn is_outranked(reply: Reply) -> Bool {
-  reply.status() == 403 and reply.text_at("error") == "outranked"
-}
+fn is_outranked(reply: Reply) -> Bool { is_refused(reply, 403, "outranked") }
 
 fn restart_naming(name: Str) {
   scenarios.start(["ADMIN_NAME={name}", "ADMIN_PASSWORD={name} password"])
@@ -112,10 +110,7 @@ fn enter(path: Str, name: Str) -> Reply {
   scenarios.anonymous().post(path, body.finish())
 }
 
-fn expect_refused(name: Str) {
-  refused = enter("/join", name)
-  expect refused.status() == 400 and refused.text_at("error") == "bad_name"
-}
+fn expect_refused(name: Str) { expect is_refused(enter("/join", name), 400, "bad_name") }
 
 // The second has a Cyrillic first letter.
 test "joining refuses any name but lower-case letters, digits and hyphens" {

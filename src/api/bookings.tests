@@ -1,6 +1,8 @@
 import tasks
 import server/scenarios
-import /src/scenes { Term, close, creek, run, sell, sign_up, with_camp, with_forest }
+import /src/scenes {
+  Term, close, creek, date, is_refused, ridge, run, sell, sign_up, with_camp, with_forest,
+}
 
 with scenarios
 
@@ -117,8 +119,7 @@ test "the office and the admin can release a buyer's days, and can't book them" 
     }
 
     as_office = scenes.Sale { ..ann, client: scenes.log_in(releaser) }
-    too_late = as_office.cancel("hauling", 0, 19)
-    expect too_late.status() == 409 and too_late.text_at("error") == "day_has_begun"
+    expect is_refused(as_office.cancel("hauling", 0, 19), 409, "day_has_begun")
     expect ann.days().size == 31
     expect as_office.cancel("hauling", 10, 19).status() == 204
     expect ann.days().size == 21
@@ -154,5 +155,43 @@ test "staff see a day's work, and buyers don't" {
     expect listed.int_at("items.size") == 2 and listed.text_at("items.1.tract") == "north"
     expect listed.json_at("items.0.booking.route") == `["spur","main"]`
     expect ann.client.get("/days/2027-03-02").status() == 403
+  })
+}
+
+test "a tract that lands at the highway needs no road, but can be closed to trucks" {
+  with_camp([ridge], staff => {
+    scenes.record_tract(staff, "verge", "clay", "highway")
+    ann = sell(staff, sign_up("ann"), "verge", 40_000, 1, 10)
+    booked = ann.haul(40_000, 1, 3)
+    for i in 0..3 { expect booked.json_at("booked.{i}.route") == "[]" }
+    expect ann.days() == run(1, 3, "booked")
+
+    _ = close(staff.forester, :road("ridge"), 1, 10)
+    expect ann.days() == run(1, 3, "booked") and ann.term() == Term { deadline: 10 }
+
+    soft = close(staff.office, :tract("verge"), 2, 2, stops: :trucks_over(39_999))
+    expect ann.days() == ["1 booked", "2 suspended tract_closed", "3 booked"]
+    expect ann.term() == Term { lost: [2], deadline: 11 }
+    expect ann.statement() == [("2-2 lost hauling", [soft])]
+  })
+}
+
+test "days that were skipped aren't booked by a lift, until their buyer asks again" {
+  with_camp([ridge], staff => {
+    wet = close(staff.forester, :road("ridge"), 5, 9)
+    ann = sell(staff, sign_up("ann"), "north", 40_000, 1, 20)
+    expect scenes.skipped(ann.haul(40_000, 1, 20)) == run(5, 9, "no_route")
+
+    scenes.lift(staff.forester, wet, 0)
+    listed = ann.client.get("/closures")
+    expect listed.text_at("items.0.id") == wet
+    expect listed.text_at("items.0.lifted_from") == "{date(0)}"
+    expect ann.days() == run(1, 4, "booked ridge") + run(10, 20, "booked ridge")
+
+    expect ann.haul(40_000, 1, 20).int_at("booked.size") == 5
+    _ = close(staff.forester, :road("ridge"), 7, 8)
+    expect ann.days()
+      == run(1, 6, "booked ridge") + run(7, 8, "suspended no_route") + run(9, 20, "booked ridge")
+    expect ann.term() == Term { lost: [7, 8], deadline: 22 }
   })
 }
