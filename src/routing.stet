@@ -305,26 +305,3 @@ pub fn Finder.can_get_out(edit self, woods: Forest, trip: Trip) -> Bool {
   no_holds = Holds()
   @any_route(woods, trip, Traffic { holds: no_holds, buyer: "" }) is not none
 }
-
-// Returns, by RoadId, whether each road is on any of the truck's routes, open or not. Such a route
-// bears the truck, and passes no junction twice.
-//
-// A road is on one exactly if it has a way back to the landing and a way on to the highway that
-// don't meet. So join both of those to a new source, and give each road a node at its middle. The
-// road is on a route if nothing but the source is on every way to its middle.
-pub fn roads_on_routes(woods: Forest, trip: Trip) -> List<Bool> {
-  claim result.size == woods.links.size
-
-  source = woods.roads_at.size
-  var edges: List<(Int, Int)> = [(source, trip.landing), (source, highway)]
-  for id, link in woods.links {
-    if not woods.can_bear(id, trip.truck, trip.view) { continue }
-    middle = source + 1 + id
-    for end in [link.from, link.to] { edges.extend([(end, middle), (middle, end)]) }
-  }
-
-  ways = graph.Graph.from_edges(source + 1 + woods.links.size, edges)
-    else panic("each road joins two of the forest's junctions")
-  dominators = ways.dominators(source)
-  List.filled_by(woods.links.size, id => dominators.immediate_dominator(source + 1 + id) == source)
-}

@@ -1,9 +1,8 @@
 import ./closure { Closure, Lift }
 import ./land { Tract }
-import ./sample { closed, creek_id, forest_with, gorge_id, link_id, main_id, ridge_id, spur_id }
-
-fn north(woods: Forest, truck: Kg, day: Int = 5) -> Trip {
-  Trip { landing: woods.sites["north"].landing, truck, view: View.latest(day) }
+import ./sample {
+  Drawn, Spot, Tonnes, closed, creek_id, forest_with, gorge_id, link_id, main_id, north, ridge_id,
+  spur_id,
 }
 
 fn shortest(woods: Forest, trip: Trip, holds: Holds = Map()) -> Route? {
@@ -41,11 +40,6 @@ test "a way out starts at the landing, has no gaps, and ends at the highway" {
   }
 }
 
-type Spot = highway | a | b | c | d
-type Tonnes = Int where 1 <= it <= 3
-type Kilometers = Int where 1 <= it <= 4
-data Drawn { from: Spot, to: Spot, length: Kilometers, limit: Tonnes }
-
 // The length of the shortest way from `a` to the highway, by Bellman and Ford's method.
 fn plain_distance(drawn: [Drawn], truck: Tonnes) -> Int? {
   var distances = Map.of_pairs([(Spot.a, 0)])
@@ -65,12 +59,8 @@ test "a finder agrees with a plain search, whatever it found before" (
   drawn: List<Drawn>,
   trucks: List<Tonnes>,
 ) {
-  var woods = Forest(), finder = Finder()
-  for id, it in drawn {
-    woods.add_road(id, sample.new_road("r", it.from.name, it.to.name, it.length, it.limit))
-  }
-
-  woods.add_tract("north", Tract { soil: :clay, landing: "a" })
+  woods = sample.drawn_forest(drawn, landing: :a)
+  var finder = Finder()
   no_holds = Holds()
   for truck in trucks {
     (trip, expected) = (north(woods, truck), plain_distance(drawn, truck))
@@ -78,43 +68,6 @@ test "a finder agrees with a plain search, whatever it found before" (
     route = finder.shortest_route(woods, trip, Traffic { holds: no_holds, buyer: "" })
     expect route.map(ids => ids.sum(id => Int(drawn[id].length))) == expected
   }
-}
-
-test "a road is on a route even if it's closed, but not if it's only joined by weak ones" {
-  woods = forest_with([closed(:road(ridge_id), 5, 5)])
-  expect roads_on_routes(woods, north(woods, 30_000)).all(is_on => is_on)
-  expect roads_on_routes(woods, north(woods, 30_001)) == [true, true, false, false, false, false]
-}
-
-// Every route from the last of the `visited` junctions that passes none of them again.
-fn plain_routes(drawn: [Drawn], truck: Tonnes, visited: [Spot]) -> List<List<Int>> {
-  at = visited[visited.size - 1]
-  if at is :highway { return [[]] }
-  var found = List<List<Int>>()
-  for id, it in drawn {
-    next = if it.from == at { it.to } else if it.to == at { it.from } else { continue }
-    if it.limit < truck or visited.has(next) { continue }
-    for rest in plain_routes(drawn, truck, visited + [next]) { found.push([id] + rest) }
-  }
-
-  found
-}
-
-test "the roads on routes are those that trying every route finds" (
-  sketch: List<Drawn>,
-  landing: Spot,
-  truck: Tonnes,
-) {
-  drawn = sketch.filter(it => it.from != it.to)  // The server refuses any other road.
-  var woods = Forest()
-  for id, it in drawn {
-    woods.add_road(id, sample.new_road("r", it.from.name, it.to.name, it.length, it.limit))
-  }
-
-  woods.add_tract("north", Tract { soil: :clay, landing: landing.name })
-  routes = plain_routes(drawn, truck, [landing])
-  expect roads_on_routes(woods, north(woods, truck))
-    == List.filled_by(drawn.size, id => routes.any(route => route.has(id)))
 }
 
 type Buyer = ann | bo

@@ -4,7 +4,8 @@ import ./calendar { Day }
 import ./closure { Closure, Place, Stops }
 import ./forest { Forest }
 import ./land { Name, Tract }
-import ./road { Kg, Meters, Revision, Road, RoadId, Serial, Survey }
+import ./road { Kg, Meters, Revision, Road, RoadId, Serial, Survey, View }
+import ./routing { Trip }
 
 pub const ridge_id: RoadId = 0
 pub const main_id: RoadId = 1
@@ -59,4 +60,25 @@ pub fn closed(
   stops: Stops = :everything,
 ) -> Closure {
   Closure { place, reason: :wet, stops, first, last, season: none, posted }
+}
+
+// A trip from the tract north.
+pub fn north(woods: Forest, truck: Kg, day: Int = 5) -> Trip {
+  Trip { landing: woods.sites["north"].landing, truck, view: View.latest(day) }
+}
+
+// The parts of a small forest that a test generates.
+pub type Spot = highway | a | b | c | d
+pub type Tonnes = Int where 1 <= it <= 3
+pub type Kilometers = Int where 1 <= it <= 4
+pub data Drawn { from: Spot, to: Spot, length: Kilometers, limit: Tonnes }
+
+pub fn drawn_forest(drawn: [Drawn], landing: Spot) -> Forest {
+  var built = Forest()
+  for id, it in drawn {
+    built.add_road(id, new_road("r", it.from.name, it.to.name, it.length, it.limit))
+  }
+
+  built.add_tract("north", Tract { soil: :clay, landing: landing.name })
+  built
 }

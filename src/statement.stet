@@ -1,10 +1,11 @@
 // Says what took each of a contract's lost and passed-over days.
+import graph
 import json { Json }
 import ./calendar { Day }
 import ./closure { Closure, Work, WorkKind }
 import ./contract { Contract }
 import ./extension { Facts }
-import ./forest { Forest }
+import ./forest { Forest, highway }
 import ./road { Kg, View }
 import ./routing { Finder, Trip }
 import ./state { State }
@@ -161,6 +162,29 @@ fn Routes.update(edit self, facts: Facts, truck: Kg, day: Day) {
   wanted = (truck, @survey_days.partition_point(since => since <= day))
   if @found_for == wanted { return }
   trip = Trip { landing: facts.site.landing, truck, view: View.latest(day) }
-  @has_road = routing.roads_on_routes(facts.woods, trip)
+  @has_road = roads_on_routes(facts.woods, trip)
   @found_for = wanted
+}
+
+// Returns, by RoadId, whether each road is on any of the truck's routes, open or not. Such a route
+// bears the truck, and passes no junction twice.
+//
+// A road is on one exactly if it has a way back to the landing and a way on to the highway that
+// don't meet. So join both of those to a new source, and give each road a node at its middle. The
+// road is on a route if nothing but the source is on every way to its middle.
+fn roads_on_routes(woods: Forest, trip: Trip) -> List<Bool> {
+  claim result.size == woods.links.size
+
+  source = woods.roads_at.size
+  var edges: List<(Int, Int)> = [(source, trip.landing), (source, highway)]
+  for id, link in woods.links {
+    if not woods.can_bear(id, trip.truck, trip.view) { continue }
+    middle = source + 1 + id
+    for end in [link.from, link.to] { edges.extend([(end, middle), (middle, end)]) }
+  }
+
+  ways = graph.Graph.from_edges(source + 1 + woods.links.size, edges)
+    else panic("each road joins two of the forest's junctions")
+  dominators = ways.dominators(source)
+  List.filled_by(woods.links.size, id => dominators.immediate_dominator(source + 1 + id) == source)
 }
