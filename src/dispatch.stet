@@ -6,7 +6,8 @@ import ./closure { Work }
 import ./forest { Forest }
 import ./job { Job, Obstacle, Status }
 import ./road { RoadId, Serial, View }
-import ./routing { Finder, Holds, Route, Traffic, Trip }
+import ./route_finder { Finder }
+import ./routing { Holds, Route, Traffic, Trip }
 
 // The tract is open to this work, and a truck can get all the way out by this route.
 spec fn is_safe_by(woods: Forest, view: View, tract: Str, work: Work, route: [RoadId]) -> Bool {
@@ -218,7 +219,7 @@ fn find_way(
   :hauling(truck) = work else return []
   trip = Trip { landing: site.landing, truck, view }
   found = match choice {
-    :shortest => finder.shortest_route(woods, trip, traffic)
+    :shortest => finder.shortest(woods, trip, traffic)?.route
     :detour => finder.detour(woods, trip, traffic)
   }
 

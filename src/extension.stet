@@ -8,7 +8,8 @@ import ./closure { Closure, Work }
 import ./contract { Contract }
 import ./forest { Forest, Link, Site }
 import ./road { Kg, Revision, RoadId, View }
-import ./routing { Finder, Trip }
+import ./route_finder { Finder }
+import ./routing { Trip }
 
 // What became of a day's booked hauling.
 pub type Haul = goes_ahead | suspended(Kg)

@@ -6,7 +6,7 @@ import ./dispatch { Wish }
 import ./forest { Forest }
 import ./job { Job, Obstacle }
 import ./road { View }
-import ./routing { Finder }
+import ./route_finder { Finder }
 import ./state { JobKey, State }
 import ./terms { Terms }
 

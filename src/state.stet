@@ -10,7 +10,8 @@ import ./forest { Forest }
 import ./job { Job }
 import ./land { Tract }
 import ./road { Revision, Road, RoadId, Serial, View }
-import ./routing { Finder, Holds, Trip }
+import ./route_finder { Finder }
+import ./routing { Holds, Trip }
 import ./terms
 
 pub data RoadIndexes { name: store.Index<Text> }

@@ -7,7 +7,8 @@ import ./contract { Contract }
 import ./extension { Facts }
 import ./forest { Forest, highway }
 import ./road { Kg, View }
-import ./routing { Finder, Trip }
+import ./route_finder { Finder }
+import ./routing { Trip }
 import ./state { State }
 import ./terms
 

@@ -8,7 +8,8 @@ import ./extension { Booked, Bookings, Extension, Facts, Haul, Ledger }
 import ./forest { Forest }
 import ./job { Job }
 import ./road { RoadId, View }
-import ./routing { Finder, Trip }
+import ./route_finder { Finder }
+import ./routing { Trip }
 import ./state { JobKey, State }
 
 // What became of the hauling that the contract had booked on this day. A suspended haul that has
