@@ -2,7 +2,7 @@
 // would notice if a rule were weakened or removed.
 import settings
 import zone { Zone }
-import ./road { Survey }
+import /src/road { Survey }
 
 // Returns the name of the rule that stops `user` from making this edit, or "" if none does. The
 // edit may use the next 10 serial numbers.
