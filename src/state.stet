@@ -1,5 +1,5 @@
 // The stored tables, and the ways to look things up in them.
-part state/loading, state/rules
+part state/changes, state/loading, state/rules
 
 import server/saved_state
 import server/store
