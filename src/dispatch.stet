@@ -4,7 +4,7 @@
 // still its buyer's, whether or not any of their jobs is on it.
 import ./closure { Work }
 import ./forest { Forest }
-import ./job { Job, Obstacle, Status }
+import ./job { Job, Obstacle, Status, awaiting_replan }
 import ./road { RoadId, Serial, View }
 import ./route_finder { Finder }
 import ./routing { Holds, Route, Traffic, Trip }
@@ -386,7 +386,7 @@ fn suspend_again(edit jobs: [Job], was_waiting: [Bool]) {
   }
 
   for at in 0..jobs.size {
-    if was_waiting[at] and jobs[at].goes_ahead() { jobs[at].status = :suspended(:no_route) }
+    if was_waiting[at] and jobs[at].goes_ahead() { jobs[at].status = awaiting_replan }
   }
 }
 
@@ -413,7 +413,7 @@ fn suspend_blocked(woods: Forest, view: View, kept: Holds, edit jobs: [Job]) -> 
     if can_take(woods, view, holds, jobs[done], jobs[done].route()) {
       hold(edit holds, woods, view, jobs[done])
     } else {
-      jobs[done].status = :suspended(:no_route)  // `improve` finds the real reason, or a detour.
+      jobs[done].status = awaiting_replan
     }
   }
 

@@ -4,7 +4,7 @@ import ./closure { Work, WorkKind }
 import ./contract { Contract }
 import ./dispatch { Wish }
 import ./forest { Forest }
-import ./job { Job, Obstacle }
+import ./job { Cause, Job, Obstacle, Status }
 import ./road { View }
 import ./route_finder { Finder }
 import ./state { JobKey, State }
@@ -37,7 +37,7 @@ pub fn book(
 
   // A day that's worked after all may no longer be lost or passed over, which brings the deadline
   // forward.
-  sweep(edit saved, first, replans_through: none, [id])
+  sweep(edit saved, Change { cause: :contracts, first, replans_through: none, moved: [id] })
   outcomes
 }
 
@@ -85,7 +85,7 @@ pub fn cancel(edit saved: State, id: Str, kinds: [WorkKind], first: Day, last: D
     if kinds.any(kind => kind.name == key.2) { saved.jobs.remove(key) }
   }
 
-  sweep(edit saved, first, replans_through: last, [id])
+  sweep(edit saved, Change { cause: :contracts, first, replans_through: last, moved: [id] })
 }
 
 // Gives a contract to a buyer, along with its jobs from today on. Those days are replanned, since
@@ -128,7 +128,12 @@ pub fn assign(edit saved: State, id: Str, sale: Contract, buyer: Str, today: Day
   }
 
   if keys.last() is some((_, last, _)) {
-    sweep(edit saved, today, replans_through: last, [id], is_assignment: true)
+    sweep(edit saved, Change {
+      cause: :contracts,
+      first: today,
+      replans_through: last,
+      moved: [id],
+    })
   }
 }
 
@@ -137,12 +142,8 @@ pub fn assign(edit saved: State, id: Str, sale: Contract, buyer: Str, today: Day
 pub fn settle(edit saved: State, today: Day, first: Day, last: Day) {
   // If a survey has just made a road single-operator, it's nobody's yet.
   if first == today { keep_roads(edit saved, saved.previous_view(today)) }
-  sweep(
-    edit saved,
-    first,
-    replans_through: last,
-    saved.contracts_beyond(first).map(((id, _)) => id),
-  )
+  moved = saved.contracts_beyond(first).map(((id, _)) => id)
+  sweep(edit saved, Change { cause: :forest, first, replans_through: last, moved })
 }
 
 // Keeps each single-operator road for the buyer who has it, since their truck may be on it whatever
@@ -155,20 +156,24 @@ fn keep_roads(edit saved: State, view: View) {
   if holds != saved.kept_on(today) { saved.kept_roads.put(today, holds) }
 }
 
-// Goes through the booked days from `first` on, and keeps each job within its contract's term.
-// `moved` has the contracts whose deadlines may have moved.
+// What a sweep follows up. It affects no day before `first`.
+//
+// From `first` through `replans_through`, it may have changed what's open or who has which road, so
+// each of those days is replanned. That's none for a booking, whose jobs were fitted in among the
+// others. Any other day is only replanned if one of its jobs enters or leaves its term.
+//
+// `moved` has the contracts whose deadlines it may have moved.
+data Change { cause: Cause, first: Day, replans_through: Day?, moved: List<Text> }
+
+// Goes through the booked days, replans those that need it, and keeps each job within its
+// contract's term.
 //
 // A moved deadline can free a road, which lets another buyer haul, which moves their deadline in
 // turn. But each such step only affects later days, so one pass in order of days is enough.
-fn sweep(
-  edit saved: State,
-  first: Day,
-  replans_through: Day?,
-  moved: [Text],
-  is_assignment: Bool = false,
-) {
-  claim saved.differs_only_from(first, old saved)
+fn sweep(edit saved: State, change: Change) {
+  claim saved.differs_only_from(change.first, old saved)
 
+  Change { cause, first, replans_through, moved } = change
   sales = Map.of_pairs(saved.contracts_beyond(first))
   since = min(first, sales.values().map(sale => sale.first).min() else first)
   woods = saved.forest_from(since)
@@ -193,7 +198,7 @@ fn sweep(
 
     if needs_replan {
       spec before = saved
-      suspects.extend(replan_day(edit saved, woods, day, is_assignment, edit finder))
+      suspects.extend(replan_day(edit saved, woods, day, cause, edit finder))
       proof terms.stays_ready(running, before, saved, woods, day)
     }
   }
@@ -209,35 +214,30 @@ fn mark_term(edit saved: State, id: Str, day: Day, is_in_term: Bool) -> Bool {
     was_in_term = planned.status is not :suspended(:outside_contract)
     if was_in_term == is_in_term { continue }
 
-    // The replan that follows finds the real obstacle, if there is one.
-    obstacle: Obstacle = if is_in_term { :no_route } else { :outside_contract }
-    has_lapsed = planned.has_lapsed or planned.goes_ahead()
-    saved.jobs.put(key, Job { ..planned, status: :suspended(obstacle), has_lapsed })
+    status: Status = if is_in_term { job.awaiting_replan } else { :suspended(:outside_contract) }
+    _ = saved.jobs.update(key, row => row.set_status(status, :contracts))
     has_changed = true
   }
 
   has_changed
 }
 
-// Returns the contracts whose jobs changed. A job that an assignment stops has lapsed.
+// Returns the contracts whose jobs changed.
 fn replan_day(
   edit saved: State,
   woods: Forest,
   day: Day,
-  is_assignment: Bool,
+  cause: Cause,
   edit finder: Finder,
 ) -> List<Text> {
   claim saved.differs_only_on(day, old saved)
 
   keys = saved.job_keys_on(day)
   var jobs = saved.jobs_on(day), changed = List<Text>()
-  went_ahead = jobs.map(planned => planned.goes_ahead())
   dispatch.replan(woods, View.latest(day), saved.kept_on(day), edit jobs, edit finder)
-  for at, planned in take jobs {
+  for at, planned in jobs {
     if saved.jobs.read(keys[at], row => row.status != planned.status) == true {
-      has_lapsed =
-        (planned.has_lapsed or (is_assignment and went_ahead[at])) and not planned.goes_ahead()
-      saved.jobs.put(keys[at], Job { ..planned, has_lapsed })
+      _ = saved.jobs.update(keys[at], row => row.set_status(planned.status, cause))
       changed.push(keys[at].0)
     }
   }
