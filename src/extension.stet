@@ -78,52 +78,66 @@ fn can_do(facts: Facts, work: Work, view: View, edit finder: Finder) -> Bool {
   finder.can_get_out(facts.woods, Trip { landing: facts.site.landing, truck, view })
 }
 
+fn could_do_at_sale(facts: Facts, work: Work, day: Day, edit finder: Finder) -> Bool {
+  claim result == was_promised(facts, work, day)
+
+  can_do(facts, work, View { day, known: facts.sale.sold }, edit finder)
+}
+
+// What has become of one kind of work on a day. `never_promised` work is impossible, and was so at
+// the sale too.
+type Prospect = possible | lost(Work) | never_promised
+
+fn prospect_of(facts: Facts, work: Work, day: Day, edit finder: Finder) -> Prospect {
+  claim (result is :possible) == is_possible(facts, work, View.latest(day))
+  claim (result is :lost(_)) == is_taken_away(facts, work, day)
+
+  if can_do(facts, work, View.latest(day), edit finder) { return :possible }
+  if could_do_at_sale(facts, work, day, edit finder) { :lost(work) } else { :never_promised }
+}
+
+// Hauling is with the booked truck if its haul goes ahead or earns the day, and otherwise with the
+// contract's.
+fn prospect_of_hauling(facts: Facts, day: Day, haul: Haul?, edit finder: Finder) -> Prospect {
+  claim is_lost(facts, day, haul) == (result is :lost(_) or is_taken_away(facts, :cutting, day))
+  claim result is :lost(_)
+    or (result is :possible)
+      == (haul is some(:goes_ahead)
+        or is_possible(facts, :hauling(facts.sale.truck), View.latest(day)))
+
+  if haul is some(:goes_ahead) { return :possible }
+  if haul is some(:suspended(truck))
+      and could_do_at_sale(facts, :hauling(truck), day, edit finder) {
+    return :lost(:hauling(truck))
+  }
+
+  prospect_of(facts, :hauling(facts.sale.truck), day, edit finder)
+}
+
 type Fate = lost | passed_over | used
 
-// This runs for each day of each term, so it asks no question twice.
+// This runs for each day of each term, so it asks no question twice, and stops at the first loss.
 fn fate_of(facts: Facts, day: Day, booked: Booked, edit finder: Finder) -> Fate {
   claim (result is :lost) == is_lost(facts, day, booked.haul)
   claim (result is :passed_over) == is_passed_over(facts, day, booked)
 
-  (at_sale, now) = (View { day, known: facts.sale.sold }, View.latest(day))
-  can_cut = can_do(facts, :cutting, now, edit finder)
-  if not can_cut and can_do(facts, :cutting, at_sale, edit finder) { return :lost }
-  match booked.haul {
-    some(:goes_ahead) => return :used
-    some(:suspended(truck)) => if can_do(facts, :hauling(truck), at_sale, edit finder) {
-      return :lost
-    }
-    none => {}
-  }
+  cutting = prospect_of(facts, :cutting, day, edit finder)
+  if cutting is :lost(_) { return :lost }
+  hauling = prospect_of_hauling(facts, day, booked.haul, edit finder)
+  if hauling is :lost(_) { return :lost }
 
-  as_sold = Work.hauling(facts.sale.truck)
-  can_haul = can_do(facts, as_sold, now, edit finder)
-  if not can_haul and can_do(facts, as_sold, at_sale, edit finder) { return :lost }
   if facts.sale.extension_in is :calendar_days or day <= facts.sale.last { return :used }
-  if booked.cuts or (can_cut and can_haul) { :used } else { :passed_over }
+  is_worked = booked.cuts or booked.haul is some(:goes_ahead)
+  if is_worked or (cutting is :possible and hauling is :possible) { :used } else { :passed_over }
 }
 
-fn takes_away(facts: Facts, work: Work, day: Day, edit finder: Finder) -> Bool {
-  claim result == is_taken_away(facts, work, day)
-
-  not can_do(facts, work, View.latest(day), edit finder)
-    and can_do(facts, work, View { day, known: facts.sale.sold }, edit finder)
-}
-
-// Hauling is with the booked truck if its haul earns the day, and otherwise with the contract's.
 // Cutting comes first, here and in `impossible_work`.
 pub fn lost_work(facts: Facts, day: Day, haul: Haul?, edit finder: Finder) -> List<Work> {
   claim result.is_empty() == not is_lost(facts, day, haul)
 
   var lost = List<Work>()
-  if takes_away(facts, :cutting, day, edit finder) { lost.push(:cutting) }
-  (at_sale, as_sold) = (View { day, known: facts.sale.sold }, Work.hauling(facts.sale.truck))
-  if haul is some(:suspended(truck)) and can_do(facts, :hauling(truck), at_sale, edit finder) {
-    lost.push(:hauling(truck))
-  } else if haul is not some(:goes_ahead) and takes_away(facts, as_sold, day, edit finder) {
-    lost.push(as_sold)
-  }
-
+  if prospect_of(facts, :cutting, day, edit finder) is :lost(work) { lost.push(work) }
+  if prospect_of_hauling(facts, day, haul, edit finder) is :lost(work) { lost.push(work) }
   lost
 }
 
@@ -133,6 +147,12 @@ pub fn impossible_work(facts: Facts, day: Day, edit finder: Finder) -> List<Work
   })
 }
 
+pub spec fn is_rising(days: [Day]) -> Bool {
+  every i, day in days {
+    every earlier in days[..i] { earlier < day }
+  }
+}
+
 // A contract's lost and passed-over days before `next`.
 pub type Ledger {
   pub readonly next: Day,
@@ -140,13 +160,8 @@ pub type Ledger {
   pub readonly passed_over: List<Day> = [],
 }
   // No day is credited twice.
-  claim every i, day in @lost {
-    day < @next and every earlier in @lost[..i] { earlier < day }
-  }
-
-  claim every i, day in @passed_over {
-    day < @next and every earlier in @passed_over[..i] { earlier < day }
-  }
+  claim is_rising(@lost) and every day in @lost { day < @next }
+  claim is_rising(@passed_over) and every day in @passed_over { day < @next }
 
 pub fn Ledger.new(sale: Contract) -> Ledger { Ledger { next: sale.first } }
 
@@ -180,12 +195,6 @@ pub fn Ledger.count_day(edit self, facts: Facts, booked: Booked, edit finder: Fi
 
 // The deadline is the contract's last day, plus one for each day that's lost or passed over.
 pub data Extension { lost: List<Day>, passed_over: List<Day>, deadline: Day }
-
-pub spec fn is_rising(days: [Day]) -> Bool {
-  every i, day in days {
-    every earlier in days[..i] { earlier < day }
-  }
-}
 
 pub fn of(facts: Facts, bookings: Bookings) -> Extension {
   claim result.deadline == facts.sale.last + result.lost.size + result.passed_over.size

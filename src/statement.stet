@@ -69,6 +69,7 @@ pub fn of(saved: State, woods: Forest, id: Str, sale: Contract) -> Statement {
   var entries = List<Entry>(), routes = Routes(woods), finder = Finder()
   days = (granted.lost + granted.passed_over).sorted()
   prove extension.is_rising(days)  // No day is both lost and passed over.
+  lost = Set.of(granted.lost)
   for done, day in days {
     invariant total_days(entries) == done and are_in_order(entries)
     invariant every entry in entries { done > 0 and entry.last <= days[done - 1] }
@@ -81,7 +82,9 @@ pub fn of(saved: State, woods: Forest, id: Str, sale: Contract) -> Statement {
       }
     }
 
-    add_day(edit entries, day, read_day(saved, facts, id, closures, day, edit routes, edit finder))
+    kind: Kind = if lost.has(day) { :lost } else { :passed_over }
+    reading = read_day(saved, facts, id, closures, day, kind, edit routes, edit finder)
+    add_day(edit entries, day, reading)
   }
 
   Statement { closures, entries }
@@ -107,24 +110,25 @@ fn add_day(edit entries: List<Entry>, day: Day, take reading: Reading) {
   }
 }
 
-// The day has to be lost or passed over.
+// Says what took a day, given the kind that the extension found it to be.
 fn read_day(
   saved: State,
   facts: Facts,
   id: Str,
   closures: [(Text, Closure)],
   day: Day,
+  kind: Kind,
   edit routes: Routes,
   edit finder: Finder,
 ) -> Reading {
-  claim (result.kind is :lost)
-    == extension.is_lost(facts, day, terms.booked_on(saved, id, day).haul)
-  claim is_fair(result, closures, facts.sale)
+  claim result.kind == kind and is_fair(result, closures, facts.sale)
 
   haul = terms.read_booked(saved, id, day).haul
-  var stopped = extension.lost_work(facts, day, haul, edit finder)
-  kind: Kind = if stopped.is_empty() { :passed_over } else { :lost }
-  if kind is :passed_over { stopped = extension.impossible_work(facts, day, edit finder) }
+  stopped = match kind {
+    :lost => extension.lost_work(facts, day, haul, edit finder)
+    :passed_over => extension.impossible_work(facts, day, edit finder)
+  }
+
   if stopped.last() is some(:hauling(truck)) { routes.update(facts, truck, day) }
 
   var named = List<Size>()
