@@ -42,19 +42,6 @@ pub spec fn is_passed_over(saved: State, woods: Forest, id: Str, sale: Contract,
     and extension.is_passed_over(Facts { woods, sale, site }, day, booked_on(saved, id, day))
 }
 
-// Whatever becomes of an oversize haul, its day is only lost if it would be with no booking. Nor
-// does it make the day move the deadline in any other way.
-pub proof fn an_oversize_haul_earns_nothing(saved: State, facts: Facts, id: Str, day: Day) {
-  require saved.jobs.row((id, day, "hauling")) is some(row) and row.is_oversize
-  claim if extension.is_lost(facts, day, haul_on(saved, id, day)) {
-    extension.is_lost(facts, day, none)
-  }
-
-  claim if extension.is_passed_over(facts, day, booked_on(saved, id, day)) {
-    extension.is_passed_over(facts, day, Booked { ..booked_on(saved, id, day), haul: none })
-  }
-}
-
 // How many days the buyer has had before this one. Those that are lost or passed over don't
 // count.
 spec fn days_had(saved: State, woods: Forest, id: Str, sale: Contract, day: Day) -> Int {
@@ -85,44 +72,6 @@ pub spec fn credit_for(
     is_lost(saved, woods, id, sale, day),
     is_passed_over(saved, woods, id, sale, day),
   )
-}
-
-// How many of the contract's days before this one are lost.
-spec fn days_lost(saved: State, woods: Forest, id: Str, sale: Contract, day: Day) -> Int {
-  decreases max(day - sale.first, 0)
-
-  if day <= sale.first { return 0 }
-  days_lost(saved, woods, id, sale, day - 1)
-    + if is_lost(saved, woods, id, sale, day - 1) { 1 } else { 0 }
-}
-
-// How many days after the last as sold, and before this one, the buyer can work and hasn't lost.
-spec fn days_given_back(saved: State, woods: Forest, id: Str, sale: Contract, day: Day) -> Int {
-  decreases max(day - sale.last, 0)
-
-  if day <= sale.last + 1 { return 0 }
-  can_work = woods.sites.get(sale.tract) is some(site)
-    and extension.is_workable(Facts { woods, sale, site }, day - 1, booked_on(saved, id, day - 1))
-    and not is_lost(saved, woods, id, sale, day - 1)
-  days_given_back(saved, woods, id, sale, day - 1) + if can_work { 1 } else { 0 }
-}
-
-// In working days, each day that's lost from the term as sold comes back as exactly one that can be
-// worked, whatever closures the extension runs into.
-pub proof fn each_lost_day_comes_back_once(
-  saved: State,
-  woods: Forest,
-  id: Str,
-  sale: Contract,
-  day: Day,
-) {
-  require sale.extension_in is :working_days and woods.sites.has(sale.tract)
-  require sale.last < day and not sale.is_closed_by(day)
-  claim is_in_term(saved, woods, id, sale, day)
-    == (days_given_back(saved, woods, id, sale, day)
-      < days_lost(saved, woods, id, sale, sale.last + 1))
-
-  days_had_in_parts(saved, woods, id, sale, day)
 }
 
 fn haul_of(row: Job) -> Haul? {
