@@ -12,7 +12,7 @@ import /src/road { Kg }
 import /src/schedule { Outcome }
 import /src/state { database, State }
 import ./dates
-import ./pages { Page, PageSize, Paging }
+import ./pages { DatedPaging, Page, Paging }
 
 // This limits how much a closure may have to replan, and how long anyone can tie up a road.
 const max_days_ahead = 365
@@ -49,13 +49,11 @@ fn reply(state: State, day: Day, row: Job) -> JobReply {
   }
 }
 
-data Wanted is http.Query { since: Date?, from: Text = "", limit: PageSize = 50 }
-
-fn list(caller: SignedIn<Text>, request: Request, id: Str, wanted: Wanted) -> Page<JobReply> {
+fn list(caller: SignedIn<Text>, request: Request, id: Str, paging: DatedPaging) -> Page<JobReply> {
   database.read(request, state => {
     sale = access.visible_contract(state, caller, id)
-    rows = state.jobs.all().under(id).from((id, wanted.since?.day_number() else sale.first))
-    pages.of(rows.page(wanted.from, wanted.limit, ((_, day, _), row) => reply(state, day, row)))
+    rows = state.jobs.all().under(id).from((id, paging.since?.day_number() else sale.first))
+    pages.of(rows.page(paging.from, paging.limit, ((_, day, _), row) => reply(state, day, row)))
   })
 }
 
@@ -98,7 +96,7 @@ fn book(caller: SignedIn<Text>, request: Request, id: Str, form: BookingForm) ->
 }
 
 data Skipped is Json { day: Date, reason: Text }
-data Booked is Json { booked: List<JobReply>, skipped: List<Skipped> }
+data BookingReply is Json { booked: List<JobReply>, skipped: List<Skipped> }
 data NothingBooked is Json { error: Text, message: Text, skipped: List<Skipped> }
 
 fn respond(state: State, id: Str, kind: WorkKind, outcomes: [(Day, Outcome)]) -> Response {
@@ -114,26 +112,26 @@ fn respond(state: State, id: Str, kind: WorkKind, outcomes: [(Day, Outcome)]) ->
     }
   }
 
-  if not booked.is_empty() { return http.json_of(201, Booked { booked, skipped }) }
+  if not booked.is_empty() { return http.json_of(201, BookingReply { booked, skipped }) }
   message = "none of those days can be booked"
   http.json(409, json.encode(NothingBooked { error: "nothing_booked", message, skipped }))
 }
 
-data Unwanted is http.Query { work: WorkKind, first: Date, last: Date }
+data Cancellation is http.Query { work: WorkKind, first: Date, last: Date }
 
 // Today can't be canceled, since a truck may be on the road, and the day may have been worked.
-fn cancel(caller: SignedIn<Text>, request: Request, id: Str, unwanted: Unwanted) -> Response {
+fn cancel(caller: SignedIn<Text>, request: Request, id: Str, canceled: Cancellation) -> Response {
   access.permit_repeat(database.state(), caller, id)
   database.write(request, caller, (state, tx) => {
     access.permit_canceling(state, tx, id)
     today = calendar.day_at(tx.now)
-    (first, last) = (dates.upcoming("first", unwanted.first, today), unwanted.last.day_number())
+    (first, last) = (dates.upcoming("first", canceled.first, today), canceled.last.day_number())
     dates.check_order(first, last)
     if first == today {
       fail error.conflict("today has already begun", code: "day_has_begun")
     }
 
-    schedule.cancel(edit state, id, [unwanted.work], first, last)
+    schedule.cancel(edit state, id, [canceled.work], first, last)
     http.empty(204)
   })
 }

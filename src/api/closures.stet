@@ -12,7 +12,7 @@ import /src/schedule
 import /src/season { Season }
 import /src/state { database, State }
 import ./dates
-import ./pages { Page, PageSize }
+import ./pages { DatedPaging, Page }
 
 pub fn add_routes(edit router: http.Router<Text>) {
   router.read("GET /closures", list)
@@ -59,14 +59,12 @@ pub fn reply(state: State, id: Str, row: Closure) -> ClosureReply {
   }
 }
 
-data Wanted is http.Query { since: Date?, from: Text = "", limit: PageSize = 50 }
-
 // Lists the closures whose last day is `since` or later, which by default is today.
-fn list(_: SignedIn<Text>, request: Request, wanted: Wanted) -> Page<ClosureReply> {
-  since = wanted.since?.day_number() else calendar.day_at(Clock.now())
+fn list(_: SignedIn<Text>, request: Request, paging: DatedPaging) -> Page<ClosureReply> {
+  since = paging.since?.day_number() else calendar.day_at(Clock.now())
   database.read(request, state => {
     rows = state.closures.all_by(it => it.last).from(since)
-    pages.of(rows.page(wanted.from, wanted.limit, (id, row) => reply(state, id, row)))
+    pages.of(rows.page(paging.from, paging.limit, (id, row) => reply(state, id, row)))
   })
 }
 

@@ -10,6 +10,7 @@ import /src/calendar
 import /src/closure { WorkKind }
 import /src/contract { Contract, ExtensionIn }
 import /src/extension { Extension }
+import /src/forest { Forest }
 import /src/land { Name }
 import /src/road { Kg }
 import /src/schedule
@@ -43,11 +44,23 @@ data ContractReply is Json {
   lost_days: List<Date>?,  // A list of contracts leaves these out.
 }
 
-data Extended { id: Text, row: Contract, granted: Extension }
+// A contract, and the extension that it has as things stand.
+data Standing { id: Text, row: Contract, granted: Extension }
 
-fn extend(state: State, rows: [(Text, Contract)]) -> List<Extended> {
+fn standing_in(state: State, woods: Forest, id: Str, row: Contract) -> Standing {
+  proved require state.is_shown_by(woods, row.first)
+
+  Standing { id, row, granted: terms.extension_of(state, woods, id, row) }
+}
+
+fn standing(state: State, id: Str, row: Contract) -> Standing {
+  standing_in(state, state.forest_from(row.first), id, row)
+}
+
+// This loads the forest just once for them all.
+fn standings(state: State, rows: [(Text, Contract)]) -> List<Standing> {
   woods = state.forest_from(rows.map(((_, row)) => row.first).min() else return [])
-  rows.map(((id, row)) => Extended { id, row, granted: terms.extension_of(state, woods, id, row) })
+  rows.map(((id, row)) => standing_in(state, woods, id, row))
 }
 
 fn buyer_name(people: Members, id: Str) -> Text {
@@ -58,8 +71,8 @@ fn buyer_id(people: Members, name: Str) -> Text {
   error.check_field("buyer", people.by_name(name), "isn't a member").id
 }
 
-fn summary(people: Members, extended: Extended) -> ContractReply {
-  Extended { id, row, granted } = extended
+fn summary(people: Members, found: Standing) -> ContractReply {
+  Standing { id, row, granted } = found
   ContractReply {
     id,
     buyer: buyer_name(people, row.buyer),
@@ -76,26 +89,27 @@ fn summary(people: Members, extended: Extended) -> ContractReply {
   }
 }
 
-fn reply(people: Members, extended: Extended) -> ContractReply {
-  lost_days = extended.granted.lost.map(day => calendar.date(day))
-  ContractReply { ..summary(people, extended), lost_days }
+fn reply(people: Members, found: Standing) -> ContractReply {
+  lost_days = found.granted.lost.map(day => calendar.date(day))
+  ContractReply { ..summary(people, found), lost_days }
 }
 
 fn list(caller: SignedIn<Text>, request: Request, paging: Paging) -> Page<ContractReply> {
   (found, next) = database.read(request, state => {
     page = access.visible_contracts(state, caller, paging.from, paging.limit)
-    (extend(state, page.items), page.next)
+    (standings(state, page.items), page.next)
   })
 
   people = database.members()
-  Page { items: found.map(extended => summary(people, extended)), next }
+  Page { items: found.map(it => summary(people, it)), next }
 }
 
 fn show(caller: SignedIn<Text>, request: Request, id: Str) -> ContractReply {
-  found = database.read(request, state => extend(state, [
-    (id, access.visible_contract(state, caller, id)),
-  ]))
-  reply(database.members(), found[0])
+  found = database.read(request, state => {
+    standing(state, id, access.visible_contract(state, caller, id))
+  })
+
+  reply(database.members(), found)
 }
 
 data SaleForm is Json {
@@ -136,7 +150,7 @@ fn sell(office: Office, request: Request, form: SaleForm) -> Response {
     }
 
     state.contracts.insert(id, row)
-    http.json_of(201, reply(tx.members, extend(state, [(id, row)])[0]))
+    http.json_of(201, reply(tx.members, standing(state, id, row)))
   })
 }
 
@@ -151,7 +165,7 @@ fn assign(office: Office, request: Request, id: Str, form: AssignmentForm) -> Re
     }
 
     schedule.assign(edit state, id, sale, buyer, calendar.day_at(tx.now))
-    http.json_of(200, reply(tx.members, extend(state, [(id, Contract { ..sale, buyer })])[0]))
+    http.json_of(200, reply(tx.members, standing(state, id, Contract { ..sale, buyer })))
   })
 }
 
@@ -164,6 +178,6 @@ fn close_out(office: Office, request: Request, id: Str) -> Response {
     row.closed_on = today
     state.contracts.put(id, row)
     schedule.cancel(edit state, id, WorkKind.all, today + 1, calendar.last_day)
-    http.json_of(200, reply(tx.members, extend(state, [(id, row)])[0]))
+    http.json_of(200, reply(tx.members, standing(state, id, row)))
   })
 }

@@ -78,7 +78,8 @@ fn record(office: Office, request: Request, name: Name, form: RoadForm) -> Respo
       is_single_operator: form.single_operator,
     }
 
-    revise(edit state, id, survey, today) else http.json_of(200, reply(state.road(id)))
+    revise(edit state, id, survey, today) catch Stranding(it) { return refusal(it) }
+    http.json_of(200, reply(state.road(id)))
   })
 }
 
@@ -108,25 +109,29 @@ fn is_name_closed(state: State, name: Str, today: Day) -> Bool {
 fn retire(office: Office, request: Request, name: Name) -> Response {
   database.write(request, office.caller, (state, tx) => {
     (id, _) = error.found(state.road_named(name))
-    revise(edit state, id, none, calendar.day_at(tx.now)) else http.empty(204)
+    revise(edit state, id, none, calendar.day_at(tx.now)) catch Stranding(it) { return refusal(it) }
+    http.empty(204)
   })
 }
 
-// Returns a refusal if the road can't be revised. Responding with it discards the change.
-fn revise(edit state: State, id: RoadId, survey: Survey?, today: Day) -> Response? {
+// A revision would leave this open contract with no way out.
+data Stranding { contract: Text }
+
+fn revise(edit state: State, id: RoadId, survey: Survey?, today: Day) {
   var revised = state.road(id)
-  if revised.last_survey() == survey { return none }
+  if revised.last_survey() == survey { return }
   revised.revisions.push(Revision { serial: state.next_serial(), since: today, survey })
   state.roads.put(id, revised)
-  if state.first_stranded(state.open_contracts()) is some(contract) { return stranded(contract) }
+  if state.first_stranded(state.open_contracts()) is some(contract) { fail Stranding { contract } }
   schedule.settle(edit state, today, first: today, last: calendar.last_day)
-  none
 }
 
-data Stranded is Json { error: Text, message: Text, contract: Text }
+data Refusal is Json { error: Text, message: Text, contract: Text }
 
-fn stranded(contract: Str) -> Response {
+// Responding with this discards the change.
+fn refusal(cause: Stranding) -> Response {
   message =
     "that leaves an open contract with no way out: post a closure, or close out the contract"
-  http.json(409, json.encode(Stranded { error: "strands_contract", message, contract }))
+  refused = Refusal { error: "strands_contract", message, contract: cause.contract }
+  http.json(409, json.encode(refused))
 }
