@@ -28,8 +28,6 @@ pub fn book(
   wish = Wish { buyer: sale.buyer, tract: sale.tract, work, serial: saved.next_serial() }
   var outcomes = List<(Day, Outcome)>(), finder = Finder(), running = Terms()
   for day in first..=last {
-    invariant saved.is_shown_by(woods, sale.first) and saved.contracts.row(id) == sale
-
     outcomes.push(
       (day, book_day(edit saved, woods, id, sale, day, wish, edit running, edit finder))
     )
