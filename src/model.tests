@@ -1,6 +1,10 @@
 // Runs random histories on the real server, and checks its replies after each step against a plain
 // model of NOTES.md's rules. The model calls none of the server's code. It copies the forest at
 // each sale, and tries every route. Day 0 is when the scene begins.
+//
+// The histories can miss whether a job that falls outside its term passes its road on at once. They
+// also don't check which haul keeps a road that was shared before an assignment. Examples in
+// deadlines.tests and assignments.tests cover those.
 import format
 import json { Json }
 import random { Rng }
