@@ -21,7 +21,6 @@
 - A sale happens when the office records it, and whatever had been recorded by then was known. Sales, closures and lifts can't be backdated.
 - A sale is refused if no roads bear its truck, and so is a survey or a retirement that would leave an open contract like that. For a bridge that has weakened, post a closure with `trucks_over`.
 - A tract's soil and landing can't change once it's sold. It may be sold more than once, even for the same days.
-- A contract's terms never change, apart from its buyer.
 - A contract counts as open, even after its deadline, until the office closes it out. Until then it may be assigned to any member, any number of times. After that, even naming its own buyer gets `closed`.
 - An assigned contract's bookings keep their trucks, routes and places in line. But a single-operator road that the former buyer has had today stays theirs, and if the two buyers' hauls would share one on a later day, the first-booked keeps it. The other haul is rerouted or suspended. Hauls that an assignment brings under one buyer may share a road at once, and then stop earning for the wait.
 
@@ -43,7 +42,7 @@
 ### Extensions and statements
 - Days to come are credited as soon as their closure is posted, so a lift can shorten an extension. Days that have passed keep their credit, and a day of an extension can itself be lost.
 - A day that was sold as closed earns nothing, even if that closure is lifted and another takes its place, except as rule 6 says. That goes for a tract or a soil as for a road, and whichever of the lift and the new closure was recorded first.
-- Another buyer's having the only road doesn't make a day lost or passed over. So a day that's refused for that reason earns nothing, though a haul that's booked and then suspended for it does, unless it's canceled.
+- A day that's refused because another buyer has the only road earns nothing, and isn't passed over. A haul that's booked and then suspended for that reason does earn its day, unless it's canceled or the next line applies.
 - A suspended haul is credited as if it hadn't been booked, and is left out of the statement, in two cases. One is that its truck is heavier than the contract's. The other is that it was going ahead until it fell past the deadline or an assignment of any contract suspended it, and hasn't gone ahead since. A haul that was already suspended by then keeps its credit.
 - Whatever is open on a day that would be passed over may be booked, even with a heavier truck. That uses the day and brings the deadline forward, even within one request.
 - A statement names the closures of the tract, of its soil, and of each road of any route that bears the truck and passes no junction twice, open or not. The truck is the booked one whenever its suspended haul would earn the day by itself, and otherwise the contract's.
